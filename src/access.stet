@@ -1,29 +1,85 @@
 // Who is calling, and which rows they may reach. A statement takes each table from one of these
 // functions, and the library adds the owner's condition, so a handler can't forget it.
 
+import error
+import json { Json }
 import keys
-import sql
+import sql { Row }
 import server/auth
-import server/http { Staff }
+import server/db { Tx }
+import server/http { SignedIn, Staff }
+import server/owned
+import server/row_ids
 import server/tables
+import server/verbs
 
 // ## Signing in
 
 // The admin is the library's staff, and belongs to no lab.
 pub const admin_rank = 1
 
+data TokenOwner is Row { id: Int }
+
+// The admin's token is a setting. Every other is stored, as its hash.
 pub fn sign_in(request: http.SignInRequest, admin_token: keys.Key) -> auth.SignIn<Text> {
   proof = auth.verify_key("ADMIN_TOKEN", request.bearer(), admin_token) catch e {
     return auth.key_unavailable(e)
   }
 
-  auth.by_proof_lookup(proof, _ => :found("admin", admin_rank))
+  if proof is not none {
+    return auth.by_proof_lookup(proof, _ => :found("admin", admin_rank))
+  }
+
+  auth.by_hash(request.bearer(), hash => {
+    owner = Accounts.whole().find_by_token<TokenOwner>("token_hash", hash) else return :unknown
+    :found("{owner.id}", 0)
+  })
+}
+
+// ## Members
+
+// A manager is an analyst who may also change the lab's setting.
+pub type Role = instrument | analyst | manager
+pub Role is Json, Row
+
+pub type Accounts {}
+pub data Membership is Row { role: Role }
+
+Accounts is tables.OfTenant {
+  Tenant = LabKind
+  name = "account"
+  tenant_column = "lab_id"
+}
+
+Accounts is tables.Admits {
+  Row = Membership
+  member_column = "id"
+}
+
+pub fn all_accounts(admin: Staff<Text>) -> sql.Writable<Accounts, sql.Everyone> {
+  Accounts.whole().for_staff(admin)
+}
+
+// A caller who has an account in a lab.
+pub check Member { pub readonly lab: Lab, role: Role }
+
+pub Member is verbs.Caller<Text> {
+  checks = ["member"]
+
+  fn admit(take by: SignedIn<Text>, _given: (), edit tx: Tx) -> Member {
+    if by.role == admin_rank { fail error.forbidden("the admin belongs to no lab") }
+    lab_id = error.found(tx.one<Int>("select lab_id from {Accounts.rows_naming(by.owner())}"))
+    (lab, found) = Accounts.admit_in(edit tx, by.owner(), "{lab_id}", lock: false)
+    Member { lab, role: found.role }
+  }
 }
 
 // ## Labs
 
 pub type LabKind {}
 pub LabKind is auth.TenantKind { name = "lab" }
+
+pub type Lab = owned.TenantOf<LabKind>
 
 pub type Labs {}
 
@@ -35,4 +91,16 @@ Labs is tables.OfTenant {
 
 pub fn all_labs(admin: Staff<Text>) -> sql.Writable<Labs, sql.Everyone> {
   Labs.whole().for_staff(admin)
+}
+
+pub Labs is row_ids.Table {
+  Key = Int
+  fn column() -> row_ids.Column { Labs.whole().ids_in("id") }
+}
+
+pub fn own_lab(member: Member) -> sql.Rows<Labs> { Labs.readable(member.lab) }
+
+pub fn managed_lab(member: Member) -> sql.Writable<Labs> {
+  if member.role != :manager { fail error.forbidden("only a manager may change the lab") }
+  Labs.writable(member.lab)
 }

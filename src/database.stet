@@ -19,5 +19,16 @@ pub Migrations is db.Schema {
           skim_ratio numeric(5, 4) not null check (skim_ratio between 0 and 1))
         """,
     ),
+    db.step(
+      "create_account",
+      """
+        create table account (
+          id bigserial primary key,
+          lab_id bigint not null references lab,
+          name text not null,
+          role text not null,
+          token_hash bytea unique)
+        """,
+    ),
   ]
 }
