@@ -1,0 +1,122 @@
+// Reads a detector's samples: how noisy they are, and where their apexes and valleys lie.
+
+// These limits keep a level times a distance within an Int, so that comparisons are exact.
+pub const max_samples = 1_000_000
+pub type Count = Int where -1_000_000_000_000 <= it <= 1_000_000_000_000
+
+// A rise or a fall of up to this many counts is noise.
+pub type Noise = Int where 0 <= it <= 100_000_000_000_000
+
+// A straight line through two samples.
+pub data Line { from: Int, to: Int, from_level: Count, to_level: Count } where from < to
+
+pub fn Line.through(samples: [Count], from: Int, to: Int) -> Line {
+  Line { from, to, from_level: samples[from], to_level: samples[to] }
+}
+
+pub fn Line.length(self) -> Int { @to - @from }
+
+// How far a sample is above the line, times the line's length, which makes it a whole number.
+pub fn Line.scaled_height(self, samples: [Count], at: Int) -> Int {
+  (samples[at] - @from_level) * @length() - (@to_level - @from_level) * (at - @from)
+}
+
+const noise_window = 32
+const min_noise_windows = 8
+
+// Estimates the peak-to-peak noise from the quietest tenth of the trace. A short trace may have no
+// quiet part to tell noise from peaks by, so it's taken to be clean.
+pub fn estimate_noise(samples: [Count]) -> Noise {
+  windows = samples.size / noise_window
+  if windows < min_noise_windows { return 0 }
+
+  spreads = List.filled_by(windows, window => spread(samples, window * noise_window)).sorted()
+
+  // A quiet window spans about 3.3 standard deviations, and a million samples about 10. The extra
+  // count covers the detector's rounding.
+  4 * (spreads[windows / 10] + 1)
+}
+
+// The range of one window's samples, apart from any steady drift.
+fn spread(samples: [Count], from: Int) -> Int {
+  chord = Line.through(samples, from, from + noise_window - 1)
+  var lowest = 0, highest = 0
+  for at in chord.from..chord.to {
+    height = chord.scaled_height(samples, at)
+    lowest = min(lowest, height)
+    highest = max(highest, height)
+  }
+
+  (highest - lowest) / chord.length()
+}
+
+// Two peaks each need a sample of their own between their apexes, one to end on and one to start
+// on.
+pub const min_apex_gap = 3
+
+pub spec fn are_spaced(apexes: [Int]) -> Bool {
+  every i in 0..apexes.size {
+    every j in i + 1..apexes.size { apexes[i] + min_apex_gap <= apexes[j] }
+  }
+}
+
+// Finds each top that the signal rises to, and then falls from, by more than the noise. Of two that
+// are too close to be split, only the taller counts.
+pub fn find_apexes(samples: [Count], noise: Noise) -> List<Int> {
+  claim are_spaced(result)
+  claim every apex in result { 0 < apex < samples.size - 1 }
+
+  var apexes = List<Int>(), is_rising = false
+  var extreme = 0  // The highest sample of this rise, or the lowest of this fall.
+  for at in 1..samples.size {
+    invariant 0 <= extreme < at and (extreme > 0 or not is_rising)
+    invariant are_spaced(apexes)
+    invariant every apex in apexes { 0 < apex < extreme }
+
+    climb = samples[at] - samples[extreme]
+    onward = if is_rising { climb } else { -climb }
+    if onward > 0 { extreme = at }
+    if onward >= -noise { continue }
+
+    if is_rising {
+      add_apex(edit apexes, samples, middle_of_level(samples, extreme, at))
+    }
+
+    is_rising = not is_rising
+    extreme = at
+  }
+
+  apexes
+}
+
+fn add_apex(edit apexes: List<Int>, samples: [Count], apex: Int) {
+  last = apexes.last() else return apexes.push(apex)
+  if apex - last >= min_apex_gap {
+    apexes.push(apex)
+  } else if samples[apex] > samples[last] {
+    apexes[apexes.size - 1] = apex
+  }
+}
+
+// The lowest sample between two apexes.
+pub fn valley(samples: [Count], left: Int, right: Int) -> Int {
+  require left + 1 < right
+  claim left < result < right
+
+  var lowest = left + 1
+  for at in left + 2..right {
+    if samples[at] < samples[lowest] { lowest = at }
+  }
+
+  middle_of_level(samples, lowest, right)
+}
+
+// The middle of the equal samples that begin at `first`, as on a saturated detector's flat top.
+fn middle_of_level(samples: [Count], first: Int, limit: Int) -> Int {
+  require first < limit
+  claim first <= result < limit
+
+  var last = first
+  while last + 1 < limit and samples[last + 1] == samples[first] { last += 1 }
+  first + (last - first) / 2
+}

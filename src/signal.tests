@@ -1,0 +1,41 @@
+import random
+
+expect find_apexes([0, 5, 9, 5, 0, 3, 0], 0) == [2, 5]
+expect find_apexes([0, 5, 9, 5, 0, 3, 0], 3) == [2]
+
+test "a trace with no rise and fall has no apex" {
+  expect find_apexes([], 0).is_empty() and find_apexes([4, 4, 4], 0).is_empty()
+  expect find_apexes([9, 5, 0, 5, 9], 0).is_empty()
+}
+
+test "a flat top or a flat valley counts at its middle" {
+  expect find_apexes([0, 7, 7, 7, 7, 7, 0], 0) == [3]
+  expect valley([9, 1, 1, 1, 5, 9], 0, 5) == 2
+}
+
+test "of two tops that are too close to split, the taller is the apex" {
+  expect find_apexes([0, 8, 5, 9, 0], 0) == [3]
+  expect find_apexes([0, 9, 5, 8, 0], 0) == [1]
+  expect find_apexes([0, 9, 5, 5, 8, 0], 0) == [1, 4]
+}
+
+test "an apex is never below its neighbors" (samples: List<Count>, noise: u8) {
+  for apex in find_apexes(samples, noise) {
+    expect samples[apex] >= max(samples[apex - 1], samples[apex + 1])
+  }
+}
+
+test "the estimated noise hides a drifting baseline's wobble, and not a small peak" {
+  var rng = random.new(7)
+  var samples: List<Count> = []
+  for at in 0..20_000 {
+    samples.push(3 * at + rng.below(50) + rng.below(50) + rng.below(50))
+  }
+
+  for at in 9_990..=10_010 { samples[at] += 100 * (10 - (at - 10_000).abs()) }
+
+  apexes = find_apexes(samples, estimate_noise(samples))
+  expect apexes.size == 1 and (apexes[0] - 10_000).abs() <= 1
+}
+
+expect estimate_noise([0, 0, 10, 50, 10, 0, 0]) == 0
