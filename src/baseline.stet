@@ -1,0 +1,174 @@
+// Finds where the signal comes down to its baseline, and so which peaks are fused.
+import ./signal { Count, Line, Noise, are_spaced }
+
+// The samples from `start` to `end`, both included, and the apexes among them.
+pub type Stretch { pub readonly start: Int, pub readonly end: Int, pub readonly apexes: List<Int> }
+  claim @apexes.size > 0 and are_spaced(@apexes)
+  claim every apex in @apexes { @start < apex < @end }
+
+pub fn Stretch.new(start: Int, end: Int, apexes: [Int]) -> Stretch {
+  proved require apexes.size > 0 and are_spaced(apexes)
+  proved require every apex in apexes { start < apex < end }
+
+  Stretch { start, end, apexes: copy apexes }
+}
+
+// Peaks that are fused, since the signal stays above the baseline between them. It may be just one.
+pub data Cluster { stretch: Stretch, baseline: Line }
+
+// Splits a stretch wherever the signal touches the baseline between two apexes. `touches` has an
+// item for each of the stretch's samples.
+pub fn clusters(samples: [Count], stretch: Stretch, touches: [Bool]) -> List<Cluster> {
+  claim are_apart_within(result, stretch.start, stretch.end)
+
+  apexes = stretch.apexes
+  var found = List<Cluster>(), first = 0
+  var foot = last_touch(stretch, touches, stretch.start, apexes[0]) else stretch.start
+  var start = foot
+  for index, apex in apexes {
+    invariant 0 <= first <= index and stretch.start <= start < apexes[first]
+    invariant are_apart_within(found, stretch.start, start - 1)
+
+    next = apexes.get(index + 1) else break
+    right_foot = first_touch(stretch, touches, apex + 1, next) else continue
+
+    // Two clusters may have just one touch between them, and only one of them gets that sample.
+    end = min(right_foot, next - 2)
+    found.push(Cluster {
+      stretch: Stretch(start, end, apexes[first..index + 1]),
+      baseline: Line.through(samples, foot, right_foot),
+    })
+
+    first = index + 1
+    foot = last_touch(stretch, touches, apex + 1, next) else right_foot
+    start = max(foot, end + 1)
+  }
+
+  last_apex = apexes[apexes.size - 1]
+  end = first_touch(stretch, touches, last_apex + 1, stretch.end) else stretch.end
+  found.push(Cluster {
+    stretch: Stretch(start, end, apexes[first..]),
+    baseline: Line.through(samples, foot, end),
+  })
+
+  found
+}
+
+pub spec fn are_apart_within(found: [Cluster], start: Int, end: Int) -> Bool {
+  (every cluster in found {
+    start <= cluster.stretch.start and cluster.stretch.end <= end
+  })
+    and every i in 0..found.size {
+      every j in i + 1..found.size { found[i].stretch.end < found[j].stretch.start }
+    }
+}
+
+fn first_touch(stretch: Stretch, touches: [Bool], from: Int, before: Int) -> Int? {
+  from + try touches[from - stretch.start..before - stretch.start].find(true)
+}
+
+fn last_touch(stretch: Stretch, touches: [Bool], from: Int, before: Int) -> Int? {
+  from + try touches[from - stretch.start..before - stretch.start].find_last_where(it => it)
+}
+
+// ## Where the signal touches the baseline
+
+// For a whole trace. Each group of nearby peaks gets a string of its own, as one string under the
+// whole trace would hang far below a baseline that rises and levels off.
+pub fn touches_of_trace(samples: [Count], apexes: [Int], noise: Noise) -> List<Bool> {
+  var groups = List<Group>()
+  for index, apex in apexes {
+    before = apexes.get(index - 1) else 0
+    after = apexes.get(index + 1) else samples.size - 1
+    var group = Group {
+      start: max(apex - reach(samples, apex, before, noise), 0),
+      end: min(apex + reach(samples, apex, after, noise), samples.size - 1),
+      first_apex: index,
+      last_apex: index,
+    }
+
+    while groups.last() is some(earlier) and earlier.end >= group.start {
+      group.start = min(group.start, earlier.start)
+      group.end = max(group.end, earlier.end)
+      group.first_apex = earlier.first_apex
+      _ = groups.pop()
+    }
+
+    groups.push(group)
+  }
+
+  var touches = List<Bool>()
+  for group in groups {
+    inside = apexes[group.first_apex..group.last_apex + 1]
+    touches.grow_to(group.start, true)
+    touches.append(touches_of_string(samples, group.start, group.end, inside, noise))
+  }
+
+  touches.grow_to(samples.size, true)
+  touches
+}
+
+// Peaks whose reaches overlap. `start` and `end` are samples, and the others index the apexes.
+data Group { start: Int, end: Int, first_apex: Int, last_apex: Int }
+
+// How many samples a peak may extend toward `limit`. A flank has leveled off where twice the
+// distance adds under an eighth to its fall. Three times that distance is 6 standard deviations of
+// a Gaussian, or 6 time constants of an exponential tail.
+fn reach(samples: [Count], apex: Int, limit: Int, noise: Noise) -> Int {
+  step = (limit - apex).sign()
+  room = (limit - apex).abs()
+  for distance in 1..room {
+    here = samples[apex + step * distance]
+    fall = samples[apex] - here
+    further_fall = here - samples[apex + step * min(2 * distance, room)]
+    if fall > noise and 8 * further_fall <= fall { return 3 * distance }
+  }
+
+  3 * room
+}
+
+// Pulls a string tight under the samples from `start` to `end`, and says which of them touch it.
+// Under a larger peak's tail, that string is the tangent.
+pub fn touches_of_string(
+  samples: [Count],
+  start: Int,
+  end: Int,
+  apexes: [Int],
+  noise: Noise,
+) -> List<Bool> {
+  corners = lower_hull(samples, start, end)
+  var touches: List<Bool> = [true]
+  for index in 1..corners.size {
+    edge = Line.through(samples, corners[index - 1], corners[index])
+    first = apexes.partition_point(apex => apex < edge.from)
+    past = apexes.partition_point(apex => apex < edge.to)
+
+    // The string runs under the noise, whose middle is about a quarter of its range higher. But no
+    // apex may count as a touch, or it could end up below its own baseline.
+    var tolerance = noise / 4
+    for apex in apexes[first..past] {
+      tolerance = min(tolerance, edge.scaled_height(samples, apex) / edge.length() / 2)
+    }
+
+    for at in edge.from + 1..=edge.to {
+      touches.push(edge.scaled_height(samples, at) <= tolerance * edge.length())
+    }
+  }
+
+  touches
+}
+
+// The corners of the lower convex hull, from `start` to `end`.
+fn lower_hull(samples: [Count], start: Int, end: Int) -> List<Int> {
+  var corners = List<Int>()
+  for at in start..=end {
+    while corners.last_items(2) is [before, last]
+        and Line.through(samples, before, at).scaled_height(samples, last) >= 0 {
+      _ = corners.pop()
+    }
+
+    corners.push(at)
+  }
+
+  corners
+}
