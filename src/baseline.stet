@@ -20,6 +20,10 @@ pub data Cluster { stretch: Stretch, baseline: Line }
 // item for each of the stretch's samples.
 pub fn clusters(samples: [Count], stretch: Stretch, touches: [Bool]) -> List<Cluster> {
   claim are_apart_within(result, stretch.start, stretch.end)
+  claim result.flat_map(cluster => cluster.stretch.apexes) == stretch.apexes
+  claim every cluster in result {
+    every apex in cluster.stretch.apexes { stretch.apexes.has(apex) }
+  }
 
   apexes = stretch.apexes
   var found = List<Cluster>(), first = 0
@@ -28,6 +32,10 @@ pub fn clusters(samples: [Count], stretch: Stretch, touches: [Bool]) -> List<Clu
   for index, apex in apexes {
     invariant 0 <= first <= index and stretch.start <= start < apexes[first]
     invariant are_apart_within(found, stretch.start, start - 1)
+    invariant found.flat_map(cluster => cluster.stretch.apexes) == apexes[..first]
+    invariant every cluster in found {
+      every kept in cluster.stretch.apexes { apexes.has(kept) }
+    }
 
     next = apexes.get(index + 1) else break
     right_foot = first_touch(stretch, touches, apex + 1, next) else continue

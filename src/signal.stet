@@ -18,7 +18,17 @@ pub fn Line.length(self) -> Int { @to - @from }
 
 // How far a sample is above the line, times the line's length, which makes it a whole number.
 pub fn Line.scaled_height(self, samples: [Count], at: Int) -> Int {
+  claim result == height_above(self, samples, at)
+
   (samples[at] - @from_level) * @length() - (@to_level - @from_level) * (at - @from)
+}
+
+// The same for claims, with the line's level written as a weighted mean of its ends.
+pub spec fn height_above(line: Line, samples: [Count], at: Int) -> Int {
+  level = samples.get(at) else return 0
+  level * (line.to - line.from)
+    - line.from_level * (line.to - at)
+    - line.to_level * (at - line.from)
 }
 
 const noise_window = 32

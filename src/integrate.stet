@@ -1,0 +1,177 @@
+// Splits a trace into peaks. The riders on a peak's tail or front are split in the same way as the
+// whole trace, with the tangent under them as their baseline. So they may be fused with each other.
+import ./baseline { Cluster, Stretch }
+import ./signal { Count, Line, Noise, height_above }
+import ./skim { SkimRatio, are_comparable, is_below }
+
+pub data Method { noise: Noise, skim_ratio: SkimRatio }
+
+// A peak has the samples from `start` to `end`, both included. `riders` are skimmed off it.
+pub type Peak {
+  pub readonly start: Int,
+  pub readonly apex: Int,
+  pub readonly end: Int,
+  pub readonly baseline: Line,
+  pub readonly has_drop: Bool,
+  pub readonly riders: List<Peak>,
+}
+  claim @start < @apex < @end
+  claim are_apart_within(@riders, @start, @end)
+  // No skim cuts off its parent's top.
+  claim every rider in @riders { rider.end < @apex or @apex < rider.start }
+
+// The peaks are in order from `start` to `end`, and no two of them share a sample.
+spec fn are_apart_within(peaks: [Peak], start: Int, end: Int) -> Bool {
+  (every peak in peaks { start <= peak.start and peak.end <= end }) and every i in 0..peaks.size {
+    every j in i + 1..peaks.size { peaks[i].end < peaks[j].start }
+  }
+}
+
+// Returns the peaks that stand on the trace's own baseline. The rest are their riders.
+pub fn find_peaks(samples: [Count], method: Method) -> List<Peak> {
+  claim are_apart_within(result, 0, samples.size - 1)
+
+  apexes = signal.find_apexes(samples, method.noise)
+  if apexes.is_empty() { return [] }
+
+  touches = baseline.touches_of_trace(samples, apexes, method.noise)
+  split_stretch(samples, Stretch(0, samples.size - 1, apexes), touches, method)
+}
+
+fn split_stretch(
+  samples: [Count],
+  stretch: Stretch,
+  touches: [Bool],
+  method: Method,
+) -> List<Peak> {
+  claim are_apart_within(result, stretch.start, stretch.end)
+  claim every peak in result { stretch.apexes.has(peak.apex) }
+
+  clusters = baseline.clusters(samples, stretch, touches)
+  var peaks = List<Peak>()
+  for index, cluster in clusters {
+    invariant are_apart_within(
+      peaks,
+      stretch.start,
+      if index == 0 { stretch.start } else { clusters[index - 1].stretch.end },
+    )
+    invariant every peak in peaks { stretch.apexes.has(peak.apex) }
+
+    peaks.append(split_cluster(samples, cluster, method))
+  }
+
+  peaks
+}
+
+// Returns the peaks that drops split a cluster into. Every skim and every drop is made here.
+fn split_cluster(samples: [Count], cluster: Cluster, method: Method) -> List<Peak> {
+  claim are_apart_within(result, cluster.stretch.start, cluster.stretch.end)
+  claim every peak in result { cluster.stretch.apexes.has(peak.apex) }
+  claim follow_ratio(result, samples, cluster.baseline, method.skim_ratio)
+
+  apexes = cluster.stretch.apexes
+  heights = apexes.map(apex => cluster.baseline.scaled_height(samples, apex))
+  valleys = List.filled_by(
+    apexes.size - 1,
+    index => signal.valley(samples, apexes[index], apexes[index + 1]),
+  )
+  valley_heights = valleys.map(valley => cluster.baseline.scaled_height(samples, valley))
+  families = skim.families(heights, valley_heights, method.skim_ratio)
+
+  var peaks = List<Peak>(), start = cluster.stretch.start
+  for index, family in families {
+    invariant peaks.size == index
+    invariant index == families.size
+      or cluster.stretch.start <= start < apexes[families[index].first]
+    invariant are_apart_within(peaks, cluster.stretch.start, start - 1)
+      and start <= cluster.stretch.end + 1
+    invariant every i in 0..index { peaks[i].apex == apexes[families[i].parent] }
+    invariant follow_ratio(peaks, samples, cluster.baseline, method.skim_ratio)
+
+    // The valley's sample goes to the peak before the drop, unless the next needs it to start on.
+    end = if apexes.get(family.last + 1) is some(next) {
+      min(valleys[family.last], next - 2)
+    } else {
+      cluster.stretch.end
+    }
+
+    spec parent_height = height_above(cluster.baseline, samples, apexes[family.parent])
+    prove heights[family.parent] == parent_height
+    prove every i in family.first..family.last + 1 {
+      i == family.parent
+        or is_below(
+          height_above(cluster.baseline, samples, apexes[i]),
+          method.skim_ratio,
+          parent_height,
+        )
+    }
+
+    var riders = List<Peak>()
+    if family.first < family.parent {
+      front = Stretch(start, valleys[family.parent - 1], apexes[family.first..family.parent])
+      riders.append(skim_off(samples, front, method))
+    }
+
+    if family.parent < family.last {
+      tail = Stretch(valleys[family.parent], end, apexes[family.parent + 1..family.last + 1])
+      riders.append(skim_off(samples, tail, method))
+    }
+
+    prove every rider in riders {
+      is_below(
+        height_above(cluster.baseline, samples, rider.apex),
+        method.skim_ratio,
+        parent_height,
+      )
+    }
+
+    prove if index > 0 {
+      are_comparable(
+        height_above(cluster.baseline, samples, peaks[index - 1].apex),
+        parent_height,
+        method.skim_ratio,
+      )
+    }
+
+    peaks.push(Peak {
+      start,
+      apex: apexes[family.parent],
+      end,
+      baseline: cluster.baseline,
+      has_drop: families.size > 1,
+      riders,
+    })
+
+    start = end + 1
+  }
+
+  peaks
+}
+
+// Each rider's apex is below the fraction of its parent's, and no neighbors across a drop are.
+spec fn follow_ratio(peaks: [Peak], samples: [Count], line: Line, ratio: SkimRatio) -> Bool {
+  (every peak in peaks {
+    every rider in peak.riders {
+      is_below(
+        height_above(line, samples, rider.apex),
+        ratio,
+        height_above(line, samples, peak.apex),
+      )
+    }
+  })
+    and every i in 1..peaks.size {
+      are_comparable(
+        height_above(line, samples, peaks[i - 1].apex),
+        height_above(line, samples, peaks[i].apex),
+        ratio,
+      )
+    }
+}
+
+fn skim_off(samples: [Count], slope: Stretch, method: Method) -> List<Peak> {
+  claim are_apart_within(result, slope.start, slope.end)
+  claim every peak in result { slope.apexes.has(peak.apex) }
+
+  touches = baseline.touches_of_string(samples, slope.start, slope.end, slope.apexes, method.noise)
+  split_stretch(samples, slope, touches, method)
+}
