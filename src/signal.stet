@@ -31,6 +31,11 @@ pub spec fn height_above(line: Line, samples: [Count], at: Int) -> Int {
     - line.to_level * (at - line.from)
 }
 
+// How far a sample is above the line, in counts.
+pub fn Line.height(self, samples: [Count], at: Int) -> F64 {
+  F64(@scaled_height(samples, at)) / F64(@length())
+}
+
 const noise_window = 32
 const min_noise_windows = 8
 

@@ -1,0 +1,119 @@
+import math { tau }
+import random
+import ./integrate { Method }
+import ./retention { Standard }
+import ./skim { SkimRatio }
+
+fn measured(samples: [Count], method: Method, interval: Interval = 1.0) -> List<Measured> {
+  standards = [Standard { index: 800.0, time: 0.0 }, Standard { index: 900.0, time: 10.0 }]
+  ladder = Ladder.of(standards) else panic("it's valid")
+  trace = Trace { samples: copy samples, interval, ladder }
+  measure_all(trace, integrate.find_peaks(samples, method))
+}
+
+const clean = Method { noise: 0, skim_ratio: 0.1 }
+
+test "a triangle on a raised baseline has the area and the tailing of its geometry" {
+  peaks = measured([7, 7, 67, 127, 107, 87, 67, 47, 27, 7, 7], clean, 0.1)
+  expect peaks == [
+    Measured {
+      number: 1,
+      parent: none,
+      split: :baseline,
+      start: 1,
+      apex: 3,
+      end: 9,
+      retention_time: 0.3,
+      retention_index: 803.0,
+      area: 48.0,
+      height: 120.0,
+      tailing: 2.0,
+    },
+  ]
+}
+
+test "a rider is measured from its tangent, and its parent keeps what's under that" {
+  [parent, rider] = measured([0, 500, 1000, 300, 60, 99, 20, 10, 5, 0], clean) else panic("two")
+  expect rider.parent == 1 and rider.split == :skim and rider.height == 59.0 and rider.area == 59.0
+  expect parent.split == :baseline and parent.area == 1935.0
+
+  // It falls to 50 halfway along the tangent's first step, and not past the rider.
+  expect parent.tailing == rounded((1.9 + 2.5) / (2.0 * 1.9))
+}
+
+test "a drop gives each side its own samples, and ends the width there" {
+  [left, right] = measured([0, 100, 60, 40, 50, 80, 0], clean) else panic("two")
+  expect left.split == :drop and right.split == :drop and left.area == 200.0 and right.area == 130.0
+  expect left.tailing == rounded((0.95 + 2.0) / (2.0 * 0.95))
+}
+
+test "peaks are numbered by apex, so a rider on a front comes before its parent" {
+  peaks = measured([0, 5, 10, 20, 99, 60, 300, 1000, 300, 60, 99, 20, 0], clean)
+  expect peaks.map(peak => (peak.number, peak.parent else 0)) == [(1, 2), (2, 0), (3, 2)]
+}
+
+test "noisy Gaussians on a curved baseline come out near their true areas" {
+  var rng = random.new(u64(each(0..10)))
+  (centers, height, width) = ([1000.0, 2000.0, 2045.0, 4000.0], 50_000.0, 12.0)
+  var samples = List<Count>()
+  for at in 0..6000 {
+    x = F64(at)
+    peaks = centers.sum(center => height * (-0.5 * ((x - center) / width).powi(2)).exp())
+    drift = 20_000.0 * (1.0 - (-x / 2500.0).exp())
+    level = (peaks + drift).round().to_int() else panic("it's finite")
+    samples.push(level + rng.below(60) + rng.below(60) + rng.below(60))
+  }
+
+  found = measured(samples, Method { noise: signal.estimate_noise(samples), skim_ratio: 0.1 })
+  expect found.map(peak => peak.split) == [:baseline, :drop, :drop, :baseline]
+  for peak in found {
+    expect (peak.area / (height * width * tau.sqrt()) - 1.0).abs() < 0.02
+  }
+
+  expect (found[0].tailing - 1.0).abs() < 0.05
+}
+
+// The spec's rules, on the rows as they're stored.
+fn expect_sound(samples: [Count], method: Method) {
+  peaks = measured(samples, method)
+  expect peaks.map(peak => peak.apex) == signal.find_apexes(samples, method.noise)
+  for index, peak in peaks {
+    expect peak.number == index + 1 and 0 <= peak.start < peak.apex < peak.end < samples.size
+    expect peak.area > 0.0
+      and peak.height > 0.0
+      and peak.tailing >= 0.5
+      and peak.tailing.is_finite()
+    if peak.parent is some(number) {
+      expect peaks[number - 1].start <= peak.start and peak.end <= peaks[number - 1].end
+    }
+
+    for later in peaks[index + 1..] { expect later.parent != peak.parent or peak.end < later.start }
+  }
+}
+
+test "any trace gives sound rows" (samples: List<Count>, noise: u8, skim_ratio: SkimRatio) {
+  expect_sound(samples, Method { noise, skim_ratio })
+}
+
+// Few levels make ties and flat tops, and a walk makes riders on riders.
+test "rough traces give sound rows" (seed: u64, skim_ratio: SkimRatio) {
+  var rng = random.new(seed), samples = List<Count>(), level = 0
+  (stride, is_walk) = (2 + rng.below(20), rng.below(2) == 0)
+  for _ in 0..200 {
+    level = if is_walk { level + rng.below(2 * stride + 1) - stride } else { rng.below(stride) }
+    samples.push(level)
+  }
+
+  expect_sound(samples, Method { noise: rng.below(2 * stride), skim_ratio })
+}
+
+test "skimming only moves area between peaks" (
+  levels: List<u16>,
+  noise: u8,
+  skim_ratio: SkimRatio,
+) {
+  samples: List<Count> = levels.map(level => Int(level))
+  skimmed = measured(samples, Method { noise, skim_ratio }).sum(peak => peak.area)
+  dropped = measured(samples, Method { noise, skim_ratio: 0 }).sum(peak => peak.area)
+  expect (skimmed - dropped).abs() < 0.001
+}
