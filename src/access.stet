@@ -104,3 +104,42 @@ pub fn managed_lab(member: Member) -> sql.Writable<Labs> {
   if member.role != :manager { fail error.forbidden("only a manager may change the lab") }
   Labs.writable(member.lab)
 }
+
+// ## Runs
+
+pub type Runs {}
+
+Runs is tables.OfTenant {
+  Tenant = LabKind
+  name = "run"
+  tenant_column = "lab_id"
+}
+
+pub Runs is row_ids.Table {
+  Key = Int
+  fn column() -> row_ids.Column { Runs.whole().ids_in("id") }
+}
+
+pub type Traces {}
+
+Traces is tables.OfTenant {
+  Tenant = LabKind
+  name = "trace"
+  tenant_column = "lab_id"
+}
+
+pub fn runs(member: Member) -> sql.Rows<Runs> { Runs.readable(member.lab) }
+
+pub fn runs_to_upload(member: Member) -> sql.Writable<Runs> {
+  member.require_instrument()
+  Runs.writable(member.lab)
+}
+
+pub fn traces_to_upload(member: Member) -> sql.Writable<Traces> {
+  member.require_instrument()
+  Traces.writable(member.lab)
+}
+
+fn Member.require_instrument(self) {
+  if @role != :instrument { fail error.forbidden("only an instrument may upload a run") }
+}

@@ -30,5 +30,29 @@ pub Migrations is db.Schema {
           token_hash bytea unique)
         """,
     ),
+    db.step(
+      "create_run",
+      """
+        create table run (
+          id bigserial primary key,
+          lab_id bigint not null references lab,
+          name text,
+          column_name text not null,
+          interval_seconds float8 not null,
+          sample_count bigint not null,
+          noise bigint not null,
+          skim_ratio numeric(5, 4) not null,
+          uploaded_at timestamptz not null default date_trunc('milliseconds', now()),
+          status text not null default 'pending',
+          unique (lab_id, id));
+        create table trace (
+          lab_id bigint not null,
+          run_id bigint not null,
+          samples bigint[] not null,
+          standards jsonb not null,
+          primary key (lab_id, run_id),
+          foreign key (lab_id, run_id) references run (lab_id, id))
+        """,
+    ),
   ]
 }

@@ -11,9 +11,11 @@ import server/http
 import ./access
 import ./database
 import ./labs
+import ./runs
 
 fn add_routes(edit router: http.Router<Text>) {
   labs.add_routes(edit router)
+  runs.add_routes(edit router)
   router.health("/healthz", () => true)
 }
 

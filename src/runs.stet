@@ -1,0 +1,94 @@
+// Instruments upload runs, and their lab reads them.
+import error
+import json { Json }
+import sql { Row }
+import server/db { Page, Tx }
+import server/http { Accepted }
+import server/owned
+import server/row
+import server/row_ids { Id }
+import server/verbs { Verbs }
+import ./access { Member, Runs }
+import ./labs { Name }
+import ./measure { Interval }
+import ./retention { Ladder, Standard }
+import ./signal { Count, Noise }
+import ./skim { SkimRatio }
+
+pub fn add_routes(edit router: http.Router<Text>) {
+  // The longest trace takes 15 MB, and more if it's indented.
+  router.with(http.Options { max_body: 32 << 20, cpu: 5s }, group => {
+    group.change("POST /runs", upload)
+  })
+
+  router.query("GET /runs", list_runs)
+  router.query("GET /runs/:id", show_run)
+}
+
+pub type Paging = owned.Wanted<1000>
+
+pub type Status = pending | integrated | failed
+pub Status is Json, Row
+
+pub data Run {
+  id: Id<Runs>,
+  name: Text?,
+  column: Text,
+  interval: Interval,
+  sample_count: Int,
+  noise: Noise,
+  skim_ratio: SkimRatio,
+  uploaded_at: Moment,
+  status: Status,
+}
+
+pub Run is Json { writes_null = true }
+
+pub Run is Row {
+  column as "column_name"
+  interval as "interval_seconds"
+}
+
+type Samples = List<Count> where 3 <= it.size <= signal.max_samples
+type Standards = List<Standard> where it.size <= 1000
+
+data Upload is Json {
+  name: Name?,
+  column: Name,
+  interval: Interval,
+  samples: Samples,
+  standards: Standards,
+  noise: Noise?,
+}
+
+// The run keeps the ratio that its lab has now, so a later change can't alter how it's split.
+fn upload(member: Member, edit tx: Tx, new: Upload) -> Accepted<Run> {
+  runs = access.runs_to_upload(member)
+  _ = error.check_field(
+    "standards",
+    Ladder.of(new.standards),
+    "must be two or more, whose indexes rise with their times",
+  )
+
+  noise = new.noise else signal.estimate_noise(new.samples)
+  skim_ratio = labs.show_lab(member, edit tx).skim_ratio
+  run = row.required(tx.execute_one<Run>("""
+    insert into {runs} (name, column_name, interval_seconds, sample_count, noise, skim_ratio)
+    values ({new.name}, {new.column}, {new.interval}, {new.samples.size}, {noise}, {skim_ratio})
+    returning *
+    """))
+
+  tx.execute("""
+    insert into {access.traces_to_upload(member)} (run_id, samples, standards)
+    values ({run.id}, {new.samples}::bigint[], {json.AsText(new.standards)})
+    """)
+  Accepted(run)
+}
+
+fn list_runs(member: Member, edit tx: Tx, paging: Paging) -> Page<Run> {
+  tx.page<Run>(access.runs(member), "id desc", paging.page())
+}
+
+pub fn show_run(member: Member, edit tx: Tx, id: Int) -> Run {
+  error.found(tx.find<Run>(access.runs(member), id))
+}
