@@ -143,3 +143,20 @@ pub fn traces_to_upload(member: Member) -> sql.Writable<Traces> {
 fn Member.require_instrument(self) {
   if @role != :instrument { fail error.forbidden("only an instrument may upload a run") }
 }
+
+// ## Peaks
+
+pub type Peaks {}
+
+Peaks is tables.OfTenant {
+  Tenant = LabKind
+  name = "peak"
+  tenant_column = "lab_id"
+}
+
+pub fn peaks(member: Member) -> sql.Rows<Peaks> { Peaks.readable(member.lab) }
+
+// These ask for no role, so package.stet lets only worker.stet call them.
+pub fn runs_for_job(lab: Lab) -> sql.Writable<Runs> { Runs.writable(lab) }
+pub fn traces_for_job(lab: Lab) -> sql.Rows<Traces> { Traces.readable(lab) }
+pub fn peaks_for_job(lab: Lab) -> sql.Writable<Peaks> { Peaks.writable(lab) }

@@ -1,6 +1,7 @@
 // The tables.
 import server/db
 import server/idempotency_sql
+import server/jobs_sql
 
 pub type Migrations {}
 
@@ -52,6 +53,31 @@ pub Migrations is db.Schema {
           standards jsonb not null,
           primary key (lab_id, run_id),
           foreign key (lab_id, run_id) references run (lab_id, id))
+        """,
+    ),
+    jobs_sql.create_calls_table,
+    db.step(
+      "create_peak",
+      """
+        alter table run add peak_count bigint, add failure text;
+        create table peak (
+          lab_id bigint not null,
+          run_id bigint not null,
+          number bigint not null,
+          parent bigint,
+          split text not null,
+          start_at bigint not null,
+          apex_at bigint not null,
+          end_at bigint not null,
+          retention_time float8 not null,
+          retention_index float8 not null,
+          area float8 not null,
+          height float8 not null,
+          tailing float8 not null,
+          primary key (lab_id, run_id, number),
+          foreign key (lab_id, run_id) references run (lab_id, id),
+          constraint apex_is_inside check (0 <= start_at and start_at < apex_at and apex_at < end_at),
+          constraint only_riders_have_parents check ((split = 'skim') = (parent is not null)))
         """,
     ),
   ]

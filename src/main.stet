@@ -12,10 +12,12 @@ import ./access
 import ./database
 import ./labs
 import ./runs
+import ./worker
 
 fn add_routes(edit router: http.Router<Text>) {
   labs.add_routes(edit router)
   runs.add_routes(edit router)
+  router.background(worker.run)
   router.health("/healthz", () => true)
 }
 

@@ -1,8 +1,11 @@
 // These tests run the real server beside an empty database, on a simulated network and clock.
 import json
 import keys { FakeKeys }
+import sim
+import sql
+import tasks
 import server/db { Schema }
-import server/scenarios { Reply, TestClient, anonymous, as_user }
+import server/scenarios { Reply, TestClient, anonymous, as_user, becomes_true, kill, start, wait }
 import server/test_db
 
 with scenarios
@@ -135,5 +138,109 @@ test "a retried upload is stored once, even if a reply is lost" {
     _ = simulate(only: [:lost_reply], () => instrument.post("/runs", run_body(rider_trace)))
     expect instrument.post("/runs", run_body(rider_trace)).status() == 202
     expect instrument.get("/runs").int_at("items.size") == 1
+  })
+}
+
+// ## Integration
+
+fn TestLab.wait_for(self, run_id: Int) -> Reply {
+  expect becomes_true(30m, () => @analyst.get("/runs/{run_id}").text_at("status") != "pending")
+  @analyst.get("/runs/{run_id}")
+}
+
+fn TestLab.add_run(self, samples: [Int], column: Str = "C18-B", name: Str? = none) -> Int {
+  run_id = @upload(samples, column, name).int_at("id")
+  expect @wait_for(run_id).text_at("status") == "integrated"
+  run_id
+}
+
+test "a run's peaks are found in the background, and stored" {
+  with_server(() => {
+    lab = add_lab()
+    run_id = lab.add_run(rider_trace)
+    expect lab.analyst.get("/runs/{run_id}").int_at("peak_count") == 2
+    expect lab.analyst.get("/runs/{run_id}/peaks").json_at("items.1")
+      == `{"number":2,"parent":1,"split":"skim","start":4,"apex":5,"end":6,"retention_time":2.5,`
+        + `"retention_index":875,"area":29.5,"height":59,"tailing":1}`
+
+    expect lab.analyst.get("/runs/{lab.add_run([5, 5, 5])}").int_at("peak_count") == 0
+    expect lab.analyst.get("/runs/99/peaks").status() == 404
+  })
+}
+
+test "a run is split by the ratio that its lab had when it was uploaded" {
+  with_server(() => {
+    lab = add_lab()
+    before = lab.upload(rider_trace).int_at("id")
+    expect lab.manager.put("/lab", `{"skim_ratio":0.099}`).status() == 200
+    after = lab.add_run(rider_trace)
+    _ = lab.wait_for(before)
+    expect lab.analyst.get("/runs/{before}/peaks").text_at("items.1.split") == "skim"
+    expect lab.analyst.get("/runs/{after}/peaks").text_at("items.1.split") == "drop"
+  })
+}
+
+test "an upload may say what its noise is" {
+  with_server(() => {
+    lab = add_lab()
+    body = run_body(rider_trace).replace(`"interval"`, `"noise":39,"interval"`)
+    expect lab.wait_for(lab.instrument.post("/runs", body).int_at("id")).int_at("peak_count") == 1
+  })
+}
+
+test "runs that are uploaded at once, while the ratio changes, each follow their own" {
+  with_server(() => {
+    lab = add_lab()
+    replies = tasks.map_index(5, i => {
+      if i == 2 { lab.manager.put("/lab", `{"skim_ratio":0}`) } else { lab.upload(rider_trace) }
+    })
+
+    expect replies.map(reply => Int(reply.status())) == [202, 202, 200, 202, 202]
+    for reply in replies {
+      if reply.status() != 202 { continue }
+      run = lab.wait_for(reply.int_at("id"))
+      peaks = lab.analyst.get("/runs/{run.int_at("id")}/peaks")
+      expect peaks.int_at("items.size") == 2
+      expect (peaks.text_at("items.1.split") == "drop") == (run.json_at("skim_ratio") == "0.0000")
+    }
+  })
+}
+
+test "whatever fails, an accepted run gets its peaks exactly once" {
+  set_time_limit(5m)
+  with_server(() => {
+    lab = add_lab()
+    uploaded = simulate(() => {
+      reply = lab.upload(rider_trace)
+      wait(2s)
+      reply
+    })
+
+    runs = lab.analyst.get("/runs")
+    if uploaded.end is :status(202) { expect runs.int_at("items.size") == 1 }
+    if runs.int_at("items.size") == 0 { return }
+
+    run_id = runs.int_at("items.0.id")
+    expect lab.wait_for(run_id).text_at("status") == "integrated"
+    expect lab.analyst.get("/runs/{run_id}/peaks").int_at("items.size") == 2
+  })
+}
+
+const damage_first_trace: Sql = """
+  create function damage() returns trigger language plpgsql as
+    $$ begin new.standards = '[]'; return new; end $$;
+  create trigger damage before insert on trace for each row when (new.run_id = 1)
+    execute function damage()
+  """
+
+test "a run that can never be integrated ends as failed, and holds up no other" {
+  sim.allow_panics(10)  // Each try panics at the damaged standards.
+  test_db.run(main, database.Migrations.steps, inserts: [damage_first_trace], () => {
+    lab = add_lab()
+    damaged = lab.upload(rider_trace).int_at("id")
+    _ = lab.add_run(rider_trace)
+    run = lab.wait_for(damaged)
+    expect run.text_at("status") == "failed" and run.text_at("failure") == "gave_up"
+    expect lab.analyst.get("/runs/{damaged}/peaks").int_at("items.size") == 0
   })
 }

@@ -10,10 +10,11 @@ import server/row_ids { Id }
 import server/verbs { Verbs }
 import ./access { Member, Runs }
 import ./labs { Name }
-import ./measure { Interval }
+import ./measure { Interval, Measured }
 import ./retention { Ladder, Standard }
 import ./signal { Count, Noise }
 import ./skim { SkimRatio }
+import ./worker { Failure }
 
 pub fn add_routes(edit router: http.Router<Text>) {
   // The longest trace takes 15 MB, and more if it's indented.
@@ -23,6 +24,7 @@ pub fn add_routes(edit router: http.Router<Text>) {
 
   router.query("GET /runs", list_runs)
   router.query("GET /runs/:id", show_run)
+  router.query("GET /runs/:id/peaks", list_peaks)
 }
 
 pub type Paging = owned.Wanted<1000>
@@ -40,6 +42,8 @@ pub data Run {
   skim_ratio: SkimRatio,
   uploaded_at: Moment,
   status: Status,
+  peak_count: Int?,  // Once it's integrated.
+  failure: Failure?,
 }
 
 pub Run is Json { writes_null = true }
@@ -82,6 +86,7 @@ fn upload(member: Member, edit tx: Tx, new: Upload) -> Accepted<Run> {
     insert into {access.traces_to_upload(member)} (run_id, samples, standards)
     values ({run.id}, {new.samples}::bigint[], {json.AsText(new.standards)})
     """)
+  worker.enqueue(edit tx, member.lab, run.id.value)
   Accepted(run)
 }
 
@@ -91,4 +96,9 @@ fn list_runs(member: Member, edit tx: Tx, paging: Paging) -> Page<Run> {
 
 pub fn show_run(member: Member, edit tx: Tx, id: Int) -> Run {
   error.found(tx.find<Run>(access.runs(member), id))
+}
+
+pub fn list_peaks(member: Member, edit tx: Tx, id: Int, paging: Paging) -> Page<Measured> {
+  run = show_run(member, edit tx, id)
+  tx.page<Measured>(access.peaks(member).where("run_id = {run.id}"), "number", paging.page())
 }

@@ -1,0 +1,101 @@
+// Integrates uploaded runs in the background, and stores their peaks.
+import error
+import json { Json }
+import sql { Row }
+import server/db { Tx }
+import server/jobs
+import server/jobs_sql { Outcome }
+import ./access { Lab }
+import ./integrate { Method }
+import ./measure { Interval, Measured, Trace }
+import ./retention { Ladder, Standard }
+import ./signal { Count, Noise }
+import ./skim { SkimRatio }
+
+// A real run has thousands at most. More means that its noise was taken for peaks.
+pub const max_peaks = 50_000
+
+// `gave_up` is for a run whose every try crashed or ran out of time.
+pub type Failure = too_many_peaks | gave_up
+pub Failure is Json, Row
+
+data Task { run_id: Int }
+Task is Json { is_saved = true }
+
+data Integrations {}
+
+Integrations is jobs_sql.Queue<Lab> {
+  name = "integrations"
+  Value = Task
+}
+
+// Call this in the transaction that stores the run, so that neither is saved without the other.
+pub fn enqueue(edit tx: Tx, lab: Lab, run_id: Int) {
+  Integrations {}.add(edit tx, lab, Task { run_id })
+}
+
+// The queue itself never gives up, so that a run is marked as failed and not left pending. Only a
+// few run at once, since each holds its whole trace in memory.
+pub fn run() {
+  options = jobs.Options { give_up: :not_ever, max_concurrent: 4 }
+  Integrations {}.run(:exact, try_to_integrate, save, options)
+}
+
+const tries = jobs.Options { give_up: :after_tries(10) }
+
+type Finding = peaks(List<Measured>) | too_many_peaks
+
+fn try_to_integrate(lab: Lab, job: jobs.Job<Task>) -> Outcome<Finding> {
+  jobs_sql.unless_given_up(job, tries, () => find(load(lab, job.value.run_id)))
+}
+
+data Stored is Row {
+  samples: List<Count>,
+  standards: json.AsText<List<Standard>>,
+  interval_seconds: Interval,
+  noise: Noise,
+  skim_ratio: SkimRatio,
+}
+
+fn load(lab: Lab, run_id: Int) -> Stored {
+  error.found(db.one<Stored>("""
+    select samples, standards, interval_seconds, noise, skim_ratio
+    from {access.runs_for_job(lab)} join {access.traces_for_job(lab)} on trace.run_id = run.id
+    where run.id = {run_id}
+    """))
+}
+
+fn find(take stored: Stored) -> Finding {
+  method = Method { noise: stored.noise, skim_ratio: stored.skim_ratio }
+  peaks = integrate.find_peaks(stored.samples, method)
+  if measure.count_all(peaks) > max_peaks { return :too_many_peaks }
+
+  ladder = Ladder.of(stored.standards.value) else panic("the upload checked the standards")
+  trace = Trace { samples: take stored.samples, interval: stored.interval_seconds, ladder }
+  :peaks(measure.measure_all(trace, peaks))
+}
+
+pub data StoredPeak is Row { run_id: Int, peak: Measured }
+
+// This is the transaction that ends the job, so a run's peaks appear once, and all together.
+fn save(lab: Lab, edit tx: Tx, task: Task, outcome: Outcome<Finding>) {
+  match outcome {
+    :answered(:peaks(peaks)) => {
+      rows = peaks.map(peak => StoredPeak { run_id: task.run_id, peak })
+      _ = tx.insert_all(access.peaks_for_job(lab), rows)
+      tx.must_change("""
+        update {access.runs_for_job(lab)} set status = 'integrated', peak_count = {peaks.size}
+        where id = {task.run_id}
+        """)
+    }
+    :answered(:too_many_peaks) => mark_failed(lab, edit tx, task, :too_many_peaks)
+    :unknown => mark_failed(lab, edit tx, task, :gave_up)
+  }
+}
+
+fn mark_failed(lab: Lab, edit tx: Tx, task: Task, failure: Failure) {
+  tx.must_change("""
+    update {access.runs_for_job(lab)} set status = 'failed', failure = {failure}
+    where id = {task.run_id}
+    """)
+}
