@@ -61,7 +61,7 @@ pub fn all_accounts(admin: Staff<Text>) -> sql.Writable<Accounts, sql.Everyone> 
 }
 
 // A caller who has an account in a lab.
-pub check Member { pub readonly lab: Lab, role: Role }
+pub check Member { pub readonly lab: Lab, account: auth.Owner, role: Role }
 
 pub Member is verbs.Caller<Text> {
   checks = ["member"]
@@ -70,7 +70,7 @@ pub Member is verbs.Caller<Text> {
     if by.role == admin_rank { fail error.forbidden("the admin belongs to no lab") }
     lab_id = error.found(tx.one<Int>("select lab_id from {Accounts.rows_naming(by.owner())}"))
     (lab, found) = Accounts.admit_in(edit tx, by.owner(), "{lab_id}", lock: false)
-    Member { lab, role: found.role }
+    Member { lab, account: by.owner(), role: found.role }
   }
 }
 
@@ -160,3 +160,24 @@ pub fn peaks(member: Member) -> sql.Rows<Peaks> { Peaks.readable(member.lab) }
 pub fn runs_for_job(lab: Lab) -> sql.Writable<Runs> { Runs.writable(lab) }
 pub fn traces_for_job(lab: Lab) -> sql.Rows<Traces> { Traces.readable(lab) }
 pub fn peaks_for_job(lab: Lab) -> sql.Writable<Peaks> { Peaks.writable(lab) }
+
+// ## Saved filters
+
+pub type SavedFilters {}
+
+SavedFilters is tables.OfAuthor {
+  Tenant = LabKind
+  name = "saved_filter"
+  tenant_column = "lab_id"
+  author_column = "owner_id"
+}
+
+pub SavedFilters is row_ids.Table {
+  Key = Int
+  fn column() -> row_ids.Column { SavedFilters.whole().ids_in("id") }
+}
+
+pub fn own_filters(member: Member) -> sql.Writable<SavedFilters> {
+  if member.role == :instrument { fail error.forbidden("an instrument has no filters") }
+  SavedFilters.mine(member.lab, member.account)
+}

@@ -80,5 +80,19 @@ pub Migrations is db.Schema {
           constraint only_riders_have_parents check ((split = 'skim') = (parent is not null)))
         """,
     ),
+    db.step(
+      "create_saved_filter",
+      """
+        alter table account add unique (lab_id, id);
+        create table saved_filter (
+          id bigserial primary key,
+          lab_id bigint not null,
+          owner_id bigint not null,
+          name text not null,
+          expression text not null,
+          unique (lab_id, owner_id, name),
+          foreign key (lab_id, owner_id) references account (lab_id, id))
+        """,
+    ),
   ]
 }

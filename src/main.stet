@@ -2,6 +2,8 @@
 // copies can share the database. NOTES.md lists the rules that must always hold.
 
 import cores
+import error
+import json
 import keys
 import settings
 import system
@@ -11,14 +13,28 @@ import server/http
 import ./access
 import ./database
 import ./labs
+import ./query
 import ./runs
+import ./saved
 import ./worker
 
 fn add_routes(edit router: http.Router<Text>) {
   labs.add_routes(edit router)
   runs.add_routes(edit router)
+  saved.add_routes(edit router)
   router.background(worker.run)
   router.health("/healthz", () => true)
+}
+
+// The library's errors, with a refused name and its position as fields of their own.
+fn error_response(request: http.Request, failure: error.Error) -> http.Response {
+  (name, position) = query.unknown_column(failure) else return http.json_errors(request, failure)
+  body = json.object()
+    .put("error", failure.public_message())
+    .put("code", failure.client_code())
+    .put("name", name)
+    .put("position", position)
+  http.json(400, body.finish())
 }
 
 // HOSTS lists the names that the server answers to, and DATABASE_URL names the database.
@@ -50,7 +66,7 @@ fn main() {
         port,
         http_config,
         request => access.sign_in(request, admin_token),
-        http.json_errors,
+        error_response,
         add_routes,
       )
     }

@@ -5,7 +5,9 @@ import sim
 import sql
 import tasks
 import server/db { Schema }
-import server/scenarios { Reply, TestClient, anonymous, as_user, becomes_true, kill, start, wait }
+import server/scenarios {
+  Reply, TestClient, anonymous, as_user, becomes_true, kill, move_clock, start, wait,
+}
 import server/test_db
 
 with scenarios
@@ -239,8 +241,116 @@ test "a run that can never be integrated ends as failed, and holds up no other" 
     lab = add_lab()
     damaged = lab.upload(rider_trace).int_at("id")
     _ = lab.add_run(rider_trace)
+
+    // This skips the waits between its tries.
+    for _ in 0..10 {
+      move_clock(10m)
+      wait(1s)
+    }
+
     run = lab.wait_for(damaged)
     expect run.text_at("status") == "failed" and run.text_at("failure") == "gave_up"
     expect lab.analyst.get("/runs/{damaged}/peaks").int_at("items.size") == 0
+  })
+}
+
+// ## Saved filters
+
+const spec_filter: Str = `area >= 5000 and tailing > 1.8 and run.column = "C18-B"`
+
+fn filter_body(name: Str, expression: Str) -> Text {
+  json.object().put("name", name).put("expression", expression).finish()
+}
+
+fn TestLab.save(self, expression: Str, name: Str = "mine") -> Reply {
+  @analyst.post("/filters", filter_body(name, expression))
+}
+
+test "an analyst saves, changes and deletes filters, which nobody else sees" {
+  with_server(() => {
+    lab = add_lab()
+    path = "/filters/{lab.save(spec_filter, "tailers").int_at("id")}"
+    expect lab.analyst.get(path).text_at("expression") == spec_filter
+    expect lab.manager.get(path).status() == 404 and lab.manager.delete(path).status() == 404
+    expect lab.manager.put(path, filter_body("taken", "true")).status() == 404
+    expect lab.instrument.post("/filters", filter_body("tailers", "true")).status() == 403
+
+    expect lab.save("true", "all").status() == 201
+    expect lab.save("true", "tailers").text_at("code") == "name_taken"
+    expect lab.analyst.put(path, filter_body("all", "true")).text_at("code") == "name_taken"
+    expect lab.manager.post("/filters", filter_body("tailers", "true")).status() == 201
+
+    expect lab.analyst.put(path, filter_body("tailers", "tailing > 2")).status() == 200
+    expect lab.analyst.get("/filters").text_at("items.1.expression") == "tailing > 2"
+    expect lab.analyst.delete(path).status() == 204 and lab.analyst.get(path).status() == 404
+  })
+}
+
+test "a name that isn't a stored column is refused, with its position" {
+  with_server(() => {
+    lab = add_lab()
+    path = "/filters/{lab.save("true", "kept").int_at("id")}"
+    for (expression, name, position) in [
+      ("width > 3", "width", 0),
+      ("area >= 5000 and tail > 1.8 and width > 3", "tail", 17),
+      (`run.column = "colum" or run.colum = "x"`, "run.colum", 24),
+      (`run.name = "é" and Area > 1`, "Area", 20),
+      ("true or area > lab_id", "lab_id", 15),
+      ("run.lab_id = 1", "run.lab_id", 0),
+      ("column_name = 1", "column_name", 0),
+      ("column = 1", "column", 0),
+      ("not run = null", "run", 4),
+      ("area.x = 1", "area.x", 0),
+      ("run.id.any()", "run.id", 0),
+      ("`run.column` = 1", "`run.column`", 0),
+      ("area > 1 and run.any(area > 1)", "area", 21),
+      ("area > ^height", "^height", 7),
+      ("area > $height", "$height", 7),
+    ] {
+      for refused in [
+        lab.save(expression),
+        lab.analyst.put(path, filter_body("kept", expression)),
+      ] {
+        expect refused.status() == 400 and refused.text_at("code") == "unknown_column"
+        expect refused.text_at("name") == name and refused.int_at("position") == position
+      }
+    }
+
+    expect lab.analyst.get("/filters").int_at("items.size") == 1
+    expect lab.analyst.get(path).text_at("expression") == "true"
+  })
+}
+
+test "a filter that can't be run is refused" {
+  with_server(() => {
+    lab = add_lab()
+    expect lab.save("area >= and").status() == 400
+    expect lab.save("area >= 5 5").text_at("error").ends_with("at byte 10")
+    for expression in ["", `area = "large"`, "area", "run.column > 5", "split = \"\u{0}\""] {
+      expect lab.save(expression).status() == 400
+    }
+  })
+}
+
+test "of two filters that are saved at once under one name, one is refused" {
+  with_server(() => {
+    lab = add_lab()
+    statuses = tasks.map_index(2, i => lab.save("area > {i}").status())
+    expect statuses.has(201) and statuses.has(409)
+  })
+}
+
+test "an analyst may keep a thousand filters" {
+  nearly_full: Sql = """
+    insert into lab values (100, 'old', 0.1);
+    insert into account values (100, 100, 'ann', 'analyst');
+    insert into saved_filter (lab_id, owner_id, name, expression)
+      select 100, 100, n::text, 'true' from generate_series(1, 999) n
+    """
+  test_db.run(main, database.Migrations.steps, inserts: [nearly_full], () => {
+    ann = with_token("ann", admin().post("/accounts/100/token", "").text_at("token"))
+    statuses =
+      tasks.map_index(2, i => ann.post("/filters", filter_body("new {i}", "true")).status())
+    expect statuses.has(201) and statuses.has(409)
   })
 }
