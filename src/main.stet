@@ -13,6 +13,7 @@ import server/http
 import ./access
 import ./database
 import ./labs
+import ./matches
 import ./query
 import ./runs
 import ./saved
@@ -22,6 +23,7 @@ fn add_routes(edit router: http.Router<Text>) {
   labs.add_routes(edit router)
   runs.add_routes(edit router)
   saved.add_routes(edit router)
+  matches.add_routes(edit router)
   router.background(worker.run)
   router.health("/healthz", () => true)
 }

@@ -354,3 +354,56 @@ test "an analyst may keep a thousand filters" {
     expect statuses.has(201) and statuses.has(409)
   })
 }
+
+// ## Running a filter
+
+// One peak, whose area is 400 times `scale` and whose tailing factor is 2.
+fn tailing_trace(scale: Int) -> List<Int> {
+  [0, 100, 200, 166, 134, 100, 66, 34, 0].map(level => level * scale)
+}
+
+// Each peak on a page, as run.number.
+fn peaks_in(page: Reply) -> List<Text> {
+  List.filled_by(page.int_at("items.size"), i => {
+    "{page.int_at("items.{i}.run_id")}.{page.int_at("items.{i}.number")}"
+  })
+}
+
+test "a saved filter finds its own lab's peaks, and more of them as runs arrive" {
+  with_server(() => {
+    (lab, other) = (add_lab(), add_lab("other"))
+    path = "/filters/{lab.save(spec_filter).int_at("id")}/peaks"
+    expect peaks_in(lab.analyst.get(path)).is_empty()
+
+    _ = lab.add_run(tailing_trace(13))
+    _ = lab.add_run(tailing_trace(12))  // Too small.
+    _ = lab.add_run(tailing_trace(13), "C8")
+    _ = lab.add_run([0, 9000, 18000, 9000, 0])  // It doesn't tail.
+    _ = other.add_run(tailing_trace(13))
+    expect peaks_in(lab.analyst.get(path)) == ["1.1"]
+
+    _ = lab.add_run(tailing_trace(20))
+    expect peaks_in(lab.analyst.get(path)) == ["1.1", "6.1"]
+    expect lab.analyst.get(path).int_at("items.1.area") == 8000
+    expect lab.manager.get(path).status() == 404
+  })
+}
+
+test "sorted pages have each match once, with ties and with a run that arrives meanwhile" {
+  with_server(() => {
+    lab = add_lab()
+    for column in ["b", "a", "c"] { _ = lab.add_run(rider_trace, column) }
+    path = "/filters/{lab.save("true").int_at("id")}/peaks"
+    expect peaks_in(lab.analyst.get("{path}?sort=run.column,-number&limit=3"))
+      == ["2.2", "2.1", "1.2"]
+
+    first = lab.analyst.get("{path}?sort=-area&limit=2")
+    _ = lab.add_run(tailing_trace(20))
+    rest = lab.analyst.get("{path}?sort=-area&after={first.text_at("next")}")
+    expect peaks_in(first) + peaks_in(rest) == ["3.1", "2.1", "1.1", "3.2", "2.2", "1.2"]
+
+    for bad in ["sort=width", "sort=lab_id", "sort=run", "sort=,", "after=x", "limit=0"] {
+      expect lab.analyst.get("{path}?{bad}").status() == 400
+    }
+  })
+}

@@ -1,0 +1,32 @@
+// Runs a saved filter on the peaks that its lab has now.
+import filters { Filter }
+import server/db { Tx }
+import server/http
+import server/verbs { Verbs }
+import ./access { Member }
+import ./query
+import ./runs { Paging }
+import ./saved
+
+pub fn add_routes(edit router: http.Router<Text>) {
+  router.query("GET /filters/:id/peaks", list_matches)
+}
+
+// Such as `-area,run.column`. Ties go by run and then by peak, in the direction of the last key.
+data Order is http.Query { sort: Text = "" }
+
+fn load_filter(member: Member, edit tx: Tx, id: Int) -> Filter {
+  query.parse(saved.show_filter(member, edit tx, id).expression)
+}
+
+fn list_matches(
+  member: Member,
+  edit tx: Tx,
+  id: Int,
+  order: Order,
+  paging: Paging,
+) -> http.Response {
+  matching =
+    query.in_database(member, load_filter(member, edit tx, id), filters.parse_sort(order.sort))
+  http.json(200, matching.record_page_in(edit tx, paging.page()).json(filters.write_json))
+}
