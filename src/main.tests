@@ -1,6 +1,7 @@
 // These tests run the real server beside an empty database, on a simulated network and clock.
 import json
 import keys { FakeKeys }
+import random
 import sim
 import sql
 import tasks
@@ -326,7 +327,14 @@ test "a filter that can't be run is refused" {
     lab = add_lab()
     expect lab.save("area >= and").status() == 400
     expect lab.save("area >= 5 5").text_at("error").ends_with("at byte 10")
-    for expression in ["", `area = "large"`, "area", "run.column > 5", "split = \"\u{0}\""] {
+    for expression in [
+      "",
+      "area < 1e400",
+      `area = "large"`,
+      "area",
+      "run.column > 5",
+      "split = \"\u{0}\"",
+    ] {
       expect lab.save(expression).status() == 400
     }
   })
@@ -357,7 +365,7 @@ test "an analyst may keep a thousand filters" {
 
 // ## Running a filter
 
-// One peak, whose area is 400 times `scale` and whose tailing factor is 2.
+// One peak, whose area is 400 times `scale` and whose tailing factor is about 2.
 fn tailing_trace(scale: Int) -> List<Int> {
   [0, 100, 200, 166, 134, 100, 66, 34, 0].map(level => level * scale)
 }
@@ -404,6 +412,139 @@ test "sorted pages have each match once, with ties and with a run that arrives m
 
     for bad in ["sort=width", "sort=lab_id", "sort=run", "sort=,", "after=x", "limit=0"] {
       expect lab.analyst.get("{path}?{bad}").status() == 400
+    }
+  })
+}
+
+// ## The database and memory agree
+
+// Returns the runs' ids. They have nulls, every kind of split, and texts that SQL treats specially.
+fn TestLab.add_varied_runs(self) -> List<Int> {
+  [
+    @add_run(rider_trace, "C18-B", "Batch 1"),
+    @add_run([0, 100, 60, 40, 50, 80, 0], "c18-b"),
+    @add_run(tailing_trace(13), "50%_É\\", "é'"),
+  ]
+}
+
+// Returns the peaks that the database finds, which have to be those that match in memory. Returns
+// none if the filter can't be saved.
+fn TestLab.agreed_matches(self, filter_id: Int, run_ids: [Int], expression: Str) -> List<Text>? {
+  saved = @analyst.put("/filters/{filter_id}", filter_body("mine", expression))
+  if saved.status() == 400 { return none }
+  expect saved.status() == 200
+
+  var in_memory = List<Text>()
+  for run_id in run_ids {
+    checked = @analyst.get("/filters/{filter_id}/runs/{run_id}")
+    for i in 0..checked.int_at("items.size") {
+      if checked.json_at("items.{i}.matches") == "true" { in_memory.push("{run_id}.{i + 1}") }
+    }
+  }
+
+  expect peaks_in(@analyst.get("/filters/{filter_id}/peaks")) == in_memory
+  in_memory
+}
+
+test "the database and memory agree on nulls, ties, odd texts and extreme numbers" {
+  set_time_limit(2m)
+  with_server(() => {
+    lab = add_lab()
+    (run_ids, filter_id) = (lab.add_varied_runs(), lab.save("true").int_at("id"))
+    for (expression, wanted) in [
+      (spec_filter, 0),
+      ("parent = null", 4),
+      ("parent != 1", 4),
+      ("not parent < 5", 4),
+      ("run.name = null", 2),
+      (`run.name != "Batch 1"`, 3),
+      (`not run.name = "Batch 1"`, 3),
+      ("tailing = 1.157895", 1),
+      ("tailing > 1.157895 and tailing < 1.1578950000000001", 0),
+      ("area in (29.5, 65, 5200)", 3),
+      ("area < 1e308 and area > -1e308 and area > 1e-320", 5),
+      ("number < 99999999999999999999 and number > 1.5", 2),
+      ("run.skim_ratio = 0.1 and run.skim_ratio < run.interval", 5),
+      (`run.column = "C18-B"`, 2),
+      (`run.column contains "c18"`, 4),
+      (`run.column contains "%_"`, 1),
+      (`run.column like "50__É\\"`, 1),
+      (`run.column contains "é"`, 0),
+      (`run.column < "a"`, 3),
+      (`run.name = "é'"`, 1),
+      ("run.uploaded_at > 2027-03-01 and run.uploaded_at < 2027-03-02T00:00:00+01:00", 5),
+      ("run.any(peak_count = ^number and ^run.id = id)", 3),
+      ("run.sample_count > end and run.any()", 5),
+    ] {
+      expect lab.agreed_matches(filter_id, run_ids, expression)?.size == wanted
+    }
+  })
+}
+
+// A column that's read from the wrong field in memory would differ from its stored value.
+test "every column has the same value in the database and in memory" {
+  set_time_limit(2m)
+  with_server(() => {
+    lab = add_lab()
+    (run_ids, filter_id) = (lab.add_varied_runs(), lab.save("true").int_at("id"))
+    (run, peaks) = (lab.analyst.get("/runs/1"), lab.analyst.get("/filters/{filter_id}/peaks"))
+    for name in query.column_names() {
+      value = match name.strip_prefix("run.") {
+        some("uploaded_at") => run.text_at("uploaded_at")
+        some(of_run) => run.json_at(of_run)
+        none => peaks.json_at("items.1.{name}")
+      }
+
+      expect lab.agreed_matches(filter_id, run_ids, "{name} = {value}")?.has("1.2") == true
+    }
+  })
+}
+
+fn pick(edit rng: random.Rng, choices: [Text]) -> Text {
+  copy (rng.choice(choices) else panic("there are choices"))
+}
+
+const numbers: List<Text> = [
+  "number", "parent", "apex", "area", "height", "tailing", "retention_index", "run.id",
+  "run.interval", "run.skim_ratio", "run.peak_count", "1", "2", "0.1", "0.5", "29.5", "875",
+  "-1e30",
+]
+
+const texts: List<Text> = [
+  "split",
+  "run.name",
+  "run.column",
+  "run.failure",
+  `"skim"`,
+  `"C18-B"`,
+  `"b"`,
+  `"%"`,
+  `"_18%"`,
+  `""`,
+]
+
+fn random_filter(edit rng: random.Rng, depth: Int) -> Text {
+  orders: List<Text> = ["=", "!=", "<", "<=", ">", ">="]
+  searches: List<Text> = ["contains", "starts_with", "like", "not like"]
+  match rng.below(if depth == 0 { 4 } else { 8 }) {
+    0 => "{pick(edit rng, numbers)} {pick(edit rng, orders)} {pick(edit rng, numbers)}"
+    1 => "{pick(edit rng, texts)} {pick(edit rng, orders + searches)} {pick(edit rng, texts)}"
+    2 => "{pick(edit rng, numbers + texts)} {pick(edit rng, orders[..2])} null"
+    3 => "{pick(edit rng, numbers)} {pick(edit rng, ["in", "not in"])} (1, 0.5, 59)"
+    4 => "not ({random_filter(edit rng, depth - 1)})"
+    5 => "({random_filter(edit rng, depth - 1)}) and ({random_filter(edit rng, depth - 1)})"
+    else => "({random_filter(edit rng, depth - 1)}) or ({random_filter(edit rng, depth - 1)})"
+  }
+}
+
+test "the database and memory agree on random filters" {
+  set_time_limit(2m)
+  with_server(() => {
+    lab = add_lab()
+    (run_ids, filter_id) = (lab.add_varied_runs(), lab.save("true").int_at("id"))
+    var rng = random.new(1)
+    for _ in 0..200 {
+      expect lab.agreed_matches(filter_id, run_ids, random_filter(edit rng, 2)) is not none
     }
   })
 }

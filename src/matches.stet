@@ -1,15 +1,18 @@
 // Runs a saved filter on the peaks that its lab has now.
 import filters { Filter }
-import server/db { Tx }
+import json { Json }
+import server/db { Page, Tx }
 import server/http
 import server/verbs { Verbs }
 import ./access { Member }
+import ./measure { Measured }
 import ./query
 import ./runs { Paging }
 import ./saved
 
 pub fn add_routes(edit router: http.Router<Text>) {
   router.query("GET /filters/:id/peaks", list_matches)
+  router.query("GET /filters/:id/runs/:run_id", check_run)
 }
 
 // Such as `-area,run.column`. Ties go by run and then by peak, in the direction of the last key.
@@ -29,4 +32,17 @@ fn list_matches(
   matching =
     query.in_database(member, load_filter(member, edit tx, id), filters.parse_sort(order.sort))
   http.json(200, matching.record_page_in(edit tx, paging.page()).json(filters.write_json))
+}
+
+data Checked is Json { peak: Measured, matches: Bool }
+
+// Lists all of one run's peaks, and matches each against the filter in memory.
+fn check_run(member: Member, edit tx: Tx, id: Int, run_id: Int, paging: Paging) -> Page<Checked> {
+  filter = load_filter(member, edit tx, id)
+  run = runs.show_run(member, edit tx, run_id)
+  peaks = runs.list_peaks(member, edit tx, run_id, paging)
+  Page {
+    items: peaks.items.map(peak => Checked { peak, matches: query.matches(filter, run, peak) }),
+    next: peaks.next,
+  }
 }

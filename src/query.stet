@@ -1,9 +1,12 @@
-// What a filter may name, and how it's run on a lab's peaks.
+// What a filter may name, and how it's run on a lab's peaks, in the database or in memory.
+import decimal
 import error
-import filters { Filter, Sort }
+import filters { Filter, Sort, Value }
 import server/db_query { FieldOf, Query }
 import ./access { Member, Peaks, Runs }
+import ./measure { Measured }
 import ./names { Mention }
+import ./runs { Run }
 
 // ## Columns
 
@@ -38,6 +41,11 @@ fn run_columns() -> List<FieldOf<Runs>> {
     db_query.column("peak_count", :int),
     db_query.column("failure", :text),
   ]
+}
+
+// Every name that a filter may use.
+pub fn column_names() -> List<Text> {
+  peak_columns().map(column => copy column.name) + run_columns().map(column => "run.{column.name}")
 }
 
 fn is_stored(mention: Mention) -> Bool {
@@ -96,5 +104,61 @@ fn table_for(member: Member, name: Str) -> db_query.Table {
     )
     "run" => db_query.table(access.runs(member), fields: run_columns(), rule: filters.everything())
     else => panic("only these tables are named")
+  }
+}
+
+// ## In memory
+
+// Whether a peak of this run passes a filter that `parse` and `in_database` have accepted.
+pub fn matches(filter: Filter, run: Run, peak: Measured) -> Bool {
+  evaluate(filter, run, peak, depth: 0) else panic("an accepted filter can be decided for any peak")
+}
+
+// `depth` is how many relations have been followed. Every relation leads to the peak's one run.
+fn evaluate(filter: Filter, run: Run, peak: Measured, depth: Int) -> Bool? {
+  filter.evaluate(
+    name => {
+      if name.levels_up == depth {
+        peak_value(run, peak, name.text)
+      } else {
+        run_value(run, name.text)
+      }
+    },
+    (_, inner) => evaluate(inner, run, peak, depth + 1),
+  )
+}
+
+fn peak_value(run: Run, peak: Measured, name: Str) -> Value? {
+  match name {
+    "run_id" => :int(run.id.value)
+    "number" => :int(peak.number)
+    "parent" => if peak.parent is some(number) { :int(number) } else { :null }
+    "split" => :text(peak.split.name)
+    "start" => :int(peak.start)
+    "apex" => :int(peak.apex)
+    "end" => :int(peak.end)
+    "retention_time" => :float(peak.retention_time)
+    "retention_index" => :float(peak.retention_index)
+    "area" => :float(peak.area)
+    "height" => :float(peak.height)
+    "tailing" => :float(peak.tailing)
+    else => none
+  }
+}
+
+fn run_value(run: Run, name: Str) -> Value? {
+  match name {
+    "id" => :int(run.id.value)
+    "name" => if run.name is some(text) { :text(text) } else { :null }
+    "column" => :text(run.column)
+    "interval" => :float(run.interval)
+    "sample_count" => :int(run.sample_count)
+    "noise" => :int(run.noise)
+    "skim_ratio" => :decimal(decimal.Unbounded.of(run.skim_ratio))
+    "uploaded_at" => :time(run.uploaded_at)
+    "status" => :text(run.status.name)
+    "peak_count" => if run.peak_count is some(count) { :int(count) } else { :null }
+    "failure" => if run.failure is some(failure) { :text(failure.name) } else { :null }
+    else => none
   }
 }
