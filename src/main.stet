@@ -12,6 +12,7 @@ import server/db { Db }
 import server/http
 import ./access
 import ./database
+import ./download { Spool }
 import ./labs
 import ./matches
 import ./query
@@ -24,6 +25,7 @@ fn add_routes(edit router: http.Router<Text>) {
   runs.add_routes(edit router)
   saved.add_routes(edit router)
   matches.add_routes(edit router)
+  download.add_routes(edit router)
   router.background(worker.run)
   router.health("/healthz", () => true)
 }
@@ -49,6 +51,7 @@ fn main() {
     fail config.invalid("ADMIN_TOKEN", "it's under 16 bytes, so it could be guessed")
   }
 
+  spool = Spool { folder: settings.path("DATA") else "data" }
   http_config = http.Config { max_body: 65_536, staff_role: access.admin_rank }
 
   // Check the settings first, since a migration can't be undone.
@@ -62,7 +65,7 @@ fn main() {
   // Up to four cores serve requests. They share what's created above, and the database's
   // connections.
   cores.each(config.core_count(port), _ => {
-    with Db = opened {
+    with Db = opened, settings.Given = settings.give(spool) {
       http.serve(
         host,
         port,

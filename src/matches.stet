@@ -16,9 +16,9 @@ pub fn add_routes(edit router: http.Router<Text>) {
 }
 
 // Such as `-area,run.column`. Ties go by run and then by peak, in the direction of the last key.
-data Order is http.Query { sort: Text = "" }
+pub data Order is http.Query { sort: Text = "" }
 
-fn load_filter(member: Member, edit tx: Tx, id: Int) -> Filter {
+pub fn load_filter(member: Member, edit tx: Tx, id: Int) -> Filter {
   query.parse(saved.show_filter(member, edit tx, id).expression)
 }
 

@@ -43,9 +43,11 @@ fn run_columns() -> List<FieldOf<Runs>> {
   ]
 }
 
+pub fn peak_column_names() -> List<Text> { peak_columns().map(column => copy column.name) }
+
 // Every name that a filter may use.
 pub fn column_names() -> List<Text> {
-  peak_columns().map(column => copy column.name) + run_columns().map(column => "run.{column.name}")
+  peak_column_names() + run_columns().map(column => "run.{column.name}")
 }
 
 fn is_stored(mention: Mention) -> Bool {
