@@ -6,9 +6,10 @@ import sql { Row }
 import server/db
 import server/exports
 import server/http
+import server/row_ids { Id }
 import server/sheets
 import server/verbs { Verbs }
-import ./access { Member }
+import ./access { Member, SavedFilters }
 import ./matches { Order }
 import ./query
 
@@ -19,13 +20,13 @@ pub fn add_routes(edit router: http.Router<Text>) {
   router.with(exports.long, group => group.stream("GET /filters/:id/peaks.csv", send_sheet))
 }
 
-fn send_sheet(member: Member, edit out: http.Stream, id: Int, order: Order) {
+fn send_sheet(member: Member, edit out: http.Stream, id: Id<SavedFilters>, order: Order) {
   filter = db.snapshot(tx => matches.load_filter(member, edit tx, id))
   matching = query.in_database(member, filter, filters.parse_sort(order.sort))
   exports.send_with(
     settings.Given<Spool>.get().folder,
     member.account_id(),
-    exports.File { name: "peaks-{id}.csv", content_type: sheets.content_type },
+    exports.File { name: "peaks-{id.value}.csv", content_type: sheets.content_type },
     spool => {
       var sheet = csv.Writer.for_people(',', [:words, :words])
       columns = query.peak_column_names()

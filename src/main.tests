@@ -6,6 +6,7 @@ import random
 import sim
 import sql
 import tasks
+import server/access_test { Customer }
 import server/db { Schema }
 import server/scenarios {
   Reply, TestClient, anonymous, as_user, becomes_true, kill, move_clock, start, wait,
@@ -65,6 +66,8 @@ test "only the admin hands out tokens, and a new token ends the last one" {
     expect admin().get("/lab").status() == 403
     expect admin().post("/labs/99/accounts", `{"name":"x","role":"analyst"}`).status() == 404
     expect lab.manager.post("/accounts/1/token", "").status() == 403
+    expect lab.manager.post("/labs", `{"name":"x"}`).status() == 403
+    expect lab.manager.post("/labs/1/accounts", `{"name":"x","role":"analyst"}`).status() == 403
     expect admin().post("/accounts/1/token", "").status() == 201
     expect lab.instrument.get("/lab").status() == 401
   })
@@ -579,4 +582,42 @@ test "a spreadsheet of no matches has just its header" {
     lab = add_lab()
     expect cells_in(lab.analyst.get("/filters/{lab.save("true").int_at("id")}/peaks.csv")).size == 1
   })
+}
+
+// ## Labs are kept apart
+
+fn set_up_lab(name: Str) -> Customer {
+  lab = add_lab(name)
+
+  // Each lab's peaks have sizes of their own, so that they can't be taken for another's.
+  traces = [rider_trace.map(level => level * lab.id), tailing_trace(13 * lab.id)]
+  run_ids = traces.map(trace => lab.add_run(trace, "{name} column", "{name} run"))
+  for client in [lab.manager, lab.analyst] {
+    id = client.post("/filters", filter_body("{name} all", "true")).int_at("id")
+    _ = client.post("/filters", filter_body("{name} tailers", spec_filter))
+    _ = client.put("/filters/{id}", filter_body("{name} any", "area > 0"))
+    for run_id in run_ids { _ = client.get("/filters/{id}/runs/{run_id}") }
+    for list in ["/runs", "/filters", "/filters/{id}/peaks"] {
+      _ = client.get("{list}?after={client.get("{list}?limit=1").text_at("next")}")
+    }
+  }
+
+  Customer {
+    people: [lab.manager, lab.analyst, lab.instrument],
+    refused: [
+      (lab.analyst, "PUT /lab"),
+      (lab.analyst, "POST /runs"),
+      (lab.instrument, "PUT /lab"),
+      (lab.instrument, "GET POST PUT DELETE /filters/*"),
+    ],
+  }
+}
+
+// This finds each route by itself, and fails if one lab can see or change another's data.
+test "each route keeps labs apart" {
+  set_time_limit(5m)
+  access_test.run(with_server, set_up_lab, [
+    :untested("/labs/*"),  // Only the admin can call these.
+    :untested("/accounts/*"),
+  ])
 }

@@ -3,8 +3,9 @@ import filters { Filter }
 import json { Json }
 import server/db { Page, Tx }
 import server/http
+import server/row_ids { Id }
 import server/verbs { Verbs }
-import ./access { Member }
+import ./access { Member, Runs, SavedFilters }
 import ./measure { Measured }
 import ./query
 import ./runs { Paging }
@@ -18,14 +19,14 @@ pub fn add_routes(edit router: http.Router<Text>) {
 // Such as `-area,run.column`. Ties go by run and then by peak, in the direction of the last key.
 pub data Order is http.Query { sort: Text = "" }
 
-pub fn load_filter(member: Member, edit tx: Tx, id: Int) -> Filter {
+pub fn load_filter(member: Member, edit tx: Tx, id: Id<SavedFilters>) -> Filter {
   query.parse(saved.show_filter(member, edit tx, id).expression)
 }
 
 fn list_matches(
   member: Member,
   edit tx: Tx,
-  id: Int,
+  id: Id<SavedFilters>,
   order: Order,
   paging: Paging,
 ) -> http.Response {
@@ -37,7 +38,13 @@ fn list_matches(
 data Checked is Json { peak: Measured, matches: Bool }
 
 // Lists all of one run's peaks, and matches each against the filter in memory.
-fn check_run(member: Member, edit tx: Tx, id: Int, run_id: Int, paging: Paging) -> Page<Checked> {
+fn check_run(
+  member: Member,
+  edit tx: Tx,
+  id: Id<SavedFilters>,
+  run_id: Id<Runs>,
+  paging: Paging,
+) -> Page<Checked> {
   filter = load_filter(member, edit tx, id)
   run = runs.show_run(member, edit tx, run_id)
   peaks = runs.list_peaks(member, edit tx, run_id, paging)

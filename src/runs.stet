@@ -94,11 +94,11 @@ fn list_runs(member: Member, edit tx: Tx, paging: Paging) -> Page<Run> {
   tx.page<Run>(access.runs(member), "id desc", paging.page())
 }
 
-pub fn show_run(member: Member, edit tx: Tx, id: Int) -> Run {
+pub fn show_run(member: Member, edit tx: Tx, id: Id<Runs>) -> Run {
   error.found(tx.find<Run>(access.runs(member), id))
 }
 
-pub fn list_peaks(member: Member, edit tx: Tx, id: Int, paging: Paging) -> Page<Measured> {
+pub fn list_peaks(member: Member, edit tx: Tx, id: Id<Runs>, paging: Paging) -> Page<Measured> {
   run = show_run(member, edit tx, id)
   tx.page<Measured>(access.peaks(member).where("run_id = {run.id}"), "number", paging.page())
 }

@@ -52,11 +52,11 @@ fn list_filters(member: Member, edit tx: Tx, paging: Paging) -> Page<SavedFilter
   tx.page<SavedFilter>(access.own_filters(member), "name", paging.page())
 }
 
-pub fn show_filter(member: Member, edit tx: Tx, id: Int) -> SavedFilter {
+pub fn show_filter(member: Member, edit tx: Tx, id: Id<SavedFilters>) -> SavedFilter {
   error.found(tx.find<SavedFilter>(access.own_filters(member), id))
 }
 
-fn replace_filter(member: Member, edit tx: Tx, id: Int, draft: Draft) -> SavedFilter {
+fn replace_filter(member: Member, edit tx: Tx, id: Id<SavedFilters>, draft: Draft) -> SavedFilter {
   own = access.own_filters(member)
   before = show_filter(member, edit tx, id)
   draft.check(member)
@@ -69,6 +69,6 @@ fn replace_filter(member: Member, edit tx: Tx, id: Int, draft: Draft) -> SavedFi
   after
 }
 
-fn delete_filter(member: Member, edit tx: Tx, id: Int) {
+fn delete_filter(member: Member, edit tx: Tx, id: Id<SavedFilters>) {
   tx.must_change("delete from {access.own_filters(member)} where id = {id}")
 }
