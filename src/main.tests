@@ -330,6 +330,8 @@ test "a filter that can't be run is refused" {
   with_server(() => {
     lab = add_lab()
     expect lab.save("area >= and").status() == 400
+    expect lab.save("run.any(" + "^run.any(".repeat(900) + ")".repeat(901)).status() == 400
+    expect lab.save("a.any(".repeat(1600)).int_at("position") == 0
     expect lab.save("area >= 5 5").text_at("error").ends_with("at byte 10")
     for expression in [
       "",

@@ -14,20 +14,23 @@ pub data Mention {
 // A word's place decides whether it's a keyword, as in `like like like`.
 type Expecting = condition | operand | operator
 
-type Scanner {
+pub type Scanner {
   text: Str,
   at: Int = 0,
   expecting: Expecting = :condition,
-  // For each open bracket, the path of its relation if it belongs to an `any`.
-  brackets: List<List<Text>?> = [],
-  found: List<Mention> = [],
+  brackets: List<Bool> = [],  // For each one that's open, whether it belongs to an `any`.
+  scopes: List<List<Text>?> = [some([])],  // The peak's path, and then each open `any`'s.
+  found: Mention? = none,
 }
 
-// Returns every name, in the order of the text.
-pub fn mentions(text: Str) -> List<Mention> {
-  var scanner = Scanner { text }
-  while scanner.peek() is some(byte) { scanner.read_token(byte) }
-  take scanner.found
+// Yields each name, in the order of the text. It reads no further than it's asked to.
+pub fn mentions(text: Str) -> Scanner { Scanner { text } }
+
+pub Scanner is Iterator {
+  fn next(edit self) -> Mention? {
+    while @found is none and @peek() is some(byte) { @read_token(byte) }
+    @found.take()
+  }
 }
 
 fn is_word_byte(byte: u8) -> Bool {
@@ -81,12 +84,12 @@ fn Scanner.read_token(edit self, first: u8) {
     }
     '(' => {
       @at += 1
-      @brackets.push(none)
+      @brackets.push(false)
       :condition
     }
     ')' => {
       @at += 1
-      _ = @brackets.pop()
+      if @brackets.pop() == true { _ = @scopes.pop() }
       :operator
     }
     '`' | '^' | '$' => @read_name()
@@ -121,8 +124,8 @@ table after_keyword(expecting: Expecting, word: Str) -> Expecting? {
 fn Scanner.read_name(edit self) -> Expecting {
   position = @at
   is_parameter = @accept('$')
-  var scopes = [List<Text>()] + @brackets.filter_map(relation => copy relation)
-  while @accept('^') { _ = scopes.pop() }
+  var level = @scopes.size - 1
+  while @accept('^') { level -= 1 }
 
   var parts: List<Text> = [@read_part()], end = @at, is_relation = false
   while not is_relation and @accept('.') {
@@ -135,9 +138,13 @@ fn Scanner.read_name(edit self) -> Expecting {
     }
   }
 
-  path = if is_parameter { none } else { scopes.last().map(scope => scope + parts) }
-  if is_relation { @brackets.push(path) }
-  @found.push(Mention { position, written: @text[position..end], path, is_relation })
+  path = if is_parameter or level < 0 { none } else { @scopes[level].map(scope => scope + parts) }
+  if is_relation {
+    @brackets.push(true)
+    @scopes.push(path)
+  }
+
+  @found = Mention { position, written: @text[position..end], path, is_relation }
   if is_relation { :condition } else { :operator }
 }
 

@@ -25,7 +25,7 @@ test "a name inside an any belongs to the relation, unless it steps out" {
 
 test "a name may be quoted or spaced, and its position counts bytes" {
   expect outline("\"é\" = `a.\\`b` . c") == "7:a.`b/c"
-  expect mentions("1 = run . x  or b")[0].written == "run . x"
+  expect mentions("1 = run . x  or b").first()?.written == "run . x"
 }
 
 const words: List<Text> = [
@@ -69,7 +69,7 @@ test "a valid filter has the names that the parser finds" (picks: List<(Word, Bo
       whole = longer + ending
       parsed = filters.parse(whole) catch _ { continue }
       text = copy longer
-      found = mentions(whole)
+      found = mentions(whole).list()
       paths = parsed.paths() else {
         expect found.any(mention => mention.path is none)
         continue
