@@ -3,6 +3,7 @@
 
 import cores
 import error
+import io
 import json
 import keys
 import settings
@@ -56,6 +57,7 @@ fn main() {
 
   // Check the settings first, since a migration can't be undone.
   http_config.validate(host)
+  io.make_folders(spool.folder)
 
   // Transactions behave as if they ran one at a time, across all copies of the server. So what a
   // handler has checked is still true when it commits.

@@ -13,7 +13,11 @@ import ./saved
 
 pub fn add_routes(edit router: http.Router<Text>) {
   router.query("GET /filters/:id/peaks", list_matches)
-  router.query("GET /filters/:id/runs/:run_id", check_run)
+
+  // A full page may take 500 comparisons for each of 1,000 peaks.
+  router.with(http.Options { cpu: 5s }, group => {
+    group.query("GET /filters/:id/runs/:run_id", check_run)
+  })
 }
 
 // Such as `-area,run.column`. Ties go by run and then by peak, in the direction of the last key.

@@ -1,0 +1,118 @@
+#!/usr/bin/env python3
+"""Runs the built server on the largest inputs that it allows."""
+import csv, io, json, math, os, random, subprocess, time, urllib.error, urllib.request
+
+ADMIN_TOKEN = "the admin's token for this script"
+MAX_SAMPLES, MAX_PEAKS, MAX_COUNT = 1_000_000, 50_000, 10**12
+STANDARDS = [{"index": 100 * n, "time": 100 * n} for n in range(1, 1001)]
+
+
+def call(token, method, path, body=None):
+    request = urllib.request.Request(
+        os.environ["URL"] + path,
+        method=method,
+        data=None if body is None else json.dumps(body).encode(),
+        headers={"authorization": f"Bearer {token}", "content-type": "application/json"},
+    )
+    try:
+        with urllib.request.urlopen(request, timeout=120) as reply:
+            return reply.status, reply.read()
+    except urllib.error.HTTPError as refusal:
+        return refusal.code, refusal.read()
+
+
+def ok(token, method, path, body=None):
+    status, reply = call(token, method, path, body)
+    assert status < 300, (method, path, status, reply[:300])
+    return json.loads(reply)
+
+
+def wait_for(what, attempt):
+    deadline = time.monotonic() + 120
+    while time.monotonic() < deadline:
+        if result := attempt():
+            return result
+        time.sleep(0.1)
+    raise AssertionError(f"timed out waiting for {what}")
+
+
+def is_up():
+    try:
+        return call(ADMIN_TOKEN, "GET", "/healthz")[0] == 200
+    except OSError:
+        return False
+
+
+def add_account(lab, role):
+    account = ok(ADMIN_TOKEN, "POST", f"/labs/{lab}/accounts", {"name": role, "role": role})
+    return ok(ADMIN_TOKEN, "POST", f"/accounts/{account['id']}/token")["token"]
+
+
+def upload(samples, **more):
+    return {"column": "C18-B", "interval": 0.1, "samples": samples, "standards": STANDARDS, **more}
+
+
+def integrate(instrument, samples, **more):
+    began = time.monotonic()
+    path = f"/runs/{ok(instrument, 'POST', '/runs', upload(samples, **more))['id']}"
+    wait_for(path, lambda: ok(instrument, "GET", path)["status"] != "pending")
+    run = ok(instrument, "GET", path)
+    print(f"{run['status']}, with {run['peak_count']} peaks, in {time.monotonic() - began:.1f} s")
+    return run
+
+
+def noisy_trace():
+    """A Gaussian every 2,000 samples, on a slow wave, in the widest numbers that are allowed."""
+    noise = random.Random(1)
+    return [
+        round(
+            -MAX_COUNT + 100_000 + 20_000 * math.sin(at / 50_000)
+            + 100_000 * math.exp(-0.5 * ((at % 2000 - 1000) / 20) ** 2)
+            + noise.gauss(0, 30)
+        )
+        for at in range(MAX_SAMPLES)
+    ]
+
+
+def check_everything():
+    wait_for("the server", is_up)
+    lab = ok(ADMIN_TOKEN, "POST", "/labs", {"name": "QC"})["id"]
+    instrument, manager = add_account(lab, "instrument"), add_account(lab, "manager")
+
+    noisy = integrate(instrument, noisy_trace())
+    assert noisy["peak_count"] == 500, noisy
+    true_area = 100_000 * 20 * math.sqrt(math.tau) * 0.1
+    for peak in ok(manager, "GET", f"/runs/{noisy['id']}/peaks")["items"]:
+        assert peak["split"] == "baseline" and abs(peak["area"] / true_area - 1) < 0.01, peak
+
+    # The most peaks, all fused and as tall as can be, and then one too many.
+    crowded = [-MAX_COUNT] + ([MAX_COUNT] + [0] * 18) * MAX_PEAKS + [-MAX_COUNT]
+    fullest = integrate(instrument, crowded, noise=0)
+    assert fullest["peak_count"] == MAX_PEAKS, fullest
+    overfull = integrate(instrument, [0, 1, 0] * (MAX_PEAKS + 1), noise=0)
+    assert (overfull["status"], overfull["failure"]) == ("failed", "too_many_peaks"), overfull
+    assert call(instrument, "POST", "/runs", upload([0] * (MAX_SAMPLES + 1)))[0] == 400
+
+    # The most comparisons that a filter may have.
+    expression = " or ".join(f"number = {n}" for n in range(1, 500))
+    longest = ok(manager, "POST", "/filters", {"name": "longest", "expression": expression})["id"]
+    assert len(ok(manager, "GET", f"/filters/{longest}/peaks?sort=-area")["items"]) == 998
+    checked = ok(manager, "GET", f"/filters/{longest}/runs/{fullest['id']}")["items"]
+    assert sum(item["matches"] for item in checked) == 499
+    for nested in ["(" * 4990 + "true" + ")" * 4990, "run.any(" + "^run.any(" * 900 + ")" * 901]:
+        assert call(manager, "POST", "/filters", {"name": "deep", "expression": nested})[0] == 400
+
+    everything = ok(manager, "POST", "/filters", {"name": "all", "expression": "true"})["id"]
+    status, sheet = call(manager, "GET", f"/filters/{everything}/peaks.csv?sort=-area")
+    assert status == 200, sheet[:300]
+    areas = [float(row["area"]) for row in csv.DictReader(io.StringIO(sheet.decode("utf-8-sig")))]
+    assert len(areas) == 500 + MAX_PEAKS and areas == sorted(areas, reverse=True)
+
+
+if __name__ == "__main__":
+    server = subprocess.Popen([os.environ["PROGRAM"]], env={**os.environ, "ADMIN_TOKEN": ADMIN_TOKEN})
+    try:
+        check_everything()
+    finally:
+        server.terminate()
+        server.wait()
