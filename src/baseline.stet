@@ -86,8 +86,8 @@ fn last_touch(stretch: Stretch, touches: [Bool], from: Int, before: Int) -> Int?
 pub fn touches_of_trace(samples: [Count], apexes: [Int], noise: Noise) -> List<Bool> {
   var groups = List<Group>()
   for index, apex in apexes {
-    before = apexes.get(index - 1) else 0
-    after = apexes.get(index + 1) else samples.size - 1
+    before = apexes.get(index - look_past) else 0
+    after = apexes.get(index + look_past) else samples.size - 1
     var group = Group {
       start: max(apex - reach(samples, apex, before, noise), 0),
       end: min(apex + reach(samples, apex, after, noise), samples.size - 1),
@@ -119,17 +119,24 @@ pub fn touches_of_trace(samples: [Count], apexes: [Int], noise: Noise) -> List<B
 // Peaks whose reaches overlap. `start` and `end` are samples, and the others index the apexes.
 data Group { start: Int, end: Int, first_apex: Int, last_apex: Int }
 
+// A flank is followed past this many other apexes at most, which keeps the whole search linear.
+const look_past = 16
+
 // How many samples a peak may extend toward `limit`. A flank has leveled off where twice the
 // distance adds under an eighth to its fall. Three times that distance is 6 standard deviations of
-// a Gaussian, or 6 time constants of an exponential tail.
+// a Gaussian, or 6 time constants of an exponential tail. The fall is to the lowest sample so far,
+// so that a peak on the flank isn't taken for its end.
 fn reach(samples: [Count], apex: Int, limit: Int, noise: Noise) -> Int {
   step = (limit - apex).sign()
   room = (limit - apex).abs()
+  var fall = 0, twice_as_far = 0
   for distance in 1..room {
-    here = samples[apex + step * distance]
-    fall = samples[apex] - here
-    further_fall = here - samples[apex + step * min(2 * distance, room)]
-    if fall > noise and 8 * further_fall <= fall { return 3 * distance }
+    fall = max(fall, samples[apex] - samples[apex + step * distance])
+    for further in 2 * distance - 1..=min(2 * distance, room) {
+      twice_as_far = max(twice_as_far, samples[apex] - samples[apex + step * further])
+    }
+
+    if fall > noise and 8 * (twice_as_far - fall) <= fall { return 3 * distance }
   }
 
   3 * room

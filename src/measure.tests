@@ -73,6 +73,20 @@ test "noisy Gaussians on a curved baseline come out near their true areas" {
   expect (found[0].tailing - 1.0).abs() < 0.05
 }
 
+test "peaks on a long tail don't cut it short" {
+  (height, decay, width) = (340_000.0, 120.0, 8.0)
+  var samples = List<Count>()
+  for at in 0..3000 {
+    x = F64(at - 500)
+    tail = height * (if x < 0.0 { (x / 4.0).exp() } else { (-x / decay).exp() })
+    riders = [280.0, 430.0].sum(center => 20_000.0 * (-0.5 * ((x - center) / width).powi(2)).exp())
+    samples.push((tail + riders).round().to_int() else panic("it's finite"))
+  }
+
+  true_area = height * (decay + 4.0) + 2.0 * 20_000.0 * width * tau.sqrt()
+  expect (measured(samples, clean).sum(peak => peak.area) / true_area - 1.0).abs() < 0.01
+}
+
 // The spec's rules, on the rows as they're stored.
 fn expect_sound(samples: [Count], method: Method) {
   peaks = measured(samples, method)
