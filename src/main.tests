@@ -599,10 +599,15 @@ fn set_up_lab(name: Str) -> Customer {
     _ = client.post("/filters", filter_body("{name} tailers", spec_filter))
     _ = client.put("/filters/{id}", filter_body("{name} any", "area > 0"))
     for run_id in run_ids { _ = client.get("/filters/{id}/runs/{run_id}") }
+    for form in ["peaks", "peaks.csv"] { _ = client.get("/filters/{id}/{form}?sort=run.column") }
     for list in ["/runs", "/filters", "/filters/{id}/peaks"] {
       _ = client.get("{list}?after={client.get("{list}?limit=1").text_at("next")}")
     }
   }
+
+  noisy = run_body(traces[0], "{name} column").replace(`"interval"`, `"noise":1,"interval"`)
+  noisy_id = lab.wait_for(lab.instrument.post("/runs", noisy).int_at("id")).int_at("id")
+  _ = lab.manager.get("/filters/{lab.manager.get("/filters").int_at("items.0.id")}/runs/{noisy_id}")
 
   Customer {
     people: [lab.manager, lab.analyst, lab.instrument],
