@@ -31,11 +31,7 @@ pub fn clusters(samples: [Count], stretch: Stretch, touches: [Bool]) -> List<Clu
   var start = foot
   for index, apex in apexes {
     invariant 0 <= first <= index and stretch.start <= start < apexes[first]
-    invariant are_apart_within(found, stretch.start, start - 1)
     invariant found.flat_map(cluster => cluster.stretch.apexes) == apexes[..first]
-    invariant every cluster in found {
-      every kept in cluster.stretch.apexes { apexes.has(kept) }
-    }
 
     next = apexes.get(index + 1) else break
     right_foot = first_touch(stretch, touches, apex + 1, next) else continue

@@ -2,7 +2,7 @@
 // whole trace, with the tangent under them as their baseline. So they may be fused with each other.
 import ./baseline { Cluster, Stretch }
 import ./signal { Count, Line, Noise, height_above }
-import ./skim { SkimRatio, are_comparable, is_below }
+import ./skim { SkimRatio, is_below }
 
 pub data Method { noise: Noise, skim_ratio: SkimRatio }
 
@@ -67,7 +67,7 @@ fn split_stretch(
 fn split_cluster(samples: [Count], cluster: Cluster, method: Method) -> List<Peak> {
   claim are_apart_within(result, cluster.stretch.start, cluster.stretch.end)
   claim every peak in result { cluster.stretch.apexes.has(peak.apex) }
-  claim follow_ratio(result, samples, cluster.baseline, method.skim_ratio)
+  claim follow_ratio(result, samples, cluster.baseline, method)
 
   apexes = cluster.stretch.apexes
   heights = apexes.map(apex => cluster.baseline.scaled_height(samples, apex))
@@ -86,7 +86,6 @@ fn split_cluster(samples: [Count], cluster: Cluster, method: Method) -> List<Pea
     invariant are_apart_within(peaks, cluster.stretch.start, start - 1)
       and start <= cluster.stretch.end + 1
     invariant every i in 0..index { peaks[i].apex == apexes[families[i].parent] }
-    invariant follow_ratio(peaks, samples, cluster.baseline, method.skim_ratio)
 
     // The valley's sample goes to the peak before the drop, unless the next needs it to start on.
     end = if apexes.get(family.last + 1) is some(next) {
@@ -95,15 +94,9 @@ fn split_cluster(samples: [Count], cluster: Cluster, method: Method) -> List<Pea
       cluster.stretch.end
     }
 
-    spec parent_height = height_above(cluster.baseline, samples, apexes[family.parent])
-    prove heights[family.parent] == parent_height
+    apex = apexes[family.parent]
     prove every i in family.first..family.last + 1 {
-      i == family.parent
-        or is_below(
-          height_above(cluster.baseline, samples, apexes[i]),
-          method.skim_ratio,
-          parent_height,
-        )
+      i == family.parent or is_small(apexes[i], apex, samples, cluster.baseline, method)
     }
 
     var riders = List<Peak>()
@@ -118,24 +111,14 @@ fn split_cluster(samples: [Count], cluster: Cluster, method: Method) -> List<Pea
     }
 
     prove every rider in riders {
-      is_below(
-        height_above(cluster.baseline, samples, rider.apex),
-        method.skim_ratio,
-        parent_height,
-      )
+      is_small(rider.apex, apex, samples, cluster.baseline, method)
     }
 
-    prove if index > 0 {
-      are_comparable(
-        height_above(cluster.baseline, samples, peaks[index - 1].apex),
-        parent_height,
-        method.skim_ratio,
-      )
-    }
+    prove index == 0 or are_alike(peaks[index - 1].apex, apex, samples, cluster.baseline, method)
 
     peaks.push(Peak {
       start,
-      apex: apexes[family.parent],
+      apex,
       end,
       baseline: cluster.baseline,
       has_drop: families.size > 1,
@@ -149,23 +132,23 @@ fn split_cluster(samples: [Count], cluster: Cluster, method: Method) -> List<Pea
 }
 
 // Each rider's apex is below the fraction of its parent's, and no neighbors across a drop are.
-spec fn follow_ratio(peaks: [Peak], samples: [Count], line: Line, ratio: SkimRatio) -> Bool {
+spec fn follow_ratio(peaks: [Peak], samples: [Count], line: Line, method: Method) -> Bool {
   (every peak in peaks {
-    every rider in peak.riders {
-      is_below(
-        height_above(line, samples, rider.apex),
-        ratio,
-        height_above(line, samples, peak.apex),
-      )
-    }
+    every rider in peak.riders { is_small(rider.apex, peak.apex, samples, line, method) }
   })
     and every i in 1..peaks.size {
-      are_comparable(
-        height_above(line, samples, peaks[i - 1].apex),
-        height_above(line, samples, peaks[i].apex),
-        ratio,
-      )
+      are_alike(peaks[i - 1].apex, peaks[i].apex, samples, line, method)
     }
+}
+
+// Both apexes are measured from `line`, the baseline that they share.
+spec fn is_small(apex: Int, other: Int, samples: [Count], line: Line, method: Method) -> Bool {
+  is_below(height_above(line, samples, apex), method.skim_ratio, height_above(line, samples, other))
+}
+
+spec fn are_alike(left: Int, right: Int, samples: [Count], line: Line, method: Method) -> Bool {
+  not is_small(left, right, samples, line, method)
+    and not is_small(right, left, samples, line, method)
 }
 
 fn skim_off(samples: [Count], slope: Stretch, method: Method) -> List<Peak> {

@@ -85,7 +85,6 @@ pub fn find_apexes(samples: [Count], noise: Noise) -> List<Int> {
   var extreme = 0  // The highest sample of this rise, or the lowest of this fall.
   for at in 1..samples.size {
     invariant 0 <= extreme < at and (extreme > 0 or not is_rising)
-    invariant are_spaced(apexes)
     invariant every apex in apexes { 0 < apex < extreme }
 
     climb = samples[at] - samples[extreme]

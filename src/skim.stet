@@ -64,6 +64,7 @@ pub fn families(heights: [Int], valleys: [Int], ratio: SkimRatio) -> List<Family
 
   var found = List<Family>()
   for index, height in heights {
+    // The peaks so far are split as if the cluster ended here.
     invariant follow_rule(found, heights, index, ratio)
 
     // Smaller peaks before this one ride on its front.
@@ -84,8 +85,6 @@ pub fn families(heights: [Int], valleys: [Int], ratio: SkimRatio) -> List<Family
   }
 
   for index in 1..found.size {
-    invariant follow_rule(found, heights, heights.size, ratio)
-
     first = first_after_drop(found[index - 1], found[index], heights, valleys, ratio)
     found[index - 1].last = first - 1
     found[index].first = first
@@ -111,7 +110,6 @@ fn first_after_drop(
 
   var best = right.first, first = right.first
   while first - 1 > left.parent and can_ride(heights[first - 1], heights[right.parent], ratio) {
-    invariant left.parent < first <= best <= right.first
     invariant every rider in first..right.first {
       is_below(heights[rider], ratio, heights[right.parent])
     }
