@@ -57,6 +57,7 @@ fn split_stretch(
     )
     invariant every peak in peaks { stretch.apexes.has(peak.apex) }
 
+    // allow(may-not-terminate): each skim leaves out its parent's apex, so there are fewer each time.
     peaks.append(split_cluster(samples, cluster, method))
   }
 
