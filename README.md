@@ -1,3 +1,78 @@
 # Saved Peak Queries
 
-An HTTP service on Postgres that integrates chromatography traces, stores their peaks, and answers analysts' saved filters on them.
+An HTTP service on Postgres for chromatography labs. Instruments upload traces. In the background it finds their peaks, and splits each fused pair by a perpendicular drop or a tangent skim, as the lab's height ratio says. Analysts save filters on the peaks, rerun them as runs arrive, and download the matches. [NOTES.md](NOTES.md) has the finer rules, and the questions that the spec leaves open.
+
+## Running it
+
+    stet build
+    export ADMIN_TOKEN=$(openssl rand -hex 16)
+    kit/bin/with-database tmp/main &
+
+That serves http://127.0.0.1:8080 on a development database, and needs Postgres 14 or later to be installed. For a database of your own, set `DATABASE_URL` and run the program by itself. `HOST` and `PORT` say where it listens, `HOSTS` lists the names that it answers to, and `DATA` is the folder where downloads wait (`data` by default).
+
+Once it's listening, set up a lab, upload a run, and save a filter:
+
+    api() {  # api TOKEN PATH [JSON]
+      curl -s "127.0.0.1:8080$2" -H "Authorization: Bearer $1" ${3:+-H "Content-Type: application/json" -d "$3"}
+    }
+    api $ADMIN_TOKEN /labs '{"name": "QC", "skim_ratio": 0.1}'
+    api $ADMIN_TOKEN /labs/1/accounts '{"name": "HPLC 1", "role": "instrument"}'
+    api $ADMIN_TOKEN /labs/1/accounts '{"name": "Ann", "role": "analyst"}'
+    HPLC=$(api $ADMIN_TOKEN /accounts/1/token '{}' | cut -d'"' -f4)
+    ANN=$(api $ADMIN_TOKEN /accounts/2/token '{}' | cut -d'"' -f4)
+
+    api $HPLC /runs '{"name": "Batch 7", "column": "C18-B", "interval": 0.5,
+      "samples": [0, 0, 9000, 5000, 2500, 1000, 500, 800, 200, 100, 0],
+      "standards": [{"index": 800, "time": 0.5}, {"index": 900, "time": 4.5}]}'
+    api $ANN /filters '{"name": "Tailing",
+      "expression": "area >= 5000 and tailing > 1.8 and run.column = \"C18-B\""}'
+    sleep 1
+    api $ANN /runs/1/peaks
+    api $ANN '/filters/1/peaks?sort=-area'
+    api $ANN /filters/1/peaks.csv
+
+## Routes
+
+| Route | Who | What |
+|-|-|-|
+| `POST /labs` | admin | Adds a lab: `name`, and `skim_ratio` (0 to 1 with four places at most, 0.1 by default) |
+| `POST /labs/:id/accounts` | admin | Adds an account: `name`, and a `role` of `instrument`, `analyst` or `manager` |
+| `POST /accounts/:id/token` | admin | Gives the account a new token, and ends its last |
+| `GET /lab` | anyone in the lab | Its name and ratio |
+| `PUT /lab` | manager | Sets `skim_ratio`. A manager is an analyst too |
+| `POST /runs` | instrument | Uploads a run, and answers 202. With an `Idempotency-Key` header, a retry is stored once |
+| `GET /runs`, `GET /runs/:id` | anyone in the lab | Runs, newest first. `status` is `pending`, `integrated` or `failed` |
+| `GET /runs/:id/peaks` | anyone in the lab | A run's peaks |
+| `POST /filters`, `PUT /filters/:id` | analyst | Saves a `name` and an `expression` |
+| `GET /filters`, `GET /filters/:id`, `DELETE /filters/:id` | analyst | Their own filters |
+| `GET /filters/:id/peaks` | analyst | The matches, in the order of `?sort=-area,run.column` |
+| `GET /filters/:id/peaks.csv` | analyst | All of them as a spreadsheet, with the same `sort` |
+| `GET /filters/:id/runs/:run_id` | analyst | Each peak of one run, and whether it `matches`, worked out in memory |
+
+A list has `items`, and `next` if there are more. It takes `?limit=` (1,000 at most), and `?after=` with the previous page's `next`.
+
+An upload has `column`, `interval` (seconds between samples), `samples` (3 to 1,000,000 whole detector counts, within ±10¹²) and `standards` (2 to 1,000, each an `index` and a `time` in seconds). It may have a `name`, and `noise`, the detector's peak-to-peak noise in counts.
+
+## Filters
+
+- **A peak's columns** are `retention_index`, `retention_time` (seconds), `area` (count-seconds), `height`, `tailing` (USP, at 5% of the height), `start`, `apex` and `end` (sample positions from 0, with both ends included), `split` (`baseline`, `drop` or `skim`), `run_id`, `number` (from 1, in order of apex) and `parent` (the number of the peak that it's skimmed off).
+- **A run's columns** follow `run.`, and are `id`, `name`, `column`, `interval`, `sample_count`, `noise`, `skim_ratio`, `uploaded_at`, `status`, `peak_count` and `failure`.
+- **Compare** with `=`, `!=`, `<`, `<=`, `>`, `>=`, `in (…)`, `contains`, `starts_with`, `like` or `= null`, and combine with `and`, `or`, `not` and brackets. Texts go in quotes, and dates such as `2027-01-07` don't.
+
+Any other name gets a 400. For `area > 1 and width > 3` that has `"code": "unknown_column"`, `"name": "width"` and `"position": 13`, which counts bytes from 0.
+
+## What's proved, and what's tested
+
+Proved of the integration, for any trace that it finishes:
+- Every peak lies inside its trace, with start < apex < end.
+- Peaks that a drop splits never share a sample. A skimmed peak lies entirely inside its parent's range, and never covers its parent's apex.
+- A skimmed peak's apex is below the set fraction of its parent's, and of two peaks that a drop splits, neither is below that fraction of the other. The comparison is exact.
+
+Only tested:
+- Finding the apexes, the baseline and which peaks are fused, that every apex becomes a peak, and the four measurements.
+- Storing the peaks, with their parents' numbers, by the ratio that the run was uploaded under. The database also checks start < apex < end on every row.
+- That an unknown name is refused with its position.
+- That the database and memory find the same peaks, on each column, on odd values and on random filters.
+- That an accepted run gets its peaks exactly once, under simulated crashes and lost replies.
+- That labs, analysts and roles are kept apart.
+- The largest inputs, on the built server (test/largest.py).
