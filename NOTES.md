@@ -35,4 +35,5 @@
 - A filter that compares values of different kinds, such as `area = "large"`, is refused when it's saved.
 - A comparison with a null is false, but `a != b` means `not a = b`. `contains`, `starts_with` and `like` ignore the case of ASCII letters, and `=` doesn't.
 - Matches are in order of run and then of peak. Under a `sort`, ties go the same way, in the direction of its last key.
+- A spreadsheet has the runs that were integrated when its download began, which may take an hour at most.
 - In a spreadsheet, a run's name or column gets a `'` in front if it could be taken for a formula or changed as a number.

@@ -8,7 +8,7 @@ An HTTP service on Postgres for chromatography labs. Instruments upload traces. 
     export ADMIN_TOKEN=$(openssl rand -hex 16)
     kit/bin/with-database tmp/main &
 
-That serves http://127.0.0.1:8080 on a development database, and needs Postgres 14 or later to be installed. For a database of your own, set `DATABASE_URL` and run the program by itself. `HOST` and `PORT` say where it listens, `HOSTS` lists the names that it answers to, and `DATA` is the folder where downloads wait (`data` by default).
+That serves http://127.0.0.1:8080 on a development database, and needs Postgres 14 or later to be installed. For a database of your own, set `DATABASE_URL` and run the program by itself. `HOST` and `PORT` say where it listens, and `HOSTS` lists the names that it answers to.
 
 Once it's listening, set up a lab, upload a run, and save a filter:
 

@@ -4,7 +4,6 @@ stet 55 sha384:26ddffcae810c9e652173bd82c143449b901fbec22662ef3d37be99e9c436ea6b
 limits src/main.stet
   may listen on ($HOST or 127.0.0.1):($PORT or 8080)
   may connect to $DATABASE_URL
-  may edit ($DATA or data)
 
   // One file says which rows a statement can reach. Plain SQL can reach any.
   only src/access may use server/tables

@@ -74,8 +74,6 @@ pub Member is verbs.Caller<Text> {
   }
 }
 
-pub fn Member.account_id(self) -> Text { copy @account.id }
-
 // ## Labs
 
 pub type LabKind {}

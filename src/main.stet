@@ -3,7 +3,6 @@
 
 import cores
 import error
-import io
 import json
 import keys
 import settings
@@ -13,7 +12,7 @@ import server/db { Db }
 import server/http
 import ./access
 import ./database
-import ./download { Spool }
+import ./download
 import ./labs
 import ./matches
 import ./query
@@ -52,12 +51,10 @@ fn main() {
     fail config.invalid("ADMIN_TOKEN", "it's under 16 bytes, so it could be guessed")
   }
 
-  spool = Spool { folder: settings.path("DATA") else "data" }
   http_config = http.Config { max_body: 65_536, staff_role: access.admin_rank }
 
   // Check the settings first, since a migration can't be undone.
   http_config.validate(host)
-  io.make_folders(spool.folder)
 
   // Transactions behave as if they ran one at a time, across all copies of the server. So what a
   // handler has checked is still true when it commits.
@@ -67,7 +64,7 @@ fn main() {
   // Up to four cores serve requests. They share what's created above, and the database's
   // connections.
   cores.each(config.core_count(port), _ => {
-    with Db = opened, settings.Given = settings.give(spool) {
+    with Db = opened {
       http.serve(
         host,
         port,

@@ -494,7 +494,7 @@ test "every column has the same value in the database and in memory" {
     lab = add_lab()
     (run_ids, filter_id) = (lab.add_varied_runs(), lab.save("true").int_at("id"))
     (run, peaks) = (lab.analyst.get("/runs/1"), lab.analyst.get("/filters/{filter_id}/peaks"))
-    for name in query.column_names() {
+    for name in query.peak_column_names() + query.run_column_names().map(column => "run.{column}") {
       value = match name.strip_prefix("run.") {
         some("uploaded_at") => run.text_at("uploaded_at")
         some(of_run) => run.json_at(of_run)
@@ -567,6 +567,7 @@ test "a spreadsheet has the matches in order, with their runs' names and columns
     path = "/filters/{lab.save("height != 1000").int_at("id")}/peaks.csv"
     sheet = lab.analyst.get("{path}?sort=-area")
     expect sheet.status() == 200 and sheet.header("content-type") == "text/csv; charset=utf-8"
+    expect sheet.body.starts_with("\u{feff}")
     expect sheet.header("content-disposition").contains("peaks-1.csv")
     expect cells_in(sheet).map(cells => cells.join("|")) == [
       "run.name|run.column|run_id|number|parent|split|start|apex|end|retention_time|retention_index|area|height|tailing",

@@ -45,18 +45,15 @@ fn run_columns() -> List<FieldOf<Runs>> {
 
 pub fn peak_column_names() -> List<Text> { peak_columns().map(column => copy column.name) }
 
-// Every name that a filter may use.
-pub fn column_names() -> List<Text> {
-  peak_column_names() + run_columns().map(column => "run.{column.name}")
-}
+pub fn run_column_names() -> List<Text> { run_columns().map(column => copy column.name) }
 
 fn is_stored(mention: Mention) -> Bool {
   path = mention.path else return false
   if mention.is_relation { return path is ["run"] }
 
   match path {
-    [name] => peak_columns().any(column => column.name == name)
-    ["run", name] => run_columns().any(column => column.name == name)
+    [name] => peak_column_names().has(name)
+    ["run", name] => run_column_names().has(name)
     else => false
   }
 }

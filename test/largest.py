@@ -108,6 +108,15 @@ def check_everything():
     areas = [float(row["area"]) for row in csv.DictReader(io.StringIO(sheet.decode("utf-8-sig")))]
     assert len(areas) == 500 + MAX_PEAKS and areas == sorted(areas, reverse=True)
 
+    # A run that's integrated during a download is left out of it.
+    url = f"{os.environ['URL']}/filters/{everything}/peaks.csv"
+    request = urllib.request.Request(url, headers={"authorization": f"Bearer {manager}"})
+    wide = "\N{MUSICAL SYMBOL G CLEF}" * 200  # So that the sheet can't fit in the socket's buffers.
+    integrate(instrument, crowded, noise=0, name=wide, column=wide)
+    with urllib.request.urlopen(request, timeout=120) as download:
+        integrate(instrument, [0, 1, 0])
+        assert download.read().count(b"\n") == 1 + 500 + 2 * MAX_PEAKS
+
 
 if __name__ == "__main__":
     server = subprocess.Popen([os.environ["PROGRAM"]], env={**os.environ, "ADMIN_TOKEN": ADMIN_TOKEN})
