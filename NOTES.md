@@ -1,14 +1,5 @@
 # Notes
 
-## Open questions about the spec
-
-- **From where is an apex measured for the ratio?** Both are measured from the baseline that the fused pair shares, so the smaller includes the tail that it stands on. Its stored `height` is from its tangent, and so is less.
-- **What's a pair when three or more peaks are fused?** A skimmed peak counts as part of its parent, which is then paired with the next peak along. So a small peak between two large ones is skimmed off just one, and those two are split by a drop. It goes to the side of its higher valley if the ratio allows either, and on a tie to the tail. Riders that are fused with each other are split by the same rule, measured from their tangent.
-- **Is a smaller peak that comes first skimmed too?** The spec speaks of the tail, but also says "exactly when", so it's skimmed off the larger one's front.
-- **What's the tailing factor of a peak that a drop cuts off above 5% of its height?** Every peak has to have one, so the width ends at the drop. That can mislead, and `split != "drop"` leaves out those that aren't riders.
-- **What's the index of a peak outside the standards?** Every peak has to have one, so the nearest two standards are extended. Indexes are linear in time (van den Dool and Kratz), and not the logarithmic ones for isothermal runs.
-- **May samples have fractions?** No, so that the ratio is compared exactly. An instrument that reports 1.234 mAU sends a smaller unit.
-
 ## Rules that must always hold
 
 1. Every peak's start, apex and end are positions in its trace, with start < apex < end.
@@ -26,8 +17,14 @@
 - If an upload gives no `noise`, it's estimated from the quietest tenth of the trace, and is 0 for a trace of under 256 samples. Give it if the trace has no quiet part, or is padded with a constant.
 - Two tops that are two samples apart are one peak, since there's no room to split them. A flat top's apex is its middle.
 - Peaks are fused if the signal between them stays more than a quarter of the noise above the baseline. That's a straight line under each group of fused peaks.
+- For the ratio, both apexes are measured from the baseline that the fused pair shares, so the smaller includes the tail that it stands on. Its stored `height` is from its tangent, and so is less.
+- A smaller peak that comes first is skimmed off the larger one's front.
+- When three or more peaks are fused, a skimmed peak counts as part of its parent, which is then paired with the next peak along. So a small peak between two large ones is skimmed off just one, and those two are split by a drop. It goes to the side of its higher valley if the ratio allows either, and on a tie to the tail. Riders that are fused with each other are split by the same rule, measured from their tangent.
 - At a drop, the valley's sample goes to the earlier peak, unless the later one's apex comes right after it.
 - A parent's area and tailing leave out its riders, and include what's under their tangents. Its `split` is `baseline` unless it also has a drop.
+- If a drop cuts a peak off above 5% of its height, the width for its tailing factor ends at the drop. That can mislead, and `split != "drop"` leaves out those that aren't riders.
+- Indexes are linear in time (van den Dool and Kratz), and not the logarithmic ones for isothermal runs. For a peak outside the standards, the nearest two are extended.
+- Samples are whole counts, so that the ratio is compared exactly. An instrument that reports 1.234 mAU sends a smaller unit.
 - The first sample is at time 0. Measurements are stored to six decimal places.
 - Standards may come in any order, but their indexes have to rise with their times.
 - A run with over 50,000 peaks fails with `too_many_peaks`, and one whose ten tries all break fails with `gave_up`. A failed run has no peaks, and can be uploaded again.

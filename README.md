@@ -1,6 +1,6 @@
 # Saved Peak Queries
 
-An HTTP service on Postgres for chromatography labs. Instruments upload traces. In the background it finds their peaks, and splits each fused pair by a perpendicular drop or a tangent skim, as the lab's height ratio says. Analysts save filters on the peaks, rerun them as runs arrive, and download the matches. [NOTES.md](NOTES.md) has the finer rules, and the questions that the spec leaves open.
+An HTTP service on Postgres for chromatography labs. Instruments upload traces. In the background it finds their peaks, and splits each fused pair by a perpendicular drop or a tangent skim, as the lab's height ratio says. Analysts save filters on the peaks, rerun them as runs arrive, and download the matches. [NOTES.md](NOTES.md) has the finer rules.
 
 ## Running it
 
