@@ -1,0 +1,72 @@
+// Runs of the kinds that labs upload, from their samples to the rows that are stored.
+import math { tau }
+import random
+import ./measure { Split }
+
+// A Gaussian, with its center and its standard deviation in seconds. A dip has a negative height.
+data Bell { center: F64, width: F64, height: F64 }
+
+fn Bell.new(center: F64, width: F64, height: F64) -> Bell { Bell { center, width, height } }
+fn Bell.area(self) -> F64 { @height * @width * tau.sqrt() }
+fn Bell.at(self, time: F64) -> F64 { @height * (-0.5 * ((time - @center) / @width).powi(2)).exp() }
+
+// Straight lines that join each (time, level) to the next. The run ends at the last.
+data Baseline { corners: List<(F64, F64)> }
+
+fn level(seconds: F64) -> Baseline { Baseline { corners: [(0.0, 1000.0), (seconds, 1000.0)] } }
+
+fn Baseline.at(self, time: F64) -> F64 {
+  next = @corners.partition_point(corner => corner.0 <= time)
+  ((from, from_level), (to, to_level)) = (@corners[next - 1], @corners[next])
+  from_level + (to_level - from_level) * (time - from) / (to - from)
+}
+
+fn Baseline.seconds(self) -> F64 { @corners[@corners.size - 1].0 }
+
+const interval = 0.1
+
+fn whole(value: F64) -> Int { value.round().to_int() else panic("it's finite") }
+
+// The peaks of an upload that gives no noise. Any seed but 0 adds noise with a deviation of 10.
+fn peaks_of(seconds: F64, seed: Int, signal_at: fn(F64) -> F64) -> List<Measured> {
+  var rng = random.new(seed), samples = List<Count>()
+  for at in 0..whole(seconds / interval) {
+    samples.push(
+      whole(signal_at(F64(at) * interval) + if seed == 0 { 0.0 } else { 10.0 * rng.normal() })
+    )
+  }
+
+  standards: List<Standard> = [
+    Standard { index: 800.0, time: 0.0 },
+    Standard { index: 900.0, time: 10.0 },
+  ]
+  noise = signal.estimate_noise(samples)
+  :peaks(peaks) = find(Stored {
+    samples,
+    standards: json.AsText(standards),
+    interval_seconds: interval,
+    noise,
+    skim_ratio: 0.1,
+  }) else panic("too many peaks")
+
+  peaks
+}
+
+fn peaks_on(baseline: Baseline, bells: [Bell], seed: Int) -> List<Measured> {
+  peaks_of(baseline.seconds(), seed, time => baseline.at(time) + bells.sum(bell => bell.at(time)))
+}
+
+fn is_near(area: F64, true_area: F64) -> Bool { (area / true_area - 1.0).abs() < 0.03 }
+
+// These are all of the run's peaks.
+fn expect_areas(peaks: [Measured], split: Split, areas: [F64]) {
+  expect peaks.map(peak => peak.split) == List.filled(areas.size, split)
+  for index, peak in peaks { expect is_near(peak.area, areas[index]) }
+}
+
+// ## Shoulders
+
+test "a shoulder on the tail or the front belongs to its peak" {
+  bells = [Bell(100.0, 2.0, 100_000.0), Bell(each(107.0, 93.0), 4.0, 20_000.0)]
+  expect_areas(peaks_on(level(200.0), bells, each(0..4)), :baseline, [701_856.0])
+}
