@@ -70,3 +70,24 @@ test "a shoulder on the tail or the front belongs to its peak" {
   bells = [Bell(100.0, 2.0, 100_000.0), Bell(each(107.0, 93.0), 4.0, 20_000.0)]
   expect_areas(peaks_on(level(200.0), bells, each(0..4)), :baseline, [701_856.0])
 }
+
+fn between(edit rng: random.Rng, low: F64, high: F64) -> F64 { low + (high - low) * rng.float() }
+
+// Some of these have tops of their own, so the area may be shared among several rows.
+test "whatever is on a peak's flanks, no area is lost and it ends at the baseline" (seed: u64) {
+  var rng = random.new(seed)
+  main = Bell(200.0, between(edit rng, 1.0, 4.0), between(edit rng, 50_000.0, 500_000.0))
+  var bells: List<Bell> = [main]
+  for _ in 0..rng.between(1, 3) {
+    width = main.width * between(edit rng, 1.0, 5.0)
+    center = main.center + (main.width + width) * between(edit rng, -1.5, 1.5)
+    bells.push(Bell(center, width, main.height * between(edit rng, 0.02, 0.4)))
+  }
+
+  peaks = peaks_on(level(400.0), bells, rng.below(2) * rng.below(1000))
+  expect is_near(peaks.sum(peak => peak.area), bells.sum(bell => bell.area()))
+  for foot in [peaks.map(peak => peak.start).min(), peaks.map(peak => peak.end).max()] {
+    time = F64(foot else panic("there's a peak")) * interval
+    expect bells.sum(bell => bell.at(time)) < main.height / 200.0
+  }
+}
