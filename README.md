@@ -53,6 +53,12 @@ A list has `items`, and `next` if there are more. It takes `?limit=` (1,000 at m
 
 An upload has `column`, `interval` (seconds between samples), `samples` (3 to 1,000,000 whole detector counts, within ±10¹²) and `standards` (2 to 1,000, each an `index` and a `time` in seconds). It may have a `name`, and `noise`, the detector's peak-to-peak noise in counts.
 
+## Peak or baseline
+
+- **A shoulder** with no top of its own belongs to its peak, which goes on until the signal is back at the baseline. A shoulder or a tail is followed for 3 minutes from the apex, and further while it keeps dying away. One that's still level by then is baseline.
+
+Where 3 minutes is under 16 samples, read 16 samples.
+
 ## Filters
 
 - **A peak's columns** are `retention_index`, `retention_time` (seconds), `area` (count-seconds), `height`, `tailing` (USP, at 5% of the height), `start`, `apex` and `end` (sample positions from 0, with both ends included), `split` (`baseline`, `drop` or `skim`), `run_id`, `number` (from 1, in order of apex) and `parent` (the number of the peak that it's skimmed off).

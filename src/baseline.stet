@@ -1,4 +1,5 @@
 // Finds where the signal comes down to its baseline, and so which peaks are fused.
+import ./feet { Top }
 import ./signal { Count, Line, Noise, are_spaced }
 
 // The samples from `start` to `end`, both included, and the apexes among them.
@@ -79,14 +80,18 @@ fn last_touch(stretch: Stretch, touches: [Bool], from: Int, before: Int) -> Int?
 
 // For a whole trace. Each group of nearby peaks gets a string of its own, as one string under the
 // whole trace would hang far below a baseline that rises and levels off.
-pub fn touches_of_trace(samples: [Count], apexes: [Int], noise: Noise) -> List<Bool> {
+pub fn touches_of_trace(
+  samples: [Count],
+  apexes: [Int],
+  noise: Noise,
+  max_width: Int,
+) -> List<Bool> {
   var groups = List<Group>()
   for index, apex in apexes {
-    before = apexes.get(index - look_past) else 0
-    after = apexes.get(index + look_past) else samples.size - 1
+    reach = Top(samples, apexes, index).reach(samples, noise, max_width)
     var group = Group {
-      start: max(apex - reach(samples, apex, before, noise), 0),
-      end: min(apex + reach(samples, apex, after, noise), samples.size - 1),
+      start: max(apex - reach, 0),
+      end: min(apex + reach, samples.size - 1),
       first_apex: index,
       last_apex: index,
     }
@@ -115,29 +120,6 @@ pub fn touches_of_trace(samples: [Count], apexes: [Int], noise: Noise) -> List<B
 // Peaks whose reaches overlap. `start` and `end` are samples, and the others index the apexes.
 data Group { start: Int, end: Int, first_apex: Int, last_apex: Int }
 
-// A flank is followed past this many other apexes at most, which keeps the whole search linear.
-const look_past = 16
-
-// How many samples a peak may extend toward `limit`. A flank has leveled off where twice the
-// distance adds under an eighth to its fall. Three times that distance is 6 standard deviations of
-// a Gaussian, or 6 time constants of an exponential tail. The fall is to the lowest sample so far,
-// so that a peak on the flank isn't taken for its end.
-fn reach(samples: [Count], apex: Int, limit: Int, noise: Noise) -> Int {
-  step = (limit - apex).sign()
-  room = (limit - apex).abs()
-  var fall = 0, twice_as_far = 0
-  for distance in 1..room {
-    fall = max(fall, samples[apex] - samples[apex + step * distance])
-    for further in 2 * distance - 1..=min(2 * distance, room) {
-      twice_as_far = max(twice_as_far, samples[apex] - samples[apex + step * further])
-    }
-
-    if fall > noise and 8 * (twice_as_far - fall) <= fall { return 3 * distance }
-  }
-
-  3 * room
-}
-
 // Pulls a string tight under the samples from `start` to `end`, and says which of them touch it.
 // Under a larger peak's tail, that string is the tangent.
 pub fn touches_of_string(
@@ -147,7 +129,7 @@ pub fn touches_of_string(
   apexes: [Int],
   noise: Noise,
 ) -> List<Bool> {
-  corners = lower_hull(samples, start, end)
+  corners = signal.lower_hull(samples, start, end)
   var touches: List<Bool> = [true]
   for index in 1..corners.size {
     edge = Line.through(samples, corners[index - 1], corners[index])
@@ -167,19 +149,4 @@ pub fn touches_of_string(
   }
 
   touches
-}
-
-// The corners of the lower convex hull, from `start` to `end`.
-fn lower_hull(samples: [Count], start: Int, end: Int) -> List<Int> {
-  var corners = List<Int>()
-  for at in start..=end {
-    while corners.last_items(2) is [before, last]
-        and Line.through(samples, before, at).scaled_height(samples, last) >= 0 {
-      _ = corners.pop()
-    }
-
-    corners.push(at)
-  }
-
-  corners
 }

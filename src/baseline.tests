@@ -3,7 +3,7 @@ fn outline(samples: [Count], noise: Noise = 0) -> List<(Int, List<Int>, Int)> {
   apexes = signal.find_apexes(samples, noise)
   if apexes.is_empty() { return [] }
   whole = Stretch(0, samples.size - 1, apexes)
-  clusters(samples, whole, touches_of_trace(samples, apexes, noise))
+  clusters(samples, whole, touches_of_trace(samples, apexes, noise, feet.max_width(0.1)))
     .map(cluster => (cluster.stretch.start, copy cluster.stretch.apexes, cluster.stretch.end))
 }
 
@@ -33,14 +33,4 @@ test "a baseline that rises and levels off doesn't fuse distant peaks" {
   var samples: List<Count> = List.filled_by(300, at => min(at, 150))
   for apex in [100, 200] { samples[apex] += 1000 }
   expect outline(samples) == [(99, [100], 101), (199, [200], 201)]
-}
-
-test "the string is never above a sample" (first: Count, rest: List<Count>) {
-  samples = [first] + rest
-  corners = lower_hull(samples, 0, rest.size)
-  expect corners.first() == 0 and corners.last() == rest.size
-  for index in 1..corners.size {
-    edge = Line.through(samples, corners[index - 1], corners[index])
-    for at in 0..samples.size { expect edge.scaled_height(samples, at) >= 0 }
-  }
 }

@@ -4,7 +4,8 @@ import ./baseline { Cluster, Stretch }
 import ./signal { Count, Line, Noise, height_above }
 import ./skim { SkimRatio, is_below }
 
-pub data Method { noise: Noise, skim_ratio: SkimRatio }
+// `max_width` is how wide a peak may be, in samples.
+pub data Method { noise: Noise, skim_ratio: SkimRatio, max_width: Int }
 
 // A peak has the samples from `start` to `end`, both included. `riders` are skimmed off it.
 pub type Peak {
@@ -34,7 +35,7 @@ pub fn find_peaks(samples: [Count], method: Method) -> List<Peak> {
   apexes = signal.find_apexes(samples, method.noise)
   if apexes.is_empty() { return [] }
 
-  touches = baseline.touches_of_trace(samples, apexes, method.noise)
+  touches = baseline.touches_of_trace(samples, apexes, method.noise, method.max_width)
   split_stretch(samples, Stretch(0, samples.size - 1, apexes), touches, method)
 }
 

@@ -1,3 +1,7 @@
+import ./feet
+
+const max_width = feet.max_width(0.1)
+
 // Each peak as start-apex-end, with its riders in brackets and a ! if it has a drop.
 fn outline(peaks: [Peak]) -> Text {
   peaks
@@ -10,7 +14,7 @@ fn outline(peaks: [Peak]) -> Text {
 }
 
 fn split(samples: [Count], skim_ratio: SkimRatio = 0.1) -> Text {
-  outline(find_peaks(samples, Method { noise: 0, skim_ratio }))
+  outline(find_peaks(samples, Method { noise: 0, skim_ratio, max_width }))
 }
 
 expect split([3, 3, 3]) == ""
@@ -43,6 +47,6 @@ fn apexes_in(peaks: [Peak]) -> List<Int> {
 }
 
 test "every apex becomes exactly one peak" (samples: List<Count>, noise: u8, ratio: SkimRatio) {
-  peaks = find_peaks(samples, Method { noise, skim_ratio: ratio })
+  peaks = find_peaks(samples, Method { noise, skim_ratio: ratio, max_width })
   expect apexes_in(peaks) == signal.find_apexes(samples, noise)
 }

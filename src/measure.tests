@@ -1,5 +1,6 @@
 import math { tau }
 import random
+import ./feet
 import ./integrate { Method }
 import ./retention { Standard }
 import ./skim { SkimRatio }
@@ -11,7 +12,8 @@ fn measured(samples: [Count], method: Method, interval: Interval = 1.0) -> List<
   measure_all(trace, integrate.find_peaks(samples, method))
 }
 
-const clean = Method { noise: 0, skim_ratio: 0.1 }
+const max_width = feet.max_width(0.1)
+const clean = Method { noise: 0, skim_ratio: 0.1, max_width }
 
 test "a triangle on a raised baseline has the area and the tailing of its geometry" {
   peaks = measured([7, 7, 67, 127, 107, 87, 67, 47, 27, 7, 7], clean, 0.1)
@@ -64,7 +66,8 @@ test "noisy Gaussians on a curved baseline come out near their true areas" {
     samples.push(level + rng.below(60) + rng.below(60) + rng.below(60))
   }
 
-  found = measured(samples, Method { noise: signal.estimate_noise(samples), skim_ratio: 0.1 })
+  found =
+    measured(samples, Method { noise: signal.estimate_noise(samples), skim_ratio: 0.1, max_width })
   expect found.map(peak => peak.split) == [:baseline, :drop, :drop, :baseline]
   for peak in found {
     expect (peak.area / (height * width * tau.sqrt()) - 1.0).abs() < 0.02
@@ -106,7 +109,7 @@ fn expect_sound(samples: [Count], method: Method) {
 }
 
 test "any trace gives sound rows" (samples: List<Count>, noise: u8, skim_ratio: SkimRatio) {
-  expect_sound(samples, Method { noise, skim_ratio })
+  expect_sound(samples, Method { noise, skim_ratio, max_width })
 }
 
 // Few levels make ties and flat tops, and a walk makes riders on riders.
@@ -118,7 +121,7 @@ test "rough traces give sound rows" (seed: u64, skim_ratio: SkimRatio) {
     samples.push(level)
   }
 
-  expect_sound(samples, Method { noise: rng.below(2 * stride), skim_ratio })
+  expect_sound(samples, Method { noise: rng.below(2 * stride), skim_ratio, max_width })
 }
 
 test "skimming only moves area between peaks" (
@@ -127,7 +130,7 @@ test "skimming only moves area between peaks" (
   skim_ratio: SkimRatio,
 ) {
   samples: List<Count> = levels.map(level => Int(level))
-  skimmed = measured(samples, Method { noise, skim_ratio }).sum(peak => peak.area)
-  dropped = measured(samples, Method { noise, skim_ratio: 0 }).sum(peak => peak.area)
+  skimmed = measured(samples, Method { noise, skim_ratio, max_width }).sum(peak => peak.area)
+  dropped = measured(samples, Method { noise, skim_ratio: 0, max_width }).sum(peak => peak.area)
   expect (skimmed - dropped).abs() < 0.001
 }

@@ -36,6 +36,26 @@ pub fn Line.height(self, samples: [Count], at: Int) -> F64 {
   F64(@scaled_height(samples, at)) / F64(@length())
 }
 
+// The corners of the lower convex hull, from `start` to `end`.
+pub fn lower_hull(samples: [Count], start: Int, end: Int) -> List<Int> {
+  var corners = List<Int>()
+  for at in start..=end {
+    while corners.last_items(2) is [before, last]
+        and Line.through(samples, before, at).scaled_height(samples, last) >= 0 {
+      _ = corners.pop()
+    }
+
+    corners.push(at)
+  }
+
+  corners
+}
+
+// How many samples a limit in seconds comes to. Too few would show no shape, so it's 16 at least.
+pub fn samples_in(seconds: F64, interval: F64) -> Int {
+  max((seconds / interval).round().to_int() else panic("an interval is a microsecond at least"), 16)
+}
+
 const noise_window = 32
 const min_noise_windows = 8
 

@@ -39,3 +39,13 @@ test "the estimated noise hides a drifting baseline's wobble, and not a small pe
 }
 
 expect estimate_noise([0, 0, 10, 50, 10, 0, 0]) == 0
+
+test "the string is never above a sample" (first: Count, rest: List<Count>) {
+  samples = [first] + rest
+  corners = lower_hull(samples, 0, rest.size)
+  expect corners.first() == 0 and corners.last() == rest.size
+  for index in 1..corners.size {
+    edge = Line.through(samples, corners[index - 1], corners[index])
+    for at in 0..samples.size { expect edge.scaled_height(samples, at) >= 0 }
+  }
+}

@@ -6,6 +6,7 @@ import server/db { Tx }
 import server/jobs
 import server/jobs_sql { Outcome }
 import ./access { Lab }
+import ./feet
 import ./integrate { Method }
 import ./measure { Interval, Measured, Trace }
 import ./retention { Ladder, Standard }
@@ -66,7 +67,12 @@ fn load(lab: Lab, run_id: Int) -> Stored {
 }
 
 fn find(take stored: Stored) -> Finding {
-  method = Method { noise: stored.noise, skim_ratio: stored.skim_ratio }
+  method = Method {
+    noise: stored.noise,
+    skim_ratio: stored.skim_ratio,
+    max_width: feet.max_width(stored.interval_seconds),
+  }
+
   peaks = integrate.find_peaks(stored.samples, method)
   if measure.count_all(peaks) > max_peaks { return :too_many_peaks }
 

@@ -91,3 +91,17 @@ test "whatever is on a peak's flanks, no area is lost and it ends at the baselin
     expect bells.sum(bell => bell.at(time)) < main.height / 200.0
   }
 }
+
+test "small peaks on a solvent's long tail are skimmed off it" {
+  decay = each(30.0, 60.0, 120.0)
+  solvent = Bell(50.0, 1.0, 500_000.0)
+  riders = [Bell(50.0 + 3.0 * decay, 1.5, 20_000.0), Bell(50.0 + 4.5 * decay, 1.5, 10_000.0)]
+  peaks = peaks_of(1200.0, each(0, 1), time => {
+    past = time - solvent.center
+    tail = if past < 0.0 { solvent.at(time) } else { solvent.height * (-past / decay).exp() }
+    1000.0 + tail + riders.sum(rider => rider.at(time))
+  })
+
+  expect peaks.map(peak => peak.split) == [:baseline, :skim, :skim]
+  expect is_near(peaks[0].area, solvent.area() / 2.0 + solvent.height * decay)
+}

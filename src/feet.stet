@@ -1,0 +1,102 @@
+// Looks for each top's feet, by pulling longer and longer strings tight under it. A string that's
+// long enough lies along the signal on both sides, whatever the baseline's slope.
+import ./signal { Count, Line, Noise }
+
+// How wide a peak may be, in samples that are `interval` seconds apart.
+pub fn max_width(interval: F64) -> Int { signal.samples_in(180.0, interval) }
+
+// An apex, and the first and last samples that a string under it may reach.
+pub data Top { apex: Int, first: Int, last: Int }
+
+// A string may go three times as far as this many other apexes, which keeps the search linear.
+const look_past = 16
+
+pub fn Top.new(samples: [Count], apexes: [Int], index: Int) -> Top {
+  apex = apexes[index]
+  before = apexes.get(index - look_past) else 0
+  after = apexes.get(index + look_past) else samples.size - 1
+  Top {
+    apex,
+    first: max(apex - 3 * (apex - before), 0),
+    last: min(apex + 3 * (after - apex), samples.size - 1),
+  }
+}
+
+// How many samples a peak may extend to either side. That's to the first string that fits, or on a
+// baseline that bends, the one that comes closest.
+pub fn Top.reach(self, samples: [Count], noise: Noise, max_width: Int) -> Int {
+  var fit = @fit(samples, @least_reach(samples, noise)), best = fit
+  while not fit.is_snug(noise) {
+    // Further out, only a tail that keeps dying away is followed. Otherwise a peak on a bend would
+    // take the whole gradient for its shoulder.
+    if longer(fit.reach) > max(max_width, 2 * best.reach) { return best.reach }
+
+    fit = @fit(samples, longer(fit.reach))
+    if fit.slack(noise) < 0.8 * best.slack(noise) { best = fit }
+  }
+
+  fit.reach
+}
+
+fn longer(reach: Int) -> Int { reach + max(reach / 4, 1) }
+
+// The signal falls by more than the noise on both sides within this reach, so the apex is above any
+// string that's as long.
+fn Top.least_reach(self, samples: [Count], noise: Noise) -> Int {
+  below = samples[@apex] - noise
+  left = samples[..@apex].find_last_where(sample => sample < below) else panic("an apex rises")
+  right = samples[@apex..].find_where(sample => sample < below) else panic("an apex falls")
+  max(@apex - left, right)
+}
+
+// How far the signal is above the straight part of a string that's under the apex, in counts. Each
+// gap is the closest that the signal comes, on the side where that's further.
+data Fit {
+  reach: Int,
+  height: F64,     // At the apex.
+  inner_gap: F64,  // Within three quarters of the reach. A shoulder or a tail keeps this open.
+  outer_gap: F64,  // Just past the reach. A neighbor keeps this open, if the string is in a valley.
+}
+
+fn Top.fit(self, samples: [Count], reach: Int) -> Fit {
+  (start, end) = (max(@apex - longer(reach), @first), min(@apex + longer(reach), @last))
+  corners = signal.lower_hull(samples, start, end)
+  next = corners.partition_point(corner => corner <= @apex)
+  string = Line.through(samples, corners[next - 1], corners[next])
+
+  inner = 3 * reach / 4
+  Fit {
+    reach,
+    height: string.height(samples, @apex),
+    inner_gap: max(
+      gap(samples, string, max(@apex - inner, start), @apex),
+      gap(samples, string, @apex, min(@apex + inner, end)),
+    ),
+    outer_gap: max(
+      gap(samples, string, start, @apex - reach),
+      gap(samples, string, @apex + reach, end),
+    ),
+  }
+}
+
+// The closest that the samples from `from` to `to` come to a line. Past the trace's end there are
+// none, and so there's no gap.
+fn gap(samples: [Count], line: Line, from: Int, to: Int) -> F64 {
+  if from > to { return 0.0 }
+
+  var least = line.scaled_height(samples, from)
+  for at in from + 1..=to { least = min(least, line.scaled_height(samples, at)) }
+  F64(least) / F64(line.length())
+}
+
+// The string lies along the signal, as nearly as the noise can show or the area could matter. Near
+// a broad top, all of the signal is within the noise, so there the gaps have to be small as well.
+fn Fit.is_snug(self, noise: Noise) -> Bool {
+  tolerance = max(min(F64(noise) / 4.0, @height / 16.0), @height / 1000.0)
+  max(@inner_gap, @outer_gap) <= tolerance
+}
+
+// The wider gap, with what the noise may hide, as a fraction of the height.
+fn Fit.slack(self, noise: Noise) -> F64 {
+  (max(@inner_gap, @outer_gap) + F64(noise) / 4.0) / @height
+}
