@@ -105,3 +105,33 @@ test "small peaks on a solvent's long tail are skimmed off it" {
   expect peaks.map(peak => peak.split) == [:baseline, :skim, :skim]
   expect is_near(peaks[0].area, solvent.area() / 2.0 + solvent.height * decay)
 }
+
+// ## Gradients
+
+const gradient = Baseline {
+  corners: [
+    (0.0, 1000.0),
+    (60.0, 1000.0),
+    (660.0, 4000.0),
+    (780.0, 4000.0),
+    (800.0, 1000.0),
+    (900.0, 1000.0),
+  ],
+}
+
+test "peaks on a gradient are measured from their own feet" {
+  bells = [Bell(200.0, 2.0, 200_000.0), Bell(450.0, 3.0, 30_000.0), Bell(520.0, 3.0, 2000.0)]
+  expect_areas(peaks_on(gradient, bells, each(0..4)), :baseline, [1_002_651.0, 225_597.0, 15_040.0])
+}
+
+test "a blank gradient has no peaks" { expect peaks_on(gradient, [], each(0..4)).is_empty() }
+
+test "a fused pair on a gradient is split by a drop" {
+  bells = [Bell(300.0, 2.0, 20_000.0), Bell(307.0, 2.0, 20_000.0)]
+  expect_areas(peaks_on(gradient, bells, each(0..4)), :drop, [100_265.0, 100_265.0])
+}
+
+test "a broad, late peak isn't taken for the baseline" {
+  bells = [Bell(200.0, 2.0, 20_000.0), Bell(600.0, 20.0, 3000.0)]
+  expect_areas(peaks_on(level(900.0), bells, each(0..4)), :baseline, [100_265.0, 150_398.0])
+}
