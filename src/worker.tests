@@ -135,3 +135,52 @@ test "a broad, late peak isn't taken for the baseline" {
   bells = [Bell(200.0, 2.0, 20_000.0), Bell(600.0, 20.0, 3000.0)]
   expect_areas(peaks_on(level(900.0), bells, each(0..4)), :baseline, [100_265.0, 150_398.0])
 }
+
+// It climbs or falls for six to ten minutes, may hold there, and then returns.
+fn any_gradient(edit rng: random.Rng) -> Baseline {
+  start = between(edit rng, 30.0, 100.0)
+  top = start + between(edit rng, 360.0, 600.0)
+  turn = top + between(edit rng, 0.0, 150.0) * F64(rng.below(2))
+  end = turn + between(edit rng, 10.0, 60.0)
+  held = 1000.0 + between(edit rng, -4000.0, 8000.0)
+  Baseline {
+    corners: [
+      (0.0, 1000.0),
+      (start, 1000.0),
+      (top, held),
+      (turn, held),
+      (end, 1000.0),
+      (1000.0, 1000.0),
+    ],
+  }
+}
+
+// README.md's limit is three widths at half height, which is just over seven standard deviations.
+fn Bell.room(self) -> F64 { 3.0 * 2.355 * @width }
+
+// Up to a dozen peaks, in order, that stand clear of each other and of the baseline's bends.
+fn clear_bells(edit rng: random.Rng, baseline: Baseline) -> List<Bell> {
+  var bells = List<Bell>()
+  for _ in 0..rng.between(0, 12) {
+    bell = Bell(
+      between(edit rng, 0.0, baseline.seconds()),
+      between(edit rng, 1.0, if rng.chance(0.8) { 4.0 } else { 20.0 }),
+      between(edit rng, 8.5, 13.0).exp(),
+    )
+
+    if baseline.corners.all(corner => (corner.0 - bell.center).abs() > bell.room())
+        and bells.all(other => (other.center - bell.center).abs() > other.room() + bell.room()) {
+      bells.push(bell)
+    }
+  }
+
+  bells.sorted_by(bell => bell.center)
+}
+
+test "on any gradient, the peaks are just those that eluted, with their true areas" (seed: u64) {
+  var rng = random.new(seed)
+  baseline = any_gradient(edit rng)
+  bells = clear_bells(edit rng, baseline)
+  peaks = peaks_on(baseline, bells, rng.below(2) * rng.below(1000))
+  expect_areas(peaks, :baseline, bells.map(bell => bell.area()))
+}
