@@ -9,6 +9,7 @@
 5. The database finds a peak for my filter exactly when matching that peak in memory does.
 6. A run that was accepted is never left waiting, and its peaks are stored once: all of them or none.
 7. Nobody sees or changes another lab's runs, or another analyst's filters.
+8. A peak that stands clear of its neighbors has the same area, within a few percent, on a level baseline or a gradient, within the limits that README.md gives.
 
 ## Other rules
 

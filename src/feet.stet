@@ -1,8 +1,8 @@
 // Looks for each top's feet, by pulling longer and longer strings tight under it. A string that's
 // long enough lies along the signal on both sides, whatever the baseline's slope.
-import ./signal { Count, Line, Noise }
+import ./signal { Count, Line, Noise, are_spaced }
 
-// How wide a peak may be, in samples that are `interval` seconds apart.
+// How wide a peak may be at half its height, in samples that are `interval` seconds apart.
 pub fn max_width(interval: F64) -> Int { signal.samples_in(180.0, interval) }
 
 // An apex, and the first and last samples that a string under it may reach.
@@ -22,14 +22,62 @@ pub fn Top.new(samples: [Count], apexes: [Int], index: Int) -> Top {
   }
 }
 
+// The apexes that are those of peaks, and not of swells in the baseline such as a gradient.
+pub fn without_swells(samples: [Count], apexes: [Int], noise: Noise, max_width: Int) -> List<Int> {
+  proved require are_spaced(apexes)
+  claim are_spaced(result)
+  claim every apex in result { apexes.has(apex) }
+
+  var kept = List<Int>()
+  for index, apex in apexes {
+    if not Top(samples, apexes, index).is_swell(samples, noise, max_width) { kept.push(apex) }
+  }
+
+  kept
+}
+
+// Whether the top grows too wide, over longer and longer strings, before its feet are found.
+fn Top.is_swell(self, samples: [Count], noise: Noise, max_width: Int) -> Bool {
+  var reach = @least_reach(samples, noise), had_feet = false
+  loop {
+    fit = @fit(samples, reach)
+    if @is_too_wide(samples, fit, noise, max_width) { return true }
+
+    // A narrow peak on a sharp bend only has rough feet, but a broad top needs better evidence.
+    has_feet = fit.slack(noise) <= if reach <= max_width / 5 { 0.25 } else { 0.125 }
+
+    // One string may come close by chance, where it ends on a neighbor, so it takes two.
+    if fit.is_snug(noise) or (has_feet and had_feet) { return false }
+    had_feet = has_feet
+    reach = longer(reach)
+  }
+}
+
+fn Top.is_too_wide(self, samples: [Count], fit: Fit, noise: Noise, max_width: Int) -> Bool {
+  half = fit.height / 2.0 - F64(noise) / 4.0  // So that the noise doesn't cross it early.
+  var from = @apex, to = @apex
+  while fit.string.height(samples, from) > half { from -= 1 }
+  while fit.string.height(samples, to) > half { to += 1 }
+
+  // A small peak in a crowd of taller ones isn't to blame for their width.
+  var taller = 0
+  for at in from..to {
+    if fit.string.height(samples, at) > fit.height { taller += 1 }
+  }
+
+  to - from > max_width and 5 * taller < 3 * (to - from)
+}
+
 // How many samples a peak may extend to either side. That's to the first string that fits, or on a
 // baseline that bends, the one that comes closest.
 pub fn Top.reach(self, samples: [Count], noise: Noise, max_width: Int) -> Int {
   var fit = @fit(samples, @least_reach(samples, noise)), best = fit
   while not fit.is_snug(noise) {
     // Further out, only a tail that keeps dying away is followed. Otherwise a peak on a bend would
-    // take the whole gradient for its shoulder.
-    if longer(fit.reach) > max(max_width, 2 * best.reach) { return best.reach }
+    // take the whole gradient for its shoulder. Broad peaks that are fused need longer to get
+    // close.
+    horizon = if best.slack(noise) <= 0.0625 { max_width } else { 2 * max_width }
+    if longer(fit.reach) > max(horizon, 2 * best.reach) { return best.reach }
 
     fit = @fit(samples, longer(fit.reach))
     if fit.slack(noise) < 0.8 * best.slack(noise) { best = fit }
@@ -53,6 +101,7 @@ fn Top.least_reach(self, samples: [Count], noise: Noise) -> Int {
 // gap is the closest that the signal comes, on the side where that's further.
 data Fit {
   reach: Int,
+  string: Line,
   height: F64,     // At the apex.
   inner_gap: F64,  // Within three quarters of the reach. A shoulder or a tail keeps this open.
   outer_gap: F64,  // Just past the reach. A neighbor keeps this open, if the string is in a valley.
@@ -67,6 +116,7 @@ fn Top.fit(self, samples: [Count], reach: Int) -> Fit {
   inner = 3 * reach / 4
   Fit {
     reach,
+    string,
     height: string.height(samples, @apex),
     inner_gap: max(
       gap(samples, string, max(@apex - inner, start), @apex),

@@ -1,10 +1,11 @@
 // Splits a trace into peaks. The riders on a peak's tail or front are split in the same way as the
 // whole trace, with the tangent under them as their baseline. So they may be fused with each other.
 import ./baseline { Cluster, Stretch }
+import ./feet
 import ./signal { Count, Line, Noise, height_above }
 import ./skim { SkimRatio, is_below }
 
-// `max_width` is how wide a peak may be, in samples.
+// `max_width` is how wide a peak may be at half its height, in samples.
 pub data Method { noise: Noise, skim_ratio: SkimRatio, max_width: Int }
 
 // A peak has the samples from `start` to `end`, both included. `riders` are skimmed off it.
@@ -32,7 +33,8 @@ spec fn are_apart_within(peaks: [Peak], start: Int, end: Int) -> Bool {
 pub fn find_peaks(samples: [Count], method: Method) -> List<Peak> {
   claim are_apart_within(result, 0, samples.size - 1)
 
-  apexes = signal.find_apexes(samples, method.noise)
+  tops = signal.find_apexes(samples, method.noise)
+  apexes = feet.without_swells(samples, tops, method.noise, method.max_width)
   if apexes.is_empty() { return [] }
 
   touches = baseline.touches_of_trace(samples, apexes, method.noise, method.max_width)

@@ -90,10 +90,15 @@ test "peaks on a long tail don't cut it short" {
   expect (measured(samples, clean).sum(peak => peak.area) / true_area - 1.0).abs() < 0.01
 }
 
-// The spec's rules, on the rows as they're stored.
+// For a trace that's too short to have a swell.
 fn expect_sound(samples: [Count], method: Method) {
   peaks = measured(samples, method)
   expect peaks.map(peak => peak.apex) == signal.find_apexes(samples, method.noise)
+  expect_sound_rows(samples, peaks)
+}
+
+// The spec's rules, on the rows as they're stored.
+fn expect_sound_rows(samples: [Count], peaks: [Measured]) {
   for index, peak in peaks {
     expect peak.number == index + 1 and 0 <= peak.start < peak.apex < peak.end < samples.size
     expect peak.area > 0.0
@@ -121,7 +126,11 @@ test "rough traces give sound rows" (seed: u64, skim_ratio: SkimRatio) {
     samples.push(level)
   }
 
-  expect_sound(samples, Method { noise: rng.below(2 * stride), skim_ratio, max_width })
+  method = Method { noise: rng.below(2 * stride), skim_ratio, max_width }
+  expect_sound(samples, method)
+
+  // Under a narrow limit, some of its tops are swells.
+  expect_sound_rows(samples, measured(samples, Method { ..method, max_width: 16 }))
 }
 
 test "skimming only moves area between peaks" (

@@ -184,3 +184,52 @@ test "on any gradient, the peaks are just those that eluted, with their true are
   peaks = peaks_on(baseline, bells, rng.below(2) * rng.below(1000))
   expect_areas(peaks, :baseline, bells.map(bell => bell.area()))
 }
+
+test "a top is a peak if it's under three minutes wide at half its height, and baseline if it's over" {
+  (under, over) = (Bell(600.0, 170.0 / 2.355, 5000.0), Bell(600.0, 190.0 / 2.355, 5000.0))
+  seed = each(0, 1)
+  expect_areas(peaks_on(level(1200.0), [under], seed), :baseline, [under.area()])
+  expect peaks_on(level(1200.0), [over], seed).is_empty()
+}
+
+test "a peak on a bend of the gradient is measured from a line across it" {
+  bell = Bell(each(60.0, 660.0, 780.0, 800.0), 2.0, 200_000.0)
+  expect_areas(peaks_on(gradient, [bell], each(0, 1)), :baseline, [bell.area()])
+}
+
+test "a gradient that turns back just after a peak, or that barely clears the noise, isn't a peak" {
+  for (rise, seed) in [(4600.0, 0), (4600.0, 1), (160.0, 846), (270.0, 898)] {
+    sawtooth = Baseline {
+      corners: [
+        (0.0, 1000.0),
+        (50.0, 1000.0),
+        (576.0, 1000.0 + rise),
+        (597.0, 1000.0),
+        (900.0, 1000.0),
+      ],
+    }
+
+    bell = Bell(540.0, 4.0, 380_000.0)
+    expect_areas(peaks_on(sawtooth, [bell], seed), :baseline, [bell.area()])
+  }
+}
+
+test "broad peaks that are fused keep all of their area" {
+  bells = [Bell(300.0, 18.0, 5000.0), Bell(376.0, 20.0, 3500.0)]
+  peaks = peaks_on(level(900.0), bells, each(0, 1))
+  expect_areas(peaks, :drop, bells.map(bell => bell.area()))
+}
+
+test "a gradient isn't a peak when a broad peak covers half of its top" {
+  sawtooth = Baseline {
+    corners: [(0.0, 1000.0), (51.0, 1000.0), (487.0, 4000.0), (507.0, 1000.0), (1000.0, 1000.0)],
+  }
+
+  bell = Bell(342.0, 19.0, 392_580.0)
+  expect_areas(peaks_on(sawtooth, [bell], each(0, 1)), :baseline, [bell.area()])
+}
+
+test "a small peak between tall, broad ones isn't taken for the baseline" {
+  bells = [Bell(320.0, 30.0, 200_000.0), Bell(450.0, 6.0, 1000.0), Bell(580.0, 30.0, 200_000.0)]
+  expect peaks_on(level(900.0), bells, each(0, 1)).size == 3
+}
