@@ -233,3 +233,17 @@ test "a small peak between tall, broad ones isn't taken for the baseline" {
   bells = [Bell(320.0, 30.0, 200_000.0), Bell(450.0, 6.0, 1000.0), Bell(580.0, 30.0, 200_000.0)]
   expect peaks_on(level(900.0), bells, each(0, 1)).size == 3
 }
+
+// ## Dips
+
+test "a dip adds no area to the peak beside it" {
+  bells = [Bell(each(90.0, 110.0), 1.5, -5000.0), Bell(100.0, 2.0, 10_000.0)]
+  expect_areas(peaks_on(level(300.0), bells, each(0..4)), :baseline, [50_133.0])
+}
+
+test "the level stretch between two dips isn't a peak" {
+  bells = [Bell(30.0, 1.5, -5000.0), Bell(60.0, 2.0, -2000.0), Bell(200.0, 2.0, 20_000.0)]
+  peaks = peaks_on(level(300.0), bells, each(0..4))
+  expect_areas(peaks, :baseline, [100_265.0])
+  expect (peaks[0].retention_time - 200.0).abs() < 0.25
+}
