@@ -247,3 +247,30 @@ test "the level stretch between two dips isn't a peak" {
   expect_areas(peaks, :baseline, [100_265.0])
   expect (peaks[0].retention_time - 200.0).abs() < 0.25
 }
+
+// Each dip is just before or after a peak, or anywhere else that's clear of the peaks and the
+// bends.
+test "dips make no peak and change no area, on a level baseline or a gradient" (seed: u64) {
+  var rng = random.new(seed)
+  baseline = if rng.chance(0.5) { level(1000.0) } else { any_gradient(edit rng) }
+  bells = clear_bells(edit rng, baseline)
+  var dips = List<Bell>()
+  for _ in 0..rng.between(1, 6) {
+    width = between(edit rng, 0.3, 2.5)
+    center = if rng.choice(bells) is some(bell) and rng.chance(0.7) {
+      bell.center + (3.5 * (bell.width + width)) * if rng.chance(0.5) { -1.0 } else { 1.0 }
+    } else {
+      between(edit rng, 0.0, baseline.seconds())
+    }
+
+    if baseline.corners.all(corner => (corner.0 - center).abs() > 30.0)
+        and (bells + dips).all(
+          other => (other.center - center).abs() > 3.4 * (other.width + width)
+        ) {
+      dips.push(Bell(center, width, -between(edit rng, 7.0, 11.0).exp()))
+    }
+  }
+
+  peaks = peaks_on(baseline, bells + dips, rng.below(2) * rng.below(1000))
+  expect_areas(peaks, :baseline, bells.map(bell => bell.area()))
+}
