@@ -60,8 +60,9 @@ A trace can't always tell a peak from its baseline, so these rules decide.
 - **A top that's over about 3 minutes wide at half its height is baseline.** So a gradient isn't a peak, and nor is a real peak that's as broad. A narrower swell is a peak, or part of the peak that stands on it. So a gradient may be stored as a peak if it spends under 3 minutes in its upper half, or if taller peaks cover most of that time.
 - **A peak is measured from a straight line between its own feet.** It's clear if there's straight baseline for three of its widths at half height on each side of its apex, and that isn't shared with another peak. Then a gradient doesn't change its area by more than a few percent. A peak that's closer to a bend gains or loses what the line cuts off. It may be fused with peaks some minutes away, or be missed if the baseline there moves by more than the peak's height.
 - **A shoulder with no top belongs to its peak,** which goes on until the signal is back at the baseline. A shoulder or a tail is followed for about 2 minutes from the apex, and further while it keeps dying away. One that has kept a quarter of its height by then may be taken for baseline.
+- **A dip is bridged, as if the baseline had gone straight on.** Take the nearest stretch on each side where the trace runs straight, within the noise, for 15 seconds. A dip goes below the lines of both, by more than the noise, and lies within 30 seconds of one of them. Anything else is a valley, and is taken for baseline. So these may still add area or make a peak: a dip in a crowd of peaks, one that's slow enough to be straight for 12 seconds itself, and one with a bend between its two stretches. A dip that lands on a peak takes area from it, and may cut off its foot as a small peak. Two flat tops that last 12 seconds, with no straight baseline between them, may be bridged into one.
 
-Where 3 minutes is under 16 samples, read 16 samples.
+Where one of these times is under 16 samples, read 16 samples.
 
 ## Filters
 

@@ -65,16 +65,21 @@ pub fn estimate_noise(samples: [Count]) -> Noise {
   windows = samples.size / noise_window
   if windows < min_noise_windows { return 0 }
 
-  spreads = List.filled_by(windows, window => spread(samples, window * noise_window)).sorted()
+  spreads = List
+    .filled_by(
+      windows,
+      window => spread(samples, window * noise_window, (window + 1) * noise_window - 1),
+    )
+    .sorted()
 
   // A quiet window spans about 3.3 standard deviations, and a million samples about 10. The extra
   // count covers the detector's rounding.
   4 * (spreads[windows / 10] + 1)
 }
 
-// The range of one window's samples, apart from any steady drift.
-fn spread(samples: [Count], from: Int) -> Int {
-  chord = Line.through(samples, from, from + noise_window - 1)
+// The range of the samples from `from` to `to`, apart from any steady drift.
+pub fn spread(samples: [Count], from: Int, to: Int) -> Int {
+  chord = Line.through(samples, from, to)
   var lowest = 0, highest = 0
   for at in chord.from..chord.to {
     height = chord.scaled_height(samples, at)

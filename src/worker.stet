@@ -6,6 +6,7 @@ import server/db { Tx }
 import server/jobs
 import server/jobs_sql { Outcome }
 import ./access { Lab }
+import ./dips
 import ./feet
 import ./integrate { Method }
 import ./measure { Interval, Measured, Trace }
@@ -73,11 +74,13 @@ fn find(take stored: Stored) -> Finding {
     max_width: feet.max_width(stored.interval_seconds),
   }
 
-  peaks = integrate.find_peaks(stored.samples, method)
+  var samples = take stored.samples
+  dips.bridge(edit samples, stored.noise, stored.interval_seconds)
+  peaks = integrate.find_peaks(samples, method)
   if measure.count_all(peaks) > max_peaks { return :too_many_peaks }
 
   ladder = Ladder.of(stored.standards.value) else panic("the upload checked the standards")
-  trace = Trace { samples: take stored.samples, interval: stored.interval_seconds, ladder }
+  trace = Trace { samples, interval: stored.interval_seconds, ladder }
   :peaks(measure.measure_all(trace, peaks))
 }
 

@@ -21,6 +21,10 @@ fn Baseline.at(self, time: F64) -> F64 {
   from_level + (to_level - from_level) * (time - from) / (to - from)
 }
 
+fn Baseline.is_straight(self, time: F64, within_seconds: F64) -> Bool {
+  @corners.all(corner => (corner.0 - time).abs() > within_seconds)
+}
+
 fn Baseline.seconds(self) -> F64 { @corners[@corners.size - 1].0 }
 
 const interval = 0.1
@@ -94,12 +98,12 @@ test "whatever is on a peak's flanks, no area is lost and it ends at the baselin
 
 test "small peaks on a solvent's long tail are skimmed off it" {
   decay = each(30.0, 60.0, 120.0)
-  solvent = Bell(50.0, 1.0, 500_000.0)
+  (dip, solvent) = (Bell(40.0, 1.5, each(0.0, -5000.0)), Bell(50.0, 1.0, 500_000.0))
   riders = [Bell(50.0 + 3.0 * decay, 1.5, 20_000.0), Bell(50.0 + 4.5 * decay, 1.5, 10_000.0)]
   peaks = peaks_of(1200.0, each(0, 1), time => {
     past = time - solvent.center
     tail = if past < 0.0 { solvent.at(time) } else { solvent.height * (-past / decay).exp() }
-    1000.0 + tail + riders.sum(rider => rider.at(time))
+    1000.0 + dip.at(time) + tail + riders.sum(rider => rider.at(time))
   })
 
   expect peaks.map(peak => peak.split) == [:baseline, :skim, :skim]
@@ -168,7 +172,7 @@ fn clear_bells(edit rng: random.Rng, baseline: Baseline) -> List<Bell> {
       between(edit rng, 8.5, 13.0).exp(),
     )
 
-    if baseline.corners.all(corner => (corner.0 - bell.center).abs() > bell.room())
+    if baseline.is_straight(bell.center, bell.room())
         and bells.all(other => (other.center - bell.center).abs() > other.room() + bell.room()) {
       bells.push(bell)
     }
@@ -248,29 +252,70 @@ test "the level stretch between two dips isn't a peak" {
   expect (peaks[0].retention_time - 200.0).abs() < 0.25
 }
 
-// Each dip is just before or after a peak, or anywhere else that's clear of the peaks and the
-// bends.
-test "dips make no peak and change no area, on a level baseline or a gradient" (seed: u64) {
-  var rng = random.new(seed)
-  baseline = if rng.chance(0.5) { level(1000.0) } else { any_gradient(edit rng) }
-  bells = clear_bells(edit rng, baseline)
-  var dips = List<Bell>()
+test "a dip between two peaks, or two around one, changes no area" {
+  (dip, peak) = (Bell(110.0, 1.5, -5000.0), Bell(100.0, 2.0, 10_000.0))
+  seed = each(0, 1)
+  two_peaks = [peak, dip, Bell { ..peak, center: 120.0 }]
+  expect_areas(peaks_on(level(300.0), two_peaks, seed), :baseline, [peak.area(), peak.area()])
+  two_dips = [Bell { ..dip, center: 90.0 }, peak, dip]
+  expect_areas(peaks_on(level(300.0), two_dips, seed), :baseline, [peak.area()])
+}
+
+test "the injection's dip may come before any straight baseline" {
+  bells = [Bell(6.0, 1.5, -5000.0), Bell(16.0, 2.0, 10_000.0)]
+  expect_areas(peaks_on(level(300.0), bells, each(0, 1)), :baseline, [bells[1].area()])
+}
+
+test "the bridge holds across a broad peak with a dip on each side" {
+  bells = [Bell(125.0, 1.8, -22_788.0), Bell(176.0, 10.0, 129_592.0), Bell(227.0, 1.6, -58_395.0)]
+  expect_areas(peaks_on(gradient, bells, each(0, 477)), :baseline, [bells[1].area()])
+}
+
+test "a shallow dip is bridged though the baseline was lower before its peak" {
+  steep = Baseline { corners: [(0.0, 1000.0), (600.0, 8000.0)] }
+  bells = [Bell(280.0, 14.0, 136_367.0), Bell(352.0, 1.6, -1249.0)]
+  expect_areas(peaks_on(steep, bells, each(0, 1)), :baseline, [bells[0].area()])
+}
+
+test "a dip that lands on a peak's flank cuts off its foot, and adds no area" {
+  bells = [Bell(314.0, 0.8, -2678.0), Bell(364.0, 14.0, 315_343.0)]
+  [foot, peak] = peaks_on(level(900.0), bells, 0) else panic("two")
+  expect is_near(peak.area, bells[1].area()) and foot.area + peak.area < bells[1].area()
+}
+
+// The closest that a dip is beside a peak, and not on it.
+fn Bell.dip_distance(self, dip_width: F64) -> F64 { max(3.5 * (@width + dip_width), 5.0 * @width) }
+
+// Up to six dips, most of them just before or after a peak. As README.md asks, each has straight
+// baseline on its other side, and no bend before the next straight stretch.
+fn any_dips(edit rng: random.Rng, baseline: Baseline, bells: [Bell]) -> List<Bell> {
+  var found = List<Bell>()
   for _ in 0..rng.between(1, 6) {
     width = between(edit rng, 0.3, 2.5)
     center = if rng.choice(bells) is some(bell) and rng.chance(0.7) {
-      bell.center + (3.5 * (bell.width + width)) * if rng.chance(0.5) { -1.0 } else { 1.0 }
+      bell.center + bell.dip_distance(width) * if rng.chance(0.5) { -1.001 } else { 1.001 }
     } else {
       between(edit rng, 0.0, baseline.seconds())
     }
 
-    if baseline.corners.all(corner => (corner.0 - center).abs() > 30.0)
-        and (bells + dips).all(
-          other => (other.center - center).abs() > 3.4 * (other.width + width)
-        ) {
-      dips.push(Bell(center, width, -between(edit rng, 7.0, 11.0).exp()))
+    beside = bells.filter(bell => (bell.center - center).abs() < bell.dip_distance(width) + 20.0)
+    if beside.size <= 1
+        and beside.all(bell => (bell.center - center).abs() > bell.dip_distance(width))
+        and baseline.is_straight(center, 30.0)
+        and beside.all(bell => baseline.is_straight(bell.center, bell.room() + 15.0))
+        and found.all(other => (other.center - center).abs() > 45.0) {
+      found.push(Bell(center, width, -between(edit rng, 7.0, 11.0).exp()))
     }
   }
 
-  peaks = peaks_on(baseline, bells + dips, rng.below(2) * rng.below(1000))
+  found
+}
+
+test "dips make no peak and change no area, on a level baseline or a gradient" (seed: u64) {
+  var rng = random.new(seed)
+  baseline = if rng.chance(0.5) { level(1000.0) } else { any_gradient(edit rng) }
+  bells = clear_bells(edit rng, baseline)
+  with_dips = bells + any_dips(edit rng, baseline, bells)
+  peaks = peaks_on(baseline, with_dips, rng.below(2) * rng.below(1000))
   expect_areas(peaks, :baseline, bells.map(bell => bell.area()))
 }
