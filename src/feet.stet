@@ -38,18 +38,19 @@ pub fn without_swells(samples: [Count], apexes: [Int], noise: Noise, max_width: 
 
 // Whether the top grows too wide, over longer and longer strings, before its feet are found.
 fn Top.is_swell(self, samples: [Count], noise: Noise, max_width: Int) -> Bool {
-  var reach = @least_reach(samples, noise), had_feet = false
+  if @last - @first <= max_width { return false }
+
+  var fit = @first_fit(samples, noise), had_feet = false
   loop {
-    fit = @fit(samples, reach)
     if @is_too_wide(samples, fit, noise, max_width) { return true }
 
     // A narrow peak on a sharp bend only has rough feet, but a broad top needs better evidence.
-    has_feet = fit.slack(noise) <= if reach <= max_width / 5 { 0.25 } else { 0.125 }
+    has_feet = fit.slack(noise) <= if fit.reach <= max_width / 5 { 0.25 } else { 0.125 }
 
     // One string may come close by chance, where it ends on a neighbor, so it takes two.
     if fit.is_snug(noise) or (has_feet and had_feet) { return false }
     had_feet = has_feet
-    reach = longer(reach)
+    fit = @next_fit(samples, fit)
   }
 }
 
@@ -71,51 +72,60 @@ fn Top.is_too_wide(self, samples: [Count], fit: Fit, noise: Noise, max_width: In
 // How many samples a peak may extend to either side. That's to the first string that fits, or on a
 // baseline that bends, the one that comes closest.
 pub fn Top.reach(self, samples: [Count], noise: Noise, max_width: Int) -> Int {
-  var fit = @fit(samples, @least_reach(samples, noise)), best = fit
+  var fit = @first_fit(samples, noise), best_reach = fit.reach, best_slack = fit.slack(noise)
   while not fit.is_snug(noise) {
-    // Further out, only a tail that keeps dying away is followed. Otherwise a peak on a bend would
-    // take the whole gradient for its shoulder. Broad peaks that are fused need longer to get
-    // close.
-    horizon = if best.slack(noise) <= 0.0625 { max_width } else { 2 * max_width }
-    if longer(fit.reach) > max(horizon, 2 * best.reach) { return best.reach }
+    // Past the horizon, only a tail that keeps dying away is followed, or a peak on a bend would
+    // take the whole gradient for its shoulder. It's further off until some string has come close,
+    // since broad peaks that are fused need a long one.
+    horizon = if best_slack <= 0.0625 { max_width } else { 2 * max_width }
+    if longer(fit.reach) > max(horizon, 2 * best_reach) { return best_reach }
 
-    fit = @fit(samples, longer(fit.reach))
-    if fit.slack(noise) < 0.8 * best.slack(noise) { best = fit }
+    fit = @next_fit(samples, fit)
+    if fit.slack(noise) < 0.8 * best_slack {
+      best_reach = fit.reach
+      best_slack = fit.slack(noise)
+    }
   }
 
   fit.reach
-}
-
-fn longer(reach: Int) -> Int { reach + max(reach / 4, 1) }
-
-// The signal falls by more than the noise on both sides within this reach, so the apex is above any
-// string that's as long.
-fn Top.least_reach(self, samples: [Count], noise: Noise) -> Int {
-  below = samples[@apex] - noise
-  left = samples[..@apex].find_last_where(sample => sample < below) else panic("an apex rises")
-  right = samples[@apex..].find_where(sample => sample < below) else panic("an apex falls")
-  max(@apex - left, right)
 }
 
 // How far the signal is above the straight part of a string that's under the apex, in counts. Each
 // gap is the closest that the signal comes, on the side where that's further.
 data Fit {
   reach: Int,
+  corners: List<Int>,
   string: Line,
   height: F64,     // At the apex.
   inner_gap: F64,  // Within three quarters of the reach. A shoulder or a tail keeps this open.
   outer_gap: F64,  // Just past the reach. A neighbor keeps this open, if the string is in a valley.
 }
 
-fn Top.fit(self, samples: [Count], reach: Int) -> Fit {
+// The signal falls by more than the noise on both sides within this first reach, so the apex is
+// above every string.
+fn Top.first_fit(self, samples: [Count], noise: Noise) -> Fit {
+  below = samples[@apex] - noise
+  left = samples[..@apex].find_last_where(sample => sample < below) else panic("an apex rises")
+  right = samples[@apex..].find_where(sample => sample < below) else panic("an apex falls")
+  @fit(samples, max(@apex - left, right), [@apex])
+}
+
+fn Top.next_fit(self, samples: [Count], shorter: Fit) -> Fit {
+  @fit(samples, longer(shorter.reach), shorter.corners)
+}
+
+fn longer(reach: Int) -> Int { reach + max(reach / 4, 1) }
+
+fn Top.fit(self, samples: [Count], reach: Int, known_corners: [Int]) -> Fit {
   (start, end) = (max(@apex - longer(reach), @first), min(@apex + longer(reach), @last))
-  corners = signal.lower_hull(samples, start, end)
+  corners = signal.widen_hull(samples, known_corners, start, end)
   next = corners.partition_point(corner => corner <= @apex)
   string = Line.through(samples, corners[next - 1], corners[next])
 
   inner = 3 * reach / 4
   Fit {
     reach,
+    corners,
     string,
     height: string.height(samples, @apex),
     inner_gap: max(

@@ -38,17 +38,25 @@ pub fn Line.height(self, samples: [Count], at: Int) -> F64 {
 
 // The corners of the lower convex hull, from `start` to `end`.
 pub fn lower_hull(samples: [Count], start: Int, end: Int) -> List<Int> {
-  var corners = List<Int>()
-  for at in start..=end {
-    while corners.last_items(2) is [before, last]
-        and Line.through(samples, before, at).scaled_height(samples, last) >= 0 {
-      _ = corners.pop()
-    }
+  widen_hull(samples, [start], start, end)
+}
 
-    corners.push(at)
+// The same, given the hull of some of those samples. Only its corners have to be looked at again.
+pub fn widen_hull(samples: [Count], inner: [Int], start: Int, end: Int) -> List<Int> {
+  var corners = List<Int>()
+  for at in start..inner[0] { add_corner(edit corners, samples, at) }
+  for at in inner { add_corner(edit corners, samples, at) }
+  for at in inner[inner.size - 1] + 1..=end { add_corner(edit corners, samples, at) }
+  corners
+}
+
+fn add_corner(edit corners: List<Int>, samples: [Count], at: Int) {
+  while corners.last_items(2) is [before, last]
+      and Line.through(samples, before, at).scaled_height(samples, last) >= 0 {
+    _ = corners.pop()
   }
 
-  corners
+  corners.push(at)
 }
 
 // How many samples a limit in seconds comes to. Too few would show no shape, so it's 16 at least.

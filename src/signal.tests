@@ -49,3 +49,14 @@ test "the string is never above a sample" (first: Count, rest: List<Count>) {
     for at in 0..samples.size { expect edge.scaled_height(samples, at) >= 0 }
   }
 }
+
+test "widening a hull gives the hull of the wider range" (
+  before: List<Count>,
+  first: Count,
+  inner: List<Count>,
+  after: List<Count>,
+) {
+  samples = before + [first] + inner + after
+  known = lower_hull(samples, before.size, before.size + inner.size)
+  expect widen_hull(samples, known, 0, samples.size - 1) == lower_hull(samples, 0, samples.size - 1)
+}
