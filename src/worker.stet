@@ -1,7 +1,9 @@
 // Integrates uploaded runs in the background, and stores their peaks.
+import cores
 import error
 import json { Json }
 import sql { Row }
+import tasks
 import server/db { Tx }
 import server/jobs
 import server/jobs_sql { Outcome }
@@ -37,9 +39,11 @@ pub fn enqueue(edit tx: Tx, lab: Lab, run_id: Int) {
 }
 
 // The queue itself never gives up, so that a run is marked as failed and not left pending. Only a
-// few run at once, since each holds its whole trace in memory.
+// few run at once, since each holds its whole trace in memory. A million rough samples take about
+// 4 seconds, which is too near the usual limit of 10.
 pub fn run() {
-  options = jobs.Options { give_up: :not_ever, max_concurrent: 4 }
+  limits = tasks.Limits { cpu: :total(1m) }
+  options = jobs.Options { give_up: :not_ever, max_concurrent: 4, limits }
   Integrations {}.run(:exact, try_to_integrate, save, options)
 }
 
@@ -48,7 +52,11 @@ const tries = jobs.Options { give_up: :after_tries(10) }
 type Finding = peaks(List<Measured>) | too_many_peaks
 
 fn try_to_integrate(lab: Lab, job: jobs.Job<Task>) -> Outcome<Finding> {
-  jobs_sql.unless_given_up(job, tries, () => find(load(lab, job.value.run_id)))
+  jobs_sql.unless_given_up(job, tries, () => {
+    // On a helper thread, since work that holds one of the server's cores for seconds is stopped.
+    stored = load(lab, job.value.run_id)
+    cores.compute(() => find(stored)) else fail error.unavailable("the integration was cut short")
+  })
 }
 
 data Stored is Row {

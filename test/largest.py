@@ -74,6 +74,18 @@ def noisy_trace():
     ]
 
 
+def gradient_trace():
+    """A hundred gradients, each with two dips and a peak that has a shoulder."""
+    bells = [(30, 1.5, -5000), (290, 1.5, -5000), (300, 2, 100_000), (307, 4, 20_000)]
+    one_run = [
+        1000 + max(0, min(5 * (time - 60), 3000, 150 * (800 - time)))
+        + sum(height * math.exp(-0.5 * ((time - center) / width) ** 2) for center, width, height in bells)
+        for time in (at / 10 for at in range(MAX_SAMPLES // 100))
+    ]
+    noise = random.Random(2)
+    return [round(level + noise.gauss(0, 10)) for level in one_run * 100]
+
+
 def check_everything():
     wait_for("the server", is_up)
     lab = ok(ADMIN_TOKEN, "POST", "/labs", {"name": "QC"})["id"]
@@ -91,6 +103,11 @@ def check_everything():
     assert fullest["peak_count"] == MAX_PEAKS, fullest
     overfull = integrate(instrument, [0, 1, 0] * (MAX_PEAKS + 1), noise=0)
     assert (overfull["status"], overfull["failure"]) == ("failed", "too_many_peaks"), overfull
+
+    # The slowest kind of trace, where no string lies along the signal under any top.
+    rough = random.Random(3)
+    static = integrate(instrument, [round(rough.gauss(0, 1000)) for _ in range(MAX_SAMPLES)], noise=0)
+    assert (static["status"], static["failure"]) == ("failed", "too_many_peaks"), static
     assert call(instrument, "POST", "/runs", upload([0] * (MAX_SAMPLES + 1)))[0] == 400
 
     # The most comparisons that a filter may have.
@@ -116,6 +133,11 @@ def check_everything():
     with urllib.request.urlopen(request, timeout=120) as download:
         integrate(instrument, [0, 1, 0])
         assert download.read().count(b"\n") == 1 + 500 + 2 * MAX_PEAKS
+
+    gradients = integrate(instrument, gradient_trace())
+    assert gradients["peak_count"] == 100, gradients
+    for peak in ok(manager, "GET", f"/runs/{gradients['id']}/peaks")["items"]:
+        assert peak["split"] == "baseline" and abs(peak["area"] / 701_856 - 1) < 0.03, peak
 
 
 if __name__ == "__main__":
