@@ -10,9 +10,8 @@ const near_seconds = 30.0
 
 // Raises each dip to the baseline. The samples are `interval` seconds apart.
 pub fn bridge(edit samples: List<Count>, noise: Noise, interval: F64) {
-  // Positions stay as they were, and no sample is lowered.
+  // A position in the bridged trace is one in the trace that was uploaded.
   claim samples.size == (old samples).size
-  claim every at in 0..samples.size { samples[at] >= (old samples)[at] }
 
   half = signal.samples_in(straight_seconds, interval) / 2
   var trends = List<Trend>()
@@ -32,7 +31,7 @@ pub fn bridge(edit samples: List<Count>, noise: Noise, interval: F64) {
   near = half + signal.samples_in(near_seconds, interval)
   for index in 1..trends.size {
     for (at, level) in bridge_between(samples, trends[index - 1], trends[index], noise, near) {
-      samples[at] = max(samples[at], level)
+      samples[at] = level
     }
   }
 }

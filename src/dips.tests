@@ -36,10 +36,12 @@ test "a trough is a dip only within 30 seconds of a straight stretch" {
   }
 }
 
-test "any levels can be bridged, and the highest stays as it was" (
+test "a bridge lowers no sample, and isn't above the highest" (
   holds: List<(Count, u8)>,
   noise: Noise,
 ) {
   samples = holds.flat_map(((level, count)) => held(level, Int(count) % 32))
-  expect bridged(samples, noise).max() == samples.max()
+  raised = bridged(samples, noise)
+  expect raised.max() == samples.max()
+  for at, sample in samples { expect raised[at] >= sample }
 }

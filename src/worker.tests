@@ -110,6 +110,18 @@ test "small peaks on a solvent's long tail are skimmed off it" {
   expect is_near(peaks[0].area, solvent.area() / 2.0 + solvent.height * decay)
 }
 
+test "a low tail on a tall peak is followed, if it loses three quarters in two minutes" {
+  (main, tail_height, decay) = (Bell(100.0, 2.0, 1_000_000.0), 50_000.0, each(20.0, 85.0))
+  rider = Bell(100.0 + 3.0 * decay, 1.5, 10_000.0)
+  peaks = peaks_of(900.0, each(0, 1), time => {
+    tail = if time < main.center { 0.0 } else { tail_height * ((main.center - time) / decay).exp() }
+    1000.0 + main.at(time) + tail + rider.at(time)
+  })
+
+  expect peaks.map(peak => peak.split) == [:baseline, :skim]
+  expect is_near(peaks[0].area, main.area() + tail_height * decay)
+}
+
 // ## Gradients
 
 const gradient = Baseline {
@@ -133,6 +145,11 @@ test "a blank gradient has no peaks" { expect peaks_on(gradient, [], each(0..4))
 test "a fused pair on a gradient is split by a drop" {
   bells = [Bell(300.0, 2.0, 20_000.0), Bell(307.0, 2.0, 20_000.0)]
   expect_areas(peaks_on(gradient, bells, each(0..4)), :drop, [100_265.0, 100_265.0])
+}
+
+test "a shoulder on a gradient belongs to its peak" {
+  bells = [Bell(300.0, 2.0, 100_000.0), Bell(each(307.0, 293.0), 4.0, 20_000.0)]
+  expect_areas(peaks_on(gradient, bells, each(0, 1)), :baseline, [701_856.0])
 }
 
 test "a broad, late peak isn't taken for the baseline" {
@@ -196,7 +213,7 @@ test "a top is a peak if it's under three minutes wide at half its height, and b
   expect peaks_on(level(1200.0), [over], seed).is_empty()
 }
 
-test "a peak on a bend of the gradient is measured from a line across it" {
+test "a tall peak on a bend doesn't take the gradient for its shoulder" {
   bell = Bell(each(60.0, 660.0, 780.0, 800.0), 2.0, 200_000.0)
   expect_areas(peaks_on(gradient, [bell], each(0, 1)), :baseline, [bell.area()])
 }
