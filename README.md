@@ -55,14 +55,23 @@ An upload has `column`, `interval` (seconds between samples), `samples` (3 to 1,
 
 ## Peak or baseline
 
-A trace can't always tell a peak from its baseline, so these rules decide.
+A trace can't always tell a broad peak from a swell of the baseline, or a dip from a valley, so these rules decide. Where one of their times is under 16 samples, read 16 samples.
 
-- **A top that's over about 3 minutes wide at half its height is baseline.** So a gradient isn't a peak, and nor is a real peak that's as broad. A narrower swell is a peak, or part of the peak that stands on it. So a gradient may be stored as a peak if it spends under 3 minutes in its upper half, or if taller peaks cover most of that time.
-- **A peak is measured from a straight line between its own feet.** It's clear if there's straight baseline for three of its widths at half height on each side of its apex, and that isn't shared with another peak. Then a gradient doesn't change its area by more than a few percent. A peak that's closer to a bend gains or loses what the line cuts off. It may be fused with peaks some minutes away, or be missed if the baseline there moves by more than the peak's height.
-- **A shoulder with no top belongs to its peak,** which goes on until the signal is back at the baseline. A shoulder or a tail is followed for about 2 minutes from the apex, and further while it keeps dying away. One that has kept a quarter of its height by then may be taken for baseline.
-- **A dip is bridged, as if the baseline had gone straight on.** Take the nearest stretch on each side where the trace runs straight, within the noise, for 15 seconds. A dip goes below the lines of both, by more than the noise, and lies within 30 seconds of one of them. Anything else is a valley, and is taken for baseline. So these may still add area or make a peak: a dip in a crowd of peaks, one that's slow enough to be straight for 12 seconds itself, and one with a bend between its two stretches. A dip that lands on a peak takes area from it, and may cut off its foot as a small peak. Two flat tops that last 12 seconds, with no straight baseline between them, may be bridged into one.
+**A top that's over about 3 minutes wide at half its height is baseline.** So a gradient isn't a peak.
+- A real peak that's as broad is missed.
+- A narrower swell is a peak, or part of a peak that stands on it. That goes for a gradient too, if it spends under 3 minutes in its upper half, or if taller peaks cover most of that time.
 
-Where one of these times is under 16 samples, read 16 samples.
+**A peak is measured from a straight line between its own feet.** It's clear if it has straight baseline to itself for three of its widths at half height, on each side of its apex. The baseline's slope then makes no more than a few percent of difference to its area.
+- A peak or a fused group that's nearer than that to a bend or a curve gains or loses what the line cuts off. It may be fused with peaks that are minutes away, even clear ones, which then gain area too.
+- A peak on a bend may be missed, if the baseline there moves by more than the peak's height.
+
+**A shoulder with no top belongs to its peak,** which goes on until the signal is back at the baseline.
+- A shoulder or a tail that has kept over a quarter of its own height, 2 minutes from the apex, may be taken for baseline.
+
+**A dip is bridged, as if the baseline had gone straight on.** Take the nearest stretch on each side where the trace runs straight, within the noise, for 15 seconds. A dip goes below the lines of both by more than the noise, and lies within 30 seconds of one of them. Anything else is a valley.
+- A dip may still add area or make a peak if it's deep in a crowd of peaks, if there's a bend between its two stretches, or if it's so slow or shallow that 12 seconds of it are straight.
+- A dip that lands on a peak takes area from it, and may cut off its foot as a small peak.
+- A valley may be bridged if it's between two peaks whose tops or flanks are straight for 12 seconds.
 
 ## Filters
 
@@ -79,8 +88,11 @@ Proved of the integration, for any trace that it finishes:
 - Peaks that a drop splits never share a sample. A skimmed peak lies entirely inside its parent's range, and never covers its parent's apex.
 - A skimmed peak's apex is below the set fraction of its parent's, and of two peaks that a drop splits, neither is below that fraction of the other. The comparison is exact.
 
+Those are about the trace with its dips bridged, which is proved to keep its length.
+
 Only tested:
-- Finding the apexes, the baseline and which peaks are fused, that every apex becomes a peak, and the four measurements.
+- Finding the apexes, the baseline and which peaks are fused, that every apex but a swell's becomes a peak, and the four measurements.
+- The rules under "Peak or baseline", on synthetic traces with and without noise. Drawn gradients, dips and shoulders that keep to those limits have to give the true areas within 3%.
 - Storing the peaks, with their parents' numbers, by the ratio that the run was uploaded under. The database also checks start < apex < end on every row.
 - That an unknown name is refused with its position.
 - That the database and memory find the same peaks, on each column, on odd values and on random filters.
