@@ -255,6 +255,63 @@ test "a small peak between tall, broad ones isn't taken for the baseline" {
   expect peaks_on(level(900.0), bells, each(0, 1)).size == 3
 }
 
+// ## Fused groups
+
+// Each area is within 1%, or within 5% if there's noise.
+fn expect_drops(bells: [Bell], seed: Int, areas: [F64]) {
+  peaks = peaks_on(level(900.0), bells, seed)
+  expect peaks.map(peak => peak.split) == List.filled(areas.size, Split.drop)
+  for index, peak in peaks {
+    expect (peak.area / areas[index] - 1.0).abs() < if seed == 0 { 0.01 } else { 0.05 }
+  }
+}
+
+// Bells of one width, from each one's center and height.
+fn bells_of(width: F64, tops: [(F64, F64)]) -> List<Bell> {
+  tops.map(((center, height)) => Bell(center, width, height))
+}
+
+test "five late peaks that are fused are all stored" {
+  tops = [
+    (400.0, 30_000.0),
+    (450.0, 30_000.0),
+    (500.0, 60_000.0),
+    (550.0, 60_000.0),
+    (600.0, 40_000.0),
+  ]
+  areas = [1_128_731.0, 1_078_739.0, 2_305_956.0, 2_290_518.0, 1_467_928.0]
+  expect_drops(bells_of(15.0, tops), each(0..4), areas)
+}
+
+test "the smaller peaks of a fused group are stored" {
+  tops = [(400.0, 10_000.0), (460.0, 60_000.0), (510.0, 10_000.0), (560.0, 30_000.0)]
+  expect_drops(bells_of(15.0, tops), each(0..4), [355_856.0, 2_348_364.0, 272_268.0, 1_159_448.0])
+}
+
+test "repeat injections of a fused group agree" {
+  tops = [
+    (400.0, 20_000.0),
+    (440.0, 20_000.0),
+    (475.0, 10_000.0),
+    (510.0, 15_000.0),
+    (550.0, 30_000.0),
+  ]
+  areas = [501_596.0, 509_665.0, 238_327.0, 375_258.0, 756_451.0]
+  expect_drops(bells_of(10.0, tops), each(0..=10), areas)
+}
+
+test "a broad, fused pair keeps both of its peaks" {
+  bells = bells_of(30.0, [(400.0, 40_000.0), (500.0, 22_000.0)])
+  expect_drops(bells, each(0..4), [3_069_486.0, 1_592_843.0])
+}
+
+test "a lone top is a peak at 141 seconds wide, and baseline at 235" {
+  seed = each(0..4)
+  [peak] = peaks_on(level(900.0), [Bell(450.0, 60.0, 20_000.0)], seed) else panic("one")
+  expect peak.split == :baseline and (peak.area / 3_007_954.0 - 1.0).abs() < 0.01
+  expect peaks_on(level(900.0), [Bell(450.0, 100.0, 20_000.0)], seed).is_empty()
+}
+
 // ## Dips
 
 test "a dip adds no area to the peak beside it" {
