@@ -312,6 +312,60 @@ test "a lone top is a peak at 141 seconds wide, and baseline at 235" {
   expect peaks_on(level(900.0), [Bell(450.0, 100.0, 20_000.0)], seed).is_empty()
 }
 
+// Whether the signal between each two bells falls well below both, by twice the noise.
+fn have_own_tops(bells: [Bell]) -> Bool {
+  for index in 1..bells.size {
+    (from, to) = (bells[index - 1].center, bells[index].center)
+    levels = List.filled_by(21, step => {
+      bells.sum(bell => bell.at(from + (to - from) * F64(step) / 20.0))
+    })
+
+    if levels.all(it => it > min(levels[0], levels[20]) - 300.0) { return false }
+  }
+
+  true
+}
+
+fn log_between(edit rng: random.Rng, low: F64, high: F64) -> F64 {
+  between(edit rng, low.ln(), high.ln()).exp()
+}
+
+// Up to 30 bells that are each under 90 seconds wide at half their height, from time 0 on. They
+// may be all alike, or far apart in width and height, and may be barely or almost wholly resolved.
+fn any_group(edit rng: random.Rng) -> List<Bell> {
+  (widest, lowest) = (between(edit rng, 2.0, 38.2), log_between(edit rng, 2000.0, 100_000.0))
+  narrowest = max(widest * (rng.choice([1.0, 0.7, 0.05]) else panic("it has three")), 1.0)
+  tallest = lowest * (rng.choice([1.0, 5.0, 100.0]) else panic("it has three"))
+  (closest, leeway) = (between(edit rng, 1.1, 3.0), F64(rng.below(2)))
+  var bells = List<Bell>(), center = 0.0
+  for _ in 0..rng.between(2, if rng.chance(0.8) { 8 } else { 30 }) {
+    width = log_between(edit rng, narrowest, widest)
+    if bells.last() is some(before) {
+      center += (before.width + width) * between(edit rng, closest, closest + leeway)
+    }
+
+    bells.push(Bell(center, width, log_between(edit rng, lowest, tallest)))
+    if not have_own_tops(bells) { _ = bells.pop() }
+  }
+
+  bells
+}
+
+// The run is long enough to have a quiet tenth, from which the noise is estimated.
+fn peaks_of_group(edit rng: random.Rng, bells: [Bell]) -> List<Measured> {
+  length = bells[bells.size - 1].center
+  margin = length / 10.0 + between(edit rng, 200.0, 300.0)
+  peaks_of(length + 2.0 * margin, rng.below(2) * rng.below(1000), time => {
+    1000.0 + bells.sum(bell => bell.at(time - margin))
+  })
+}
+
+test "every top of a fused group is stored, however long the group goes on" (seed: u64) {
+  var rng = random.new(seed)
+  bells = any_group(edit rng)
+  expect peaks_of_group(edit rng, bells).size == bells.size
+}
+
 // ## Dips
 
 test "a dip adds no area to the peak beside it" {
