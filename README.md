@@ -61,6 +61,10 @@ A trace can't always tell a broad peak from a swell of the baseline, or a dip fr
 - A real peak that's as broad is missed.
 - A narrower swell is a peak, or part of a peak that stands on it. That goes for a gradient too, if it spends under 3 minutes in its upper half, or if taller peaks cover most of that time.
 
+**A top's width ends at the valley before a peak that's fused with it,** where a drop would split them. So a group keeps every top that's not too wide by itself, however long it goes on. A peak or a group that stands on the top's flank, with the same straight line on both sides of it, doesn't end its width. In doubt, the top is kept.
+- So the top of a gradient or a swell may be stored as a peak, if a peak that isn't clear cuts it to under 3 minutes. That takes a peak on a bend or a curve, a crowd with no straight baseline in it, or a dip that isn't bridged. The peaks on that gradient are then fused with it, even clear ones, and gain area.
+- Broad peaks that have merged into one top count as one, which is baseline if it's over 3 minutes wide.
+
 **A peak is measured from a straight line between its own feet.** It's clear if it has straight baseline to itself for three of its widths at half height, on each side of its apex. The baseline's slope then makes no more than a few percent of difference to its area.
 - A peak or a fused group that's nearer than that to a bend or a curve gains or loses what the line cuts off. It may be fused with peaks that are minutes away, even clear ones, which then gain area too.
 - A peak on a bend may be missed, if the baseline there moves by more than the peak's height.

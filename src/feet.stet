@@ -30,43 +30,146 @@ pub fn without_swells(samples: [Count], apexes: [Int], noise: Noise, max_width: 
 
   var kept = List<Int>()
   for index, apex in apexes {
-    if not Top(samples, apexes, index).is_swell(samples, noise, max_width) { kept.push(apex) }
+    if not is_swell(samples, apexes, index, noise, max_width) { kept.push(apex) }
   }
 
   kept
 }
 
-// Whether the top grows too wide, over longer and longer strings, before its feet are found.
-fn Top.is_swell(self, samples: [Count], noise: Noise, max_width: Int) -> Bool {
-  if @last - @first <= max_width { return false }
+// Whether a top is too wide, even without the peaks that are fused with it.
+fn is_swell(samples: [Count], apexes: [Int], index: Int, noise: Noise, max_width: Int) -> Bool {
+  top = Top(samples, apexes, index)
+  wide = top.too_wide_fit(samples, top.first, top.last, noise, max_width) else return false
+  from = own_end(samples, apexes, index, -1, wide.height, noise, max_width) else top.first
+  to = own_end(samples, apexes, index, 1, wide.height, noise, max_width) else top.last
+  top.too_wide_fit(samples, from, to, noise, max_width) is not none
+}
+
+// The first of longer and longer strings over which the top is too wide, unless its feet are found
+// before that. Only the samples from `from` to `to` count toward its width.
+fn Top.too_wide_fit(
+  self,
+  samples: [Count],
+  from: Int,
+  to: Int,
+  noise: Noise,
+  max_width: Int,
+) -> Fit? {
+  if to - from <= max_width { return none }
 
   var fit = @first_fit(samples, noise), had_feet = false
   loop {
-    if @is_too_wide(samples, fit, noise, max_width) { return true }
+    (left, right) = @half_height_span(samples, fit, noise)
+    if fit.is_too_wide(samples, max(left, from), min(right, to), max_width) { return fit }
 
     // A narrow peak on a sharp bend only has rough feet, but a broad top needs better evidence.
     has_feet = fit.slack(noise) <= if fit.reach <= max_width / 5 { 0.25 } else { 0.125 }
 
     // One string may come close by chance, where it ends on a neighbor, so it takes two.
-    if fit.is_snug(noise) or (has_feet and had_feet) { return false }
+    if fit.is_snug(noise) or (has_feet and had_feet) { return none }
     had_feet = has_feet
     fit = @next_fit(samples, fit)
   }
 }
 
-fn Top.is_too_wide(self, samples: [Count], fit: Fit, noise: Noise, max_width: Int) -> Bool {
+fn Top.half_height_span(self, samples: [Count], fit: Fit, noise: Noise) -> (Int, Int) {
   half = fit.height / 2.0 - F64(noise) / 4.0  // So that the noise doesn't cross it early.
   var from = @apex, to = @apex
   while fit.string.height(samples, from) > half { from -= 1 }
   while fit.string.height(samples, to) > half { to += 1 }
+  (from, to)
+}
 
+fn Fit.is_too_wide(self, samples: [Count], from: Int, to: Int, max_width: Int) -> Bool {
   // A small peak in a crowd of taller ones isn't to blame for their width.
   var taller = 0
   for at in from..to {
-    if fit.string.height(samples, at) > fit.height { taller += 1 }
+    if @string.height(samples, at) > @height { taller += 1 }
   }
 
   to - from > max_width and 5 * taller < 3 * (to - from)
+}
+
+// The valley between a top of this height and the nearest peak that's fused with it, on the side
+// that `step` leads to. Peaks that only stand on its flank, as on a gradient, are passed over.
+fn own_end(
+  samples: [Count],
+  apexes: [Int],
+  index: Int,
+  step: Int,
+  height: F64,
+  noise: Noise,
+  max_width: Int,
+) -> Int? {
+  apex = apexes[index]
+  var next = index, passed = 0  // How far from the apex the flank has been followed.
+  while passed <= max_width {
+    next += step
+    other = try apexes.get(next)
+    if (other - apex).abs() < passed { continue }
+
+    string = string_on_flank(samples, apexes, next, apex, height, noise, max_width)
+      else return signal.valley(samples, min(apex, other), max(apex, other))
+    passed = max(apex - string.from, string.to - apex)
+  }
+
+  none
+}
+
+// The string under a peak, or under the group that it begins, if that stands on the flank of the
+// top at `host`. The signal then lies along the string for a quarter of the way on both sides. In a
+// fused group it only touches, at the valleys.
+fn string_on_flank(
+  samples: [Count],
+  apexes: [Int],
+  index: Int,
+  host: Int,
+  host_height: F64,
+  noise: Noise,
+  max_width: Int,
+) -> Line? {
+  top = Top(samples, apexes, index)
+  step = (host - top.apex).sign()
+  inner = apexes[index + step]
+  valley = signal.valley(samples, min(top.apex, inner), max(top.apex, inner))
+  fall = samples[top.apex] - samples[valley]
+  var half_width = 1
+  while 2 * (samples[top.apex] - samples[top.apex + step * half_width]) < fall { half_width += 1 }
+
+  // A clear peak has three widths to itself, and a shorter piece of any flank looks straight.
+  distance = (host - top.apex).abs()
+  room = min(6 * half_width, distance)
+  tolerance =
+    max(min(F64(noise) / 3.0 + 1.0, F64(fall) / 16.0), min(F64(fall), host_height) / 50.0)
+
+  var corners: List<Int> = [top.apex], reach = half_width
+  while reach < 2 * max_width {
+    // A group needs a long string on its far side. On this side, one may run into the host's bend.
+    toward = min(max(min(reach, room), reach / 3), distance)
+    (before, after) = if step > 0 { (reach, toward) } else { (toward, reach) }
+    (start, end) = (max(top.apex - before, top.first), min(top.apex + after, top.last))
+    corners = signal.widen_hull(samples, corners, start, end)
+    string = edge_under(samples, corners, top.apex)
+    if 4 * count_along(samples, string, start, top.apex, tolerance) >= max(top.apex - start, room)
+        and 4 * count_along(samples, string, top.apex, end, tolerance) >= max(end - top.apex, room) {
+      return string
+    }
+
+    reach = longer(reach)
+  }
+
+  none
+}
+
+// How many of the samples from `from` to `to` lie along a line, besides the two that may in any
+// valley.
+fn count_along(samples: [Count], line: Line, from: Int, to: Int, tolerance: F64) -> Int {
+  var count = -2
+  for at in from..=to {
+    if line.height(samples, at) <= tolerance { count += 1 }
+  }
+
+  count
 }
 
 // How many samples a peak may extend to either side. That's to the first string that fits, or on a
@@ -119,8 +222,7 @@ fn longer(reach: Int) -> Int { reach + max(reach / 4, 1) }
 fn Top.fit(self, samples: [Count], reach: Int, known_corners: [Int]) -> Fit {
   (start, end) = (max(@apex - longer(reach), @first), min(@apex + longer(reach), @last))
   corners = signal.widen_hull(samples, known_corners, start, end)
-  next = corners.partition_point(corner => corner <= @apex)
-  string = Line.through(samples, corners[next - 1], corners[next])
+  string = edge_under(samples, corners, @apex)
 
   inner = 3 * reach / 4
   Fit {
@@ -137,6 +239,11 @@ fn Top.fit(self, samples: [Count], reach: Int, known_corners: [Int]) -> Fit {
       gap(samples, string, @apex + reach, end),
     ),
   }
+}
+
+fn edge_under(samples: [Count], corners: [Int], apex: Int) -> Line {
+  next = corners.partition_point(corner => corner <= apex)
+  Line.through(samples, corners[next - 1], corners[next])
 }
 
 // The closest that the samples from `from` to `to` come to a line. Past the trace's end there are

@@ -312,6 +312,24 @@ test "a lone top is a peak at 141 seconds wide, and baseline at 235" {
   expect peaks_on(level(900.0), [Bell(450.0, 100.0, 20_000.0)], seed).is_empty()
 }
 
+test "a fused group near the top of a gradient doesn't make that a peak" {
+  bells = bells_of(4.0, [(579.0, 90_000.0), (600.0, 130_000.0), (621.0, 300_000.0)])
+  expect_areas(peaks_on(gradient, bells, each(0, 1)), :drop, bells.map(bell => bell.area()))
+}
+
+test "a swell is still baseline with narrow peaks on it, or fused with another swell" {
+  (swell, seed) = (Bell(600.0, 110.0, 5000.0), each(0, 1))
+  narrow = bells_of(2.0, [(540.0, 50_000.0), (650.0, 50_000.0)])
+  peaks = peaks_on(level(1500.0), narrow + [swell], seed)
+  expect_areas(peaks, :baseline, narrow.map(bell => bell.area()))
+  expect peaks_on(level(1500.0), [swell, Bell { ..swell, center: 900.0 }], seed).is_empty()
+}
+
+test "a broad peak is stored though a long row of narrow ones is fused with it" {
+  row = List.filled_by(40, index => Bell(380.0 + 9.0 * F64(index), 3.0, 20_000.0))
+  expect peaks_on(level(1000.0), [Bell(320.0, 35.0, 25_000.0)] + row, each(0, 1)).size == 41
+}
+
 // Whether the signal between each two bells falls well below both, by twice the noise.
 fn have_own_tops(bells: [Bell]) -> Bool {
   for index in 1..bells.size {
