@@ -330,6 +330,14 @@ test "a broad peak is stored though a long row of narrow ones is fused with it" 
   expect peaks_on(level(1000.0), [Bell(320.0, 35.0, 25_000.0)] + row, each(0, 1)).size == 41
 }
 
+// With valleys high up, and with valleys that all but reach the baseline.
+test "a long row of like peaks keeps all of its area" {
+  (width, apart) = each((20.0, 55.0), (29.0, 179.4))
+  bells = List.filled_by(12, index => Bell(400.0 + apart * F64(index), width, 50_000.0))
+  peaks = peaks_on(level(800.0 + 12.0 * apart), bells, 0)
+  expect peaks.size == 12 and is_near(peaks.sum(peak => peak.area), 12.0 * bells[0].area())
+}
+
 // Whether the signal between each two bells falls well below both, by twice the noise.
 fn have_own_tops(bells: [Bell]) -> Bool {
   for index in 1..bells.size {
