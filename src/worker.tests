@@ -386,10 +386,12 @@ fn peaks_of_group(edit rng: random.Rng, bells: [Bell]) -> List<Measured> {
   })
 }
 
-test "every top of a fused group is stored, however long the group goes on" (seed: u64) {
+test "a fused group keeps every top and all of its area, however long it goes on" (seed: u64) {
   var rng = random.new(seed)
   bells = any_group(edit rng)
-  expect peaks_of_group(edit rng, bells).size == bells.size
+  peaks = peaks_of_group(edit rng, bells)
+  expect peaks.size == bells.size
+  expect is_near(peaks.sum(peak => peak.area), bells.sum(bell => bell.area()))
 }
 
 // ## Dips
