@@ -65,7 +65,7 @@ A trace can't always tell a broad peak from a swell of the baseline, or a dip fr
 - So the top of a gradient or a swell may be stored as a peak, if a peak that isn't clear cuts it to under 3 minutes. That takes a peak on a bend or a curve, a crowd with no straight baseline in it, or a dip that isn't bridged. The peaks on that gradient are then fused with it, even clear ones, and gain area.
 - Broad peaks that have merged into one top count as one, which is baseline if it's over 3 minutes wide.
 
-**A peak is measured from a straight line between its own feet.** It's clear if it has straight baseline to itself for three of its widths at half height, on each side of its apex. The baseline's slope then makes no more than a few percent of difference to its area.
+**A peak is measured from a straight line between its own feet,** or those of its whole group if it's fused. It's clear if it has straight baseline to itself for three of its widths at half height, on each side of its apex. The baseline's slope then makes no more than a few percent of difference to its area.
 - A peak or a fused group that's nearer than that to a bend or a curve gains or loses what the line cuts off. It may be fused with peaks that are minutes away, even clear ones, which then gain area too.
 - A peak on a bend may be missed, if the baseline there moves by more than the peak's height.
 

@@ -86,24 +86,19 @@ pub fn touches_of_trace(
   noise: Noise,
   max_width: Int,
 ) -> List<Bool> {
-  var groups = List<Group>()
+  var by_peak = List<Group>()
   for index, apex in apexes {
     reach = Top(samples, apexes, index).reach(samples, noise, max_width)
-    var group = Group {
-      start: max(apex - reach, 0),
-      end: min(apex + reach, samples.size - 1),
-      first_apex: index,
-      last_apex: index,
-    }
+    lone = Group { start: apex, end: apex, first_apex: index, last_apex: index }
+    add_group(edit by_peak, lone.reaching(samples, apexes, reach))
+  }
 
-    while groups.last() is some(earlier) and earlier.end >= group.start {
-      group.start = min(group.start, earlier.start)
-      group.end = max(group.end, earlier.end)
-      group.first_apex = earlier.first_apex
-      _ = groups.pop()
-    }
-
-    groups.push(group)
+  // No member's string may be long enough to find the feet of a whole group, so it gets its own.
+  var groups = List<Group>()
+  for group in by_peak {
+    whole = Top(samples, apexes, group.first_apex).through(Top(samples, apexes, group.last_apex))
+    reach = if whole.apex == whole.last_apex { 0 } else { whole.reach(samples, noise, max_width) }
+    add_group(edit groups, group.reaching(samples, apexes, reach))
   }
 
   var touches = List<Bool>()
@@ -119,6 +114,28 @@ pub fn touches_of_trace(
 
 // Peaks whose reaches overlap. `start` and `end` are samples, and the others index the apexes.
 data Group { start: Int, end: Int, first_apex: Int, last_apex: Int }
+
+// The group, with at least `reach` samples outside its first and last apexes.
+fn Group.reaching(self, samples: [Count], apexes: [Int], reach: Int) -> Group {
+  Group {
+    ..self,
+    start: min(@start, max(apexes[@first_apex] - reach, 0)),
+    end: max(@end, min(apexes[@last_apex] + reach, samples.size - 1)),
+  }
+}
+
+// Joins the group to any earlier ones that it overlaps.
+fn add_group(edit groups: List<Group>, group: Group) {
+  var joined = group
+  while groups.last() is some(earlier) and earlier.end >= joined.start {
+    joined.start = min(joined.start, earlier.start)
+    joined.end = max(joined.end, earlier.end)
+    joined.first_apex = earlier.first_apex
+    _ = groups.pop()
+  }
+
+  groups.push(joined)
+}
 
 // Pulls a string tight under the samples from `start` to `end`, and says which of them touch it.
 // Under a larger peak's tail, that string is the tangent.

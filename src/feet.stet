@@ -5,8 +5,9 @@ import ./signal { Count, Line, Noise, are_spaced }
 // How wide a peak may be at half its height, in samples that are `interval` seconds apart.
 pub fn max_width(interval: F64) -> Int { signal.samples_in(180.0, interval) }
 
-// An apex, and the first and last samples that a string under it may reach.
-pub data Top { apex: Int, first: Int, last: Int }
+// An apex, and the first and last samples that a string under it may reach. A group of peaks can be
+// taken as one top, which goes on to `last_apex`.
+pub data Top { apex: Int, last_apex: Int, first: Int, last: Int }
 
 // A string may go three times as far as this many other apexes, which keeps the search linear.
 const look_past = 16
@@ -17,9 +18,14 @@ pub fn Top.new(samples: [Count], apexes: [Int], index: Int) -> Top {
   after = apexes.get(index + look_past) else samples.size - 1
   Top {
     apex,
+    last_apex: apex,
     first: max(apex - 3 * (apex - before), 0),
     last: min(apex + 3 * (after - apex), samples.size - 1),
   }
+}
+
+pub fn Top.through(self, later: Top) -> Top {
+  Top { ..self, last_apex: later.last_apex, last: later.last }
 }
 
 // The apexes that are those of peaks, and not of swells in the baseline such as a gradient.
@@ -176,7 +182,14 @@ fn count_along(samples: [Count], line: Line, from: Int, to: Int, tolerance: F64)
 // baseline that bends, the one that comes closest.
 pub fn Top.reach(self, samples: [Count], noise: Noise, max_width: Int) -> Int {
   var fit = @first_fit(samples, noise), best_reach = fit.reach, best_slack = fit.slack(noise)
+  var has_landed = false
   while not fit.is_snug(noise) {
+    // Beside a taller neighbor no string comes close, but a peak always reaches its valleys.
+    if not has_landed and fit.inner_gap <= fit.height / 64.0 {
+      has_landed = true
+      best_reach = fit.reach
+    }
+
     // Past the horizon, only a tail that keeps dying away is followed, or a peak on a bend would
     // take the whole gradient for its shoulder. It's further off until some string has come close,
     // since broad peaks that are fused need a long one.
@@ -199,7 +212,7 @@ data Fit {
   reach: Int,
   corners: List<Int>,
   string: Line,
-  height: F64,     // At the apex.
+  height: F64,     // At the apex, or at the taller of a group's two ends.
   inner_gap: F64,  // Within three quarters of the reach. A shoulder or a tail keeps this open.
   outer_gap: F64,  // Just past the reach. A neighbor keeps this open, if the string is in a valley.
 }
@@ -207,9 +220,9 @@ data Fit {
 // The signal falls by more than the noise on both sides within this first reach, so the apex is
 // above every string.
 fn Top.first_fit(self, samples: [Count], noise: Noise) -> Fit {
-  below = samples[@apex] - noise
+  (below, last_below) = (samples[@apex] - noise, samples[@last_apex] - noise)
   left = samples[..@apex].find_last_where(sample => sample < below) else panic("an apex rises")
-  right = samples[@apex..].find_where(sample => sample < below) else panic("an apex falls")
+  right = samples[@last_apex..].find_where(sample => sample < last_below) else panic("an apex falls")
   @fit(samples, max(@apex - left, right), [@apex])
 }
 
@@ -220,23 +233,24 @@ fn Top.next_fit(self, samples: [Count], shorter: Fit) -> Fit {
 fn longer(reach: Int) -> Int { reach + max(reach / 4, 1) }
 
 fn Top.fit(self, samples: [Count], reach: Int, known_corners: [Int]) -> Fit {
-  (start, end) = (max(@apex - longer(reach), @first), min(@apex + longer(reach), @last))
+  (start, end) = (max(@apex - longer(reach), @first), min(@last_apex + longer(reach), @last))
   corners = signal.widen_hull(samples, known_corners, start, end)
   string = edge_under(samples, corners, @apex)
+  last_string = edge_under(samples, corners, @last_apex)
 
   inner = 3 * reach / 4
   Fit {
     reach,
     corners,
     string,
-    height: string.height(samples, @apex),
+    height: max(string.height(samples, @apex), last_string.height(samples, @last_apex)),
     inner_gap: max(
       gap(samples, string, max(@apex - inner, start), @apex),
-      gap(samples, string, @apex, min(@apex + inner, end)),
+      gap(samples, last_string, @last_apex, min(@last_apex + inner, end)),
     ),
     outer_gap: max(
       gap(samples, string, start, @apex - reach),
-      gap(samples, string, @apex + reach, end),
+      gap(samples, last_string, @last_apex + reach, end),
     ),
   }
 }
