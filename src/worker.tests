@@ -439,6 +439,20 @@ test "a dip that lands on a peak's flank cuts off its foot, and adds no area" {
   expect is_near(peak.area, bells[1].area()) and foot.area + peak.area < bells[1].area()
 }
 
+test "a valley isn't a dip, though the flanks around it look straight in the noise" {
+  seed = each(0..4)
+  pair = bells_of(17.0, [(372.5, 16_541.0), (455.3, 7968.0)])
+  expect_areas(peaks_on(level(800.0), pair, seed), :drop, pair.map(bell => bell.area()))
+  mixed = [
+    Bell(681.0, 34.5, 25_805.0),
+    Bell(771.0, 11.2, 32_225.0),
+    Bell(811.0, 12.5, 4317.0),
+    Bell(884.0, 24.4, 43_557.0),
+  ]
+
+  expect peaks_on(level(1200.0), mixed, seed).size == 4
+}
+
 // The closest that a dip is beside a peak, and not on it.
 fn Bell.dip_distance(self, dip_width: F64) -> F64 { max(3.5 * (@width + dip_width), 5.0 * @width) }
 
