@@ -31,8 +31,8 @@ const interval = 0.1
 
 fn whole(value: F64) -> Int { value.round().to_int() else panic("it's finite") }
 
-// The peaks of an upload that gives no noise. Any seed but 0 adds noise with a deviation of 10.
-fn peaks_of(seconds: F64, seed: Int, signal_at: fn(F64) -> F64) -> List<Measured> {
+// Any seed but 0 adds noise with a deviation of 10.
+fn samples_of(seconds: F64, seed: Int, signal_at: fn(F64) -> F64) -> List<Count> {
   var rng = random.new(seed), samples = List<Count>()
   for at in 0..whole(seconds / interval) {
     samples.push(
@@ -40,6 +40,12 @@ fn peaks_of(seconds: F64, seed: Int, signal_at: fn(F64) -> F64) -> List<Measured
     )
   }
 
+  samples
+}
+
+// The peaks of an upload that gives no noise.
+fn peaks_of(seconds: F64, seed: Int, signal_at: fn(F64) -> F64) -> List<Measured> {
+  samples = samples_of(seconds, seed, signal_at)
   standards: List<Standard> = [
     Standard { index: 800.0, time: 0.0 },
     Standard { index: 900.0, time: 10.0 },
@@ -451,6 +457,27 @@ test "a valley isn't a dip, though the flanks around it look straight in the noi
   ]
 
   expect peaks_on(level(1200.0), mixed, seed).size == 4
+}
+
+// Peaks this low and broad have flanks, tops or valleys that are straight within the noise.
+test "nothing is bridged among noisy peaks on a level baseline" (seed: u64) {
+  var rng = random.new(seed), bells = List<Bell>(), center = 200.0
+  for _ in 0..16 {
+    width = between(edit rng, 8.0, 25.0)
+    if bells.last() is some(before) {
+      center += (before.width + width) * between(edit rng, 1.6, 2.8)
+    }
+
+    bells.push(Bell(center, width, log_between(edit rng, 1000.0, 30_000.0)))
+  }
+
+  samples = samples_of(center + 200.0, rng.between(1, 1000), time => {
+    1000.0 + bells.sum(bell => bell.at(time))
+  })
+
+  var bridged = copy samples
+  dips.bridge(edit bridged, signal.estimate_noise(samples), interval)
+  expect bridged.sum() == samples.sum()  // A bridge only raises samples.
 }
 
 // The closest that a dip is beside a peak, and not on it.
