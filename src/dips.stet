@@ -30,7 +30,8 @@ pub fn bridge(edit samples: List<Count>, noise: Noise, interval: F64) {
 
   near = half + signal.samples_in(near_seconds, interval)
   for index in 1..trends.size {
-    for (at, level) in bridge_between(samples, trends[index - 1], trends[index], noise, near) {
+    (left, right) = (trends[index - 1], trends[index])
+    for (at, level) in bridge_between(samples, left, right, noise, near, 3 * half) {
       samples[at] = level
     }
   }
@@ -55,15 +56,32 @@ fn Trend.level_at(samples: [Count], at: Int) -> Trend {
 fn Trend.at(self, at: Int) -> F64 { @level + @slope * F64(at - @middle) }
 fn Trend.at_most(self, at: Int) -> F64 { @at(at) + @doubt * F64((at - @middle).abs()) }
 
+// Whether the samples from `from` to `to` keep to the line, as far as the trace has them.
+fn Trend.holds(self, samples: [Count], from: Int, to: Int, noise: Noise) -> Bool {
+  for at in max(from, 0)..=min(to, samples.size - 1) {
+    if (F64(samples[at]) - @at(at)).abs() > F64(noise) { return false }
+  }
+
+  true
+}
+
 // The position and the new level of each sample that has sunk between two straight stretches. There
-// are none unless that's a dip.
+// are none unless that's a dip. A stretch is long if it goes on `outward` from its middle.
 fn bridge_between(
   samples: [Count],
   left: Trend,
   right: Trend,
   noise: Noise,
   near: Int,
+  outward: Int,
 ) -> List<(Int, Count)> {
+  // In the noise, a low peak's flank or top is straight too. But it doesn't line up with the other
+  // stretch, and it's either short or steep.
+  mismatch =
+    max((left.at(right.middle) - right.level).abs(), (right.at(left.middle) - left.level).abs())
+  is_left_long = left.holds(samples, left.middle - outward, left.middle, noise)
+  is_right_long = right.holds(samples, right.middle, right.middle + outward, noise)
+
   var raised = List<(Int, Count)>(), is_dip = false
   for at in left.middle + 1..right.middle {
     // The bridge runs under the noise, as a string does, so that a peak's foot isn't raised.
@@ -71,11 +89,19 @@ fn bridge_between(
     sample = F64(samples[at])
     if sample >= level { continue }
 
-    nearer = if at - left.middle < right.middle - at { left } else { right }
+    (nearer, is_long) = if at - left.middle < right.middle - at {
+      (left, is_left_long)
+    } else {
+      (right, is_right_long)
+    }
+
     if (at - nearer.middle).abs() > near { return [] }
 
     raised.push((at, level.to_int() else panic("it's between two samples")))
-    if sample + F64(noise) < min(level, nearer.level) { is_dip = true }
+    depth = level - sample
+    climb = (nearer.at(at) - nearer.level).abs()
+    is_on_baseline = depth > mismatch or (is_long and depth > 2.0 * climb)
+    if is_on_baseline and sample + F64(noise) < min(level, nearer.level) { is_dip = true }
   }
 
   if is_dip { raised } else { [] }

@@ -428,6 +428,17 @@ test "the injection's dip may come before any straight baseline" {
   expect_areas(peaks_on(level(300.0), bells, each(0, 1)), :baseline, [bells[1].area()])
 }
 
+test "the injection's dip is bridged though the next straight stretch is on a solvent's tail" {
+  (dip, solvent) = (Bell(each(6.0, 20.0), 1.5, -5000.0), Bell(30.0, 1.0, 50_000.0))
+  peaks = peaks_of(900.0, each(0, 1), time => {
+    past = time - solvent.center
+    tail = if past < 0.0 { solvent.at(time) } else { solvent.height * (-past / 40.0).exp() }
+    1000.0 + dip.at(time) + tail
+  })
+
+  expect_areas(peaks, :baseline, [solvent.area() / 2.0 + solvent.height * 40.0])
+}
+
 test "the bridge holds across a broad peak with a dip on each side" {
   bells = [Bell(125.0, 1.8, -22_788.0), Bell(176.0, 10.0, 129_592.0), Bell(227.0, 1.6, -58_395.0)]
   expect_areas(peaks_on(gradient, bells, each(0, 477)), :baseline, [bells[1].area()])
