@@ -42,31 +42,41 @@ pub fn without_swells(samples: [Count], apexes: [Int], noise: Noise, max_width: 
   kept
 }
 
-// Whether a top is too wide, even without the peaks that are fused with it.
+// Whether a top is too wide, even without the peaks that are fused with it or stand on it.
 fn is_swell(samples: [Count], apexes: [Int], index: Int, noise: Noise, max_width: Int) -> Bool {
   top = Top(samples, apexes, index)
-  wide = top.too_wide_fit(samples, top.first, top.last, noise, max_width) else return false
-  from = own_end(samples, apexes, index, -1, wide.height, noise, max_width) else top.first
-  to = own_end(samples, apexes, index, 1, wide.height, noise, max_width) else top.last
-  top.too_wide_fit(samples, from, to, noise, max_width) is not none
+  everything = Own { from: top.first, to: top.last, strings: [] }
+  wide = top.too_wide_fit(samples, everything, noise, max_width) else return false
+
+  var strings = List<Line>()
+  from = follow_flank(samples, apexes, index, -1, wide.height, noise, max_width, edit strings)
+  to = follow_flank(samples, apexes, index, 1, wide.height, noise, max_width, edit strings)
+  strings.sort_by(string => string.from)
+  own = Own { from: from else top.first, to: to else top.last, strings }
+  top.too_wide_fit(samples, own, noise, max_width) is not none
+}
+
+// The part of the signal that counts toward a top's width: from `from` to `to`, and without what's
+// above `strings`, which are in order.
+data Own { from: Int, to: Int, strings: List<Line> }
+
+fn Own.height(self, samples: [Count], line: Line, at: Int) -> F64 {
+  begun = @strings.partition_point(string => string.from <= at)
+  if @strings[..begun].last() is some(string) and at <= string.to {
+    return line.height(samples, at) - string.height(samples, at)
+  }
+
+  line.height(samples, at)
 }
 
 // The first of longer and longer strings over which the top is too wide, unless its feet are found
-// before that. Only the samples from `from` to `to` count toward its width.
-fn Top.too_wide_fit(
-  self,
-  samples: [Count],
-  from: Int,
-  to: Int,
-  noise: Noise,
-  max_width: Int,
-) -> Fit? {
-  if to - from <= max_width { return none }
+// before that.
+fn Top.too_wide_fit(self, samples: [Count], own: Own, noise: Noise, max_width: Int) -> Fit? {
+  if own.to - own.from <= max_width { return none }
 
   var fit = @first_fit(samples, noise), had_feet = false
   loop {
-    (left, right) = @half_height_span(samples, fit, noise)
-    if fit.is_too_wide(samples, max(left, from), min(right, to), max_width) { return fit }
+    if @is_too_wide(samples, own, fit, noise, max_width) { return fit }
 
     // A narrow peak on a sharp bend only has rough feet, but a broad top needs better evidence.
     has_feet = fit.slack(noise) <= if fit.reach <= max_width / 5 { 0.25 } else { 0.125 }
@@ -78,27 +88,25 @@ fn Top.too_wide_fit(
   }
 }
 
-fn Top.half_height_span(self, samples: [Count], fit: Fit, noise: Noise) -> (Int, Int) {
+fn Top.is_too_wide(self, samples: [Count], own: Own, fit: Fit, noise: Noise, max_width: Int) -> Bool {
   half = fit.height / 2.0 - F64(noise) / 4.0  // So that the noise doesn't cross it early.
   var from = @apex, to = @apex
-  while fit.string.height(samples, from) > half { from -= 1 }
-  while fit.string.height(samples, to) > half { to += 1 }
-  (from, to)
-}
+  while from > own.from and own.height(samples, fit.string, from) > half { from -= 1 }
+  while to < own.to and own.height(samples, fit.string, to) > half { to += 1 }
 
-fn Fit.is_too_wide(self, samples: [Count], from: Int, to: Int, max_width: Int) -> Bool {
   // A small peak in a crowd of taller ones isn't to blame for their width.
   var taller = 0
   for at in from..to {
-    if @string.height(samples, at) > @height { taller += 1 }
+    if fit.string.height(samples, at) > fit.height { taller += 1 }
   }
 
   to - from > max_width and 5 * taller < 3 * (to - from)
 }
 
-// The valley between a top of this height and the nearest peak that's fused with it, on the side
-// that `step` leads to. Peaks that only stand on its flank, as on a gradient, are passed over.
-fn own_end(
+// Follows the flank of a top of this height, on the side that `step` leads to, and returns the
+// valley before the nearest peak that's fused with it. Peaks that only stand on the flank, as on a
+// gradient, are passed over, and the strings under them are added to `strings`.
+fn follow_flank(
   samples: [Count],
   apexes: [Int],
   index: Int,
@@ -106,6 +114,7 @@ fn own_end(
   height: F64,
   noise: Noise,
   max_width: Int,
+  edit strings: List<Line>,
 ) -> Int? {
   apex = apexes[index]
   var next = index, passed = 0  // How far from the apex the flank has been followed.
@@ -116,6 +125,7 @@ fn own_end(
 
     string = string_on_flank(samples, apexes, next, apex, height, noise, max_width)
       else return signal.valley(samples, min(apex, other), max(apex, other))
+    strings.push(string)
     passed = max(apex - string.from, string.to - apex)
   }
 
@@ -123,8 +133,8 @@ fn own_end(
 }
 
 // The string under a peak, or under the group that it begins, if that stands on the flank of the
-// top at `host`. The signal then lies along the string for a quarter of the way on both sides. In a
-// fused group it only touches, at the valleys.
+// top at `host`. The signal then lies along the string for much of the way on both sides. In a fused
+// group it only touches, at the valleys.
 fn string_on_flank(
   samples: [Count],
   apexes: [Int],
@@ -145,8 +155,9 @@ fn string_on_flank(
   // A clear peak has three widths to itself, and a shorter piece of any flank looks straight.
   distance = (host - top.apex).abs()
   room = min(6 * half_width, distance)
-  tolerance =
-    max(min(F64(noise) / 3.0 + 1.0, F64(fall) / 16.0), min(F64(fall), host_height) / 50.0)
+
+  // It allows for the noise, with a bridged dip just under that, or for the curve of a swell.
+  tolerance = max(min(F64(noise) / 2.0, F64(fall) / 16.0), min(F64(fall), host_height) / 40.0)
 
   var corners: List<Int> = [top.apex], reach = half_width
   while reach < 2 * max_width {
@@ -156,10 +167,10 @@ fn string_on_flank(
     (start, end) = (max(top.apex - before, top.first), min(top.apex + after, top.last))
     corners = signal.widen_hull(samples, corners, start, end)
     string = edge_under(samples, corners, top.apex)
-    if 4 * count_along(samples, string, start, top.apex, tolerance) >= max(top.apex - start, room)
-        and 4 * count_along(samples, string, top.apex, end, tolerance) >= max(end - top.apex, room) {
-      return string
-    }
+    front = share_along(samples, string, start, top.apex, room, tolerance)
+    back = share_along(samples, string, top.apex, end, room, tolerance)
+    (near, far) = if step > 0 { (back, front) } else { (front, back) }
+    if near >= 0.3 and far >= 0.25 { return string }
 
     reach = longer(reach)
   }
@@ -167,15 +178,14 @@ fn string_on_flank(
   none
 }
 
-// How many of the samples from `from` to `to` lie along a line, besides the two that may in any
-// valley.
-fn count_along(samples: [Count], line: Line, from: Int, to: Int, tolerance: F64) -> Int {
-  var count = -2
+// What share of the samples from `from` to `to` lie along a line, out of `room` at least.
+fn share_along(samples: [Count], line: Line, from: Int, to: Int, room: Int, tolerance: F64) -> F64 {
+  var count = -2  // Two may in any valley.
   for at in from..=to {
     if line.height(samples, at) <= tolerance { count += 1 }
   }
 
-  count
+  F64(count) / F64(max(to - from, room))
 }
 
 // How many samples a peak may extend to either side. That's to the first string that fits, or on a

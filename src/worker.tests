@@ -336,6 +336,11 @@ test "a broad peak is stored though a long row of narrow ones is fused with it" 
   expect peaks_on(level(1000.0), [Bell(320.0, 35.0, 25_000.0)] + row, each(0, 1)).size == 41
 }
 
+test "a low, broad peak isn't given the width of a tall one beside it" {
+  bells = [Bell(465.0, 27.8, 538.0), Bell(605.0, 38.2, 828.0), Bell(727.0, 29.0, 15_880.0)]
+  expect peaks_on(level(1200.0), bells, each(0..8)).size == 3
+}
+
 // With valleys high up, and with valleys that all but reach the baseline.
 test "a long row of like peaks keeps all of its area" {
   (width, apart) = each((20.0, 55.0), (29.0, 179.4))
@@ -448,6 +453,15 @@ test "a shallow dip is bridged though the baseline was lower before its peak" {
   steep = Baseline { corners: [(0.0, 1000.0), (600.0, 8000.0)] }
   bells = [Bell(280.0, 14.0, 136_367.0), Bell(352.0, 1.6, -1249.0)]
   expect_areas(peaks_on(steep, bells, each(0, 1)), :baseline, [bells[0].area()])
+}
+
+test "a gradient isn't a peak when a tall one with a dip on each side stands near its top" {
+  sawtooth = Baseline {
+    corners: [(0.0, 1000.0), (81.0, 1000.0), (590.0, 1700.0), (629.0, 1000.0), (1000.0, 1000.0)],
+  }
+
+  bells = [Bell(386.0, 2.1, -17_421.0), Bell(455.9, 14.0, 232_229.0), Bell(525.7, 0.7, -25_385.0)]
+  expect_areas(peaks_on(sawtooth, bells, each(0, 194, 501, 644)), :baseline, [bells[1].area()])
 }
 
 test "a dip that lands on a peak's flank cuts off its foot, and adds no area" {
