@@ -88,7 +88,14 @@ fn Top.too_wide_fit(self, samples: [Count], own: Own, noise: Noise, max_width: I
   }
 }
 
-fn Top.is_too_wide(self, samples: [Count], own: Own, fit: Fit, noise: Noise, max_width: Int) -> Bool {
+fn Top.is_too_wide(
+  self,
+  samples: [Count],
+  own: Own,
+  fit: Fit,
+  noise: Noise,
+  max_width: Int,
+) -> Bool {
   half = fit.height / 2.0 - F64(noise) / 4.0  // So that the noise doesn't cross it early.
   var from = @apex, to = @apex
   while from > own.from and own.height(samples, fit.string, from) > half { from -= 1 }
@@ -133,8 +140,8 @@ fn follow_flank(
 }
 
 // The string under a peak, or under the group that it begins, if that stands on the flank of the
-// top at `host`. The signal then lies along the string for much of the way on both sides. In a fused
-// group it only touches, at the valleys.
+// top at `host`. The signal then lies along the string for much of the way on both sides. In a
+// fused group it only touches, at the valleys.
 fn string_on_flank(
   samples: [Count],
   apexes: [Int],
@@ -232,7 +239,8 @@ data Fit {
 fn Top.first_fit(self, samples: [Count], noise: Noise) -> Fit {
   (below, last_below) = (samples[@apex] - noise, samples[@last_apex] - noise)
   left = samples[..@apex].find_last_where(sample => sample < below) else panic("an apex rises")
-  right = samples[@last_apex..].find_where(sample => sample < last_below) else panic("an apex falls")
+  right =
+    samples[@last_apex..].find_where(sample => sample < last_below) else panic("an apex falls")
   @fit(samples, max(@apex - left, right), [@apex])
 }
 
