@@ -86,6 +86,18 @@ def gradient_trace():
     return [round(level + noise.gauss(0, 10)) for level in one_run * 100]
 
 
+def fused_trace():
+    """One group of 1,700 peaks that are 35 s wide and 50 s apart, and its true area."""
+    rng, width = random.Random(4), 150
+    levels, area = [1000 + rng.gauss(0, 10) for _ in range(MAX_SAMPLES)], 0
+    for center in range(75_000, 925_000, 500):
+        height = rng.uniform(30_000, 60_000)
+        area += height * width * math.sqrt(math.tau) * 0.1
+        for at in range(center - 6 * width, center + 6 * width):
+            levels[at] += height * math.exp(-0.5 * ((at - center) / width) ** 2)
+    return [round(level) for level in levels], area
+
+
 def check_everything():
     wait_for("the server", is_up)
     lab = ok(ADMIN_TOKEN, "POST", "/labs", {"name": "QC"})["id"]
@@ -138,6 +150,14 @@ def check_everything():
     assert gradients["peak_count"] == 100, gradients
     for peak in ok(manager, "GET", f"/runs/{gradients['id']}/peaks")["items"]:
         assert peak["split"] == "baseline" and abs(peak["area"] / 701_856 - 1) < 0.03, peak
+
+    samples, true_area = fused_trace()
+    fused = integrate(instrument, samples)
+    assert fused["peak_count"] == 1700, fused
+    its_peaks = {"name": "fused", "expression": f"run_id = {fused['id']} and split = \"drop\""}
+    _, sheet = call(manager, "GET", f"/filters/{ok(manager, 'POST', '/filters', its_peaks)['id']}/peaks.csv")
+    areas = [float(row["area"]) for row in csv.DictReader(io.StringIO(sheet.decode("utf-8-sig")))]
+    assert len(areas) == 1700 and abs(sum(areas) / true_area - 1) < 0.01, sum(areas)
 
 
 if __name__ == "__main__":
