@@ -10,6 +10,7 @@
 6. A run that was accepted is never left waiting, and its peaks are stored once: all of them or none.
 7. Nobody sees or changes another lab's runs, or another analyst's filters.
 8. A peak that stands clear of its neighbors has the same area, within a few percent, whether the baseline is level, follows a gradient or has a dip beside it, within the limits that README.md gives.
+9. On a level baseline with no dip, fused peaks that are each under 90 s wide at half their height are all stored, if each has a top that clears the noise. Their areas add up to the group's, within a few percent.
 
 ## Other rules
 
