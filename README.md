@@ -98,7 +98,7 @@ Those are about the trace with its dips bridged, which is proved to keep its len
 Only tested:
 - Finding the apexes, the baseline and which peaks are fused, that every apex but a swell's becomes a peak, and the four measurements.
 - The rules under "Peak or baseline", on synthetic traces with and without noise. Drawn gradients, dips and shoulders that keep to those limits have to give the true areas within 3%.
-- That a fused group on a level baseline keeps every top, and its area within 3%. The drawn groups have up to 30 peaks, each under 90 seconds wide and at least 14 times as high as the noise.
+- That a fused group on a level baseline keeps every top, and its area within 3%. The drawn groups have up to 30 peaks, each under 90 seconds wide and at least 2,000 counts high, with no noise or with a deviation of 10.
 - Storing the peaks, with their parents' numbers, by the ratio that the run was uploaded under. The database also checks start < apex < end on every row.
 - That an unknown name is refused with its position.
 - That the database and memory find the same peaks, on each column, on odd values and on random filters.
