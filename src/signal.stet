@@ -108,32 +108,54 @@ pub spec fn are_spaced(apexes: [Int]) -> Bool {
   }
 }
 
+// The signal rises from `left` to `top`, and then falls to `right`, by more than the noise each
+// way.
+pub spec fn is_hill(samples: [Count], left: Int, top: Int, right: Int, noise: Noise) -> Bool {
+  0 <= left < top < right < samples.size
+    and samples[left] < samples[top] - noise
+    and samples[right] < samples[top] - noise
+    and every at in left..right { samples[at] <= samples[top] }
+}
+
+pub spec fn is_top(samples: [Count], top: Int, noise: Noise) -> Bool {
+  any left in 0..top {
+    any right in top + 1..samples.size { is_hill(samples, left, top, right, noise) }
+  }
+}
+
 // Finds each top that the signal rises to, and then falls from, by more than the noise. Of two that
 // are too close to be split, only the taller counts.
 pub fn find_apexes(samples: [Count], noise: Noise) -> List<Int> {
   claim are_spaced(result)
-  claim every apex in result { 0 < apex < samples.size - 1 }
+  claim every apex in result { 0 < apex < samples.size - 1 and is_top(samples, apex, noise) }
 
-  var apexes = List<Int>(), is_rising = false
-  var extreme = 0  // The highest sample of this rise, or the lowest of this fall.
-  for at in 1..samples.size {
-    invariant 0 <= extreme < at and (extreme > 0 or not is_rising)
-    invariant every apex in apexes { 0 < apex < extreme }
+  // No top is lost.
+  claim every top in find_tops(samples, noise) {
+    result.has(top) or is_crowded_out(samples, top, find_tops(samples, noise))
+  }
 
-    climb = samples[at] - samples[extreme]
-    onward = if is_rising { climb } else { -climb }
-    if onward > 0 { extreme = at }
-    if onward >= -noise { continue }
-
-    if is_rising {
-      add_apex(edit apexes, samples, middle_of_level(samples, extreme, at))
+  tops = find_tops(samples, noise)
+  var apexes = List<Int>()
+  for index, top in tops {
+    invariant are_spaced(apexes)
+    invariant every apex in apexes { tops[..index].has(apex) }
+    invariant every done in tops[..index] {
+      apexes.has(done) or is_crowded_out(samples, done, tops)
     }
 
-    is_rising = not is_rising
-    extreme = at
+    add_apex(edit apexes, samples, top)
   }
 
   apexes
+}
+
+// Another top that's at least as tall is too close to be split from this one.
+spec fn is_crowded_out(samples: [Count], top: Int, tops: [Int]) -> Bool {
+  0 <= top < samples.size and any other in tops {
+    0 <= other < samples.size
+      and 0 < (other - top).abs() < min_apex_gap
+      and samples[other] >= samples[top]
+  }
 }
 
 fn add_apex(edit apexes: List<Int>, samples: [Count], apex: Int) {
@@ -143,6 +165,87 @@ fn add_apex(edit apexes: List<Int>, samples: [Count], apex: Int) {
   } else if samples[apex] > samples[last] {
     apexes[apexes.size - 1] = apex
   }
+}
+
+// The hills' tops, in order.
+fn find_tops(samples: [Count], noise: Noise) -> List<Int> {
+  claim every i in 0..result.size {
+    every j in i + 1..result.size { result[i] < result[j] }
+  }
+
+  claim every top in result { 0 < top < samples.size - 1 and is_top(samples, top, noise) }
+
+  // No hill is missed.
+  claim every left in 0..samples.size {
+    every top in 0..samples.size {
+      every right in 0..samples.size {
+        if is_hill(samples, left, top, right, noise) {
+          any found in result { left < found < right }
+        }
+      }
+    }
+  }
+
+  if samples.is_empty() { return [] }
+
+  var tops = List<Int>(), is_rising = false
+  var extreme = 0    // The highest sample of this rise, or the lowest of this fall.
+  spec var turn = 0  // Where this rise or fall began.
+  for at in 1..samples.size {
+    invariant 0 <= turn <= extreme < at
+    invariant every i in 0..tops.size {
+      every j in i + 1..tops.size { tops[i] < tops[j] }
+    }
+
+    invariant every top in tops { 0 < top < extreme and is_top(samples, top, noise) }
+    invariant if is_rising {
+      samples[turn] < samples[extreme] - noise
+        and (every i in turn..at { samples[i] <= samples[extreme] })
+        and every i in extreme..at { samples[i] >= samples[extreme] - noise }
+    } else {
+      (turn == 0 or samples[extreme] < samples[turn] - noise)
+        and (every i in turn..at { samples[i] >= samples[extreme] })
+        and every i in extreme..at { samples[i] <= samples[extreme] + noise }
+    }
+
+    // A hill that hasn't ended yet has its top already, or is this rise.
+    invariant every left in 0..at {
+      every top in left + 1..at {
+        if samples[left] < samples[top] - noise
+            and (every i in left..at { samples[i] <= samples[top] }) {
+          (any found in tops { left < found })
+            or (is_rising and left < extreme and samples[extreme] == samples[top])
+        }
+      }
+    }
+
+    invariant every left in 0..at {
+      every top in 0..at {
+        every right in 0..at {
+          if is_hill(samples, left, top, right, noise) {
+            any found in tops { left < found < right }
+          }
+        }
+      }
+    }
+
+    climb = samples[at] - samples[extreme]
+    onward = if is_rising { climb } else { -climb }
+    if onward > 0 { extreme = at }
+    if onward >= -noise { continue }
+
+    if is_rising {
+      top = middle_of_level(samples, extreme, at)
+      prove is_hill(samples, turn, top, at, noise)
+      tops.push(top)
+    }
+
+    is_rising = not is_rising
+    spec turn = extreme
+    extreme = at
+  }
+
+  tops
 }
 
 // The lowest sample between two apexes.
@@ -162,6 +265,7 @@ pub fn valley(samples: [Count], left: Int, right: Int) -> Int {
 fn middle_of_level(samples: [Count], first: Int, limit: Int) -> Int {
   require first < limit
   claim first <= result < limit
+  claim if 0 <= first and limit <= samples.size { samples[result] == samples[first] }
 
   var last = first
   while last + 1 < limit and samples[last + 1] == samples[first] { last += 1 }
