@@ -1,6 +1,6 @@
 // Looks for each top's feet, by pulling longer and longer strings tight under it. A string that's
 // long enough lies along the signal on both sides, whatever the baseline's slope.
-import ./signal { Count, Line, Noise, are_spaced }
+import ./signal { Count, Line, Noise, are_spaced, height_above }
 
 // How wide a peak may be at half its height, in samples that are `interval` seconds apart.
 pub fn max_width(interval: F64) -> Int { signal.samples_in(180.0, interval) }
@@ -33,17 +33,70 @@ pub fn without_swells(samples: [Count], apexes: [Int], noise: Noise, max_width: 
   proved require are_spaced(apexes)
   claim are_spaced(result)
   claim every apex in result { apexes.has(apex) }
+  claim every apex in apexes {
+    result.has(apex) or is_broad(samples, apex, noise, max_width)
+  }
+
+  // A narrow peak on a level baseline is never lost.
+  claim every apex in apexes { result.has(apex) or not is_narrow(samples, apex, max_width) }
 
   var kept = List<Int>()
   for index, apex in apexes {
+    invariant every done in apexes[..index] {
+      kept.has(done) or is_broad(samples, done, noise, max_width)
+    }
+
     if not is_swell(samples, apexes, index, noise, max_width) { kept.push(apex) }
   }
 
   kept
 }
 
+// Measured from some line between two samples, the top is over `max_width` wide at half its height.
+pub spec fn is_broad(samples: [Count], apex: Int, noise: Noise, max_width: Int) -> Bool {
+  any line: Line {
+    any from in 0..apex + 1 {
+      any to in apex..samples.size {
+        to - from > max_width and stays_high(samples, line, apex, from, to, noise)
+      }
+    }
+  }
+}
+
+spec fn stays_high(
+  samples: [Count],
+  line: Line,
+  apex: Int,
+  from: Int,
+  to: Int,
+  noise: Noise,
+) -> Bool {
+  line.joins(samples)
+    and line.from <= from
+    and to <= line.to
+    and every at in from + 1..to { is_above_half(samples, line, apex, at, noise) }
+}
+
+// A sample is above the line, and by over half of the apex's height less a quarter of the noise.
+spec fn is_above_half(samples: [Count], line: Line, apex: Int, at: Int, noise: Noise) -> Bool {
+  height = height_above(line, samples, at)
+  height > 0 and 4 * height > 2 * height_above(line, samples, apex) - noise * (line.to - line.from)
+}
+
+// The signal is at the trace's lowest level on both sides of the top, no more than `max_width`
+// apart.
+pub spec fn is_narrow(samples: [Count], apex: Int, max_width: Int) -> Bool {
+  any left in 0..min(apex, samples.size) {
+    any right in max(apex + 1, 0)..min(left + max_width + 1, samples.size) {
+      every sample in samples { sample >= samples[left] and sample >= samples[right] }
+    }
+  }
+}
+
 // Whether a top is too wide, even without the peaks that are fused with it or stand on it.
 fn is_swell(samples: [Count], apexes: [Int], index: Int, noise: Noise, max_width: Int) -> Bool {
+  claim if result { is_broad(samples, apexes[index], noise, max_width) }
+
   top = Top(samples, apexes, index)
   everything = Own { from: top.first, to: top.last, strings: [] }
   wide = top.too_wide_fit(samples, everything, noise, max_width) else return false
@@ -60,22 +113,27 @@ fn is_swell(samples: [Count], apexes: [Int], index: Int, noise: Noise, max_width
 // above `strings`, which are in order.
 data Own { from: Int, to: Int, strings: List<Line> }
 
-fn Own.height(self, samples: [Count], line: Line, at: Int) -> F64 {
-  begun = @strings.partition_point(string => string.from <= at)
-  if @strings[..begun].last() is some(string) and at <= string.to {
-    return line.height(samples, at) - string.height(samples, at)
-  }
+// Whether that part is above `line` at this sample, by more than a scaled height.
+fn Own.is_above(self, samples: [Count], line: Line, at: Int, scaled_height: Int) -> Bool {
+  excess = line.scaled_height(samples, at) - scaled_height
+  if excess <= 0 { return false }
 
-  line.height(samples, at)
+  begun = @strings.partition_point(string => string.from <= at)
+  string = @strings[..begun].last() else return true
+  at > string.to or F64(excess) / F64(line.length()) > string.height(samples, at)
 }
 
 // The first of longer and longer strings over which the top is too wide, unless its feet are found
 // before that.
 fn Top.too_wide_fit(self, samples: [Count], own: Own, noise: Noise, max_width: Int) -> Fit? {
+  claim if result is not none { is_broad(samples, @apex, noise, max_width) }
+
   if own.to - own.from <= max_width { return none }
 
   var fit = @first_fit(samples, noise), had_feet = false
   loop {
+    invariant fit.string.joins(samples) and fit.string.from <= @apex < fit.string.to
+
     if @is_too_wide(samples, own, fit, noise, max_width) { return fit }
 
     // A narrow peak on a sharp bend only has rough feet, but a broad top needs better evidence.
@@ -96,15 +154,34 @@ fn Top.is_too_wide(
   noise: Noise,
   max_width: Int,
 ) -> Bool {
-  half = fit.height / 2.0 - F64(noise) / 4.0  // So that the noise doesn't cross it early.
+  proved require fit.string.joins(samples) and fit.string.from <= @apex < fit.string.to
+  claim if result { is_broad(samples, @apex, noise, max_width) }
+
+  // A quarter of the noise is taken off, so that the noise doesn't cross it early.
+  line = fit.string
+  height = line.scaled_height(samples, @apex)
+  half = Int(max(2 * i128(height) - i128(noise) * line.length(), 0) / 4)
   var from = @apex, to = @apex
-  while from > own.from and own.height(samples, fit.string, from) > half { from -= 1 }
-  while to < own.to and own.height(samples, fit.string, to) > half { to += 1 }
+  while from > own.from and own.is_above(samples, line, from, half) {
+    invariant line.from <= from <= @apex
+    invariant every at in from + 1..@apex + 1 { is_above_half(samples, line, @apex, at, noise) }
+
+    from -= 1
+  }
+
+  while to < own.to and own.is_above(samples, line, to, half) {
+    invariant @apex <= to <= line.to
+    invariant every at in @apex..to { is_above_half(samples, line, @apex, at, noise) }
+
+    to += 1
+  }
+
+  prove stays_high(samples, line, @apex, from, to, noise)
 
   // A small peak in a crowd of taller ones isn't to blame for their width.
   var taller = 0
   for at in from..to {
-    if fit.string.height(samples, at) > fit.height { taller += 1 }
+    if line.scaled_height(samples, at) > height { taller += 1 }
   }
 
   to - from > max_width and 5 * taller < 3 * (to - from)
@@ -251,6 +328,8 @@ fn Top.next_fit(self, samples: [Count], shorter: Fit) -> Fit {
 fn longer(reach: Int) -> Int { reach + max(reach / 4, 1) }
 
 fn Top.fit(self, samples: [Count], reach: Int, known_corners: [Int]) -> Fit {
+  claim result.string.joins(samples) and result.string.from <= @apex < result.string.to
+
   (start, end) = (max(@apex - longer(reach), @first), min(@last_apex + longer(reach), @last))
   corners = signal.widen_hull(samples, known_corners, start, end)
   string = edge_under(samples, corners, @apex)

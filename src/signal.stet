@@ -14,6 +14,11 @@ pub fn Line.through(samples: [Count], from: Int, to: Int) -> Line {
   Line { from, to, from_level: samples[from], to_level: samples[to] }
 }
 
+// Its ends are samples of this trace.
+pub spec fn Line.joins(self, samples: [Count]) -> Bool {
+  samples.get(@from) == some(@from_level) and samples.get(@to) == some(@to_level)
+}
+
 pub fn Line.length(self) -> Int { @to - @from }
 
 // How far a sample is above the line, times the line's length, which makes it a whole number.
