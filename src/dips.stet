@@ -12,10 +12,14 @@ const near_seconds = 30.0
 pub fn bridge(edit samples: List<Count>, noise: Noise, interval: F64) {
   // A position in the bridged trace is one in the trace that was uploaded.
   claim samples.size == (old samples).size
+  claim is_bridged(old samples, samples, noise, interval)
 
+  spec uploaded = samples
   half = signal.samples_in(straight_seconds, interval) / 2
   var trends = List<Trend>()
   for middle in half..=samples.size - half by half / 2 {
+    invariant every trend in trends { trend.is_from(uploaded, noise, half) }
+
     if signal.spread(samples, middle - half, middle + half - 1) <= noise {
       // Its ends are left out, since a dip or a peak may have begun there.
       trends.push(Trend.around(samples, middle, 2 * half / 3, noise))
@@ -29,28 +33,121 @@ pub fn bridge(edit samples: List<Count>, noise: Noise, interval: F64) {
   trends.push(Trend.level_at(samples, samples.size - 1))
 
   near = half + signal.samples_in(near_seconds, interval)
+  prove every trend in trends { trend.is_from(uploaded, noise, half) }
   for index in 1..trends.size {
+    invariant is_raised(uploaded, samples, noise, half, near)
+
     (left, right) = (trends[index - 1], trends[index])
-    for (at, level) in bridge_between(samples, left, right, noise, near, 3 * half) {
+    raised = bridge_between(samples, left, right, noise, near, 3 * half)
+    prove left.is_from(uploaded, noise, half) and right.is_from(uploaded, noise, half)
+    prove every item in raised { is_under_straight(uploaded, item.1, noise, half) }
+    prove every item in raised { may_raise(uploaded, item.0, item.1, noise, half, near) }
+    for (at, level) in raised {
+      invariant is_raised(uploaded, samples, noise, half, near)
+
       samples[at] = level
     }
   }
 }
 
+// All that a bridge may do to a trace.
+pub spec fn is_bridged(uploaded: [Count], bridged: [Count], noise: Noise, interval: F64) -> Bool {
+  half = signal.samples_in(straight_seconds, interval) / 2
+  is_raised(uploaded, bridged, noise, half, half + signal.samples_in(near_seconds, interval))
+}
+
+spec fn is_raised(before: [Count], after: [Count], noise: Noise, half: Int, near: Int) -> Bool {
+  after.size == before.size and every at in 0..after.size {
+    after[at] == before[at] or may_raise(before, at, after[at], noise, half, near)
+  }
+}
+
+// A sample only goes up, only near a straight stretch, and no higher than some sample of one.
+spec fn may_raise(
+  samples: [Count],
+  at: Int,
+  level: Int,
+  noise: Noise,
+  half: Int,
+  near: Int,
+) -> Bool {
+  0 <= at < samples.size
+    and samples[at] < level
+    and is_under_straight(samples, level, noise, half)
+    and any other in 0..samples.size {
+      is_on_straight(samples, other, noise, half) and (other - at).abs() <= near
+    }
+}
+
+spec fn is_under_straight(samples: [Count], level: Int, noise: Noise, half: Int) -> Bool {
+  any at in 0..samples.size {
+    is_on_straight(samples, at, noise, half) and level <= samples[at]
+  }
+}
+
+// The trace's first and last samples count as straight stretches.
+spec fn is_on_straight(samples: [Count], at: Int, noise: Noise, half: Int) -> Bool {
+  at == 0 or at == samples.size - 1 or any middle in at - half + 1..at + half + 1 {
+    signal.is_straight(samples, middle - half, middle + half - 1, noise)
+  }
+}
+
+// A count, with room for rounding.
+type Level = F64 where -2e12 <= it <= 2e12
+
 // The line that a straight stretch follows. `doubt` is how far the noise may have thrown its slope.
-data Trend { middle: Int, level: F64, slope: F64, doubt: F64 }
+// `highest` is the stretch's highest sample.
+type Trend { middle: Int, level: Level, slope: F64, doubt: F64, highest: ProofOnly<Count> }
+  claim @level <= F64(@highest) + 0.1
+
+spec fn Trend.is_from(self, samples: [Count], noise: Noise, half: Int) -> Bool {
+  0 <= @middle < samples.size
+    and is_on_straight(samples, @middle, noise, half)
+    and is_under_straight(samples, @highest, noise, half)
+}
+
+fn mean(samples: [Count]) -> Level {
+  require samples.size > 0
+  claim result <= F64(samples.max() else 0) + 0.01
+
+  spec highest = samples.max() else 0
+  prove every sample in samples { sample <= highest }
+  total = samples.sum()
+  prove total <= highest * samples.size
+  F64(total) / F64(samples.size)
+}
 
 fn Trend.around(samples: [Count], middle: Int, half: Int, noise: Noise) -> Trend {
-  before = F64(samples[middle - half..middle].sum()) / F64(half)
-  after = F64(samples[middle..middle + half].sum()) / F64(half)
+  claim result.middle == middle
+  claim any at in middle - half..middle + half { samples.get(at) == some(result.highest) }
+
+  (front, back) = (samples[middle - half..middle], samples[middle..middle + half])
+  spec highest: Count = max(front.max() else 0, back.max() else 0)
+  (before, after) = (mean(front), mean(back))
+  prove before <= F64(highest) + 0.02 and after <= F64(highest) + 0.02
   slope = (after - before) / F64(half)
+  prove if after <= before { slope <= 0.001 }
+  prove if after > before { slope <= after - before + 0.001 }
+  prove (before + after + slope) / 2.0 <= max(before, after) + 0.01
 
   // The two halves meet half a sample before `middle`.
-  Trend { middle, level: (before + after + slope) / 2.0, slope, doubt: F64(noise) / F64(12 * half) }
+  Trend {
+    middle,
+    level: (before + after + slope) / 2.0,
+    slope,
+    doubt: F64(noise) / F64(12 * half),
+    highest: proof_only(highest),
+  }
 }
 
 fn Trend.level_at(samples: [Count], at: Int) -> Trend {
-  Trend { middle: at, level: F64(samples[at]), slope: 0.0, doubt: 0.0 }
+  Trend {
+    middle: at,
+    level: F64(samples[at]),
+    slope: 0.0,
+    doubt: 0.0,
+    highest: proof_only(samples[at]),
+  }
 }
 
 fn Trend.at(self, at: Int) -> F64 { @level + @slope * F64(at - @middle) }
@@ -75,6 +172,8 @@ fn bridge_between(
   near: Int,
   outward: Int,
 ) -> List<(Int, Count)> {
+  claim every item in result { is_filled(samples, left, right, near, item.0, item.1) }
+
   // In the noise, a low peak's flank or top is straight too. But it doesn't line up with the other
   // stretch, and it's either short or steep.
   mismatch =
@@ -84,9 +183,9 @@ fn bridge_between(
 
   var raised = List<(Int, Count)>(), is_dip = false
   for at in left.middle + 1..right.middle {
-    // The bridge runs under the noise, as a string does, so that a peak's foot isn't raised.
-    level = (baseline_between(left, right, at) - F64(noise) / 4.0).round()
-    sample = F64(samples[at])
+    invariant every item in raised { is_filled(samples, left, right, near, item.0, item.1) }
+
+    (sample, level) = (samples[at], bridge_at(left, right, at, noise))
     if sample >= level { continue }
 
     (nearer, is_long) = if at - left.middle < right.middle - at {
@@ -97,21 +196,56 @@ fn bridge_between(
 
     if (at - nearer.middle).abs() > near { return [] }
 
-    raised.push((at, level.to_int() else panic("it's between two samples")))
-    depth = level - sample
+    raised.push((at, level))
+    depth = F64(level - sample)
     climb = (nearer.at(at) - nearer.level).abs()
     is_on_baseline = depth > mismatch or (is_long and depth > 2.0 * climb)
-    if is_on_baseline and sample + F64(noise) < min(level, nearer.level) { is_dip = true }
+    if is_on_baseline and F64(sample + noise) < min(F64(level), nearer.level) { is_dip = true }
   }
 
   if is_dip { raised } else { [] }
 }
 
+spec fn is_filled(
+  samples: [Count],
+  left: Trend,
+  right: Trend,
+  near: Int,
+  at: Int,
+  level: Count,
+) -> Bool {
+  0 <= at < samples.size
+    and samples[at] < level
+    and level <= max(left.highest, right.highest)
+    and ((at - left.middle).abs() <= near or (at - right.middle).abs() <= near)
+}
+
+// The bridge runs under the noise, as a string does, so that a peak's foot isn't raised.
+fn bridge_at(left: Trend, right: Trend, at: Int, noise: Noise) -> Int {
+  claim result <= max(left.highest, right.highest)
+
+  level = baseline_between(left, right, at) - F64(noise) / 4.0
+  level.round().to_int() else panic("no trace is long enough for a trend to go that far")
+}
+
 // The two trends go on until they meet, if that's under the line that joins them. Otherwise one may
 // be on a peak, so this takes the lowest of the three.
 fn baseline_between(left: Trend, right: Trend, at: Int) -> F64 {
-  along = F64(at - left.middle) / F64(right.middle - left.middle)
-  joined = left.level + (right.level - left.level) * along
+  require left.middle < at < right.middle
+  claim not (result > max(left.level, right.level) + 0.05)
+
+  joined = interpolate(left.level, right.level, at - left.middle, right.middle - left.middle)
   higher = max(left.at(at), right.at(at))
   if higher <= joined { higher } else { min(joined, min(left.at_most(at), right.at_most(at))) }
+}
+
+fn interpolate(from: Level, to: Level, part: Int, whole: Int) -> F64 {
+  require 0 < part < whole
+  claim result <= max(from, to) + 0.05
+
+  along = F64(part) / F64(whole)
+  prove 0.0 <= along <= 1.0 + 1e-15
+  prove if from <= to { from + (to - from) * along <= to + 0.04 }
+  prove if from > to { from + (to - from) * along <= from + 0.04 }
+  from + (to - from) * along
 }

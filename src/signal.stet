@@ -90,11 +90,27 @@ pub fn estimate_noise(samples: [Count]) -> Noise {
   4 * (spreads[windows / 10] + 1)
 }
 
+// No sample from `from` to `to` is off the line that joins those two by more than the noise, in
+// whole counts.
+pub spec fn is_straight(samples: [Count], from: Int, to: Int, noise: Int) -> Bool {
+  0 <= from < to < samples.size and every at in from..to {
+    off = samples[at] * (to - from) - samples[from] * (to - at) - samples[to] * (at - from)
+    off.abs() < (noise + 1) * (to - from)
+  }
+}
+
 // The range of the samples from `from` to `to`, apart from any steady drift.
 pub fn spread(samples: [Count], from: Int, to: Int) -> Int {
+  claim every noise: Noise {
+    if result <= noise { is_straight(samples, from, to, noise) }
+  }
+
   chord = Line.through(samples, from, to)
   var lowest = 0, highest = 0
   for at in chord.from..chord.to {
+    invariant lowest <= 0 <= highest
+    invariant every done in from..at { lowest <= height_above(chord, samples, done) <= highest }
+
     height = chord.scaled_height(samples, at)
     lowest = min(lowest, height)
     highest = max(highest, height)
