@@ -26,6 +26,12 @@ pub fn clusters(samples: [Count], stretch: Stretch, touches: [Bool]) -> List<Clu
     every apex in cluster.stretch.apexes { stretch.apexes.has(apex) }
   }
 
+  claim every apex in stretch.apexes {
+    any cluster in result { cluster.stretch.apexes.has(apex) }
+  }
+
+  claim have_own_baselines(result, samples, stretch.start, stretch.end)
+
   apexes = stretch.apexes
   var found = List<Cluster>(), first = 0
   var foot = last_touch(stretch, touches, stretch.start, apexes[0]) else stretch.start
@@ -33,6 +39,12 @@ pub fn clusters(samples: [Count], stretch: Stretch, touches: [Bool]) -> List<Clu
   for index, apex in apexes {
     invariant 0 <= first <= index and stretch.start <= start < apexes[first]
     invariant found.flat_map(cluster => cluster.stretch.apexes) == apexes[..first]
+    invariant every i in 0..first {
+      any cluster in found { cluster.stretch.apexes.has(apexes[i]) }
+    }
+
+    invariant stretch.start <= foot <= start
+      and have_own_baselines(found, samples, stretch.start, foot)
 
     next = apexes.get(index + 1) else break
     right_foot = first_touch(stretch, touches, apex + 1, next) else continue
@@ -66,6 +78,15 @@ pub spec fn are_apart_within(found: [Cluster], start: Int, end: Int) -> Bool {
     and every i in 0..found.size {
       every j in i + 1..found.size { found[i].stretch.end < found[j].stretch.start }
     }
+}
+
+// Each cluster's baseline joins two samples, goes under all of it, and ends before the next begins.
+pub spec fn have_own_baselines(found: [Cluster], samples: [Count], start: Int, end: Int) -> Bool {
+  (every cluster in found {
+    cluster.baseline.joins(samples)
+      and start <= cluster.baseline.from <= cluster.stretch.start
+      and cluster.stretch.end <= cluster.baseline.to <= end
+  }) and every i in 1..found.size { found[i - 1].baseline.to <= found[i].baseline.from }
 }
 
 fn first_touch(stretch: Stretch, touches: [Bool], from: Int, before: Int) -> Int? {

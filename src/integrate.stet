@@ -18,6 +18,7 @@ pub type Peak {
   pub readonly riders: List<Peak>,
 }
   claim @start < @apex < @end
+  claim @baseline.from <= @start and @end <= @baseline.to
   claim are_apart_within(@riders, @start, @end)
   // No skim cuts off its parent's top.
   claim every rider in @riders { rider.end < @apex or @apex < rider.start }
@@ -32,6 +33,7 @@ spec fn are_apart_within(peaks: [Peak], start: Int, end: Int) -> Bool {
 // Returns the peaks that stand on the trace's own baseline. The rest are their riders.
 pub fn find_peaks(samples: [Count], method: Method) -> List<Peak> {
   claim are_apart_within(result, 0, samples.size - 1)
+  claim follow_ratio(result, samples, method)
 
   tops = signal.find_apexes(samples, method.noise)
   apexes = feet.without_swells(samples, tops, method.noise, method.max_width)
@@ -49,6 +51,8 @@ fn split_stretch(
 ) -> List<Peak> {
   claim are_apart_within(result, stretch.start, stretch.end)
   claim every peak in result { stretch.apexes.has(peak.apex) }
+  claim follow_ratio(result, samples, method)
+  claim stand_within(result, stretch.start, stretch.end)
 
   clusters = baseline.clusters(samples, stretch, touches)
   var peaks = List<Peak>()
@@ -59,9 +63,19 @@ fn split_stretch(
       if index == 0 { stretch.start } else { clusters[index - 1].stretch.end },
     )
     invariant every peak in peaks { stretch.apexes.has(peak.apex) }
+    invariant follow_ratio(peaks, samples, method)
+    invariant stand_within(
+      peaks,
+      stretch.start,
+      if index == 0 { stretch.start } else { clusters[index - 1].baseline.to },
+    )
 
     // allow(may-not-terminate): each skim leaves out its parent's apex, so there are fewer each time.
-    peaks.append(split_cluster(samples, cluster, method))
+    fused = split_cluster(samples, cluster, method)
+    prove index == 0 or clusters[index - 1].stretch.end < cluster.stretch.start
+    prove are_apart_within(peaks + fused, stretch.start, cluster.stretch.end)
+    proof join_unfused(peaks, fused, samples, method)
+    peaks.append(fused)
   }
 
   peaks
@@ -69,9 +83,13 @@ fn split_stretch(
 
 // Returns the peaks that drops split a cluster into. Every skim and every drop is made here.
 fn split_cluster(samples: [Count], cluster: Cluster, method: Method) -> List<Peak> {
+  proved require cluster.baseline.joins(samples)
+  proved require cluster.baseline.from <= cluster.stretch.start
+    and cluster.stretch.end <= cluster.baseline.to
   claim are_apart_within(result, cluster.stretch.start, cluster.stretch.end)
   claim every peak in result { cluster.stretch.apexes.has(peak.apex) }
-  claim follow_ratio(result, samples, cluster.baseline, method)
+  claim every peak in result { peak.baseline == cluster.baseline }
+  claim follow_ratio(result, samples, method)
 
   apexes = cluster.stretch.apexes
   heights = apexes.map(apex => cluster.baseline.scaled_height(samples, apex))
@@ -90,6 +108,14 @@ fn split_cluster(samples: [Count], cluster: Cluster, method: Method) -> List<Pea
     invariant are_apart_within(peaks, cluster.stretch.start, start - 1)
       and start <= cluster.stretch.end + 1
     invariant every i in 0..index { peaks[i].apex == apexes[families[i].parent] }
+    invariant every peak in peaks {
+      peak.baseline == cluster.baseline
+        and peak.has_drop == (families.size > 1)
+        and skims_by_ratio(peak, samples, method)
+    }
+
+    invariant index == 0 or peaks[index - 1].end + 1 == start
+    invariant every i in 1..index { is_drop(peaks[i - 1], peaks[i], samples, method) }
 
     // The valley's sample goes to the peak before the drop, unless the next needs it to start on.
     end = if apexes.get(family.last + 1) is some(next) {
@@ -111,8 +137,12 @@ fn split_cluster(samples: [Count], cluster: Cluster, method: Method) -> List<Pea
 
     if family.parent < family.last {
       tail = Stretch(valleys[family.parent], end, apexes[family.parent + 1..family.last + 1])
-      riders.append(skim_off(samples, tail, method))
+      on_tail = skim_off(samples, tail, method)
+      proof join_unfused(riders, on_tail, samples, method)
+      riders.append(on_tail)
     }
+
+    prove follow_ratio(riders, samples, method)
 
     prove every rider in riders {
       is_small(rider.apex, apex, samples, cluster.baseline, method)
@@ -135,14 +165,50 @@ fn split_cluster(samples: [Count], cluster: Cluster, method: Method) -> List<Pea
   peaks
 }
 
-// Each rider's apex is below the fraction of its parent's, and no neighbors across a drop are.
-spec fn follow_ratio(peaks: [Peak], samples: [Count], line: Line, method: Method) -> Bool {
-  (every peak in peaks {
-    every rider in peak.riders { is_small(rider.apex, peak.apex, samples, line, method) }
-  })
-    and every i in 1..peaks.size {
-      are_alike(peaks[i - 1].apex, peaks[i].apex, samples, line, method)
+// The rule for every fused pair, among these peaks and all of their riders. Neighbors are fused if
+// they share a baseline. Otherwise the signal comes down to each one's baseline between them.
+pub spec fn follow_ratio(peaks: [Peak], samples: [Count], method: Method) -> Bool {
+  opaque
+  (every peak in peaks { skims_by_ratio(peak, samples, method) })
+    and (every i in 1..peaks.size {
+      is_drop(peaks[i - 1], peaks[i], samples, method)
+        or peaks[i - 1].baseline.to <= peaks[i].baseline.from
+    })
+    and every i in 0..peaks.size {
+      peaks[i].has_drop == (are_fused(peaks, i - 1, i) or are_fused(peaks, i, i + 1))
     }
+}
+
+// Each rider's apex is below the fraction of its parent's.
+spec fn skims_by_ratio(peak: Peak, samples: [Count], method: Method) -> Bool {
+  peak.baseline.joins(samples)
+    and (every rider in peak.riders {
+      is_small(rider.apex, peak.apex, samples, peak.baseline, method)
+    })
+    and follow_ratio(peak.riders, samples, method)
+}
+
+// One peak begins where the other ends, and neither is below the fraction of the other.
+spec fn is_drop(left: Peak, right: Peak, samples: [Count], method: Method) -> Bool {
+  left.baseline == right.baseline
+    and left.end + 1 == right.start
+    and are_alike(left.apex, right.apex, samples, left.baseline, method)
+}
+
+spec fn are_fused(peaks: [Peak], left: Int, right: Int) -> Bool {
+  0 <= left < right < peaks.size and peaks[left].baseline == peaks[right].baseline
+}
+
+spec fn stand_within(peaks: [Peak], start: Int, end: Int) -> Bool {
+  every peak in peaks { start <= peak.baseline.from and peak.baseline.to <= end }
+}
+
+proof fn join_unfused(left: [Peak], right: [Peak], samples: [Count], method: Method) {
+  require follow_ratio(left, samples, method), follow_ratio(right, samples, method)
+  require left.is_empty()
+    or right.is_empty()
+    or left[left.size - 1].baseline.to <= right[0].baseline.from
+  claim follow_ratio(left + right, samples, method)
 }
 
 // Both apexes are measured from `line`, the baseline that they share.
@@ -158,6 +224,8 @@ spec fn are_alike(left: Int, right: Int, samples: [Count], line: Line, method: M
 fn skim_off(samples: [Count], slope: Stretch, method: Method) -> List<Peak> {
   claim are_apart_within(result, slope.start, slope.end)
   claim every peak in result { slope.apexes.has(peak.apex) }
+  claim follow_ratio(result, samples, method)
+  claim stand_within(result, slope.start, slope.end)
 
   touches = baseline.touches_of_string(samples, slope.start, slope.end, slope.apexes, method.noise)
   split_stretch(samples, slope, touches, method)
