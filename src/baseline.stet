@@ -26,10 +26,6 @@ pub fn clusters(samples: [Count], stretch: Stretch, touches: [Bool]) -> List<Clu
     every apex in cluster.stretch.apexes { stretch.apexes.has(apex) }
   }
 
-  claim every apex in stretch.apexes {
-    any cluster in result { cluster.stretch.apexes.has(apex) }
-  }
-
   claim have_own_baselines(result, samples, stretch.start, stretch.end)
 
   apexes = stretch.apexes
@@ -39,10 +35,6 @@ pub fn clusters(samples: [Count], stretch: Stretch, touches: [Bool]) -> List<Clu
   for index, apex in apexes {
     invariant 0 <= first <= index and stretch.start <= start < apexes[first]
     invariant found.flat_map(cluster => cluster.stretch.apexes) == apexes[..first]
-    invariant every i in 0..first {
-      any cluster in found { cluster.stretch.apexes.has(apexes[i]) }
-    }
-
     invariant stretch.start <= foot <= start
       and have_own_baselines(found, samples, stretch.start, foot)
 

@@ -34,13 +34,36 @@ spec fn are_apart_within(peaks: [Peak], start: Int, end: Int) -> Bool {
 pub fn find_peaks(samples: [Count], method: Method) -> List<Peak> {
   claim are_apart_within(result, 0, samples.size - 1)
   claim follow_ratio(result, samples, method)
+  claim have_apexes(result, kept_apexes(samples, method))
 
-  tops = signal.find_apexes(samples, method.noise)
-  apexes = feet.without_swells(samples, tops, method.noise, method.max_width)
+  apexes = kept_apexes(samples, method)
   if apexes.is_empty() { return [] }
 
   touches = baseline.touches_of_trace(samples, apexes, method.noise, method.max_width)
   split_stretch(samples, Stretch(0, samples.size - 1, apexes), touches, method)
+}
+
+// The tops of the trace that become peaks.
+pub fn kept_apexes(samples: [Count], method: Method) -> List<Int> {
+  claim signal.are_spaced(result)
+  claim every apex in result { signal.is_top(samples, apex, method.noise) }
+  claim every apex in signal.find_apexes(samples, method.noise) {
+    result.has(apex) or feet.is_broad(samples, apex, method.noise, method.max_width)
+  }
+
+  tops = signal.find_apexes(samples, method.noise)
+  feet.without_swells(samples, tops, method.noise, method.max_width)
+}
+
+// One of these peaks, or of their riders at any depth, has its apex here. No two can share one.
+pub spec fn has_apex(peaks: [Peak], at: Int) -> Bool {
+  any peak in peaks { peak.apex == at or has_apex(peak.riders, at) }
+}
+
+// No apex is lost, and none is made up.
+pub spec fn have_apexes(peaks: [Peak], apexes: [Int]) -> Bool {
+  opaque
+  every at: Int { has_apex(peaks, at) == apexes.has(at) }
 }
 
 fn split_stretch(
@@ -52,6 +75,7 @@ fn split_stretch(
   claim are_apart_within(result, stretch.start, stretch.end)
   claim every peak in result { stretch.apexes.has(peak.apex) }
   claim follow_ratio(result, samples, method)
+  claim have_apexes(result, stretch.apexes)
   claim stand_within(result, stretch.start, stretch.end)
 
   clusters = baseline.clusters(samples, stretch, touches)
@@ -64,6 +88,7 @@ fn split_stretch(
     )
     invariant every peak in peaks { stretch.apexes.has(peak.apex) }
     invariant follow_ratio(peaks, samples, method)
+    invariant have_apexes(peaks, clusters[..index].flat_map(done => done.stretch.apexes))
     invariant stand_within(
       peaks,
       stretch.start,
@@ -75,6 +100,12 @@ fn split_stretch(
     prove index == 0 or clusters[index - 1].stretch.end < cluster.stretch.start
     prove are_apart_within(peaks + fused, stretch.start, cluster.stretch.end)
     proof join_unfused(peaks, fused, samples, method)
+    proof join_apexes(
+      peaks,
+      clusters[..index].flat_map(done => done.stretch.apexes),
+      fused,
+      cluster.stretch.apexes,
+    )
     peaks.append(fused)
   }
 
@@ -88,6 +119,7 @@ fn split_cluster(samples: [Count], cluster: Cluster, method: Method) -> List<Pea
     and cluster.stretch.end <= cluster.baseline.to
   claim are_apart_within(result, cluster.stretch.start, cluster.stretch.end)
   claim every peak in result { cluster.stretch.apexes.has(peak.apex) }
+  claim have_apexes(result, cluster.stretch.apexes)
   claim every peak in result { peak.baseline == cluster.baseline }
   claim follow_ratio(result, samples, method)
 
@@ -114,6 +146,10 @@ fn split_cluster(samples: [Count], cluster: Cluster, method: Method) -> List<Pea
         and skims_by_ratio(peak, samples, method)
     }
 
+    invariant have_apexes(
+      peaks,
+      apexes[..if index == 0 { 0 } else { families[index - 1].last + 1 }],
+    )
     invariant index == 0 or peaks[index - 1].end + 1 == start
     invariant every i in 1..index { is_drop(peaks[i - 1], peaks[i], samples, method) }
 
@@ -135,10 +171,12 @@ fn split_cluster(samples: [Count], cluster: Cluster, method: Method) -> List<Pea
       riders.append(skim_off(samples, front, method))
     }
 
+    prove have_apexes(riders, apexes[family.first..family.parent])
     if family.parent < family.last {
       tail = Stretch(valleys[family.parent], end, apexes[family.parent + 1..family.last + 1])
       on_tail = skim_off(samples, tail, method)
       proof join_unfused(riders, on_tail, samples, method)
+      proof join_apexes(riders, apexes[family.first..family.parent], on_tail, tail.apexes)
       riders.append(on_tail)
     }
 
@@ -150,15 +188,17 @@ fn split_cluster(samples: [Count], cluster: Cluster, method: Method) -> List<Pea
 
     prove index == 0 or are_alike(peaks[index - 1].apex, apex, samples, cluster.baseline, method)
 
-    peaks.push(Peak {
+    peak = Peak {
       start,
       apex,
       end,
       baseline: cluster.baseline,
       has_drop: families.size > 1,
       riders,
-    })
+    }
 
+    proof add_apexes(peaks, peak, apexes, family)
+    peaks.push(peak)
     start = end + 1
   }
 
@@ -225,8 +265,32 @@ fn skim_off(samples: [Count], slope: Stretch, method: Method) -> List<Peak> {
   claim are_apart_within(result, slope.start, slope.end)
   claim every peak in result { slope.apexes.has(peak.apex) }
   claim follow_ratio(result, samples, method)
+  claim have_apexes(result, slope.apexes)
   claim stand_within(result, slope.start, slope.end)
 
   touches = baseline.touches_of_string(samples, slope.start, slope.end, slope.apexes, method.noise)
   split_stretch(samples, slope, touches, method)
+}
+
+proof fn join_apexes(left: [Peak], left_apexes: [Int], right: [Peak], right_apexes: [Int]) {
+  require have_apexes(left, left_apexes), have_apexes(right, right_apexes)
+  claim have_apexes(left + right, left_apexes + right_apexes)
+
+  prove every at: Int {
+    has_apex(left + right, at) == (has_apex(left, at) or has_apex(right, at))
+  }
+}
+
+proof fn add_apexes(before: [Peak], peak: Peak, apexes: [Int], family: skim.Family) {
+  require 0 <= family.first <= family.parent <= family.last < apexes.size
+  require have_apexes(before, apexes[..family.first]), peak.apex == apexes[family.parent]
+  require have_apexes(
+    peak.riders,
+    apexes[family.first..family.parent] + apexes[family.parent + 1..family.last + 1],
+  )
+  claim have_apexes(before + [peak], apexes[..family.last + 1])
+
+  prove have_apexes([peak], apexes[family.first..family.last + 1])
+
+  join_apexes(before, apexes[..family.first], [peak], apexes[family.first..family.last + 1])
 }
