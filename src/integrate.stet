@@ -24,7 +24,7 @@ pub type Peak {
   claim every rider in @riders { rider.end < @apex or @apex < rider.start }
 
 // The peaks are in order from `start` to `end`, and no two of them share a sample.
-spec fn are_apart_within(peaks: [Peak], start: Int, end: Int) -> Bool {
+pub spec fn are_apart_within(peaks: [Peak], start: Int, end: Int) -> Bool {
   (every peak in peaks { start <= peak.start and peak.end <= end }) and every i in 0..peaks.size {
     every j in i + 1..peaks.size { peaks[i].end < peaks[j].start }
   }

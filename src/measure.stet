@@ -1,9 +1,11 @@
 // Measures each peak of a trace, and lists them as they're stored.
 import json { Json }
 import sql { Row }
-import ./integrate { Peak }
+import ./integrate { Peak, are_apart_within, has_apex }
 import ./retention { Ladder }
 import ./signal { Count }
+
+part proofs/measure
 
 // The seconds from one sample to the next. The first sample is at the injection.
 pub type Interval = F64 where retention.resolution <= it <= 3600.0
@@ -36,27 +38,117 @@ pub Measured is Row {
   end as "end_at"
 }
 
+// The rules on where peaks lie, for the rows of a trace of this many samples.
+pub spec fn are_sound(rows: [Measured], sample_count: Int) -> Bool {
+  (every index, row in rows {
+    row.number == index + 1
+      and 0 <= row.start < row.apex < row.end < sample_count
+      and (row.split == :skim) == (row.parent is not none)
+      and (if row.parent is some(number) {
+        1 <= number <= rows.size and rides_on(row, rows[number - 1])
+      })
+  }) and are_in_order(rows)
+}
+
+// It's inside its parent's range, and on one side of its apex.
+spec fn rides_on(rider: Measured, parent: Measured) -> Bool {
+  parent.start <= rider.start
+    and rider.end <= parent.end
+    and (rider.end < parent.apex or parent.apex < rider.start)
+}
+
+// Two peaks with the same parent, or with none, never share a sample.
+spec fn are_in_order(rows: [Measured]) -> Bool {
+  every i in 0..rows.size {
+    every j in i + 1..rows.size {
+      rows[i].apex < rows[j].apex
+        and (rows[i].parent != rows[j].parent or rows[i].end < rows[j].start)
+    }
+  }
+}
+
+// Each row is that of a peak or a rider, and each of those has a row.
+pub spec fn are_rows_of(rows: [Measured], peaks: [Peak], are_riders: Bool) -> Bool {
+  opaque
+  (every row in rows { is_row_of(row, peaks, are_riders) }) and every at: Int {
+    has_apex(peaks, at) == any row in rows { row.apex == at }
+  }
+}
+
+spec fn is_row_of(row: Measured, peaks: [Peak], are_riders: Bool) -> Bool {
+  any peak in peaks {
+    describes(row, peak, are_riders) or is_row_of(row, peak.riders, true)
+  }
+}
+
+spec fn describes(row: Measured, peak: Peak, is_rider: Bool) -> Bool {
+  row.start == peak.start
+    and row.apex == peak.apex
+    and row.end == peak.end
+    and (row.split == :skim) == is_rider
+    and (row.split == :drop) == (peak.has_drop and not is_rider)
+}
+
 // Lists the peaks and all of their riders, in order of apex.
 pub fn measure_all(trace: Trace, peaks: [Peak]) -> List<Measured> {
+  proved require are_apart_within(peaks, 0, trace.samples.size - 1)
+  claim are_sound(result, trace.samples.size)
+  claim are_rows_of(result, peaks, false)
+  claim result.size == total(peaks)
+
   var listed = List<Measured>()
-  for peak in peaks { add_family(edit listed, trace, peak, parent: none) }
+  add_all(edit listed, trace, peaks, parent: none)
   listed
 }
 
+fn add_all(edit listed: List<Measured>, trace: Trace, peaks: [Peak], parent: Int?) {
+  proved require are_apart(peaks) and is_outside(parent, listed.size, total(peaks))
+  claim extends(old listed, listed, peaks, parent)
+
+  spec before = listed
+  for index, peak in peaks {
+    invariant extends(before, listed, peaks[..index], parent)
+
+    spec so_far = listed
+    proof split_total(peaks, index)
+    add_family(edit listed, trace, peak, parent)
+    proof join_families(before, so_far, listed, peaks, index, parent)
+  }
+}
+
 fn add_family(edit listed: List<Measured>, trace: Trace, peak: Peak, parent: Int?) {
+  proved require is_outside(parent, listed.size, total([peak]))
+  claim extends(old listed, listed, [peak], parent)
+
   on_front = peak.riders.partition_point(rider => rider.apex < peak.apex)
-  number = listed.size + count_all(peak.riders[..on_front]) + 1
-  for rider in peak.riders[..on_front] { add_family(edit listed, trace, rider, number) }
-  listed.push(measure(trace, peak, number, parent))
-  for rider in peak.riders[on_front..] { add_family(edit listed, trace, rider, number) }
+  (front, tail) = (peak.riders[..on_front], peak.riders[on_front..])
+  number = listed.size + count_all(front) + 1
+  spec before = listed
+  add_all(edit listed, trace, front, number)
+  spec with_front = listed
+  row = measure(trace, peak, number, parent)
+  listed.push(row)
+  add_all(edit listed, trace, tail, number)
+  proof join_riders(before, with_front, row, listed, peak, on_front)
 }
 
 // How many peaks there are, with their riders.
-pub fn count_all(peaks: [Peak]) -> Int { peaks.sum(peak => 1 + count_all(peak.riders)) }
+pub fn count_all(peaks: [Peak]) -> Int {
+  claim result == total(peaks)
+
+  peaks.sum(peak => 1 + count_all(peak.riders))
+}
+
+pub spec fn total(peaks: [Peak]) -> Int {
+  claim result >= 0
+
+  peaks.sum(peak => 1 + total(peak.riders))
+}
 
 fn measure(trace: Trace, peak: Peak, number: Int, parent: Int?) -> Measured {
   claim result.start < result.apex < result.end
-  claim result.start == peak.start and result.apex == peak.apex and result.end == peak.end
+  claim describes(result, peak, parent is not none)
+  claim result.number == number and result.parent == parent
 
   heights = profile(trace.samples, peak)
   top = peak.apex - peak.start
