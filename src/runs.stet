@@ -67,6 +67,11 @@ data Upload is Json {
 
 // The run keeps the ratio that its lab has now, so a later change can't alter how it's split.
 fn upload(member: Member, edit tx: Tx, new: Upload) -> Accepted<Run> {
+  // No run is accepted without the job that integrates it.
+  claim if succeeds {
+    worker.enqueue(_, member.lab, result.value.id.value) returned _
+  }
+
   runs = access.runs_to_upload(member)
   _ = error.check_field(
     "standards",

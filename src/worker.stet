@@ -52,6 +52,16 @@ const tries = jobs.Options { give_up: :after_tries(10) }
 type Finding = peaks(List<Measured>) | too_many_peaks
 
 fn try_to_integrate(lab: Lab, job: jobs.Job<Task>) -> Outcome<Finding> {
+  claim before find(given) {
+    any load(from, run_id) returned loaded {
+      from == lab and run_id == job.value.run_id and identical(loaded, given)
+    }
+  }
+
+  claim if succeeds and result is :answered(finding) {
+    any find(_) returned found { identical(found, finding) }
+  }
+
   jobs_sql.unless_given_up(job, tries, () => {
     // On a helper thread, since work that holds one of the server's cores for seconds is stopped.
     stored = load(lab, job.value.run_id)
@@ -76,6 +86,22 @@ fn load(lab: Lab, run_id: Int) -> Stored {
 }
 
 fn find(take stored: Stored) -> Finding {
+  claim if result is :peaks(rows) { measure.are_sound(rows, (old stored).samples.size) }
+
+  // The rows are those of the run's own trace, under its own settings, and none is left out.
+  claim any integrate.find_peaks(bridged, used) returned found {
+    dips.is_bridged((old stored).samples, bridged, stored.noise, stored.interval_seconds)
+      and used == Method {
+        noise: stored.noise,
+        skim_ratio: stored.skim_ratio,
+        max_width: feet.max_width(stored.interval_seconds),
+      }
+      and match result {
+        :peaks(rows) => rows.size <= max_peaks and measure.are_rows_of(rows, found, false)
+        :too_many_peaks => measure.total(found) > max_peaks
+      }
+  }
+
   method = Method {
     noise: stored.noise,
     skim_ratio: stored.skim_ratio,
@@ -96,6 +122,16 @@ pub data StoredPeak is Row { run_id: Int, peak: Measured }
 
 // This is the transaction that ends the job, so a run's peaks appear once, and all together.
 fn save(lab: Lab, edit tx: Tx, task: Task, outcome: Outcome<Finding>) {
+  claim before db.Tx.insert_all<access.Peaks, sql.OneOwner, StoredPeak>(_, _, items, _) {
+    outcome is :answered(:peaks(found))
+      and items.size == found.size
+      and every index, item in items {
+        item.run_id == task.run_id and identical(item.peak, found[index])
+      }
+  }
+
+  claim if succeeds and outcome is :answered(:peaks(_)) { db.Tx.insert_all.calls.size == 1 }
+
   match outcome {
     :answered(:peaks(peaks)) => {
       rows = peaks.map(peak => StoredPeak { run_id: task.run_id, peak })
