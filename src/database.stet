@@ -1,5 +1,6 @@
 // The tables.
 import server/db
+import server/db_rules
 import server/idempotency_sql
 import server/jobs_sql
 
@@ -94,5 +95,49 @@ pub Migrations is db.Schema {
           foreign key (lab_id, owner_id) references account (lab_id, id))
         """,
     ),
+
+    // A run's peaks are stored once. The database refuses any commit that would break that. Older
+    // builds keep these rules too, so they may ignore them.
+    db.step(
+      "check_run_status",
+      """
+        alter table run add constraint status_fits_outcome check (
+          status in ('pending', 'integrated', 'failed')
+          and (status = 'integrated') = (peak_count is not null)
+          and (status = 'failed') = (failure is not null)) not valid
+        """,
+    ).ignorable(),
+    db.step("validate_run_status", "alter table run validate constraint status_fits_outcome")
+      .ignorable(),
+
+    // They're numbered from 1 to its `peak_count`, so a parent in that range exists. This is one
+    // subquery, since each one that reads `peak` adds half a second to the largest run.
+    db_rules.always(
+      "run_has_its_peaks",
+      "run",
+      """
+        (select count(*) = coalesce(run.peak_count, 0) and bool_and(
+            number between 1 and run.peak_count
+            and end_at < run.sample_count
+            and (parent is null or (parent between 1 and run.peak_count and parent <> number))
+          ) is not false
+          from peak where lab_id = run.lab_id and run_id = run.id)
+        """,
+    ).ignorable(),
+    db_rules.on_update(
+      "run_ends_once",
+      "run",
+      """
+        old.status = 'pending'
+          and (new.sample_count, new.interval_seconds, new.noise, new.skim_ratio)
+            = (old.sample_count, old.interval_seconds, old.noise, old.skim_ratio)
+        """,
+    ).ignorable(),
+    db_rules.on_update("peak_is_final", "peak", "false").ignorable(),
+    db_rules.on_delete(
+      "peak_goes_with_its_run",
+      "peak",
+      "not exists (select 1 from run where id = old.run_id)",
+    ).ignorable(),
   ]
 }

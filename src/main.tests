@@ -228,7 +228,8 @@ test "whatever fails, an accepted run gets its peaks exactly once" {
     if runs.int_at("items.size") == 0 { return }
 
     run_id = runs.int_at("items.0.id")
-    expect lab.wait_for(run_id).text_at("status") == "integrated"
+    run = lab.wait_for(run_id)
+    expect run.text_at("status") == "integrated" and run.int_at("peak_count") == 2
     expect lab.analyst.get("/runs/{run_id}/peaks").int_at("items.size") == 2
   })
 }
@@ -240,22 +241,58 @@ const damage_first_trace: Sql = """
     execute function damage()
   """
 
+fn skip_ten_tries() {
+  for _ in 0..10 {
+    move_clock(10m)
+    wait(1s)
+  }
+}
+
 test "a run that can never be integrated ends as failed, and holds up no other" {
   sim.allow_panics(10)  // Each try panics at the damaged standards.
   test_db.run(main, database.Migrations.steps, inserts: [damage_first_trace], () => {
     lab = add_lab()
     damaged = lab.upload(rider_trace).int_at("id")
     _ = lab.add_run(rider_trace)
-
-    // This skips the waits between its tries.
-    for _ in 0..10 {
-      move_clock(10m)
-      wait(1s)
-    }
-
+    skip_ten_tries()
     run = lab.wait_for(damaged)
     expect run.text_at("status") == "failed" and run.text_at("failure") == "gave_up"
     expect lab.analyst.get("/runs/{damaged}/peaks").int_at("items.size") == 0
+  })
+}
+
+const stretch_first_runs_peaks: Sql = """
+  create function stretch() returns trigger language plpgsql as
+    $$ begin new.end_at = new.end_at + 1; return new; end $$;
+  create trigger stretch before insert on peak for each row when (new.run_id = 1)
+    execute function stretch()
+  """
+
+test "a run whose peaks the database refuses ends as failed, with none of them" {
+  test_db.run(main, database.Migrations.steps, inserts: [stretch_first_runs_peaks], () => {
+    lab = add_lab()
+    refused = lab.upload(rider_trace).int_at("id")
+    _ = lab.add_run(rider_trace)
+    skip_ten_tries()
+    expect lab.wait_for(refused).text_at("failure") == "gave_up"
+    expect lab.analyst.get("/runs/{refused}/peaks").int_at("items.size") == 0
+  })
+}
+
+test "a database from before the rules on stored peaks gets them, and keeps its rows" {
+  old_rows: Sql = """
+    insert into lab values (100, 'old', 0.1);
+    insert into run (id, lab_id, column_name, interval_seconds, sample_count, noise, skim_ratio,
+        status, peak_count, failure)
+      values (100, 100, 'C18', 0.5, 10, 0, 0.1, 'integrated', 2, null),
+        (101, 100, 'C18', 0.5, 10, 0, 0.1, 'integrated', 0, null),
+        (102, 100, 'C18', 0.5, 10, 0, 0.1, 'failed', null, 'gave_up');
+    insert into peak values (100, 100, 1, null, 'baseline', 0, 2, 9, 1, 800, 967.5, 1000, 1.2),
+      (100, 100, 2, 1, 'skim', 4, 5, 6, 2.5, 875, 29.5, 59, 1)
+    """
+  test_db.run(main, database.Migrations.steps[..8], inserts: [old_rows], () => {
+    _ = add_lab().add_run(rider_trace)
+    expect test_db.rows("select number from peak").size == 4
   })
 }
 

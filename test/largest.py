@@ -151,6 +151,10 @@ def check_everything():
     for peak in ok(manager, "GET", f"/runs/{gradients['id']}/peaks")["items"]:
         assert peak["split"] == "baseline" and abs(peak["area"] / 701_856 - 1) < 0.03, peak
 
+    # The most peaks again, and half of them with a parent for the database's rules to check.
+    ridden = integrate(instrument, [0, 500, 1000, 300, 60, 99, 20, 10, 5, 0] * (MAX_PEAKS // 2), noise=0)
+    assert ridden["peak_count"] == MAX_PEAKS, ridden
+
     samples, true_area = fused_trace()
     fused = integrate(instrument, samples)
     assert fused["peak_count"] == 1700, fused
