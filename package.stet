@@ -9,3 +9,4 @@ limits src/main.stet
   only src/access may use server/tables
   only src/worker may use src/access.runs_for_job, src/access.traces_for_job, src/access.peaks_for_job
   nobody may use db.unchecked
+  nobody may use other opt-outs

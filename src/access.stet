@@ -67,6 +67,14 @@ pub Member is verbs.Caller<Text> {
   checks = ["member"]
 
   fn admit(take by: SignedIn<Text>, _given: (), edit tx: Tx) -> Member {
+    // A caller is only ever let in as their own account.
+    claim before tables.Admits.admit_in(_, who, _, _) { identical(who, by.owner()) }
+    claim if succeeds {
+      by.role != admin_rank
+        and identical(result.account, by.owner())
+        and tables.Admits.admit_in returned _
+    }
+
     if by.role == admin_rank { fail error.forbidden("the admin belongs to no lab") }
     lab_id = error.found(tx.one<Int>("select lab_id from {Accounts.rows_naming(by.owner())}"))
     (lab, found) = Accounts.admit_in(edit tx, by.owner(), "{lab_id}", lock: false)
@@ -101,6 +109,8 @@ pub Labs is row_ids.Table {
 pub fn own_lab(member: Member) -> sql.Rows<Labs> { Labs.readable(member.lab) }
 
 pub fn managed_lab(member: Member) -> sql.Writable<Labs> {
+  claim succeeds == (member.role == :manager)
+
   if member.role != :manager { fail error.forbidden("only a manager may change the lab") }
   Labs.writable(member.lab)
 }
@@ -131,11 +141,15 @@ Traces is tables.OfTenant {
 pub fn runs(member: Member) -> sql.Rows<Runs> { Runs.readable(member.lab) }
 
 pub fn runs_to_upload(member: Member) -> sql.Writable<Runs> {
+  claim succeeds == (member.role == :instrument)
+
   member.require_instrument()
   Runs.writable(member.lab)
 }
 
 pub fn traces_to_upload(member: Member) -> sql.Writable<Traces> {
+  claim succeeds == (member.role == :instrument)
+
   member.require_instrument()
   Traces.writable(member.lab)
 }
@@ -178,6 +192,9 @@ pub SavedFilters is row_ids.Table {
 }
 
 pub fn own_filters(member: Member) -> sql.Writable<SavedFilters> {
+  claim succeeds == (member.role is :analyst | :manager)
+  claim before tables.OfAuthor.mine(_, owner, _) { identical(owner, member.account) }
+
   if member.role == :instrument { fail error.forbidden("an instrument has no filters") }
   SavedFilters.mine(member.lab, member.account)
 }

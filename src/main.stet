@@ -6,10 +6,13 @@ import error
 import json
 import keys
 import settings
+import sql
 import system
 import server/config
 import server/db { Db }
 import server/http
+import server/owned
+import server/tables
 import ./access
 import ./database
 import ./download
@@ -19,6 +22,28 @@ import ./query
 import ./runs
 import ./saved
 import ./worker
+
+// Every route and job, even one that's added later, gets its rows from the functions named here.
+// A filter is only reached through its owner, and the admin only reaches labs and accounts.
+claim never uses tables.OfAuthor.mine except [access.own_filters]
+claim never uses tables.OfAuthor.readable
+claim never uses tables.OfAuthor.by_anyone
+claim never uses owned.Whole.for_staff except [access.all_labs, access.all_accounts]
+claim never uses tables.Admits.admit_in except [access.Member.admit]
+
+claim never uses sql.any_tenant_rows except [
+  access.Member.admit,
+  access.own_lab,
+  access.managed_lab,
+  access.runs,
+  access.runs_to_upload,
+  access.traces_to_upload,
+  access.peaks,
+  access.runs_for_job,
+  access.traces_for_job,
+  access.peaks_for_job,
+  access.own_filters,
+]
 
 fn add_routes(edit router: http.Router<Text>) {
   labs.add_routes(edit router)

@@ -12,6 +12,7 @@ import server/scenarios {
   Reply, TestClient, anonymous, as_user, becomes_true, kill, move_clock, start, wait,
 }
 import server/test_db
+import server/two_worlds
 
 with scenarios
 
@@ -665,4 +666,86 @@ test "each route keeps labs apart" {
     :untested("/labs/*"),  // Only the admin can call these.
     :untested("/accounts/*"),
   ])
+}
+
+// ## Nothing leaks through a count, an order or a refusal
+
+// Ids come from one counter for all labs, so the next one tells how many have been given out. So
+// the tests of whether something exists leave out the route that adds another.
+
+// Gives each of the lab's routes something to show.
+fn TestLab.get_to_work(self) {
+  _ = @add_run(rider_trace)
+  for client in [@manager, @analyst] { _ = client.post("/filters", filter_body("all", "true")) }
+}
+
+fn TestLab.integrated(self, samples: [Int], name: Str) -> Reply {
+  @wait_for(@upload(samples, "{name} column", name).int_at("id"))
+}
+
+test "a lab can't tell that another has a run" {
+  set_time_limit(5m)
+  two_worlds.run(
+    with_server,
+    worlds => {
+      (lab, other) = (add_lab(), add_lab("other"))
+      other.get_to_work()
+      _ = worlds.secretly(owner: lab.analyst, outsiders: [other.manager, other.instrument], () => {
+        lab.integrated(tailing_trace(13), "secret")
+      })
+
+      worlds.also_get(["/runs?limit=1", "/filters/1/peaks?sort=-area,run.name&limit=1"])
+    },
+    except: ["POST /runs"],
+  )
+}
+
+test "a lab can't tell what's in another's run" {
+  set_time_limit(5m)
+  two_worlds.run(with_server, worlds => {
+    (lab, other) = (add_lab(), add_lab("other"))
+    _ = worlds.secretly_either(
+      owner: lab.analyst,
+      outsiders: [other.manager, other.instrument],
+      () => lab.integrated(tailing_trace(13), "first"),
+      () => lab.integrated(rider_trace, "second"),
+    )
+
+    other.get_to_work()
+    worlds.also_get(["/runs?limit=1", "/filters/1/peaks?sort=-area,run.name&limit=1"])
+  })
+}
+
+test "not even their manager can tell that an analyst has a filter" {
+  set_time_limit(5m)
+  two_worlds.run(
+    with_server,
+    worlds => {
+      lab = add_lab()
+      lab.get_to_work()
+      _ = worlds.secretly(owner: lab.analyst, outsiders: [lab.manager], () => {
+        lab.save(spec_filter, "secret")
+      })
+
+      _ = lab.manager.put("/filters/1", filter_body("secret", "true"))
+      worlds.also_get(["/filters?limit=1"])
+    },
+    except: ["POST /filters"],
+  )
+}
+
+test "not even their manager can tell what an analyst's filter says, or what it's called" {
+  set_time_limit(5m)
+  two_worlds.run(with_server, worlds => {
+    lab = add_lab()
+    _ = worlds.secretly_either(
+      owner: lab.analyst,
+      outsiders: [lab.manager],
+      () => lab.save(spec_filter, "first"),
+      () => lab.save("false", "second"),
+    )
+
+    lab.get_to_work()
+    _ = lab.manager.post("/filters", filter_body("first", "true"))
+  })
 }
