@@ -63,7 +63,8 @@ A trace can't always tell a broad peak from a swell of the baseline, or a dip fr
 
 **A top's width ends at the valley before a peak that's fused with it,** where a drop would split them. So a group keeps every top that's not too wide by itself, however long it goes on. A peak or a group that stands on the top's flank, with the same straight line on both sides of it, neither ends its width nor adds to it. Where the trace can't tell a member of a group from a swell, the top is kept as a peak.
 - So the top of a gradient or a swell may be stored as a peak, if a peak that isn't clear cuts it to under 3 minutes. That takes a peak on a bend or a curve, a crowd with no straight baseline in it, or a dip that isn't bridged. The peaks on that gradient are then fused with it, even clear ones, and gain area.
-- A broad top that's only a few times as high as the noise may be taken for a swell, if its flank looks straight up to a much taller neighbor.
+- A broad top that's under 10 times as high as the noise may be taken for a swell, if its flank looks straight up to a much taller neighbor.
+- A group's area may be off by more than a few percent, if one of its tops is under 15 times as high as the noise.
 - Broad peaks that have merged into one top count as one, which is baseline if it's over 3 minutes wide.
 
 **A peak is measured from a straight line between its own feet,** or those of its whole group if it's fused. It's clear if it has straight baseline to itself for three of its widths at half height, on each side of its apex. The baseline's slope then makes no more than a few percent of difference to its area.
@@ -98,7 +99,7 @@ Those are about the trace with its dips bridged, which is proved to keep its len
 Only tested:
 - Finding the apexes, the baseline and which peaks are fused, that every apex but a swell's becomes a peak, and the four measurements.
 - The rules under "Peak or baseline", on synthetic traces with and without noise. Drawn gradients, dips and shoulders that keep to those limits have to give the true areas within 3%.
-- That a fused group on a level baseline keeps every top, and its area within 3%. The drawn groups have up to 30 peaks, each under 90 seconds wide and at least 2,000 counts high, with no noise or with a deviation of 10.
+- That a fused group on a level baseline keeps every top, and its area within 3%. The drawn groups have up to 30 peaks, each under 90 seconds wide, with no noise or with a deviation of 10. Their tops go down to 10 times the noise, or 15 times for the area.
 - Storing the peaks, with their parents' numbers, by the ratio that the run was uploaded under. The database also checks start < apex < end on every row.
 - That an unknown name is refused with its position.
 - That the database and memory find the same peaks, on each column, on odd values and on random filters.

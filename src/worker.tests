@@ -405,6 +405,45 @@ test "a fused group keeps every top and all of its area, however long it goes on
   expect is_near(peaks.sum(peak => peak.area), bells.sum(bell => bell.area()))
 }
 
+// Rule 9's limits. A deviation of 10 gives a noise of about 140.
+const least_stored = 10.0 * 140.0
+const least_measured = 15.0 * 140.0
+
+// The hardest kind: tops that are low and nearly 90 seconds wide, beside far taller ones.
+fn low_group(edit rng: random.Rng, lowest: F64) -> List<Bell> {
+  var bells = List<Bell>(), center = 0.0
+  for _ in 0..rng.between(2, 6) {
+    width = between(edit rng, if rng.chance(0.8) { 25.0 } else { 2.0 }, 38.2)
+    if bells.last() is some(before) {
+      center += (before.width + width) * between(edit rng, 1.1, 3.0)
+    }
+
+    bells.push(
+      Bell(
+        center,
+        width,
+        lowest * log_between(edit rng, 1.0, if rng.chance(0.6) { 1.2 } else { 60.0 }),
+      )
+    )
+    if not have_own_tops(bells) { _ = bells.pop() }
+  }
+
+  bells
+}
+
+test "a group keeps every top that's ten times as high as the noise" (seed: u64) {
+  var rng = random.new(seed)
+  bells = low_group(edit rng, least_stored)
+  expect peaks_of_group(edit rng, bells).size == bells.size
+}
+
+test "a group keeps its area if its tops are fifteen times as high as the noise" (seed: u64) {
+  var rng = random.new(seed)
+  bells = low_group(edit rng, least_measured)
+  peaks = peaks_of_group(edit rng, bells)
+  expect is_near(peaks.sum(peak => peak.area), bells.sum(bell => bell.area()))
+}
+
 // ## Dips
 
 test "a dip adds no area to the peak beside it" {
