@@ -593,6 +593,27 @@ test "the database and memory agree on random filters" {
   })
 }
 
+// A test's database orders texts by their bytes, as memory does. Most real ones put "a" before "B".
+const order_texts_as_people_do: Sql = """
+  alter table run alter name type text collate "en-x-icu", alter column_name type text collate "en-x-icu"
+  """
+
+test "the database and memory agree on texts, whatever the database's collation" {
+  test_db.run(main, database.Migrations.steps, inserts: [order_texts_as_people_do], () => {
+    lab = add_lab()
+    (run_ids, filter_id) = (lab.add_varied_runs(), lab.save("true").int_at("id"))
+    for (expression, wanted) in [
+      (`run.column < "a"`, 3),
+      (`run.name > "z"`, 1),
+      (`run.column contains "é"`, 0),
+      (`run.name starts_with "É"`, 0),
+      (`run.column like "C18%"`, 4),
+    ] {
+      expect lab.agreed_matches(filter_id, run_ids, expression)?.size == wanted
+    }
+  })
+}
+
 // ## Spreadsheets
 
 fn cells_in(sheet: Reply) -> List<List<Text>> { csv.rows(sheet.body.trim_prefix("\u{feff}"), ',') }

@@ -74,6 +74,49 @@ fn expect_areas(peaks: [Measured], split: Split, areas: [F64]) {
   for index, peak in peaks { expect is_near(peak.area, areas[index]) }
 }
 
+// ## Any upload
+
+type Piece = hold(Count, u8) | ramp(Count, u8)
+
+// Straight pieces make dips, bends and swells, which lists of any counts seldom do. The proofs only
+// cover an integration that finishes, and a run whose integration panics is given up on.
+test "any upload is integrated, and its measurements can be stored" (
+  pieces: List<Piece>,
+  noise: u8,
+  skim_ratio: SkimRatio,
+  interval_seconds: Interval,
+  is_coarse: Bool,
+) {
+  var samples: List<Count> = [0, 0, 0]
+  for piece in pieces {
+    from = samples[samples.size - 1]
+    match piece {
+      :hold(to, count) => samples.grow_by(Int(count) % 32, to)
+      :ramp(to, count) => for step in 1..=Int(count) {
+        samples.push(from + (to - from) * step / Int(count))
+      }
+    }
+  }
+
+  // The steepest ladder that's allowed.
+  standards: List<Standard> = [
+    Standard { index: 0.0, time: 0.0 },
+    Standard { index: 1e6, time: 1e-6 },
+  ]
+  :peaks(peaks) = find(Stored {
+    samples,
+    standards: json.AsText(standards),
+    interval_seconds: if is_coarse { 12.0 } else { interval_seconds },
+    noise,
+    skim_ratio,
+  }) else panic("too many peaks")
+
+  for peak in peaks {
+    expect [peak.retention_index, peak.area, peak.height, peak.tailing].all(it => it.is_finite())
+    expect peak.area >= 0.0 and peak.height > 0.0 and peak.tailing >= 0.5
+  }
+}
+
 // ## Shoulders
 
 test "a shoulder on the tail or the front belongs to its peak" {
@@ -623,19 +666,9 @@ fn Baseline.bends_under(self, row: Measured) -> Bool {
   @corners.any(corner => F64(row.start) * interval < corner.0 < F64(row.end) * interval)
 }
 
-fn are_just(peaks: [Measured], bells: [Bell]) -> Bool {
-  if peaks.size != bells.size { return false }
-  for index, peak in peaks {
-    if peak.split != :baseline or not is_near(peak.area, bells[index].area()) { return false }
-  }
-
-  true
-}
-
 // The peaks are just the bells, with their true areas, unless one of those limits says why not.
 fn expect_dips_to_change_nothing(baseline: Baseline, bells: [Bell], drawn: [Bell], seed: Int) {
   peaks = peaks_on(baseline, bells + drawn, seed)
-  if are_just(peaks, bells) { return }
 
   // None of them lets a peak be lost.
   for bell in bells {
