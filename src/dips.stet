@@ -33,7 +33,6 @@ pub fn bridge(edit samples: List<Count>, noise: Noise, interval: F64) {
   trends.push(Trend.level_at(samples, samples.size - 1))
 
   near = half + signal.samples_in(near_seconds, interval)
-  prove every trend in trends { trend.is_from(uploaded, noise, half) }
   for index in 1..trends.size {
     invariant is_raised(uploaded, samples, noise, half, near)
 
@@ -42,11 +41,7 @@ pub fn bridge(edit samples: List<Count>, noise: Noise, interval: F64) {
     prove left.is_from(uploaded, noise, half) and right.is_from(uploaded, noise, half)
     prove every item in raised { is_under_straight(uploaded, item.1, noise, half) }
     prove every item in raised { may_raise(uploaded, item.0, item.1, noise, half, near) }
-    for (at, level) in raised {
-      invariant is_raised(uploaded, samples, noise, half, near)
-
-      samples[at] = level
-    }
+    for (at, level) in raised { samples[at] = level }
   }
 }
 
@@ -183,8 +178,6 @@ fn bridge_between(
 
   var raised = List<(Int, Count)>(), is_dip = false
   for at in left.middle + 1..right.middle {
-    invariant every item in raised { is_filled(samples, left, right, near, item.0, item.1) }
-
     (sample, level) = (samples[at], bridge_at(left, right, at, noise))
     if sample >= level { continue }
 

@@ -42,10 +42,6 @@ pub fn without_swells(samples: [Count], apexes: [Int], noise: Noise, max_width: 
 
   var kept = List<Int>()
   for index, apex in apexes {
-    invariant every done in apexes[..index] {
-      kept.has(done) or is_broad(samples, done, noise, max_width)
-    }
-
     if not is_swell(samples, apexes, index, noise, max_width) { kept.push(apex) }
   }
 
@@ -132,8 +128,6 @@ fn Top.too_wide_fit(self, samples: [Count], own: Own, noise: Noise, max_width: I
 
   var fit = @first_fit(samples, noise), had_feet = false
   loop {
-    invariant fit.string.joins(samples) and fit.string.from <= @apex < fit.string.to
-
     if @is_too_wide(samples, own, fit, noise, max_width) { return fit }
 
     // A narrow peak on a sharp bend only has rough feet, but a broad top needs better evidence.
@@ -162,19 +156,9 @@ fn Top.is_too_wide(
   height = line.scaled_height(samples, @apex)
   half = Int(max(2 * i128(height) - i128(noise) * line.length(), 0) / 4)
   var from = @apex, to = @apex
-  while from > own.from and own.is_above(samples, line, from, half) {
-    invariant line.from <= from <= @apex
-    invariant every at in from + 1..@apex + 1 { is_above_half(samples, line, @apex, at, noise) }
+  while from > own.from and own.is_above(samples, line, from, half) { from -= 1 }
 
-    from -= 1
-  }
-
-  while to < own.to and own.is_above(samples, line, to, half) {
-    invariant @apex <= to <= line.to
-    invariant every at in @apex..to { is_above_half(samples, line, @apex, at, noise) }
-
-    to += 1
-  }
+  while to < own.to and own.is_above(samples, line, to, half) { to += 1 }
 
   prove stays_high(samples, line, @apex, from, to, noise)
 

@@ -5,6 +5,8 @@ import ./feet
 import ./signal { Count, Line, Noise, height_above }
 import ./skim { SkimRatio, is_below }
 
+part proofs/integrate
+
 // `max_width` is how wide a peak may be at half its height, in samples.
 pub data Method { noise: Noise, skim_ratio: SkimRatio, max_width: Int }
 
@@ -98,7 +100,7 @@ fn split_stretch(
     // allow(may-not-terminate): each skim leaves out its parent's apex, so there are fewer each time.
     fused = split_cluster(samples, cluster, method)
     prove index == 0 or clusters[index - 1].stretch.end < cluster.stretch.start
-    prove are_apart_within(peaks + fused, stretch.start, cluster.stretch.end)
+    proof join_apart(peaks, fused, stretch.start, cluster.stretch.start, cluster.stretch.end)
     proof join_unfused(peaks, fused, samples, method)
     proof join_apexes(
       peaks,
@@ -243,14 +245,6 @@ spec fn stand_within(peaks: [Peak], start: Int, end: Int) -> Bool {
   every peak in peaks { start <= peak.baseline.from and peak.baseline.to <= end }
 }
 
-proof fn join_unfused(left: [Peak], right: [Peak], samples: [Count], method: Method) {
-  require follow_ratio(left, samples, method), follow_ratio(right, samples, method)
-  require left.is_empty()
-    or right.is_empty()
-    or left[left.size - 1].baseline.to <= right[0].baseline.from
-  claim follow_ratio(left + right, samples, method)
-}
-
 // Both apexes are measured from `line`, the baseline that they share.
 spec fn is_small(apex: Int, other: Int, samples: [Count], line: Line, method: Method) -> Bool {
   is_below(height_above(line, samples, apex), method.skim_ratio, height_above(line, samples, other))
@@ -270,27 +264,4 @@ fn skim_off(samples: [Count], slope: Stretch, method: Method) -> List<Peak> {
 
   touches = baseline.touches_of_string(samples, slope.start, slope.end, slope.apexes, method.noise)
   split_stretch(samples, slope, touches, method)
-}
-
-proof fn join_apexes(left: [Peak], left_apexes: [Int], right: [Peak], right_apexes: [Int]) {
-  require have_apexes(left, left_apexes), have_apexes(right, right_apexes)
-  claim have_apexes(left + right, left_apexes + right_apexes)
-
-  prove every at: Int {
-    has_apex(left + right, at) == (has_apex(left, at) or has_apex(right, at))
-  }
-}
-
-proof fn add_apexes(before: [Peak], peak: Peak, apexes: [Int], family: skim.Family) {
-  require 0 <= family.first <= family.parent <= family.last < apexes.size
-  require have_apexes(before, apexes[..family.first]), peak.apex == apexes[family.parent]
-  require have_apexes(
-    peak.riders,
-    apexes[family.first..family.parent] + apexes[family.parent + 1..family.last + 1],
-  )
-  claim have_apexes(before + [peak], apexes[..family.last + 1])
-
-  prove have_apexes([peak], apexes[family.first..family.last + 1])
-
-  join_apexes(before, apexes[..family.first], [peak], apexes[family.first..family.last + 1])
 }

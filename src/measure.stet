@@ -107,10 +107,10 @@ fn add_all(edit listed: List<Measured>, trace: Trace, peaks: [Peak], parent: Int
 
   spec before = listed
   for index, peak in peaks {
+    // Each family's rows come after those of the last, as its samples do.
     invariant extends(before, listed, peaks[..index], parent)
 
     spec so_far = listed
-    proof split_total(peaks, index)
     add_family(edit listed, trace, peak, parent)
     proof join_families(before, so_far, listed, peaks, index, parent)
   }

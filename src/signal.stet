@@ -108,7 +108,6 @@ pub fn spread(samples: [Count], from: Int, to: Int) -> Int {
   chord = Line.through(samples, from, to)
   var lowest = 0, highest = 0
   for at in chord.from..chord.to {
-    invariant lowest <= 0 <= highest
     invariant every done in from..at { lowest <= height_above(chord, samples, done) <= highest }
 
     height = chord.scaled_height(samples, at)
@@ -158,7 +157,6 @@ pub fn find_apexes(samples: [Count], noise: Noise) -> List<Int> {
   tops = find_tops(samples, noise)
   var apexes = List<Int>()
   for index, top in tops {
-    invariant are_spaced(apexes)
     invariant every apex in apexes { tops[..index].has(apex) }
     invariant every done in tops[..index] {
       apexes.has(done) or is_crowded_out(samples, done, tops)
@@ -214,11 +212,7 @@ fn find_tops(samples: [Count], noise: Noise) -> List<Int> {
   spec var turn = 0  // Where this rise or fall began.
   for at in 1..samples.size {
     invariant 0 <= turn <= extreme < at
-    invariant every i in 0..tops.size {
-      every j in i + 1..tops.size { tops[i] < tops[j] }
-    }
 
-    invariant every top in tops { 0 < top < extreme and is_top(samples, top, noise) }
     invariant if is_rising {
       samples[turn] < samples[extreme] - noise
         and (every i in turn..at { samples[i] <= samples[extreme] })
@@ -257,7 +251,6 @@ fn find_tops(samples: [Count], noise: Noise) -> List<Int> {
 
     if is_rising {
       top = middle_of_level(samples, extreme, at)
-      prove is_hill(samples, turn, top, at, noise)
       tops.push(top)
     }
 

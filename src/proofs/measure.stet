@@ -42,14 +42,6 @@ spec fn lie_in(rows: [Measured], peaks: [Peak]) -> Bool {
   }
 }
 
-proof fn split_total(peaks: [Peak], index: Int) {
-  require 0 <= index < peaks.size
-  claim total(peaks[..index + 1]) == total(peaks[..index]) + total([peaks[index]])
-  claim total(peaks[..index + 1]) <= total(peaks)
-
-  prove total(peaks) == total(peaks[..index + 1]) + total(peaks[index + 1..])
-}
-
 proof fn join_families(
   before: [Measured],
   so_far: [Measured],
@@ -63,22 +55,10 @@ proof fn join_families(
     extends(so_far, after, [peaks[index]], parent)
   claim extends(before, after, peaks[..index + 1], parent)
 
-  split_total(peaks, index)
   (left, right) = (so_far[before.size..], after[so_far.size..])
-  prove identical(after[before.size..], left + right)
   prove every row in left { row.end < peaks[index].start }
   prove every row in right { peaks[index].start <= row.start }
-  join_nested(left, right, before.size, parent, peaks[index].start)
   join_rows(left, peaks[..index], right, [peaks[index]], parent is not none)
-  prove identical(peaks[..index + 1], peaks[..index] + [peaks[index]])
-  prove lie_in(left + right, peaks[..index + 1])
-}
-
-proof fn join_nested(left: [Measured], right: [Measured], before: Int, parent: Int?, border: Int) {
-  require are_nested(left, before, parent), are_nested(right, before + left.size, parent)
-  require every row in left { row.end < border }
-  require every row in right { border <= row.start }
-  claim are_nested(left + right, before, parent)
 }
 
 proof fn join_rows(
@@ -90,11 +70,6 @@ proof fn join_rows(
 ) {
   require are_rows_of(left, left_peaks, are_riders), are_rows_of(right, right_peaks, are_riders)
   claim are_rows_of(left + right, left_peaks + right_peaks, are_riders)
-
-  prove every at: Int {
-    has_apex(left_peaks + right_peaks, at)
-      == (has_apex(left_peaks, at) or has_apex(right_peaks, at))
-  }
 }
 
 proof fn join_riders(
@@ -114,28 +89,7 @@ proof fn join_riders(
   claim extends(before, after, [peak], row.parent)
 
   (front, tail) = (with_front[before.size..], after[with_front.size + 1..])
-  prove total([peak]) == 1 + total(peak.riders[..on_front]) + total(peak.riders[on_front..])
-  prove identical(after[before.size..], front + [row] + tail)
   prove every rider in front { peak.start <= rider.start and rider.end < peak.apex }
   prove every rider in tail { peak.apex < rider.start and rider.end <= peak.end }
-  nest_riders(front, row, tail, before.size)
   join_rows(front, peak.riders[..on_front], tail, peak.riders[on_front..], true)
-  prove identical(peak.riders, peak.riders[..on_front] + peak.riders[on_front..])
-  add_parents_row(front, row, tail, peak)
-  prove lie_in(front + [row] + tail, [peak])
-}
-
-proof fn nest_riders(front: [Measured], row: Measured, tail: [Measured], before: Int) {
-  require row.number == before + front.size + 1, row.start < row.apex < row.end
-  require (row.split == :skim) == (row.parent is not none)
-  require is_outside(row.parent, before, front.size + 1 + tail.size)
-  require are_nested(front, before, row.number), are_nested(tail, row.number, row.number)
-  require every rider in front { row.start <= rider.start and rider.end < row.apex }
-  require every rider in tail { row.apex < rider.start and rider.end <= row.end }
-  claim are_nested(front + [row] + tail, before, row.parent)
-}
-
-proof fn add_parents_row(front: [Measured], row: Measured, tail: [Measured], peak: Peak) {
-  require describes(row, peak, row.parent is not none), are_rows_of(front + tail, peak.riders, true)
-  claim are_rows_of(front + [row] + tail, [peak], row.parent is not none)
 }
