@@ -12,7 +12,7 @@
 3. A fused pair is skimmed exactly when the smaller apex is below the lab's fraction of the larger.
 4. A filter that names anything but a stored peak or run column is refused, and I'm told where.
 5. The database finds a peak for my filter exactly when matching that peak in memory does.
-6. A run that was accepted is never left waiting, and its peaks are stored once: all of them or none.
+6. A run that was accepted is never left waiting, and its peaks are stored once: all of them or none. They agree with its `status` and `peak_count`, and never change.
 7. Nobody sees or changes another lab's runs, or another analyst's filters.
 8. A peak that stands clear of its neighbors has the same area, within a few percent, whether the baseline is level, follows a gradient or has a dip beside it, within the limits that README.md gives.
 9. On a level baseline with no dip, fused peaks that are each under 90 s wide at half their height are all stored, if each has a top that clears the noise, and is at least 10 times as high as the noise. If each is at least 15 times as high, their areas add up to the group's, within a few percent.
@@ -36,6 +36,7 @@
 - The first sample is at time 0. Measurements are stored to six decimal places.
 - Standards may come in any order, but their indexes have to rise with their times.
 - A run with over 50,000 peaks fails with `too_many_peaks`, and one whose ten tries all break fails with `gave_up`. A failed run has no peaks, and can be uploaded again.
+- Ids come from one counter for all labs. So the gaps in mine tell me how many runs or filters others have added, but nothing about them.
 - Each of an analyst's filters has its own name, and they may keep 1,000. One may have 10,000 bytes and 500 comparisons, and may say `run.` 50 times. Sort keys count toward those two.
 - A filter that compares values of different kinds, such as `area = "large"`, is refused when it's saved.
 - A comparison with a null is false, but `a != b` means `not a = b`. `contains`, `starts_with` and `like` ignore the case of ASCII letters, and `=` doesn't.

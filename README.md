@@ -89,20 +89,43 @@ Any other name gets a 400. For `area > 1 and width > 3` that has `"code": "unkno
 
 ## What's proved, and what's tested
 
-Proved of the integration, for any trace that it finishes:
-- Every peak lies inside its trace, with start < apex < end.
-- Peaks that a drop splits never share a sample. A skimmed peak lies entirely inside its parent's range, and never covers its parent's apex.
-- A skimmed peak's apex is below the set fraction of its parent's, and of two peaks that a drop splits, neither is below that fraction of the other. The comparison is exact.
+### Proved
 
-Those are about the trace with its dips bridged, which is proved to keep its length.
+Of the rows that are handed to the database, for any trace whose integration finishes:
+- Every peak lies inside its trace, with start < apex < end. They're numbered from 1, in order of apex.
+- Peaks that a drop splits never share a sample, and nor do any two with the same `parent`, or with none. A skimmed peak lies entirely inside the row that its `parent` names, and never covers that peak's apex.
+- A skimmed peak's apex is below the set fraction of its parent's, and of two peaks that a drop splits, neither is below that fraction of the other. That goes for riders on riders too, and the comparison is exact. Any other neighbors have separate baselines, which the signal comes down to between them.
+- `split` is `skim` just when a peak has a parent. Otherwise it's `drop` just when the peak shares its baseline with a neighbor.
+- Every apex is a top, which the signal rises to and falls from by more than the noise. Every such rise and fall has a top, and that becomes exactly one peak, unless a top that's at least as tall is within two samples, or it's taken for a swell.
+- A top is only taken for a swell if it's over 3 minutes wide at half its height, less a quarter of the noise, above some line between two samples. One that comes down to the trace's lowest level on both sides, within 3 minutes in all, is never taken for one.
+- A run fails with `too_many_peaks` just when it has over 50,000.
 
-Only tested:
-- Finding the apexes, the baseline and which peaks are fused, that every apex but a swell's becomes a peak, and the four measurements.
-- The rules under "Peak or baseline", on synthetic traces with and without noise. Drawn gradients, dips and shoulders that keep to those limits have to give the true areas within 3%.
+Those are about the trace with its dips bridged. A bridge keeps the trace's length, and never lowers a sample. It only raises one that's within 36 seconds of a straight stretch or an end of the trace, and no higher than the highest sample of those.
+
+Of the server:
+- An upload that's accepted has queued its run's job. The job integrates the trace that it loads, under the noise and the ratio that it loads with it, and inserts just the rows that it found, once in each transaction.
+- Only an instrument is given runs and traces to add to, only a manager the lab to change, and an instrument is given no filters.
+- A caller is admitted as their own account, and filters are only asked for in that account's name. Outside the functions that src/main.stet lists, no route or job asks for a lab's rows, and the admin only gets labs and accounts.
+
+**The proofs stop** at each SQL statement, since they can't see which rows it reads or writes. They trust the libraries and sign-in. They don't say that an integration finishes, that a real swell or dip is noticed, or that a baseline is the right one. They take the limits of 3 minutes, 36 seconds, two samples and 50,000 from the code's own constants.
+
+### Checked by the database, at each commit
+
+- A run has just `peak_count` peaks, numbered from 1, and none unless it's `integrated`. It has a `failure` just when it's `failed`.
+- A run leaves `pending` once, and keeps its ratio, noise, interval and number of samples. Its peaks never change, and can only be removed with the run.
+- Every peak has 0 <= start < apex < end < `sample_count`. Just the skimmed ones have a parent, which is another peak of the same run.
+- A trace or a peak is in its run's lab, and a filter is in its owner's.
+
+A run whose peaks are refused is tried again, and ends as `gave_up`.
+
+### Only tested
+
+- That any upload's integration finishes, where each baseline lies and so which peaks are fused, that a drop is at the valley, and the four measurements.
+- The rules under "Peak or baseline", on synthetic traces of ten samples a second, with and without noise. Drawn gradients, dips and shoulders that keep to those limits have to give the true areas within 3%. In a long search, about one drawn run in 60,000 didn't, as a bend of its baseline was stored as a peak. NOTES.md has that as an open question.
 - That a fused group on a level baseline keeps every top, and its area within 3%. The drawn groups have up to 30 peaks, each under 90 seconds wide, with no noise or with a deviation of 10. Their tops go down to 10 times the noise, or 15 times for the area.
-- Storing the peaks, with their parents' numbers, by the ratio that the run was uploaded under. The database also checks start < apex < end on every row.
-- That an unknown name is refused with its position.
-- That the database and memory find the same peaks, on each column, on odd values and on random filters.
-- That an accepted run gets its peaks exactly once, under simulated crashes and lost replies.
-- That labs, analysts and roles are kept apart.
+- That a run is stored with its trace's number of samples and its lab's ratio, and that each value goes in its own column.
+- That an unknown name is refused with its position, on examples and drawn filters.
+- That the database and memory find the same peaks, on each column, on odd values, on random filters and under a second collation.
+- That an accepted run is never left waiting, under simulated crashes and lost replies.
+- That each route keeps labs, analysts and roles apart, and that no reply depends on another lab's run or another analyst's filter, apart from the id of a new one.
 - The largest inputs, on the built server (test/largest.py).
