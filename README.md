@@ -100,7 +100,7 @@ Of the rows that are handed to the database, for any trace whose integration fin
 - A top is only taken for a swell if it's over 3 minutes wide at half its height, less a quarter of the noise, above some line between two samples. One that comes down to the trace's lowest level on both sides, within 3 minutes in all, is never taken for one.
 - A run fails with `too_many_peaks` just when it has over 50,000.
 
-Those are about the trace with its dips bridged. A bridge keeps the trace's length, and never lowers a sample. It only raises one that's within 36 seconds of a straight stretch or an end of the trace, and no higher than the highest sample of those.
+Those are about the trace with its dips bridged. A bridge keeps the trace's length, and never lowers a sample. It only raises one that's within about 36 seconds of a straight stretch or an end of the trace, and no higher than the highest sample of those. As above, these times are longer where they'd be under 16 samples.
 
 Of the server:
 - An upload that's accepted has queued its run's job. The job integrates the trace that it loads, under the noise and the ratio that it loads with it, and inserts just the rows that it found, once in each transaction.
