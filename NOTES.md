@@ -3,7 +3,7 @@
 ## Open questions
 
 - **Are rule 9's limits near the noise acceptable?** It was asked for with none, but it never held there. Under 15 times the noise, a group's area was up to 16% off with every top stored, since its feet are lost in the noise. Under 7 times, about one in 15,000 of the hardest groups lost a low, broad top, whose flank looks like a low gradient with a peak on it. Keeping that top would make such gradients peaks, against rule 8.
-- **Should rule 8 give way where a top is kept in doubt?** About one in 60,000 drawn runs stores a bend of the baseline as a peak, though it meets no limit in README.md, and a clear peak that's fused with it gained up to 19%. It takes a peak about 30 s before a gradient's sharp top, or a dip beside a peak on a gradient. Those count as faults, and the drawn tests fail on them. The likely cures drop more tops, and a lost peak is worse than a false one.
+- **Should rule 8 give way where a top is kept in doubt?** About one in 60,000 drawn runs stores a bend of the baseline as a peak, though it meets no limit in README.md, and a clear peak that's fused with it gained up to 19%. It takes a peak about 30 s before a gradient's sharp top, or a dip beside a peak on a gradient. Those count as faults, and the drawn tests fail on them. A wider tolerance cured some, but lost a low top from a fused group, and a lost peak is worse than a false one.
 
 ## Rules that must always hold
 
@@ -15,7 +15,7 @@
 6. A run that was accepted is never left waiting, and its peaks are stored once: all of them or none. They agree with its `status` and `peak_count`, and never change.
 7. Nobody sees or changes another lab's runs, or another analyst's filters.
 8. A peak that stands clear of its neighbors has the same area, within a few percent, whether the baseline is level, follows a gradient or has a dip beside it, within the limits that README.md gives.
-9. On a level baseline with no dip, fused peaks that are each under 90 s wide at half their height are all stored, if each has a top that clears the noise, and is at least 10 times as high as the noise. If each is at least 15 times as high, their areas add up to the group's, within a few percent.
+9. On a level baseline with no dip, fused peaks that are each under 90 s wide at half their height are all stored, if each has a top that clears the noise, and is at least 10 times as high as the noise. If each is at least 15 times as high, their areas add up to the group's, within a few percent. For those two limits, a noise of under 8 counts is taken as 8.
 
 ## Other rules
 

@@ -64,7 +64,7 @@ A trace can't always tell a broad peak from a swell of the baseline, or a dip fr
 **A top's width ends at the valley before a peak that's fused with it,** where a drop would split them. So a group keeps every top that's not too wide by itself, however long it goes on. A peak or a group that stands on the top's flank, with the same straight line on both sides of it, neither ends its width nor adds to it. Where the trace can't tell a member of a group from a swell, the top is kept as a peak.
 - So the top of a gradient or a swell may be stored as a peak, if a peak that isn't clear cuts it to under 3 minutes. That takes a peak on a bend or a curve, a crowd with no straight baseline in it, or a dip that isn't bridged. The peaks on that gradient are then fused with it, even clear ones, and gain area.
 - A broad top that's under 10 times as high as the noise may be taken for a swell, if its flank looks straight up to a much taller neighbor.
-- A group's area may be off by more than a few percent, if one of its tops is under 15 times as high as the noise.
+- A group's area may be off by more than a few percent, if one of its tops is under 15 times as high as the noise. In these two limits, read a noise of under 8 counts as 8, since the samples are rounded.
 - Broad peaks that have merged into one top count as one, which is baseline if it's over 3 minutes wide.
 
 **A peak is measured from a straight line between its own feet,** or those of its whole group if it's fused. It's clear if it has straight baseline to itself for three of its widths at half height, on each side of its apex. The baseline's slope then makes no more than a few percent of difference to its area.

@@ -487,6 +487,17 @@ test "a group keeps its area if its tops are fifteen times as high as the noise"
   expect is_near(peaks.sum(peak => peak.area), bells.sum(bell => bell.area()))
 }
 
+// With no noise, it's the rounding of the samples that hides a low group's feet.
+test "a clean group keeps its tops and its area down to 120 counts" (seed: u64) {
+  var rng = random.new(seed)
+  scale = 15.0 * 8.0 / least_measured
+  bells = low_group(edit rng, least_measured)
+    .map(bell => Bell(bell.center + 300.0, bell.width, bell.height * scale))
+  peaks = peaks_on(level(bells[bells.size - 1].center + 300.0), bells, 0)
+  expect peaks.size == bells.size
+  expect is_near(peaks.sum(peak => peak.area), bells.sum(bell => bell.area()))
+}
+
 // ## Dips
 
 test "a dip adds no area to the peak beside it" {
