@@ -45,7 +45,10 @@ fn samples_of(seconds: F64, seed: Int, signal_at: fn(F64) -> F64) -> List<Count>
 
 // The peaks of an upload that gives no noise.
 fn peaks_of(seconds: F64, seed: Int, signal_at: fn(F64) -> F64) -> List<Measured> {
-  samples = samples_of(seconds, seed, signal_at)
+  peaks_in(samples_of(seconds, seed, signal_at))
+}
+
+fn peaks_in(take samples: List<Count>) -> List<Measured> {
   standards: List<Standard> = [
     Standard { index: 800.0, time: 0.0 },
     Standard { index: 900.0, time: 10.0 },
@@ -496,6 +499,21 @@ test "a clean group keeps its tops and its area down to 120 counts" (seed: u64) 
   peaks = peaks_on(level(bells[bells.size - 1].center + 300.0), bells, 0)
   expect peaks.size == bells.size
   expect is_near(peaks.sum(peak => peak.area), bells.sum(bell => bell.area()))
+}
+
+// ## Overloaded peaks
+
+// The samples of a detector that reads no more than `ceiling` above a level baseline.
+fn saturated(seconds: F64, bells: [Bell], ceiling: F64, seed: Int) -> List<Count> {
+  samples_of(seconds, seed, time => 1000.0 + bells.sum(bell => bell.at(time)))
+    .map(sample => min(sample, whole(1000.0 + ceiling)))
+}
+
+test "a solvent that saturates the detector doesn't turn the noise into peaks" {
+  (solvent, later) = (Bell(100.0, 15.0, 1e7), bells_of(2.0, [(250.0, 20_000.0), (300.0, 20_000.0)]))
+  peaks = peaks_in(saturated(600.0, [solvent] + later, 500_000.0, each(0..4)))
+  expect peaks.size == 3
+  expect_areas(peaks[1..], :baseline, later.map(bell => bell.area()))
 }
 
 // ## Dips
