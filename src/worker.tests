@@ -516,6 +516,14 @@ test "a solvent that saturates the detector doesn't turn the noise into peaks" {
   expect_areas(peaks[1..], :baseline, later.map(bell => bell.area()))
 }
 
+test "wherever the detector saturates, the peaks are just those that eluted" (seed: u64) {
+  var rng = random.new(seed)
+  (seconds, ceiling) = (between(edit rng, 500.0, 1000.0), log_between(edit rng, 5000.0, 1e7))
+  bells = clear_bells(edit rng, level(seconds))
+    .map(bell => Bell { ..bell, height: ceiling * log_between(edit rng, 0.5, 50.0) })
+  expect peaks_in(saturated(seconds, bells, ceiling, rng.between(1, 1000))).size == bells.size
+}
+
 // ## Dips
 
 test "a dip adds no area to the peak beside it" {
