@@ -21,7 +21,7 @@
 
 - A run keeps the ratio that its lab had at the upload. Changing it doesn't integrate old runs again.
 - A peak has to rise and then fall by more than the run's `noise`. So a shoulder with no top of its own isn't a peak, and nor is a dip or a peak whose top the trace cuts off.
-- If an upload gives no `noise`, it's estimated from the quietest tenth of the trace, and is 0 for a trace of under 256 samples. Give it if the trace has no quiet part, or is padded with a constant.
+- If an upload gives no `noise`, it's estimated from the quietest tenth of the trace, leaving out saturated tops, and is 0 for a trace of under 256 samples. Give it if the trace has no quiet part, or is padded with a constant.
 - Peaks are found and measured with the dips bridged, so a peak that stays below the baseline inside a dip is missed. The stored trace is as it was uploaded. To find a dip, the trace's first and last samples count as level stretches, if it has any straight one.
 - Two tops that are two samples apart are one peak, since there's no room to split them. A flat top's apex is its middle.
 - Peaks are fused if the signal between them stays more than a quarter of the noise above the baseline. That's a straight line under each group of fused peaks.

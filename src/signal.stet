@@ -78,16 +78,20 @@ pub fn estimate_noise(samples: [Count]) -> Noise {
   windows = samples.size / noise_window
   if windows < min_noise_windows { return 0 }
 
-  spreads = List
-    .filled_by(
-      windows,
-      window => spread(samples, window * noise_window, (window + 1) * noise_window - 1),
-    )
-    .sorted()
+  // A saturated detector shows no noise, but a trace that begins at its highest is just clean.
+  highest = samples.max() else panic("it has windows")
+  var spreads = List<Int>()
+  for from in 0..windows * noise_window by noise_window {
+    is_at_highest = samples[from..from + noise_window].all(sample => sample == highest)
+    if is_at_highest and samples[0] < highest { continue }
+    spreads.push(spread(samples, from, from + noise_window - 1))
+  }
+
+  spreads.sort()
 
   // A quiet window spans about 3.3 standard deviations, and a million samples about 10. The extra
   // count covers the detector's rounding.
-  4 * (spreads[windows / 10] + 1)
+  4 * (spreads[spreads.size / 10] + 1)
 }
 
 // No sample from `from` to `to` is off the line that joins those two by more than the noise, in

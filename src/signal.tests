@@ -39,6 +39,7 @@ test "the estimated noise hides a drifting baseline's wobble, and not a small pe
 }
 
 expect estimate_noise([0, 0, 10, 50, 10, 0, 0]) == 0
+expect estimate_noise(List.filled(256, Count(7))) == 4
 
 test "the string is never above a sample" (first: Count, rest: List<Count>) {
   samples = [first] + rest
