@@ -3,12 +3,28 @@ import math { tau }
 import random
 import ./measure { Split }
 
-// A Gaussian, with its center and its standard deviation in seconds. A dip has a negative height.
-data Bell { center: F64, width: F64, height: F64 }
+// An overloaded column makes triangles. These are as wide at half their height as the Gaussian.
+type Form = gaussian | tailing | fronting
 
-fn Bell.new(center: F64, width: F64, height: F64) -> Bell { Bell { center, width, height } }
-fn Bell.area(self) -> F64 { @height * @width * tau.sqrt() }
-fn Bell.at(self, time: F64) -> F64 { @height * (-0.5 * ((time - @center) / @width).powi(2)).exp() }
+// A peak, with its center and its standard deviation in seconds. A dip has a negative height.
+data Bell { center: F64, width: F64, height: F64, form: Form }
+
+fn Bell.new(center: F64, width: F64, height: F64, form: Form = :gaussian) -> Bell {
+  Bell { center, width, height, form }
+}
+
+fn Bell.area(self) -> F64 {
+  @height * @width * if @form == :gaussian { tau.sqrt() } else { 2.35 }
+}
+
+fn Bell.at(self, time: F64) -> F64 {
+  past = (time - @center) / @width
+  @height * match @form {
+    :gaussian => (-0.5 * past.powi(2)).exp()
+    :tailing => max(1.0 - max(past / 4.0, -past / 0.7), 0.0)
+    :fronting => max(1.0 - max(past / 0.7, -past / 4.0), 0.0)
+  }
+}
 
 // Straight lines that join each (time, level) to the next. The run ends at the last.
 data Baseline { corners: List<(F64, F64)> }
@@ -522,6 +538,23 @@ test "wherever the detector saturates, the peaks are just those that eluted" (se
   bells = clear_bells(edit rng, level(seconds))
     .map(bell => Bell { ..bell, height: ceiling * log_between(edit rng, 0.5, 50.0) })
   expect peaks_in(saturated(seconds, bells, ceiling, rng.between(1, 1000))).size == bells.size
+}
+
+test "the valley between two saturated peaks isn't a dip" {
+  samples = saturated(900.0, bells_of(8.0, [(300.0, 3e6), (370.0, 3e6)]), 499_000.0, each(0, 1))
+  peaks = peaks_in(samples)
+  expect peaks.size == 2
+  for peak in peaks { expect is_near(peak.area, 18_624_360.0) }
+}
+
+test "the valley between two triangles isn't a dip" {
+  (first, second) = each(
+    (Bell(300.0, 20.0, 200_000.0, :tailing), Bell(385.0, 20.0, 10_000.0, :tailing)),
+    (Bell(300.0, 14.0, 50_000.0, :fronting), Bell(320.0, 14.0, 50_000.0, :tailing)),
+  )
+
+  peaks = peaks_on(level(900.0), [first, second], each(0, 1))
+  expect peaks.size == 2 and is_near(peaks.sum(peak => peak.area), first.area() + second.area())
 }
 
 // ## Dips
