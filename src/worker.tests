@@ -412,14 +412,14 @@ test "a long row of like peaks keeps all of its area" {
 }
 
 // Whether the signal between each two bells falls well below both, by twice the noise.
-fn have_own_tops(bells: [Bell]) -> Bool {
+fn have_own_tops(bells: [Bell], ceiling: F64 = F64.infinity()) -> Bool {
   for index in 1..bells.size {
     (from, to) = (bells[index - 1].center, bells[index].center)
     levels = List.filled_by(21, step => {
       bells.sum(bell => bell.at(from + (to - from) * F64(step) / 20.0))
     })
 
-    if levels.all(it => it > min(levels[0], levels[20]) - 300.0) { return false }
+    if levels.all(it => it > min(min(levels[0], levels[20]), ceiling) - 300.0) { return false }
   }
 
   true
@@ -555,6 +555,55 @@ test "the valley between two triangles isn't a dip" {
 
   peaks = peaks_on(level(900.0), [first, second], each(0, 1))
   expect peaks.size == 2 and is_near(peaks.sum(peak => peak.area), first.area() + second.area())
+}
+
+// Up to six bells of these forms, which are each under 90 seconds wide even once they're clipped.
+fn overloaded_group(edit rng: random.Rng, forms: [Form], ceiling: F64) -> List<Bell> {
+  (widest, lowest) =
+    (between(edit rng, 2.0, 38.2), log_between(edit rng, least_measured, 100_000.0))
+  var bells = List<Bell>(), center = 400.0, last_width = 0.0
+  for _ in 0..rng.between(2, 6) {
+    width = widest * between(edit rng, 0.6, 1.0)
+    height = lowest * log_between(edit rng, 1.0, 100.0)
+    center += (last_width + width) * between(edit rng, 0.5, 3.0)
+    form = rng.choice(forms) else panic("it has some")
+
+    // A clipped Gaussian's width is measured at half of the ceiling.
+    widening = max((2.0 * height / ceiling).log2(), 1.0).sqrt()
+    bells.push(Bell(center, width / widening, height, form))
+    if have_own_tops(bells, ceiling) { last_width = width } else { _ = bells.pop() }
+  }
+
+  bells
+}
+
+// A sum of triangles may have more tops than it has members.
+fn expect_group_to_be_kept(edit rng: random.Rng, bells: [Bell], ceiling: F64) {
+  seconds = bells[bells.size - 1].center + 400.0
+  samples = saturated(seconds, bells, ceiling, rng.below(2) * rng.below(1000))
+  var bridged = copy samples
+  dips.bridge(edit bridged, signal.estimate_noise(samples), interval)
+  expect bridged.sum() == samples.sum()
+
+  true_area = F64(saturated(seconds, bells, ceiling, 0).sum(sample => sample - 1000)) * interval
+  peaks = peaks_in(samples)
+  expect peaks.size >= bells.size and is_near(peaks.sum(peak => peak.area), true_area)
+}
+
+test "a group that saturates the detector keeps its valleys, its tops and its area" (seed: u64) {
+  var rng = random.new(seed)
+  ceiling = log_between(edit rng, least_measured, 1e6)
+  expect_group_to_be_kept(edit rng, overloaded_group(edit rng, [:gaussian], ceiling), ceiling)
+}
+
+test "a group with straight flanks keeps its valleys, its tops and its area" (seed: u64) {
+  var rng = random.new(seed)
+  out_of_reach = 1e9
+  expect_group_to_be_kept(
+    edit rng,
+    overloaded_group(edit rng, Form.all, out_of_reach),
+    out_of_reach,
+  )
 }
 
 // ## Dips
