@@ -1,5 +1,6 @@
 // Bridges the dips that pull a signal below its baseline. The rest of the integration takes the
 // lowest samples for baseline, so this comes first.
+import ./feet
 import ./signal { Count, Noise }
 
 // A valley between peaks isn't a dip, and only straight baseline on both sides tells them apart.
@@ -14,11 +15,29 @@ pub fn bridge(edit samples: List<Count>, noise: Noise, interval: F64) {
   claim samples.size == (old samples).size
   claim is_bridged(old samples, samples, noise, interval)
 
-  spec uploaded = samples
-  half = signal.samples_in(straight_seconds, interval) / 2
+  var trends = straight_stretches(samples, noise, interval)
+
+  // A row of saturated tops looks like a baseline with dips in it. Only the row's two ends tell them
+  // apart, and those are read with any real dips out of the way.
+  var trial = copy samples
+  bridge_along(edit trial, trends, noise, interval)
+  if saturation(trial, trends, noise, interval) is some(level) {
+    trends.retain(trend => trend.level < F64(level))
+  }
+
+  bridge_along(edit samples, trends, noise, interval)
+}
+
+// How many samples a straight stretch has on each side of its middle.
+fn half_stretch(interval: F64) -> Int { signal.samples_in(straight_seconds, interval) / 2 }
+
+fn straight_stretches(samples: [Count], noise: Noise, interval: F64) -> List<Trend> {
+  claim every trend in result { trend.is_from(samples, noise, half_stretch(interval)) }
+
+  half = half_stretch(interval)
   var trends = List<Trend>()
   for middle in half..=samples.size - half by half / 2 {
-    invariant every trend in trends { trend.is_from(uploaded, noise, half) }
+    invariant every trend in trends { trend.is_from(samples, noise, half) }
 
     if signal.spread(samples, middle - half, middle + half - 1) <= noise {
       // Its ends are left out, since a dip or a peak may have begun there.
@@ -26,12 +45,23 @@ pub fn bridge(edit samples: List<Count>, noise: Noise, interval: F64) {
     }
   }
 
-  if trends.is_empty() { return }
+  trends
+}
+
+// Bridges each dip that lies between two of these stretches.
+fn bridge_along(edit samples: List<Count>, stretches: [Trend], noise: Noise, interval: F64) {
+  proved require every trend in stretches { trend.is_from(samples, noise, half_stretch(interval)) }
+  claim is_bridged(old samples, samples, noise, interval)
+
+  if stretches.is_empty() { return }
 
   // The injection's dip may come before the first straight stretch.
+  var trends = copy stretches
   trends.insert(0, Trend.level_at(samples, 0))
   trends.push(Trend.level_at(samples, samples.size - 1))
 
+  spec uploaded = samples
+  half = half_stretch(interval)
   near = half + signal.samples_in(near_seconds, interval)
   for index in 1..trends.size {
     invariant is_raised(uploaded, samples, noise, half, near)
@@ -43,6 +73,35 @@ pub fn bridge(edit samples: List<Count>, noise: Noise, interval: F64) {
     prove every item in raised { may_raise(uploaded, item.0, item.1, noise, half, near) }
     for (at, level) in raised { samples[at] = level }
   }
+}
+
+// The level from which a stretch is the flat top of a saturated peak. That's the trace's highest,
+// within the noise, unless the baseline itself is up there, as at the top of a gradient.
+fn saturation(samples: [Count], trends: [Trend], noise: Noise, interval: F64) -> Int? {
+  level = (try samples.max()) - noise
+  first = try trends.first_where(trend => trend.level >= F64(level))
+  last = try trends.last_where(trend => trend.level >= F64(level))
+  reach = feet.max_width(interval) / 2
+  is_peak = falls_like_peak(samples[..first.middle].reversed(), level, noise, reach)
+    and falls_like_peak(samples[last.middle..], level, noise, reach)
+  if is_peak { level } else { none }
+}
+
+// `outward` goes from a flat top to an end of the trace. Within `reach` samples of leaving `level`,
+// a peak is halfway down, or has come to the valley before its neighbor.
+fn falls_like_peak(outward: [Count], level: Int, noise: Noise, reach: Int) -> Bool {
+  // Under a lower top than this, the noise hides how soon the signal is halfway down.
+  end = outward[outward.size - 1]
+  if level - end <= 8 * noise { return false }
+
+  edge = outward.find_where(sample => sample < level) else panic("its end is lower")
+  var lowest = level
+  for sample in outward[edge..].first_items(reach) {
+    if 2 * sample < level + end or sample > lowest + noise { return true }
+    lowest = min(lowest, sample)
+  }
+
+  false
 }
 
 // All that a bridge may do to a trace.

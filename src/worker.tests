@@ -665,6 +665,17 @@ test "a gradient isn't a peak when a tall one with a dip on each side stands nea
   expect_areas(peaks_on(sawtooth, bells, each(0, 194, 501, 644)), :baseline, [bells[1].area()])
 }
 
+test "a dip beside a saturated peak is bridged" {
+  (solvent, dip) = (Bell(300.0, 8.0, 3e6), Bell(each(255.0, 345.0), 1.5, -50_000.0))
+  peaks = peaks_in(saturated(900.0, [solvent, dip], 499_000.0, each(0, 1)))
+  expect_areas(peaks, :baseline, [18_624_360.0])
+}
+
+test "the top of a blank gradient isn't taken for saturation, so its dips are bridged" {
+  dipped = bells_of(1.5, [(620.0, -2500.0), (700.0, -2500.0), (745.0, -2500.0)])
+  expect peaks_on(gradient, dipped, each(0..4)).is_empty()
+}
+
 test "a dip that lands on a peak's flank cuts off its foot, and adds no area" {
   bells = [Bell(314.0, 0.8, -2678.0), Bell(364.0, 14.0, 315_343.0)]
   [foot, peak] = peaks_on(level(900.0), bells, 0) else panic("two")
