@@ -74,10 +74,10 @@ A trace can't always tell a broad peak from a swell of the baseline, or a dip fr
 **A shoulder with no top belongs to its peak,** which goes on until the signal is back at the baseline.
 - A shoulder or a tail that has kept over a quarter of its own height, 2 minutes from the apex, may be taken for baseline.
 
-**A dip is bridged, as if the baseline had gone straight on.** Take the nearest stretch on each side where the trace runs straight, within the noise, for 15 seconds. A dip goes below the lines of both by more than the noise, and lies within 30 seconds of one of them. If either line misses the other stretch by more than the dip's depth, the nearer stretch has to be straight for 24 seconds, and its line has to move by less than half of that depth on its way to the dip. Anything else is a valley. A saturated top isn't a straight stretch: that's one at the trace's highest level, if the signal falls from there like a peak at both ends of the row, within 90 seconds.
+**A dip is bridged, as if the baseline had gone straight on.** Take the nearest stretch on each side where the trace runs straight, within the noise, for 15 seconds. A dip lies within 30 seconds of one of them, and goes below the baseline between them by more than the noise. One of the two lines has to stay above it for 3 minutes outward, which a peak's straight flank doesn't. If either line misses the other stretch by more than the dip's depth, the nearer stretch has to be straight for 24 seconds, and its line has to move by less than half of that depth on its way to the dip. Anything else is a valley. A saturated top isn't a straight stretch: that's one at the trace's highest level, if the signal falls from there like a peak at both ends of the row, within 90 seconds.
 - A dip may still add area or make a peak if it's deep in a crowd of peaks, if there's a bend between its two stretches, or if it's so slow or shallow that 12 seconds of it are straight.
 - A dip that lands on a peak takes area from it, and may cut off its foot as a small peak.
-- A valley may be bridged if it's between two peaks whose tops or flanks are straight, and pass those tests.
+- A valley may still be bridged beside a flat top that's below the trace's highest level, or, rarely, where the straight flanks of several peaks overlap and look like a baseline. A peak may then be lost.
 
 ## Filters
 

@@ -67,7 +67,7 @@ fn bridge_along(edit samples: List<Count>, stretches: [Trend], noise: Noise, int
     invariant is_raised(uploaded, samples, noise, half, near)
 
     (left, right) = (trends[index - 1], trends[index])
-    raised = bridge_between(samples, left, right, noise, near, 3 * half)
+    raised = bridge_between(samples, left, right, noise, near, 3 * half, feet.max_width(interval))
     prove left.is_from(uploaded, noise, half) and right.is_from(uploaded, noise, half)
     prove every item in raised { is_under_straight(uploaded, item.1, noise, half) }
     prove every item in raised { may_raise(uploaded, item.0, item.1, noise, half, near) }
@@ -207,6 +207,10 @@ fn Trend.level_at(samples: [Count], at: Int) -> Trend {
 fn Trend.at(self, at: Int) -> F64 { @level + @slope * F64(at - @middle) }
 fn Trend.at_most(self, at: Int) -> F64 { @at(at) + @doubt * F64((at - @middle).abs()) }
 
+fn Trend.stays_above(self, level: Int, from: Int, to: Int) -> Bool {
+  F64(level) < min(@at(from), @at(to))
+}
+
 // Whether the samples from `from` to `to` keep to the line, as far as the trace has them.
 fn Trend.holds(self, samples: [Count], from: Int, to: Int, noise: Noise) -> Bool {
   for at in max(from, 0)..=min(to, samples.size - 1) {
@@ -225,6 +229,7 @@ fn bridge_between(
   noise: Noise,
   near: Int,
   outward: Int,
+  max_width: Int,
 ) -> List<(Int, Count)> {
   claim every item in result { is_filled(samples, left, right, near, item.0, item.1) }
 
@@ -252,7 +257,13 @@ fn bridge_between(
     depth = F64(level - sample)
     climb = (nearer.at(at) - nearer.level).abs()
     is_on_baseline = depth > mismatch or (is_long and depth > 2.0 * climb)
-    if is_on_baseline and F64(sample + noise) < min(F64(level), nearer.level) { is_dip = true }
+    is_deep = F64(sample + noise) < min(F64(level), nearer.level)
+
+    // The line of a peak's straight flank goes below the valley, either there or within the peak's
+    // width on its other side.
+    is_under_line = left.stays_above(sample + noise, at, at - max_width)
+      or right.stays_above(sample + noise, at, at + max_width)
+    if is_on_baseline and is_deep and is_under_line { is_dip = true }
   }
 
   if is_dip { raised } else { [] }

@@ -671,6 +671,11 @@ test "a dip beside a saturated peak is bridged" {
   expect_areas(peaks, :baseline, [18_624_360.0])
 }
 
+test "a dip is bridged though the nearest straight stretch before it is a triangle's flank" {
+  (triangle, dip) = (Bell(300.0, 10.0, 200_000.0, :tailing), Bell(346.0, 1.5, -5000.0))
+  expect_areas(peaks_on(level(900.0), [triangle, dip], each(0, 1)), :baseline, [triangle.area()])
+}
+
 test "the top of a blank gradient isn't taken for saturation, so its dips are bridged" {
   dipped = bells_of(1.5, [(620.0, -2500.0), (700.0, -2500.0), (745.0, -2500.0)])
   expect peaks_on(gradient, dipped, each(0..4)).is_empty()
