@@ -64,12 +64,12 @@ fn peaks_of(seconds: F64, seed: Int, signal_at: fn(F64) -> F64) -> List<Measured
   peaks_in(samples_of(seconds, seed, signal_at))
 }
 
-fn peaks_in(take samples: List<Count>) -> List<Measured> {
+fn peaks_in(take samples: List<Count>, given_noise: Noise? = none) -> List<Measured> {
   standards: List<Standard> = [
     Standard { index: 800.0, time: 0.0 },
     Standard { index: 900.0, time: 10.0 },
   ]
-  noise = signal.estimate_noise(samples)
+  noise = given_noise else signal.estimate_noise(samples)
   :peaks(peaks) = find(Stored {
     samples,
     standards: json.AsText(standards),
@@ -663,6 +663,22 @@ test "a gradient isn't a peak when a tall one with a dip on each side stands nea
 
   bells = [Bell(386.0, 2.1, -17_421.0), Bell(455.9, 14.0, 232_229.0), Bell(525.7, 0.7, -25_385.0)]
   expect_areas(peaks_on(sawtooth, bells, each(0, 194, 501, 644)), :baseline, [bells[1].area()])
+}
+
+// A clean trace that's uploaded with a noise of 0 or more. At 0, a bump of one count is a peak, so
+// this leaves out those that are under README.md's 8 counts.
+fn clean_peaks_on(baseline: Baseline, bells: [Bell], noise: Noise) -> List<Measured> {
+  samples = samples_of(baseline.seconds(), 0, time => {
+    baseline.at(time) + bells.sum(bell => bell.at(time))
+  })
+
+  peaks_in(samples, noise).filter(peak => peak.height >= 8.0)
+}
+
+test "a dip on a gradient is bridged though the upload gives a noise of 0" {
+  ramp = Baseline { corners: [(0.0, 1000.0), (60.0, 1000.0), (660.0, 6100.0), (900.0, 6100.0)] }
+  bells = [Bell(200.0, 2.0, 5500.0), Bell(216.0, 2.4, -15_000.0)]
+  expect_areas(clean_peaks_on(ramp, bells, 0), :baseline, [bells[0].area()])
 }
 
 test "a dip beside a saturated peak is bridged" {
