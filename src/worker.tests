@@ -681,6 +681,24 @@ test "a dip on a gradient is bridged though the upload gives a noise of 0" {
   expect_areas(clean_peaks_on(ramp, bells, 0), :baseline, [bells[0].area()])
 }
 
+test "on a clean slope, dips change no area however little noise the upload gives" (seed: u64) {
+  var rng = random.new(seed)
+  slope = Baseline { corners: [(0.0, 1000.0), (1000.0, between(edit rng, -20_000.0, 20_000.0))] }
+
+  // README.md asks that a dip is off the peaks' flanks, with 15 seconds of straight baseline on
+  // each side. That takes more room with so little noise.
+  bells =
+    clear_bells(edit rng, slope).filter(bell => slope.is_straight(bell.center, bell.room() + 15.0))
+  drawn = any_dips(edit rng, slope, bells).filter(dip => {
+    bells.count(bell => (bell.center - dip.center).abs() < bell.room() + dip.room() + 15.0) <= 1
+      and bells.all(bell => (bell.center - dip.center).abs() > 5.0 * (bell.width + dip.width))
+  })
+
+  peaks = clean_peaks_on(slope, bells + drawn, rng.below(2) * rng.below(4))
+  expect peaks.size == bells.size
+  for index, peak in peaks { expect is_near(peak.area, bells[index].area()) }
+}
+
 test "a dip beside a saturated peak is bridged" {
   (solvent, dip) = (Bell(300.0, 8.0, 3e6), Bell(each(255.0, 345.0), 1.5, -50_000.0))
   peaks = peaks_in(saturated(900.0, [solvent, dip], 499_000.0, each(0, 1)))
