@@ -13,19 +13,21 @@ const near_seconds = 30.0
 pub fn bridge(edit samples: List<Count>, noise: Noise, interval: F64) {
   // A position in the bridged trace is one in the trace that was uploaded.
   claim samples.size == (old samples).size
-  claim is_bridged(old samples, samples, noise, interval)
+  claim is_bridged(old samples, samples, max(noise, 1), interval)
 
-  var trends = straight_stretches(samples, noise, interval)
+  // Even a clean slope is up to a count off its line, since the samples are whole.
+  leeway = max(noise, 1)
+  var trends = straight_stretches(samples, leeway, interval)
 
   // A row of saturated tops looks like a baseline with dips in it. Only the row's two ends tell them
   // apart, and those are read with any real dips out of the way.
   var trial = copy samples
-  bridge_along(edit trial, trends, noise, interval)
-  if saturation(trial, trends, noise, interval) is some(level) {
+  bridge_along(edit trial, trends, leeway, interval)
+  if saturation(trial, trends, leeway, interval) is some(level) {
     trends.retain(trend => trend.level < F64(level))
   }
 
-  bridge_along(edit samples, trends, noise, interval)
+  bridge_along(edit samples, trends, leeway, interval)
 }
 
 // How many samples a straight stretch has on each side of its middle.

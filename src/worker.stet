@@ -90,7 +90,7 @@ fn find(take stored: Stored) -> Finding {
 
   // The rows are those of the run's own trace, under its own settings, and none is left out.
   claim any integrate.find_peaks(bridged, used) returned found {
-    dips.is_bridged((old stored).samples, bridged, stored.noise, stored.interval_seconds)
+    dips.is_bridged((old stored).samples, bridged, max(stored.noise, 1), stored.interval_seconds)
       and used == Method {
         noise: stored.noise,
         skim_ratio: stored.skim_ratio,
