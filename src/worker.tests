@@ -85,6 +85,16 @@ fn peaks_on(baseline: Baseline, bells: [Bell], seed: Int) -> List<Measured> {
   peaks_of(baseline.seconds(), seed, time => baseline.at(time) + bells.sum(bell => bell.at(time)))
 }
 
+// A clean trace that's uploaded with a noise of 0 or more. At 0, a bump of one count is a peak, so
+// this leaves out those that are under README.md's 8 counts.
+fn clean_peaks_on(baseline: Baseline, bells: [Bell], noise: Noise) -> List<Measured> {
+  samples = samples_of(baseline.seconds(), 0, time => {
+    baseline.at(time) + bells.sum(bell => bell.at(time))
+  })
+
+  peaks_in(samples, noise).filter(peak => peak.height >= 8.0)
+}
+
 fn is_near(area: F64, true_area: F64) -> Bool { (area / true_area - 1.0).abs() < 0.03 }
 
 // These are all of the run's peaks.
@@ -134,6 +144,13 @@ test "any upload is integrated, and its measurements can be stored" (
     expect [peak.retention_index, peak.area, peak.height, peak.tailing].all(it => it.is_finite())
     expect peak.area >= 0.0 and peak.height > 0.0 and peak.tailing >= 0.5
   }
+}
+
+// ## Clean traces
+
+test "a broad peak keeps its area at a noise of 0, though its top is a step of one count" {
+  bell = Bell(300.0, 20.0, 1000.6)
+  expect_areas(clean_peaks_on(level(600.0), [bell], 0), :baseline, [bell.area()])
 }
 
 // ## Shoulders
@@ -663,16 +680,6 @@ test "a gradient isn't a peak when a tall one with a dip on each side stands nea
 
   bells = [Bell(386.0, 2.1, -17_421.0), Bell(455.9, 14.0, 232_229.0), Bell(525.7, 0.7, -25_385.0)]
   expect_areas(peaks_on(sawtooth, bells, each(0, 194, 501, 644)), :baseline, [bells[1].area()])
-}
-
-// A clean trace that's uploaded with a noise of 0 or more. At 0, a bump of one count is a peak, so
-// this leaves out those that are under README.md's 8 counts.
-fn clean_peaks_on(baseline: Baseline, bells: [Bell], noise: Noise) -> List<Measured> {
-  samples = samples_of(baseline.seconds(), 0, time => {
-    baseline.at(time) + bells.sum(bell => bell.at(time))
-  })
-
-  peaks_in(samples, noise).filter(peak => peak.height >= 8.0)
 }
 
 test "a dip on a gradient is bridged though the upload gives a noise of 0" {
