@@ -153,6 +153,19 @@ test "a broad peak keeps its area at a noise of 0, though its top is a step of o
   expect_areas(clean_peaks_on(level(600.0), [bell], 0), :baseline, [bell.area()])
 }
 
+test "a clean peak has its true area however little noise the upload gives" (seed: u64) {
+  var rng = random.new(seed)
+  bell = Bell(
+    between(edit rng, 295.0, 305.0),
+    between(edit rng, 1.0, 38.2),
+    log_between(edit rng, 120.0, 100_000.0),
+  )
+
+  drift = bell.height * between(edit rng, -0.2, 0.2) * F64(rng.below(2))
+  slope = Baseline { corners: [(0.0, 1000.0), (600.0, 1000.0 + drift)] }
+  expect_areas(clean_peaks_on(slope, [bell], rng.below(2) * rng.below(4)), :baseline, [bell.area()])
+}
+
 // ## Shoulders
 
 test "a shoulder on the tail or the front belongs to its peak" {
