@@ -298,11 +298,23 @@ data Fit {
 // The signal falls by more than the noise on both sides within this first reach, so the apex is
 // above every string.
 fn Top.first_fit(self, samples: [Count], noise: Noise) -> Fit {
-  (below, last_below) = (samples[@apex] - noise, samples[@last_apex] - noise)
-  left = samples[..@apex].find_last_where(sample => sample < below) else panic("an apex rises")
-  right =
-    samples[@last_apex..].find_where(sample => sample < last_below) else panic("an apex falls")
-  @fit(samples, max(@apex - left, right), [@apex])
+  // Rounding makes a slow top a flight of steps. A string would lie along the second of them, so a
+  // fall of one count only does for a top that has no more.
+  reach = @reach_of_fall(samples, max(noise, 1))
+    else @reach_of_fall(samples, noise)
+    else panic("an apex rises and falls")
+  @fit(samples, reach, [@apex])
+}
+
+// How far out the signal has fallen by more than `depth` on both sides, unless it climbs past the
+// top before that.
+fn Top.reach_of_fall(self, samples: [Count], depth: Int) -> Int? {
+  (level, last_level) = (samples[@apex], samples[@last_apex])
+  (before, after) = (samples[@first..@apex], samples[@last_apex..@last + 1])
+  left = try before.find_last_where(sample => not (level - depth <= sample <= level))
+  right = try after.find_where(sample => not (last_level - depth <= sample <= last_level))
+  if before[left] > level or after[right] > last_level { return none }
+  max(before.size - left, right)
 }
 
 fn Top.next_fit(self, samples: [Count], shorter: Fit) -> Fit {
