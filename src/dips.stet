@@ -237,8 +237,8 @@ fn bridge_between(
 
   // In the noise, a low peak's flank or top is straight too. But it doesn't line up with the other
   // stretch, and it's either short or steep.
-  mismatch =
-    max((left.at(right.middle) - right.level).abs(), (right.at(left.middle) - left.level).abs())
+  left_miss = (left.at(right.middle) - right.level).abs()
+  right_miss = (right.at(left.middle) - left.level).abs()
   is_left_long = left.holds(samples, left.middle - outward, left.middle, noise)
   is_right_long = right.holds(samples, right.middle, right.middle + outward, noise)
 
@@ -247,18 +247,18 @@ fn bridge_between(
     (sample, level) = (samples[at], bridge_at(left, right, at, noise))
     if sample >= level { continue }
 
-    (nearer, is_long) = if at - left.middle < right.middle - at {
-      (left, is_left_long)
+    (nearer, is_long, miss) = if at - left.middle < right.middle - at {
+      (left, is_left_long, left_miss)
     } else {
-      (right, is_right_long)
+      (right, is_right_long, right_miss)
     }
 
     if (at - nearer.middle).abs() > near { return [] }
 
     raised.push((at, level))
     depth = F64(level - sample)
-    climb = (nearer.at(at) - nearer.level).abs()
-    is_on_baseline = depth > mismatch or (is_long and depth > 2.0 * climb)
+    climb = nearer.slope.abs() * F64(max_width)
+    is_on_baseline = depth > if is_long { min(miss, climb) } else { max(left_miss, right_miss) }
     is_deep = F64(sample + noise) < min(F64(level), nearer.level)
 
     // The line of a peak's straight flank goes below the valley, either there or within the peak's

@@ -587,6 +587,19 @@ test "the valley between two triangles isn't a dip" {
   expect peaks.size == 2 and is_near(peaks.sum(peak => peak.area), first.area() + second.area())
 }
 
+test "a valley isn't a dip under the line of two flanks that overlap" {
+  bells = [
+    Bell(449.0, 22.6, 1_790_000.0, :tailing),
+    Bell(554.0, 15.7, 582_000.0, :fronting),
+    Bell(630.0, 21.7, 272_500.0, :fronting),
+  ]
+
+  samples = saturated(1000.0, bells, 1e9, each(0, 1))
+  var bridged = copy samples
+  dips.bridge(edit bridged, signal.estimate_noise(samples), interval)
+  expect bridged.sum() == samples.sum()
+}
+
 // Up to six bells of these forms, which are each under 90 seconds wide even once they're clipped.
 fn overloaded_group(edit rng: random.Rng, forms: [Form], ceiling: F64) -> List<Bell> {
   (widest, lowest) =
@@ -902,4 +915,8 @@ test "a draw that meets one of README.md's limits still keeps the rule" {
   (cuts_a_foot, fuses_a_foot, has_a_bend, is_covered) =
     (u64(96_722_570_728), u64(71_091), u64(145_329), u64(398_315))
   expect_drawn_dips_to_change_nothing(each(cuts_a_foot, fuses_a_foot, has_a_bend, is_covered))
+}
+
+test "a shallow dip on a steep gradient is bridged, though one stretch is on a broad peak's foot" {
+  expect_drawn_dips_to_change_nothing(u64(each(75_437, 94_116)))
 }
