@@ -153,6 +153,11 @@ test "a broad peak keeps its area at a noise of 0, though its top is a step of o
   expect_areas(clean_peaks_on(level(600.0), [bell], 0), :baseline, [bell.area()])
 }
 
+test "a low peak on a drift gains no area from the rounding, at a noise of 0" {
+  (drift, bell) = (Baseline { corners: [(0.0, 1000.0), (600.0, 1007.0)] }, Bell(300.0, 1.2, 130.0))
+  expect_areas(clean_peaks_on(drift, [bell], 0), :baseline, [bell.area()])
+}
+
 test "a clean peak has its true area however little noise the upload gives" (seed: u64) {
   var rng = random.new(seed)
   bell = Bell(
