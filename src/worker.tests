@@ -162,8 +162,8 @@ test "a clean peak has its true area however little noise the upload gives" (see
   var rng = random.new(seed)
   bell = Bell(
     between(edit rng, 295.0, 305.0),
-    between(edit rng, 1.0, 38.2),
-    log_between(edit rng, 120.0, 100_000.0),
+    log_between(edit rng, 1.0, 38.2),
+    log_between(edit rng, 120.0, if rng.chance(0.5) { 300.0 } else { 100_000.0 }),
   )
 
   drift = bell.height * between(edit rng, -0.2, 0.2) * F64(rng.below(2))
