@@ -24,7 +24,7 @@
 - If an upload gives no `noise`, it's estimated from the quietest tenth of the trace, leaving out saturated tops, and is 0 for a trace of under 256 samples. Give it if the trace has no quiet part, or is padded with a constant.
 - Peaks are found and measured with the dips bridged, so a peak that stays below the baseline inside a dip is missed. The stored trace is as it was uploaded. To find a dip, the trace's first and last samples count as level stretches, if it has any straight one.
 - Two tops that are two samples apart are one peak, since there's no room to split them. A flat top's apex is its middle.
-- Peaks are fused if the signal between them stays more than a quarter of the noise above the baseline. That's a straight line under each group of fused peaks.
+- Peaks are fused if the signal between them stays above the baseline by more than a quarter of the noise, and by a count at least. The baseline is a straight line under each group of fused peaks.
 - For the ratio, both apexes are measured from the baseline that the fused pair shares, so the smaller includes the tail that it stands on. Its stored `height` is from its tangent, and so is less.
 - A smaller peak that comes first is skimmed off the larger one's front.
 - When three or more peaks are fused, a skimmed peak counts as part of its parent, which is then paired with the next peak along. So a small peak between two large ones is skimmed off just one, and those two are split by a drop. It goes to the side of its higher valley if the ratio allows either, and on a tie to the tail. Riders that are fused with each other are split by the same rule, measured from their tangent.

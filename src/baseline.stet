@@ -166,16 +166,15 @@ pub fn touches_of_string(
     first = apexes.partition_point(apex => apex < edge.from)
     past = apexes.partition_point(apex => apex < edge.to)
 
-    // The string runs under the noise, whose middle is about a quarter of its range higher. But no
-    // apex may count as a touch, or it could end up below its own baseline.
-    var tolerance = noise / 4
+    // The string runs under the noise, whose middle is about a quarter of its range higher, and
+    // anything under a count is just rounding. But no apex may count as a touch, or it could end up
+    // below its own baseline.
+    var tolerance = max(noise / 4 * edge.length(), edge.length() - 1)
     for apex in apexes[first..past] {
-      tolerance = min(tolerance, edge.scaled_height(samples, apex) / edge.length() / 2)
+      tolerance = min(tolerance, edge.scaled_height(samples, apex) / 2)
     }
 
-    for at in edge.from + 1..=edge.to {
-      touches.push(edge.scaled_height(samples, at) <= tolerance * edge.length())
-    }
+    for at in edge.from + 1..=edge.to { touches.push(edge.scaled_height(samples, at) <= tolerance) }
   }
 
   touches

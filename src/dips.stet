@@ -19,8 +19,8 @@ pub fn bridge(edit samples: List<Count>, noise: Noise, interval: F64) {
   leeway = max(noise, 1)
   var trends = straight_stretches(samples, leeway, interval)
 
-  // A row of saturated tops looks like a baseline with dips in it. Only the row's two ends tell them
-  // apart, and those are read with any real dips out of the way.
+  // A row of saturated tops looks like a baseline with dips in it. Only the row's two ends tell
+  // them apart, and those are read with any real dips out of the way.
   var trial = copy samples
   bridge_along(edit trial, trends, leeway, interval)
   if saturation(trial, trends, leeway, interval) is some(level) {
