@@ -35,6 +35,8 @@ Integrations is jobs_sql.Queue<Lab> {
 
 // Call this in the transaction that stores the run, so that neither is saved without the other.
 pub fn enqueue(edit tx: Tx, lab: Lab, run_id: Int) {
+  claim if succeeds { jobs_sql.Queue.add<Integrations, Lab>(owner: lab) returned _ }
+
   Integrations {}.add(edit tx, lab, Task { run_id })
 }
 
