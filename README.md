@@ -51,7 +51,7 @@ Once it's listening, set up a lab, upload a run, and save a filter:
 
 A list has `items`, and `next` if there are more. It takes `?limit=` (1,000 at most), and `?after=` with the previous page's `next`.
 
-An upload has `column`, `interval` (seconds between samples), `samples` (3 to 1,000,000 whole detector counts, within ±10¹²) and `standards` (2 to 1,000, each an `index` and a `time` in seconds). It may have a `name`, and `noise`, the detector's peak-to-peak noise in counts.
+An upload has `column`, `interval` (seconds between samples), `samples` (3 to 1,000,000 whole detector counts, within ±10¹²) and `standards` (2 to 1,000, each an `index` and a `time` in seconds). It may have a `name`, and `noise`, the detector's peak-to-peak noise in counts. Give that if you know it, since NOTES.md lists traces that the estimate gets badly wrong.
 
 ## Peak or baseline
 
@@ -100,16 +100,16 @@ Of the rows that are handed to the database, for any trace whose integration fin
 - `split` is `skim` just when a peak has a parent. Otherwise it's `drop` just when the peak shares its baseline with a neighbor.
 - Every apex is a top, which the signal rises to and falls from by more than the noise. Every such rise and fall has a top, and that becomes exactly one peak, unless a top that's at least as tall is within two samples, or it's taken for a swell.
 - A top is only taken for a swell if it's over 3 minutes wide at half its height, less a quarter of the noise, above some line between two samples. One that comes down to the trace's lowest level on both sides, within 3 minutes in all, is never taken for one.
-- A run fails with `too_many_peaks` just when it has over 50,000.
+- The answer is `too_many_peaks` just when there are over 50,000. Storing that as the run's `failure` is only tested.
 
-Those are about the trace with its dips bridged. A bridge keeps the trace's length, and never lowers a sample. It only raises one that's within about 36 seconds of a straight stretch or an end of the trace, and no higher than the highest sample of those. As above, these times are longer where they'd be under 16 samples.
+Those are about the trace with its dips bridged. A bridge keeps the trace's length, and never lowers a sample. It only raises one that's within about 36 seconds of a straight stretch or an end of the trace, and no higher than the highest sample of those. That would still let it fill a valley and bury a peak, so it's only tested that it doesn't. As above, these times are longer where they'd be under 16 samples.
 
 Of the server:
-- An upload that's accepted has queued its run's job. The job integrates the trace that it loads, under the noise and the ratio that it loads with it, and inserts just the rows that it found, once in each transaction.
+- An upload that's accepted has queued a job for its lab. That the job names the right run is only tested. The job integrates the trace that it loads, under the noise and the ratio that it loads with it, and inserts just the rows that it found, once in each transaction.
 - Only an instrument is given runs and traces to add to, only a manager the lab to change, and an instrument is given no filters.
 - A caller is admitted as their own account, and filters are only asked for in that account's name. Outside the functions that src/main.stet lists, no route or job asks for a lab's rows, and the admin only gets labs and accounts.
 
-**The proofs stop** at each SQL statement, since they can't see which rows it reads or writes. They trust the libraries and sign-in. They don't say that an integration finishes, that a real swell or dip is noticed, or that a baseline is the right one. They take the limits of 3 minutes, 36 seconds, two samples and 50,000 from the code's own constants.
+**The proofs stop** at each SQL statement, since they can't see which rows it reads or writes. They trust the libraries and sign-in. They don't say that an integration finishes, that a real swell or dip is noticed, or that the noise or a baseline is the right one. They take the limits of 3 minutes, 36 seconds, two samples and 50,000 from the code's own constants.
 
 ### Checked by the database, at each commit
 
@@ -125,6 +125,8 @@ A run whose peaks are refused is tried again, and ends as `gave_up`.
 - That any upload's integration finishes, where each baseline lies and so which peaks are fused, that a drop is at the valley, and the four measurements.
 - The rules under "Peak or baseline", on synthetic traces of ten samples a second, with and without noise. Drawn gradients, dips and shoulders that keep to those limits have to give the true areas within 3%. In a long search, about one drawn run in 60,000 didn't, as a bend of its baseline was stored as a peak. NOTES.md has that as an open question.
 - That a fused group on a level baseline keeps every top, and its area within 3%. The drawn groups have up to 30 peaks, each under 90 seconds wide, with no noise or with a deviation of 10. Their tops go down to 10 times the noise, or 15 times for the area.
+- That the same goes for groups that saturate the detector, or whose peaks are triangles. About one in 2,000 of those that mix tailing and fronting triangles has a valley bridged, which NOTES.md has as an open question.
+- That saturation doesn't lower the estimated noise, and that a clean trace keeps its areas when its upload gives a noise of 0 to 3.
 - That a run is stored with its trace's number of samples and its lab's ratio, and that each value goes in its own column.
 - That an unknown name is refused with its position, on examples and drawn filters.
 - That the database and memory find the same peaks, on each column, on odd values, on random filters and under a second collation.
