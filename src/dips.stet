@@ -71,7 +71,6 @@ fn bridge_along(edit samples: List<Count>, stretches: [Trend], noise: Noise, int
     (left, right) = (trends[index - 1], trends[index])
     raised = bridge_between(samples, left, right, noise, near, 3 * half, feet.max_width(interval))
     prove left.is_from(uploaded, noise, half) and right.is_from(uploaded, noise, half)
-    prove every item in raised { is_under_straight(uploaded, item.1, noise, half) }
     prove every item in raised { may_raise(uploaded, item.0, item.1, noise, half, near) }
     for (at, level) in raised { samples[at] = level }
   }

@@ -238,6 +238,7 @@ fn find_tops(samples: [Count], noise: Noise) -> List<Int> {
       }
     }
 
+    // Every hill that has ended has its top.
     invariant every left in 0..at {
       every top in 0..at {
         every right in 0..at {

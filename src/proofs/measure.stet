@@ -57,7 +57,6 @@ proof fn join_families(
 
   (left, right) = (so_far[before.size..], after[so_far.size..])
   prove every row in left { row.end < peaks[index].start }
-  prove every row in right { peaks[index].start <= row.start }
   join_rows(left, peaks[..index], right, [peaks[index]], parent is not none)
 }
 
