@@ -76,7 +76,7 @@ A trace can't always tell a broad peak from a swell of the baseline, or a dip fr
 
 **A dip is bridged, as if the baseline had gone straight on.** Take the nearest stretch on each side where the trace runs straight, within the noise, for 15 seconds. A dip lies within 30 seconds of one of them, and goes below the baseline between them by more than the noise. One of their two lines has to stay above it for 3 minutes outward, which a peak's straight flank doesn't. Both lines have to miss the other stretch by less than the dip's depth. If the nearer stretch is straight for 24 seconds, it's enough that its own line does, or that it moves by less than that depth in 3 minutes. Anything else is a valley.
 - A saturated top isn't a straight stretch. That's one at the trace's highest level, if the signal is halfway down or at a valley within 90 seconds, both before the first such top and after the last.
-- A dip may still add area or make a peak if it's deep in a crowd of peaks, if there's a bend between its two stretches, or if it's so slow or shallow that 12 seconds of it are straight.
+- A dip may still add area or make a peak if it's deep in a crowd of peaks, if there's a bend between its two stretches, if one of them is a peak's straight flank and the other a curve, or if it's so slow or shallow that 12 seconds of it are straight.
 - To find a dip, a noise of 0 is read as 1, since the samples are rounded. Its bridge may then leave a peak that's a few counts high.
 - A dip that lands on a peak takes area from it, and may cut off its foot as a small peak.
 - A valley may still be bridged beside a flat top that's below the trace's highest level, or, rarely, where the straight flanks of several peaks overlap and look like a baseline. A peak may then be lost.
