@@ -64,7 +64,11 @@ fn peaks_of(seconds: F64, seed: Int, signal_at: fn(F64) -> F64) -> List<Measured
   peaks_in(samples_of(seconds, seed, signal_at))
 }
 
-fn peaks_in(take samples: List<Count>, given_noise: Noise? = none) -> List<Measured> {
+fn peaks_in(
+  take samples: List<Count>,
+  given_noise: Noise? = none,
+  interval_seconds: Interval = interval,
+) -> List<Measured> {
   standards: List<Standard> = [
     Standard { index: 800.0, time: 0.0 },
     Standard { index: 900.0, time: 10.0 },
@@ -73,7 +77,7 @@ fn peaks_in(take samples: List<Count>, given_noise: Noise? = none) -> List<Measu
   :peaks(peaks) = find(Stored {
     samples,
     standards: json.AsText(standards),
-    interval_seconds: interval,
+    interval_seconds,
     noise,
     skim_ratio: 0.1,
   }) else panic("too many peaks")
@@ -169,6 +173,50 @@ test "a clean peak has its true area however little noise the upload gives" (see
   drift = bell.height * between(edit rng, -0.2, 0.2) * F64(rng.below(2))
   slope = Baseline { corners: [(0.0, 1000.0), (600.0, 1000.0 + drift)] }
   expect_areas(clean_peaks_on(slope, [bell], rng.below(2) * rng.below(4)), :baseline, [bell.area()])
+}
+
+// ## The estimated noise
+
+// `deviation` is that of its noise, once that's been smoothed over `smoothing` seconds.
+data Detector { interval: Interval, deviation: F64, smoothing: F64 = 0.0 }
+
+// A moving average of Gaussian draws, with a deviation of 1.
+fn Detector.noise(self, edit rng: random.Rng, count: Int) -> List<F64> {
+  width = max(whole(@smoothing / @interval), 1)
+  var draws = List<F64>()
+  for _ in 0..count + width { draws.push(rng.normal()) }
+  List.filled_by(count, at => draws[at..at + width].sum() / F64(width).sqrt())
+}
+
+// The peaks of an upload that gives no noise.
+fn Detector.peaks_on(self, baseline: Baseline, bells: [Bell], seed: u64) -> List<Measured> {
+  var rng = random.new(seed), samples = List<Count>()
+  for at, noise in @noise(edit rng, whole(baseline.seconds() / @interval)) {
+    time = F64(at) * @interval
+    samples.push(whole(baseline.at(time) + bells.sum(bell => bell.at(time)) + @deviation * noise))
+  }
+
+  peaks_in(samples, interval_seconds: @interval)
+}
+
+test "nine clear peaks are stored though they're sampled every two seconds" {
+  detector = Detector { interval: 2.0, deviation: each(0.0, 10.0) }
+  bells = List.filled_by(9, index => Bell(60.0 * F64(index + 1), 4.0, 10_000.0))
+  peaks = detector.peaks_on(level(600.0), bells, u64(each(0..20)))
+  expect_areas(peaks, :baseline, List.filled(9, 100_265.0))
+}
+
+test "a detector's smoothing doesn't turn its noise into peaks" {
+  (rate, averaged) = each((80.0, 40.0), (20.0, 20.0))
+  detector = Detector { interval: 1.0 / rate, deviation: 20.0, smoothing: averaged / rate }
+  peaks = detector.peaks_on(level(600.0), [Bell(300.0, 3.0, 10_000.0)], u64(each(0..10)))
+  expect_areas(peaks, :baseline, [75_199.0])
+}
+
+test "thirty fast peaks aren't taken for noise" {
+  detector = Detector { interval: 1.0 / 80.0, deviation: 10.0 }
+  bells = List.filled_by(30, index => Bell(2.0 + 4.0 * F64(index), 0.2, 500.0))
+  expect detector.peaks_on(level(120.0), bells, u64(each(0..10))).size == 30
 }
 
 // ## Shoulders
