@@ -177,26 +177,52 @@ test "a clean peak has its true area however little noise the upload gives" (see
 
 // ## The estimated noise
 
-// `deviation` is that of its noise, once that's been smoothed over `smoothing` seconds.
-data Detector { interval: Interval, deviation: F64, smoothing: F64 = 0.0 }
+// How a detector smooths: by a moving average, by a time constant, or by a bell-shaped average.
+type Filter = boxcar | decaying | rounded
 
-// A moving average of Gaussian draws, with a deviation of 1.
+// `deviation` is that of its noise, once that's been smoothed over `smoothing` seconds.
+data Detector { interval: Interval, deviation: F64, smoothing: F64 = 0.0, filter: Filter = :boxcar }
+
+// Smoothed Gaussian draws, with a deviation of 1.
 fn Detector.noise(self, edit rng: random.Rng, count: Int) -> List<F64> {
   width = max(whole(@smoothing / @interval), 1)
   var draws = List<F64>()
   for _ in 0..count + width { draws.push(rng.normal()) }
-  List.filled_by(count, at => draws[at..at + width].sum() / F64(width).sqrt())
+
+  if @filter == :decaying {
+    kept = (-@interval / @smoothing).exp()
+    for at in 1..count {
+      draws[at] = kept * draws[at - 1] + (1.0 - kept * kept).sqrt() * draws[at]
+    }
+
+    return copy draws[..count]
+  }
+
+  weights = List.filled_by(width, at => {
+    if @filter == :boxcar { 1.0 } else { 1.0 - (tau * F64(at + 1) / F64(width + 1)).cos() }
+  })
+
+  norm = weights.sum(weight => weight * weight).sqrt()
+  List.filled_by(count, at => {
+    var sum = 0.0
+    for offset, weight in weights { sum += weight * draws[at + offset] }
+    sum / norm
+  })
 }
 
 // The peaks of an upload that gives no noise.
 fn Detector.peaks_on(self, baseline: Baseline, bells: [Bell], seed: u64) -> List<Measured> {
-  var rng = random.new(seed), samples = List<Count>()
-  for at, noise in @noise(edit rng, whole(baseline.seconds() / @interval)) {
-    time = F64(at) * @interval
-    samples.push(whole(baseline.at(time) + bells.sum(bell => bell.at(time)) + @deviation * noise))
+  var rng = random.new(seed)
+  var levels = @noise(edit rng, whole(baseline.seconds() / @interval)).map(it => @deviation * it)
+  for at in 0..levels.size { levels[at] += baseline.at(F64(at) * @interval) }
+  for bell in bells {
+    (middle, reach) = (whole(bell.center / @interval), whole(bell.room() / @interval))
+    for at in max(middle - reach, 0)..min(middle + reach + 1, levels.size) {
+      levels[at] += bell.at(F64(at) * @interval)
+    }
   }
 
-  peaks_in(samples, interval_seconds: @interval)
+  peaks_in(levels.map(it => whole(it)), interval_seconds: @interval)
 }
 
 test "nine clear peaks are stored though they're sampled every two seconds" {
@@ -218,6 +244,99 @@ test "thirty fast peaks aren't taken for noise" {
   bells = List.filled_by(30, index => Bell(2.0 + 4.0 * F64(index), 0.2, 500.0))
   expect detector.peaks_on(level(120.0), bells, u64(each(0..10))).size == 30
 }
+
+test "the shortest blank runs have no peaks under a second of smoothing" {
+  detector = Detector { interval: each(1.0 / 80.0, 0.125, 2.0), deviation: 20.0, smoothing: 1.0 }
+  blank = level(max(256.0 * detector.interval, 30.0))
+  expect detector.peaks_on(blank, [], u64(each(0..20))).is_empty()
+}
+
+// Half of the draws are at one end or the other.
+fn edgy_between(edit rng: random.Rng, low: F64, high: F64) -> F64 {
+  match rng.below(4) {
+    0 => low
+    1 => high
+    else => log_between(edit rng, low, high)
+  }
+}
+
+// Rows of bells, with quiet stretches of 30 seconds or more that make up a quarter of the run at
+// least. Each is from `lowest` to twice that high.
+fn rows_of_bells(edit rng: random.Rng, seconds: F64, width: F64, lowest: F64) -> List<Bell> {
+  quiet = edgy_between(edit rng, 30.0, 120.0)
+  busy = quiet * edgy_between(edit rng, 0.3, 3.0)
+  var bells = List<Bell>(), start = quiet
+  while start < seconds {
+    var center = start + 5.0 * width
+    while center + 5.0 * width <= min(start + busy, seconds) {
+      bells.push(Bell(center, width, lowest * between(edit rng, 1.0, 2.0)))
+      center += 7.0 * width
+    }
+
+    start += busy + quiet
+  }
+
+  bells
+}
+
+fn expect_just_what_eluted(seed: u64) {
+  var rng = random.new(seed)
+  detector = Detector {
+    interval: edgy_between(edit rng, 1.0 / 80.0, 2.0),
+    deviation: log_between(edit rng, 1.0, 300.0),
+    smoothing: edgy_between(edit rng, 0.001, 1.0),
+    filter: rng.choice(Filter.all) else panic("it has three"),
+  }
+
+  // README.md lists a run that's short beside its smoothing as a limit.
+  long_enough = detector.smoothing * if detector.filter == :rounded { 600.0 } else { 120.0 }
+  shortest = max(max(256.0 * detector.interval, 30.0), long_enough)
+  seconds = edgy_between(edit rng, shortest, max(4.0 * shortest, 900.0))
+  drift = seconds * detector.deviation * between(edit rng, -0.2, 0.2) * F64(rng.below(2))
+  baseline = Baseline { corners: [(0.0, 1000.0), (seconds, 1000.0 + drift)] }
+
+  width = log_between(edit rng, max(1.5 * detector.interval, 0.5), 8.0)
+  clearance = edgy_between(edit rng, 50.0, 5000.0)
+  bells = rows_of_bells(edit rng, seconds, width, clearance * detector.deviation)
+  peaks = detector.peaks_on(baseline, bells, seed)
+  expect peaks.size == bells.size
+  for index, peak in peaks {
+    expect (peak.retention_time - bells[index].center).abs() < width
+    if clearance >= 500.0 { expect is_near(peak.area, bells[index].area()) }
+  }
+}
+
+test "at any rate and smoothing, the peaks are just those that eluted" (seed: u64) {
+  expect_just_what_eluted(seed)
+}
+
+// So slow a test only gets a few seeds of its own.
+test "the peaks are just those that eluted, for a hundred detectors" {
+  expect_just_what_eluted(u64(each(0..100)))
+}
+
+// Its only baseline is between the peaks, where a tenth of it is quiet, 32 samples at a time.
+fn expect_crowd_to_be_kept(seed: u64) {
+  var rng = random.new(seed)
+  detector = Detector {
+    interval: edgy_between(edit rng, 1.0 / 80.0, 0.1),
+    deviation: log_between(edit rng, 1.0, 100.0),
+  }
+
+  width = detector.interval * log_between(edit rng, 2.0, 100.0)
+  least_apart = (8.0 * width + 32.0 * detector.interval) / 0.9
+  apart = least_apart * edgy_between(edit rng, 1.0, 4.0)
+  (lowest, range) = (detector.deviation * edgy_between(edit rng, 50.0, 2000.0), rng.below(2) * 4)
+  var bells = List<Bell>()
+  for index in 0..30 {
+    height = lowest * between(edit rng, 1.0, 1.0 + F64(range))
+    bells.push(Bell((F64(index) + 0.5) * apart, width, height))
+  }
+
+  expect detector.peaks_on(level(30.0 * apart), bells, seed).size == 30
+}
+
+test "a fast, crowded run keeps every peak" (seed: u64) { expect_crowd_to_be_kept(seed) }
 
 // ## Shoulders
 
