@@ -2,7 +2,6 @@
 
 ## Open questions
 
-- **Should an upload have to give its `noise`?** The estimate can be far off, and the run still ends as `integrated`. Nine clear peaks a minute apart, sampled every 2 s, gave no peaks at all. One peak gave 261 under a detector's smoothing (80 samples a second, 0.5 s filter), 89 in counts that step by 100, 1,257 with a constant padding, and 50 in a noisy trace of 240 samples. Requiring it would refuse uploads that work today.
 - **Should a rider's height and tailing be measured at its highest point above the tangent?** They're measured at `apex`, the top of the raw signal, which on a steep tail comes early. A symmetric rider got a tailing of 2.22, and so matched the spec's `area >= 5000 and tailing > 1.8`. A change would make old and new runs differ.
 - **Should a peak that the trace cuts off be marked?** Its baseline ends at the last sample, however high that is. A peak whose apex was 1.5 deviations from the end got 65% of the area that the trace holds, with a `split` of `baseline`. One that's fused with a cut-off top lost 37%.
 - **Is rule 9's exception for straight flanks acceptable?** Where several overlap, their sum can be straight and level, and is then taken for the baseline beside a dip. That's about one in 2,000 drawn groups that mix tailing and fronting triangles, and the drawn test fails on them. A stricter rule left real dips on gradients unbridged.
@@ -28,7 +27,6 @@
 
 - A run keeps the ratio that its lab had at the upload. Changing it doesn't integrate old runs again.
 - A peak has to rise and then fall by more than the run's `noise`. So a shoulder with no top of its own isn't a peak, and nor is a dip or a peak whose top the trace cuts off.
-- If an upload gives no `noise`, it's estimated from the quietest tenth of the trace, leaving out saturated tops, and is 0 for a trace of under 256 samples. Give it unless a tenth of the trace is quiet baseline, 32 samples at a time. Give it too if the trace is smoothed, is padded with a constant, or moves in steps that are larger than its noise.
 - Peaks are found and measured with the dips bridged, so a peak that stays below the baseline inside a dip is missed. The stored trace is as it was uploaded. To find a dip, the trace's first and last samples count as level stretches, if it has any straight one.
 - A peak whose flank the trace cuts off is measured from a line to the trace's first or last sample, and so loses area.
 - Two tops that are two samples apart are one peak, since there's no room to split them. A flat top's apex is its middle.

@@ -51,7 +51,21 @@ Once it's listening, set up a lab, upload a run, and save a filter:
 
 A list has `items`, and `next` if there are more. It takes `?limit=` (1,000 at most), and `?after=` with the previous page's `next`.
 
-An upload has `column`, `interval` (seconds between samples), `samples` (3 to 1,000,000 whole detector counts, within ±10¹²) and `standards` (2 to 1,000, each an `index` and a `time` in seconds). It may have a `name`, and `noise`, the detector's peak-to-peak noise in counts. Give that if you know it, since NOTES.md lists traces that the estimate gets badly wrong.
+An upload has `column`, `interval` (seconds between samples), `samples` (3 to 1,000,000 whole detector counts, within ±10¹²) and `standards` (2 to 1,000, each an `index` and a `time` in seconds). It may have a `name`, and `noise`, the detector's peak-to-peak noise in counts. One that's given is used as it is.
+
+## The estimated noise
+
+**If an upload gives no `noise`, it's four times the spread of the trace's quietest tenth,** plus 4 for rounding. The spread is a window's range, apart from any steady drift, and saturated tops are left out.
+
+The windows start at 32 samples, or 15 seconds if that's less, and 8 samples at least. They double for as long as that widens the spread by a quarter, up to 15 seconds or 32 samples, whichever is more. If a doubling more than doubles the spread, they've run into peaks, and the first size is used. The exception is a window of up to 4 seconds that goes as far below its mean as above it, as smoothed noise does.
+
+That serves traces of 256 samples or more, from 80 samples a second to one every 2 seconds, with up to a second of smoothing, if a quarter of the trace is quiet baseline in stretches of 30 seconds. With no smoothing, it's enough that a tenth is quiet, 32 samples at a time, as in a fast, crowded run.
+
+Otherwise, or in any of these cases, give the `noise`. The run ends as `integrated` even if the estimate is wrong.
+- A trace of under 256 samples gets a noise of 0, so every wobble is a peak.
+- Padding with a constant, or counts that move in steps larger than their noise, make the estimate too low, and noise is stored as peaks.
+- So may a run that's short beside its smoothing: under 120 times as long, or 600 times for a bell-shaped filter such as a Gaussian. At 80 samples a second, a blank run of 30 seconds had false peaks 1 time in 500 under a moving average of a second, and 4 times in 10 under a bell-shaped one.
+- In a crowded run, peaks that are under about 50 standard deviations of the noise high may be taken for smoothed noise, and lost. With no quiet tenth, so may taller ones.
 
 ## Peak or baseline
 
@@ -126,6 +140,7 @@ A run whose peaks are refused is tried again, and ends as `gave_up`.
 - The rules under "Peak or baseline", on synthetic traces of ten samples a second, with and without noise. Drawn gradients, dips and shoulders that keep to those limits have to give the true areas within 3%. In a long search, about one drawn run in 60,000 didn't, as a bend of its baseline was stored as a peak. NOTES.md has that as an open question.
 - That a fused group on a level baseline keeps every top, and its area within 3%. The drawn groups have up to 30 peaks, each under 90 seconds wide, with no noise or with a deviation of 10. Their tops go down to 10 times the noise, or 15 times for the area.
 - That the same goes for groups that saturate the detector, or whose peaks are triangles. About one in 2,000 of those that mix tailing and fronting triangles has a valley bridged, which NOTES.md has as an open question.
+- That with an estimated noise, the peaks are just those that eluted, on drawn detectors of any rate and smoothing that it serves, and on crowded runs. The drawn peaks go down to 50 standard deviations of the noise, or 500 for the area.
 - That saturation doesn't lower the estimated noise, and that a clean trace keeps its areas when its upload gives a noise of 0 to 3.
 - That a run is stored with its trace's number of samples and its lab's ratio, and that each value goes in its own column.
 - That an unknown name is refused with its position, on examples and drawn filters.

@@ -196,6 +196,17 @@ test "an upload may say what its noise is" {
   })
 }
 
+test "an upload's noise is estimated for its own interval" {
+  with_server(() => {
+    lab = add_lab()
+    minute: List<Int> = List.filled(25, 0) + [1000, 6000, 9000, 6000, 1000]
+    samples = List.filled_by(295, at => minute[at % 30])
+    body = run_body(samples).replace(`"interval":0.5`, `"interval":2`)
+    run = lab.wait_for(lab.instrument.post("/runs", body).int_at("id"))
+    expect run.int_at("noise") == 4 and run.int_at("peak_count") == 9
+  })
+}
+
 test "runs that are uploaded at once, while the ratio changes, each follow their own" {
   with_server(() => {
     lab = add_lab()

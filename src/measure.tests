@@ -66,8 +66,12 @@ test "noisy Gaussians on a curved baseline come out near their true areas" {
     samples.push(level + rng.below(60) + rng.below(60) + rng.below(60))
   }
 
-  found =
-    measured(samples, Method { noise: signal.estimate_noise(samples), skim_ratio: 0.1, max_width })
+  found = measured(samples, Method {
+    noise: signal.estimate_noise(samples, 0.1),
+    skim_ratio: 0.1,
+    max_width,
+  })
+
   expect found.map(peak => peak.split) == [:baseline, :drop, :drop, :baseline]
   for peak in found {
     expect (peak.area / (height * width * tau.sqrt()) - 1.0).abs() < 0.02

@@ -79,7 +79,7 @@ fn upload(member: Member, edit tx: Tx, new: Upload) -> Accepted<Run> {
     "must be two or more, whose indexes rise with their times",
   )
 
-  noise = new.noise else signal.estimate_noise(new.samples)
+  noise = new.noise else signal.estimate_noise(new.samples, new.interval)
   skim_ratio = labs.show_lab(member, edit tx).skim_ratio
   run = row.required(tx.execute_one<Run>("""
     insert into {runs} (name, column_name, interval_seconds, sample_count, noise, skim_ratio)

@@ -69,29 +69,80 @@ pub fn samples_in(seconds: F64, interval: F64) -> Int {
   max((seconds / interval).round().to_int() else panic("an interval is a microsecond at least"), 16)
 }
 
-const noise_window = 32
-const min_noise_windows = 8
+// A shorter trace may have no quiet part to tell noise from peaks by, so it's taken to be clean.
+const min_noisy_samples = 256
 
-// Estimates the peak-to-peak noise from the quietest tenth of the trace. A short trace may have no
-// quiet part to tell noise from peaks by, so it's taken to be clean.
-pub fn estimate_noise(samples: [Count]) -> Noise {
-  windows = samples.size / noise_window
-  if windows < min_noise_windows { return 0 }
+// A window this long fits in a quiet stretch of 30 seconds, with room to spare.
+const window_seconds = 15.0
 
-  // A saturated detector shows no noise, but a trace that begins at its highest is just clean.
-  highest = samples.max() else panic("it has windows")
-  var spreads = List<Int>()
-  for from in 0..windows * noise_window by noise_window {
-    is_at_highest = samples[from..from + noise_window].all(sample => sample == highest)
-    if is_at_highest and samples[0] < highest { continue }
-    spreads.push(spread(samples, from, from + noise_window - 1))
+// In a longer window than this, a second of smoothing can't explain a leap in the spread.
+const leap_seconds = 4.0
+
+// Estimates the peak-to-peak noise from the quietest tenth of the trace. Smoothed noise only shows
+// its size in a long window, but in a crowded run only a short one fits between the peaks. So the
+// window starts short, and doubles for as long as it finds more noise.
+pub fn estimate_noise(samples: [Count], interval: F64) -> Noise {
+  if samples.size < min_noisy_samples { return 0 }
+
+  fitting = (window_seconds / interval).to_int_clamped(8, samples.size / 4)
+  var size = min(fitting, 32)
+  shortest = Quiet(samples, size)
+  var quiet = shortest
+  while 2 * size <= max(fitting, 32) {
+    size *= 2
+    longer = Quiet(samples, size)
+
+    // Rounding holds a small spread at about a count, and may add a count to a leap.
+    if quiet.spread >= 2.0 and longer.spread < 1.25 * quiet.spread { break }
+
+    is_leap = longer.spread > 2.0 * quiet.spread + 1.0
+    if is_leap and (longer.is_lopsided or F64(size) * interval > leap_seconds) {
+      return shortest.noise()
+    }
+
+    quiet = longer
   }
 
-  spreads.sort()
+  quiet.noise()
+}
 
-  // A quiet window spans about 3.3 standard deviations, and a million samples about 10. The extra
-  // count covers the detector's rounding.
-  4 * (spreads[spreads.size / 10] + 1)
+// The quietest tenth of a trace's windows of one size. `spread` is the widest of theirs.
+data Quiet { spread: F64, is_lopsided: Bool }
+
+fn Quiet.new(samples: [Count], size: Int) -> Quiet {
+  // A saturated detector shows no noise, but a trace that begins at its highest is just clean.
+  highest = samples.max() else panic("it has windows")
+  var windows = List<(F64, Int)>()
+  for from in 0..=samples.size - size by size / 4 {
+    is_at_highest = samples[from..from + size].all(sample => sample == highest)
+    if is_at_highest and samples[0] < highest { continue }
+    windows.push((F64(scaled_spread(samples, from, from + size - 1)) / F64(size - 1), from))
+  }
+
+  windows.sort_by(((width, _)) => width)
+  windows.truncate(windows.size / 10 + 1)
+  Quiet {
+    spread: windows[windows.size - 1].0,
+    is_lopsided: are_lopsided(windows.map(((_, from)) => samples[from..from + size])),
+  }
+}
+
+// A quiet window spans about 3.3 standard deviations, and a million samples about 10. The extra
+// count covers the detector's rounding.
+fn Quiet.noise(self) -> Noise {
+  4 * ((@spread.floor().to_int() else panic("it's within the samples' range")) + 1)
+}
+
+// Noise goes as far below its mean as above it, within a tenth of its range, and peaks don't.
+fn are_lopsided(windows: [[Count]]) -> Bool {
+  var above = 0.0, below = 0.0
+  for window in windows {
+    mean = F64(window.sum()) / F64(window.size)
+    above += F64(window.max() else panic("it has samples")) - mean
+    below += mean - F64(window.min() else panic("it has samples"))
+  }
+
+  (above - below).abs() > 0.1 * (above + below)
 }
 
 // No sample from `from` to `to` is off the line that joins those two by more than the noise, in
@@ -109,6 +160,11 @@ pub fn spread(samples: [Count], from: Int, to: Int) -> Int {
     if result <= noise { is_straight(samples, from, to, noise) }
   }
 
+  scaled_spread(samples, from, to) / (to - from)
+}
+
+// The same, times the distance from `from` to `to`, so that it isn't rounded.
+fn scaled_spread(samples: [Count], from: Int, to: Int) -> Int {
   chord = Line.through(samples, from, to)
   var lowest = 0, highest = 0
   for at in chord.from..chord.to {
@@ -119,7 +175,7 @@ pub fn spread(samples: [Count], from: Int, to: Int) -> Int {
     highest = max(highest, height)
   }
 
-  (highest - lowest) / chord.length()
+  highest - lowest
 }
 
 // Two peaks each need a sample of their own between their apexes, one to end on and one to start

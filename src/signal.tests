@@ -1,4 +1,5 @@
 import random
+import ./measure
 
 expect find_apexes([0, 5, 9, 5, 0, 3, 0], 0) == [2, 5]
 expect find_apexes([0, 5, 9, 5, 0, 3, 0], 3) == [2]
@@ -34,12 +35,21 @@ test "the estimated noise hides a drifting baseline's wobble, and not a small pe
 
   for at in 9_990..=10_010 { samples[at] += 100 * (10 - (at - 10_000).abs()) }
 
-  apexes = find_apexes(samples, estimate_noise(samples))
+  apexes = find_apexes(samples, estimate_noise(samples, 0.1))
   expect apexes.size == 1 and (apexes[0] - 10_000).abs() <= 1
 }
 
-expect estimate_noise([0, 0, 10, 50, 10, 0, 0]) == 0
-expect estimate_noise(List.filled(256, Count(7))) == 4
+expect estimate_noise([0, 0, 10, 50, 10, 0, 0], 0.1) == 0
+expect estimate_noise(List.filled(256, Count(7)), 0.1) == 4
+
+test "any trace has an estimate, at any interval" (
+  levels: List<Count>,
+  hold: u8,
+  interval: measure.Interval,
+) {
+  samples = levels.flat_map(level => List.filled(Int(hold), level))
+  expect (estimate_noise(samples, interval) == 0) == (samples.size < 256)
+}
 
 test "the string is never above a sample" (first: Count, rest: List<Count>) {
   samples = [first] + rest

@@ -73,7 +73,7 @@ fn peaks_in(
     Standard { index: 800.0, time: 0.0 },
     Standard { index: 900.0, time: 10.0 },
   ]
-  noise = given_noise else signal.estimate_noise(samples)
+  noise = given_noise else signal.estimate_noise(samples, interval_seconds)
   :peaks(peaks) = find(Stored {
     samples,
     standards: json.AsText(standards),
@@ -768,7 +768,7 @@ test "a valley isn't a dip under the line of two flanks that overlap" {
 
   samples = saturated(1000.0, bells, 1e9, each(0, 1))
   var bridged = copy samples
-  dips.bridge(edit bridged, signal.estimate_noise(samples), interval)
+  dips.bridge(edit bridged, signal.estimate_noise(samples, interval), interval)
   expect bridged.sum() == samples.sum()
 }
 
@@ -797,7 +797,7 @@ fn expect_group_to_be_kept(edit rng: random.Rng, bells: [Bell], ceiling: F64) {
   seconds = bells[bells.size - 1].center + 400.0
   samples = saturated(seconds, bells, ceiling, rng.below(2) * rng.below(1000))
   var bridged = copy samples
-  dips.bridge(edit bridged, signal.estimate_noise(samples), interval)
+  dips.bridge(edit bridged, signal.estimate_noise(samples, interval), interval)
   expect bridged.sum() == samples.sum()
 
   true_area = F64(saturated(seconds, bells, ceiling, 0).sum(sample => sample - 1000)) * interval
@@ -957,7 +957,7 @@ test "nothing is bridged among noisy peaks on a level baseline" (seed: u64) {
   })
 
   var bridged = copy samples
-  dips.bridge(edit bridged, signal.estimate_noise(samples), interval)
+  dips.bridge(edit bridged, signal.estimate_noise(samples, interval), interval)
   expect bridged.sum() == samples.sum()  // A bridge only raises samples.
 }
 
