@@ -452,6 +452,30 @@ test "a saved filter finds its own lab's peaks, and more of them as runs arrive"
   })
 }
 
+test "a symmetric rider on a steep tail isn't found as a tailing peak" {
+  samples = List.filled_by(6000, at => {
+    time = F64(at) / 10.0
+    past = time - 100.0
+    fall = if past <= 0.0 { 0.5 * (past / 2.0).powi(2) } else { past / 10.0 }
+    level = 1e6 * (-fall).exp() + 20_000.0 * (-0.5 * ((time - 130.0) / 2.0).powi(2)).exp()
+    1000 + (level.round().to_int() else panic("it's finite"))
+  })
+
+  with_server(() => {
+    lab = add_lab()
+    body = run_body(samples).replace(`"interval":0.5`, `"interval":0.1,"noise":4`)
+    _ = lab.wait_for(lab.instrument.post("/runs", body).int_at("id"))
+    peaks = lab.analyst.get("/runs/1/peaks")
+    rider = ["start", "apex", "end", "area", "height", "tailing"].map(
+      name => peaks.json_at("items.1.{name}")
+    )
+    expect rider == ["1280", "1283", "1340", "29376.85", "9281.05", "1.185326"]
+
+    path = "/filters/{lab.save("area >= 5000 and tailing > 1.8").int_at("id")}/peaks"
+    expect peaks_in(lab.analyst.get(path)) == ["1.1"]
+  })
+}
+
 test "sorted pages have each match once, with ties and with a run that arrives meanwhile" {
   with_server(() => {
     lab = add_lab()

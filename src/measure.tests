@@ -43,6 +43,23 @@ test "a rider is measured from its tangent, and its parent keeps what's under th
   expect parent.tailing == rounded((1.9 + 2.5) / (2.0 * 1.9))
 }
 
+test "a rider on a steep tail is measured where it's highest above its tangent" {
+  [parent, rider] = measured([0, 10_000, 4000, 900, 910, 900, 600, 100, 0], clean) else panic("two")
+  expect (rider.start, rider.apex, rider.end) == (3, 4, 7) and rider.retention_time == 4.0
+  expect (rider.area, rider.height, rider.tailing) == (910.0, 400.0, 1.0075)
+  expect (parent.area, parent.height, parent.tailing) == (16_500.0, 10_000.0, 2.605263)
+}
+
+test "a rider that's as high at two samples is measured at the one nearer its apex" {
+  samples: List<Count> = [0, 10_000, 4000, 900, 910, 900, 700, 100, 0]
+  [_, on_tail] = measured(samples, clean) else panic("two")
+  expect (on_tail.height, on_tail.tailing) == (400.0, 1.011875)
+
+  [on_front, _] = measured(samples.reversed(), clean) else panic("two")
+  expect (on_front.start, on_front.apex, on_front.end) == (1, 4, 5)
+  expect (on_front.height, on_front.tailing) == (400.0, 0.9884)
+}
+
 test "a drop gives each side its own samples, and ends the width there" {
   [left, right] = measured([0, 100, 60, 40, 50, 80, 0], clean) else panic("two")
   expect left.split == :drop and right.split == :drop and left.area == 200.0 and right.area == 130.0
