@@ -3,7 +3,7 @@ import json { Json }
 import sql { Row }
 import ./integrate { Peak, are_apart_within, has_apex }
 import ./retention { Ladder }
-import ./signal { Count }
+import ./signal { Count, height_above }
 
 part proofs/measure
 
@@ -149,6 +149,10 @@ fn measure(trace: Trace, peak: Peak, number: Int, parent: Int?) -> Measured {
   claim result.start < result.apex < result.end
   claim describes(result, peak, parent is not none)
   claim result.number == number and result.parent == parent
+  claim any at in peak.start + 1..peak.end {
+    (if parent is none { at == peak.apex } else { is_highest(trace.samples, peak, at) })
+      and identical(result.height, rounded(profile(trace.samples, peak)[at - peak.start]))
+  }
 
   heights = profile(trace.samples, peak)
   top = peak.apex - peak.start
@@ -167,6 +171,29 @@ fn measure(trace: Trace, peak: Peak, number: Int, parent: Int?) -> Measured {
     height: rounded(heights[top]),
     tailing: rounded(tailing_factor(heights, top)),
   }
+}
+
+// No sample inside the peak is higher, and of those that are as high, none is nearer to its apex,
+// or as near and earlier.
+spec fn is_highest(samples: [Count], peak: Peak, top: Int) -> Bool {
+  every at in peak.start + 1..peak.end {
+    (height, per) = own_height(samples, peak, at)
+    (top_height, top_per) = own_height(samples, peak, top)
+    (distance, top_distance) = ((at - peak.apex).abs(), (top - peak.apex).abs())
+    height * top_per <= top_height * per
+      and if height * top_per == top_height * per {
+        top_distance < distance or (top_distance == distance and top <= at)
+      }
+  }
+}
+
+// How far a sample is above the peak's baseline, leaving out its riders, and times that baseline's
+// length. It's a numerator and a denominator.
+spec fn own_height(samples: [Count], peak: Peak, at: Int) -> (Int, Int) {
+  whole = height_above(peak.baseline, samples, at)
+  rider = peak.riders.first_where(rider => rider.start <= at <= rider.end) else return (whole, 1)
+  (length, per) = (peak.baseline.to - peak.baseline.from, rider.baseline.to - rider.baseline.from)
+  (whole * per - height_above(rider.baseline, samples, at) * length, per)
 }
 
 // The peak's own height at each of its samples. Under a rider, it only reaches the tangent.

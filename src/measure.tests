@@ -3,6 +3,7 @@ import random
 import ./feet
 import ./integrate { Method }
 import ./retention { Standard }
+import ./signal { Line }
 import ./skim { SkimRatio }
 
 fn measured(samples: [Count], method: Method, interval: Interval = 1.0) -> List<Measured> {
@@ -163,4 +164,58 @@ test "skimming only moves area between peaks" (
   skimmed = measured(samples, Method { noise, skim_ratio, max_width }).sum(peak => peak.area)
   dropped = measured(samples, Method { noise, skim_ratio: 0, max_width }).sum(peak => peak.area)
   expect (skimmed - dropped).abs() < 0.001
+}
+
+// ## Where a peak is measured
+
+fn level_of(line: Line, at: Int) -> i128 {
+  i128(line.from_level) * (line.to - at) + i128(line.to_level) * (at - line.from)
+}
+
+// A numerator and a denominator. Under one of its own riders, a peak ends at the tangent.
+fn model_height(samples: [Count], peak: Peak, at: Int) -> (i128, i128) {
+  (level, per) = match peak.riders.first_where(rider => rider.start <= at <= rider.end) {
+    some(rider) => (level_of(rider.baseline, at), i128(rider.baseline.length()))
+    none => (i128(samples[at]), i128(1))
+  }
+
+  (level * peak.baseline.length() - level_of(peak.baseline, at) * per, per * peak.baseline.length())
+}
+
+fn model_top(samples: [Count], rider: Peak) -> Int {
+  inside = List.filled_by(rider.end - rider.start - 1, index => rider.start + 1 + index)
+  highest = inside.filter(at => {
+    (height, per) = model_height(samples, rider, at)
+    inside.all(other => {
+      (other_height, other_per) = model_height(samples, rider, other)
+      other_height * per <= height * other_per
+    })
+  })
+
+  highest.min_by(at => ((at - rider.apex).abs(), at)) else panic("one is highest")
+}
+
+fn expect_tops(samples: [Count], peaks: [Peak], rows: [Measured]) {
+  for peak in peaks {
+    row = rows.first_where(row => row.apex == peak.apex) else panic("each peak has a row")
+    top = if row.split == :skim { model_top(samples, peak) } else { peak.apex }
+    (height, per) = model_height(samples, peak, top)
+    expect (row.height - F64(height) / F64(per)).abs() <= 1e-6 + row.height * 1e-12
+    expect row.tailing == rounded(tailing_factor(profile(samples, peak), top - peak.start))
+    expect_tops(samples, peak.riders, rows)
+  }
+}
+
+// Few levels make ties, and a walk makes riders on riders. A slope moves them off their apexes.
+test "a rider is measured where it's highest, and any other peak at its apex" (seed: u64) {
+  var rng = random.new(seed), samples = List<Count>(), level = 0
+  (stride, scale) = (1 + rng.below(8), if rng.chance(0.8) { 1 } else { 999_999_937 })
+  slope = rng.between(-stride, stride)
+  for _ in 0..60 {
+    level += slope + rng.between(-2 * stride, 2 * stride) - level / 50
+    samples.push(level * scale)
+  }
+
+  method = Method { noise: 0, skim_ratio: if rng.chance(0.5) { 1 } else { 0.5 }, max_width }
+  expect_tops(samples, integrate.find_peaks(samples, method), measured(samples, method))
 }
