@@ -2,7 +2,6 @@
 
 ## Open questions
 
-- **Should a rider's height and tailing be measured at its highest point above the tangent?** They're measured at `apex`, the top of the raw signal, which on a steep tail comes early. A symmetric rider got a tailing of 2.22, and so matched the spec's `area >= 5000 and tailing > 1.8`. A change would make old and new runs differ.
 - **Should a peak that the trace cuts off be marked?** Its baseline ends at the last sample, however high that is. A peak whose apex was 1.5 deviations from the end got 65% of the area that the trace holds, with a `split` of `baseline`. One that's fused with a cut-off top lost 37%.
 - **Is rule 9's exception for straight flanks acceptable?** Where several overlap, their sum can be straight and level, and is then taken for the baseline beside a dip. That's about one in 2,000 drawn groups that mix tailing and fronting triangles, and the drawn test fails on them. A stricter rule left real dips on gradients unbridged.
 - **Do labs need limits on what they cost each other?** Nothing limits how much one stores. At a ratio of 1, a contrived trace of 49,000 nested riders used ten tries of a minute each before `gave_up`, and one lab's runs may hold three of the four workers.
@@ -22,6 +21,7 @@
 7. Nobody sees or changes another lab's runs, or another analyst's filters.
 8. A peak that stands clear of its neighbors has the same area, within a few percent, whether the baseline is level, follows a gradient or has a dip beside it, within the limits that README.md gives.
 9. On a level baseline with no dip, fused peaks that are each under 90 s wide at half their height are all stored, if each has a top that clears the noise, and is at least 10 times as high as the noise. If each is at least 15 times as high, their areas add up to the group's, within a few percent. For those two limits, a noise of under 8 counts is taken as 8. That goes for saturated peaks too, but not where README.md says that a valley may still be bridged.
+10. A skimmed peak's height is its greatest above its own baseline, leaving out its own riders, strictly between its start and its end.
 
 ## Other rules
 
@@ -31,7 +31,7 @@
 - A peak whose flank the trace cuts off is measured from a line to the trace's first or last sample, and so loses area.
 - Two tops that are two samples apart are one peak, since there's no room to split them. A flat top's apex is its middle.
 - Peaks are fused if the signal between them stays above the baseline by more than a quarter of the noise, and by a count at least. The baseline is a straight line under each group of fused peaks.
-- For the ratio, both apexes are measured from the baseline that the fused pair shares, so the smaller includes the tail that it stands on. Its stored `height` is from its tangent, and so is less. That and its `tailing` are measured at its apex, though it may be further above the tangent elsewhere.
+- For the ratio, both apexes are measured from the baseline that the fused pair shares, so the smaller includes the tail that it stands on. Its stored `height` is from its tangent.
 - A smaller peak that comes first is skimmed off the larger one's front.
 - When three or more peaks are fused, a skimmed peak counts as part of its parent, which is then paired with the next peak along. So a small peak between two large ones is skimmed off just one, and those two are split by a drop. It goes to the side of its higher valley if the ratio allows either, and on a tie to the tail. Riders that are fused with each other are split by the same rule, measured from their tangent.
 - At a drop, the valley's sample goes to the earlier peak, unless the later one's apex comes right after it.

@@ -98,6 +98,7 @@ A trace can't always tell a broad peak from a swell of the baseline, or a dip fr
 ## Filters
 
 - **A peak's columns** are `retention_index`, `retention_time` (seconds), `area` (count-seconds), `height`, `tailing` (USP, at 5% of the height), `start`, `apex` and `end` (sample positions from 0, with both ends included), `split` (`baseline`, `drop` or `skim`), `run_id`, `number` (from 1, in order of apex) and `parent` (the number of the peak that it's skimmed off).
+- **A skimmed peak's `height`** is its greatest above its tangent, which on a steep flank isn't at its `apex`. Its `tailing` is measured from that sample. On a tie, that's the one nearest its apex, and then the earlier. Any other peak is measured at its apex. So were the riders of older runs, since a stored run keeps its noise and its peaks. Upload one again to have it measured as it would be now.
 - **A run's columns** follow `run.`, and are `id`, `name`, `column`, `interval`, `sample_count`, `noise`, `skim_ratio`, `uploaded_at`, `status`, `peak_count` and `failure`.
 - **Compare** with `=`, `!=`, `<`, `<=`, `>`, `>=`, `in (…)`, `contains`, `starts_with`, `like` or `= null`, and combine with `and`, `or`, `not` and brackets. Texts go in quotes, and dates such as `2027-01-07` don't.
 
@@ -117,6 +118,9 @@ Of the rows that are handed to the database, for any trace whose integration fin
 - The answer is `too_many_peaks` just when there are over 50,000. Storing that as the run's `failure` is only tested.
 
 Those are about the trace with its dips bridged. A bridge keeps the trace's length, and never lowers a sample. It only raises one that's within about 36 seconds of a straight stretch or an end of the trace, and no higher than the highest sample of those. That would still let it fill a valley and bury a peak, so it's only tested that it doesn't. As above, these times are longer where they'd be under 16 samples.
+
+Of the function that measures a peak:
+- A skimmed peak's height is taken at the sample inside it where it's highest above its own baseline, leaving out its own riders, with ties settled as above. The comparison is exact. Any other peak's is taken at its apex. The number that's worked out for that sample, and that the tailing is measured from it too, are only tested.
 
 Of the server:
 - An upload that's accepted has queued a job for its lab. That the job names the right run is only tested. The job integrates the trace that it loads, under the noise and the ratio that it loads with it, and inserts just the rows that it found, once in each transaction.

@@ -308,6 +308,25 @@ test "a database from before the rules on stored peaks gets them, and keeps its 
   })
 }
 
+test "a stored run keeps its noise, and a rider that was measured at its apex" {
+  old_rows: Sql = """
+    insert into lab values (100, 'old', 0.1);
+    insert into account values (100, 100, 'ann', 'analyst');
+    insert into run (id, lab_id, column_name, interval_seconds, sample_count, noise, skim_ratio,
+        status, peak_count)
+      values (100, 100, 'C18', 1, 9, 8, 0.1, 'integrated', 2);
+    insert into peak values (100, 100, 1, null, 'baseline', 0, 1, 8, 1, 800, 16500, 10000, 2.605263),
+      (100, 100, 2, 1, 'skim', 3, 4, 7, 4, 950, 910, 210, 2.060526)
+    """
+  test_db.run(main, database.Migrations.steps[..8], inserts: [old_rows], () => {
+    _ = add_lab().add_run(rider_trace)
+    ann = with_token("ann", admin().post("/accounts/100/token", "").text_at("token"))
+    expect ann.get("/runs/100").int_at("noise") == 8
+    peaks = ann.get("/runs/100/peaks")
+    expect peaks.int_at("items.1.height") == 210 and peaks.json_at("items.1.tailing") == "2.060526"
+  })
+}
+
 // ## Saved filters
 
 const spec_filter: Str = `area >= 5000 and tailing > 1.8 and run.column = "C18-B"`

@@ -155,7 +155,7 @@ fn measure(trace: Trace, peak: Peak, number: Int, parent: Int?) -> Measured {
   }
 
   heights = profile(trace.samples, peak)
-  top = peak.apex - peak.start
+  top = (if parent is none { peak.apex } else { highest_sample(trace.samples, peak) }) - peak.start
   time = F64(peak.apex) * trace.interval
   Measured {
     number,
@@ -173,18 +173,61 @@ fn measure(trace: Trace, peak: Peak, number: Int, parent: Int?) -> Measured {
   }
 }
 
-// No sample inside the peak is higher, and of those that are as high, none is nearer to its apex,
-// or as near and earlier.
-spec fn is_highest(samples: [Count], peak: Peak, top: Int) -> Bool {
-  every at in peak.start + 1..peak.end {
-    (height, per) = own_height(samples, peak, at)
-    (top_height, top_per) = own_height(samples, peak, top)
-    (distance, top_distance) = ((at - peak.apex).abs(), (top - peak.apex).abs())
-    height * top_per <= top_height * per
-      and if height * top_per == top_height * per {
-        top_distance < distance or (top_distance == distance and top <= at)
+// On a steep flank, a rider's apex isn't where it's furthest above its tangent.
+fn highest_sample(samples: [Count], peak: Peak) -> Int {
+  claim peak.start < result < peak.end and is_highest(samples, peak, result)
+
+  var top = peak.apex, greatest = exact_height(samples, peak, top)
+  for at in peak.start + 1..peak.end {
+    invariant peak.start < top < peak.end and (top < at or top == peak.apex)
+    invariant (greatest.scaled, greatest.per) == own_height(samples, peak, top)
+    invariant every done in peak.start + 1..at { outranks(samples, peak, top, done) }
+
+    height = exact_height(samples, peak, at)
+    excess = height.scaled * greatest.per - greatest.scaled * height.per
+    if excess > 0 or (excess == 0 and (at - peak.apex).abs() < (top - peak.apex).abs()) {
+      prove every done in peak.start + 1..at { outranks(samples, peak, at, done) } by {
+        chain_ranks(samples, peak, at, top, done)
       }
+
+      (top, greatest) = (at, height)
+    }
   }
+
+  top
+}
+
+// A fraction, since floats would miss a tie under one of the peak's own riders.
+data ExactHeight { scaled: i128, per: Int } where per > 0
+
+fn exact_height(samples: [Count], peak: Peak, at: Int) -> ExactHeight {
+  claim (result.scaled, result.per) == own_height(samples, peak, at)
+
+  whole = i128(peak.baseline.scaled_height(samples, at))
+  next = peak.riders.partition_point(rider => rider.end < at)
+  if peak.riders.get(next) is some(rider) and rider.start <= at {
+    per = rider.baseline.length()
+    skimmed = i128(rider.baseline.scaled_height(samples, at))
+    return ExactHeight { scaled: whole * per - skimmed * peak.baseline.length(), per }
+  }
+
+  ExactHeight { scaled: whole, per: 1 }
+}
+
+spec fn is_highest(samples: [Count], peak: Peak, top: Int) -> Bool {
+  every at in peak.start + 1..peak.end { outranks(samples, peak, top, at) }
+}
+
+// The peak is no higher at `at`. If it's as high, `top` is nearer its apex, or as near and no
+// later.
+spec fn outranks(samples: [Count], peak: Peak, top: Int, at: Int) -> Bool {
+  (height, per) = own_height(samples, peak, at)
+  (top_height, top_per) = own_height(samples, peak, top)
+  (distance, top_distance) = ((at - peak.apex).abs(), (top - peak.apex).abs())
+  height * top_per <= top_height * per
+    and if height * top_per == top_height * per {
+      top_distance < distance or (top_distance == distance and top <= at)
+    }
 }
 
 // How far a sample is above the peak's baseline, leaving out its riders, and times that baseline's
