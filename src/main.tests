@@ -451,6 +451,13 @@ fn peaks_in(page: Reply) -> List<Text> {
   })
 }
 
+fn areas_in(page: Reply) -> List<Int> {
+  List.filled_by(page.int_at("items.size"), i => page.int_at("items.{i}.area"))
+}
+
+const wrong_order: Str =
+  `{"error":"after has to be the value of next from an earlier page in this order"}`
+
 test "a saved filter finds its own lab's peaks, and more of them as runs arrive" {
   with_server(() => {
     (lab, other) = (add_lab(), add_lab("other"))
@@ -510,6 +517,26 @@ test "sorted pages have each match once, with ties and with a run that arrives m
 
     for bad in ["sort=width", "sort=lab_id", "sort=run", "sort=,", "after=x", "limit=0"] {
       expect lab.analyst.get("{path}?{bad}").status() == 400
+    }
+  })
+}
+
+test "a page's next is refused once a key's direction has changed" {
+  with_server(() => {
+    lab = add_lab()
+    body = run_body([0, 0, 100, 0, 0, 200, 0, 0, 300, 0, 0, 400, 0, 0])
+      .replace(`"interval":0.5`, `"interval":1`)
+    _ = lab.wait_for(lab.instrument.post("/runs", body).int_at("id"))
+    path = "/filters/{lab.save("true").int_at("id")}/peaks"
+    for (given, reversed) in [("area", "-area"), ("split,area", "-split,area")] {
+      first = lab.analyst.get("{path}?sort={given}&limit=2")
+      after = "{path}?after={first.text_at("next")}"
+      expect areas_in(first) == [100, 200]
+      expect areas_in(lab.analyst.get("{after}&sort={given}")) == [300, 400]
+      for changed in ["height", reversed] {
+        refused = lab.analyst.get("{after}&sort={changed}")
+        expect refused.status() == 400 and refused.body == wrong_order
+      }
     }
   })
 }
