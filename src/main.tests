@@ -541,6 +541,58 @@ test "a page's next is refused once a key's direction has changed" {
   })
 }
 
+// Every order of up to two of these keys, and a few that repeat a key or spell out the ties.
+fn some_sorts() -> List<Text> {
+  var sorts: List<Text> = [
+    "", "run_id,number", "run_id,-number", "area,-split,area", "area,-split,area,run_id",
+    "area,area,-split,-split", "area,split,-run_id,-number",
+  ]
+
+  keys = ["area", "-area", "split", "-split", "run_id", "-run_id"]
+  for first in keys {
+    sorts.push(first)
+    for second in keys {
+      if second.trim_prefix("-") != first.trim_prefix("-") { sorts.push("{first},{second}") }
+    }
+  }
+
+  sorts
+}
+
+test "under any order, a page's next gives just the rest of its matches, or is refused" {
+  set_time_limit(2m)
+  with_server(() => {
+    lab = add_lab()
+    _ = lab.add_varied_runs()
+    _ = lab.add_run(rider_trace)  // So that every key has ties.
+    path = "/filters/{lab.save("true").int_at("id")}/peaks?sort="
+    for given in some_sorts() {
+      (whole, first) = (lab.analyst.get(path + given), lab.analyst.get("{path}{given}&limit=2"))
+      for asked in some_sorts() {
+        rest = lab.analyst.get("{path}{asked}&after={first.text_at("next")}")
+        if asked != given and rest.status() == 400 {
+          expect rest.body == wrong_order
+        } else {
+          expect peaks_in(first) + peaks_in(rest) == peaks_in(whole)
+          expect asked == given or asked.replace("-", "") != given.replace("-", "")
+        }
+      }
+    }
+  })
+}
+
+test "a page's next is accepted under the same order with its ties spelled out" {
+  with_server(() => {
+    lab = add_lab()
+    _ = lab.add_run(rider_trace)
+    path = "/filters/{lab.save("true").int_at("id")}/peaks?sort="
+    for (given, asked) in [("", "run_id,number"), ("-area", "-area,-run_id")] {
+      next = lab.analyst.get("{path}{given}&limit=1").text_at("next")
+      expect peaks_in(lab.analyst.get("{path}{asked}&after={next}")) == ["1.2"]
+    }
+  })
+}
+
 // ## The database and memory agree
 
 // Returns the runs' ids. They have nulls, every kind of split, and texts that SQL treats specially.
