@@ -22,6 +22,7 @@
 8. A peak that stands clear of its neighbors has the same area, within a few percent, whether the baseline is level, follows a gradient or has a dip beside it, within the limits that README.md gives.
 9. On a level baseline with no dip, fused peaks that are each under 90 s wide at half their height are all stored, if each has a top that clears the noise, and is at least 10 times as high as the noise. If each is at least 15 times as high, their areas add up to the group's, within a few percent. For those two limits, a noise of under 8 counts is taken as 8. That goes for saturated peaks too, but not where README.md says that a valley may still be bridged.
 10. A skimmed peak's height is its greatest above its own baseline, leaving out its own riders, strictly between its start and its end.
+11. A page's `next` is accepted only under the order that gave it.
 
 ## Other rules
 

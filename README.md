@@ -49,7 +49,7 @@ Once it's listening, set up a lab, upload a run, and save a filter:
 | `GET /filters/:id/peaks.csv` | analyst | All of them as a spreadsheet, with the same `sort` |
 | `GET /filters/:id/runs/:run_id` | analyst | Each peak of one run, and whether it `matches`, worked out in memory |
 
-A list has `items`, and `next` if there are more. It takes `?limit=` (1,000 at most), and `?after=` with the previous page's `next`.
+A list has `items`, and `next` if there are more. It takes `?limit=` (1,000 at most), and `?after=` with the previous page's `next`. That gets a 400 under another order, even if only a key's direction has changed.
 
 An upload has `column`, `interval` (seconds between samples), `samples` (3 to 1,000,000 whole detector counts, within ±10¹²) and `standards` (2 to 1,000, each an `index` and a `time` in seconds). It may have a `name`, and `noise`, the detector's peak-to-peak noise in counts. One that's given is used as it is.
 
@@ -149,6 +149,7 @@ A run whose peaks are refused is tried again, and ends as `gave_up`.
 - That a run is stored with its trace's number of samples and its lab's ratio, and that each value goes in its own column.
 - That an unknown name is refused with its position, on examples and drawn filters.
 - That the database and memory find the same peaks, on each column, on odd values, on random filters and under a second collation.
+- That a page's `next` is refused under another order, on every pair of some thirty orders.
 - That an accepted run is never left waiting, under simulated crashes and lost replies.
 - That each route keeps labs, analysts and roles apart, and that no reply depends on another lab's run or another analyst's filter, apart from the id of a new one.
 - The largest inputs, on the built server (test/largest.py).

@@ -1,4 +1,5 @@
 // Runs a saved filter on the peaks that its lab has now.
+import error
 import filters { Filter }
 import json { Json }
 import server/db { Page, Tx }
@@ -34,9 +35,23 @@ fn list_matches(
   order: Order,
   paging: Paging,
 ) -> http.Response {
-  matching =
-    query.in_database(member, load_filter(member, edit tx, id), filters.parse_sort(order.sort))
-  http.json(200, matching.record_page_in(edit tx, paging.page()).json(filters.write_json))
+  filter = load_filter(member, edit tx, id)
+  keys = filters.parse_sort(order.sort)
+  matching = query.in_database(member, filter, keys)
+
+  // The library's cursor doesn't say which way its keys went, so ours begins with the order.
+  prefix = "{query.spell_out(keys)}~"
+  var wanted = paging.page()
+  if wanted.after is some(after) {
+    cursor = after.strip_prefix(prefix) else fail error.bad_request(
+      "after has to be the value of next from an earlier page in this order"
+    )
+    wanted.after = some(cursor)
+  }
+
+  var page = matching.record_page_in(edit tx, wanted)
+  page.next = page.next.map(cursor => prefix + cursor)
+  http.json(200, page.json(filters.write_json))
 }
 
 data Checked is Json { peak: Measured, matches: Bool }

@@ -85,6 +85,8 @@ pub fn unknown_column(failure: error.Error) -> (Text, Int)? {
 
 // ## In the database
 
+const peak_key: List<Text> = ["run_id", "number"]
+
 // Fails with 400 if the filter compares values of different kinds, or the order names no column.
 pub fn in_database(member: Member, filter: Filter, order: [Sort] = []) -> Query {
   db_query.build("peak", filter, order, name => table_for(member, name))
@@ -98,12 +100,21 @@ fn table_for(member: Member, name: Str) -> db_query.Table {
       access.peaks(member),
       fields: peak_columns(),
       rule: filters.everything(),
-      key: ["run_id", "number"],
+      key: peak_key,
       relations: [db_query.relation("run", "run_id", "run", "id")],
     )
     "run" => db_query.table(access.runs(member), fields: run_columns(), rule: filters.everything())
     else => panic("only these tables are named")
   }
+}
+
+// The whole order, such as `-area,-run_id,-number`. Ties go in the direction of the last key.
+pub fn spell_out(order: [Sort]) -> Text {
+  descending = order.last()?.descending else false
+  ties = peak_key
+    .map(name => Sort { path: [name], descending })
+    .filter(tie => not order.any(key => key.path == tie.path))
+  (order + ties).map(key => (if key.descending { "-" } else { "" }) + key.path.join(".")).join(",")
 }
 
 // ## In memory
