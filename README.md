@@ -77,13 +77,15 @@ A trace can't always tell a broad peak from a swell of the baseline, or a dip fr
 
 **A top's width ends at the valley before a peak that's fused with it,** where a drop would split them. So a group keeps every top that's not too wide by itself, however long it goes on. A peak or a group that stands on the top's flank, with the same straight line on both sides of it, neither ends its width nor adds to it. Where the trace can't tell a member of a group from a swell, the top is kept as a peak.
 - So the top of a gradient or a swell may be stored as a peak, if a peak that isn't clear cuts it to under 3 minutes. That takes a peak on a bend or a curve, a crowd with no straight baseline in it, or a dip that isn't bridged. The peaks on that gradient are then fused with it, even clear ones, and gain area.
+- Rarely, a bend is kept as a peak though the peaks near it are clear. That takes a peak about 30 seconds before a gradient's sharp top, or a dip beside a peak on a gradient. It was about one drawn run in 60,000, and a clear peak that was fused with the bend gained up to 19%.
 - A broad top that's under 10 times as high as the noise may be taken for a swell, if its flank looks straight up to a much taller neighbor.
-- A group's area may be off by more than a few percent, if one of its tops is under 15 times as high as the noise. In these two limits, read a noise of under 8 counts as 8, since the samples are rounded.
+- A group's area may be off by more than a few percent (16% has been seen), if one of its tops is under 15 times as high as the noise. In these two limits, read a noise of under 8 counts as 8, since the samples are rounded.
 - Broad peaks that have merged into one top count as one, which is baseline if it's over 3 minutes wide.
 
 **A peak is measured from a straight line between its own feet,** or those of its whole group if it's fused. It's clear if it has straight baseline to itself for three of its widths at half height, on each side of its apex. The baseline's slope then makes no more than a few percent of difference to its area.
 - A peak or a fused group that's nearer than that to a bend or a curve gains or loses what the line cuts off. It may be fused with peaks that are minutes away, even clear ones, which then gain area too.
 - A peak on a bend may be missed, if the baseline there moves by more than the peak's height.
+- A peak that the trace cuts off isn't marked. It's measured from a line to the trace's first or last sample, however high that is. So it can lose much of its area, and so can a peak that's fused with a cut-off top.
 
 **A shoulder with no top belongs to its peak,** which goes on until the signal is back at the baseline.
 - A shoulder or a tail that has kept over a quarter of its own height, 2 minutes from the apex, may be taken for baseline.
@@ -93,7 +95,7 @@ A trace can't always tell a broad peak from a swell of the baseline, or a dip fr
 - A dip may still add area or make a peak if it's deep in a crowd of peaks, if there's a bend between its two stretches, if one of them is a peak's straight flank and the other a curve, or if it's so slow or shallow that 12 seconds of it are straight.
 - To find a dip, a noise of 0 is read as 1, since the samples are rounded. Its bridge may then leave a peak that's a few counts high.
 - A dip that lands on a peak takes area from it, and may cut off its foot as a small peak.
-- A valley may still be bridged beside a flat top that's below the trace's highest level, or, rarely, where the straight flanks of several peaks overlap and look like a baseline. A peak may then be lost.
+- A valley may still be bridged beside a flat top that's below the trace's highest level, or, rarely, where the straight flanks of several peaks overlap and look like a baseline. That was one in 2,000 drawn groups that mix tailing and fronting triangles. A peak may then be lost.
 
 ## Filters
 
@@ -103,6 +105,13 @@ A trace can't always tell a broad peak from a swell of the baseline, or a dip fr
 - **Compare** with `=`, `!=`, `<`, `<=`, `>`, `>=`, `in (…)`, `contains`, `starts_with`, `like` or `= null`, and combine with `and`, `or`, `not` and brackets. Texts go in quotes, and dates such as `2027-01-07` don't.
 
 Any other name gets a 400. For `area > 1 and width > 3` that has `"code": "unknown_column"`, `"name": "width"` and `"position": 13`, which counts bytes from 0.
+
+## Limits of the service
+
+- Labs have no quotas. Nothing limits how much one stores, and its runs may hold three of the four workers.
+- A contrived nest of riders, tens of thousands deep, may end as `gave_up`.
+- Ids come from one counter for all labs. So the gaps in a lab's ids show how many runs or filters others have added, but nothing about them.
+- A sorted download of over a million rows may be slow, since its time grows with the square of its size. A million took 54 seconds with a `sort`, and 5 without.
 
 ## What's proved, and what's tested
 
@@ -141,9 +150,9 @@ A run whose peaks are refused is tried again, and ends as `gave_up`.
 ### Only tested
 
 - That any upload's integration finishes, where each baseline lies and so which peaks are fused, that a drop is at the valley, and the four measurements.
-- The rules under "Peak or baseline", on synthetic traces of ten samples a second, with and without noise. Drawn gradients, dips and shoulders that keep to those limits have to give the true areas within 3%. In a long search, about one drawn run in 60,000 didn't, as a bend of its baseline was stored as a peak. NOTES.md has that as an open question.
+- The rules under "Peak or baseline", on synthetic traces of ten samples a second, with and without noise. Drawn gradients, dips and shoulders that keep to those limits have to give the true areas within 3%. They don't leave out the rare bend that's kept as a peak, so a long search can fail on one.
 - That a fused group on a level baseline keeps every top, and its area within 3%. The drawn groups have up to 30 peaks, each under 90 seconds wide, with no noise or with a deviation of 10. Their tops go down to 10 times the noise, or 15 times for the area.
-- That the same goes for groups that saturate the detector, or whose peaks are triangles. About one in 2,000 of those that mix tailing and fronting triangles has a valley bridged, which NOTES.md has as an open question.
+- That the same goes for groups that saturate the detector, or whose peaks are triangles. Those don't leave out straight flanks that overlap, so a long search can fail on them too.
 - That with an estimated noise, the peaks are just those that eluted, on drawn detectors of any rate and smoothing that it serves, and on crowded runs. The drawn peaks go down to 50 standard deviations of the noise, or 500 for the area.
 - That saturation doesn't lower the estimated noise, and that a clean trace keeps its areas when its upload gives a noise of 0 to 3.
 - That a run is stored with its trace's number of samples and its lab's ratio, and that each value goes in its own column.
