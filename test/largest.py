@@ -1,6 +1,6 @@
 #!/usr/bin/env python3
 """Runs the built server on the largest inputs that it allows."""
-import csv, io, json, math, os, random, subprocess, time, urllib.error, urllib.request
+import csv, io, itertools, json, math, os, random, subprocess, time, urllib.error, urllib.request
 
 ADMIN_TOKEN = "the admin's token for this script"
 MAX_SAMPLES, MAX_PEAKS, MAX_COUNT = 1_000_000, 50_000, 10**12
@@ -98,6 +98,13 @@ def fused_trace():
     return [round(level) for level in levels], area
 
 
+def blank_trace(averaged):
+    """Nothing but noise with a deviation of 20, which is a moving average of this many draws."""
+    rng = random.Random(5)
+    sums = list(itertools.accumulate(rng.gauss(0, 20) for _ in range(MAX_SAMPLES + averaged)))
+    return [round((sums[at + averaged] - sums[at]) / math.sqrt(averaged)) for at in range(MAX_SAMPLES)]
+
+
 def check_everything():
     wait_for("the server", is_up)
     lab = ok(ADMIN_TOKEN, "POST", "/labs", {"name": "QC"})["id"]
@@ -108,6 +115,12 @@ def check_everything():
     true_area = 100_000 * 20 * math.sqrt(math.tau) * 0.1
     for peak in ok(manager, "GET", f"/runs/{noisy['id']}/peaks")["items"]:
         assert peak["split"] == "baseline" and abs(peak["area"] / true_area - 1) < 0.01, peak
+
+    # The estimated noise has to cover the widest swing of a million samples. Its windows grow
+    # the most at the shortest interval.
+    for interval, averaged in [(1 / 80, 80), (2, 1), (1e-6, 10_000)]:
+        blank = integrate(instrument, blank_trace(averaged), interval=interval)
+        assert blank["peak_count"] == 0, blank
 
     # The most peaks, all fused and as tall as can be, and then one too many.
     crowded = [-MAX_COUNT] + ([MAX_COUNT] + [0] * 18) * MAX_PEAKS + [-MAX_COUNT]
@@ -132,6 +145,10 @@ def check_everything():
         assert call(manager, "POST", "/filters", {"name": "deep", "expression": nested})[0] == 400
 
     everything = ok(manager, "POST", "/filters", {"name": "all", "expression": "true"})["id"]
+    longest_sort = f"/filters/{everything}/peaks?sort=" + ",".join(["-retention_index"] * 499)
+    after = ok(manager, "GET", longest_sort)["next"]
+    assert len(ok(manager, "GET", f"{longest_sort}&after={after}")["items"]) == 1000
+
     status, sheet = call(manager, "GET", f"/filters/{everything}/peaks.csv?sort=-area")
     assert status == 200, sheet[:300]
     areas = [float(row["area"]) for row in csv.DictReader(io.StringIO(sheet.decode("utf-8-sig")))]
@@ -154,6 +171,13 @@ def check_everything():
     # The most peaks again, and half of them with a parent for the database's rules to check.
     ridden = integrate(instrument, [0, 500, 1000, 300, 60, 99, 20, 10, 5, 0] * (MAX_PEAKS // 2), noise=0)
     assert ridden["peak_count"] == MAX_PEAKS, ridden
+
+    # The widest rider: a triangle on a straight tail.
+    half = MAX_SAMPLES // 2 - 2
+    tail = [20_000 * (2 * half - at) + 100_000 * (half - abs(at - half)) for at in range(2 * half + 1)]
+    widest = integrate(instrument, [0, MAX_COUNT] + tail, noise=0, interval=1e-4)
+    _, rider = ok(manager, "GET", f"/runs/{widest['id']}/peaks")["items"]
+    assert (rider["split"], rider["height"], rider["tailing"]) == ("skim", 100_000 * half, 1), rider
 
     samples, true_area = fused_trace()
     fused = integrate(instrument, samples)
