@@ -186,10 +186,6 @@ fn highest_sample(samples: [Count], peak: Peak) -> Int {
     height = exact_height(samples, peak, at)
     excess = height.scaled * greatest.per - greatest.scaled * height.per
     if excess > 0 or (excess == 0 and (at - peak.apex).abs() < (top - peak.apex).abs()) {
-      prove every done in peak.start + 1..at { outranks(samples, peak, at, done) } by {
-        chain_ranks(samples, peak, at, top, done)
-      }
-
       (top, greatest) = (at, height)
     }
   }

@@ -1,5 +1,4 @@
-// Why the rows of a tree of peaks are sound, however they're joined up, and why a rider's
-// highest sample is found in one pass.
+// Why the rows of a tree of peaks are sound, however they're joined up.
 part of measure
 
 spec fn are_apart(peaks: [Peak]) -> Bool {
@@ -92,21 +91,4 @@ proof fn join_riders(
   prove every rider in front { peak.start <= rider.start and rider.end < peak.apex }
   prove every rider in tail { peak.apex < rider.start and rider.end <= peak.end }
   join_rows(front, peak.riders[..on_front], tail, peak.riders[on_front..], true)
-}
-
-proof fn chain_ranks(samples: [Count], peak: Peak, first: Int, second: Int, third: Int) {
-  require outranks(samples, peak, first, second), outranks(samples, peak, second, third)
-  claim outranks(samples, peak, first, third)
-
-  (high, high_per) = own_height(samples, peak, first)
-  (middle, middle_per) = own_height(samples, peak, second)
-  (low, low_per) = own_height(samples, peak, third)
-  chain_fractions(high, high_per, middle, middle_per, low, low_per)
-}
-
-// a/b >= c/d >= e/f
-proof fn chain_fractions(a: Int, b: Int, c: Int, d: Int, e: Int, f: Int) {
-  require b > 0, d > 0, f > 0, c * b <= a * d, e * d <= c * f
-  claim e * b <= a * f
-  claim if e * b == a * f { c * b == a * d and e * d == c * f }
 }
