@@ -153,7 +153,7 @@ A run whose peaks are refused is tried again, and ends as `gave_up`.
 - The rules under "Peak or baseline", on synthetic traces of ten samples a second, with and without noise. Drawn gradients, dips and shoulders that keep to those limits have to give the true areas within 3%. They don't leave out the rare bend that's kept as a peak, so a long search can fail on one.
 - That a fused group on a level baseline keeps every top, and its area within 3%. The drawn groups have up to 30 peaks, each under 90 seconds wide, with no noise or with a deviation of 10. Their tops go down to 10 times the noise, or 15 times for the area.
 - That the same goes for groups that saturate the detector, or whose peaks are triangles. Those don't leave out straight flanks that overlap, so a long search can fail on them too.
-- That with an estimated noise, the peaks are just those that eluted, on drawn detectors of any rate and smoothing that it serves, and on crowded runs. The drawn peaks go down to 50 standard deviations of the noise, or 500 for the area.
+- That with an estimated noise, the peaks are just those that eluted, on drawn detectors of any rate and smoothing that it serves, and on crowded runs. The drawn peaks go down to 50 standard deviations of the noise, or 375 for their total area and 500 for each one's.
 - That saturation doesn't lower the estimated noise, and that a clean trace keeps its areas when its upload gives a noise of 0 to 3.
 - That a run is stored with its trace's number of samples and its lab's ratio, and that each value goes in its own column.
 - That an unknown name is refused with its position, on examples and drawn filters.

@@ -304,6 +304,11 @@ fn expect_just_what_eluted(seed: u64) {
     expect (peak.retention_time - bells[index].center).abs() < width
     if clearance >= 500.0 { expect is_near(peak.area, bells[index].area()) }
   }
+
+  // README.md's limit for a group is 15 times the noise, which is about 25 deviations at most.
+  if clearance >= 15.0 * 25.0 and not bells.is_empty() {
+    expect is_near(peaks.sum(peak => peak.area), bells.sum(bell => bell.area()))
+  }
 }
 
 test "at any rate and smoothing, the peaks are just those that eluted" (seed: u64) {
