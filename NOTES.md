@@ -1,24 +1,35 @@
 # Notes
 
+## Open questions
+
+- Should an integration that was given no `from` or `to` show the trace's ends there? It shows null, as number 1 does. One that was given them shows them as they were sent, even past the trace's end.
+
 ## Rules that must always hold
 
-1. Every peak's start, apex and end are positions in its trace, with start < apex < end.
+1. Every peak's start, apex and end are positions in its run's uploaded trace, with start < apex < end.
 2. Peaks that a perpendicular drop splits never share a sample, and a skimmed peak lies entirely inside its parent's range.
-3. A fused pair is skimmed exactly when the smaller apex is below the lab's fraction of the larger.
+3. A fused pair is skimmed exactly when the smaller apex is below its integration's fraction of the larger.
 4. A filter that names anything but a stored peak or run column is refused, and I'm told where.
 5. The database finds a peak for my filter exactly when matching that peak in memory does.
-6. A run that was accepted is never left waiting, and its peaks are stored once: all of them or none. They agree with its `status` and `peak_count`, and never change.
-7. Nobody sees or changes another lab's runs, or another analyst's filters.
+6. An integration that was accepted is never left waiting, and its peaks are stored once: all of them or none. They agree with its `status` and `peak_count`. Its settings and peaks never change, and stay readable whichever is current.
+7. Nobody sees or changes another lab's runs, or another analyst's filters. Another lab's run is answered like one that doesn't exist, also as a blank.
 8. A peak that stands clear of its neighbors has the same area, within a few percent, whether the baseline is level, follows a gradient or has a dip beside it, within the limits that README.md gives. That gives way where a top is kept in doubt, since a lost peak is worse than a false one.
 9. On a level baseline with no dip, fused peaks that are each under 90 s wide at half their height are all stored, if each has a top that clears the noise, and is at least 10 times as high as the noise. If each is at least 15 times as high, their areas add up to the group's, within a few percent. For those two limits, a noise of under 8 counts is taken as 8. That goes for saturated peaks too, but not where README.md says that a valley may still be bridged.
 10. A skimmed peak's height is its greatest above its own baseline, leaving out its own riders, strictly between its start and its end.
 11. A page's `next` is accepted only under the order that gave it.
 12. A drawn test may leave out inputs that meet a limit in README.md, and no others.
+13. A run's integrations are numbered from 1 without gaps, and exactly one is current. Only a manager's choice changes which.
+14. No page of matches or spreadsheet mixes two integrations of a run.
+15. Integrating again finds the same peaks as uploading those samples under the same ratio and noise, apart from the shift by `from`.
 
 ## Other rules
 
-- A run keeps the ratio that its lab had at the upload. Changing it doesn't integrate old runs again.
-- A peak has to rise and then fall by more than the run's `noise`. So a shoulder with no top of its own isn't a peak, and nor is a dip or a peak whose top the trace cuts off.
+- An integration keeps the ratio that it was given, or else the one that its lab had at the upload or the request. Changing the lab's doesn't integrate old runs again.
+- A null in a request for an integration is the same as leaving that field out.
+- If `from` and `to` leave under three samples, the 400 names `from` if there aren't three from there to the trace's end, and otherwise `to`.
+- Pending and failed integrations count toward a run's 100.
+- Choosing the integration that's already current is accepted, if it's `integrated`.
+- A peak has to rise and then fall by more than its integration's `noise`. So a shoulder with no top of its own isn't a peak, and nor is a dip or a peak whose top the trace cuts off.
 - Peaks are found and measured with the dips bridged, so a peak that stays below the baseline inside a dip is missed. The stored trace is as it was uploaded. To find a dip, the trace's first and last samples count as level stretches, if it has any straight one.
 - Two tops that are two samples apart are one peak, since there's no room to split them. A flat top's apex is its middle.
 - Peaks are fused if the signal between them stays above the baseline by more than a quarter of the noise, and by a count at least. The baseline is a straight line under each group of fused peaks.
@@ -32,10 +43,10 @@
 - Samples are whole counts, so that the ratio is compared exactly. An instrument that reports 1.234 mAU sends a smaller unit.
 - The first sample is at time 0. Measurements are stored to six decimal places.
 - Standards may come in any order, but their indexes have to rise with their times.
-- A run with over 50,000 peaks fails with `too_many_peaks`, and one whose ten tries all break fails with `gave_up`. A failed run has no peaks, and can be uploaded again.
+- An integration with over 50,000 peaks fails with `too_many_peaks`, and one whose ten tries all break fails with `gave_up`. A failed one has no peaks, and its run can be integrated again.
 - Each of an analyst's filters has its own name, and they may keep 1,000. One may have 10,000 bytes and 500 comparisons, and may say `run.` 50 times. Sort keys count toward those two.
 - A filter that compares values of different kinds, such as `area = "large"`, is refused when it's saved.
 - A comparison with a null is false, but `a != b` means `not a = b`. `contains`, `starts_with` and `like` ignore the case of ASCII letters, and `=` doesn't.
 - Matches are in order of run and then of peak. Under a `sort`, ties go the same way, in the direction of its last key.
-- A spreadsheet has the runs that were integrated when its download began, which may take an hour at most.
+- A spreadsheet has the runs that were integrated when its download began, each under the integration that was current then. It may take an hour at most.
 - In a spreadsheet, a run's name or column gets a `'` in front if it could be taken for a formula or changed as a number.
