@@ -7,6 +7,6 @@ limits src/main.stet
 
   // One file says which rows a statement can reach. Plain SQL can reach any.
   only src/access may use server/tables
-  only src/worker may use src/access.runs_for_job, src/access.traces_for_job, src/access.peaks_for_job
+  only src/worker may use src/access.runs_for_job, src/access.traces_for_job, src/access.integrations_for_job, src/access.peaks_for_job
   nobody may use db.unchecked
   nobody may use other opt-outs

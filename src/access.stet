@@ -158,6 +158,25 @@ fn Member.require_instrument(self) {
   if @role != :instrument { fail error.forbidden("only an instrument may upload a run") }
 }
 
+// ## Integrations
+
+pub type Integrations {}
+
+Integrations is tables.OfTenant {
+  Tenant = LabKind
+  name = "integration"
+  tenant_column = "lab_id"
+}
+
+pub fn integrations(member: Member) -> sql.Rows<Integrations> { Integrations.readable(member.lab) }
+
+pub fn integrations_to_upload(member: Member) -> sql.Writable<Integrations> {
+  claim succeeds == (member.role == :instrument)
+
+  member.require_instrument()
+  Integrations.writable(member.lab)
+}
+
 // ## Peaks
 
 pub type Peaks {}
@@ -173,6 +192,7 @@ pub fn peaks(member: Member) -> sql.Rows<Peaks> { Peaks.readable(member.lab) }
 // These ask for no role, so package.stet lets only worker.stet call them.
 pub fn runs_for_job(lab: Lab) -> sql.Writable<Runs> { Runs.writable(lab) }
 pub fn traces_for_job(lab: Lab) -> sql.Rows<Traces> { Traces.readable(lab) }
+pub fn integrations_for_job(lab: Lab) -> sql.Writable<Integrations> { Integrations.writable(lab) }
 pub fn peaks_for_job(lab: Lab) -> sql.Writable<Peaks> { Peaks.writable(lab) }
 
 // ## Saved filters

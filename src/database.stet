@@ -139,5 +139,115 @@ pub Migrations is db.Schema {
       "peak",
       "not exists (select 1 from run where id = old.run_id)",
     ).ignorable(),
+
+    // A run's settings and outcome become its first integration, and the rules on them move there
+    // too. An older build would mix the peaks of several, so it mustn't start.
+    db_rules.drop("run_has_its_peaks").block_rollback(),
+    db_rules.drop("run_ends_once"),
+    db.step(
+      "create_integration",
+      """
+        create table integration (
+          lab_id bigint not null,
+          run_id bigint not null,
+          number bigint not null,
+          status text not null default 'pending',
+          peak_count bigint,
+          failure text,
+          skim_ratio numeric(5, 4) not null,
+          noise bigint not null,
+          blank_id bigint,
+          from_seconds float8,
+          to_seconds float8,
+          reason text,
+          requested_by bigint,
+          requested_at timestamptz not null default date_trunc('milliseconds', now()),
+          primary key (lab_id, run_id, number),
+          foreign key (lab_id, run_id) references run (lab_id, id),
+          foreign key (lab_id, blank_id) references run (lab_id, id),
+          foreign key (lab_id, requested_by) references account (lab_id, id),
+          constraint status_fits_outcome check (
+            status in ('pending', 'integrated', 'failed')
+            and (status = 'integrated') = (peak_count is not null)
+            and (status = 'failed') = (failure is not null)));
+        alter table run add integration_number bigint not null default 1, add blank_id bigint,
+          add foreign key (lab_id, blank_id) references run (lab_id, id);
+        insert into integration
+            (lab_id, run_id, number, status, peak_count, failure, skim_ratio, noise, requested_at)
+          select lab_id, id, 1, status, peak_count, failure, skim_ratio, noise, uploaded_at from run;
+        alter table peak add integration_number bigint not null default 1;
+        alter table peak alter integration_number drop default,
+          drop constraint peak_pkey,
+          add constraint peak_pkey primary key (lab_id, run_id, integration_number, number),
+          drop constraint peak_lab_id_run_id_fkey,
+          add foreign key (lab_id, run_id, integration_number) references integration;
+        analyze run, integration, peak
+        """,
+    ),
+    db_rules.always(
+      "integration_has_its_peaks",
+      "integration",
+      """
+        (select count(*) = coalesce(integration.peak_count, 0) and bool_and(
+            number between 1 and integration.peak_count
+            and end_at < (select sample_count from run
+              where lab_id = integration.lab_id and id = integration.run_id)
+            and (parent is null or (parent between 1 and integration.peak_count and parent <> number))
+          ) is not false
+          from peak where lab_id = integration.lab_id and run_id = integration.run_id
+            and integration_number = integration.number)
+        """,
+    ),
+    db_rules.on_update(
+      "integration_ends_once",
+      "integration",
+      """
+        old.status = 'pending'
+          and (new.run_id, new.number, new.skim_ratio, new.noise, new.blank_id, new.from_seconds,
+              new.to_seconds, new.reason, new.requested_by, new.requested_at)
+            is not distinct from
+            (old.run_id, old.number, old.skim_ratio, old.noise, old.blank_id, old.from_seconds,
+              old.to_seconds, old.reason, old.requested_by, old.requested_at)
+        """,
+    ),
+    db_rules.on_delete(
+      "integration_goes_with_its_run",
+      "integration",
+      "not exists (select 1 from run where id = old.run_id)",
+    ),
+    db_rules.always(
+      "integrations_have_no_gaps",
+      "run",
+      """
+        (select (min(number) = 1 and max(number) = count(*)) is not false
+          from integration where lab_id = run.lab_id and run_id = run.id)
+        """,
+    ),
+
+    // A run has a copy of these, since filters on `run.` are many times slower through a join.
+    db_rules.always(
+      "run_shows_its_current_integration",
+      "run",
+      """
+        exists (select 1 from integration
+          where lab_id = run.lab_id and run_id = run.id and number = run.integration_number
+            and (status, peak_count, failure, skim_ratio, noise, blank_id) is not distinct from
+              (run.status, run.peak_count, run.failure, run.skim_ratio, run.noise, run.blank_id))
+        """,
+    ),
+    db_rules.on_update(
+      "chosen_integration_is_integrated",
+      "run",
+      "new.integration_number = old.integration_number or new.status = 'integrated'",
+    ),
+    db_rules.on_update(
+      "run_keeps_its_upload",
+      "run",
+      """
+        (new.name, new.column_name, new.interval_seconds, new.sample_count, new.uploaded_at)
+            is not distinct from
+            (old.name, old.column_name, old.interval_seconds, old.sample_count, old.uploaded_at)
+        """,
+    ),
   ]
 }

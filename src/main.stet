@@ -38,9 +38,12 @@ claim never uses sql.any_tenant_rows except [
   access.runs,
   access.runs_to_upload,
   access.traces_to_upload,
+  access.integrations,
+  access.integrations_to_upload,
   access.peaks,
   access.runs_for_job,
   access.traces_for_job,
+  access.integrations_for_job,
   access.peaks_for_job,
   access.own_filters,
 ]

@@ -327,6 +327,48 @@ test "a stored run keeps its noise, and a rider that was measured at its apex" {
   })
 }
 
+// As the program stored them before runs had integrations: run 100 has two peaks, run 101 has nine
+// bells under too high a noise, and run 102 has failed.
+const rows_before_integrations: Sql = """
+  insert into lab values (100, 'old', 0.2);
+  insert into account values (100, 100, 'ann', 'analyst');
+  insert into saved_filter values (100, 100, 100, 'small', 'area < 1000 and run.noise = 0');
+  with runs as (insert into run (id, lab_id, column_name, interval_seconds, sample_count, noise,
+      skim_ratio, status, peak_count, failure)
+    values (100, 100, 'C18', 0.5, 11, 0, 0.1, 'integrated', 2, null),
+      (101, 100, 'C18', 2, 300, 32724, 0.1, 'integrated', 0, null),
+      (102, 100, 'C18', 1, 3, 5, 0.3, 'failed', null, 'gave_up'))
+  insert into peak values (100, 100, 1, null, 'baseline', 1, 2, 10, 1, 812.5, 9325, 9000, 2.7),
+    (100, 100, 2, 1, 'skim', 6, 7, 8, 3.5, 875, 225, 450, 1);
+  insert into trace
+    select 100, 101, array_agg(level order by t), '[\{"index":800,"time":0.5},\{"index":900,"time":4.5}]'
+    from (select t, round(1000 + sum(10000 * exp(-0.5 * ((t - c) / 4.0) ^ 2)))::bigint as level
+      from generate_series(0, 598, 2) t, generate_series(60, 540, 60) c group by t) levels
+  """
+
+fn with_old_database(scene: fn(TestClient)) {
+  test_db.run(main, database.Migrations.steps[..14], inserts: [rows_before_integrations], () => {
+    scene(with_token("ann", admin().post("/accounts/100/token", "").text_at("token")))
+  })
+}
+
+// The JSON of these fields, with spaces between them.
+fn fields(reply: Reply, names: Str) -> Text {
+  names.words().map(name => reply.json_at(name)).join(" ")
+}
+
+const outcome: Str = "integration status peak_count failure skim_ratio noise blank"
+
+test "a run that was stored before there were integrations keeps its outcome, as its first" {
+  with_old_database(ann => {
+    expect fields(ann.get("/runs/100"), outcome) == `1 "integrated" 2 null 0.1000 0 null`
+    expect fields(ann.get("/runs/101"), outcome) == `1 "integrated" 0 null 0.1000 32724 null`
+    expect fields(ann.get("/runs/102"), outcome) == `1 "failed" null "gave_up" 0.3000 5 null`
+    expect areas_in(ann.get("/runs/100/peaks")) == [9325, 225]
+    expect peaks_in(ann.get("/filters/100/peaks")) == ["100.2"]
+  })
+}
+
 // ## Saved filters
 
 const spec_filter: Str = `area >= 5000 and tailing > 1.8 and run.column = "C18-B"`
@@ -732,7 +774,8 @@ const order_texts_as_people_do: Sql = """
   """
 
 test "the database and memory agree on texts, whatever the database's collation" {
-  test_db.run(main, database.Migrations.steps, inserts: [order_texts_as_people_do], () => {
+  // A column can't be altered once a rule reads it, so the server runs the last steps.
+  test_db.run(main, database.Migrations.steps[..14], inserts: [order_texts_as_people_do], () => {
     lab = add_lab()
     (run_ids, filter_id) = (lab.add_varied_runs(), lab.save("true").int_at("id"))
     for (expression, wanted) in [

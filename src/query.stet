@@ -40,6 +40,8 @@ fn run_columns() -> List<FieldOf<Runs>> {
     db_query.column("status", :text),
     db_query.column("peak_count", :int),
     db_query.column("failure", :text),
+    db_query.column("integration_number", :int, named: "integration"),
+    db_query.column("blank_id", :int, named: "blank"),
   ]
 }
 
@@ -97,7 +99,9 @@ fn table_for(member: Member, name: Str) -> db_query.Table {
 
   match name {
     "peak" => db_query.table(
-      access.peaks(member),
+      access.peaks(member).where(
+        "(run_id, integration_number) in (select run.id, run.integration_number from {access.runs(member)})"
+      ),
       fields: peak_columns(),
       rule: filters.everything(),
       key: peak_key,
@@ -169,6 +173,8 @@ fn run_value(run: Run, name: Str) -> Value? {
     "status" => :text(run.status.name)
     "peak_count" => if run.peak_count is some(count) { :int(count) } else { :null }
     "failure" => if run.failure is some(failure) { :text(failure.name) } else { :null }
+    "integration" => :int(run.integration)
+    "blank" => if run.blank is some(id) { :int(id.value) } else { :null }
     else => none
   }
 }

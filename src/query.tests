@@ -3,7 +3,7 @@ const stored: List<Text> = [
   "retention_index", "retention_time", "area", "height", "tailing", "start", "apex", "end", "split",
   "run_id", "number", "parent", "run.id", "run.name", "run.column", "run.interval",
   "run.sample_count", "run.noise", "run.skim_ratio", "run.uploaded_at", "run.status",
-  "run.peak_count", "run.failure",
+  "run.peak_count", "run.failure", "run.integration", "run.blank",
 ]
 
 test "the columns are those that README.md lists" {

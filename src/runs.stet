@@ -32,6 +32,7 @@ pub type Paging = owned.Wanted<1000>
 pub type Status = pending | integrated | failed
 pub Status is Json, Row
 
+// Its settings and its outcome are those of `integration`, which is the current one.
 pub data Run {
   id: Id<Runs>,
   name: Text?,
@@ -44,6 +45,8 @@ pub data Run {
   status: Status,
   peak_count: Int?,  // Once it's integrated.
   failure: Failure?,
+  integration: Int,
+  blank: Id<Runs>?,
 }
 
 pub Run is Json { writes_null = true }
@@ -51,6 +54,8 @@ pub Run is Json { writes_null = true }
 pub Run is Row {
   column as "column_name"
   interval as "interval_seconds"
+  integration as "integration_number"
+  blank as "blank_id"
 }
 
 type Samples = List<Count> where 3 <= it.size <= signal.max_samples
@@ -65,11 +70,11 @@ data Upload is Json {
   noise: Noise?,
 }
 
-// The run keeps the ratio that its lab has now, so a later change can't alter how it's split.
+// Its first integration keeps the ratio that its lab has now, so a later change can't alter it.
 fn upload(member: Member, edit tx: Tx, new: Upload) -> Accepted<Run> {
   // No run is accepted without the job that integrates it.
   claim if succeeds {
-    worker.enqueue(_, member.lab, result.value.id.value) returned _
+    worker.enqueue(_, member.lab, result.value.id.value, 1) returned _
   }
 
   runs = access.runs_to_upload(member)
@@ -91,7 +96,11 @@ fn upload(member: Member, edit tx: Tx, new: Upload) -> Accepted<Run> {
     insert into {access.traces_to_upload(member)} (run_id, samples, standards)
     values ({run.id}, {new.samples}::bigint[], {json.AsText(new.standards)})
     """)
-  worker.enqueue(edit tx, member.lab, run.id.value)
+  tx.execute("""
+    insert into {access.integrations_to_upload(member)} (run_id, number, skim_ratio, noise)
+    values ({run.id}, 1, {skim_ratio}, {noise})
+    """)
+  worker.enqueue(edit tx, member.lab, run.id.value, 1)
   Accepted(run)
 }
 
@@ -105,5 +114,16 @@ pub fn show_run(member: Member, edit tx: Tx, id: Id<Runs>) -> Run {
 
 pub fn list_peaks(member: Member, edit tx: Tx, id: Id<Runs>, paging: Paging) -> Page<Measured> {
   run = show_run(member, edit tx, id)
-  tx.page<Measured>(access.peaks(member).where("run_id = {run.id}"), "number", paging.page())
+  page_of_peaks(member, edit tx, id, run.integration, paging)
+}
+
+pub fn page_of_peaks(
+  member: Member,
+  edit tx: Tx,
+  id: Id<Runs>,
+  integration: Int,
+  paging: Paging,
+) -> Page<Measured> {
+  peaks = access.peaks(member).where("run_id = {id} and integration_number = {integration}")
+  tx.page<Measured>(peaks, "number", paging.page())
 }

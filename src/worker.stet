@@ -13,17 +13,19 @@ import ./feet
 import ./integrate { Method }
 import ./measure { Interval, Measured, Trace }
 import ./retention { Ladder, Standard }
+import ./runs { Status }
 import ./signal { Count, Noise }
 import ./skim { SkimRatio }
 
 // A real run has thousands at most. More means that its noise was taken for peaks.
 pub const max_peaks = 50_000
 
-// `gave_up` is for a run whose every try crashed or ran out of time.
+// `gave_up` is for an integration whose every try crashed or ran out of time.
 pub type Failure = too_many_peaks | gave_up
 pub Failure is Json, Row
 
-data Task { run_id: Int }
+// A job that was saved before runs had several integrations is for the first.
+data Task { run_id: Int, integration: Int = 1 }
 Task is Json { is_saved = true }
 
 data Integrations {}
@@ -33,11 +35,11 @@ Integrations is jobs_sql.Queue<Lab> {
   Value = Task
 }
 
-// Call this in the transaction that stores the run, so that neither is saved without the other.
-pub fn enqueue(edit tx: Tx, lab: Lab, run_id: Int) {
+// Call this in the transaction that stores the integration, so that neither is saved alone.
+pub fn enqueue(edit tx: Tx, lab: Lab, run_id: Int, integration: Int) {
   claim if succeeds { jobs_sql.Queue.add<Integrations, Lab>(owner: lab) returned _ }
 
-  Integrations {}.add(edit tx, lab, Task { run_id })
+  Integrations {}.add(edit tx, lab, Task { run_id, integration })
 }
 
 // The queue itself never gives up, so that a run is marked as failed and not left pending. Only a
@@ -55,8 +57,8 @@ type Finding = peaks(List<Measured>) | too_many_peaks
 
 fn try_to_integrate(lab: Lab, job: jobs.Job<Task>) -> Outcome<Finding> {
   claim before find(given) {
-    any load(from, run_id) returned loaded {
-      from == lab and run_id == job.value.run_id and identical(loaded, given)
+    any load(from, task) returned loaded {
+      from == lab and task == job.value and identical(loaded, given)
     }
   }
 
@@ -66,7 +68,7 @@ fn try_to_integrate(lab: Lab, job: jobs.Job<Task>) -> Outcome<Finding> {
 
   jobs_sql.unless_given_up(job, tries, () => {
     // On a helper thread, since work that holds one of the server's cores for seconds is stopped.
-    stored = load(lab, job.value.run_id)
+    stored = load(lab, job.value)
     cores.compute(() => find(stored)) else fail error.unavailable("the integration was cut short")
   })
 }
@@ -79,11 +81,12 @@ data Stored is Row {
   skim_ratio: SkimRatio,
 }
 
-fn load(lab: Lab, run_id: Int) -> Stored {
+fn load(lab: Lab, task: Task) -> Stored {
   error.found(db.one<Stored>("""
-    select samples, standards, interval_seconds, noise, skim_ratio
+    select samples, standards, interval_seconds, integration.noise, integration.skim_ratio
     from {access.runs_for_job(lab)} join {access.traces_for_job(lab)} on trace.run_id = run.id
-    where run.id = {run_id}
+      join {access.integrations_for_job(lab)} on integration.run_id = run.id
+    where run.id = {task.run_id} and number = {task.integration}
     """))
 }
 
@@ -120,15 +123,17 @@ fn find(take stored: Stored) -> Finding {
   :peaks(measure.measure_all(trace, peaks))
 }
 
-pub data StoredPeak is Row { run_id: Int, peak: Measured }
+pub data StoredPeak is Row { run_id: Int, integration_number: Int, peak: Measured }
 
-// This is the transaction that ends the job, so a run's peaks appear once, and all together.
+// This is the transaction that ends the job, so its peaks appear once, and all together.
 fn save(lab: Lab, edit tx: Tx, task: Task, outcome: Outcome<Finding>) {
   claim before db.Tx.insert_all<access.Peaks, sql.OneOwner, StoredPeak>(_, _, items, _) {
     outcome is :answered(:peaks(found))
       and items.size == found.size
       and every index, item in items {
-        item.run_id == task.run_id and identical(item.peak, found[index])
+        item.run_id == task.run_id
+          and item.integration_number == task.integration
+          and identical(item.peak, found[index])
       }
   }
 
@@ -136,21 +141,37 @@ fn save(lab: Lab, edit tx: Tx, task: Task, outcome: Outcome<Finding>) {
 
   match outcome {
     :answered(:peaks(peaks)) => {
-      rows = peaks.map(peak => StoredPeak { run_id: task.run_id, peak })
+      rows = peaks.map(peak => StoredPeak {
+        run_id: task.run_id,
+        integration_number: task.integration,
+        peak,
+      })
+
       _ = tx.insert_all(access.peaks_for_job(lab), rows)
-      tx.must_change("""
-        update {access.runs_for_job(lab)} set status = 'integrated', peak_count = {peaks.size}
-        where id = {task.run_id}
-        """)
+      finish(lab, edit tx, task, :integrated, peak_count: peaks.size)
     }
-    :answered(:too_many_peaks) => mark_failed(lab, edit tx, task, :too_many_peaks)
-    :unknown => mark_failed(lab, edit tx, task, :gave_up)
+    :answered(:too_many_peaks) => finish(lab, edit tx, task, :failed, failure: :too_many_peaks)
+    :unknown => finish(lab, edit tx, task, :failed, failure: :gave_up)
   }
 }
 
-fn mark_failed(lab: Lab, edit tx: Tx, task: Task, failure: Failure) {
+// The run has the same outcome, if this is its current integration.
+fn finish(
+  lab: Lab,
+  edit tx: Tx,
+  task: Task,
+  status: Status,
+  peak_count: Int? = none,
+  failure: Failure? = none,
+) {
   tx.must_change("""
-    update {access.runs_for_job(lab)} set status = 'failed', failure = {failure}
-    where id = {task.run_id}
+    update {access.integrations_for_job(lab)}
+    set status = {status}, peak_count = {peak_count}, failure = {failure}
+    where run_id = {task.run_id} and number = {task.integration}
+    """)
+  tx.execute("""
+    update {access.runs_for_job(lab)}
+    set status = {status}, peak_count = {peak_count}, failure = {failure}
+    where id = {task.run_id} and integration_number = {task.integration}
     """)
 }

@@ -107,6 +107,10 @@ fn expect_areas(peaks: [Measured], split: Split, areas: [F64]) {
   for index, peak in peaks { expect is_near(peak.area, areas[index]) }
 }
 
+test "a job that was waiting from before there were integrations is for the first" {
+  expect json.decode<Task>(`{"run_id":7}`) == Task { run_id: 7, integration: 1 }
+}
+
 // ## Any upload
 
 type Piece = hold(Count, u8) | ramp(Count, u8)
