@@ -147,6 +147,8 @@ pub fn runs_to_upload(member: Member) -> sql.Writable<Runs> {
   Runs.writable(member.lab)
 }
 
+pub fn traces(member: Member) -> sql.Rows<Traces> { Traces.readable(member.lab) }
+
 pub fn traces_to_upload(member: Member) -> sql.Writable<Traces> {
   claim succeeds == (member.role == :instrument)
 

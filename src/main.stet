@@ -16,6 +16,7 @@ import server/tables
 import ./access
 import ./database
 import ./download
+import ./integrations
 import ./labs
 import ./matches
 import ./query
@@ -37,6 +38,7 @@ claim never uses sql.any_tenant_rows except [
   access.managed_lab,
   access.runs,
   access.runs_to_upload,
+  access.traces,
   access.traces_to_upload,
   access.integrations,
   access.integrations_to_upload,
@@ -51,6 +53,7 @@ claim never uses sql.any_tenant_rows except [
 fn add_routes(edit router: http.Router<Text>) {
   labs.add_routes(edit router)
   runs.add_routes(edit router)
+  integrations.add_routes(edit router)
   saved.add_routes(edit router)
   matches.add_routes(edit router)
   download.add_routes(edit router)

@@ -13,6 +13,7 @@ import server/scenarios {
 }
 import server/test_db
 import server/two_worlds
+import ./measure { Measured }
 
 with scenarios
 
@@ -366,6 +367,8 @@ test "a run that was stored before there were integrations keeps its outcome, as
     expect fields(ann.get("/runs/102"), outcome) == `1 "failed" null "gave_up" 0.3000 5 null`
     expect areas_in(ann.get("/runs/100/peaks")) == [9325, 225]
     expect peaks_in(ann.get("/filters/100/peaks")) == ["100.2"]
+    expect areas_in(ann.get("/runs/100/integrations/1/peaks")) == [9325, 225]
+    for run_id in 100..=102 { expect_just_the_uploads_integration(ann, run_id) }
   })
 }
 
@@ -819,6 +822,62 @@ test "a spreadsheet of no matches has just its header" {
   with_server(() => {
     lab = add_lab()
     expect cells_in(lab.analyst.get("/filters/{lab.save("true").int_at("id")}/peaks.csv")).size == 1
+  })
+}
+
+// ## Reading a run's integrations and its trace
+
+// A large peak with a rider, which a ratio of 0.05 splits off by a drop.
+const disputed_trace: List<Int> = [0, 0, 9000, 5000, 2500, 1000, 500, 800, 200, 100, 0]
+const skimmed: List<Text> = ["baseline 1 2 10 9325", "skim 6 7 8 225"]
+
+const wide_standards: Str = `[{"index":900,"time":4.5},{"index":800,"time":0.5}]`
+
+// Returns the run's id, once it's integrated or has failed.
+fn TestLab.add_trace(self, samples: [Int], interval: F64 = 0.5, noise: Int? = none) -> Int {
+  body = """
+    \{"column":"C18-B","interval":{interval},"noise":{json.encode(noise)},
+    "samples":{samples},"standards":{wide_standards}}
+    """
+  @wait_for(@instrument.post("/runs", body).int_at("id")).int_at("id")
+}
+
+// Each peak on a page, as its split, start, apex, end and area.
+fn outlines_in(page: Reply) -> List<Text> {
+  json.decode<db.Page<Measured>>(page.body).items.map(peak => {
+    "{peak.split.name} {peak.start} {peak.apex} {peak.end} {peak.area}"
+  })
+}
+
+fn expect_just_the_uploads_integration(client: TestClient, run_id: Int) {
+  (run, first) = (client.get("/runs/{run_id}"), client.get("/runs/{run_id}/integrations/1"))
+  expect client.get("/runs/{run_id}/integrations").json_at("items") == "[{first.body}]"
+  expect fields(first, "number current blank from to reason requested_by")
+    == "1 true null null null null null"
+
+  alike = "status peak_count failure skim_ratio noise"
+  expect fields(first, "{alike} requested_at") == fields(run, "{alike} uploaded_at")
+}
+
+test "an upload's integration is number 1, and anyone in its lab reads it and the trace" {
+  with_server(() => {
+    (lab, other) = (add_lab(), add_lab("other"))
+    run_id = lab.add_trace(disputed_trace)
+    for client in [lab.instrument, lab.analyst] {
+      expect_just_the_uploads_integration(client, run_id)
+      expect outlines_in(client.get("/runs/1/integrations/1/peaks")) == skimmed
+      expect fields(client.get("/runs/1/trace"), "interval samples standards")
+        == "0.5 {json.encode(disputed_trace)} {wide_standards}"
+    }
+
+    for path in ["integrations/0", "integrations/2", "integrations/2/peaks"] {
+      expect lab.analyst.get("/runs/1/{path}").status() == 404
+    }
+
+    for path in ["integrations", "integrations/1", "integrations/1/peaks", "trace"] {
+      refused = other.analyst.get("/runs/1/{path}")
+      expect refused.status() == 404 and refused.body == other.analyst.get("/runs/9/{path}").body
+    }
   })
 }
 

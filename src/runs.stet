@@ -25,6 +25,7 @@ pub fn add_routes(edit router: http.Router<Text>) {
   router.query("GET /runs", list_runs)
   router.query("GET /runs/:id", show_run)
   router.query("GET /runs/:id/peaks", list_peaks)
+  router.with(http.Options { cpu: 5s }, group => group.query("GET /runs/:id/trace", show_trace))
 }
 
 pub type Paging = owned.Wanted<1000>
@@ -110,6 +111,22 @@ fn list_runs(member: Member, edit tx: Tx, paging: Paging) -> Page<Run> {
 
 pub fn show_run(member: Member, edit tx: Tx, id: Id<Runs>) -> Run {
   error.found(tx.find<Run>(access.runs(member), id))
+}
+
+pub data UploadedTrace is Json {
+  interval: Interval,
+  samples: List<Count>,
+  standards: List<Standard>,
+}
+
+data TraceRow is Row { samples: List<Count>, standards: json.AsText<List<Standard>> }
+
+pub fn show_trace(member: Member, edit tx: Tx, id: Id<Runs>) -> UploadedTrace {
+  run = show_run(member, edit tx, id)
+  TraceRow { samples, standards } = row.required(
+    tx.one<TraceRow>("select samples, standards from {access.traces(member)} where run_id = {id}")
+  )
+  UploadedTrace { interval: run.interval, samples, standards: standards.value }
 }
 
 pub fn list_peaks(member: Member, edit tx: Tx, id: Id<Runs>, paging: Paging) -> Page<Measured> {
