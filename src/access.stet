@@ -82,6 +82,8 @@ pub Member is verbs.Caller<Text> {
   }
 }
 
+pub fn Member.account_id(self) -> Int { @account.id.to_int() else panic("it's the account's key") }
+
 // ## Labs
 
 pub type LabKind {}
@@ -176,6 +178,16 @@ pub fn integrations_to_upload(member: Member) -> sql.Writable<Integrations> {
   claim succeeds == (member.role == :instrument)
 
   member.require_instrument()
+  Integrations.writable(member.lab)
+}
+
+pub fn integrations_to_request(member: Member) -> sql.Writable<Integrations> {
+  claim succeeds == (member.role is :analyst | :manager)
+
+  if member.role == :instrument {
+    fail error.forbidden("only an analyst may integrate a run again")
+  }
+
   Integrations.writable(member.lab)
 }
 

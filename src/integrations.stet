@@ -1,12 +1,14 @@
-// A run's integrations, which its lab reads.
+// Analysts integrate a run again, and its lab reads each integration.
 import error
 import json { Json }
 import sql { Row }
 import server/db { Page, Tx }
-import server/http
+import server/http { Accepted }
+import server/row
 import server/row_ids { Id }
 import server/verbs { Verbs }
 import ./access { Member, Runs }
+import ./labs
 import ./measure { Measured }
 import ./runs { Paging, Status }
 import ./signal { Noise }
@@ -14,6 +16,10 @@ import ./skim { SkimRatio }
 import ./worker { Failure }
 
 pub fn add_routes(edit router: http.Router<Text>) {
+  router.with(http.Options { cpu: 5s }, group => {
+    group.change("POST /runs/:id/integrations", add_integration)
+  })
+
   router.query("GET /runs/:id/integrations", list_integrations)
   router.query("GET /runs/:id/integrations/:number", show_integration)
   router.query("GET /runs/:id/integrations/:number/peaks", list_peaks)
@@ -42,6 +48,62 @@ Integration is Row {
   blank as "blank_id"
   from as "from_seconds"
   to as "to_seconds"
+}
+
+// No route removes an integration, so a repeated request may be shown its reason.
+Integration is row_ids.Searchable { skip reason }
+
+// ## Asking
+
+const max_integrations = 100
+
+// The database can't store a NUL, and its refusal wouldn't name the field.
+type Reason = Text where 1 <= it.char_count() <= 200 and not it.contains("\u{0}")
+
+type NoiseRule = | estimate
+type WantedNoise = counts(Noise) | rule(NoiseRule)
+WantedNoise is Json { tag = :untagged }
+
+data Request is Json { reason: Reason, skim_ratio: SkimRatio?, noise: WantedNoise? }
+
+fn add_integration(
+  member: Member,
+  edit tx: Tx,
+  id: Id<Runs>,
+  new: Request,
+) -> Accepted<Integration> {
+  // None is accepted without the job that works it out.
+  claim if succeeds {
+    worker.enqueue(_, member.lab, id.value, result.value.number) returned _
+  }
+
+  integrations = access.integrations_to_request(member)
+  first = show_integration(member, edit tx, id, 1)
+  skim_ratio = new.skim_ratio else labs.show_lab(member, edit tx).skim_ratio
+  noise = match new.noise {
+    some(:counts(counts)) => counts
+    none => first.noise
+    some(:rule(:estimate)) => {
+      trace = runs.show_trace(member, edit tx, id)
+      signal.estimate_noise(trace.samples, trace.interval)
+    }
+  }
+
+  number = 1 + row.required(tx.one<Int>("select count(*) from {integrations} where run_id = {id}"))
+  if number > max_integrations {
+    fail error.conflict(
+      "a run may have {max_integrations} integrations",
+      code: "too_many_integrations",
+    )
+  }
+
+  tx.execute("""
+    insert into {integrations} (run_id, number, skim_ratio, noise, reason, requested_by)
+    values ({id}, {number}, {skim_ratio}, {noise}, {new.reason}, {member.account_id()})
+    """)
+  added = show_integration(member, edit tx, id, number)
+  worker.enqueue(edit tx, member.lab, id.value, added.number)
+  Accepted(added)
 }
 
 // ## Reading

@@ -42,6 +42,7 @@ claim never uses sql.any_tenant_rows except [
   access.traces_to_upload,
   access.integrations,
   access.integrations_to_upload,
+  access.integrations_to_request,
   access.peaks,
   access.runs_for_job,
   access.traces_for_job,

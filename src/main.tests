@@ -842,9 +842,11 @@ fn TestLab.add_trace(self, samples: [Int], interval: F64 = 0.5, noise: Int? = no
   @wait_for(@instrument.post("/runs", body).int_at("id")).int_at("id")
 }
 
+fn measured_in(page: Reply) -> List<Measured> { json.decode<db.Page<Measured>>(page.body).items }
+
 // Each peak on a page, as its split, start, apex, end and area.
 fn outlines_in(page: Reply) -> List<Text> {
-  json.decode<db.Page<Measured>>(page.body).items.map(peak => {
+  measured_in(page).map(peak => {
     "{peak.split.name} {peak.start} {peak.apex} {peak.end} {peak.area}"
   })
 }
@@ -881,6 +883,170 @@ test "an upload's integration is number 1, and anyone in its lab reads it and th
   })
 }
 
+// ## Integrating again
+
+const try_a_drop: Str = `{"reason":"Try a drop","skim_ratio":0.05}`
+const dropped: List<Text> = ["drop 1 2 5 8750", "drop 6 7 10 800"]
+
+// `settings` are the body's fields, apart from its reason.
+fn TestLab.ask(self, run_id: Int, settings: Str = "") -> Reply {
+  rest = if settings.is_empty() { "" } else { ",{settings}" }
+  @analyst.post("/runs/{run_id}/integrations", "\{\"reason\":\"Disputed\"{rest}}")
+}
+
+fn wait_for_integration(client: TestClient, run_id: Int, number: Int) -> Reply {
+  path = "/runs/{run_id}/integrations/{number}"
+  expect becomes_true(30m, () => client.get(path).text_at("status") != "pending")
+  client.get(path)
+}
+
+fn TestLab.integrate_again(self, run_id: Int, settings: Str = "") -> Reply {
+  wait_for_integration(@analyst, run_id, @ask(run_id, settings).int_at("number"))
+}
+
+fn TestLab.peaks_of(self, run_id: Int, number: Int) -> Reply {
+  @analyst.get("/runs/{run_id}/integrations/{number}/peaks")
+}
+
+test "an analyst tries another ratio, which changes neither the run nor the lab" {
+  with_server(() => {
+    (lab, other) = (add_lab(), add_lab("other"))
+    path = "/runs/{lab.add_trace(disputed_trace)}/integrations"
+    before = lab.analyst.get("/runs/1")
+    expect lab.instrument.post(path, try_a_drop).status() == 403
+    expect other.analyst.post(path, try_a_drop).status() == 404
+
+    asked = lab.analyst.post(path, try_a_drop)
+    expect asked.status() == 202 and asked.text_at("status") == "pending"
+    done = wait_for_integration(lab.analyst, 1, 2)
+    for reply in [asked, done] {
+      expect fields(reply, "number current skim_ratio noise blank from to reason requested_by")
+        == `2 false 0.0500 0 null null null "Try a drop" 2`
+    }
+
+    expect fields(done, "status peak_count failure") == `"integrated" 2 null`
+    expect outlines_in(lab.peaks_of(1, 2)) == dropped
+    expect lab.analyst.get("/runs/1").body == before.body and before.int_at("integration") == 1
+    expect outlines_in(lab.analyst.get("/runs/1/peaks")) == skimmed
+    expect lab.analyst.get("/lab").json_at("skim_ratio") == "0.1000"
+    expect lab.agreed_matches(lab.save("true").int_at("id"), [1], `split = "drop"`)?.size == 0
+  })
+}
+
+test "the ratio defaults to the lab's at that moment, and the noise to the first integration's" {
+  with_server(() => {
+    lab = add_lab()
+    run_id = lab.add_trace(disputed_trace, noise: 3)
+    expect fields(lab.integrate_again(run_id, `"noise":300`), "noise peak_count") == "300 1"
+    expect lab.ask(run_id, `"noise":"estimate"`).int_at("noise") == 0
+
+    _ = lab.manager.put("/lab", `{"skim_ratio":0.05}`)
+    number = lab.ask(run_id).int_at("number")
+    _ = lab.manager.put("/lab", `{"skim_ratio":0.5}`)
+    expect fields(wait_for_integration(lab.analyst, run_id, number), "skim_ratio noise")
+      == "0.0500 3"
+    expect outlines_in(lab.peaks_of(run_id, number)) == dropped
+  })
+}
+
+test "a request with a bad value is refused, names its field and adds nothing" {
+  with_server(() => {
+    lab = add_lab()
+    path = "/runs/{lab.add_trace(disputed_trace)}/integrations"
+    for body in [
+      `{}`,
+      `{"reason":""}`,
+      `{"reason":"\u0000"}`,
+      json.object().put("reason", "é".repeat(201)).finish(),
+    ] {
+      refused = lab.analyst.post(path, body)
+      expect refused.status() == 400 and refused.text_at("field") == "reason"
+    }
+
+    for (field, value) in [
+      ("skim_ratio", "1.1"),
+      ("skim_ratio", "0.12345"),
+      ("noise", "-1"),
+      ("noise", "1.5"),
+      ("noise", "true"),
+      ("noise", `"guess"`),
+    ] {
+      refused = lab.ask(1, "\"{field}\":{value}")
+      expect refused.status() == 400 and refused.text_at("field") == field
+    }
+
+    longest = json.object().put("reason", "é".repeat(200)).finish()
+    expect lab.manager.post(path, longest).int_at("number") == 2
+  })
+}
+
+test "requests that come at once are numbered without gaps, and the 101st is refused" {
+  set_time_limit(2m)
+  with_server(() => {
+    lab = add_lab()
+    run_id = lab.add_trace([0, 1, 0])
+    expect tasks.map_index(4, _ => lab.ask(run_id).int_at("number")).sorted() == [2, 3, 4, 5]
+    for number in 6..100 { expect lab.ask(run_id).int_at("number") == number }
+
+    expect tasks.map_index(3, _ => Int(lab.ask(run_id).status())).sorted() == [202, 409, 409]
+    first = lab.analyst.get("/runs/1/integrations?limit=60")
+    rest = lab.analyst.get("/runs/1/integrations?after={first.text_at("next")}")
+    expect rest.int_at("items.size") == 40
+      and fields(rest, "items.0.number items.39.number") == "61 100"
+  })
+}
+
+test "whatever fails, a retried request adds one integration, which gets its peaks once" {
+  set_time_limit(5m)
+  with_server(() => {
+    lab = add_lab()
+    path = "/runs/{lab.add_trace(disputed_trace)}/integrations"
+    analyst = lab.analyst.with_header("idempotency-key", "k")
+    simulate(() => {
+      _ = analyst.post(path, try_a_drop)
+      wait(2s)
+    })
+
+    expect becomes_true(1m, () => analyst.post(path, try_a_drop).status() == 202)
+    _ = wait_for_integration(lab.analyst, 1, 2)
+    expect lab.analyst.get(path).int_at("items.size") == 2
+    expect outlines_in(lab.peaks_of(1, 1)) == skimmed and outlines_in(lab.peaks_of(1, 2)) == dropped
+  })
+}
+
+const stretch_second_integrations_peaks: Sql = """
+  create function stretch() returns trigger language plpgsql as
+    $$ begin new.end_at = new.end_at + 1; return new; end $$;
+  create trigger stretch before insert on peak for each row when (new.integration_number = 2)
+    execute function stretch()
+  """
+
+test "an integration that's given up on leaves its run as it was" {
+  test_db.run(main, database.Migrations.steps, inserts: [stretch_second_integrations_peaks], () => {
+    lab = add_lab()
+    _ = lab.ask(lab.add_trace(disputed_trace))
+    skip_ten_tries()
+    expect wait_for_integration(lab.analyst, 1, 2).text_at("failure") == "gave_up"
+    expect outlines_in(lab.peaks_of(1, 2)).is_empty()
+    expect fields(lab.analyst.get("/runs/1"), outcome) == `1 "integrated" 2 null 0.1000 0 null`
+  })
+}
+
+test "an old run whose noise was too high gets its peaks under today's estimate" {
+  with_old_database(ann => {
+    _ = ann.post("/runs/101/integrations", `{"reason":"No peaks","noise":"estimate"}`)
+    expect fields(wait_for_integration(ann, 101, 2), "noise peak_count") == "4 9"
+    expect_areas_near(ann.get("/runs/101/integrations/2/peaks"), List.filled(9, 100_265.0))
+  })
+}
+
+// Within 1%.
+fn expect_areas_near(page: Reply, areas: [F64]) {
+  peaks = measured_in(page)
+  expect peaks.size == areas.size
+  for index, peak in peaks { expect (peak.area / areas[index] - 1.0).abs() < 0.01 }
+}
+
 // ## Labs are kept apart
 
 fn set_up_lab(name: Str) -> Customer {
@@ -910,6 +1076,7 @@ fn set_up_lab(name: Str) -> Customer {
       (lab.analyst, "PUT /lab"),
       (lab.analyst, "POST /runs"),
       (lab.instrument, "PUT /lab"),
+      (lab.instrument, "POST /runs/:id/integrations"),
       (lab.instrument, "GET POST PUT DELETE /filters/*"),
     ],
   }
