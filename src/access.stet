@@ -38,7 +38,7 @@ pub fn sign_in(request: http.SignInRequest, admin_token: keys.Key) -> auth.SignI
 
 // ## Members
 
-// A manager is an analyst who may also change the lab's setting.
+// A manager is an analyst who may also change the lab's setting, and choose a run's integration.
 pub type Role = instrument | analyst | manager
 pub Role is Json, Row
 
@@ -146,6 +146,16 @@ pub fn runs_to_upload(member: Member) -> sql.Writable<Runs> {
   claim succeeds == (member.role == :instrument)
 
   member.require_instrument()
+  Runs.writable(member.lab)
+}
+
+pub fn runs_to_choose_for(member: Member) -> sql.Writable<Runs> {
+  claim succeeds == (member.role == :manager)
+
+  if member.role != :manager {
+    fail error.forbidden("only a manager may choose an integration")
+  }
+
   Runs.writable(member.lab)
 }
 

@@ -1,4 +1,5 @@
-// Analysts integrate a run again, and its lab reads each integration.
+// Analysts integrate a run again, a manager chooses which integration counts, and their lab reads
+// them all.
 import error
 import json { Json }
 import sql { Row }
@@ -10,7 +11,7 @@ import server/verbs { Verbs }
 import ./access { Member, Runs }
 import ./labs
 import ./measure { Measured }
-import ./runs { Paging, Status }
+import ./runs { Paging, Run, Status }
 import ./signal { Noise }
 import ./skim { SkimRatio }
 import ./worker { Failure }
@@ -23,6 +24,7 @@ pub fn add_routes(edit router: http.Router<Text>) {
   router.query("GET /runs/:id/integrations", list_integrations)
   router.query("GET /runs/:id/integrations/:number", show_integration)
   router.query("GET /runs/:id/integrations/:number/peaks", list_peaks)
+  router.change("PUT /runs/:id/current", choose)
 }
 
 data Integration {
@@ -139,4 +141,24 @@ fn list_peaks(
 ) -> Page<Measured> {
   integration = show_integration(member, edit tx, id, number)
   runs.page_of_peaks(member, edit tx, id, integration.number, paging)
+}
+
+// ## Choosing
+
+data Choice is Json { integration: Int }
+
+fn choose(member: Member, edit tx: Tx, id: Id<Runs>, choice: Choice) -> Run {
+  managed = access.runs_to_choose_for(member)
+  chosen = show_integration(member, edit tx, id, choice.integration)
+  if chosen.status != :integrated {
+    fail error.conflict("that integration is pending or has failed", code: "not_integrated")
+  }
+
+  row.required(tx.execute_one<Run>("""
+    update {managed}
+    set integration_number = {chosen.number}, status = {chosen.status},
+      peak_count = {chosen.peak_count}, failure = {chosen.failure},
+      skim_ratio = {chosen.skim_ratio}, noise = {chosen.noise}, blank_id = {chosen.blank}
+    where id = {id} returning *
+    """))
 }

@@ -38,6 +38,7 @@ claim never uses sql.any_tenant_rows except [
   access.managed_lab,
   access.runs,
   access.runs_to_upload,
+  access.runs_to_choose_for,
   access.traces,
   access.traces_to_upload,
   access.integrations,
