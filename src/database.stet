@@ -178,7 +178,7 @@ pub Migrations is db.Schema {
         alter table peak add integration_number bigint not null default 1;
         alter table peak alter integration_number drop default,
           drop constraint peak_pkey,
-          add constraint peak_pkey primary key (lab_id, run_id, integration_number, number),
+          add constraint peak_pkey primary key (lab_id, run_id, number, integration_number),
           drop constraint peak_lab_id_run_id_fkey,
           add foreign key (lab_id, run_id, integration_number) references integration;
         analyze run, integration, peak
@@ -247,6 +247,13 @@ pub Migrations is db.Schema {
         (new.name, new.column_name, new.interval_seconds, new.sample_count, new.uploaded_at)
             is not distinct from
             (old.name, old.column_name, old.interval_seconds, old.sample_count, old.uploaded_at)
+        """,
+    ),
+    db.step(
+      "index_runs_past_first_integration",
+      """
+        create index concurrently if not exists run_past_first_integration on run (lab_id, id)
+        where integration_number > 1
         """,
     ),
   ]

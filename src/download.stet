@@ -2,7 +2,7 @@
 import csv
 import filters { Record, Value }
 import sql { Row }
-import server/db
+import server/db { Tx }
 import server/http
 import server/row_ids { Id }
 import server/sheets
@@ -10,6 +10,7 @@ import server/verbs { Verbs }
 import ./access { Member, SavedFilters }
 import ./matches { Order }
 import ./query
+import ./runs { Run }
 
 pub fn add_routes(edit router: http.Router<Text>) {
   router.with(http.Options { cpu: 2s, time_limit: 1h }, group => {
@@ -22,23 +23,27 @@ const rows_per_query = 10_000
 // Each page is a query of its own, so that a slow client holds nothing open in the database.
 fn send_sheet(member: Member, edit out: http.Stream, id: Id<SavedFilters>, order: Order) {
   filter = db.snapshot(tx => matches.load_filter(member, edit tx, id))
-  matching = query.in_database(member, filter, filters.parse_sort(order.sort))
-  labels = integrated_runs(member)
+  keys = filters.parse_sort(order.sort)
+  _ = query.in_database(member, filter, keys)  // A bad order is refused before anything is sent.
+  runs = integrated_runs(member)
+  past_first = runs.filter_map((run_id, run) => if run.integration > 1 { run_id } else { none })
   head = http.bytes(200, sheets.content_type, []).as_attachment("peaks-{id.value}.csv")
   out.send_with(head, to => {
     var sheet = csv.Writer.for_people(',', [:words, :words])
     columns = query.peak_column_names()
-    sheet.write_row(["run.name", "run.column"] + columns)
+    sheet.write_row(["run.name", "run.column"] + columns + ["run.integration"])
     to.add("\u{feff}")  // Excel needs this mark to read UTF-8.
 
     var wanted = db.PageRequest { limit: rows_per_query }
     loop {
-      page = matching.record_page(wanted)
+      page = db.snapshot(tx => {
+        pins = changed_runs(member, edit tx, runs, past_first)
+        query.in_database(member, filter, keys, pins).record_page_in(edit tx, wanted)
+      })
+
       for peak in page.items {
         // A run that was integrated meanwhile is left out whole, as the earlier pages missed it.
-        if labels.get(run_id_of(peak)) is some(label) {
-          write_peak(edit sheet, label, columns, peak)
-        }
+        if runs.get(run_id_of(peak)) is some(run) { write_peak(edit sheet, run, columns, peak) }
       }
 
       to.add(sheet.take_text())
@@ -47,27 +52,42 @@ fn send_sheet(member: Member, edit out: http.Stream, id: Id<SavedFilters>, order
   })
 }
 
-data Label is Row { id: Int, name: Text?, column_name: Text }
-
-fn integrated_runs(member: Member) -> Map<Int, Label> {
-  var labels = Map<Int, Label>()
+fn integrated_runs(member: Member) -> Map<Int, Run> {
+  var runs = Map<Int, Run>()
   db.each_batch(
-    "select id, name, column_name from {access.runs(member)} where status = 'integrated'",
-    (batch: List<Label>) => {
-      for label in batch { labels[label.id] = label }
+    "select * from {access.runs(member)} where status = 'integrated'",
+    (batch: List<Run>) => {
+      for run in batch { runs[run.id.value] = run }
     },
   )
 
-  labels
+  runs
 }
 
-fn write_peak(edit sheet: csv.Writer, label: Label, columns: [Text], peak: Record) {
-  sheet.write_cell(label.name else "")
-  sheet.write_cell(label.column_name)
+data Current is Row { id: Int, integration_number: Int }
+
+// Those of `runs` that have another current integration by now. Such a run is past its first
+// integration, or else it was then, and is in `past_first`.
+fn changed_runs(member: Member, edit tx: Tx, runs: Map<Int, Run>, past_first: [Int]) -> List<Run> {
+  candidates = tx.all<Current>("""
+    select id, integration_number from {access.runs(member)}
+    where integration_number > 1 or id = any({past_first})
+    """)
+
+  candidates.filter_map(now => {
+    then = try runs.get(now.id)
+    if then.integration != now.integration_number { copy then } else { none }
+  })
+}
+
+fn write_peak(edit sheet: csv.Writer, run: Run, columns: [Text], peak: Record) {
+  sheet.write_cell(run.name else "")
+  sheet.write_cell(run.column)
   for name in columns {
     sheet.write_cell(cell(peak.get(name) else panic("it has every column")))
   }
 
+  sheet.write_cell("{run.integration}")
   sheet.end_row()
 }
 

@@ -808,9 +808,9 @@ test "a spreadsheet has the matches in order, with their runs' names and columns
     expect sheet.body.starts_with("\u{feff}")
     expect sheet.header("content-disposition").contains("peaks-1.csv")
     expect cells_in(sheet).map(cells => cells.join("|")) == [
-      "run.name|run.column|run_id|number|parent|split|start|apex|end|retention_time|retention_index|area|height|tailing",
-      "|C18-B|2|1||baseline|0|2|8|1|800|5200|2600|2.001548",
-      "'=cmd()|C18, \"B\"|1|2|1|skim|4|5|6|2.5|875|29.5|59|1",
+      "run.name|run.column|run_id|number|parent|split|start|apex|end|retention_time|retention_index|area|height|tailing|run.integration",
+      "|C18-B|2|1||baseline|0|2|8|1|800|5200|2600|2.001548|1",
+      "'=cmd()|C18, \"B\"|1|2|1|skim|4|5|6|2.5|875|29.5|59|1|1",
     ]
 
     expect lab.analyst.get("{path}?sort=width").status() == 400
@@ -1062,6 +1062,8 @@ fn TestLab.agreed_areas(self, expression: Str) -> List<Int> {
   areas = areas_in(@analyst.get("/filters/1/peaks"))
   sheet = cells_in(@analyst.get("/filters/1/peaks.csv"))
   expect sheet[1..].map(cells => copy cells[11]) == areas.map(area => "{area}")
+  current = @analyst.get("/runs/1").json_at("integration")
+  expect sheet[1..].all(cells => cells[cells.size - 1] == current)
   areas
 }
 
@@ -1177,6 +1179,10 @@ fn set_up_lab(name: Str) -> Customer {
   // Each lab's peaks have sizes of their own, so that they can't be taken for another's.
   traces = [rider_trace.map(level => level * lab.id), tailing_trace(13 * lab.id)]
   run_ids = traces.map(trace => lab.add_run(trace, "{name} column", "{name} run"))
+  for run_id in run_ids {
+    _ = lab.choose(run_id, lab.integrate_again(run_id).int_at("number"))
+  }
+
   for client in [lab.manager, lab.analyst] {
     id = client.post("/filters", filter_body("{name} all", "true")).int_at("id")
     _ = client.post("/filters", filter_body("{name} tailers", spec_filter))

@@ -2,15 +2,17 @@
 import decimal
 import error
 import filters { Filter, Sort, Value }
+import sql
 import server/db_query { FieldOf, Query }
-import ./access { Member, Peaks, Runs }
+import ./access { Member }
 import ./measure { Measured }
 import ./names { Mention }
 import ./runs { Run }
+import ./worker { StoredPeak }
 
 // ## Columns
 
-fn peak_columns() -> List<FieldOf<Peaks>> {
+fn peak_columns() -> List<FieldOf<StoredPeak>> {
   [
     db_query.column("run_id", :int),
     db_query.column("number", :int),
@@ -27,7 +29,7 @@ fn peak_columns() -> List<FieldOf<Peaks>> {
   ]
 }
 
-fn run_columns() -> List<FieldOf<Runs>> {
+fn run_columns() -> List<FieldOf<Run>> {
   [
     db_query.column("id", :int),
     db_query.column("name", :text),
@@ -89,27 +91,66 @@ pub fn unknown_column(failure: error.Error) -> (Text, Int)? {
 
 const peak_key: List<Text> = ["run_id", "number"]
 
+// Each run is under its current integration, unless `pins` has it as it was before a choice.
 // Fails with 400 if the filter compares values of different kinds, or the order names no column.
-pub fn in_database(member: Member, filter: Filter, order: [Sort] = []) -> Query {
-  db_query.build("peak", filter, order, name => table_for(member, name))
+pub fn in_database(member: Member, filter: Filter, order: [Sort] = [], pins: [Run] = []) -> Query {
+  db_query.build("peak", filter, order, name => table_for(member, pins, name))
 }
 
-fn table_for(member: Member, name: Str) -> db_query.Table {
+fn table_for(member: Member, pins: [Run], name: Str) -> db_query.Table {
   from constants
 
   match name {
     "peak" => db_query.table(
-      access.peaks(member).where(
-        "(run_id, integration_number) in (select run.id, run.integration_number from {access.runs(member)})"
-      ),
+      shown_peaks(member, pins),
       fields: peak_columns(),
       rule: filters.everything(),
       key: peak_key,
       relations: [db_query.relation("run", "run_id", "run", "id")],
     )
-    "run" => db_query.table(access.runs(member), fields: run_columns(), rule: filters.everything())
+    "run" =>
+      db_query.table(shown_runs(member, pins), fields: run_columns(), rule: filters.everything())
     else => panic("only these tables are named")
   }
+}
+
+type PeakNumber {}
+
+// This is written so that Postgres reads a page straight from the peaks' key. With a join it may
+// not, for a lab that it has no statistics on, and without the `case` it expects too few rows.
+fn shown_peaks(member: Member, pins: [Run]) -> sql.Rows<StoredPeak> {
+  // With pins it tends to go run by run. Without the `+ 0`, it would then scan the key from the
+  // page's start again for each run, which can take minutes.
+  number: sql.Fragment<PeakNumber> = if pins.is_empty() { "number" } else { "number + 0" }
+  """
+    select run_id, integration_number, {number} as number, parent, split, start_at, apex_at, end_at,
+      retention_time, retention_index, area, height, tailing
+    from {access.peaks(member)}
+    where case integration_number::text
+      when coalesce(
+        (select jsonb_object_agg(run.id, run.integration_number)
+          from {shown_runs(member, pins)} run where run.integration_number > 1) ->> run_id::text,
+        '1')
+      then true else false end
+    """
+}
+
+// A pinned run was integrated then and still is, so its status and its failure are the same.
+fn shown_runs(member: Member, pins: [Run]) -> sql.Rows<Run> {
+  if pins.is_empty() { return "select * from {access.runs(member)}" }
+
+  ids = pins.map(run => run.id)
+  """
+    select id, name, column_name, interval_seconds, sample_count, uploaded_at, status, failure,
+      coalesce(({pins.map(run => run.integration)}::bigint[])[pin], integration_number)
+        as integration_number,
+      coalesce(({pins.map(run => run.peak_count)}::bigint[])[pin], peak_count) as peak_count,
+      coalesce(({pins.map(run => run.skim_ratio)}::numeric[])[pin], skim_ratio) as skim_ratio,
+      coalesce(({pins.map(run => run.noise)}::bigint[])[pin], noise) as noise,
+      case when pin is null then blank_id else ({pins.map(run => run.blank)}::bigint[])[pin] end
+        as blank_id
+    from (select *, array_position({ids}::bigint[], id) as pin from {access.runs(member)}) run
+    """
 }
 
 // The whole order, such as `-area,-run_id,-number`. Ties go in the direction of the last key.

@@ -1,10 +1,11 @@
 #!/usr/bin/env python3
 """Runs the built server on the largest inputs that it allows."""
-import csv, io, itertools, json, math, os, random, subprocess, time, urllib.error, urllib.request
+import collections, csv, io, itertools, json, math, os, random, subprocess, time, urllib.error, urllib.request
 
 ADMIN_TOKEN = "the admin's token for this script"
 MAX_SAMPLES, MAX_PEAKS, MAX_COUNT = 1_000_000, 50_000, 10**12
 STANDARDS = [{"index": 100 * n, "time": 100 * n} for n in range(1, 1001)]
+WIDE = "\N{MUSICAL SYMBOL G CLEF}" * 200  # So that a sheet can't fit in the socket's buffers.
 
 
 def call(token, method, path, body=None):
@@ -157,8 +158,7 @@ def check_everything():
     # A run that's integrated during a download is left out of it.
     url = f"{os.environ['URL']}/filters/{everything}/peaks.csv"
     request = urllib.request.Request(url, headers={"authorization": f"Bearer {manager}"})
-    wide = "\N{MUSICAL SYMBOL G CLEF}" * 200  # So that the sheet can't fit in the socket's buffers.
-    integrate(instrument, crowded, noise=0, name=wide, column=wide)
+    integrate(instrument, crowded, noise=0, name=WIDE, column=WIDE)
     with urllib.request.urlopen(request, timeout=120) as download:
         integrate(instrument, [0, 1, 0])
         assert download.read().count(b"\n") == 1 + 500 + 2 * MAX_PEAKS
@@ -188,10 +188,57 @@ def check_everything():
     assert len(areas) == 1700 and abs(sum(areas) / true_area - 1) < 0.01, sum(areas)
 
 
+def wait_for_integration(token, run_id, number):
+    path = f"/runs/{run_id}/integrations/{number}"
+    wait_for(path, lambda: ok(token, "GET", path)["status"] != "pending")
+    return ok(token, "GET", path)
+
+
+def ask(token, run_id, **settings):
+    return ok(token, "POST", f"/runs/{run_id}/integrations", {"reason": "Disputed", **settings})["number"]
+
+
+def check_choices_during_downloads():
+    lab = ok(ADMIN_TOKEN, "POST", "/labs", {"name": "Downloads"})["id"]
+    instrument, analyst, manager = (add_account(lab, role) for role in ["instrument", "analyst", "manager"])
+    samples = [0, 0, 100, 0, 0, 300] * 20_000 + [0]
+    run_ids = [ok(instrument, "POST", "/runs", upload(samples, interval=1, noise=0))["id"] for _ in range(10)]
+    for run_id in run_ids:
+        ask(analyst, run_id, noise=200)
+    for run_id in run_ids:
+        assert [wait_for_integration(analyst, run_id, n)["peak_count"] for n in [1, 2]] == [40_000, 20_000]
+
+    def download(expression, sort, then_choose):
+        """Counts each integration's rows. The sheet can't fit in the socket's buffers."""
+        saved = ok(analyst, "POST", "/filters", {"name": f"{expression} {then_choose}", "expression": expression})
+        url = f"{os.environ['URL']}/filters/{saved['id']}/peaks.csv?sort={sort}"
+        request = urllib.request.Request(url, headers={"authorization": f"Bearer {analyst}"})
+        with urllib.request.urlopen(request, timeout=120) as reply:
+            sheet = reply.read(1000)
+            for run_id in run_ids:
+                ok(manager, "PUT", f"/runs/{run_id}/current", {"integration": then_choose})
+            rows = (sheet + reply.read()).splitlines()[1:]
+        assert len(set(rows)) == len(rows)
+        return collections.Counter(int(row.split(b",")[-1]) for row in rows)
+
+    assert download("true", "", then_choose=2) == {1: 400_000}
+    assert download("true", "", then_choose=1) == {2: 200_000}
+
+    # The filter and the order see each run as it was, too.
+    run_ids = [integrate(instrument, samples, interval=1, noise=0, name=WIDE, column=WIDE)["id"]]
+    wait_for_integration(analyst, run_ids[0], ask(analyst, run_ids[0], noise=200, skim_ratio=0.5))
+    sort = "run.name,run.column,run.peak_count"
+    first = "integration = 1 and noise = 0 and skim_ratio = 0.1 and peak_count = 40000"
+    assert download(f"run.any(name != null and {first})", sort, then_choose=2) == {1: 40_000}
+    second = "integration = 2 and noise = 200 and skim_ratio = 0.5 and peak_count = 20000"
+    assert download(f"run.any(name != null and {second})", sort, then_choose=1) == {2: 20_000}
+
+
 if __name__ == "__main__":
     server = subprocess.Popen([os.environ["PROGRAM"]], env={**os.environ, "ADMIN_TOKEN": ADMIN_TOKEN})
     try:
         check_everything()
+        check_choices_during_downloads()
     finally:
         server.terminate()
         server.wait()
