@@ -9,6 +9,7 @@ import server/row
 import server/row_ids { Id }
 import server/verbs { Verbs }
 import ./access { Member, Runs }
+import ./excerpt { Bound, Excerpt, Window }
 import ./labs
 import ./measure { Measured }
 import ./runs { Paging, Run, Status }
@@ -36,8 +37,8 @@ data Integration {
   skim_ratio: SkimRatio,
   noise: Noise,
   blank: Id<Runs>?,
-  from: F64?,
-  to: F64?,
+  from: Bound?,
+  to: Bound?,
   reason: Text?,
   requested_by: Int?,
   requested_at: Moment,
@@ -66,7 +67,13 @@ type NoiseRule = | estimate
 type WantedNoise = counts(Noise) | rule(NoiseRule)
 WantedNoise is Json { tag = :untagged }
 
-data Request is Json { reason: Reason, skim_ratio: SkimRatio?, noise: WantedNoise? }
+data Request is Json {
+  reason: Reason,
+  skim_ratio: SkimRatio?,
+  noise: WantedNoise?,
+  from: Bound?,
+  to: Bound?,
+}
 
 fn add_integration(
   member: Member,
@@ -81,14 +88,17 @@ fn add_integration(
 
   integrations = access.integrations_to_request(member)
   first = show_integration(member, edit tx, id, 1)
+  trace = runs.show_trace(member, edit tx, id)
+  window = Window { from: new.from, to: new.to }
+  part = excerpt.cut(trace.samples, trace.interval, window) catch refusal {
+    error.check_field<Excerpt>(refusal.field, none, refusal.message)
+  }
+
   skim_ratio = new.skim_ratio else labs.show_lab(member, edit tx).skim_ratio
   noise = match new.noise {
     some(:counts(counts)) => counts
     none => first.noise
-    some(:rule(:estimate)) => {
-      trace = runs.show_trace(member, edit tx, id)
-      signal.estimate_noise(trace.samples, trace.interval)
-    }
+    some(:rule(:estimate)) => signal.estimate_noise(part.samples, trace.interval)
   }
 
   number = 1 + row.required(tx.one<Int>("select count(*) from {integrations} where run_id = {id}"))
@@ -100,8 +110,10 @@ fn add_integration(
   }
 
   tx.execute("""
-    insert into {integrations} (run_id, number, skim_ratio, noise, reason, requested_by)
-    values ({id}, {number}, {skim_ratio}, {noise}, {new.reason}, {member.account_id()})
+    insert into {integrations}
+      (run_id, number, skim_ratio, noise, from_seconds, to_seconds, reason, requested_by)
+    values ({id}, {number}, {skim_ratio}, {noise}, {new.from}, {new.to}, {new.reason},
+      {member.account_id()})
     """)
   added = show_integration(member, edit tx, id, number)
   worker.enqueue(edit tx, member.lab, id.value, added.number)

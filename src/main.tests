@@ -966,6 +966,12 @@ test "a request with a bad value is refused, names its field and adds nothing" {
     for (field, value) in [
       ("skim_ratio", "1.1"),
       ("skim_ratio", "0.12345"),
+      ("from", "-0.1"),
+      ("from", "4.000001"),
+      ("from", "1e300"),
+      ("to", "-1"),
+      ("to", "0.999999"),
+      ("to", "1e999"),
       ("noise", "-1"),
       ("noise", "1.5"),
       ("noise", "true"),
@@ -1037,6 +1043,43 @@ test "an old run whose noise was too high gets its peaks under today's estimate"
     _ = ann.post("/runs/101/integrations", `{"reason":"No peaks","noise":"estimate"}`)
     expect fields(wait_for_integration(ann, 101, 2), "noise peak_count") == "4 9"
     expect_areas_near(ann.get("/runs/101/integrations/2/peaks"), List.filled(9, 100_265.0))
+  })
+}
+
+test "only the samples from `from` to `to` are integrated, and keep their positions and times" {
+  with_server(() => {
+    lab = add_lab()
+    samples: List<Int> = [0, 0, 100, 0, 0, 200, 0, 0, 300, 0, 0, 400, 0, 0]
+    run_id = lab.add_trace(samples, interval: 0.1)
+    expect fields(lab.integrate_again(run_id, `"from":0.4,"to":0.9`), "from to") == "0.4 0.9"
+    expect fields(lab.choose(run_id, 2), "peak_count sample_count") == "2 14"
+    peaks = lab.analyst.get("/runs/1/peaks")
+    expect outlines_in(peaks) == ["baseline 4 5 6 20", "baseline 7 8 9 30"]
+    expect measured_in(peaks).map(peak => (peak.number, peak.retention_time, peak.retention_index))
+      == [(1, 0.5, 800.0), (2, 0.8, 807.5)]
+
+    _ = lab.integrate_again(run_id, `"from":0.4,"to":0.6`)
+    expect outlines_in(lab.peaks_of(run_id, 3)) == ["baseline 4 5 6 20"]
+    for too_few in [`"from":0.4,"to":0.5`, `"from":0.9,"to":0.4`] {
+      refused = lab.ask(run_id, too_few)
+      expect refused.status() == 400 and refused.text_at("field") == "to"
+    }
+
+    _ = lab.integrate_again(run_id, `"from":0.65,"to":99`)
+    expect areas_in(lab.peaks_of(run_id, 4)) == [30, 40]
+    expect lab.integrate_again(run_id, `"from":0,"to":1e300`).int_at("peak_count") == 4
+    expect lab.analyst.get("/runs/1/trace").json_at("samples") == json.encode(samples)
+  })
+}
+
+test "the noise is estimated from just the samples that are integrated" {
+  with_server(() => {
+    lab = add_lab()
+    rough = List.filled_by(300, at => at * at % 7 * 10)
+    run_id = lab.add_trace(List.filled(300, 0) + rough)
+    alone = lab.analyst.get("/runs/{lab.add_trace(rough)}").int_at("noise")
+    expect lab.ask(run_id, `"from":150`).int_at("noise") == 4
+    expect lab.ask(run_id, `"from":150,"noise":"estimate"`).int_at("noise") == alone and alone > 4
   })
 }
 

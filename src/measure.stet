@@ -10,7 +10,12 @@ part proofs/measure
 // The seconds from one sample to the next. The first sample is at the injection.
 pub type Interval = F64 where retention.resolution <= it <= 3600.0
 
-pub data Trace { samples: List<Count>, interval: Interval, ladder: Ladder }
+// `offset` samples of the uploaded trace come before these. A Peak's positions count from the first
+// of these, and a row's from the first that was uploaded.
+pub data Trace { samples: List<Count>, offset: Int = 0, interval: Interval, ladder: Ladder }
+
+// When the sample at this position of the uploaded trace was taken, to six places.
+pub fn time_of(position: Int, interval: Interval) -> F64 { rounded(F64(position) * interval) }
 
 // How a peak was set apart from its neighbors. A rider is `skim`, even if it has a drop too.
 pub type Split = baseline | drop | skim
@@ -38,11 +43,11 @@ pub Measured is Row {
   end as "end_at"
 }
 
-// The rules on where peaks lie, for the rows of a trace of this many samples.
-pub spec fn are_sound(rows: [Measured], sample_count: Int) -> Bool {
+// The rules on where peaks lie, for the rows of `sample_count` samples that begin at `offset`.
+pub spec fn are_sound(rows: [Measured], offset: Int, sample_count: Int) -> Bool {
   (every index, row in rows {
     row.number == index + 1
-      and 0 <= row.start < row.apex < row.end < sample_count
+      and offset <= row.start < row.apex < row.end < offset + sample_count
       and (row.split == :skim) == (row.parent is not none)
       and (if row.parent is some(number) {
         1 <= number <= rows.size and rides_on(row, rows[number - 1])
@@ -68,23 +73,23 @@ spec fn are_in_order(rows: [Measured]) -> Bool {
 }
 
 // Each row is that of a peak or a rider, and each of those has a row.
-pub spec fn are_rows_of(rows: [Measured], peaks: [Peak], are_riders: Bool) -> Bool {
+pub spec fn are_rows_of(rows: [Measured], peaks: [Peak], offset: Int, are_riders: Bool) -> Bool {
   opaque
-  (every row in rows { is_row_of(row, peaks, are_riders) }) and every at: Int {
-    has_apex(peaks, at) == any row in rows { row.apex == at }
+  (every row in rows { is_row_of(row, peaks, offset, are_riders) }) and every at: Int {
+    has_apex(peaks, at) == any row in rows { row.apex - offset == at }
   }
 }
 
-spec fn is_row_of(row: Measured, peaks: [Peak], are_riders: Bool) -> Bool {
+spec fn is_row_of(row: Measured, peaks: [Peak], offset: Int, are_riders: Bool) -> Bool {
   any peak in peaks {
-    describes(row, peak, are_riders) or is_row_of(row, peak.riders, true)
+    describes(row, peak, offset, are_riders) or is_row_of(row, peak.riders, offset, true)
   }
 }
 
-spec fn describes(row: Measured, peak: Peak, is_rider: Bool) -> Bool {
-  row.start == peak.start
-    and row.apex == peak.apex
-    and row.end == peak.end
+spec fn describes(row: Measured, peak: Peak, offset: Int, is_rider: Bool) -> Bool {
+  row.start == offset + peak.start
+    and row.apex == offset + peak.apex
+    and row.end == offset + peak.end
     and (row.split == :skim) == is_rider
     and (row.split == :drop) == (peak.has_drop and not is_rider)
 }
@@ -92,8 +97,8 @@ spec fn describes(row: Measured, peak: Peak, is_rider: Bool) -> Bool {
 // Lists the peaks and all of their riders, in order of apex.
 pub fn measure_all(trace: Trace, peaks: [Peak]) -> List<Measured> {
   proved require are_apart_within(peaks, 0, trace.samples.size - 1)
-  claim are_sound(result, trace.samples.size)
-  claim are_rows_of(result, peaks, false)
+  claim are_sound(result, trace.offset, trace.samples.size)
+  claim are_rows_of(result, peaks, trace.offset, false)
   claim result.size == total(peaks)
 
   var listed = List<Measured>()
@@ -103,22 +108,22 @@ pub fn measure_all(trace: Trace, peaks: [Peak]) -> List<Measured> {
 
 fn add_all(edit listed: List<Measured>, trace: Trace, peaks: [Peak], parent: Int?) {
   proved require are_apart(peaks) and is_outside(parent, listed.size, total(peaks))
-  claim extends(old listed, listed, peaks, parent)
+  claim extends(old listed, listed, peaks, trace.offset, parent)
 
   spec before = listed
   for index, peak in peaks {
     // Each family's rows come after those of the last, as its samples do.
-    invariant extends(before, listed, peaks[..index], parent)
+    invariant extends(before, listed, peaks[..index], trace.offset, parent)
 
     spec so_far = listed
     add_family(edit listed, trace, peak, parent)
-    proof join_families(before, so_far, listed, peaks, index, parent)
+    proof join_families(before, so_far, listed, peaks, index, trace.offset, parent)
   }
 }
 
 fn add_family(edit listed: List<Measured>, trace: Trace, peak: Peak, parent: Int?) {
   proved require is_outside(parent, listed.size, total([peak]))
-  claim extends(old listed, listed, [peak], parent)
+  claim extends(old listed, listed, [peak], trace.offset, parent)
 
   on_front = peak.riders.partition_point(rider => rider.apex < peak.apex)
   (front, tail) = (peak.riders[..on_front], peak.riders[on_front..])
@@ -129,7 +134,7 @@ fn add_family(edit listed: List<Measured>, trace: Trace, peak: Peak, parent: Int
   row = measure(trace, peak, number, parent)
   listed.push(row)
   add_all(edit listed, trace, tail, number)
-  proof join_riders(before, with_front, row, listed, peak, on_front)
+  proof join_riders(before, with_front, row, listed, peak, trace.offset, on_front)
 }
 
 // How many peaks there are, with their riders.
@@ -147,7 +152,7 @@ pub spec fn total(peaks: [Peak]) -> Int {
 
 fn measure(trace: Trace, peak: Peak, number: Int, parent: Int?) -> Measured {
   claim result.start < result.apex < result.end
-  claim describes(result, peak, parent is not none)
+  claim describes(result, peak, trace.offset, parent is not none)
   claim result.number == number and result.parent == parent
   claim any at in peak.start + 1..peak.end {
     (if parent is none { at == peak.apex } else { is_highest(trace.samples, peak, at) })
@@ -156,16 +161,16 @@ fn measure(trace: Trace, peak: Peak, number: Int, parent: Int?) -> Measured {
 
   heights = profile(trace.samples, peak)
   top = (if parent is none { peak.apex } else { highest_sample(trace.samples, peak) }) - peak.start
-  time = F64(peak.apex) * trace.interval
+  apex = trace.offset + peak.apex
   Measured {
     number,
     parent,
     split: if parent is not none { :skim } else if peak.has_drop { :drop } else { :baseline },
-    start: peak.start,
-    apex: peak.apex,
-    end: peak.end,
-    retention_time: rounded(time),
-    retention_index: rounded(trace.ladder.index_at(time)),
+    start: trace.offset + peak.start,
+    apex,
+    end: trace.offset + peak.end,
+    retention_time: time_of(apex, trace.interval),
+    retention_index: rounded(trace.ladder.index_at(F64(apex) * trace.interval)),
     // Each sample stands for one interval, so no area is lost between the two sides of a drop.
     area: rounded(heights.sum() * trace.interval),
     height: rounded(heights[top]),

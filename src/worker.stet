@@ -9,6 +9,7 @@ import server/jobs
 import server/jobs_sql { Outcome }
 import ./access { Lab }
 import ./dips
+import ./excerpt { Excerpt, Window }
 import ./feet
 import ./integrate { Method }
 import ./measure { Interval, Measured, Trace }
@@ -79,30 +80,55 @@ data Stored is Row {
   interval_seconds: Interval,
   noise: Noise,
   skim_ratio: SkimRatio,
+  window: Window = Window {},
 }
 
 fn load(lab: Lab, task: Task) -> Stored {
   error.found(db.one<Stored>("""
-    select samples, standards, interval_seconds, integration.noise, integration.skim_ratio
+    select samples, standards, interval_seconds, integration.noise, integration.skim_ratio,
+      from_seconds, to_seconds
     from {access.runs_for_job(lab)} join {access.traces_for_job(lab)} on trace.run_id = run.id
       join {access.integrations_for_job(lab)} on integration.run_id = run.id
     where run.id = {task.run_id} and number = {task.integration}
     """))
 }
 
-fn find(take stored: Stored) -> Finding {
-  claim if result is :peaks(rows) { measure.are_sound(rows, (old stored).samples.size) }
+fn find(stored: Stored) -> Finding {
+  claim if result is :peaks(rows) { measure.are_sound(rows, 0, stored.samples.size) }
 
-  // The rows are those of the run's own trace, under its own settings, and none is left out.
+  // The rows are those of its own part of the run's trace, under its own settings.
+  claim any excerpt.cut(uploaded, interval, window) returned part {
+    uploaded == stored.samples
+      and identical(interval, stored.interval_seconds)
+      and identical(window, stored.window)
+      and any find_in(given, settings) returned found {
+        given == part and identical(settings, stored) and identical(found, result)
+      }
+  }
+
+  part = excerpt.cut(stored.samples, stored.interval_seconds, stored.window) catch _ {
+    panic("the request checked its settings")
+  }
+
+  find_in(part, stored)
+}
+
+fn find_in(take part: Excerpt, stored: Stored) -> Finding {
+  claim if result is :peaks(rows) {
+    measure.are_sound(rows, part.offset, (old part).samples.size)
+  }
+
+  // The rows are the peaks of these samples alone, shifted by their offset, and none is left out.
   claim any integrate.find_peaks(bridged, used) returned found {
-    dips.is_bridged((old stored).samples, bridged, max(stored.noise, 1), stored.interval_seconds)
+    dips.is_bridged((old part).samples, bridged, max(stored.noise, 1), stored.interval_seconds)
       and used == Method {
         noise: stored.noise,
         skim_ratio: stored.skim_ratio,
         max_width: feet.max_width(stored.interval_seconds),
       }
       and match result {
-        :peaks(rows) => rows.size <= max_peaks and measure.are_rows_of(rows, found, false)
+        :peaks(rows) =>
+          rows.size <= max_peaks and measure.are_rows_of(rows, found, part.offset, false)
         :too_many_peaks => measure.total(found) > max_peaks
       }
   }
@@ -113,13 +139,13 @@ fn find(take stored: Stored) -> Finding {
     max_width: feet.max_width(stored.interval_seconds),
   }
 
-  var samples = take stored.samples
+  var samples = take part.samples
   dips.bridge(edit samples, stored.noise, stored.interval_seconds)
   peaks = integrate.find_peaks(samples, method)
   if measure.count_all(peaks) > max_peaks { return :too_many_peaks }
 
   ladder = Ladder.of(stored.standards.value) else panic("the upload checked the standards")
-  trace = Trace { samples, interval: stored.interval_seconds, ladder }
+  trace = Trace { samples, offset: part.offset, interval: stored.interval_seconds, ladder }
   :peaks(measure.measure_all(trace, peaks))
 }
 

@@ -154,6 +154,58 @@ test "any upload is integrated, and its measurements can be stored" (
   }
 }
 
+// ## Integrating again
+
+fn stored_run(take samples: List<Count>, noise: Noise, skim_ratio: SkimRatio) -> Stored {
+  standards: List<Standard> = [
+    Standard { index: 0.0, time: 0.0 },
+    Standard { index: 2.0, time: 1.0 },
+  ]
+  Stored {
+    samples,
+    standards: json.AsText(standards),
+    interval_seconds: interval,
+    noise,
+    skim_ratio,
+  }
+}
+
+// Peaks, riders and dips on a noisy slope.
+fn busy_samples(edit rng: random.Rng) -> List<Count> {
+  var bells = List<Bell>()
+  for _ in 0..8 {
+    height = log_between(edit rng, 100.0, 100_000.0) * if rng.chance(0.2) { -0.1 } else { 1.0 }
+    bells.push(Bell(between(edit rng, 0.0, 200.0), between(edit rng, 0.5, 4.0), height))
+  }
+
+  samples_of(200.0, rng.below(3), time => 3.0 * time + bells.sum(bell => bell.at(time)))
+}
+
+test "integrating again finds what an upload of those samples does, apart from the shift" (
+  seed: u64,
+  noise: u8,
+  skim_ratio: SkimRatio,
+) {
+  var rng = random.new(seed)
+  samples = busy_samples(edit rng)
+  first = rng.below(samples.size - 2)
+  last = first + 2 + rng.below(samples.size - first - 2)
+  window = Window { from: F64(first) / 10.0, to: F64(last) / 10.0 }
+  :peaks(again) =
+    find(Stored { ..stored_run(samples, noise, skim_ratio), window }) else panic("too many peaks")
+  :peaks(uploaded) =
+    find(stored_run(copy samples[first..last + 1], noise, skim_ratio)) else panic("too many peaks")
+
+  expect again == uploaded.map(peak => Measured {
+    ..peak,
+    start: first + peak.start,
+    apex: first + peak.apex,
+    end: first + peak.end,
+    retention_time: F64(first + peak.apex) / 10.0,
+    retention_index: F64(first + peak.apex) / 5.0,
+  })
+}
+
 // ## Clean traces
 
 test "a broad peak keeps its area at a noise of 0, though its top is a step of one count" {

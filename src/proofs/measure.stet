@@ -13,12 +13,18 @@ spec fn is_outside(parent: Int?, before: Int, count: Int) -> Bool {
 }
 
 // `after` is `before`, and then the rows of these peaks.
-spec fn extends(before: [Measured], after: [Measured], peaks: [Peak], parent: Int?) -> Bool {
+spec fn extends(
+  before: [Measured],
+  after: [Measured],
+  peaks: [Peak],
+  offset: Int,
+  parent: Int?,
+) -> Bool {
   after.size == before.size + total(peaks)
     and identical(after[..before.size], before)
     and are_nested(after[before.size..], before.size, parent)
-    and lie_in(after[before.size..], peaks)
-    and are_rows_of(after[before.size..], peaks, parent is not none)
+    and lie_in(after[before.size..], peaks, offset)
+    and are_rows_of(after[before.size..], peaks, offset, parent is not none)
 }
 
 // Like `are_sound`, for rows that follow `before` others. Each has `parent`, or rides on one of
@@ -36,9 +42,11 @@ spec fn are_nested(rows: [Measured], before: Int, parent: Int?) -> Bool {
   }) and are_in_order(rows)
 }
 
-spec fn lie_in(rows: [Measured], peaks: [Peak]) -> Bool {
+spec fn lie_in(rows: [Measured], peaks: [Peak], offset: Int) -> Bool {
   every row in rows {
-    any peak in peaks { peak.start <= row.start and row.end <= peak.end }
+    any peak in peaks {
+      offset + peak.start <= row.start and row.end <= offset + peak.end
+    }
   }
 }
 
@@ -48,16 +56,17 @@ proof fn join_families(
   after: [Measured],
   peaks: [Peak],
   index: Int,
+  offset: Int,
   parent: Int?,
 ) {
   require 0 <= index < peaks.size, are_apart(peaks), is_outside(parent, before.size, total(peaks))
-  require extends(before, so_far, peaks[..index], parent),
-    extends(so_far, after, [peaks[index]], parent)
-  claim extends(before, after, peaks[..index + 1], parent)
+  require extends(before, so_far, peaks[..index], offset, parent),
+    extends(so_far, after, [peaks[index]], offset, parent)
+  claim extends(before, after, peaks[..index + 1], offset, parent)
 
   (left, right) = (so_far[before.size..], after[so_far.size..])
-  prove every row in left { row.end < peaks[index].start }
-  join_rows(left, peaks[..index], right, [peaks[index]], parent is not none)
+  prove every row in left { row.end < offset + peaks[index].start }
+  join_rows(left, peaks[..index], right, [peaks[index]], offset, parent is not none)
 }
 
 proof fn join_rows(
@@ -65,10 +74,12 @@ proof fn join_rows(
   left_peaks: [Peak],
   right: [Measured],
   right_peaks: [Peak],
+  offset: Int,
   are_riders: Bool,
 ) {
-  require are_rows_of(left, left_peaks, are_riders), are_rows_of(right, right_peaks, are_riders)
-  claim are_rows_of(left + right, left_peaks + right_peaks, are_riders)
+  require are_rows_of(left, left_peaks, offset, are_riders),
+    are_rows_of(right, right_peaks, offset, are_riders)
+  claim are_rows_of(left + right, left_peaks + right_peaks, offset, are_riders)
 }
 
 proof fn join_riders(
@@ -77,18 +88,19 @@ proof fn join_riders(
   row: Measured,
   after: [Measured],
   peak: Peak,
+  offset: Int,
   on_front: Int,
 ) {
   require 0 <= on_front <= peak.riders.size
   require every index, rider in peak.riders { (index < on_front) == (rider.apex < peak.apex) }
-  require describes(row, peak, row.parent is not none), row.number == with_front.size + 1
+  require describes(row, peak, offset, row.parent is not none), row.number == with_front.size + 1
   require is_outside(row.parent, before.size, total([peak]))
-  require extends(before, with_front, peak.riders[..on_front], row.number)
-  require extends(with_front + [row], after, peak.riders[on_front..], row.number)
-  claim extends(before, after, [peak], row.parent)
+  require extends(before, with_front, peak.riders[..on_front], offset, row.number)
+  require extends(with_front + [row], after, peak.riders[on_front..], offset, row.number)
+  claim extends(before, after, [peak], offset, row.parent)
 
   (front, tail) = (with_front[before.size..], after[with_front.size + 1..])
-  prove every rider in front { peak.start <= rider.start and rider.end < peak.apex }
-  prove every rider in tail { peak.apex < rider.start and rider.end <= peak.end }
-  join_rows(front, peak.riders[..on_front], tail, peak.riders[on_front..], true)
+  prove every rider in front { row.start <= rider.start and rider.end < row.apex }
+  prove every rider in tail { row.apex < rider.start and rider.end <= row.end }
+  join_rows(front, peak.riders[..on_front], tail, peak.riders[on_front..], offset, true)
 }

@@ -1,0 +1,48 @@
+// Picks out the samples that an integration works on.
+import sql { Row }
+import ./measure { Interval, time_of }
+import ./signal { Count }
+
+// In seconds. It may be past the trace's end.
+pub type Bound = F64 where 0.0 <= it
+
+// Both bounds are included. One that's left out is that end of the trace.
+pub data Window { from: Bound? = none, to: Bound? = none }
+
+pub Window is Row {
+  from as "from_seconds"
+  to as "to_seconds"
+}
+
+// `offset` is the first sample's position in the uploaded trace.
+pub data Excerpt { offset: Int, samples: List<Count> }
+
+pub table Refusal | field: Str | message: Literal {
+  starts_too_late | "from"     | "must leave three samples at least"
+  ends_too_soon   | "to"       | "must leave three samples at least"
+}
+
+const min_samples = 3
+
+pub fn cut(uploaded: [Count], interval: Interval, window: Window) -> Excerpt {
+  claim if succeeds { result.samples.size >= 3 and result.is_part_of(uploaded) }
+
+  var start = 0, end = uploaded.size
+  if window.from is some(from) {
+    while start < end and time_of(start, interval) < from { start += 1 }
+  }
+
+  if end - start < min_samples { fail Refusal.starts_too_late }
+  if window.to is some(to) {
+    while start < end and time_of(end - 1, interval) > to { end -= 1 }
+  }
+
+  if end - start < min_samples { fail Refusal.ends_too_soon }
+  Excerpt { offset: start, samples: copy uploaded[start..end] }
+}
+
+pub spec fn Excerpt.is_part_of(self, uploaded: [Count]) -> Bool {
+  0 <= @offset
+    and @offset + @samples.size <= uploaded.size
+    and every at, sample in @samples { sample == uploaded[@offset + at] }
+}
