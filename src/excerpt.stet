@@ -1,4 +1,4 @@
-// Picks out the samples that an integration works on.
+// Picks out the samples that an integration works on, and subtracts its blank.
 import sql { Row }
 import ./measure { Interval, time_of }
 import ./signal { Count }
@@ -20,12 +20,16 @@ pub data Excerpt { offset: Int, samples: List<Count> }
 pub table Refusal | field: Str | message: Literal {
   starts_too_late | "from"     | "must leave three samples at least"
   ends_too_soon   | "to"       | "must leave three samples at least"
+  blank_too_short | "blank"    | "must have at least as many samples as the run"
+  out_of_range    | "blank"    | "must leave every integrated sample within 10^12 counts of 0"
 }
 
 const min_samples = 3
 
-pub fn cut(uploaded: [Count], interval: Interval, window: Window) -> Excerpt {
-  claim if succeeds { result.samples.size >= 3 and result.is_part_of(uploaded) }
+pub fn cut(uploaded: [Count], blank: List<Count>?, interval: Interval, window: Window) -> Excerpt {
+  claim if succeeds {
+    result.samples.size >= 3 and result.is_part_of(uploaded, blank)
+  }
 
   var start = 0, end = uploaded.size
   if window.from is some(from) {
@@ -38,11 +42,24 @@ pub fn cut(uploaded: [Count], interval: Interval, window: Window) -> Excerpt {
   }
 
   if end - start < min_samples { fail Refusal.ends_too_soon }
-  Excerpt { offset: start, samples: copy uploaded[start..end] }
+  var samples = copy uploaded[start..end]
+  if blank is some(levels) {
+    if levels.size < uploaded.size { fail Refusal.blank_too_short }
+    for at in start..end {
+      samples[at - start] = Count.of(uploaded[at] - levels[at]) else fail Refusal.out_of_range
+    }
+  }
+
+  Excerpt { offset: start, samples }
 }
 
-pub spec fn Excerpt.is_part_of(self, uploaded: [Count]) -> Bool {
-  0 <= @offset
-    and @offset + @samples.size <= uploaded.size
-    and every at, sample in @samples { sample == uploaded[@offset + at] }
+// Each sample is the one that was uploaded at its position, less the blank's.
+spec fn Excerpt.is_part_of(self, uploaded: [Count], blank: List<Count>?) -> Bool {
+  0 <= @offset and @offset + @samples.size <= uploaded.size and every at, sample in @samples {
+    match blank {
+      some(levels) =>
+        levels.size >= uploaded.size and sample == uploaded[@offset + at] - levels[@offset + at]
+      none => sample == uploaded[@offset + at]
+    }
+  }
 }

@@ -13,10 +13,19 @@ test "a window has just the samples whose times lie in it" (
   inside = positions.filter(at => from <= at * step <= to)
 
   window = Window { from: F64(from) / 1e6, to: F64(to) / 1e6 }
-  found = cut(positions, F64(step) / 1e6, window) catch refusal {
+  found = cut(positions, none, F64(step) / 1e6, window) catch refusal {
     expect inside.size < 3 and (refusal == :starts_too_late) == (from > 17 * step)
     return
   }
 
   expect inside.size >= 3 and found == Excerpt { offset: inside[0], samples: inside }
+}
+
+test "a difference is refused just if it's beyond the limit, and among the integrated samples" {
+  sign = each(1, -1)
+  limit = sign * 1_000_000_000_000
+  samples: List<Count> = [limit, 0, limit - sign, 0]
+  blank: List<Count> = [-sign, 0, -sign, 0]
+  expect cut(samples, blank, 1.0, Window {}) fails :out_of_range
+  expect cut(samples, blank, 1.0, Window { from: 1.0 }).samples == [0, limit, 0]
 }

@@ -11,9 +11,9 @@ import server/verbs { Verbs }
 import ./access { Member, Runs }
 import ./excerpt { Bound, Excerpt, Window }
 import ./labs
-import ./measure { Measured }
+import ./measure { Interval, Measured }
 import ./runs { Paging, Run, Status }
-import ./signal { Noise }
+import ./signal { Count, Noise }
 import ./skim { SkimRatio }
 import ./worker { Failure }
 
@@ -71,6 +71,7 @@ data Request is Json {
   reason: Reason,
   skim_ratio: SkimRatio?,
   noise: WantedNoise?,
+  blank: Id<Runs>?,
   from: Bound?,
   to: Bound?,
 }
@@ -89,16 +90,22 @@ fn add_integration(
   integrations = access.integrations_to_request(member)
   first = show_integration(member, edit tx, id, 1)
   trace = runs.show_trace(member, edit tx, id)
+  blank = if new.blank is some(blank_id) {
+    load_blank(member, edit tx, id, trace.interval, blank_id)
+  } else {
+    none
+  }
+
   window = Window { from: new.from, to: new.to }
-  part = excerpt.cut(trace.samples, trace.interval, window) catch refusal {
+  part = excerpt.cut(trace.samples, blank, trace.interval, window) catch refusal {
     error.check_field<Excerpt>(refusal.field, none, refusal.message)
   }
 
   skim_ratio = new.skim_ratio else labs.show_lab(member, edit tx).skim_ratio
   noise = match new.noise {
     some(:counts(counts)) => counts
-    none => first.noise
-    some(:rule(:estimate)) => signal.estimate_noise(part.samples, trace.interval)
+    none if blank is none => first.noise
+    none | some(:rule(:estimate)) => signal.estimate_noise(part.samples, trace.interval)
   }
 
   number = 1 + row.required(tx.one<Int>("select count(*) from {integrations} where run_id = {id}"))
@@ -111,13 +118,30 @@ fn add_integration(
 
   tx.execute("""
     insert into {integrations}
-      (run_id, number, skim_ratio, noise, from_seconds, to_seconds, reason, requested_by)
-    values ({id}, {number}, {skim_ratio}, {noise}, {new.from}, {new.to}, {new.reason},
-      {member.account_id()})
+      (run_id, number, skim_ratio, noise, blank_id, from_seconds, to_seconds, reason, requested_by)
+    values ({id}, {number}, {skim_ratio}, {noise}, {new.blank}, {new.from}, {new.to},
+      {new.reason}, {member.account_id()})
     """)
   added = show_integration(member, edit tx, id, number)
   worker.enqueue(edit tx, member.lab, id.value, added.number)
   Accepted(added)
+}
+
+fn load_blank(
+  member: Member,
+  edit tx: Tx,
+  run_id: Id<Runs>,
+  interval: Interval,
+  blank_id: Id<Runs>,
+) -> List<Count> {
+  others = access.runs(member).where("id <> {run_id} and interval_seconds = {interval}")
+  blank = error.check_field(
+    "blank",
+    tx.find<Run>(others, blank_id),
+    "must be another of the lab's runs, with the same interval",
+  )
+
+  runs.show_trace(member, edit tx, blank.id).samples
 }
 
 // ## Reading

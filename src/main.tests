@@ -1214,6 +1214,81 @@ test "a page's next stays usable after a choice, and then shows what's current" 
   })
 }
 
+// ## Blanks
+
+test "a blank is subtracted first, and has to be another of the lab's runs that fits" {
+  with_server(() => {
+    (lab, other) = (add_lab(), add_lab("other"))
+    background: List<Int> = [0, 0, 0, 0, 0, 100, 400, 600, 400, 100, 0, 7]
+    run_id = lab.add_trace([0, 0, 9000, 5000, 2500, 1100, 900, 1400, 600, 200, 0])
+    blank = lab.add_trace(background)
+    views = ["", "/peaks", "/trace", "/integrations"].map(view => "/runs/{blank}{view}")
+    before = views.map(path => copy lab.analyst.get(path).body)
+    expect outlines_in(lab.peaks_of(run_id, 1)) == ["drop 1 2 5 8800", "drop 6 7 10 1550"]
+
+    expect lab.integrate_again(run_id, "\"blank\":{blank}").int_at("blank") == blank
+    expect outlines_in(lab.peaks_of(run_id, 2)) == skimmed
+    expect lab.choose(run_id, 2).int_at("blank") == blank
+    _ = lab.save("true")
+    expect lab.agreed_areas("run.blank = {blank}") == [9325, 225]
+    expect lab.choose(run_id, 1).json_at("blank") == "null"
+    expect views.map(path => copy lab.analyst.get(path).body) == before
+
+    foreign = other.add_trace(background)
+    for (asked, unfit) in [
+      (blank, run_id),  // It's too short.
+      (run_id, run_id),
+      (run_id, lab.add_trace(background, interval: 1.0)),
+      (run_id, lab.add_trace(List.filled(11, -1_000_000_000_000))),
+      (run_id, foreign),
+      (run_id, 99),
+    ] {
+      refused = lab.ask(asked, "\"blank\":{unfit}")
+      expect refused.status() == 400 and refused.text_at("field") == "blank"
+    }
+
+    expect lab.ask(run_id, "\"blank\":{foreign}").body == lab.ask(run_id, `"blank":99`).body
+    expect lab.ask(run_id).int_at("number") == 3
+  })
+}
+
+fn whole(value: F64) -> Int { value.round().to_int() else panic("it's finite") }
+
+fn gradient_at(time: F64) -> F64 {
+  1000.0 + min(5.0 * (time - 60.0), 150.0 * (800.0 - time)).clamp(0.0, 3000.0)
+}
+
+test "a fused group on a gradient gets its true areas once the blank is subtracted" {
+  bells = [(400.0, 20_000.0), (445.0, 40_000.0), (490.0, 40_000.0), (535.0, 20_000.0)]
+  background = List.filled_by(9000, at => whole(gradient_at(F64(at) / 10.0)))
+  samples = List.filled_by(9000, at => {
+    time = F64(at) / 10.0
+    eluted =
+      bells.sum(((center, height)) => height * (-0.5 * ((time - center) / 12.0).powi(2)).exp())
+    whole(gradient_at(time) + eluted)
+  })
+
+  with_server(() => {
+    lab = add_lab()
+    (run_id, blank) = (lab.add_trace(samples, 0.1), lab.add_trace(background, 0.1))
+    expect whole(measured_in(lab.peaks_of(run_id, 1)).sum(peak => peak.area) / 1000.0) == 4899
+
+    _ = lab.integrate_again(run_id, "\"blank\":{blank}")
+    expect measured_in(lab.peaks_of(run_id, 2)).all(peak => peak.split == :drop)
+    expect_areas_near(lab.peaks_of(run_id, 2), [589_988.0, 1_215_474.0, 1_215_047.0, 589_036.0])
+  })
+}
+
+test "with a blank, the noise is estimated from the difference unless it's given" {
+  with_server(() => {
+    lab = add_lab()
+    rough = List.filled_by(300, at => at * at % 7 * 10)
+    (run_id, blank) = (lab.add_trace(rough, noise: 77), lab.add_trace(rough))
+    expect lab.ask(run_id, "\"blank\":{blank}").int_at("noise") == 4
+    expect lab.ask(run_id, "\"blank\":{blank},\"noise\":9").int_at("noise") == 9
+  })
+}
+
 // ## Labs are kept apart
 
 fn set_up_lab(name: Str) -> Customer {
@@ -1222,6 +1297,7 @@ fn set_up_lab(name: Str) -> Customer {
   // Each lab's peaks have sizes of their own, so that they can't be taken for another's.
   traces = [rider_trace.map(level => level * lab.id), tailing_trace(13 * lab.id)]
   run_ids = traces.map(trace => lab.add_run(trace, "{name} column", "{name} run"))
+  _ = lab.integrate_again(run_ids[1], "\"blank\":{run_ids[0]},\"from\":0.25,\"to\":99.5")
   for run_id in run_ids {
     _ = lab.choose(run_id, lab.integrate_again(run_id).int_at("number"))
   }
@@ -1262,6 +1338,9 @@ test "each route keeps labs apart" {
     :untested("/labs/*"),  // Only the admin can call these.
     :untested("/accounts/*"),
     :shared_input("PUT /runs/:id/current", "integration"),  // Each run counts its own from 1.
+    :shared_input("GET /runs/:id/integrations/:number/*", "number"),
+    :shared_input("POST /runs/:id/integrations", "from"),  // These are seconds, and not ids.
+    :shared_input("POST /runs/:id/integrations", "to"),
   ])
 }
 

@@ -81,12 +81,15 @@ data Stored is Row {
   noise: Noise,
   skim_ratio: SkimRatio,
   window: Window = Window {},
+  blank: List<Count>? = none,
 }
 
 fn load(lab: Lab, task: Task) -> Stored {
   error.found(db.one<Stored>("""
     select samples, standards, interval_seconds, integration.noise, integration.skim_ratio,
-      from_seconds, to_seconds
+      from_seconds, to_seconds,
+      (select blank.samples from {access.traces_for_job(lab)} blank
+        where blank.run_id = integration.blank_id) as blank
     from {access.runs_for_job(lab)} join {access.traces_for_job(lab)} on trace.run_id = run.id
       join {access.integrations_for_job(lab)} on integration.run_id = run.id
     where run.id = {task.run_id} and number = {task.integration}
@@ -97,8 +100,9 @@ fn find(stored: Stored) -> Finding {
   claim if result is :peaks(rows) { measure.are_sound(rows, 0, stored.samples.size) }
 
   // The rows are those of its own part of the run's trace, under its own settings.
-  claim any excerpt.cut(uploaded, interval, window) returned part {
+  claim any excerpt.cut(uploaded, blank, interval, window) returned part {
     uploaded == stored.samples
+      and blank == stored.blank
       and identical(interval, stored.interval_seconds)
       and identical(window, stored.window)
       and any find_in(given, settings) returned found {
@@ -106,7 +110,7 @@ fn find(stored: Stored) -> Finding {
       }
   }
 
-  part = excerpt.cut(stored.samples, stored.interval_seconds, stored.window) catch _ {
+  part = excerpt.cut(stored.samples, stored.blank, stored.interval_seconds, stored.window) catch _ {
     panic("the request checked its settings")
   }
 

@@ -190,9 +190,15 @@ test "integrating again finds what an upload of those samples does, apart from t
   samples = busy_samples(edit rng)
   first = rng.below(samples.size - 2)
   last = first + 2 + rng.below(samples.size - first - 2)
-  window = Window { from: F64(first) / 10.0, to: F64(last) / 10.0 }
-  :peaks(again) =
-    find(Stored { ..stored_run(samples, noise, skim_ratio), window }) else panic("too many peaks")
+  var run = stored_run(samples, noise, skim_ratio)
+  if rng.chance(0.5) {
+    blank = busy_samples(edit rng) + List.filled(rng.below(2), 7)
+    for at in 0..samples.size { run.samples[at] += blank[at] }
+    run.blank = blank
+  }
+
+  run.window = Window { from: F64(first) / 10.0, to: F64(last) / 10.0 }
+  :peaks(again) = find(run) else panic("too many peaks")
   :peaks(uploaded) =
     find(stored_run(copy samples[first..last + 1], noise, skim_ratio)) else panic("too many peaks")
 
