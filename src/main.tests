@@ -1295,7 +1295,10 @@ fn set_up_lab(name: Str) -> Customer {
   lab = add_lab(name)
 
   // Each lab's peaks have sizes of their own, so that they can't be taken for another's.
-  traces = [rider_trace.map(level => level * lab.id), tailing_trace(13 * lab.id)]
+  // The traces go on long enough for any `from` that the test makes up.
+  traces = [rider_trace.map(level => level * lab.id), tailing_trace(13 * lab.id)].map(
+    trace => trace + List.filled(200, 0)
+  )
   run_ids = traces.map(trace => lab.add_run(trace, "{name} column", "{name} run"))
   _ = lab.integrate_again(run_ids[1], "\"blank\":{run_ids[0]},\"from\":0.25,\"to\":99.5")
   for run_id in run_ids {
