@@ -48,5 +48,6 @@
 - A filter that compares values of different kinds, such as `area = "large"`, is refused when it's saved.
 - A comparison with a null is false, but `a != b` means `not a = b`. `contains`, `starts_with` and `like` ignore the case of ASCII letters, and `=` doesn't.
 - Matches are in order of run and then of peak. Under a `sort`, ties go the same way, in the direction of its last key.
+- Under a `sort` by both `run.name` and `run.column`, a run in which those come to over 800 bytes goes by the first 90 characters of each, and then in a fixed but arbitrary order. That keeps a page's `next` usable after a choice.
 - A spreadsheet has the runs that were integrated when its download began, each under the integration that was current then. It may take an hour at most.
 - In a spreadsheet, a run's name or column gets a `'` in front if it could be taken for a formula or changed as a number.

@@ -560,7 +560,10 @@ test "sorted pages have each match once, with ties and with a run that arrives m
     rest = lab.analyst.get("{path}?sort=-area&after={first.text_at("next")}")
     expect peaks_in(first) + peaks_in(rest) == ["3.1", "2.1", "1.1", "3.2", "2.2", "1.2"]
 
-    for bad in ["sort=width", "sort=lab_id", "sort=run", "sort=,", "after=x", "limit=0"] {
+    for bad in [
+      "sort=width", "sort=lab_id", "sort=run", "sort=run.short_name", "sort=,", "after=x",
+      "limit=0",
+    ] {
       expect lab.analyst.get("{path}?{bad}").status() == 400
     }
   })
@@ -1210,6 +1213,24 @@ test "a page's next stays usable after a choice, and then shows what's current" 
       _ = lab.choose(1, 2)
       rest = lab.analyst.get("{path}after={first.text_at("next")}")
       expect areas_in(first) + areas_in(rest) == areas
+    }
+  })
+}
+
+test "a page's next outlives its peak, even under the longest name and column" {
+  with_server(() => {
+    (lab, wide) = (add_lab(), "\u{1d11e}".repeat(200))
+    _ = lab.integrate_again(lab.add_run(disputed_trace, wide, wide), `"skim_ratio":0.05`)
+    _ = lab.save("true")
+    all_keys = query.peak_column_names() + query.run_column_names().map(column => "run.{column}")
+    for left_out in ["", "run.name", "run.column"] {
+      sort = all_keys.filter(key => key != left_out).join(",")
+      path = "/filters/1/peaks?sort=area,{sort}"
+      _ = lab.choose(1, 1)
+      first = lab.analyst.get("{path}&limit=1")
+      _ = lab.choose(1, 2)
+      rest = lab.analyst.get("{path}&after={first.text_at("next")}")
+      expect areas_in(first) + areas_in(rest) == [225, 800, 8750]
     }
   })
 }
