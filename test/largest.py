@@ -198,6 +198,22 @@ def ask(token, run_id, **settings):
     return ok(token, "POST", f"/runs/{run_id}/integrations", {"reason": "Disputed", **settings})["number"]
 
 
+def check_longest_integration():
+    lab = ok(ADMIN_TOKEN, "POST", "/labs", {"name": "Blanks"})["id"]
+    instrument, manager = add_account(lab, "instrument"), add_account(lab, "manager")
+    background = [-MAX_COUNT + at % 7 for at in range(MAX_SAMPLES)]
+    samples = [level + MAX_COUNT * (at % 2000 == 1000) for at, level in enumerate(background)]
+    run_id, blank = (integrate(instrument, trace, noise=7)["id"] for trace in [samples, background])
+    trace = ok(instrument, "GET", f"/runs/{run_id}/trace")
+    assert trace == {"interval": 0.1, "samples": samples, "standards": STANDARDS}
+
+    number = ask(manager, run_id, blank=blank, **{"from": 200, "to": 1e300})
+    assert wait_for_integration(manager, run_id, number)["noise"] == 4
+    ok(manager, "PUT", f"/runs/{run_id}/current", {"integration": number})
+    peaks = ok(manager, "GET", f"/runs/{run_id}/peaks")["items"]
+    assert [(peak["apex"], peak["height"]) for peak in peaks] == [(at, MAX_COUNT) for at in range(3000, MAX_SAMPLES, 2000)]
+
+
 def check_choices_during_downloads():
     lab = ok(ADMIN_TOKEN, "POST", "/labs", {"name": "Downloads"})["id"]
     instrument, analyst, manager = (add_account(lab, role) for role in ["instrument", "analyst", "manager"])
@@ -238,6 +254,7 @@ if __name__ == "__main__":
     server = subprocess.Popen([os.environ["PROGRAM"]], env={**os.environ, "ADMIN_TOKEN": ADMIN_TOKEN})
     try:
         check_everything()
+        check_longest_integration()
         check_choices_during_downloads()
     finally:
         server.terminate()
