@@ -14,6 +14,9 @@ pub Window is Row {
   to as "to_seconds"
 }
 
+spec fn Window.begins_after(self, time: F64) -> Bool { @from is some(from) and time < from }
+spec fn Window.ends_before(self, time: F64) -> Bool { @to is some(to) and time > to }
+
 // `offset` is the first sample's position in the uploaded trace.
 pub data Excerpt { offset: Int, samples: List<Count> }
 
@@ -29,6 +32,16 @@ const min_samples = 3
 pub fn cut(uploaded: [Count], blank: List<Count>?, interval: Interval, window: Window) -> Excerpt {
   claim if succeeds {
     result.samples.size >= 3 and result.is_part_of(uploaded, blank)
+  }
+
+  // It begins and ends inside the window, and only samples outside that are left out.
+  claim if succeeds {
+    not window.begins_after(time_of(result.offset, interval))
+      and not window.ends_before(time_of(result.offset + result.samples.size - 1, interval))
+      and (every at in 0..result.offset { window.begins_after(time_of(at, interval)) })
+      and every at in result.offset + result.samples.size..uploaded.size {
+        window.ends_before(time_of(at, interval))
+      }
   }
 
   var start = 0, end = uploaded.size
