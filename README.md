@@ -1,6 +1,6 @@
 # Saved Peak Queries
 
-An HTTP service on Postgres for chromatography labs. Instruments upload traces. In the background it finds their peaks, and splits each fused pair by a perpendicular drop or a tangent skim, as the lab's height ratio says. Analysts save filters on the peaks, rerun them as runs arrive, and download the matches. [NOTES.md](NOTES.md) has the finer rules.
+An HTTP service on Postgres for chromatography labs. Instruments upload traces. In the background it finds their peaks, and splits each fused pair by a perpendicular drop or a tangent skim, as the lab's height ratio says. Analysts save filters on the peaks, rerun them as runs arrive, and download the matches. They can also integrate a run again, and a manager chooses which integration counts. [NOTES.md](NOTES.md) has the finer rules.
 
 ## Running it
 
@@ -9,6 +9,8 @@ An HTTP service on Postgres for chromatography labs. Instruments upload traces. 
     kit/bin/with-database tmp/main &
 
 That serves http://127.0.0.1:8080 on a development database, and needs Postgres 14 or later to be installed. For a database of your own, set `DATABASE_URL` and run the program by itself. `HOST` and `PORT` say where it listens, and `HOSTS` lists the names that it answers to.
+
+To upgrade from a build that had no integrations, stop all of its copies first. One that's left running fails its uploads, and mixes a run's integrations. It won't start again on the new tables.
 
 Once it's listening, set up a lab, upload a run, and save a filter:
 
@@ -42,7 +44,12 @@ Once it's listening, set up a lab, upload a run, and save a filter:
 | `PUT /lab` | manager | Sets `skim_ratio`. A manager is an analyst too |
 | `POST /runs` | instrument | Uploads a run, and answers 202. With an `Idempotency-Key` header, a retry is stored once |
 | `GET /runs`, `GET /runs/:id` | anyone in the lab | Runs, newest first. `status` is `pending`, `integrated` or `failed` |
-| `GET /runs/:id/peaks` | anyone in the lab | A run's peaks |
+| `GET /runs/:id/peaks` | anyone in the lab | The peaks of a run's current integration |
+| `GET /runs/:id/trace` | anyone in the lab | Its `interval`, `samples` and `standards`, as uploaded |
+| `POST /runs/:id/integrations` | analyst | Integrates it again, and answers 202. It takes an `Idempotency-Key` too |
+| `GET /runs/:id/integrations`, `GET /runs/:id/integrations/:number` | anyone in the lab | Its integrations, oldest first |
+| `GET /runs/:id/integrations/:number/peaks` | anyone in the lab | One's peaks, whether or not it's current |
+| `PUT /runs/:id/current` | manager | Chooses one, as in `{"integration": 2}`, and answers with the run |
 | `POST /filters`, `PUT /filters/:id` | analyst | Saves a `name` and an `expression` |
 | `GET /filters`, `GET /filters/:id`, `DELETE /filters/:id` | analyst | Their own filters |
 | `GET /filters/:id/peaks` | analyst | The matches, in the order of `?sort=-area,run.column` |
@@ -52,6 +59,23 @@ Once it's listening, set up a lab, upload a run, and save a filter:
 A list has `items`, and `next` if there are more. It takes `?limit=` (1,000 at most), and `?after=` with the previous page's `next`. That gets a 400 under another order, even if only a key's direction has changed.
 
 An upload has `column`, `interval` (seconds between samples), `samples` (3 to 1,000,000 whole detector counts, within ±10¹²) and `standards` (2 to 1,000, each an `index` and a `time` in seconds). It may have a `name`, and `noise`, the detector's peak-to-peak noise in counts. One that's given is used as it is.
+
+## Integrating again
+
+A run has up to 100 integrations, and the upload's is number 1. An analyst can ask for another whatever the run's status. That needs a `reason`, of 1 to 200 characters, and may have:
+
+| Field | What | Default |
+|-|-|-|
+| `skim_ratio` | The ratio to split by | The lab's at that moment |
+| `blank` | The id of another of the lab's runs, with the same `interval` and at least as many samples. Its uploaded samples are subtracted first. The differences that are integrated have to be within ±10¹² | None |
+| `from`, `to` | Seconds. Only the samples between them, both included, are integrated, as if they were the whole trace. There must be three at least. Positions, times and indexes still count from the uploaded trace's start | The trace's ends |
+| `noise` | Counts, or `"estimate"` to estimate it from the samples that are integrated | Integration 1's, or with a blank `"estimate"` |
+
+An integration has those, with the `noise` in counts, and `number`, `current`, `status`, `peak_count`, `failure`, `requested_by` (an account's id) and `requested_at`. What doesn't apply is null.
+
+**Number 1 is current until a manager chooses another,** which has to be `integrated`. A run's `integration` is that number, and its `status`, `noise`, `skim_ratio`, `blank`, `peak_count`, `failure` and peaks are that integration's. Filters see only current peaks.
+- A page shows what's current when it's read. Its `next` stays usable after a choice, but later pages may then show another integration.
+- A spreadsheet has each run as it was when the download began. Its last column is `run.integration`.
 
 ## The estimated noise
 
@@ -100,8 +124,8 @@ A trace can't always tell a broad peak from a swell of the baseline, or a dip fr
 ## Filters
 
 - **A peak's columns** are `retention_index`, `retention_time` (seconds), `area` (count-seconds), `height`, `tailing` (USP, at 5% of the height), `start`, `apex` and `end` (sample positions from 0, with both ends included), `split` (`baseline`, `drop` or `skim`), `run_id`, `number` (from 1, in order of apex) and `parent` (the number of the peak that it's skimmed off).
-- **A skimmed peak's `height`** is its greatest above its tangent, which on a steep flank isn't at its `apex`. Its `tailing` is measured from that sample. On a tie, that's the one nearest its apex, and then the earlier. Any other peak is measured at its apex. So were the riders of older runs, since a stored run keeps its noise and its peaks. Upload one again to have it measured as it would be now.
-- **A run's columns** follow `run.`, and are `id`, `name`, `column`, `interval`, `sample_count`, `noise`, `skim_ratio`, `uploaded_at`, `status`, `peak_count` and `failure`.
+- **A skimmed peak's `height`** is its greatest above its tangent, which on a steep flank isn't at its `apex`. Its `tailing` is measured from that sample. On a tie, that's the one nearest its apex, and then the earlier. Any other peak is measured at its apex. So were the riders of older runs, since a stored integration keeps its noise and its peaks. Integrate one again to have it measured as it would be now.
+- **A run's columns** follow `run.`, and are `id`, `name`, `column`, `interval`, `sample_count`, `noise`, `skim_ratio`, `uploaded_at`, `status`, `peak_count`, `failure`, `integration` and `blank`.
 - **Compare** with `=`, `!=`, `<`, `<=`, `>`, `>=`, `in (…)`, `contains`, `starts_with`, `like` or `= null`, and combine with `and`, `or`, `not` and brackets. Texts go in quotes, and dates such as `2027-01-07` don't.
 
 Any other name gets a 400. For `area > 1 and width > 3` that has `"code": "unknown_column"`, `"name": "width"` and `"position": 13`, which counts bytes from 0.
@@ -111,6 +135,7 @@ Any other name gets a 400. For `area > 1 and width > 3` that has `"code": "unkno
 - Labs have no quotas. Nothing limits how much one stores, and its runs may hold three of the four workers.
 - A contrived nest of riders, tens of thousands deep, may end as `gave_up`.
 - Ids come from one counter for all labs. So the gaps in a lab's ids show how many runs or filters others have added, but nothing about them.
+- A filter has to pass over the peaks that aren't current, so those slow it too. With 100 integrations of 50,000 peaks each, a run's spreadsheet took 2 seconds. Storing several of that size at once, for one run, held up other writes for up to 1.5 seconds at a time.
 - A sorted download of over a million rows may be slow, since its time grows with the square of its size. A million took 54 seconds with a `sort`, and 5 without.
 
 ## What's proved, and what's tested
@@ -126,26 +151,32 @@ Of the rows that are handed to the database, for any trace whose integration fin
 - A top is only taken for a swell if it's over 3 minutes wide at half its height, less a quarter of the noise, above some line between two samples. One that comes down to the trace's lowest level on both sides, within 3 minutes in all, is never taken for one.
 - The answer is `too_many_peaks` just when there are over 50,000. Storing that as the run's `failure` is only tested.
 
-Those are about the trace with its dips bridged. A bridge keeps the trace's length, and never lowers a sample. It only raises one that's within about 36 seconds of a straight stretch or an end of the trace, and no higher than the highest sample of those. That would still let it fill a valley and bury a peak, so it's only tested that it doesn't. As above, these times are longer where they'd be under 16 samples.
+Those are about the samples that are integrated, with their dips bridged. A row's positions are those among these samples, plus the number that `from` left out. A bridge keeps the trace's length, and never lowers a sample. It only raises one that's within about 36 seconds of a straight stretch or an end of the trace, and no higher than the highest sample of those. That would still let it fill a valley and bury a peak, so it's only tested that it doesn't. As above, these times are longer where they'd be under 16 samples.
+
+Of the samples that are integrated, unless the settings are refused:
+- They're three or more in a row of those that were uploaded, each less the blank's sample at the same position.
+- The first isn't before `from`, the last isn't after `to`, and any that's left out is before `from` or after `to`. So with neither, they're the whole trace. Working out a sample's time, and which settings are refused, are only tested.
 
 Of the function that measures a peak:
 - A skimmed peak's height is taken at the sample inside it where it's highest above its own baseline, leaving out its own riders, with ties settled as above. The comparison is exact. Any other peak's is taken at its apex. The number that's worked out for that sample, and that the tailing is measured from it too, are only tested.
 
 Of the server:
-- An upload that's accepted has queued a job for its lab. That the job names the right run is only tested. The job integrates the trace that it loads, under the noise and the ratio that it loads with it, and inserts just the rows that it found, once in each transaction.
-- Only an instrument is given runs and traces to add to, only a manager the lab to change, and an instrument is given no filters.
+- An upload or a request for an integration that's accepted has queued a job for its lab. That the job names the right run and integration is only tested. The job integrates the trace that it loads, under the noise, ratio, blank, `from` and `to` that it loads with it, and inserts just the rows that it found, once in each transaction.
+- Only an instrument is given runs and traces to add to, only a manager the lab to change or runs to choose for, and an instrument is given no filters, and no integrations to request.
 - A caller is admitted as their own account, and filters are only asked for in that account's name. Outside the functions that src/main.stet lists, no route or job asks for a lab's rows, and the admin only gets labs and accounts.
 
 **The proofs stop** at each SQL statement, since they can't see which rows it reads or writes. They trust the libraries and sign-in. They don't say that an integration finishes, that a real swell or dip is noticed, or that the noise or a baseline is the right one. They take the limits of 3 minutes, 36 seconds, two samples and 50,000 from the code's own constants.
 
 ### Checked by the database, at each commit
 
-- A run has just `peak_count` peaks, numbered from 1, and none unless it's `integrated`. It has a `failure` just when it's `failed`.
-- A run leaves `pending` once, and keeps its ratio, noise, interval and number of samples. Its peaks never change, and can only be removed with the run.
-- Every peak has 0 <= start < apex < end < `sample_count`. Just the skimmed ones have a parent, which is another peak of the same run.
-- A trace or a peak is in its run's lab, and a filter is in its owner's.
+- An integration has just `peak_count` peaks, numbered from 1, and none unless it's `integrated`. It has a `failure` just when it's `failed`.
+- An integration leaves `pending` once, and keeps its settings. Its peaks never change. It and they can only be removed with the run.
+- A run keeps its name, column, interval and number of samples. Its integrations are numbered from 1 without gaps.
+- A run has exactly one current integration, and has that one's status, noise, ratio, blank, peak count and failure. It can only change to one that's `integrated`.
+- Every peak has 0 <= start < apex < end < `sample_count`. Just the skimmed ones have a parent, which is another peak of the same integration.
+- A trace, an integration, a blank or a peak is in its run's lab, and a filter is in its owner's.
 
-A run whose peaks are refused is tried again, and ends as `gave_up`.
+An integration whose peaks are refused is tried again, and ends as `gave_up`.
 
 ### Only tested
 
@@ -159,6 +190,9 @@ A run whose peaks are refused is tried again, and ends as `gave_up`.
 - That an unknown name is refused with its position, on examples and drawn filters.
 - That the database and memory find the same peaks, on each column, on odd values, on random filters and under a second collation.
 - That a page's `next` is refused under another order, on every pair of some thirty orders.
-- That an accepted run is never left waiting, under simulated crashes and lost replies.
+- That integrating again finds the same peaks and measurements as uploading those samples, apart from the shift, on drawn traces, blanks and windows.
+- That an integration gets the right defaults, that only a choice changes which is current, and that a run that was stored earlier gets its first.
+- That no page mixes two integrations of a run, and that its `next` outlasts a choice. That a spreadsheet keeps each run as it was is tested on the built server.
+- That an accepted integration is never left waiting, under simulated crashes and lost replies.
 - That each route keeps labs, analysts and roles apart, and that no reply depends on another lab's run or another analyst's filter, apart from the id of a new one.
 - The largest inputs, on the built server (test/largest.py).

@@ -43,9 +43,9 @@ pub fn enqueue(edit tx: Tx, lab: Lab, run_id: Int, integration: Int) {
   Integrations {}.add(edit tx, lab, Task { run_id, integration })
 }
 
-// The queue itself never gives up, so that a run is marked as failed and not left pending. Only a
-// few run at once, since each holds its whole trace in memory. A million rough samples take about
-// 4 seconds, which is too near the usual limit of 10.
+// The queue itself never gives up, so that an integration is marked as failed and not left pending.
+// Only a few run at once, since each holds its whole trace in memory. A million rough samples take
+// about 4 seconds, which is too near the usual limit of 10.
 pub fn run() {
   limits = tasks.Limits { cpu: :total(1m) }
   options = jobs.Options { give_up: :not_ever, max_concurrent: 4, limits }
