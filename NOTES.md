@@ -2,7 +2,7 @@
 
 ## Open questions
 
-- Should an integration that was given no `from` or `to` show the trace's ends there? It shows null, as number 1 does. One that was given them shows them as they were sent, even past the trace's end.
+- May a run be removed while another run's integration has it as its `blank`? It may, since the ticket names no exception. By rule 6, that integration keeps its peaks and the removed run's id, and stays current if it was. One whose job hasn't read the blank yet fails with `blank_removed`.
 
 ## Rules that must always hold
 
@@ -11,7 +11,7 @@
 3. A fused pair is skimmed exactly when the smaller apex is below its integration's fraction of the larger.
 4. A filter that names anything but a stored peak or run column is refused, and I'm told where.
 5. The database finds a peak for my filter exactly when matching that peak in memory does.
-6. An integration that was accepted is never left waiting, and its peaks are stored once: all of them or none. They agree with its `status` and `peak_count`. Its settings and peaks never change, and stay readable whichever is current.
+6. An integration that was accepted is never left waiting, and its peaks are stored once: all of them or none. They agree with its `status` and `peak_count`. Its settings and peaks never change, and stay readable whichever is current, until its own run is removed.
 7. Nobody sees or changes another lab's runs, or another analyst's filters. Another lab's run is answered like one that doesn't exist, also as a blank.
 8. A peak that stands clear of its neighbors has the same area, within a few percent, whether the baseline is level, follows a gradient or has a dip beside it, within the limits that README.md gives. That gives way where a top is kept in doubt, since a lost peak is worse than a false one.
 9. On a level baseline with no dip, fused peaks that are each under 90 s wide at half their height are all stored, if each has a top that clears the noise, and is at least 10 times as high as the noise. If each is at least 15 times as high, their areas add up to the group's, within a few percent. For those two limits, a noise of under 8 counts is taken as 8. That goes for saturated peaks too, but not where README.md says that a valley may still be bridged.
@@ -21,14 +21,19 @@
 13. A run's integrations are numbered from 1 without gaps, and exactly one is current. Only a manager's choice changes which.
 14. No page of matches or spreadsheet mixes two integrations of a run.
 15. Integrating again finds the same peaks as uploading those samples under the same ratio and noise, apart from the shift by `from`.
+16. Only a manager of its own lab removes a run, and it's removed whole or not at all. Its id is never used again.
+17. No page or download that's begun after a removal has that run or any of its peaks. A download that's under way has all of that run's matches or none, or else breaks off.
+18. Matches come in exactly the order that was asked for.
 
 ## Other rules
 
 - An integration keeps the ratio that it was given, or else the one that its lab had at the upload or the request. Changing the lab's doesn't integrate old runs again.
 - A null in a request for an integration is the same as leaving that field out.
+- An integration that was given no `from` or `to` shows null there. One that was given them shows them as they were sent, even past the trace's end.
 - If `from` and `to` leave under three samples, the 400 names `from` if there aren't three from there to the trace's end, and otherwise `to`.
 - Pending and failed integrations count toward a run's 100.
 - Choosing the integration that's already current is accepted, if it's `integrated`.
+- Once a run is removed, a retry of its upload, of a request to integrate it or of a choice for it gets a 409, while its `Idempotency-Key` is remembered. That's for a day.
 - A peak has to rise and then fall by more than its integration's `noise`. So a shoulder with no top of its own isn't a peak, and nor is a dip or a peak whose top the trace cuts off.
 - Peaks are found and measured with the dips bridged, so a peak that stays below the baseline inside a dip is missed. The stored trace is as it was uploaded. To find a dip, the trace's first and last samples count as level stretches, if it has any straight one.
 - Two tops that are two samples apart are one peak, since there's no room to split them. A flat top's apex is its middle.
@@ -48,6 +53,5 @@
 - A filter that compares values of different kinds, such as `area = "large"`, is refused when it's saved.
 - A comparison with a null is false, but `a != b` means `not a = b`. `contains`, `starts_with` and `like` ignore the case of ASCII letters, and `=` doesn't.
 - Matches are in order of run and then of peak. Under a `sort`, ties go the same way, in the direction of its last key.
-- Under a `sort` by both `run.name` and `run.column`, a run in which those come to over 800 bytes goes by the first 90 characters of each, and then in a fixed but arbitrary order. That keeps a page's `next` usable after a choice.
 - A spreadsheet has the runs that were integrated when its download began, each under the integration that was current then. It may take an hour at most.
 - In a spreadsheet, a run's name or column gets a `'` in front if it could be taken for a formula or changed as a number.
