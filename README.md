@@ -74,7 +74,7 @@ A run has up to 100 integrations, and the upload's is number 1. An analyst can a
 An integration has those, with the `noise` in counts, and `number`, `current`, `status`, `peak_count`, `failure`, `requested_by` (an account's id) and `requested_at`. What doesn't apply is null.
 
 **Number 1 is current until a manager chooses another,** which has to be `integrated`. A run's `integration` is that number, and its `status`, `noise`, `skim_ratio`, `blank`, `peak_count`, `failure` and peaks are that integration's. Filters see only current peaks.
-- A page shows what's current when it's read. Its `next` stays usable after a choice, but later pages may then show another integration.
+- A page shows what's current when it's read. Its `next` stays usable after a choice, apart from one limit below, but later pages may then show another integration.
 - A spreadsheet has each run as it was when the download began. Its last column is `run.integration`.
 
 ## The estimated noise
@@ -136,6 +136,7 @@ Any other name gets a 400. For `area > 1 and width > 3` that has `"code": "unkno
 - A contrived nest of riders, tens of thousands deep, may end as `gave_up`.
 - Ids come from one counter for all labs. So the gaps in a lab's ids show how many runs or filters others have added, but nothing about them.
 - A filter has to pass over the peaks that aren't current, so those slow it too. With 100 integrations of 50,000 peaks each, a run's spreadsheet took 2 seconds. Storing several of that size at once, for one run, held up other writes for up to 1.5 seconds at a time.
+- Under a `sort` by both `run.name` and `run.column`, a page's `next` may get a 400 once its last peak has been replaced, if that run's name and column come to over 800 bytes. Start again from the first page.
 - A sorted download of over a million rows may be slow, since its time grows with the square of its size. A million took 54 seconds with a `sort`, and 5 without.
 
 ## What's proved, and what's tested

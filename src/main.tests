@@ -828,6 +828,57 @@ test "a spreadsheet of no matches has just its header" {
   })
 }
 
+// Follows each page's `next`, from `first` on. `path` ends in a query.
+fn pages_from(client: TestClient, path: Str, first: Reply) -> List<Reply> {
+  if not first.body.contains(`"next":"`) { return [first] }
+  [first] + pages_from(client, path, client.get("{path}&after={first.text_at("next")}"))
+}
+
+// The first filter's matches, as run.number. Pages of one and the spreadsheet have to agree.
+fn TestLab.agreed_order(self, sort: Str) -> List<Text> {
+  path = "/filters/1/peaks?sort={sort}&limit=1"
+  paged = pages_from(@analyst, path, @analyst.get(path)).flat_map(page => peaks_in(page))
+  sheet = cells_in(@analyst.get("/filters/1/peaks.csv?sort={sort}"))
+  expect sheet[1..].map(cells => "{cells[2]}.{cells[3]}") == paged
+  paged
+}
+
+test "long names are sorted by their whole texts, beside long columns" {
+  with_server(() => {
+    lab = add_lab()
+    for last in ["C", "A", "D", "B"] {
+      _ = lab.add_run([0, 0, 100, 0, 0], "柱".repeat(150), "試".repeat(150) + last)
+    }
+
+    _ = lab.save("true")
+    expect lab.agreed_order("run.name,run.column") == ["2.1", "4.1", "1.1", "3.1"]
+  })
+}
+
+test "long and short names and columns are sorted together, either way round" {
+  with_server(() => {
+    (lab, wide) = (add_lab(), "\u{1d11e}".repeat(199))
+    labels: List<(Text, Text)> = [
+      (wide + "b", wide + "b"),
+      (wide + "b", wide + "a"),
+      (wide + "a", wide + "c"),
+      (wide + "b", "z"),
+      ("\u{1d11e}".repeat(95), "z"),
+      (wide + "b", wide + "a"),
+      ("z", wide + "b"),
+    ]
+
+    added = labels.map(((name, column)) => (name, column, lab.add_run([0, 1, 0], column, name)))
+    _ = lab.save("true")
+    by_name = added.sorted().map(run => "{run.2}.1")
+    by_column = added.sorted_by(run => (run.1[..], run.0[..])).map(run => "{run.2}.1")
+    expect lab.agreed_order("run.name,run.column") == by_name
+    expect lab.agreed_order("-run.name,-run.column") == by_name.reversed()
+    expect lab.agreed_order("run.column,run.name") == by_column
+    expect lab.agreed_order("-run.column,-run.name") == by_column.reversed()
+  })
+}
+
 // ## Reading a run's integrations and its trace
 
 // A large peak with a rider, which a ratio of 0.05 splits off by a drop.
@@ -1217,20 +1268,36 @@ test "a page's next stays usable after a choice, and then shows what's current" 
   })
 }
 
-test "a page's next outlives its peak, even under the longest name and column" {
+// Orders by area and then by every other column, or all but the name or the column.
+fn longest_sorts() -> List<Text> {
+  all_keys = query.peak_column_names() + query.run_column_names().map(column => "run.{column}")
+  ["", "run.name", "run.column"].map(left_out => {
+    "area," + all_keys.filter(key => key != left_out).join(",")
+  })
+}
+
+// README.md's limit, for a run that has `text` as both its name and its column.
+fn is_too_long_to_go_on(sort: Str, text: Str) -> Bool {
+  sort.contains("run.name,run.column") and 2 * text.size > 800
+}
+
+test "a page's next outlives its peak, unless it's sorted by over 800 bytes of name and column" {
+  wide = "\u{1d11e}".repeat(each(100, 200))
   with_server(() => {
-    (lab, wide) = (add_lab(), "\u{1d11e}".repeat(200))
+    lab = add_lab()
     _ = lab.integrate_again(lab.add_run(disputed_trace, wide, wide), `"skim_ratio":0.05`)
     _ = lab.save("true")
-    all_keys = query.peak_column_names() + query.run_column_names().map(column => "run.{column}")
-    for left_out in ["", "run.name", "run.column"] {
-      sort = all_keys.filter(key => key != left_out).join(",")
-      path = "/filters/1/peaks?sort=area,{sort}"
+    for sort in longest_sorts() {
+      path = "/filters/1/peaks?sort={sort}"
       _ = lab.choose(1, 1)
       first = lab.analyst.get("{path}&limit=1")
       _ = lab.choose(1, 2)
       rest = lab.analyst.get("{path}&after={first.text_at("next")}")
-      expect areas_in(first) + areas_in(rest) == [225, 800, 8750]
+      if is_too_long_to_go_on(sort, wide) {
+        expect rest.status() == 400
+      } else {
+        expect areas_in(first) + areas_in(rest) == [225, 800, 8750]
+      }
     }
   })
 }

@@ -29,7 +29,7 @@ fn peak_columns() -> List<FieldOf<StoredPeak>> {
   ]
 }
 
-fn run_columns() -> List<FieldOf<SortableRun>> {
+fn run_columns() -> List<FieldOf<Run>> {
   [
     db_query.column("id", :int),
     db_query.column("name", :text),
@@ -94,7 +94,7 @@ const peak_key: List<Text> = ["run_id", "number"]
 // Each run is under its current integration, unless `pins` has it as it was before a choice.
 // Fails with 400 if the filter compares values of different kinds, or the order names no column.
 pub fn in_database(member: Member, filter: Filter, order: [Sort] = [], pins: [Run] = []) -> Query {
-  db_query.build("peak", filter, with_short_keys(order), name => table_for(member, pins, name))
+  db_query.build("peak", filter, order, name => table_for(member, pins, name))
 }
 
 fn table_for(member: Member, pins: [Run], name: Str) -> db_query.Table {
@@ -108,11 +108,8 @@ fn table_for(member: Member, pins: [Run], name: Str) -> db_query.Table {
       key: peak_key,
       relations: [db_query.relation("run", "run_id", "run", "id")],
     )
-    "run" => db_query.table(
-      sortable(shown_runs(member, pins)),
-      fields: run_columns() + short_columns(),
-      rule: filters.everything(),
-    )
+    "run" =>
+      db_query.table(shown_runs(member, pins), fields: run_columns(), rule: filters.everything())
     else => panic("only these tables are named")
   }
 }
@@ -154,33 +151,6 @@ fn shown_runs(member: Member, pins: [Run]) -> sql.Rows<Run> {
         as blank_id
     from (select *, array_position({ids}::bigint[], id) as pin from {access.runs(member)}) run
     """
-}
-
-// The library can't go on from a peak that a choice has replaced, if its sort keys came to over
-// 1,000 bytes. Only a run's name and column together can, so such a pair is shortened for sorting.
-data SortableRun is sql.Row { run: Run, short_name: Text?, short_column: Text }
-
-fn sortable(runs: sql.Rows<Run>) -> sql.Rows<SortableRun> {
-  """
-    select *,
-      case when is_long then left(name, 90) || md5(name) else name end as short_name,
-      case when is_long then left(column_name, 90) || md5(column_name) else column_name end
-        as short_column
-    from (select *, octet_length(name || column_name) > 800 as is_long from {runs} run) run
-    """
-}
-
-fn short_columns() -> List<FieldOf<SortableRun>> {
-  [db_query.column("short_name", :text), db_query.column("short_column", :text)]
-}
-
-fn with_short_keys(order: [Sort]) -> List<Sort> {
-  has_both = ["name", "column"].all(name => order.any(key => key.path == ["run", name]))
-  order.map(key => match key.path {
-    ["run", "short_name" | "short_column"] => fail error.bad_request("sort has an unknown name")
-    ["run", "name" | "column"] if has_both => Sort { ..key, path: ["run", "short_{key.path[1]}"] }
-    else => copy key
-  })
 }
 
 // The whole order, such as `-area,-run_id,-number`. Ties go in the direction of the last key.
