@@ -38,7 +38,8 @@ pub fn sign_in(request: http.SignInRequest, admin_token: keys.Key) -> auth.SignI
 
 // ## Members
 
-// A manager is an analyst who may also change the lab's setting, and choose a run's integration.
+// A manager is an analyst who may also change the lab's setting, choose a run's integration and
+// remove a run.
 pub type Role = instrument | analyst | manager
 pub Role is Json, Row
 
@@ -218,6 +219,28 @@ pub fn runs_for_job(lab: Lab) -> sql.Writable<Runs> { Runs.writable(lab) }
 pub fn traces_for_job(lab: Lab) -> sql.Rows<Traces> { Traces.readable(lab) }
 pub fn integrations_for_job(lab: Lab) -> sql.Writable<Integrations> { Integrations.writable(lab) }
 pub fn peaks_for_job(lab: Lab) -> sql.Writable<Peaks> { Peaks.writable(lab) }
+
+// ## Removing a run
+
+// Every table that has a part of a run.
+pub data RunTables {
+  runs: sql.Writable<Runs>,
+  traces: sql.Writable<Traces>,
+  integrations: sql.Writable<Integrations>,
+  peaks: sql.Writable<Peaks>,
+}
+
+pub fn tables_to_remove_from(member: Member) -> RunTables {
+  claim succeeds == (member.role == :manager)
+
+  if member.role != :manager { fail error.forbidden("only a manager may remove a run") }
+  RunTables {
+    runs: Runs.writable(member.lab),
+    traces: Traces.writable(member.lab),
+    integrations: Integrations.writable(member.lab),
+    peaks: Peaks.writable(member.lab),
+  }
+}
 
 // ## Saved filters
 

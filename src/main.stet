@@ -49,6 +49,7 @@ claim never uses sql.any_tenant_rows except [
   access.traces_for_job,
   access.integrations_for_job,
   access.peaks_for_job,
+  access.tables_to_remove_from,
   access.own_filters,
 ]
 

@@ -1377,6 +1377,137 @@ test "with a blank, the noise is estimated from the difference unless it's given
   })
 }
 
+// ## Removing a run
+
+const trace_b: List<Int> = [0, 0, 9000, 5000, 2500, 1100, 900, 1400, 600, 200, 0]
+
+// Run 2 is a copy of run 1, and filter 1 is `true`.
+fn add_lab_with_a_copy() -> TestLab {
+  lab = add_lab()
+  for trace in [disputed_trace, disputed_trace, trace_b] { _ = lab.add_trace(trace) }
+  _ = lab.save("true")
+  lab
+}
+
+fn TestLab.remove(self, run_id: Int) { expect @manager.delete("/runs/{run_id}").status() == 204 }
+
+fn ids_in(page: Reply) -> List<Int> {
+  List.filled_by(page.int_at("items.size"), i => page.int_at("items.{i}.id"))
+}
+
+// How many rows the database has of this run, in all of its tables.
+fn stored_rows(run_id: Int) -> Int {
+  test_db.rows("""
+    select 1 from run where id = {run_id}
+    union all select 1 from trace where run_id = {run_id}
+    union all select 1 from integration where run_id = {run_id}
+    union all select 1 from peak where run_id = {run_id}
+    """).size
+}
+
+test "only its lab's manager removes a run, which no list, page or spreadsheet then has" {
+  with_server(() => {
+    (lab, other) = (add_lab_with_a_copy(), add_lab("other"))
+    naming = lab.save("run_id = 2", "the copy")
+    for client in [lab.analyst, lab.instrument, admin()] {
+      expect client.delete("/runs/2").status() == 403
+    }
+
+    refused = other.manager.delete("/runs/2")
+    expect refused.status() == 404 and refused.body == other.manager.delete("/runs/9").body
+    expect areas_in(lab.analyst.get("/filters/1/peaks")) == [9325, 225, 9325, 225, 8800, 1550]
+
+    lab.remove(2)
+    expect lab.manager.delete("/runs/2").status() == 404
+    expect areas_in(lab.analyst.get("/filters/1/peaks")) == [9325, 225, 8800, 1550]
+    expect lab.agreed_order("") == ["1.1", "1.2", "3.1", "3.2"]
+    expect ids_in(lab.analyst.get("/runs")) == [3, 1]
+    expect lab.analyst.get("/filters/2").body == naming.body
+    expect peaks_in(lab.analyst.get("/filters/2/peaks")).is_empty()
+  })
+}
+
+// The reply of every route that names a run.
+fn TestLab.ask_about(self, run_id: Int) -> List<Reply> {
+  views = [
+    "", "/peaks", "/trace", "/integrations", "/integrations/1", "/integrations/1/peaks",
+    "/integrations/2/peaks",
+  ]
+
+  views.map(view => @analyst.get("/runs/{run_id}{view}")) + [
+    @analyst.get("/filters/1/runs/{run_id}"),
+    @ask(run_id),
+    @choose(run_id, 1),
+    @manager.delete("/runs/{run_id}"),
+  ]
+}
+
+test "a run is deleted with all its integrations, and answered like one that never existed" {
+  with_server(() => {
+    lab = add_lab_with_a_copy()
+    _ = lab.choose(2, lab.integrate_again(2, `"skim_ratio":0.05`).int_at("number"))
+    _ = lab.save(`split = "drop"`, "drops")
+    expect areas_in(lab.analyst.get("/filters/2/peaks")) == [8750, 800, 8800, 1550]
+    expect [1, 2, 3].map(stored_rows) == [5, 8, 5]
+
+    lab.remove(2)
+    expect areas_in(lab.analyst.get("/filters/2/peaks")) == [8800, 1550]
+    never_existed = lab.ask_about(99)
+    for index, reply in lab.ask_about(2) {
+      expect reply.status() == 404 and reply.body == never_existed[index].body
+    }
+
+    as_blank = lab.ask(1, `"blank":2`)
+    expect as_blank.status() == 400 and as_blank.body == lab.ask(1, `"blank":99`).body
+    expect [1, 2, 3].map(stored_rows) == [5, 0, 5]
+  })
+}
+
+test "a failed run is removed too" {
+  set_time_limit(2m)
+  with_server(() => {
+    lab = add_lab()
+    samples = List.filled_by(180_001, at => if at % 3 == 2 { 5 } else { 0 })
+    run_id = lab.add_trace(samples, interval: 1.0, noise: 0)
+    expect lab.analyst.get("/runs/{run_id}").text_at("failure") == "too_many_peaks"
+    lab.remove(run_id)
+    expect ids_in(lab.analyst.get("/runs")).is_empty() and stored_rows(run_id) == 0
+  })
+}
+
+test "a page's next stays usable after its last row's run is removed" {
+  with_server(() => {
+    (lab, path) = (add_lab_with_a_copy(), "/filters/1/peaks?sort=-area&limit=1")
+    (peaks, runs) = (lab.analyst.get(path), lab.analyst.get("/runs?limit=2"))
+    expect peaks_in(peaks) == ["2.1"] and ids_in(runs) == [3, 2]
+
+    lab.remove(2)
+    pages = pages_from(lab.analyst, path, peaks)
+    expect pages[1..].flat_map(page => areas_in(page)) == [9325, 8800, 1550, 225]
+    expect pages[1..].flat_map(page => peaks_in(page)) == ["1.1", "3.1", "3.2", "1.2"]
+    expect ids_in(lab.analyst.get("/runs?after={runs.text_at("next")}")) == [1]
+  })
+}
+
+test "a page's next outlives its run, unless it's sorted by over 800 bytes of name and column" {
+  wide = "\u{1d11e}".repeat(each(100, 200))
+  with_server(() => {
+    lab = add_lab()
+    for _ in 0..2 { _ = lab.add_run(disputed_trace, wide, wide) }
+    path = "/filters/{lab.save("true").int_at("id")}/peaks?sort="
+    firsts = longest_sorts().map(sort => (sort, lab.analyst.get("{path}{sort}&limit=1")))
+    lab.remove(1)
+    for (sort, first) in firsts {
+      rest = lab.analyst.get("{path}{sort}&after={first.text_at("next")}")
+      if is_too_long_to_go_on(sort, wide) {
+        expect rest.status() == 400
+      } else {
+        expect peaks_in(first) + peaks_in(rest) == ["1.2", "2.2", "2.1"]
+      }
+    }
+  })
+}
+
 // ## Labs are kept apart
 
 fn set_up_lab(name: Str) -> Customer {
@@ -1414,6 +1545,8 @@ fn set_up_lab(name: Str) -> Customer {
       (lab.analyst, "PUT /lab"),
       (lab.analyst, "POST /runs"),
       (lab.analyst, "PUT /runs/:id/current"),
+      (lab.analyst, "DELETE /runs/:id"),
+      (lab.instrument, "DELETE /runs/:id"),
       (lab.instrument, "PUT /lab"),
       (lab.instrument, "PUT /runs/:id/current"),
       (lab.instrument, "POST /runs/:id/integrations"),

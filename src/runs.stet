@@ -1,4 +1,4 @@
-// Instruments upload runs, and their lab reads them.
+// Instruments upload runs, their lab reads them, and a manager removes them.
 import error
 import json { Json }
 import sql { Row }
@@ -26,6 +26,7 @@ pub fn add_routes(edit router: http.Router<Text>) {
   router.query("GET /runs/:id", show_run)
   router.query("GET /runs/:id/peaks", list_peaks)
   router.with(http.Options { cpu: 5s }, group => group.query("GET /runs/:id/trace", show_trace))
+  router.change("DELETE /runs/:id", remove)
 }
 
 pub type Paging = owned.Wanted<1000>
@@ -143,4 +144,12 @@ pub fn page_of_peaks(
 ) -> Page<Measured> {
   peaks = access.peaks(member).where("run_id = {id} and integration_number = {integration}")
   tx.page<Measured>(peaks, "number", paging.page())
+}
+
+fn remove(member: Member, edit tx: Tx, id: Id<Runs>) {
+  tables = access.tables_to_remove_from(member)
+  tx.execute("delete from {tables.peaks} where run_id = {id}")
+  tx.execute("delete from {tables.integrations} where run_id = {id}")
+  tx.execute("delete from {tables.traces} where run_id = {id}")
+  tx.must_change("delete from {tables.runs} where id = {id}")
 }
