@@ -1508,6 +1508,65 @@ test "a page's next outlives its run, unless it's sorted by over 800 bytes of na
   })
 }
 
+fn has_jobs() -> Bool { not test_db.rows("select id from st_jobs").is_empty() }
+
+test "a pending run is removed, and its waiting jobs end" {
+  test_db.run(main, database.Migrations.steps, inserts: [stretch_first_runs_peaks], () => {
+    lab = add_lab()
+    _ = lab.ask(lab.upload(rider_trace).int_at("id"))
+    wait(2s)
+    expect lab.analyst.get("/runs/1").text_at("status") == "pending" and has_jobs()
+
+    lab.remove(1)
+    expect becomes_true(10s, () => not has_jobs()) and stored_rows(1) == 0
+  })
+}
+
+test "whatever fails, a run that's being integrated again is removed whole or not at all" {
+  set_time_limit(5m)
+  with_server(() => {
+    lab = add_lab()
+    _ = lab.add_trace(disputed_trace)
+    removal = simulate(() => {
+      _ = lab.ask(1)
+      reply = lab.manager.delete("/runs/1")
+      wait(2s)
+      reply
+    })
+
+    expect becomes_true(30m, () => not has_jobs())
+    integrations = lab.analyst.get("/runs/1/integrations")
+    if removal.end is :status(204) or integrations.status() == 404 {
+      expect stored_rows(1) == 0
+    } else {
+      expect stored_rows(1) == 2 + 3 * integrations.int_at("items.size")
+    }
+  })
+}
+
+test "of two removals at once one works, and others see all of the run or none meanwhile" {
+  with_server(() => {
+    lab = add_lab_with_a_copy()
+    statuses = tasks.map_index(8, i => {
+      reply = match i % 4 {
+        0 => lab.ask(2)
+        1 => lab.choose(2, 1)
+        2 => lab.manager.delete("/runs/2")
+        else => lab.analyst.get("/runs/2/trace")
+      }
+
+      peaks = peaks_in(lab.analyst.get("/filters/1/peaks"))
+      is_gone = reply.status() is 204 | 404
+      expect peaks == ["1.1", "1.2", "3.1", "3.2"] or (peaks.size == 6 and not is_gone)
+      reply.status()
+    })
+
+    expect statuses.all(status => status is 200 | 202 | 204 | 404)
+    expect [statuses[2], statuses[6]].sorted() == [204, 404]
+    expect becomes_true(10s, () => not has_jobs()) and stored_rows(2) == 0
+  })
+}
+
 // ## Labs are kept apart
 
 fn set_up_lab(name: Str) -> Customer {

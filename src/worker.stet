@@ -56,21 +56,24 @@ const tries = jobs.Options { give_up: :after_tries(10) }
 
 type Finding = peaks(List<Measured>) | too_many_peaks
 
-fn try_to_integrate(lab: Lab, job: jobs.Job<Task>) -> Outcome<Finding> {
+// The answer is none if there's nothing to load.
+fn try_to_integrate(lab: Lab, job: jobs.Job<Task>) -> Outcome<Finding?> {
   claim before find(given) {
-    any load(from, task) returned loaded {
+    any load(from, task) returned some(loaded) {
       from == lab and task == job.value and identical(loaded, given)
     }
   }
 
-  claim if succeeds and result is :answered(finding) {
+  claim if succeeds and result is :answered(some(finding)) {
     any find(_) returned found { identical(found, finding) }
   }
 
   jobs_sql.unless_given_up(job, tries, () => {
+    stored = try load(lab, job.value)
+
     // On a helper thread, since work that holds one of the server's cores for seconds is stopped.
-    stored = load(lab, job.value)
-    cores.compute(() => find(stored)) else fail error.unavailable("the integration was cut short")
+    found = cores.compute(() => find(stored))
+    some(found else fail error.unavailable("the integration was cut short"))
   })
 }
 
@@ -84,8 +87,9 @@ data Stored is Row {
   blank: List<Count>? = none,
 }
 
-fn load(lab: Lab, task: Task) -> Stored {
-  error.found(db.one<Stored>("""
+// It's none if the run has been removed.
+fn load(lab: Lab, task: Task) -> Stored? {
+  db.one<Stored>("""
     select samples, standards, interval_seconds, integration.noise, integration.skim_ratio,
       from_seconds, to_seconds,
       (select blank.samples from {access.traces_for_job(lab)} blank
@@ -93,7 +97,7 @@ fn load(lab: Lab, task: Task) -> Stored {
     from {access.runs_for_job(lab)} join {access.traces_for_job(lab)} on trace.run_id = run.id
       join {access.integrations_for_job(lab)} on integration.run_id = run.id
     where run.id = {task.run_id} and number = {task.integration}
-    """))
+    """)
 }
 
 fn find(stored: Stored) -> Finding {
@@ -156,9 +160,9 @@ fn find_in(take part: Excerpt, stored: Stored) -> Finding {
 pub data StoredPeak is Row { run_id: Int, integration_number: Int, peak: Measured }
 
 // This is the transaction that ends the job, so its peaks appear once, and all together.
-fn save(lab: Lab, edit tx: Tx, task: Task, outcome: Outcome<Finding>) {
+fn save(lab: Lab, edit tx: Tx, task: Task, outcome: Outcome<Finding?>) {
   claim before db.Tx.insert_all<access.Peaks, sql.OneOwner, StoredPeak>(_, _, items, _) {
-    outcome is :answered(:peaks(found))
+    outcome is :answered(some(:peaks(found)))
       and items.size == found.size
       and every index, item in items {
         item.run_id == task.run_id
@@ -167,10 +171,19 @@ fn save(lab: Lab, edit tx: Tx, task: Task, outcome: Outcome<Finding>) {
       }
   }
 
-  claim if succeeds and outcome is :answered(:peaks(_)) { db.Tx.insert_all.calls.size == 1 }
+  claim if succeeds and outcome is :answered(some(:peaks(_))) {
+    db.Tx.insert_all.calls.size == 1 or has_run(lab, _, task.run_id) returned false
+  }
+
+  // A removed run is given no peaks.
+  claim before db.Tx.insert_all<access.Peaks, sql.OneOwner, StoredPeak>(_, _, _, _) {
+    has_run(lab, _, task.run_id) returned true
+  }
+
+  if not has_run(lab, edit tx, task.run_id) { return }
 
   match outcome {
-    :answered(:peaks(peaks)) => {
+    :answered(some(:peaks(peaks))) => {
       rows = peaks.map(peak => StoredPeak {
         run_id: task.run_id,
         integration_number: task.integration,
@@ -180,9 +193,15 @@ fn save(lab: Lab, edit tx: Tx, task: Task, outcome: Outcome<Finding>) {
       _ = tx.insert_all(access.peaks_for_job(lab), rows)
       finish(lab, edit tx, task, :integrated, peak_count: peaks.size)
     }
-    :answered(:too_many_peaks) => finish(lab, edit tx, task, :failed, failure: :too_many_peaks)
+    :answered(some(:too_many_peaks)) =>
+      finish(lab, edit tx, task, :failed, failure: :too_many_peaks)
+    :answered(none) => panic("a removed run doesn't come back")
     :unknown => finish(lab, edit tx, task, :failed, failure: :gave_up)
   }
+}
+
+fn has_run(lab: Lab, edit tx: Tx, run_id: Int) -> Bool {
+  tx.one<Int>("select id from {access.runs_for_job(lab)} where id = {run_id}") is not none
 }
 
 // The run has the same outcome, if this is its current integration.
