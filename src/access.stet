@@ -126,6 +126,7 @@ Runs is tables.OfTenant {
   Tenant = LabKind
   name = "run"
   tenant_column = "lab_id"
+  outlives = ["blank_id"]
 }
 
 pub Runs is row_ids.Table {
@@ -181,6 +182,7 @@ Integrations is tables.OfTenant {
   Tenant = LabKind
   name = "integration"
   tenant_column = "lab_id"
+  outlives = ["blank_id"]
 }
 
 pub fn integrations(member: Member) -> sql.Rows<Integrations> { Integrations.readable(member.lab) }

@@ -256,5 +256,21 @@ pub Migrations is db.Schema {
         where integration_number > 1
         """,
     ),
+
+    // An integration's settings outlast its blank, so that only has to exist when it's named. An
+    // older build would go on without a removed blank, so it mustn't start.
+    db_rules.on_insert(
+      "blank_is_in_its_lab",
+      "integration",
+      """
+        new.blank_id is null
+          or exists (select 1 from run where lab_id = new.lab_id and id = new.blank_id)
+        """,
+    ),
+    db.step(
+      "integration_outlasts_its_blank",
+      "alter table integration drop constraint integration_lab_id_blank_id_fkey",
+    ).block_rollback(),
+    db.step("run_outlasts_its_blank", "alter table run drop constraint run_lab_id_blank_id_fkey"),
   ]
 }

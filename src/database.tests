@@ -151,6 +151,20 @@ test "a run keeps its upload and its integrations, and shows one that may be cur
   expect_refused(rule, [finish(0), add_integration(2)], [statement])
 }
 
+test "a new integration's blank has to be one of its lab's runs" {
+  add_foreign_run: Sql = """
+    with new_lab as (insert into lab values (2, 'other', 0.1)),
+      new_run as (insert into run values (2, 2, null, 'C18', 0.5, 10, 0, 0.1))
+    insert into integration (lab_id, run_id, number, noise, skim_ratio) values (2, 2, 1, 0, 0.1)
+    """
+  blank = each(2, 99)
+  name_blank: Sql = """
+    insert into integration (lab_id, run_id, number, noise, skim_ratio, blank_id)
+    values (1, 1, 2, 0, 0.1, {blank})
+    """
+  expect_refused("blank_is_in_its_lab", [add_foreign_run], [name_blank])
+}
+
 test "an operator can still remove a whole run" {
   test_db.connect(connection => with db.Pool = db.new_pool(), db.Db = connection {
     commit([add_run, add_peak(1), finish(1)])

@@ -1380,6 +1380,7 @@ test "with a blank, the noise is estimated from the difference unless it's given
 // ## Removing a run
 
 const trace_b: List<Int> = [0, 0, 9000, 5000, 2500, 1100, 900, 1400, 600, 200, 0]
+const background_of_b: List<Int> = [0, 0, 0, 0, 0, 100, 400, 600, 400, 100, 0]
 
 // Run 2 is a copy of run 1, and filter 1 is `true`.
 fn add_lab_with_a_copy() -> TestLab {
@@ -1564,6 +1565,58 @@ test "of two removals at once one works, and others see all of the run or none m
     expect statuses.all(status => status is 200 | 202 | 204 | 404)
     expect [statuses[2], statuses[6]].sorted() == [204, 404]
     expect becomes_true(10s, () => not has_jobs()) and stored_rows(2) == 0
+  })
+}
+
+test "removing a blank changes nothing about a run that it was subtracted from" {
+  with_server(() => {
+    lab = add_lab()
+    for trace in [trace_b, background_of_b] { _ = lab.add_trace(trace) }
+    _ = lab.choose(1, lab.integrate_again(1, `"blank":2`).int_at("number"))
+    views = ["", "/peaks", "/trace", "/integrations"].map(view => "/runs/1{view}")
+    before = views.map(path => copy lab.analyst.get(path).body)
+
+    lab.remove(2)
+    expect views.map(path => copy lab.analyst.get(path).body) == before and stored_rows(2) == 0
+    expect lab.choose(1, 1).status() == 200 and lab.choose(1, 2).int_at("blank") == 2
+    _ = lab.save("true")
+    expect lab.agreed_areas("run.blank = 2") == [9325, 225]
+  })
+}
+
+test "an integration fails if its blank is removed while it waits" {
+  test_db.run(main, database.Migrations.steps, inserts: [stretch_second_integrations_peaks], () => {
+    lab = add_lab()
+    for trace in [trace_b, background_of_b] { _ = lab.add_trace(trace) }
+    _ = lab.ask(1, `"blank":2`)
+    lab.remove(2)
+    expect fields(wait_for_integration(lab.analyst, 1, 2), "status failure blank")
+      == `"failed" "blank_removed" 2`
+    expect fields(lab.analyst.get("/runs/1"), outcome) == `1 "integrated" 2 null 0.1000 0 null`
+  })
+}
+
+test "requests that race their blank's removal are never integrated without it" {
+  with_server(() => {
+    lab = add_lab()
+    for trace in [trace_b, background_of_b] { _ = lab.add_trace(trace) }
+    (remover, gap) = (each(0, 3), each(0ms, 1ms, 100ms))
+    replies = tasks.map_index(7, i => {
+      wait(gap * i)
+      if i == remover { lab.manager.delete("/runs/2") } else { lab.ask(1, `"blank":2`) }
+    })
+
+    for i, reply in replies {
+      if i == remover {
+        expect reply.status() == 204
+      } else if reply.status() == 400 {
+        expect reply.text_at("field") == "blank"
+      } else {
+        number = reply.int_at("number")
+        expect wait_for_integration(lab.analyst, 1, number).json_at("failure") == `"blank_removed"`
+          or outlines_in(lab.peaks_of(1, number)) == skimmed
+      }
+    }
   })
 }
 

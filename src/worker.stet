@@ -21,8 +21,9 @@ import ./skim { SkimRatio }
 // A real run has thousands at most. More means that its noise was taken for peaks.
 pub const max_peaks = 50_000
 
-// `gave_up` is for an integration whose every try crashed or ran out of time.
-pub type Failure = too_many_peaks | gave_up
+// `gave_up` is for an integration whose every try crashed or ran out of time, and `blank_removed`
+// for one whose blank was removed while it waited.
+pub type Failure = too_many_peaks | gave_up | blank_removed
 pub Failure is Json, Row
 
 // A job that was saved before runs had several integrations is for the first.
@@ -87,7 +88,7 @@ data Stored is Row {
   blank: List<Count>? = none,
 }
 
-// It's none if the run has been removed.
+// It's none if the run or its blank has been removed.
 fn load(lab: Lab, task: Task) -> Stored? {
   db.one<Stored>("""
     select samples, standards, interval_seconds, integration.noise, integration.skim_ratio,
@@ -97,6 +98,8 @@ fn load(lab: Lab, task: Task) -> Stored? {
     from {access.runs_for_job(lab)} join {access.traces_for_job(lab)} on trace.run_id = run.id
       join {access.integrations_for_job(lab)} on integration.run_id = run.id
     where run.id = {task.run_id} and number = {task.integration}
+      and (integration.blank_id is null or exists (select 1 from {access.traces_for_job(lab)} blank
+        where blank.run_id = integration.blank_id))
     """)
 }
 
@@ -195,7 +198,7 @@ fn save(lab: Lab, edit tx: Tx, task: Task, outcome: Outcome<Finding?>) {
     }
     :answered(some(:too_many_peaks)) =>
       finish(lab, edit tx, task, :failed, failure: :too_many_peaks)
-    :answered(none) => panic("a removed run doesn't come back")
+    :answered(none) => finish(lab, edit tx, task, :failed, failure: :blank_removed)
     :unknown => finish(lab, edit tx, task, :failed, failure: :gave_up)
   }
 }
