@@ -29,6 +29,7 @@ pub fn add_routes(edit router: http.Router<Text>) {
 }
 
 data Integration {
+  run_id: Id<Runs>?,  // Only optional since JSON leaves it out.
   number: Int,
   current: Bool,
   status: Status,
@@ -44,7 +45,10 @@ data Integration {
   requested_at: Moment,
 }
 
-Integration is Json { writes_null = true }
+Integration is Json {
+  writes_null = true
+  skip run_id
+}
 
 Integration is Row {
   keyed_by = ["number"]
@@ -53,8 +57,12 @@ Integration is Row {
   to as "to_seconds"
 }
 
-// No route removes an integration, so a repeated request may be shown its reason.
-Integration is row_ids.Searchable { skip reason }
+// A repeated request is shown it until the run that `run_id` names is removed, whatever becomes of
+// its blank.
+Integration is row_ids.Searchable {
+  skip reason
+  skip blank
+}
 
 // ## Asking
 

@@ -1620,6 +1620,50 @@ test "requests that race their blank's removal are never integrated without it" 
   })
 }
 
+test "a retried upload doesn't bring a removed run back, and its id isn't used again" {
+  with_server(() => {
+    lab = add_lab()
+    for _ in 0..2 { _ = lab.add_trace(disputed_trace) }
+    (instrument, body) = (lab.instrument.with_header("idempotency-key", "k"), run_body(trace_b))
+    _ = lab.wait_for(instrument.post("/runs", body).int_at("id"))
+    lab.remove(3)
+    kill()
+    start([])
+    expect instrument.post("/runs", body).status() == 409
+    expect ids_in(lab.analyst.get("/runs")) == [2, 1]
+
+    again = lab.instrument.with_header("idempotency-key", "new").post("/runs", body)
+    expect lab.wait_for(again.int_at("id")).int_at("id") == 4
+    expect areas_in(lab.analyst.get("/runs/4/peaks")) == [8800, 1550]
+  })
+}
+
+// Integrates run 1 against run 2 and chooses that, under the same keys each time.
+fn TestLab.subtract_once(self) -> List<Reply> {
+  manager = @manager.with_header("idempotency-key", "choose")
+  asked = @analyst.with_header("idempotency-key", "ask")
+    .post("/runs/1/integrations", `{"reason":"Disputed","blank":2}`)
+  wait(2s)
+  [asked, manager.put("/runs/1/current", choice(2))]
+}
+
+test "a retried request or choice gets its first reply until its own run is removed" {
+  with_server(() => {
+    lab = add_lab()
+    for trace in [trace_b, background_of_b] { _ = lab.add_trace(trace) }
+    firsts = lab.subtract_once()
+    expect firsts.map(reply => reply.status()) == [202, 200]
+
+    lab.remove(2)
+    for index, reply in lab.subtract_once() { expect reply.body == firsts[index].body }
+
+    lab.remove(1)
+    for reply in lab.subtract_once() {
+      expect reply.status() == 409 and reply.text_at("code") == "already_done"
+    }
+  })
+}
+
 // ## Labs are kept apart
 
 fn set_up_lab(name: Str) -> Customer {

@@ -60,6 +60,9 @@ pub Run is Row {
   blank as "blank_id"
 }
 
+// A repeated choice is shown it even once its blank is removed.
+pub Run is row_ids.Searchable { skip blank }
+
 type Samples = List<Count> where 3 <= it.size <= signal.max_samples
 type Standards = List<Standard> where it.size <= 1000
 
