@@ -1,5 +1,6 @@
 // Sends a saved filter's matches as a spreadsheet.
 import csv
+import error
 import filters { Record, Value }
 import sql { Row }
 import server/db { Tx }
@@ -35,15 +36,20 @@ fn send_sheet(member: Member, edit out: http.Stream, id: Id<SavedFilters>, order
     to.add("\u{feff}")  // Excel needs this mark to read UTF-8.
 
     var wanted = db.PageRequest { limit: rows_per_query }
+    var written_runs = Set<Int>()
     loop {
       page = db.snapshot(tx => {
         pins = changed_runs(member, edit tx, runs, past_first)
-        query.in_database(member, filter, keys, pins).record_page_in(edit tx, wanted)
+        found = query.in_database(member, filter, keys, pins).record_page_in(edit tx, wanted)
+        if found.next is none { break_off_if_removed(member, edit tx, written_runs.keys()) }
+        found
       })
 
       for peak in page.items {
         // A run that was integrated meanwhile is left out whole, as the earlier pages missed it.
-        if runs.get(run_id_of(peak)) is some(run) { write_peak(edit sheet, run, columns, peak) }
+        run = runs.get(run_id_of(peak)) else continue
+        write_peak(edit sheet, run, columns, peak)
+        written_runs.add(run.id.value)
       }
 
       to.add(sheet.take_text())
@@ -78,6 +84,15 @@ fn changed_runs(member: Member, edit tx: Tx, runs: Map<Int, Run>, past_first: [I
     then = try runs.get(now.id)
     if then.integration != now.integration_number { copy then } else { none }
   })
+}
+
+// If a run on the earlier pages is gone by the last, the sheet may have just some of its matches.
+// Failing then truncates the response.
+fn break_off_if_removed(member: Member, edit tx: Tx, run_ids: [Int]) {
+  remaining = tx.one<Int>("select count(*) from {access.runs(member)} where id = any({run_ids})")
+  if remaining != run_ids.size {
+    fail error.conflict("a run was removed during the download", code: "run_removed")
+  }
 }
 
 fn write_peak(edit sheet: csv.Writer, run: Run, columns: [Text], peak: Record) {
