@@ -1546,9 +1546,10 @@ test "whatever fails, a run that's being integrated again is removed whole or no
 }
 
 test "of two removals at once one works, and others see all of the run or none meanwhile" {
+  set_time_limit(5m)
   with_server(() => {
     lab = add_lab_with_a_copy()
-    statuses = tasks.map_index(8, i => {
+    statuses = simulate(only: [], () => tasks.map_index(8, i => {
       reply = match i % 4 {
         0 => lab.ask(2)
         1 => lab.choose(2, 1)
@@ -1560,7 +1561,7 @@ test "of two removals at once one works, and others see all of the run or none m
       is_gone = reply.status() is 204 | 404
       expect peaks == ["1.1", "1.2", "3.1", "3.2"] or (peaks.size == 6 and not is_gone)
       reply.status()
-    })
+    }))
 
     expect statuses.all(status => status is 200 | 202 | 204 | 404)
     expect [statuses[2], statuses[6]].sorted() == [204, 404]

@@ -1,0 +1,49 @@
+#!/usr/bin/env python3
+"""Removes the largest run while another lab keeps uploading. It takes minutes. After `stet build`:
+
+    DATA=$(mktemp -d) PROGRAM=tmp/main URL=http://127.0.0.1:8080 kit/bin/with-database slow/largest_removal.py
+"""
+import concurrent.futures, os, subprocess, sys, time, urllib.request
+
+sys.dont_write_bytecode = True
+sys.path.append(os.path.join(os.path.dirname(__file__), "..", "test"))
+from largest import (
+    ADMIN_TOKEN, MAX_PEAKS, add_account, ask, call, integrate, is_up, ok, upload, wait_for, wait_for_integration,
+)
+
+
+def remove(manager, run_id):
+    url = f"{os.environ['URL']}/runs/{run_id}"
+    request = urllib.request.Request(url, method="DELETE", headers={"authorization": f"Bearer {manager}"})
+    with urllib.request.urlopen(request, timeout=1800) as reply:
+        return reply.status
+
+
+def check_largest_removal():
+    lab, other_lab = (ok(ADMIN_TOKEN, "POST", "/labs", {"name": name})["id"] for name in ["QC", "Other"])
+    manager, other = add_account(lab, "manager"), add_account(other_lab, "instrument")
+    run_id = integrate(add_account(lab, "instrument"), ([0, 1] + [0] * 18) * MAX_PEAKS, noise=0)["id"]
+    for number in [ask(manager, run_id) for _ in range(99)]:
+        assert wait_for_integration(manager, run_id, number)["peak_count"] == MAX_PEAKS
+
+    began, slowest = time.monotonic(), 0
+    with concurrent.futures.ThreadPoolExecutor() as pool:
+        removal = pool.submit(remove, manager, run_id)
+        while not removal.done():
+            sent = time.monotonic()
+            other_id = ok(other, "POST", "/runs", upload([0, 1, 0]))["id"]
+            slowest = max(slowest, time.monotonic() - sent)
+            assert wait_for_integration(other, other_id, 1)["peak_count"] == 1
+
+    assert removal.result() == 204 and call(manager, "GET", f"/runs/{run_id}")[0] == 404
+    print(f"removed in {time.monotonic() - began:.0f} s, and the slowest upload took {slowest:.2f} s")
+
+
+if __name__ == "__main__":
+    server = subprocess.Popen([os.environ["PROGRAM"]], env={**os.environ, "ADMIN_TOKEN": ADMIN_TOKEN})
+    try:
+        wait_for("the server", is_up)
+        check_largest_removal()
+    finally:
+        server.terminate()
+        server.wait()
