@@ -1,6 +1,6 @@
 # Saved Peak Queries
 
-An HTTP service on Postgres for chromatography labs. Instruments upload traces. In the background it finds their peaks, and splits each fused pair by a perpendicular drop or a tangent skim, as the lab's height ratio says. Analysts save filters on the peaks, rerun them as runs arrive, and download the matches. They can also integrate a run again, and a manager chooses which integration counts. [NOTES.md](NOTES.md) has the finer rules.
+An HTTP service on Postgres for chromatography labs. Instruments upload traces. In the background it finds their peaks, and splits each fused pair by a perpendicular drop or a tangent skim, as the lab's height ratio says. Analysts save filters on the peaks, rerun them as runs arrive, and download the matches. They can also integrate a run again, and a manager chooses which integration counts, or removes a run that was uploaded by mistake. [NOTES.md](NOTES.md) has the finer rules.
 
 ## Running it
 
@@ -10,7 +10,7 @@ An HTTP service on Postgres for chromatography labs. Instruments upload traces. 
 
 That serves http://127.0.0.1:8080 on a development database, and needs Postgres 14 or later to be installed. For a database of your own, set `DATABASE_URL` and run the program by itself. `HOST` and `PORT` say where it listens, and `HOSTS` lists the names that it answers to.
 
-To upgrade from a build that had no integrations, stop all of its copies first. One that's left running fails its uploads, and mixes a run's integrations. It won't start again on the new tables.
+To upgrade from a build that couldn't remove runs, stop all of its copies first. One that's left running would ignore a removed blank, and could send part of a removed run. If it had no integrations, it also fails its uploads, and mixes a run's integrations. It won't start again on the new tables.
 
 Once it's listening, set up a lab, upload a run, and save a filter:
 
@@ -44,6 +44,7 @@ Once it's listening, set up a lab, upload a run, and save a filter:
 | `PUT /lab` | manager | Sets `skim_ratio`. A manager is an analyst too |
 | `POST /runs` | instrument | Uploads a run, and answers 202. With an `Idempotency-Key` header, a retry is stored once |
 | `GET /runs`, `GET /runs/:id` | anyone in the lab | Runs, newest first. `status` is `pending`, `integrated` or `failed` |
+| `DELETE /runs/:id` | manager | Removes a run, whatever its status, and answers 204 |
 | `GET /runs/:id/peaks` | anyone in the lab | The peaks of a run's current integration |
 | `GET /runs/:id/trace` | anyone in the lab | Its `interval`, `samples` and `standards`, as uploaded |
 | `POST /runs/:id/integrations` | analyst | Integrates it again, and answers 202. It takes an `Idempotency-Key` too |
@@ -76,6 +77,13 @@ An integration has those, with the `noise` in counts, and `number`, `current`, `
 **Number 1 is current until a manager chooses another,** which has to be `integrated`. A run's `integration` is that number, and its `status`, `noise`, `skim_ratio`, `blank`, `peak_count`, `failure` and peaks are that integration's. Filters see only current peaks.
 - A page shows what's current when it's read. Its `next` stays usable after a choice, apart from one limit below, but later pages may then show another integration.
 - A spreadsheet has each run as it was when the download began. Its last column is `run.integration`.
+
+## Removing a run
+
+**Its trace, integrations and peaks are deleted for good,** and it's then answered like a run that never existed. So a second removal gets a 404, even under the same `Idempotency-Key`. Its id is never used again, and a retry of its upload under the same key gets a 409, for a day. Saved filters stay.
+- A page's `next` stays usable, apart from one limit below.
+- A download that's under way leaves the run out, if it hadn't reached any of its matches. Otherwise it has them all, or breaks off just before its end, which an HTTP client reports as an error. Download it again.
+- Another run's integration that had it as its `blank` keeps its peaks, and still shows that id. One that's still waiting fails with `blank_removed`. The filter `run.blank = 7` finds the current peaks that were worked out against run 7.
 
 ## The estimated noise
 
@@ -136,7 +144,8 @@ Any other name gets a 400. For `area > 1 and width > 3` that has `"code": "unkno
 - A contrived nest of riders, tens of thousands deep, may end as `gave_up`.
 - Ids come from one counter for all labs. So the gaps in a lab's ids show how many runs or filters others have added, but nothing about them.
 - A filter has to pass over the peaks that aren't current, so those slow it too. With 100 integrations of 50,000 peaks each, a run's spreadsheet took 2 seconds. Storing several of that size at once, for one run, held up other writes for up to 1.5 seconds at a time.
-- Under a `sort` by both `run.name` and `run.column`, a page's `next` may get a 400 once its last peak has been replaced, if that run's name and column come to over 800 bytes. Start again from the first page.
+- Under a `sort` by both `run.name` and `run.column`, a page's `next` may get a 400 once its last peak has been replaced or removed, if that run's name and column come to over 800 bytes. Start again from the first page. A download may break off for the same reason. Sorting by nearly every other column too can lower that by a few dozen bytes, if their numbers are very long.
+- Removing a run of 50,000 peaks took half a second, and one with 100 integrations of that size took 78 seconds. Other writes to that run wait meanwhile.
 - A sorted download of over a million rows may be slow, since its time grows with the square of its size. A million took 54 seconds with a `sort`, and 5 without.
 
 ## What's proved, and what's tested
@@ -162,8 +171,8 @@ Of the function that measures a peak:
 - A skimmed peak's height is taken at the sample inside it where it's highest above its own baseline, leaving out its own riders, with ties settled as above. The comparison is exact. Any other peak's is taken at its apex. The number that's worked out for that sample, and that the tailing is measured from it too, are only tested.
 
 Of the server:
-- An upload or a request for an integration that's accepted has queued a job for its lab. That the job names the right run and integration is only tested. The job integrates the trace that it loads, under the noise, ratio, blank, `from` and `to` that it loads with it, and inserts just the rows that it found, once in each transaction.
-- Only an instrument is given runs and traces to add to, only a manager the lab to change or runs to choose for, and an instrument is given no filters, and no integrations to request.
+- An upload or a request for an integration that's accepted has queued a job for its lab. That the job names the right run and integration is only tested. The job integrates the trace that it loads, under the noise, ratio, blank, `from` and `to` that it loads with it, and inserts just the rows that it found, once in each transaction. It inserts none unless its lookup says that the run is still there.
+- Only an instrument is given runs and traces to add to, only a manager the lab to change, runs to choose for or the tables to remove a run from, and an instrument is given no filters, and no integrations to request.
 - A caller is admitted as their own account, and filters are only asked for in that account's name. Outside the functions that src/main.stet lists, no route or job asks for a lab's rows, and the admin only gets labs and accounts.
 
 **The proofs stop** at each SQL statement, since they can't see which rows it reads or writes. They trust the libraries and sign-in. They don't say that an integration finishes, that a real swell or dip is noticed, or that the noise or a baseline is the right one. They take the limits of 3 minutes, 36 seconds, two samples and 50,000 from the code's own constants.
@@ -175,7 +184,7 @@ Of the server:
 - A run keeps its name, column, interval and number of samples. Its integrations are numbered from 1 without gaps.
 - A run has exactly one current integration, and has that one's status, noise, ratio, blank, peak count and failure. It can only change to one that's `integrated`.
 - Every peak has 0 <= start < apex < end < `sample_count`. Just the skimmed ones have a parent, which is another peak of the same integration.
-- A trace, an integration, a blank or a peak is in its run's lab, and a filter is in its owner's.
+- A trace, an integration or a peak is in its run's lab, and can't outlast that run. A blank is one of that lab's runs when it's named. A filter is in its owner's lab.
 
 An integration whose peaks are refused is tried again, and ends as `gave_up`.
 
@@ -194,6 +203,9 @@ An integration whose peaks are refused is tried again, and ends as `gave_up`.
 - That integrating again finds the same peaks and measurements as uploading those samples, apart from the shift, on drawn traces, blanks and windows.
 - That an integration gets the right defaults, that only a choice changes which is current, and that a run that was stored earlier gets its first.
 - That no page mixes two integrations of a run, and that its `next` outlasts a choice. That a spreadsheet keeps each run as it was is tested on the built server.
+- That long names and columns are sorted by their whole texts, in pages and spreadsheets.
+- That a run is removed whole or not at all, and its jobs end, under simulated crashes and races. That no later page or spreadsheet has it, that a page's `next` outlasts it, and that a retry doesn't bring it back. That an integration is never worked out without its blank.
+- That a download doesn't end well with part of a removed run, on the built server (test/removal.py).
 - That an accepted integration is never left waiting, under simulated crashes and lost replies.
 - That each route keeps labs, analysts and roles apart, and that no reply depends on another lab's run or another analyst's filter, apart from the id of a new one.
-- The largest inputs, on the built server (test/largest.py).
+- The largest inputs, on the built server (test/largest.py, and slow/largest_removal.py, which is run by hand).
