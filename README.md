@@ -152,30 +152,32 @@ Any other name gets a 400. For `area > 1 and width > 3` that has `"code": "unkno
 
 ### Proved
 
-Of the rows that are handed to the database, for any trace whose integration finishes:
+Of the peaks that are handed to the database, for any trace whose integration finishes:
 - Every peak lies inside its trace, with start < apex < end. They're numbered from 1, in order of apex.
-- Peaks that a drop splits never share a sample, and nor do any two with the same `parent`, or with none. A skimmed peak lies entirely inside the row that its `parent` names, and never covers that peak's apex.
-- A skimmed peak's apex is below the set fraction of its parent's, and of two peaks that a drop splits, neither is below that fraction of the other. That goes for riders on riders too, and the comparison is exact. Any other neighbors have separate baselines, which the signal comes down to between them.
-- `split` is `skim` just when a peak has a parent. Otherwise it's `drop` just when the peak shares its baseline with a neighbor.
-- Every apex is a top, which the signal rises to and falls from by more than the noise. Every such rise and fall has a top, and that becomes exactly one peak, unless a top that's at least as tall is within two samples, or it's taken for a swell.
-- A top is only taken for a swell if it's over 3 minutes wide at half its height, less a quarter of the noise, above some line between two samples. One that comes down to the trace's lowest level on both sides, within 3 minutes in all, is never taken for one.
+- Peaks that a drop splits never share a sample, and nor do any two with the same `parent`, or with none. A skimmed peak lies entirely inside its `parent`, and never covers that peak's apex.
+- A skimmed peak's apex is below the set fraction of its parent's. Of two peaks that a drop splits, neither is below that fraction of the other. Both apexes are measured exactly, from the baseline that the pair shares. That goes for riders on riders too.
+- `split` is `skim` just when a peak has a parent. Otherwise it's `drop` just when the peak shares its baseline with a neighbor. Which peaks count as fused, and so share a baseline, is only tested.
+- Every apex is a top, which the signal rises to and falls from by more than the noise. Every such rise and fall has a top, and that becomes exactly one peak, unless a top that's at least as tall is within two samples, or it's taken for a swell of the baseline.
+- A top is only taken for a swell if the signal around it stays above about half its height for over 3 minutes, measured from some line between two samples. It's never taken for one if the signal comes down to the trace's very lowest level on both sides, within 3 minutes in all. That a narrow peak is kept on a gradient, or in a long fused group, is only tested.
 - The answer is `too_many_peaks` just when there are over 50,000. Storing that as the run's `failure` is only tested.
 
-Those are about the samples that are integrated, with their dips bridged. A row's positions are those among these samples, plus the number that `from` left out. A bridge keeps the trace's length, and never lowers a sample. It only raises one that's within about 36 seconds of a straight stretch or an end of the trace, and no higher than the highest sample of those. That would still let it fill a valley and bury a peak, so it's only tested that it doesn't. As above, these times are longer where they'd be under 16 samples.
-
-Of the samples that are integrated, unless the settings are refused:
+Those peaks are found in the samples that `from`, `to` and `blank` leave, once their dips are bridged. Their positions still count from the uploaded trace's start. Of those samples:
 - They're three or more in a row of those that were uploaded, each less the blank's sample at the same position.
 - The first isn't before `from`, the last isn't after `to`, and any that's left out is before `from` or after `to`. So with neither, they're the whole trace. Working out a sample's time, and which settings are refused, are only tested.
+- Bridging never adds, removes or lowers a sample. It only raises one that's within about 36 seconds of a straight stretch or an end of the trace, and no higher than the trace's highest such stretch or end. That it doesn't fill a valley and bury a peak is only tested.
 
-Of the function that measures a peak:
-- A skimmed peak's height is taken at the sample inside it where it's highest above its own baseline, leaving out its own riders, with ties settled as above. The comparison is exact. Any other peak's is taken at its apex. The number that's worked out for that sample, and that the tailing is measured from it too, are only tested.
+Those times are longer in a slowly sampled trace, as "Peak or baseline" says.
+
+Of measuring a peak:
+- A skimmed peak's height is taken at the sample inside it where it's highest above its own baseline, leaving out its own riders, with ties settled as under "Filters". Any other peak's is taken at its apex. Just the choice of that sample is proved. The `height` and `tailing` that are stored are only tested.
 
 Of the server:
-- An upload or a request for an integration that's accepted has queued a job for its lab. That the job names the right run and integration is only tested. The job integrates the trace that it loads, under the noise, ratio, blank, `from` and `to` that it loads with it, and inserts just the rows that it found, once in each transaction. It inserts none unless its lookup says that the run is still there.
-- Only an instrument is given runs and traces to add to, only a manager the lab to change, runs to choose for or the tables to remove a run from, and an instrument is given no filters, and no integrations to request.
-- A caller is admitted as their own account, and filters are only asked for in that account's name. Outside the functions that src/main.stet lists, no route or job asks for a lab's rows, and the admin only gets labs and accounts.
+- An upload or a request for an integration that's accepted has queued a job for its lab. That the job names the right run and integration is only tested.
+- A job integrates the trace that it loads, under the settings that it loads with it. It inserts just the peaks that it found, once in each transaction, and none unless its lookup says that the run is still there.
+- The check for uploading passes only an instrument. Those for changing the lab, choosing an integration and removing a run pass only a manager. Those for filters and for integrating again pass only an analyst or a manager. That each route makes the right check, on the caller's true role, is only tested.
+- A caller is let in as their own account, and filters are only asked for in that account's name. The admin is let into no lab, and only gets the lists of labs and accounts. Routes and jobs ask for a lab's data only through the functions that src/main.stet lists. That it's the caller's own lab is only tested.
 
-**The proofs stop** at each SQL statement, since they can't see which rows it reads or writes. They trust the libraries and sign-in. They don't say that an integration finishes, that a real swell or dip is noticed, or that the noise or a baseline is the right one. They take the limits of 3 minutes, 36 seconds, two samples and 50,000 from the code's own constants.
+**The proofs stop** at each SQL statement, since they can't see which rows it reads or writes. So they don't cover what a filter finds, the order of its matches or what a removal deletes. They trust the libraries and sign-in. They don't say that an integration finishes, that a real swell or dip is noticed, or that the noise or a baseline is the right one. They take the limits of 3 minutes, 36 seconds, two samples and 50,000 from the code's own constants.
 
 ### Checked by the database, at each commit
 
