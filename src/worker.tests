@@ -13,6 +13,11 @@ fn Bell.new(center: F64, width: F64, height: F64, form: Form = :gaussian) -> Bel
   Bell { center, width, height, form }
 }
 
+// A Gaussian that's this many seconds wide at half its height.
+fn Bell.by_half_height(center: F64, width: F64, height: F64) -> Bell {
+  Bell(center, width / (8.0 * 2.0.ln()).sqrt(), height)
+}
+
 fn Bell.area(self) -> F64 {
   @height * @width * if @form == :gaussian { tau.sqrt() } else { 2.35 }
 }
@@ -969,6 +974,27 @@ test "on a clean slope, dips change no area however little noise the upload give
   peaks = clean_peaks_on(slope, bells + drawn, rng.below(2) * rng.below(4))
   expect peaks.size == bells.size
   for index, peak in peaks { expect is_near(peak.area, bells[index].area()) }
+}
+
+test "one low sample on a slope makes no peak, and adds no area" {
+  (slope, depth, first) = each((5, 250, 2000), (1, 50, 2000), (-5, 250, 2971))
+  var samples: List<Count> =
+    List.filled_by(5000, at => slope * at + max(0, 5000 - 125 * (at - 2500).abs()))
+  samples[first + each(0..30)] -= depth
+  peaks = peaks_in(samples)
+  expect_areas(peaks, :baseline, [20_000.0])
+  expect peaks[0].apex == 2500
+}
+
+test "a brief dip on a noisy slope makes no peak, and adds no area" {
+  draw = each(0..30)
+  bells = [
+    Bell.by_half_height(250.0, 5.0, 3000.0),
+    Bell.by_half_height(200.0 + 0.1 * F64(draw), 1.0, -250.0),
+  ]
+
+  peaks = peaks_of(500.0, draw + 1, time => 20.0 * time + bells.sum(bell => bell.at(time)))
+  expect_areas(peaks, :baseline, [15_967.0])
 }
 
 test "a dip beside a saturated peak is bridged" {
