@@ -277,8 +277,7 @@ fn Detector.noise(self, edit rng: random.Rng, count: Int) -> List<F64> {
   })
 }
 
-// The peaks of an upload that gives no noise.
-fn Detector.peaks_on(self, baseline: Baseline, bells: [Bell], seed: u64) -> List<Measured> {
+fn Detector.samples_on(self, baseline: Baseline, bells: [Bell], seed: u64) -> List<Count> {
   var rng = random.new(seed)
   var levels = @noise(edit rng, whole(baseline.seconds() / @interval)).map(it => @deviation * it)
   for at in 0..levels.size { levels[at] += baseline.at(F64(at) * @interval) }
@@ -289,7 +288,12 @@ fn Detector.peaks_on(self, baseline: Baseline, bells: [Bell], seed: u64) -> List
     }
   }
 
-  peaks_in(levels.map(it => whole(it)), interval_seconds: @interval)
+  levels.map(it => whole(it))
+}
+
+// The peaks of an upload that gives no noise.
+fn Detector.peaks_on(self, baseline: Baseline, bells: [Bell], seed: u64) -> List<Measured> {
+  peaks_in(@samples_on(baseline, bells, seed), interval_seconds: @interval)
 }
 
 test "nine clear peaks are stored though they're sampled every two seconds" {
@@ -995,6 +999,54 @@ test "a brief dip on a noisy slope makes no peak, and adds no area" {
 
   peaks = peaks_of(500.0, draw + 1, time => 20.0 * time + bells.sum(bell => bell.at(time)))
   expect_areas(peaks, :baseline, [15_967.0])
+}
+
+// It rises or falls by up to `steepest` counts a second, or is level.
+fn any_slope(edit rng: random.Rng, seconds: F64, steepest: F64) -> Baseline {
+  slope = log_between(edit rng, steepest / 100.0, steepest) * F64(rng.between(-2, 2).sign())
+  Baseline { corners: [(0.0, 1000.0), (seconds, 1000.0 + slope * seconds)] }
+}
+
+// The dip may be one sample, and barely deeper than the noise. It's anywhere off the peak, even
+// before the first straight stretch or after the last.
+fn expect_brief_dip_to_change_nothing(seed: u64) {
+  var rng = random.new(seed)
+  detector = Detector {
+    interval: edgy_between(edit rng, 0.05, 0.5),
+    deviation: 10.0 * F64(rng.below(2)),
+  }
+
+  bell = Bell(between(edit rng, 100.0, 400.0), between(edit rng, 1.0, 4.0), 20_000.0)
+  var samples = detector.samples_on(any_slope(edit rng, 500.0, 200.0), [bell], seed)
+  estimate = signal.estimate_noise(samples, detector.interval)
+  noise = if rng.chance(0.8) { estimate } else { estimate + rng.below(100) }
+
+  // README.md asks that it's deeper than the noise, however that and the rounding fall. A wider dip
+  // has to be deeper, or 12 seconds of it are straight.
+  width = edgy_between(edit rng, 0.01, 1.0)
+  least_depth = F64(noise) * (1.0 + width / 2.0) + 4.0 + 5.0 * detector.deviation
+  margin = 5.0 * width + 2.0 * detector.interval
+  (from, to) = if rng.chance(0.5) {
+    (margin, bell.center - 5.0 * (bell.width + width))
+  } else {
+    (bell.center + 5.0 * (bell.width + width), 500.0 - margin - detector.interval)
+  }
+
+  inward = log_between(edit rng, 0.1, to - from)
+  time = if rng.chance(0.5) { from + inward } else { to - inward }
+  depth = least_depth * edgy_between(edit rng, 1.0, 30.0)
+  dip = Bell((time / detector.interval).round() * detector.interval, width, -depth)
+  for at in 0..samples.size { samples[at] += whole(dip.at(F64(at) * detector.interval)) }
+
+  expect_areas(peaks_in(samples, noise, detector.interval), :baseline, [bell.area()])
+}
+
+test "a brief dip makes no peak and changes no area, wherever it falls on any slope" (seed: u64) {
+  expect_brief_dip_to_change_nothing(seed)
+}
+
+test "three hundred brief dips make no peak, and change no area" {
+  expect_brief_dip_to_change_nothing(u64(each(0..300)))
 }
 
 test "a dip beside a saturated peak is bridged" {
