@@ -35,7 +35,7 @@
 - Choosing the integration that's already current is accepted, if it's `integrated`.
 - Once a run is removed, a retry of its upload, of a request to integrate it or of a choice for it gets a 409, while its `Idempotency-Key` is remembered. That's for a day.
 - A peak has to rise and then fall by more than its integration's `noise`. So a shoulder with no top of its own isn't a peak, and nor is a dip or a peak whose top the trace cuts off.
-- Peaks are found and measured with the dips bridged, so a peak that stays below the baseline inside a dip is missed. The stored trace is as it was uploaded. To find a dip, the trace's first and last samples count as level stretches, if it has any straight one.
+- Peaks are found and measured with the dips bridged, so a peak that stays below the baseline inside a dip is missed. The stored trace is as it was uploaded. To find a dip, the trace's first and last samples count as stretches, if it has any straight one. Each has the nearest one's slope if it's on that line, within twice the noise, and is otherwise level.
 - Two tops that are two samples apart are one peak, since there's no room to split them. A flat top's apex is its middle.
 - Peaks are fused if the signal between them stays above the baseline by more than a quarter of the noise, and by a count at least. The baseline is a straight line under each group of fused peaks.
 - For the ratio, both apexes are measured from the baseline that the fused pair shares, so the smaller includes the tail that it stands on. Its stored `height` is from its tangent.

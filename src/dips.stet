@@ -59,8 +59,8 @@ fn bridge_along(edit samples: List<Count>, stretches: [Trend], noise: Noise, int
 
   // The injection's dip may come before the first straight stretch.
   var trends = copy stretches
-  trends.insert(0, Trend.level_at(samples, 0))
-  trends.push(Trend.level_at(samples, samples.size - 1))
+  trends.insert(0, stretches[0].for_end(samples, 0, noise))
+  trends.push(stretches[stretches.size - 1].for_end(samples, samples.size - 1, noise))
 
   spec uploaded = samples
   half = half_stretch(interval)
@@ -195,12 +195,14 @@ fn Trend.around(samples: [Count], middle: Int, half: Int, noise: Noise) -> Trend
   }
 }
 
-fn Trend.level_at(samples: [Count], at: Int) -> Trend {
+// The trace's first or last sample as a stretch. It's level, unless it's on this stretch's line.
+fn Trend.for_end(self, samples: [Count], at: Int, noise: Noise) -> Trend {
+  is_on_line = (F64(samples[at]) - @at(at)).abs() <= 2.0 * F64(noise)  // The noise moves both.
   Trend {
     middle: at,
     level: F64(samples[at]),
-    slope: 0.0,
-    doubt: 0.0,
+    slope: if is_on_line { @slope } else { 0.0 },
+    doubt: if is_on_line { @doubt } else { 0.0 },
     highest: proof_only(samples[at]),
   }
 }
@@ -208,8 +210,9 @@ fn Trend.level_at(samples: [Count], at: Int) -> Trend {
 fn Trend.at(self, at: Int) -> F64 { @level + @slope * F64(at - @middle) }
 fn Trend.at_most(self, at: Int) -> F64 { @at(at) + @doubt * F64((at - @middle).abs()) }
 
+// The line has the benefit of the doubt, since the noise moves it far in 3 minutes.
 fn Trend.stays_above(self, level: Int, from: Int, to: Int) -> Bool {
-  F64(level) < min(@at(from), @at(to))
+  F64(level) < min(@at_most(from), @at_most(to))
 }
 
 // Whether the samples from `from` to `to` keep to the line, as far as the trace has them.
@@ -255,10 +258,10 @@ fn bridge_between(
     if (at - nearer.middle).abs() > near { return [] }
 
     raised.push((at, level))
-    depth = F64(level - sample)
+    depth = baseline_between(left, right, at) - F64(sample)
     climb = nearer.slope.abs() * F64(max_width)
     is_on_baseline = depth > if is_long { min(miss, climb) } else { max(left_miss, right_miss) }
-    is_deep = F64(sample + noise) < min(F64(level), nearer.level)
+    is_deep = min(depth, nearer.at(at) - F64(sample)) > F64(noise)
 
     // The line of a peak's straight flank goes below the valley, either there or within the peak's
     // width on its other side.
