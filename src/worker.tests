@@ -442,6 +442,30 @@ test "whatever is on a peak's flanks, no area is lost and it ends at the baselin
   }
 }
 
+fn level_of_500() -> Baseline { Baseline { corners: [(0.0, 500.0), (600.0, 500.0)] } }
+
+test "a peak isn't cut off at a low, broad shoulder" {
+  bells = [
+    Bell.by_half_height(300.0, 30.0, 10_000.0),
+    Bell.by_half_height(each(360.0, 240.0), 60.0, 600.0),
+  ]
+
+  samples = Detector { interval: 0.5, deviation: 0.0 }.samples_on(level_of_500(), bells, 0)
+  expect is_near(peaks_in(samples, 100, 0.5).sum(peak => peak.area), 357_661.0)
+}
+
+test "a noisy peak isn't cut off at a low, broad shoulder" {
+  (seconds, width, shoulder, area) = each(
+    (0.5, 40.0, Bell.by_half_height(368.0, 66.0, 1100.0), 503_067.0),
+    (0.1, 5.0, Bell.by_half_height(311.0, 10.0, 300.0), 56_417.0),
+  )
+
+  detector = Detector { interval: seconds, deviation: 10.0 }
+  bells = [Bell.by_half_height(300.0, width, 10_000.0), shoulder]
+  peaks = detector.peaks_on(level_of_500(), bells, u64(each(0..30)))
+  expect is_near(peaks.sum(peak => peak.area), area)
+}
+
 test "small peaks on a solvent's long tail are skimmed off it" {
   decay = each(30.0, 60.0, 120.0)
   (dip, solvent) = (Bell(40.0, 1.5, each(0.0, -5000.0)), Bell(50.0, 1.0, 500_000.0))
