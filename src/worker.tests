@@ -466,6 +466,47 @@ test "a noisy peak isn't cut off at a low, broad shoulder" {
   expect is_near(peaks.sum(peak => peak.area), area)
 }
 
+// A shoulder that's broader than its peak, on either side, and as low as the noise. By README.md's
+// limit, it's down to a quarter of its height two minutes from the apex.
+fn any_shoulder(edit rng: random.Rng, peak: Bell) -> Bell {
+  loop {
+    width = log_between(edit rng, peak.width, 72.0)
+    center = peak.center + (3.0 * peak.width + width) * between(edit rng, -1.2, 1.2)
+    shoulder = Bell(center, width, log_between(edit rng, 140.0, peak.height / 5.0))
+    kept = max(shoulder.at(peak.center - 120.0), shoulder.at(peak.center + 120.0))
+    if kept <= shoulder.height / 4.0 { return shoulder }
+  }
+}
+
+fn expect_shoulders_to_be_kept(seed: u64) {
+  var rng = random.new(seed)
+  clean = Detector { interval: edgy_between(edit rng, 0.1, 0.5), deviation: 0.0 }
+  detector = Detector { ..clean, deviation: 10.0 * F64(rng.below(2)) }
+  baseline = if rng.chance(0.5) { level(800.0) } else { any_slope(edit rng, 800.0, 20.0) }
+  loop {
+    peak = Bell(400.0, log_between(edit rng, 1.0, 25.0), log_between(edit rng, 5000.0, 500_000.0))
+    var bells: List<Bell> = [peak]
+    for _ in 0..rng.between(1, 2) { bells.push(any_shoulder(edit rng, peak)) }
+
+    // One with a top of its own, or near enough that the noise may give it one, is a fused peak.
+    least_rise = whole(5.0 * detector.deviation) + 2
+    if signal.find_apexes(clean.samples_on(baseline, bells, 0), least_rise).size > 1 { continue }
+
+    // The baseline joins two samples, so under a long shoulder their own noise counts too.
+    peaks = detector.peaks_on(baseline, bells, seed)
+    true_area = bells.sum(bell => bell.area())
+    doubt = 2.0 * detector.deviation * detector.interval * F64(peaks[0].end - peaks[0].start)
+    expect (peaks.sum(row => row.area) - true_area).abs() < 0.03 * true_area + doubt
+    return
+  }
+}
+
+test "a shoulder's area is kept, however low or broad it is and wherever it falls" (seed: u64) {
+  expect_shoulders_to_be_kept(seed)
+}
+
+test "three hundred peaks keep their shoulders" { expect_shoulders_to_be_kept(u64(each(0..300))) }
+
 test "small peaks on a solvent's long tail are skimmed off it" {
   decay = each(30.0, 60.0, 120.0)
   (dip, solvent) = (Bell(40.0, 1.5, each(0.0, -5000.0)), Bell(50.0, 1.0, 500_000.0))
