@@ -24,6 +24,7 @@
 16. Only a manager of its own lab removes a run, and it's removed whole or not at all. Its id is never used again.
 17. No page or download that's begun after a removal has that run or any of its peaks. A download that's under way has all of that run's matches or none, or else breaks off.
 18. Matches come in exactly the order that was asked for.
+19. Within README.md's limits, a dip neither makes a peak nor adds area to one, and a shoulder's area is never lost, wherever either falls.
 
 ## Other rules
 
@@ -38,6 +39,7 @@
 - Peaks are found and measured with the dips bridged, so a peak that stays below the baseline inside a dip is missed. The stored trace is as it was uploaded. To find a dip, the trace's first and last samples count as stretches, if it has any straight one. Each has the nearest one's slope if it's on that line, within twice the noise, and is otherwise level.
 - Two tops that are two samples apart are one peak, since there's no room to split them. A flat top's apex is its middle.
 - Peaks are fused if the signal between them stays above the baseline by more than a quarter of the noise, and by a count at least. The baseline is a straight line under each group of fused peaks.
+- A peak or its shoulder is back at the baseline once it's that close to it. So one that's broad, and only a few times as high as the noise, leaves a few percent of its own area under that line.
 - For the ratio, both apexes are measured from the baseline that the fused pair shares, so the smaller includes the tail that it stands on. Its stored `height` is from its tangent.
 - A smaller peak that comes first is skimmed off the larger one's front.
 - When three or more peaks are fused, a skimmed peak counts as part of its parent, which is then paired with the next peak along. So a small peak between two large ones is skimmed off just one, and those two are split by a drop. It goes to the side of its higher valley if the ratio allows either, and on a tie to the tail. Riders that are fused with each other are split by the same rule, measured from their tangent.

@@ -1,5 +1,6 @@
 // Finds where the signal comes down to its baseline, and so which peaks are fused.
 import ./feet { Top }
+import ./shoulders { Ground }
 import ./signal { Count, Line, Noise, are_spaced }
 
 // The samples from `start` to `end`, both included, and the apexes among them.
@@ -91,14 +92,35 @@ fn last_touch(stretch: Stretch, touches: [Bool], from: Int, before: Int) -> Int?
 
 // ## Where the signal touches the baseline
 
-// For a whole trace. Each group of nearby peaks gets a string of its own, as one string under the
-// whole trace would hang far below a baseline that rises and levels off.
+// For a whole trace, which is `whole`. A shoulder doesn't touch, even if its peak's string does.
 pub fn touches_of_trace(
   samples: [Count],
-  apexes: [Int],
+  whole: Stretch,
   noise: Noise,
   max_width: Int,
 ) -> List<Bool> {
+  apexes = whole.apexes
+  var touches = touches_of_groups(samples, apexes, noise, max_width)
+  found = clusters(samples, whole, touches)
+  ground = Ground(samples, found.map(cluster => cluster.baseline))
+  var past = 0
+  for cluster in found {
+    first = past
+    past += cluster.stretch.apexes.size
+    top = Top(samples, apexes, first).through(Top(samples, apexes, past - 1))
+    (start, end) =
+      ground.span_of_shoulders(samples, top, cluster.baseline, noise, max_width) else continue
+    for offset, is_touch in touches_of_string(samples, start, end, apexes, noise) {
+      if not is_touch { touches[start + offset] = false }
+    }
+  }
+
+  touches
+}
+
+// Each group of nearby peaks gets a string of its own, as one string under the whole trace would
+// hang far below a baseline that rises and levels off.
+fn touches_of_groups(samples: [Count], apexes: [Int], noise: Noise, max_width: Int) -> List<Bool> {
   var by_peak = List<Group>()
   for index, apex in apexes {
     reach = Top(samples, apexes, index).reach(samples, noise, max_width)

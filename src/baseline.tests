@@ -3,7 +3,7 @@ fn outline(samples: [Count], noise: Noise = 0) -> List<(Int, List<Int>, Int)> {
   apexes = signal.find_apexes(samples, noise)
   if apexes.is_empty() { return [] }
   whole = Stretch(0, samples.size - 1, apexes)
-  clusters(samples, whole, touches_of_trace(samples, apexes, noise, feet.max_width(0.1)))
+  clusters(samples, whole, touches_of_trace(samples, whole, noise, feet.max_width(0.1)))
     .map(cluster => (cluster.stretch.start, copy cluster.stretch.apexes, cluster.stretch.end))
 }
 

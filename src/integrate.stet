@@ -41,8 +41,9 @@ pub fn find_peaks(samples: [Count], method: Method) -> List<Peak> {
   apexes = kept_apexes(samples, method)
   if apexes.is_empty() { return [] }
 
-  touches = baseline.touches_of_trace(samples, apexes, method.noise, method.max_width)
-  split_stretch(samples, Stretch(0, samples.size - 1, apexes), touches, method)
+  whole = Stretch(0, samples.size - 1, apexes)
+  touches = baseline.touches_of_trace(samples, whole, method.noise, method.max_width)
+  split_stretch(samples, whole, touches, method)
 }
 
 // The tops of the trace that become peaks.
