@@ -1,0 +1,67 @@
+#!/usr/bin/env python3
+"""Times filters that say `run.` many times, on the built server. slow/many_runs.py has more runs."""
+import csv, io, os, subprocess, sys, time
+
+sys.dont_write_bytecode = True
+from largest import ADMIN_TOKEN, STANDARDS, add_account, call, is_up, ok, upload, wait_for, wait_for_integration
+
+
+class Lab:
+    """Run k is named "Batch k.", and has 50 peaks whose areas count up from 100 + 50k."""
+
+    def __init__(self, run_count):
+        lab = ok(ADMIN_TOKEN, "POST", "/labs", {"name": "QC"})["id"]
+        instrument, self.analyst = add_account(lab, "instrument"), add_account(lab, "analyst")
+        self.run_ids = []
+        for k in range(run_count):
+            samples = [level for j in range(50) for level in [0, 0, 100 + 50 * k + j]] + [0, 0]
+            body = upload(samples, interval=1, noise=0, name=f"Batch {k}.", standards=STANDARDS[:2])
+            self.run_ids.append(ok(instrument, "POST", "/runs", body)["id"])
+        for run_id in self.run_ids:
+            assert wait_for_integration(self.analyst, run_id, 1)["peak_count"] == 50
+        self.path = f"/filters/{ok(self.analyst, 'POST', '/filters', {'name': 'mine', 'expression': 'true'})['id']}"
+
+    def fetch(self, expression, form):
+        """The reply, and the seconds that it took."""
+        ok(self.analyst, "PUT", self.path, {"name": "mine", "expression": expression})
+        began = time.monotonic()
+        status, reply = call(self.analyst, "GET", f"{self.path}/{form}?sort=-area")
+        assert status == 200, (expression, reply[:300])
+        return reply, time.monotonic() - began
+
+    def check_first_page(self, expression):
+        # It has three tries, since other scripts share the machine.
+        assert any(self.fetch(expression, "peaks")[1] < 2 for _ in range(3)), f"slow: {expression}"
+
+    def check(self, expression, areas):
+        self.check_first_page(expression)
+        sheet, seconds = self.fetch(expression, "peaks.csv")
+        assert [int(row["area"]) for row in csv.DictReader(io.StringIO(sheet.decode()))] == areas, expression
+        print(f"{len(areas)} rows in {seconds:.1f} s")
+        return sheet, seconds
+
+
+def check_48_runs(lab):
+    """Returns how many times as long `!=` takes to download as `not in`."""
+    named, everything = lab.run_ids[:48], list(range(99 + 50 * len(lab.run_ids), 99, -1))
+    once = lab.check(f"run.id not in ({', '.join(map(str, named))})", everything[:-2400])
+    often = lab.check(" and ".join(f"run.id != {run_id}" for run_id in named), everything[:-2400])
+    assert often[0] == once[0]
+
+    lab.check(" or ".join(f'run.name contains "Batch {k}."' for k in range(48)), everything[-2400:])
+    lab.check(
+        " and ".join(f"(run.id != {run_id} or number > 1)" for run_id in named),
+        [area for area in everything if area >= 2500 or area % 50],
+    )
+    return often[1] / once[1]
+
+
+if __name__ == "__main__":
+    server = subprocess.Popen([os.environ["PROGRAM"]], env={**os.environ, "ADMIN_TOKEN": ADMIN_TOKEN})
+    try:
+        wait_for("the server", is_up)
+        lab = Lab(3000)
+        check_48_runs(lab)
+    finally:
+        server.terminate()
+        server.wait()
