@@ -7,7 +7,7 @@ import os, subprocess, sys
 
 sys.dont_write_bytecode = True
 sys.path.append(os.path.join(os.path.dirname(__file__), "..", "test"))
-from filters import Lab, check_48_runs
+from filters import Lab, check_48_runs, check_drawn_filters
 from largest import ADMIN_TOKEN, is_up, wait_for
 
 if __name__ == "__main__":
@@ -15,6 +15,7 @@ if __name__ == "__main__":
     try:
         wait_for("the server", is_up)
         lab = Lab(8000)
+        check_drawn_filters(lab)
         assert check_48_runs(lab) <= 3
     finally:
         server.terminate()

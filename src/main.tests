@@ -774,6 +774,59 @@ test "the database and memory agree on random filters" {
   })
 }
 
+// These step in and out of the run, so a name's place decides whose column it is.
+const nested: List<Text> = [
+  "run.any()",
+  "run.any(peak_count = ^number or name = null)",
+  "run.any(not ^run.any(id = ^^number and ^noise = 0))",
+  "run.any(^run.id > ^parent)",
+  "run.id = run.peak_count",
+]
+
+test "the database and memory agree on random filters that say `run.` many times" {
+  set_time_limit(2m)
+  with_server(() => {
+    lab = add_lab()
+    (run_ids, filter_id) = (lab.add_varied_runs(), lab.save("true").int_at("id"))
+    _ = add_lab("other").add_run(rider_trace)
+    _ = lab.choose(1, lab.integrate_again(1, `"skim_ratio":0.05`).int_at("number"))
+    var rng = random.new(2)
+    for _ in 0..150 {
+      var expression = random_filter(edit rng, 2)
+      for _ in 0..rng.below(3) {
+        expression =
+          "({expression}) {pick(edit rng, ["and", "or", "and not"])} {pick(edit rng, nested)}"
+      }
+
+      padded = "({expression})" + " and run.id != 99".repeat(rng.between(4, 20))
+      expect lab.agreed_matches(filter_id, run_ids, padded) is not none
+    }
+  })
+}
+
+test "saying `run.` up to 50 times changes neither a filter's pages nor its spreadsheet" {
+  set_time_limit(2m)
+  with_server(() => {
+    lab = add_lab()
+    _ = lab.add_varied_runs()
+    for count in [48, 0, 50] {
+      expect lab.save("true" + " and run.id > 0".repeat(count), "{count}").status() == 201
+    }
+
+    for sort in ["", "-area", "run.name,-split", "-run.column,run.blank"] {
+      expect lab.agreed_order(sort) == peaks_in(lab.analyst.get("/filters/2/peaks?sort={sort}"))
+      for form in ["peaks?limit=2&sort={sort}", "peaks.csv?sort={sort}"] {
+        expect lab.analyst.get("/filters/1/{form}").body
+          == lab.analyst.get("/filters/2/{form}").body
+      }
+    }
+
+    expect lab.analyst.get("/filters/3/peaks").status() == 200
+    expect lab.analyst.get("/filters/3/peaks?sort=run.id").status() == 400
+    expect lab.save("true" + " and run.id > 0".repeat(51)).status() == 400
+  })
+}
+
 // A test's database orders texts by their bytes, as memory does. Most real ones put "a" before "B".
 const order_texts_as_people_do: Sql = """
   alter table run alter name type text collate "en-x-icu", alter column_name type text collate "en-x-icu"

@@ -1,6 +1,6 @@
 #!/usr/bin/env python3
 """Times filters that say `run.` many times, on the built server. slow/many_runs.py has more runs."""
-import csv, io, os, subprocess, sys, time
+import csv, io, os, random, subprocess, sys, time
 
 sys.dont_write_bytecode = True
 from largest import ADMIN_TOKEN, STANDARDS, add_account, call, is_up, ok, upload, wait_for, wait_for_integration
@@ -56,11 +56,32 @@ def check_48_runs(lab):
     return often[1] / once[1]
 
 
+def drawn_filter(rng, mentions):
+    """Any mix of a run's columns and a peak's, which says `run.` this many times."""
+    if mentions == 1:
+        n = rng.randrange(50)
+        of_run = rng.choice([
+            f"run.id != {n}", f"run.id in ({n}, {2 * n})", f'run.name contains "{n}."', "run.blank = null",
+            "run.id > number", f"run.any(noise = 0 and ^area > {100 * n})",
+        ])
+        return rng.choice([of_run, f"({of_run} or number > {n})", f"({of_run} and area > {n})"])
+    left = rng.randint(mentions // 3 or 1, mentions // 2)
+    joined = f"{drawn_filter(rng, left)} {rng.choice(['and', 'or'])} {drawn_filter(rng, mentions - left)}"
+    return rng.choice([f"({joined})", f"not ({joined})"])
+
+
+def check_drawn_filters(lab):
+    rng = random.Random(1)
+    for mentions in [5, 10, 20, 30] + [50] * 8:
+        lab.check_first_page(drawn_filter(rng, mentions))
+
+
 if __name__ == "__main__":
     server = subprocess.Popen([os.environ["PROGRAM"]], env={**os.environ, "ADMIN_TOKEN": ADMIN_TOKEN})
     try:
         wait_for("the server", is_up)
         lab = Lab(3000)
+        check_drawn_filters(lab)
         check_48_runs(lab)
     finally:
         server.terminate()
