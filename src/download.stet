@@ -25,7 +25,7 @@ const rows_per_query = 10_000
 fn send_sheet(member: Member, edit out: http.Stream, id: Id<SavedFilters>, order: Order) {
   filter = db.snapshot(tx => matches.load_filter(member, edit tx, id))
   keys = filters.parse_sort(order.sort)
-  _ = query.in_database(member, filter, keys)  // A bad order is refused before anything is sent.
+  query.check(member, filter, keys)  // A bad order is refused before anything is sent.
   runs = integrated_runs(member)
   past_first = runs.filter_map((run_id, run) => if run.integration > 1 { run_id } else { none })
   head = http.bytes(200, sheets.content_type, []).as_attachment("peaks-{id.value}.csv")
@@ -40,7 +40,7 @@ fn send_sheet(member: Member, edit out: http.Stream, id: Id<SavedFilters>, order
     loop {
       page = db.snapshot(tx => {
         pins = changed_runs(member, edit tx, runs, past_first)
-        found = query.in_database(member, filter, keys, pins).record_page_in(edit tx, wanted)
+        found = query.page_of_matches(member, edit tx, filter, keys, wanted, pins)
         if found.next is none { break_off_if_removed(member, edit tx, written_runs.keys()) }
         found
       })

@@ -37,7 +37,7 @@ fn list_matches(
 ) -> http.Response {
   filter = load_filter(member, edit tx, id)
   keys = filters.parse_sort(order.sort)
-  matching = query.in_database(member, filter, keys)
+  query.check(member, filter, keys)  // A bad order is refused before its `after` is.
 
   // The library's cursor doesn't say which way its keys went, so ours begins with the order.
   prefix = "{query.spell_out(keys)}~"
@@ -49,7 +49,7 @@ fn list_matches(
     wanted.after = some(cursor)
   }
 
-  var page = matching.record_page_in(edit tx, wanted)
+  var page = query.page_of_matches(member, edit tx, filter, keys, wanted)
   page.next = page.next.map(cursor => prefix + cursor)
   http.json(200, page.json(filters.write_json))
 }

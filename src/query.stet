@@ -1,8 +1,9 @@
 // What a filter may name, and how it's run on a lab's peaks, in the database or in memory.
 import decimal
 import error
-import filters { Filter, Sort, Value }
+import filters { Filter, Operand, Record, Sort, Value }
 import sql
+import server/db { Page, PageRequest, Tx }
 import server/db_query { FieldOf, Query }
 import ./access { Member }
 import ./measure { Measured }
@@ -12,7 +13,7 @@ import ./worker { StoredPeak }
 
 // ## Columns
 
-fn peak_columns() -> List<FieldOf<StoredPeak>> {
+fn peak_columns<T: sql.Named>() -> List<FieldOf<T>> {
   [
     db_query.column("run_id", :int),
     db_query.column("number", :int),
@@ -29,7 +30,7 @@ fn peak_columns() -> List<FieldOf<StoredPeak>> {
   ]
 }
 
-fn run_columns() -> List<FieldOf<Run>> {
+fn run_columns<T: sql.Named>() -> List<FieldOf<T>> {
   [
     db_query.column("id", :int),
     db_query.column("name", :text),
@@ -47,9 +48,11 @@ fn run_columns() -> List<FieldOf<Run>> {
   ]
 }
 
-pub fn peak_column_names() -> List<Text> { peak_columns().map(column => copy column.name) }
+pub fn peak_column_names() -> List<Text> {
+  peak_columns<StoredPeak>().map(column => copy column.name)
+}
 
-pub fn run_column_names() -> List<Text> { run_columns().map(column => copy column.name) }
+pub fn run_column_names() -> List<Text> { run_columns<Run>().map(column => copy column.name) }
 
 fn is_stored(mention: Mention) -> Bool {
   path = mention.path else return false
@@ -91,9 +94,41 @@ pub fn unknown_column(failure: error.Error) -> (Text, Int)? {
 
 const peak_key: List<Text> = ["run_id", "number"]
 
+// Fails with 400 if the filter compares values of different kinds, the order names no column, or
+// they're over the limits.
+pub fn check(member: Member, filter: Filter, order: [Sort] = []) {
+  _ = with_subqueries(member, filter, order, [])
+}
+
+// A few subqueries let Postgres start from the runs that match, but it takes seconds over dozens.
+const max_subqueries = 3
+
 // Each run is under its current integration, unless `pins` has it as it was before a choice.
-// Fails with 400 if the filter compares values of different kinds, or the order names no column.
-pub fn in_database(member: Member, filter: Filter, order: [Sort] = [], pins: [Run] = []) -> Query {
+// Fails as `check` does.
+pub fn page_of_matches(
+  member: Member,
+  edit tx: Tx,
+  filter: Filter,
+  order: [Sort],
+  wanted: PageRequest,
+  pins: [Run] = [],
+) -> Page<Record> {
+  checked = with_subqueries(member, filter, order, pins)
+  paths = filter.paths() else panic("it has been checked")
+  if paths.count(path => path.last() == "run") <= max_subqueries {
+    return checked.record_page_in(edit tx, wanted)
+  }
+
+  // For a lab that it has no statistics on, Postgres would go through all the runs for each peak.
+  // And compiling a long condition takes longer than it saves.
+  _ = tx.one<Text>(
+    "select set_config('enable_nestloop', 'off', true) || set_config('jit', 'off', true)"
+  )
+  with_join(member, filter, order, pins).record_page_in(edit tx, wanted)
+}
+
+// It has a subquery for each time that the filter says `run.`.
+fn with_subqueries(member: Member, filter: Filter, order: [Sort], pins: [Run]) -> Query {
   db_query.build("peak", filter, order, name => table_for(member, pins, name))
 }
 
@@ -103,13 +138,16 @@ fn table_for(member: Member, pins: [Run], name: Str) -> db_query.Table {
   match name {
     "peak" => db_query.table(
       shown_peaks(member, pins),
-      fields: peak_columns(),
+      fields: peak_columns<StoredPeak>(),
       rule: filters.everything(),
       key: peak_key,
       relations: [db_query.relation("run", "run_id", "run", "id")],
     )
-    "run" =>
-      db_query.table(shown_runs(member, pins), fields: run_columns(), rule: filters.everything())
+    "run" => db_query.table(
+      shown_runs(member, pins),
+      fields: run_columns<Run>(),
+      rule: filters.everything(),
+    )
     else => panic("only these tables are named")
   }
 }
@@ -153,6 +191,62 @@ fn shown_runs(member: Member, pins: [Run]) -> sql.Rows<Run> {
     """
 }
 
+// The filter is given as the table's rule, since only that may read the run's hidden columns.
+fn with_join(member: Member, filter: Filter, order: [Sort], pins: [Run]) -> Query {
+  db_query.build("joined", filters.everything(), order, name => {
+    if name != "joined" { return table_for(member, pins, name) }
+
+    db_query.table(
+      joined_peaks(member, pins),
+      fields: joined_columns(),
+      rule: flatten(filter, depth: 0),
+      key: peak_key,
+      relations: [db_query.relation("run", "run_id", "run", "id")],
+    )
+  })
+}
+
+data Joined is sql.Row { run_id: Int, peak: Measured, run: Run }
+
+fn joined_peaks(member: Member, pins: [Run]) -> sql.Rows<Joined> {
+  """
+    select run_id, number, parent, split, start_at, apex_at, end_at,
+      retention_time, retention_index, area, height, tailing, run.*
+    from {shown_peaks(member, pins)} peak join {shown_runs(member, pins)} run on run.id = run_id
+    """
+}
+
+// The run's are hidden, which keeps them out of the matches.
+fn joined_columns() -> List<FieldOf<Joined>> {
+  var of_run = run_columns<Joined>()
+  for edit column in of_run {
+    column.name = "run.{column.name}"
+    column.is_hidden = true
+  }
+
+  peak_columns<Joined>() + of_run
+}
+
+// The same filter, on a peak that's joined to its run. `depth` is as in `evaluate`.
+fn flatten(filter: Filter, depth: Int) -> Filter {
+  match filter {
+    :all_of(parts) => :all_of(parts.map(part => flatten(part, depth)))
+    :any_of(parts) => :any_of(parts.map(part => flatten(part, depth)))
+    :none_of(parts) => :none_of(parts.map(part => flatten(part, depth)))
+    :compare(left, comparison, right) =>
+      :compare(flatten_operand(left, depth), comparison, flatten_operand(right, depth))
+    :one_of(operand, values) => :one_of(flatten_operand(operand, depth), values)
+    :is_null(operand) => :is_null(flatten_operand(operand, depth))
+    :exists(_, inner) => flatten(inner, depth + 1)
+  }
+}
+
+fn flatten_operand(operand: Operand, depth: Int) -> Operand {
+  :field(name) = operand else return operand
+  prefix = if name.levels_up == depth { "" } else { "run." }
+  :field(filters.Name { text: prefix + name.text })
+}
+
 // The whole order, such as `-area,-run_id,-number`. Ties go in the direction of the last key.
 pub fn spell_out(order: [Sort]) -> Text {
   descending = order.last()?.descending else false
@@ -164,7 +258,7 @@ pub fn spell_out(order: [Sort]) -> Text {
 
 // ## In memory
 
-// Whether a peak of this run passes a filter that `parse` and `in_database` have accepted.
+// Whether a peak of this run passes a filter that `parse` and `check` have accepted.
 pub fn matches(filter: Filter, run: Run, peak: Measured) -> Bool {
   evaluate(filter, run, peak, depth: 0) else panic("an accepted filter can be decided for any peak")
 }

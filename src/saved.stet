@@ -28,7 +28,7 @@ pub data SavedFilter is Json, Row { id: Id<SavedFilters>, name: Text, expression
 data Draft is Json { name: Name, expression: Expression }
 
 // Fails with 400 unless the draft can be run.
-fn Draft.check(self, member: Member) { _ = query.in_database(member, query.parse(@expression)) }
+fn Draft.check(self, member: Member) { query.check(member, query.parse(@expression)) }
 
 fn name_taken() -> error.Error {
   error.conflict("you already have a filter of that name", code: "name_taken")
