@@ -1,9 +1,9 @@
 #!/usr/bin/env python3
-"""Removes the largest run while another lab keeps uploading. It takes minutes. After `stet build`:
+"""Removes the largest run, with retries, while others go on working. It takes minutes. After `stet build`:
 
     DATA=$(mktemp -d) PROGRAM=tmp/main URL=http://127.0.0.1:8080 kit/bin/with-database slow/largest_removal.py
 """
-import concurrent.futures, os, subprocess, sys, time, urllib.request
+import concurrent.futures, os, subprocess, sys, time, urllib.error, urllib.request
 
 sys.dont_write_bytecode = True
 sys.path.append(os.path.join(os.path.dirname(__file__), "..", "test"))
@@ -11,12 +11,27 @@ from largest import (
     ADMIN_TOKEN, MAX_PEAKS, add_account, ask, call, integrate, is_up, ok, upload, wait_for, wait_for_integration,
 )
 
+SMALL = upload([0, 0, 9000, 5000, 2500, 1000, 500, 800, 200, 100, 0], interval=0.5)
 
-def remove(manager, run_id):
-    url = f"{os.environ['URL']}/runs/{run_id}"
-    request = urllib.request.Request(url, method="DELETE", headers={"authorization": f"Bearer {manager}"})
-    with urllib.request.urlopen(request, timeout=1800) as reply:
-        return reply.status
+
+def remove(manager, run_id, patience=1800):
+    """The status, or None if it hung up."""
+    headers = {"authorization": f"Bearer {manager}", "idempotency-key": "remove"}
+    request = urllib.request.Request(f"{os.environ['URL']}/runs/{run_id}", method="DELETE", headers=headers)
+    try:
+        with urllib.request.urlopen(request, timeout=patience) as reply:
+            return reply.status
+    except urllib.error.HTTPError as refusal:
+        return refusal.code
+    except TimeoutError:
+        return None
+
+
+def keep_retrying(removal, manager, run_id):
+    statuses = set()
+    while not concurrent.futures.wait([removal], timeout=1).done:
+        statuses.add(remove(manager, run_id, patience=1))
+    return statuses
 
 
 def check_largest_removal():
@@ -29,13 +44,17 @@ def check_largest_removal():
     began, slowest = time.monotonic(), 0
     with concurrent.futures.ThreadPoolExecutor() as pool:
         removal = pool.submit(remove, manager, run_id)
+        retries = pool.submit(keep_retrying, removal, manager, run_id)
         while not removal.done():
             sent = time.monotonic()
-            other_id = ok(other, "POST", "/runs", upload([0, 1, 0]))["id"]
+            other_id = ok(other, "POST", "/runs", SMALL)["id"]
+            ok(other, "GET", "/lab")
             slowest = max(slowest, time.monotonic() - sent)
-            assert wait_for_integration(other, other_id, 1)["peak_count"] == 1
+            assert wait_for_integration(other, other_id, 1)["peak_count"] == 2
 
     assert removal.result() == 204 and call(manager, "GET", f"/runs/{run_id}")[0] == 404
+    assert slowest < 5, slowest
+    assert retries.result() <= {404, 409} and remove(manager, run_id) == 404
     print(f"removed in {time.monotonic() - began:.0f} s, and the slowest upload took {slowest:.2f} s")
 
 

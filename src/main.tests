@@ -1718,6 +1718,70 @@ test "a retried request or choice gets its first reply until its own run is remo
   })
 }
 
+// ## A slow removal holds up nothing else
+
+// Removing a run that's named "slow" waits for the test, once it has deleted everything. One that's
+// named "slow and doomed" then fails.
+const slow_removals: Sql = """
+  create function linger() returns trigger language plpgsql as $$ begin
+    perform pg_advisory_xact_lock_shared(7);
+    if old.name like '%doomed' then raise 'the disk failed'; end if;
+    return old;
+  end $$;
+  create trigger linger after delete on run for each row when (old.name like 'slow%')
+    execute function linger()
+  """
+
+fn with_slow_removals(scene: fn()) {
+  test_db.run(main, database.Migrations.steps, inserts: [slow_removals], scene)
+}
+
+// Sends each removal, and holds them all up until `meanwhile` has ended. Returns their statuses.
+fn TestLab.remove_slowly(self, run_ids: [Int], meanwhile: fn()) -> List<Int> {
+  var patient = test_db.of_scene()
+  patient.idle_transaction_timeout = none
+  (_, statuses) = tasks.all(
+    () => with db.Pool = db.new_pool(), db.Db = patient {
+      db.transaction_no_retry(tx => {
+        _ = tx.one<Text>(db.unchecked("select pg_advisory_xact_lock(7)::text"))
+        wait(200ms)
+        meanwhile()
+      })
+    },
+    () => tasks.map_index(run_ids.size, i => {
+      wait(100ms)
+      Int(@manager.with_timeout(30m).delete("/runs/{run_ids[i]}").status())
+    }),
+  )
+
+  statuses
+}
+
+// The lab reads, and has a new run integrated, as promptly as ever.
+fn TestLab.expect_usual_service(self) {
+  expect @analyst.with_timeout(5s).get("/lab").end is :status(200)
+  uploaded = @instrument.with_timeout(5s).post("/runs", run_body(disputed_trace))
+  expect uploaded.end is :status(202)
+  expect becomes_true(10s, () => {
+    areas_in(@analyst.get("/runs/{uploaded.int_at("id")}/peaks")) == [9325, 225]
+  })
+}
+
+test "retrying a slow removal doesn't shut out another lab" {
+  with_slow_removals(() => {
+    (lab, other) = (add_lab(), add_lab("other"))
+    impatient = lab.manager.with_header("idempotency-key", "k").with_timeout(2s)
+    statuses = lab.remove_slowly([lab.add_run(rider_trace, name: "slow")], () => {
+      for _ in 0..20 {
+        _ = impatient.delete("/runs/1")
+        other.expect_usual_service()
+      }
+    })
+
+    expect statuses == [204] and impatient.delete("/runs/1").status() == 404
+  })
+}
+
 // ## Labs are kept apart
 
 fn set_up_lab(name: Str) -> Customer {
