@@ -1782,6 +1782,59 @@ test "retrying a slow removal doesn't shut out another lab" {
   })
 }
 
+test "however many requests name a run that's being removed, none holds up anything else" {
+  set_time_limit(2m)
+  (method, path, body) = each(
+    ("DELETE", "/runs/1", ""),
+    ("PUT", "/runs/1/current", `{"integration":1}`),
+    ("POST", "/runs/1/integrations", try_a_drop),
+  )
+
+  with_slow_removals(() => {
+    (lab, other) = (add_lab(), add_lab("other"))
+    for name in ["slow", "kept", "quick"] { _ = lab.add_run(rider_trace, name: name) }
+    _ = lab.save("true")
+    statuses = lab.remove_slowly([1], () => {
+      (refusals, _) = tasks.all(
+        () => tasks.map_index(40, _ => lab.manager.call(method, path, body)),
+        () => {
+          wait(1s)
+          for each_lab in [other, lab] { each_lab.expect_usual_service() }
+        },
+      )
+
+      expect refusals.all(
+        reply => reply.status() == 409 and reply.text_at("code") == "being_removed"
+      )
+      expect lab.ask_about(1).map(reply => Int(reply.status()))
+        == List.filled(8, 200) + [409, 409, 409]
+      expect other.ask_about(1).all(reply => reply.status() == 404)
+      expect lab.choose(2, lab.integrate_again(2, `"blank":1`).int_at("number")).status() == 200
+      lab.remove(3)
+    })
+
+    expect statuses == [204] and stored_rows(1) == 0
+    expect lab.manager.call(method, path, body).status() == 404
+  })
+}
+
+test "slow removals of many runs at once leave room for other requests" {
+  set_time_limit(2m)
+  with_slow_removals(() => {
+    (lab, other) = (add_lab(), add_lab("other"))
+    var run_ids = List<Int>()
+    for _ in 0..20 { run_ids.push(lab.add_run(rider_trace, name: "slow")) }
+    statuses = lab.remove_slowly(run_ids, () => {
+      other.expect_usual_service()
+      _ = other.save("true")
+      expect other.agreed_order("").size == 2
+      other.remove(other.add_run(rider_trace))
+    })
+
+    expect statuses == List.filled(20, 204)
+  })
+}
+
 // ## Labs are kept apart
 
 fn set_up_lab(name: Str) -> Customer {
