@@ -25,6 +25,7 @@
 17. No page or download that's begun after a removal has that run or any of its peaks. A download that's under way has all of that run's matches or none, or else breaks off.
 18. Matches come in exactly the order that was asked for.
 19. Within README.md's limits, a dip neither makes a peak nor adds area to one, and a shoulder's area is never lost, wherever either falls.
+20. Removing a run holds up nothing but writes to that run, apart from README.md's limit on removals at once. Such a write gets a 404 only once the run is gone, and just one removal gets the 204.
 
 ## Other rules
 

@@ -12,6 +12,7 @@ import ./access { Member, Runs }
 import ./excerpt { Bound, Excerpt, Window }
 import ./labs
 import ./measure { Interval, Measured }
+import ./removal
 import ./runs { Paging, Run, Status }
 import ./signal { Count, Noise }
 import ./skim { SkimRatio }
@@ -96,6 +97,7 @@ fn add_integration(
   }
 
   integrations = access.integrations_to_request(member)
+  removal.hold(member, edit tx, id)
   first = show_integration(member, edit tx, id, 1)
   trace = runs.show_trace(member, edit tx, id)
   blank = if new.blank is some(blank_id) {
@@ -193,6 +195,7 @@ data Choice is Json { integration: Int }
 
 fn choose(member: Member, edit tx: Tx, id: Id<Runs>, choice: Choice) -> Run {
   managed = access.runs_to_choose_for(member)
+  removal.hold(member, edit tx, id)
   chosen = show_integration(member, edit tx, id, choice.integration)
   if chosen.status != :integrated {
     fail error.conflict("that integration is pending or has failed", code: "not_integrated")

@@ -20,6 +20,7 @@ import ./integrations
 import ./labs
 import ./matches
 import ./query
+import ./removal
 import ./runs
 import ./saved
 import ./worker
@@ -56,6 +57,7 @@ claim never uses sql.any_tenant_rows except [
 fn add_routes(edit router: http.Router<Text>) {
   labs.add_routes(edit router)
   runs.add_routes(edit router)
+  removal.add_routes(edit router)
   integrations.add_routes(edit router)
   saved.add_routes(edit router)
   matches.add_routes(edit router)

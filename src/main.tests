@@ -1613,11 +1613,11 @@ test "of two removals at once one works, and others see all of the run or none m
       peaks = peaks_in(lab.analyst.get("/filters/1/peaks"))
       is_gone = reply.status() is 204 | 404
       expect peaks == ["1.1", "1.2", "3.1", "3.2"] or (peaks.size == 6 and not is_gone)
+      expect reply.status() is 200 | 202 | 204 | 404 or reply.text_at("code") == "being_removed"
       reply.status()
     }))
 
-    expect statuses.all(status => status is 200 | 202 | 204 | 404)
-    expect [statuses[2], statuses[6]].sorted() == [204, 404]
+    expect [statuses[2], statuses[6]].sorted() is [204, 404 | 409]
     expect becomes_true(10s, () => not has_jobs()) and stored_rows(2) == 0
   })
 }
@@ -1793,6 +1793,7 @@ test "however many requests name a run that's being removed, none holds up anyth
   with_slow_removals(() => {
     (lab, other) = (add_lab(), add_lab("other"))
     for name in ["slow", "kept", "quick"] { _ = lab.add_run(rider_trace, name: name) }
+    _ = lab.integrate_again(1)
     _ = lab.save("true")
     statuses = lab.remove_slowly([1], () => {
       (refusals, _) = tasks.all(

@@ -1,4 +1,4 @@
-// Instruments upload runs, their lab reads them, and a manager removes them.
+// Instruments upload runs, and their lab reads them.
 import error
 import json { Json }
 import sql { Row }
@@ -26,9 +26,6 @@ pub fn add_routes(edit router: http.Router<Text>) {
   router.query("GET /runs/:id", show_run)
   router.query("GET /runs/:id/peaks", list_peaks)
   router.with(http.Options { cpu: 5s }, group => group.query("GET /runs/:id/trace", show_trace))
-
-  // The largest run has five million peaks, which take minutes to delete.
-  router.with(http.Options { time_limit: 30m }, group => group.write("DELETE /runs/:id", remove))
 }
 
 pub type Paging = owned.Wanted<1000>
@@ -149,28 +146,4 @@ pub fn page_of_peaks(
 ) -> Page<Measured> {
   peaks = access.peaks(member).where("run_id = {id} and integration_number = {integration}")
   tx.page<Measured>(peaks, "number", paging.page())
-}
-
-// This relies on locks. A serializable transaction that takes seconds, as a large run's would, can
-// lose to other labs' writes on every try.
-fn remove(member: Member, id: Id<Runs>) {
-  tables = access.tables_to_remove_from(member)
-  db.read_committed(tx => {
-    // A job locks its integration and then the run. Once the run is locked no integration can be
-    // added, and once those all are, no peak can.
-    lock_integrations(edit tx, tables, id)
-    _ = error.found(tx.one<Int>("select id from {tables.runs} where id = {id} for update"))
-    lock_integrations(edit tx, tables, id)
-
-    tx.execute("delete from {tables.peaks} where run_id = {id}")
-    tx.execute("delete from {tables.integrations} where run_id = {id}")
-    tx.execute("delete from {tables.traces} where run_id = {id}")
-    tx.must_change("delete from {tables.runs} where id = {id}")
-  })
-}
-
-fn lock_integrations(edit tx: Tx, tables: access.RunTables, id: Id<Runs>) {
-  _ = tx.all<Int>(
-    "select number from {tables.integrations} where run_id = {id} order by number for update"
-  )
 }
