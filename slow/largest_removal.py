@@ -34,12 +34,17 @@ def keep_retrying(removal, manager, run_id):
     return statuses
 
 
+def add_large_run(lab, manager, samples, integrations, **settings):
+    run_id = integrate(add_account(lab, "instrument"), samples, noise=0, **settings)["id"]
+    for number in [ask(manager, run_id) for _ in range(integrations - 1)]:
+        assert wait_for_integration(manager, run_id, number)["peak_count"] == MAX_PEAKS
+    return run_id
+
+
 def check_largest_removal():
     lab, other_lab = (ok(ADMIN_TOKEN, "POST", "/labs", {"name": name})["id"] for name in ["QC", "Other"])
     manager, other = add_account(lab, "manager"), add_account(other_lab, "instrument")
-    run_id = integrate(add_account(lab, "instrument"), ([0, 1] + [0] * 18) * MAX_PEAKS, noise=0)["id"]
-    for number in [ask(manager, run_id) for _ in range(99)]:
-        assert wait_for_integration(manager, run_id, number)["peak_count"] == MAX_PEAKS
+    run_id = add_large_run(lab, manager, ([0, 1] + [0] * 18) * MAX_PEAKS, 100)
 
     began, slowest = time.monotonic(), 0
     with concurrent.futures.ThreadPoolExecutor() as pool:
@@ -58,11 +63,33 @@ def check_largest_removal():
     print(f"removed in {time.monotonic() - began:.0f} s, and the slowest upload took {slowest:.2f} s")
 
 
+def check_removal_with_pending_integrations():
+    lab = ok(ADMIN_TOKEN, "POST", "/labs", {"name": "Busy"})["id"]
+    manager, instrument = add_account(lab, "manager"), add_account(lab, "instrument")
+    run_id = add_large_run(lab, manager, [0, 0, 100, 0, 0, 300] * 25_000 + [0], 50, interval=1)
+    for _ in range(4):
+        ask(manager, run_id)
+
+    with concurrent.futures.ThreadPoolExecutor() as pool:
+        removal = pool.submit(remove, manager, run_id)
+        time.sleep(2)
+        sent = time.monotonic()
+        small_id = ok(instrument, "POST", "/runs", SMALL)["id"]
+        wait_for_integration(manager, small_id, 1)
+        waited = time.monotonic() - sent
+
+    print(f"the lab's new run took {waited:.2f} s")
+    assert waited < 10
+    assert [peak["area"] for peak in ok(manager, "GET", f"/runs/{small_id}/peaks")["items"]] == [9325, 225]
+    assert removal.result() == 204 and call(manager, "GET", f"/runs/{run_id}/integrations")[0] == 404
+
+
 if __name__ == "__main__":
     server = subprocess.Popen([os.environ["PROGRAM"]], env={**os.environ, "ADMIN_TOKEN": ADMIN_TOKEN})
     try:
         wait_for("the server", is_up)
         check_largest_removal()
+        check_removal_with_pending_integrations()
     finally:
         server.terminate()
         server.wait()

@@ -1732,8 +1732,18 @@ const slow_removals: Sql = """
     execute function linger()
   """
 
+// Such a run's integrations fail for their first second, so they're pending when it's removed.
+const slow_integrations: Sql = """
+  create function put_off() returns trigger language plpgsql as $$ begin
+    if (select name like 'slow%' from run where id = new.run_id) then raise 'not yet'; end if;
+    return new;
+  end $$;
+  create trigger put_off before update on integration for each row
+    when (now() < new.requested_at + interval '1 second') execute function put_off()
+  """
+
 fn with_slow_removals(scene: fn()) {
-  test_db.run(main, database.Migrations.steps, inserts: [slow_removals], scene)
+  test_db.run(main, database.Migrations.steps, inserts: [slow_removals, slow_integrations], scene)
 }
 
 // Sends each removal, and holds them all up until `meanwhile` has ended. Returns their statuses.
@@ -1833,6 +1843,21 @@ test "slow removals of many runs at once leave room for other requests" {
     })
 
     expect statuses == List.filled(20, 204)
+  })
+}
+
+test "a lab's new run is integrated during the removal of one with four integrations pending" {
+  with_slow_removals(() => {
+    lab = add_lab()
+    run_id = lab.add_run(rider_trace, name: "slow")
+    for _ in 0..4 { _ = lab.ask(run_id) }
+    statuses = lab.remove_slowly([run_id], () => {
+      wait(2s)
+      lab.expect_usual_service()
+    })
+
+    expect statuses == [204] and stored_rows(run_id) == 0
+    expect becomes_true(10s, () => not has_jobs())
   })
 }
 
