@@ -1861,6 +1861,29 @@ test "a lab's new run is integrated during the removal of one with four integrat
   })
 }
 
+test "however many jobs wait for a removal, they hold up no others, and are done if it fails" {
+  set_time_limit(2m)
+  (pending, is_doomed) = (each(1, 12), each(false, true))
+  with_slow_removals(() => {
+    (lab, other) = (add_lab(), add_lab("other"))
+    _ = lab.add_run(disputed_trace, name: if is_doomed { "slow and doomed" } else { "slow" })
+    for _ in 0..pending { _ = lab.ask(1) }
+    statuses = lab.remove_slowly([1], () => {
+      // That's long enough for a job to use up ten tries, if waiting counted as one.
+      for _ in 0..24 {
+        wait(2s)
+        move_clock(1m)
+      }
+
+      for each_lab in [lab, other] { each_lab.expect_usual_service() }
+    })
+
+    expect statuses == [if is_doomed { 500 } else { 204 }]
+    expect becomes_true(10s, () => not has_jobs())
+    expect stored_rows(1) == if is_doomed { 2 + 3 * (1 + pending) } else { 0 }
+  })
+}
+
 // ## Labs are kept apart
 
 fn set_up_lab(name: Str) -> Customer {
