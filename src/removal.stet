@@ -77,9 +77,6 @@ fn delete_run(edit tx: Tx, tables: access.RunTables, id: Id<Runs>) {
     from {tables.runs} where id = {id}
     """)
 
-  // Once its integrations are locked, no job can add a peak.
-  _ = tx.all<Int>("select number from {tables.integrations} where run_id = {id} for update")
-
   tx.execute("delete from {tables.peaks} where run_id = {id}")
   tx.execute("delete from {tables.integrations} where run_id = {id}")
   tx.execute("delete from {tables.traces} where run_id = {id}")

@@ -13,6 +13,7 @@ import ./excerpt { Excerpt, Window }
 import ./feet
 import ./integrate { Method }
 import ./measure { Interval, Measured, Trace }
+import ./removal
 import ./retention { Ladder, Standard }
 import ./runs { Status }
 import ./signal { Count, Noise }
@@ -68,6 +69,9 @@ fn try_to_integrate(lab: Lab, job: jobs.Job<Task>) -> Outcome<Finding?> {
   claim if succeeds and result is :answered(some(finding)) {
     any find(_) returned found { identical(found, finding) }
   }
+
+  // So that a run that's being removed isn't worked out on each turn.
+  _ = db.snapshot(tx => hold_run(lab, edit tx, job.value.run_id))
 
   jobs_sql.unless_given_up(job, tries, () => {
     stored = try load(lab, job.value)
@@ -175,15 +179,15 @@ fn save(lab: Lab, edit tx: Tx, task: Task, outcome: Outcome<Finding?>) {
   }
 
   claim if succeeds and outcome is :answered(some(:peaks(_))) {
-    db.Tx.insert_all.calls.size == 1 or has_run(lab, _, task.run_id) returned false
+    db.Tx.insert_all.calls.size == 1 or hold_run(lab, _, task.run_id) returned false
   }
 
   // A removed run is given no peaks.
   claim before db.Tx.insert_all<access.Peaks, sql.OneOwner, StoredPeak>(_, _, _, _) {
-    has_run(lab, _, task.run_id) returned true
+    hold_run(lab, _, task.run_id) returned true
   }
 
-  if not has_run(lab, edit tx, task.run_id) { return }
+  if not hold_run(lab, edit tx, task.run_id) { return }
 
   match outcome {
     :answered(some(:peaks(peaks))) => {
@@ -203,8 +207,14 @@ fn save(lab: Lab, edit tx: Tx, task: Task, outcome: Outcome<Finding?>) {
   }
 }
 
-fn has_run(lab: Lab, edit tx: Tx, run_id: Int) -> Bool {
-  tx.one<Int>("select id from {access.runs_for_job(lab)} where id = {run_id}") is not none
+// It's false if the run is gone. During a removal, the job gives up its worker until later, since
+// that may yet fail. Those turns don't count as tries.
+fn hold_run(lab: Lab, edit tx: Tx, run_id: Int) -> Bool {
+  match removal.try_to_hold(edit tx, access.runs_for_job(lab).read_only(), run_id) {
+    :held => true
+    :being_removed => fail jobs.again_in(2s)
+    :gone => false
+  }
 }
 
 // The run has the same outcome, if this is its current integration.
