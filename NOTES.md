@@ -2,7 +2,7 @@
 
 ## Open questions
 
-- May a run be removed while another run's integration has it as its `blank`? It may, since the ticket names no exception. By rule 6, that integration keeps its peaks and the removed run's id, and stays current if it was. One whose job hasn't read the blank yet fails with `blank_removed`.
+- May a low shoulder be lost where the noise hides what's beyond it? One that's only a few times as high as the noise, and ends just before a bend or the trace's end, can't always be told from a gentle gradient. Rules 8 and 19 then clash. Rule 8 is kept, so it's taken for baseline, as it was in under 1% of such drawn traces.
 
 ## Rules that must always hold
 
@@ -26,6 +26,7 @@
 18. Matches come in exactly the order that was asked for.
 19. Within README.md's limits, a dip neither makes a peak nor adds area to one, and a shoulder's area is never lost, wherever either falls.
 20. Removing a run holds up nothing but writes to that run, apart from README.md's limit on removals at once. Such a write gets a 404 only once the run is gone, and just one removal gets the 204.
+21. A run may be removed while another's integration has it as its `blank`. That integration keeps its peaks and the removed run's id, and stays current if it was. One whose job hasn't read the blank yet fails with `blank_removed`.
 
 ## Other rules
 

@@ -80,10 +80,12 @@ An integration has those, with the `noise` in counts, and `number`, `current`, `
 
 ## Removing a run
 
-**Its trace, integrations and peaks are deleted for good,** and it's then answered like a run that never existed. So a second removal gets a 404, even under the same `Idempotency-Key`. Its id is never used again, and a retry of its upload under the same key gets a 409, for a day. Saved filters stay.
+**Its trace, integrations and peaks are deleted for good,** and it's then answered like a run that never existed. So a later removal gets a 404, even under the same `Idempotency-Key`. Its id is never used again, and a retry of its upload under the same key gets a 409, for a day. Saved filters stay.
 - A page's `next` stays usable, apart from one limit below.
 - A download that's under way leaves the run out, if it hadn't reached any of its matches. Otherwise it has them all, or breaks off just before its end, which an HTTP client reports as an error. Download it again.
 - Another run's integration that had it as its `blank` keeps its peaks, and still shows that id. One that's still waiting fails with `blank_removed`. The filter `run.blank = 7` finds the current peaks that were worked out against run 7.
+
+**A large run takes a while to remove, and a write to it meanwhile gets a 409** with the code `being_removed`, and changes nothing. That's a second removal, a choice or a request to integrate it. Just one removal gets the 204, and nothing gets a 404 until the run is gone. Until then it can still be read. Its pending integrations are put off, and are done if the removal fails. Other requests and other runs' integrations go on as usual, apart from one limit below.
 
 ## The estimated noise
 
@@ -145,7 +147,8 @@ Any other name gets a 400. For `area > 1 and width > 3` that has `"code": "unkno
 - Ids come from one counter for all labs. So the gaps in a lab's ids show how many runs or filters others have added, but nothing about them.
 - A filter has to pass over the peaks that aren't current, so those slow it too. With 100 integrations of 50,000 peaks each, a run's spreadsheet took 2 seconds. Storing several of that size at once, for one run, held up other writes for up to 1.5 seconds at a time.
 - Under a `sort` by both `run.name` and `run.column`, a page's `next` may get a 400 once its last peak has been replaced or removed, if that run's name and column come to over 800 bytes. Start again from the first page. A download may break off for the same reason. Sorting by nearly every other column too can lower that by a few dozen bytes, if their numbers are very long.
-- Removing a run of 50,000 peaks took half a second, and one with 100 integrations of that size took 78 seconds. Other writes to that run wait meanwhile.
+- Removing a run of 50,000 peaks took half a second, and one with 100 integrations of that size took 78 seconds. Each copy of the server removes up to eight runs at once, and four of one lab's, which leaves half of its 16 connections free. Any other removal waits its turn, even a retry.
+- A filter that mixes dozens of searches of a run's texts with a peak's columns makes each search for each peak. With 48 of them and 400,000 peaks, a sorted page took 0.7 seconds, where other filters that say `run.` as often took 0.1 to 0.2.
 - A sorted download of over a million rows may be slow, since its time grows with the square of its size. A million took 54 seconds with a `sort`, and 5 without.
 
 ## What's proved, and what's tested
@@ -173,7 +176,7 @@ Of measuring a peak:
 
 Of the server:
 - An upload or a request for an integration that's accepted has queued a job for its lab. That the job names the right run and integration is only tested.
-- A job integrates the trace that it loads, under the settings that it loads with it. It inserts just the peaks that it found, once in each transaction, and none unless its lookup says that the run is still there.
+- A job integrates the trace that it loads, under the settings that it loads with it. It inserts just the peaks that it found, once in each transaction, and none unless its lookup says that the run is still there. That the lookup keeps a removal out is only tested.
 - The check for uploading passes only an instrument. Those for changing the lab, choosing an integration and removing a run pass only a manager. Those for filters and for integrating again pass only an analyst or a manager. That each route makes the right check, on the caller's true role, is only tested.
 - A caller is let in as their own account, and filters are only asked for in that account's name. The admin is let into no lab, and only gets the lists of labs and accounts. Routes and jobs ask for a lab's data only through the functions that src/main.stet lists. That it's the caller's own lab is only tested.
 
@@ -194,6 +197,7 @@ An integration whose peaks are refused is tried again, and ends as `gave_up`.
 
 - That any upload's integration finishes, where each baseline lies and so which peaks are fused, that a drop is at the valley, and the four measurements.
 - The rules under "Peak or baseline", on synthetic traces of ten samples a second, with and without noise. Drawn gradients, dips and shoulders that keep to those limits have to give the true areas within 3%. They don't leave out the rare bend that's kept as a peak, so a long search can fail on one.
+- That a brief dip changes nothing, anywhere off the peak on a level, rising or falling baseline, down to one sample that's a little deeper than the noise. That a shoulder on such a baseline keeps its area, down to the height of the noise. That's within 3%, plus what the noise in its two feet cuts off. Both are drawn at two to ten samples a second or more, and about one draw in 70,000 fails, so a long search can fail on one.
 - That a fused group on a level baseline keeps every top, and its area within 3%. The drawn groups have up to 30 peaks, each under 90 seconds wide, with no noise or with a deviation of 10. Their tops go down to 10 times the noise, or 15 times for the area.
 - That the same goes for groups that saturate the detector, or whose peaks are triangles. Those don't leave out straight flanks that overlap, so a long search can fail on them too.
 - That with an estimated noise, the peaks are just those that eluted, on drawn detectors of any rate and smoothing that it serves, and on crowded runs. The drawn peaks go down to 50 standard deviations of the noise, or 375 for their total area and 500 for each one's.
@@ -201,12 +205,14 @@ An integration whose peaks are refused is tried again, and ends as `gave_up`.
 - That a run is stored with its trace's number of samples and its lab's ratio, and that each value goes in its own column.
 - That an unknown name is refused with its position, on examples and drawn filters.
 - That the database and memory find the same peaks, on each column, on odd values, on random filters and under a second collation.
+- That a filter that says `run.` up to 50 times has the same matches and order, and a first page in under 2 seconds, on drawn filters (test/filters.py, and slow/many_runs.py, which is run by hand).
 - That a page's `next` is refused under another order, on every pair of some thirty orders.
 - That integrating again finds the same peaks and measurements as uploading those samples, apart from the shift, on drawn traces, blanks and windows.
 - That an integration gets the right defaults, that only a choice changes which is current, and that a run that was stored earlier gets its first.
 - That no page mixes two integrations of a run, and that its `next` outlasts a choice. That a spreadsheet keeps each run as it was is tested on the built server.
 - That long names and columns are sorted by their whole texts, in pages and spreadsheets.
 - That a run is removed whole or not at all, and its jobs end, under simulated crashes and races. That no later page or spreadsheet has it, that a page's `next` outlasts it, and that a retry doesn't bring it back. That an integration is never worked out without its blank.
+- That a slow removal holds up no other request or job, however many writes and jobs are for its run.
 - That a download doesn't end well with part of a removed run, on the built server (test/removal.py).
 - That an accepted integration is never left waiting, under simulated crashes and lost replies.
 - That each route keeps labs, analysts and roles apart, and that no reply depends on another lab's run or another analyst's filter, apart from the id of a new one.
