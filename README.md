@@ -197,7 +197,7 @@ An integration whose peaks are refused is tried again, and ends as `gave_up`.
 
 - That any upload's integration finishes, where each baseline lies and so which peaks are fused, that a drop is at the valley, and the four measurements.
 - The rules under "Peak or baseline", on synthetic traces of ten samples a second, with and without noise. Drawn gradients, dips and shoulders that keep to those limits have to give the true areas within 3%. They don't leave out the rare bend that's kept as a peak, so a long search can fail on one.
-- That a brief dip changes nothing, anywhere off the peak on a level, rising or falling baseline, down to one sample that's a little deeper than the noise. That a shoulder on such a baseline keeps its area, down to the height of the noise. That's within 3%, plus what the noise in its two feet cuts off. Both are drawn at two to ten samples a second or more, and about one draw in 70,000 fails, so a long search can fail on one.
+- That a brief dip changes nothing, anywhere off the peak on a level, rising or falling baseline, down to one sample that's a little deeper than the noise. That a shoulder on such a baseline keeps its area, down to the height of the noise. That's within 3%, plus what the noise in its two feet cuts off. About one draw in 70,000 of each is wrong, so a long search can fail on one.
 - That a fused group on a level baseline keeps every top, and its area within 3%. The drawn groups have up to 30 peaks, each under 90 seconds wide, with no noise or with a deviation of 10. Their tops go down to 10 times the noise, or 15 times for the area.
 - That the same goes for groups that saturate the detector, or whose peaks are triangles. Those don't leave out straight flanks that overlap, so a long search can fail on them too.
 - That with an estimated noise, the peaks are just those that eluted, on drawn detectors of any rate and smoothing that it serves, and on crowded runs. The drawn peaks go down to 50 standard deviations of the noise, or 375 for their total area and 500 for each one's.
