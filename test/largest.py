@@ -248,7 +248,8 @@ def check_choices_during_downloads():
     assert download(f"run.any(name != null and {first})", sort, then_choose=2) == {1: 40_000}
     second = "integration = 2 and noise = 200 and skim_ratio = 0.5 and peak_count = 20000"
     assert download(f"run.any(name != null and {second})", sort, then_choose=1) == {2: 20_000}
-    assert download("run." + first.replace(" and ", " and run."), sort, then_choose=2) == {1: 40_000}
+    spelled_out = f"run.name != null and {first}".replace(" and ", " and run.")
+    assert download(spelled_out, sort, then_choose=2) == {1: 40_000}
 
 
 if __name__ == "__main__":
