@@ -1302,3 +1302,67 @@ test "a draw that meets one of README.md's limits still keeps the rule" {
 test "a shallow dip on a steep gradient is bridged, though one stretch is on a broad peak's foot" {
   expect_drawn_dips_to_change_nothing(u64(each(75_437, 94_116)))
 }
+
+// ## A dip between two close peaks
+
+const clear_bell = Bell.by_half_height(300.0, 5.0, 5000.0)
+
+// Peaks that leave no straight baseline near the dip between them, so that it isn't bridged.
+data DippedPair { slope: F64, bells: List<Bell>, dip: Bell }
+
+fn DippedPair.new(slope: F64, bells: [(F64, F64, F64)], dip_at: F64, dip_width: F64) -> DippedPair {
+  DippedPair {
+    slope,
+    bells: bells.map(((center, width, height)) => Bell.by_half_height(center, width, height)),
+    dip: Bell.by_half_height(dip_at, dip_width, -5000.0),
+  }
+}
+
+fn plain_pair(slope: F64 = 1.0, dip_at: F64 = 473.0) -> DippedPair {
+  DippedPair(slope, [(450.0, 15.0, 5000.0), (498.0, 15.0, 5000.0)], dip_at, 3.0)
+}
+
+fn shouldered_pair() -> DippedPair {
+  bells = [(450.0, 8.0, 20_000.0), (482.0, 8.0, 20_000.0), (490.0, 16.0, 4000.0)]
+  DippedPair(1.0, bells, 466.0, 3.0)
+}
+
+fn steep_pair() -> DippedPair {
+  DippedPair(5.0, [(450.0, 12.0, 20_000.0), (491.0, 12.0, 20_000.0)], 473.0, 2.0)
+}
+
+// A run with the clear peak too, at two samples a second. Any seed but 0 adds noise.
+fn DippedPair.samples(self, seed: Int = 0) -> List<Count> {
+  var rng = random.new(seed), samples = List<Count>()
+  for at in 0..1800 {
+    time = F64(at) / 2.0
+    peaks = clear_bell.at(time) + @bells.sum(bell => bell.at(time)) + @dip.at(time)
+    noise = if seed == 0 { 0.0 } else { 10.0 * rng.normal() }
+    samples.push(whole((500.0 + @slope * time + peaks + noise).round_half_even()))
+  }
+
+  samples
+}
+
+// The clear peak is first. The other two may lose what the dip cuts off.
+fn DippedPair.expect_peaks(self, peaks: [Measured]) {
+  expect peaks.size == 3
+  expect_areas(peaks[..1], :baseline, [26_612.0])
+  expect 0.75 <= (peaks[1].area + peaks[2].area) / @bells.sum(bell => bell.area()) <= 1.03
+}
+
+test "a dip between two close peaks adds no area to them, or to a clear peak before or after them" {
+  pair = each(plain_pair(), shouldered_pair(), steep_pair())
+  pair.expect_peaks(peaks_in(pair.samples(), interval_seconds: 0.5))
+  pair.expect_peaks(peaks_in(pair.samples().reversed(), interval_seconds: 0.5).reversed())
+}
+
+test "a dip between two close peaks adds no area in noise" {
+  pair = each(plain_pair(), shouldered_pair())
+  pair.expect_peaks(peaks_in(pair.samples(each(1..=30)), interval_seconds: 0.5))
+}
+
+test "a dip between two close peaks adds no area wherever it falls, on any slope" {
+  pair = plain_pair(each(0.0, 1.0, 5.0), F64(each(468..=480)))
+  pair.expect_peaks(peaks_in(pair.samples(), interval_seconds: 0.5))
+}
