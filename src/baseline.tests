@@ -1,3 +1,5 @@
+import random
+
 // Each cluster's start, apexes and end.
 fn outline(samples: [Count], noise: Noise = 0) -> List<(Int, List<Int>, Int)> {
   apexes = signal.find_apexes(samples, noise)
@@ -33,4 +35,79 @@ test "a baseline that rises and levels off doesn't fuse distant peaks" {
   var samples: List<Count> = List.filled_by(300, at => min(at, 150))
   for apex in [100, 200] { samples[apex] += 1000 }
   expect outline(samples) == [(99, [100], 101), (199, [200], 201)]
+}
+
+// ## Shoulders
+
+fn log_between(edit rng: random.Rng, low: F64, high: F64) -> F64 {
+  low * (high / low).pow(rng.float())
+}
+
+// Adds a bell that's `width` samples wide at half its height.
+fn add_bell(edit levels: List<F64>, center: F64, width: F64, height: F64) {
+  for at in 0..levels.size {
+    levels[at] += height * (-4.0 * ((F64(at) - center) / width).powi(2)).exp2()
+  }
+}
+
+// A row of peaks and shoulders, with dips among them that are never bridged here. Whatever the dips
+// do to the first feet that are found, going on past those has to take in only what eluted.
+fn expect_no_baseline_in_shoulders(seed: u64) {
+  var rng = random.new(seed), eluted = List.filled(2400, 0.0), sunk = List.filled(2400, 0.0)
+  var center = 800.0
+  for _ in 0..rng.between(1, 4) {
+    (width, height) = (log_between(edit rng, 10.0, 40.0), log_between(edit rng, 3000.0, 50_000.0))
+    center += width * log_between(edit rng, 2.0, 6.0)
+    add_bell(edit eluted, center, width, height)
+    if rng.chance(0.5) {
+      shoulder = center + width * (4.0 * rng.float() - 2.0)
+      add_bell(edit eluted, shoulder, 2.0 * width, height * log_between(edit rng, 0.02, 0.2))
+    }
+
+    if rng.chance(0.7) {
+      dip = center + width * (8.0 * rng.float() - 4.0)
+      add_bell(
+        edit sunk,
+        dip,
+        log_between(edit rng, 1.0, 10.0),
+        log_between(edit rng, 10.0, 20_000.0),
+      )
+    }
+  }
+
+  slope = F64(rng.between(-1, 1)) * log_between(edit rng, 0.1, 5.0)
+  samples: List<Count> = List.filled_by(eluted.size, at => {
+    (slope * F64(at) + eluted[at] - sunk[at]).round().to_int() else panic("it's finite")
+  })
+
+  (noise, max_width) = (rng.between(4, 140), feet.max_width(0.5))
+  whole = Stretch(0, samples.size - 1, signal.find_apexes(samples, noise))
+  before = in_peaks(samples, whole, touches_of_groups(samples, whole.apexes, noise, max_width))
+  after = in_peaks(samples, whole, touches_of_trace(samples, whole, noise, max_width))
+
+  // A stretch of baseline is straight if it goes on for 12 seconds.
+  var straight = 0
+  for at in 0..samples.size {
+    is_taken = after[at] and not before[at]
+    straight = if is_taken and eluted[at] + sunk[at] < 0.5 { straight + 1 } else { 0 }
+    expect straight < 24
+  }
+}
+
+// Whether each sample is part of some peak.
+fn in_peaks(samples: [Count], whole: Stretch, touches: [Bool]) -> List<Bool> {
+  var inside = List.filled(samples.size, false)
+  for cluster in clusters(samples, whole, touches) {
+    for at in cluster.stretch.start..=cluster.stretch.end { inside[at] = true }
+  }
+
+  inside
+}
+
+test "straight baseline is never taken for a shoulder, wherever a dip falls" (seed: u64) {
+  expect_no_baseline_in_shoulders(seed)
+}
+
+test "three hundred rows of peaks and dips take no straight baseline for a shoulder" {
+  expect_no_baseline_in_shoulders(u64(each(0..300)))
 }

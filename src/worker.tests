@@ -1366,3 +1366,47 @@ test "a dip between two close peaks adds no area wherever it falls, on any slope
   pair = plain_pair(each(0.0, 1.0, 5.0), F64(each(468..=480)))
   pair.expect_peaks(peaks_in(pair.samples(), interval_seconds: 0.5))
 }
+
+// The clear peak may have a shoulder, which it has to keep. One that's nearer or broader, or a pair
+// that tails, may meet README.md's limit on a dip that isn't bridged.
+fn expect_clear_peak_to_ignore_dip(seed: u64) {
+  var rng = random.new(seed)
+  detector = Detector {
+    interval: edgy_between(edit rng, 0.2, 0.5),
+    deviation: 10.0 * F64(rng.below(2)),
+  }
+
+  (width, height) = (between(edit rng, 5.0, 20.0), log_between(edit rng, 3000.0, 30_000.0))
+  apart = width * between(edit rng, 2.5, 4.5)
+  dip = Bell.by_half_height(
+    600.0 + apart * between(edit rng, 0.35, 0.65),
+    between(edit rng, 1.0, 4.0),
+    -log_between(edit rng, 1000.0, 10_000.0),
+  )
+
+  pair = [600.0, 600.0 + apart].map(center => Bell.by_half_height(center, width, height))
+  has_shoulder = rng.chance(0.5)
+  away = between(edit rng, if has_shoulder { 240.0 } else { 150.0 }, 300.0)
+  center = if rng.chance(0.5) { 600.0 - away } else { 600.0 + apart + away }
+  clear = Bell(center, between(edit rng, 1.5, 3.0), log_between(edit rng, 5000.0, 50_000.0))
+  var own: List<Bell> = [clear]
+  if has_shoulder {
+    side = if rng.chance(0.5) { -1.0 } else { 1.0 }
+    own.push(Bell(center + 3.5 * side * clear.width, 2.0 * clear.width, clear.height / 16.0))
+  }
+
+  peaks = detector.peaks_on(any_slope(edit rng, 1300.0, 10.0), own + pair + [dip], seed)
+  rows = peaks.filter(peak => (peak.retention_time - center).abs() < 60.0)
+  expect_areas(rows, :baseline, [own.sum(bell => bell.area())])
+  for foot in [rows[0].start, rows[0].end] {
+    expect (F64(foot) * detector.interval - center).abs() < 15.0 * clear.width + 15.0
+  }
+}
+
+test "a clear peak keeps its feet and its area, on either side of a dip among others" (seed: u64) {
+  expect_clear_peak_to_ignore_dip(seed)
+}
+
+test "three hundred clear peaks keep their feet and their areas, despite a dip among others" {
+  expect_clear_peak_to_ignore_dip(u64(each(0..300)))
+}
