@@ -108,8 +108,9 @@ pub fn touches_of_trace(
     first = past
     past += cluster.stretch.apexes.size
     top = Top(samples, apexes, first).through(Top(samples, apexes, past - 1))
-    (start, end) =
-      ground.span_of_shoulders(samples, top, cluster.baseline, noise, max_width) else continue
+    (start, end) = ground.span_of_shoulders(
+      samples, touches, top, cluster.baseline, noise, max_width,
+    ) else continue
     for offset, is_touch in touches_of_string(samples, start, end, apexes, noise) {
       if not is_touch { touches[start + offset] = false }
     }

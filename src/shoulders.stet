@@ -55,6 +55,26 @@ fn Chord.height(self, patch: Patch) -> F64 {
   patch.level - @front.level - @slope * (patch.middle() - @front.middle())
 }
 
+// How far a sample is below this line.
+fn Chord.depth(self, samples: [Count], at: Int) -> F64 {
+  -@height(Patch { from: at, to: at, level: F64(samples[at]) })
+}
+
+// How far a string may go from a peak's foot toward `end`. A dip would pull it under the straight
+// baseline all around, so it stops short of a sample that's deeper than `leeway`. It has to stop at
+// one of `touches`, or the peak would go on into the dip.
+fn Chord.follow(self, samples: [Count], touches: [Bool], foot: Int, end: Int, leeway: F64) -> Int {
+  var at = foot, last_touch = foot
+  while at != end {
+    at += (end - foot).sign()
+    depth = @depth(samples, at)
+    if depth > leeway { return last_touch }
+    if touches[at] and depth <= 0.0 { last_touch = at }
+  }
+
+  end
+}
+
 // How many patches have to be in line on each side. Two may be by chance, across a bend.
 const in_line = 3
 
@@ -70,11 +90,12 @@ fn Chord.miss(self, patches: [Patch], at: Int) -> F64 {
   widest
 }
 
-// The first and last samples of a string that goes under the shoulders of `top`. It's none unless
-// `baseline`, which that stands on, has left out a hundredth of their area.
+// The first and last samples of a string that goes under the shoulders of `top`, and under no dip.
+// It's none unless `baseline`, which that stands on, has left out a hundredth of their area.
 pub fn Ground.span_of_shoulders(
   self,
   samples: [Count],
+  touches: [Bool],
   top: Top,
   baseline: Line,
   noise: Noise,
@@ -90,6 +111,9 @@ pub fn Ground.span_of_shoulders(
 
   own_area = F64(samples[from..to + 1].sum() - @total(from, to))
 
+  // Within a quarter of the noise, or a count, the signal is on the baseline already.
+  tolerance = max(F64(noise) / 4.0, 1.0)
+
   // The nearest patches come first, since a shoulder may stand on a lower one.
   var best = Chord(@patch(from, from), @patch(to, to)), best_miss = 0.0
   for count in least_front + least_back..=fronts.size + backs.size {
@@ -98,8 +122,7 @@ pub fn Ground.span_of_shoulders(
       chord = Chord(front[front.size - 1], back[back.size - 1])
       if chord.front.from > best.front.from or chord.back.to < best.back.to { continue }
 
-      // Within a quarter of the noise, or a count, the signal is on the baseline already.
-      lift = max(chord.height(best.front), chord.height(best.back)) - max(F64(noise) / 4.0, 1.0)
+      lift = max(chord.height(best.front), chord.height(best.back)) - tolerance
       miss = max(chord.miss(front, best.back.to), chord.miss(back, best.front.from))
       is_lower = miss < lift / 3.0 and @area(chord) - @area(best) > own_area / 100.0
       if (is_lower or miss < best_miss / 2.0)
@@ -110,7 +133,15 @@ pub fn Ground.span_of_shoulders(
     }
   }
 
-  if best.back.to - best.front.from > to - from { (best.front.from, best.back.to) } else { none }
+  if best.back.to - best.front.from <= to - from { return none }
+
+  // The true baseline may be below a line that misses. A foot that's deeper than that is in a dip,
+  // and a longer line to it would only add more area.
+  leeway = tolerance + 2.0 * best_miss
+  if max(best.depth(samples, from), best.depth(samples, to)) > leeway { return none }
+
+  start = best.follow(samples, touches, from, best.front.from, leeway)
+  (start, best.follow(samples, touches, to, best.back.to, leeway))
 }
 
 // How much of the ground is above this line.
