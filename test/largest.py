@@ -99,6 +99,16 @@ def fused_trace():
     return [round(level) for level in levels], area
 
 
+def dipped_trace():
+    """555 times over, a clear peak and then two close ones with a dip between them."""
+    bells = [(300, 5, 5000), (450, 15, 5000), (498, 15, 5000), (473, 3, -5000)]
+    one_run = [
+        sum(height * 2 ** (-4 * ((at / 2 - center) / width) ** 2) for center, width, height in bells)
+        for at in range(1800)
+    ]
+    return [round(500 + at / 2 + one_run[at % 1800]) for at in range(555 * 1800)]
+
+
 def blank_trace(averaged):
     """Nothing but noise with a deviation of 20, which is a moving average of this many draws."""
     rng = random.Random(5)
@@ -186,6 +196,12 @@ def check_everything():
     _, sheet = call(manager, "GET", f"/filters/{ok(manager, 'POST', '/filters', its_peaks)['id']}/peaks.csv")
     areas = [float(row["area"]) for row in csv.DictReader(io.StringIO(sheet.decode("utf-8-sig")))]
     assert len(areas) == 1700 and abs(sum(areas) / true_area - 1) < 0.01, sum(areas)
+
+    dipped = integrate(instrument, dipped_trace(), interval=0.5)
+    assert dipped["peak_count"] == 3 * 555, dipped
+    for peak in ok(manager, "GET", f"/runs/{dipped['id']}/peaks")["items"]:
+        true_area = 26_612 if peak["number"] % 3 == 1 else 79_835
+        assert peak["split"] == "baseline" and abs(peak["area"] / true_area - 1) < 0.03, peak
 
 
 def wait_for_integration(token, run_id, number):
