@@ -2,7 +2,7 @@
 
 ## Open questions
 
-- May a low shoulder be lost where the noise hides what's beyond it? One that's only a few times as high as the noise, and ends just before a bend or the trace's end, can't always be told from a gentle gradient. Rules 8 and 19 then clash. Rule 8 is kept, so it's taken for baseline, as it was in under 1% of such drawn traces.
+None.
 
 ## Rules that must always hold
 
@@ -24,9 +24,10 @@
 16. Only a manager of its own lab removes a run, and it's removed whole or not at all. Its id is never used again.
 17. No page or download that's begun after a removal has that run or any of its peaks. A download that's under way has all of that run's matches or none, or else breaks off.
 18. Matches come in exactly the order that was asked for.
-19. Within README.md's limits, a dip neither makes a peak nor adds area to one, and a shoulder's area is never lost, wherever either falls.
+19. Within README.md's limits, a dip neither makes a peak nor adds area to one, and a shoulder's area is never lost, wherever either falls. Straight baseline is never stored as a shoulder.
 20. Removing a run holds up nothing but writes to that run, apart from README.md's limit on removals at once. Such a write gets a 404 only once the run is gone, and just one removal gets the 204.
 21. A run may be removed while another's integration has it as its `blank`. That integration keeps its peaks and the removed run's id, and stays current if it was. One whose job hasn't read the blank yet fails with `blank_removed`.
+22. Within README.md's limits, a clear peak's feet and area don't depend on a dip among other peaks.
 
 ## Other rules
 

@@ -123,10 +123,12 @@ A trace can't always tell a broad peak from a swell of the baseline, or a dip fr
 
 **A shoulder with no top belongs to its peak,** which goes on until the signal is back at the baseline.
 - A shoulder or a tail that has kept over a quarter of its own height, 2 minutes from the apex, may be taken for baseline.
+- Where a low shoulder can't be told from a gentle gradient, it's baseline. That's one that's only a few times as high as the noise, and ends just before a bend, the trace's end or a neighbor's shoulder. It was under 1% of such drawn runs.
 
 **A dip is bridged, as if the baseline had gone straight on.** Take the nearest stretch on each side where the trace runs straight, within the noise, for 15 seconds. A dip lies within 30 seconds of one of them, and goes below the baseline between them by more than the noise. One of their two lines has to stay above it for 3 minutes outward, which a peak's straight flank doesn't. Both lines have to miss the other stretch by less than the dip's depth. If the nearer stretch is straight for 24 seconds, it's enough that its own line does, or that it moves by less than that depth in 3 minutes. Anything else is a valley.
 - A saturated top isn't a straight stretch. That's one at the trace's highest level, if the signal is halfway down or at a valley within 90 seconds, both before the first such top and after the last.
 - A dip may still add area or make a peak if it's deep in a crowd of peaks, if there's a bend between its two stretches, if one of them is a peak's straight flank and the other a curve, or if it's so slow or shallow that 12 seconds of it are straight.
+- A dip that isn't bridged can add area to a clear peak minutes away, and even multiply it. The clear peak is then fused with those beside the dip. That was up to one drawn run in 100 where one of a close pair tails or has a shoulder, one in 500 where neither does, and one in 70 with three to five close peaks. The peaks beside such a dip may gain area, or lose what it cuts off.
 - To find a dip, a noise of 0 is read as 1, since the samples are rounded. Its bridge may then leave a peak that's a few counts high.
 - A dip that lands on a peak takes area from it, and may cut off its foot as a small peak.
 - A valley may still be bridged beside a flat top that's below the trace's highest level, or, rarely, where the straight flanks of several peaks overlap and look like a baseline. That was one in 2,000 drawn groups that mix tailing and fronting triangles. A peak may then be lost.
@@ -198,6 +200,7 @@ An integration whose peaks are refused is tried again, and ends as `gave_up`.
 - That any upload's integration finishes, where each baseline lies and so which peaks are fused, that a drop is at the valley, and the four measurements.
 - The rules under "Peak or baseline", on synthetic traces of ten samples a second, with and without noise. Drawn gradients, dips and shoulders that keep to those limits have to give the true areas within 3%. They don't leave out the rare bend that's kept as a peak, so a long search can fail on one.
 - That a brief dip changes nothing, anywhere off the peak on a level, rising or falling baseline, down to one sample that's a little deeper than the noise. That a shoulder on such a baseline keeps its area, down to the height of the noise. That's within 3%, plus what the noise in its two feet cuts off. About one draw in 70,000 of each is wrong, so a long search can fail on one.
+- That a clear peak keeps its feet and its area, 150 seconds or more from two close, symmetric peaks with a dip between them, or 4 minutes if it has a shoulder. That a dip among peaks doesn't make straight baseline part of a shoulder. One draw in 200,000 of the second is wrong.
 - That a fused group on a level baseline keeps every top, and its area within 3%. The drawn groups have up to 30 peaks, each under 90 seconds wide, with no noise or with a deviation of 10. Their tops go down to 10 times the noise, or 15 times for the area.
 - That the same goes for groups that saturate the detector, or whose peaks are triangles. Those don't leave out straight flanks that overlap, so a long search can fail on them too.
 - That with an estimated noise, the peaks are just those that eluted, on drawn detectors of any rate and smoothing that it serves, and on crowded runs. The drawn peaks go down to 50 standard deviations of the noise, or 375 for their total area and 500 for each one's.
