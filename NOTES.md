@@ -9,25 +9,18 @@ None.
 1. Every peak's start, apex and end are positions in its run's uploaded trace, with start < apex < end.
 2. Peaks that a perpendicular drop splits never share a sample, and a skimmed peak lies entirely inside its parent's range.
 3. A fused pair is skimmed exactly when the smaller apex is below its integration's fraction of the larger.
-4. A filter that names anything but a stored peak or run column is refused, and I'm told where.
-5. The database finds a peak for my filter exactly when matching that peak in memory does.
-6. An integration that was accepted is never left waiting, and its peaks are stored once: all of them or none. They agree with its `status` and `peak_count`. Its settings and peaks never change, and stay readable whichever is current, until its own run is removed.
-7. Nobody sees or changes another lab's runs, or another analyst's filters. Another lab's run is answered like one that doesn't exist, also as a blank.
-8. A peak that stands clear of its neighbors has the same area, within a few percent, whether the baseline is level, follows a gradient or has a dip beside it, within the limits that README.md gives. That gives way where a top is kept in doubt, since a lost peak is worse than a false one.
-9. On a level baseline with no dip, fused peaks that are each under 90 s wide at half their height are all stored, if each has a top that clears the noise, and is at least 10 times as high as the noise. If each is at least 15 times as high, their areas add up to the group's, within a few percent. For those two limits, a noise of under 8 counts is taken as 8. That goes for saturated peaks too, but not where README.md says that a valley may still be bridged.
-10. A skimmed peak's height is its greatest above its own baseline, leaving out its own riders, strictly between its start and its end.
-11. A page's `next` is accepted only under the order that gave it.
-12. A drawn test may leave out inputs that meet a limit in README.md, and no others.
-13. A run's integrations are numbered from 1 without gaps, and exactly one is current. Only a manager's choice changes which.
-14. No page of matches or spreadsheet mixes two integrations of a run.
-15. Integrating again finds the same peaks as uploading those samples under the same ratio and noise, apart from the shift by `from`.
-16. Only a manager of its own lab removes a run, and it's removed whole or not at all. Its id is never used again.
-17. No page or download that's begun after a removal has that run or any of its peaks. A download that's under way has all of that run's matches or none, or else breaks off.
-18. Matches come in exactly the order that was asked for.
-19. Within README.md's limits, a dip neither makes a peak nor adds area to one, and a shoulder's area is never lost, wherever either falls. Straight baseline is never stored as a shoulder.
-20. Removing a run holds up nothing but writes to that run, apart from README.md's limit on removals at once. Such a write gets a 404 only once the run is gone, and just one removal gets the 204.
-21. A run may be removed while another's integration has it as its `blank`. That integration keeps its peaks and the removed run's id, and stays current if it was. One whose job hasn't read the blank yet fails with `blank_removed`.
-22. Within README.md's limits, a clear peak's feet and area don't depend on a dip among other peaks.
+4. A skimmed peak's height is its greatest above its own baseline, leaving out its own riders, strictly between its start and its end.
+5. Within README.md's limits, a peak's area is its own, to a few percent. A clear peak has the same area on a level baseline as on a gradient. A dip neither makes a peak nor adds area to one, and one among other peaks moves neither a clear peak's feet nor its area. A shoulder's area is never lost, wherever it falls, and straight baseline is never stored as one. This gives way where a top is kept in doubt, since a lost peak is worse than a false one.
+6. On a level baseline with no dip, fused peaks that are each under 90 s wide at half their height are all stored, if each has a top that clears the noise, and is at least 10 times as high as the noise. If each is at least 15 times as high, their areas add up to the group's, within a few percent. For those two limits, a noise of under 8 counts is taken as 8. That goes for saturated peaks too, but not where README.md says that a valley may still be bridged.
+7. An integration that was accepted is never left waiting, and its peaks are stored once: all of them or none. They agree with its `status` and `peak_count`. Its settings and peaks never change, even if its blank is removed. They stay readable whichever is current, until its own run is removed.
+8. A run's integrations are numbered from 1 without gaps, and exactly one is current. Only a manager's choice changes which, and no page of matches or spreadsheet mixes two of them.
+9. Integrating again finds the same peaks as uploading those samples under the same ratio and noise, apart from the shift by `from`.
+10. A filter that names anything but a stored peak or run column is refused, and the error says where.
+11. The database finds a peak for a filter exactly when matching that peak in memory does.
+12. Matches come in exactly the order that was asked for, and a page's `next` is accepted only under the order that gave it.
+13. Nobody sees or changes another lab's runs, or another analyst's filters. Another lab's run is answered like one that doesn't exist, also as a blank.
+14. A run is removed whole or not at all, only by a manager of its own lab, and its id is never used again. No page or download that's begun afterward has any of it, and a download that's under way has all of its matches or none, or else breaks off. The removal holds up nothing but writes to that run, apart from README.md's limit on removals at once. Such a write gets a 404 only once the run is gone, and just one removal gets the 204.
+15. A drawn test may leave out inputs that meet a limit in README.md, and no others.
 
 ## Other rules
 

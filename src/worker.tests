@@ -810,7 +810,7 @@ test "a fused group keeps every top and all of its area, however long it goes on
   expect is_near(peaks.sum(peak => peak.area), bells.sum(bell => bell.area()))
 }
 
-// Rule 9's limits. A deviation of 10 gives a noise of about 140.
+// NOTES.md's limits for a fused group. A deviation of 10 gives a noise of about 140.
 const least_stored = 10.0 * 140.0
 const least_measured = 15.0 * 140.0
 
