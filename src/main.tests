@@ -1,6 +1,6 @@
 // These tests run the real server beside an empty database, on a simulated network and clock.
 import csv
-import json
+import json { Json }
 import keys { FakeKeys }
 import random
 import sim
@@ -31,10 +31,13 @@ fn with_token(name: Str, token: Str) -> TestClient {
 
 fn admin() -> TestClient { with_token("admin", admin_token) }
 
+fn sign_in(account_id: Int, name: Str) -> TestClient {
+  with_token(name, admin().post("/accounts/{account_id}/token", "").text_at("token"))
+}
+
 fn add_account(lab_id: Int, name: Str, role: Str) -> TestClient {
   body = json.object().put("name", name).put("role", role).finish()
-  id = admin().post("/labs/{lab_id}/accounts", body).int_at("id")
-  with_token(name, admin().post("/accounts/{id}/token", "").text_at("token"))
+  sign_in(admin().post("/labs/{lab_id}/accounts", body).int_at("id"), name)
 }
 
 data TestLab { id: Int, instrument: TestClient, analyst: TestClient, manager: TestClient }
@@ -88,28 +91,33 @@ test "only a manager changes the ratio, and only for their own lab" {
 
 // ## Runs
 
-const two_standards: Str = `[{"index":800,"time":1},{"index":900,"time":3}]`
+data Standard is Json { index: F64, time: F64 }
+
+// The body of `POST /runs`. It has none of the server's limits, so that a test can break them.
+data Upload is Json {
+  samples: List<Int>,
+  name: Text? = none,
+  column: Text = "C18-B",
+  interval: F64 = 0.5,
+  noise: Int? = none,
+  standards: List<Standard> = standards_at(1.0, 3.0),
+}
+
+// The standards whose indexes are 800 and 900, at these times.
+fn standards_at(first: F64, second: F64) -> List<Standard> {
+  [Standard { index: 800.0, time: first }, Standard { index: 900.0, time: second }]
+}
 
 // A large peak, with one of 99 counts on its tail.
-const rider_trace: List<Int> = [0, 500, 1000, 300, 60, 99, 20, 10, 5, 0]
+const rider_run = Upload { samples: [0, 500, 1000, 300, 60, 99, 20, 10, 5, 0] }
 
-fn run_body(samples: [Int], column: Str = "C18-B", name: Str? = none) -> Text {
-  named = if name is some(text) { json.quote(text) } else { "null" }
-  """
-    \{"name":{named},"column":{json.quote(column)},"interval":0.5,
-    "samples":{samples},"standards":{two_standards}}
-    """
-}
-
-fn TestLab.upload(self, samples: [Int], column: Str = "C18-B", name: Str? = none) -> Reply {
-  @instrument.post("/runs", run_body(samples, column, name))
-}
+fn TestLab.upload(self, run: Upload) -> Reply { @instrument.post("/runs", json.encode(run)) }
 
 test "an instrument uploads a run, which only its lab sees" {
   with_server(() => {
     (lab, other) = (add_lab(), add_lab("other"))
-    expect lab.analyst.post("/runs", run_body(rider_trace)).status() == 403
-    uploaded = lab.upload(rider_trace)
+    expect lab.analyst.post("/runs", json.encode(rider_run)).status() == 403
+    uploaded = lab.upload(rider_run)
     expect uploaded.status() == 202 and uploaded.text_at("status") == "pending"
 
     path = "/runs/{uploaded.int_at("id")}"
@@ -123,17 +131,26 @@ test "an instrument uploads a run, which only its lab sees" {
 test "an upload that can't be integrated is refused, and the error names its field" {
   with_server(() => {
     lab = add_lab()
-    for (field, valid, invalid) in [
-      ("samples", "[0, 7, 0]", "[0, 7]"),
-      ("samples[1]", "[0, 7, 0]", "[0, 7.5, 0]"),
-      ("samples[1]", "[0, 7, 0]", "[0, 1000000000001, 0]"),
-      ("interval", "0.5", "0"),
-      ("column", "C18-B", ""),
-      ("standards", two_standards, "[]"),
-      ("standards", "900", "700"),
-      ("standards[0].time", `"time":1`, `"time":-1`),
+    falling = [Standard { index: 800.0, time: 1.0 }, Standard { index: 700.0, time: 3.0 }]
+    fractional = """
+      \{"column":"C18-B","interval":0.5,"samples":[0, 7.5, 0],
+      "standards":{json.encode(rider_run.standards)}}
+      """
+
+    for (field, body) in [
+      ("samples", json.encode(Upload { samples: [0, 7] })),
+      ("samples[1]", fractional),
+      ("samples[1]", json.encode(Upload { samples: [0, 1_000_000_000_001, 0] })),
+      ("interval", json.encode(Upload { ..rider_run, interval: 0.0 })),
+      ("column", json.encode(Upload { ..rider_run, column: "" })),
+      ("standards", json.encode(Upload { ..rider_run, standards: [] })),
+      ("standards", json.encode(Upload { ..rider_run, standards: falling })),
+      (
+        "standards[0].time",
+        json.encode(Upload { ..rider_run, standards: standards_at(-1.0, 3.0) }),
+      ),
     ] {
-      refused = lab.instrument.post("/runs", run_body([0, 7, 0]).replace(valid, invalid))
+      refused = lab.instrument.post("/runs", body)
       expect refused.status() == 400 and refused.text_at("field") == field
     }
 
@@ -141,38 +158,52 @@ test "an upload that can't be integrated is refused, and the error names its fie
   })
 }
 
+test "an upload's name and noise may be null" {
+  with_server(() => {
+    body = """
+      \{"name":null,"noise":null,"column":"C18-B","interval":0.5,"samples":[0, 7, 0],
+      "standards":{json.encode(rider_run.standards)}}
+      """
+    expect fields(add_lab().instrument.post("/runs", body), "name noise") == "null 0"
+  })
+}
+
 test "a retried upload is stored once, even if a reply is lost" {
   with_server(() => {
     instrument = add_lab().instrument.with_header("idempotency-key", "k")
-    _ = simulate(only: [:lost_reply], () => instrument.post("/runs", run_body(rider_trace)))
-    expect instrument.post("/runs", run_body(rider_trace)).status() == 202
+    _ = simulate(only: [:lost_reply], () => instrument.post("/runs", json.encode(rider_run)))
+    expect instrument.post("/runs", json.encode(rider_run)).status() == 202
     expect instrument.get("/runs").int_at("items.size") == 1
   })
 }
 
 // ## Integration
 
-fn TestLab.wait_for(self, run_id: Int) -> Reply {
-  expect becomes_true(30m, () => @analyst.get("/runs/{run_id}").text_at("status") != "pending")
-  @analyst.get("/runs/{run_id}")
+// Returns the run or the integration at `path`, once it's no longer pending.
+fn wait_for(client: TestClient, path: Str) -> Reply {
+  expect becomes_true(30m, () => client.get(path).text_at("status") != "pending")
+  client.get(path)
 }
 
-fn TestLab.add_run(self, samples: [Int], column: Str = "C18-B", name: Str? = none) -> Int {
-  run_id = @upload(samples, column, name).int_at("id")
-  expect @wait_for(run_id).text_at("status") == "integrated"
+// Uploads a run, and returns its id once it's integrated.
+fn TestLab.add_run(self, run: Upload) -> Int {
+  run_id = @upload(run).int_at("id")
+  expect wait_for(@analyst, "/runs/{run_id}").text_at("status") == "integrated"
   run_id
 }
+
+fn TestLab.show(self, run_id: Int) -> Reply { @analyst.get("/runs/{run_id}") }
 
 test "a run's peaks are found in the background, and stored" {
   with_server(() => {
     lab = add_lab()
-    run_id = lab.add_run(rider_trace)
-    expect lab.analyst.get("/runs/{run_id}").int_at("peak_count") == 2
+    run_id = lab.add_run(rider_run)
+    expect lab.show(run_id).int_at("peak_count") == 2
     expect lab.analyst.get("/runs/{run_id}/peaks").json_at("items.1")
       == `{"number":2,"parent":1,"split":"skim","start":4,"apex":5,"end":6,"retention_time":2.5,`
         + `"retention_index":875,"area":29.5,"height":59,"tailing":1}`
 
-    expect lab.analyst.get("/runs/{lab.add_run([5, 5, 5])}").int_at("peak_count") == 0
+    expect lab.show(lab.add_run(Upload { samples: [5, 5, 5] })).int_at("peak_count") == 0
     expect lab.analyst.get("/runs/99/peaks").status() == 404
   })
 }
@@ -180,10 +211,10 @@ test "a run's peaks are found in the background, and stored" {
 test "a run is split by the ratio that its lab had when it was uploaded" {
   with_server(() => {
     lab = add_lab()
-    before = lab.upload(rider_trace).int_at("id")
+    before = lab.upload(rider_run).int_at("id")
     expect lab.manager.put("/lab", `{"skim_ratio":0.099}`).status() == 200
-    after = lab.add_run(rider_trace)
-    _ = lab.wait_for(before)
+    after = lab.add_run(rider_run)
+    _ = wait_for(lab.analyst, "/runs/{before}")
     expect lab.analyst.get("/runs/{before}/peaks").text_at("items.1.split") == "skim"
     expect lab.analyst.get("/runs/{after}/peaks").text_at("items.1.split") == "drop"
   })
@@ -192,8 +223,7 @@ test "a run is split by the ratio that its lab had when it was uploaded" {
 test "an upload may say what its noise is" {
   with_server(() => {
     lab = add_lab()
-    body = run_body(rider_trace).replace(`"interval"`, `"noise":39,"interval"`)
-    expect lab.wait_for(lab.instrument.post("/runs", body).int_at("id")).int_at("peak_count") == 1
+    expect lab.show(lab.add_run(Upload { ..rider_run, noise: 39 })).int_at("peak_count") == 1
   })
 }
 
@@ -202,8 +232,7 @@ test "an upload's noise is estimated for its own interval" {
     lab = add_lab()
     minute: List<Int> = List.filled(25, 0) + [1000, 6000, 9000, 6000, 1000]
     samples = List.filled_by(295, at => minute[at % 30])
-    body = run_body(samples).replace(`"interval":0.5`, `"interval":2`)
-    run = lab.wait_for(lab.instrument.post("/runs", body).int_at("id"))
+    run = lab.show(lab.add_run(Upload { samples, interval: 2.0 }))
     expect run.int_at("noise") == 4 and run.int_at("peak_count") == 9
   })
 }
@@ -212,13 +241,13 @@ test "runs that are uploaded at once, while the ratio changes, each follow their
   with_server(() => {
     lab = add_lab()
     replies = tasks.map_index(5, i => {
-      if i == 2 { lab.manager.put("/lab", `{"skim_ratio":0}`) } else { lab.upload(rider_trace) }
+      if i == 2 { lab.manager.put("/lab", `{"skim_ratio":0}`) } else { lab.upload(rider_run) }
     })
 
     expect replies.map(reply => Int(reply.status())) == [202, 202, 200, 202, 202]
     for reply in replies {
       if reply.status() != 202 { continue }
-      run = lab.wait_for(reply.int_at("id"))
+      run = wait_for(lab.analyst, "/runs/{reply.int_at("id")}")
       peaks = lab.analyst.get("/runs/{run.int_at("id")}/peaks")
       expect peaks.int_at("items.size") == 2
       expect (peaks.text_at("items.1.split") == "drop") == (run.json_at("skim_ratio") == "0.0000")
@@ -231,7 +260,7 @@ test "whatever fails, an accepted run gets its peaks exactly once" {
   with_server(() => {
     lab = add_lab()
     uploaded = simulate(() => {
-      reply = lab.upload(rider_trace)
+      reply = lab.upload(rider_run)
       wait(2s)
       reply
     })
@@ -241,7 +270,7 @@ test "whatever fails, an accepted run gets its peaks exactly once" {
     if runs.int_at("items.size") == 0 { return }
 
     run_id = runs.int_at("items.0.id")
-    run = lab.wait_for(run_id)
+    run = wait_for(lab.analyst, "/runs/{run_id}")
     expect run.text_at("status") == "integrated" and run.int_at("peak_count") == 2
     expect lab.analyst.get("/runs/{run_id}/peaks").int_at("items.size") == 2
   })
@@ -265,29 +294,36 @@ test "a run that can never be integrated ends as failed, and holds up no other" 
   sim.allow_panics(10)  // Each try panics at the damaged standards.
   test_db.run(main, database.Migrations.steps, inserts: [damage_first_trace], () => {
     lab = add_lab()
-    damaged = lab.upload(rider_trace).int_at("id")
-    _ = lab.add_run(rider_trace)
+    damaged = lab.upload(rider_run).int_at("id")
+    _ = lab.add_run(rider_run)
     skip_ten_tries()
-    run = lab.wait_for(damaged)
+    run = wait_for(lab.analyst, "/runs/{damaged}")
     expect run.text_at("status") == "failed" and run.text_at("failure") == "gave_up"
     expect lab.analyst.get("/runs/{damaged}/peaks").int_at("items.size") == 0
   })
 }
 
-const stretch_first_runs_peaks: Sql = """
-  create function stretch() returns trigger language plpgsql as
-    $$ begin new.end_at = new.end_at + 1; return new; end $$;
-  create trigger stretch before insert on peak for each row when (new.run_id = 1)
-    execute function stretch()
-  """
+// The database refuses the peaks that meet `condition`, as each is made to end a sample later. That
+// takes a trace whose last sample is part of a peak.
+fn with_refused_peaks(condition: Sql, scene: fn()) {
+  function: Sql = """
+    create function lengthen() returns trigger language plpgsql as
+      $$ begin new.end_at = new.end_at + 1; return new; end $$
+    """
+  trigger: Sql = """
+    create trigger lengthen before insert on peak for each row when ({condition})
+      execute function lengthen()
+    """
+  test_db.run(main, database.Migrations.steps, inserts: [function, trigger], scene)
+}
 
 test "a run whose peaks the database refuses ends as failed, with none of them" {
-  test_db.run(main, database.Migrations.steps, inserts: [stretch_first_runs_peaks], () => {
+  with_refused_peaks("new.run_id = 1", () => {
     lab = add_lab()
-    refused = lab.upload(rider_trace).int_at("id")
-    _ = lab.add_run(rider_trace)
+    refused = lab.upload(rider_run).int_at("id")
+    _ = lab.add_run(rider_run)
     skip_ten_tries()
-    expect lab.wait_for(refused).text_at("failure") == "gave_up"
+    expect wait_for(lab.analyst, "/runs/{refused}").text_at("failure") == "gave_up"
     expect lab.analyst.get("/runs/{refused}/peaks").int_at("items.size") == 0
   })
 }
@@ -304,7 +340,7 @@ test "a database from before the rules on stored peaks gets them, and keeps its 
       (100, 100, 2, 1, 'skim', 4, 5, 6, 2.5, 875, 29.5, 59, 1)
     """
   test_db.run(main, database.Migrations.steps[..8], inserts: [old_rows], () => {
-    _ = add_lab().add_run(rider_trace)
+    _ = add_lab().add_run(rider_run)
     expect test_db.rows("select number from peak").size == 4
   })
 }
@@ -320,8 +356,8 @@ test "a stored run keeps its noise, and a rider that was measured at its apex" {
       (100, 100, 2, 1, 'skim', 3, 4, 7, 4, 950, 910, 210, 2.060526)
     """
   test_db.run(main, database.Migrations.steps[..8], inserts: [old_rows], () => {
-    _ = add_lab().add_run(rider_trace)
-    ann = with_token("ann", admin().post("/accounts/100/token", "").text_at("token"))
+    _ = add_lab().add_run(rider_run)
+    ann = sign_in(100, "ann")
     expect ann.get("/runs/100").int_at("noise") == 8
     peaks = ann.get("/runs/100/peaks")
     expect peaks.int_at("items.1.height") == 210 and peaks.json_at("items.1.tailing") == "2.060526"
@@ -349,7 +385,7 @@ const rows_before_integrations: Sql = """
 
 fn with_old_database(scene: fn(TestClient)) {
   test_db.run(main, database.Migrations.steps[..14], inserts: [rows_before_integrations], () => {
-    scene(with_token("ann", admin().post("/accounts/100/token", "").text_at("token")))
+    scene(sign_in(100, "ann"))
   })
 }
 
@@ -475,7 +511,7 @@ test "an analyst may keep a thousand filters" {
       select 100, 100, n::text, 'true' from generate_series(1, 999) n
     """
   test_db.run(main, database.Migrations.steps, inserts: [nearly_full], () => {
-    ann = with_token("ann", admin().post("/accounts/100/token", "").text_at("token"))
+    ann = sign_in(100, "ann")
     statuses =
       tasks.map_index(2, i => ann.post("/filters", filter_body("new {i}", "true")).status())
     expect statuses.has(201) and statuses.has(409)
@@ -485,9 +521,12 @@ test "an analyst may keep a thousand filters" {
 // ## Running a filter
 
 // One peak, whose area is 400 times `scale` and whose tailing factor is about 2.
-fn tailing_trace(scale: Int) -> List<Int> {
-  [0, 100, 200, 166, 134, 100, 66, 34, 0].map(level => level * scale)
+fn tailing_run(scale: Int) -> Upload {
+  Upload { samples: [0, 100, 200, 166, 134, 100, 66, 34, 0].map(level => level * scale) }
 }
+
+// Four peaks, each taller than the last.
+const rising_run = Upload { samples: [0, 0, 100, 0, 0, 200, 0, 0, 300, 0, 0, 400, 0, 0] }
 
 // Each peak on a page, as run.number.
 fn peaks_in(page: Reply) -> List<Text> {
@@ -509,14 +548,14 @@ test "a saved filter finds its own lab's peaks, and more of them as runs arrive"
     path = "/filters/{lab.save(spec_filter).int_at("id")}/peaks"
     expect peaks_in(lab.analyst.get(path)).is_empty()
 
-    _ = lab.add_run(tailing_trace(13))
-    _ = lab.add_run(tailing_trace(12))  // Too small.
-    _ = lab.add_run(tailing_trace(13), "C8")
-    _ = lab.add_run([0, 9000, 18000, 9000, 0])  // It doesn't tail.
-    _ = other.add_run(tailing_trace(13))
+    _ = lab.add_run(tailing_run(13))
+    _ = lab.add_run(tailing_run(12))  // Too small.
+    _ = lab.add_run(Upload { ..tailing_run(13), column: "C8" })
+    _ = lab.add_run(Upload { samples: [0, 9000, 18000, 9000, 0] })  // It doesn't tail.
+    _ = other.add_run(tailing_run(13))
     expect peaks_in(lab.analyst.get(path)) == ["1.1"]
 
-    _ = lab.add_run(tailing_trace(20))
+    _ = lab.add_run(tailing_run(20))
     expect peaks_in(lab.analyst.get(path)) == ["1.1", "6.1"]
     expect lab.analyst.get(path).int_at("items.1.area") == 8000
     expect lab.manager.get(path).status() == 404
@@ -534,8 +573,7 @@ test "a symmetric rider on a steep tail isn't found as a tailing peak" {
 
   with_server(() => {
     lab = add_lab()
-    body = run_body(samples).replace(`"interval":0.5`, `"interval":0.1,"noise":4`)
-    _ = lab.wait_for(lab.instrument.post("/runs", body).int_at("id"))
+    _ = lab.add_run(Upload { samples, interval: 0.1, noise: 4 })
     peaks = lab.analyst.get("/runs/1/peaks")
     rider = ["start", "apex", "end", "area", "height", "tailing"].map(
       name => peaks.json_at("items.1.{name}")
@@ -550,13 +588,13 @@ test "a symmetric rider on a steep tail isn't found as a tailing peak" {
 test "sorted pages have each match once, with ties and with a run that arrives meanwhile" {
   with_server(() => {
     lab = add_lab()
-    for column in ["b", "a", "c"] { _ = lab.add_run(rider_trace, column) }
+    for column in ["b", "a", "c"] { _ = lab.add_run(Upload { ..rider_run, column }) }
     path = "/filters/{lab.save("true").int_at("id")}/peaks"
     expect peaks_in(lab.analyst.get("{path}?sort=run.column,-number&limit=3"))
       == ["2.2", "2.1", "1.2"]
 
     first = lab.analyst.get("{path}?sort=-area&limit=2")
-    _ = lab.add_run(tailing_trace(20))
+    _ = lab.add_run(tailing_run(20))
     rest = lab.analyst.get("{path}?sort=-area&after={first.text_at("next")}")
     expect peaks_in(first) + peaks_in(rest) == ["3.1", "2.1", "1.1", "3.2", "2.2", "1.2"]
 
@@ -572,9 +610,7 @@ test "sorted pages have each match once, with ties and with a run that arrives m
 test "a page's next is refused once a key's direction has changed" {
   with_server(() => {
     lab = add_lab()
-    body = run_body([0, 0, 100, 0, 0, 200, 0, 0, 300, 0, 0, 400, 0, 0])
-      .replace(`"interval":0.5`, `"interval":1`)
-    _ = lab.wait_for(lab.instrument.post("/runs", body).int_at("id"))
+    _ = lab.add_run(Upload { ..rising_run, interval: 1.0 })
     path = "/filters/{lab.save("true").int_at("id")}/peaks"
     for (given, reversed) in [("area", "-area"), ("split,area", "-split,area")] {
       first = lab.analyst.get("{path}?sort={given}&limit=2")
@@ -612,7 +648,7 @@ test "under any order, a page's next gives just the rest of its matches, or is r
   with_server(() => {
     lab = add_lab()
     _ = lab.add_varied_runs()
-    _ = lab.add_run(rider_trace)  // So that every key has ties.
+    _ = lab.add_run(rider_run)  // So that every key has ties.
     path = "/filters/{lab.save("true").int_at("id")}/peaks?sort="
     for given in some_sorts() {
       (whole, first) = (lab.analyst.get(path + given), lab.analyst.get("{path}{given}&limit=2"))
@@ -632,7 +668,7 @@ test "under any order, a page's next gives just the rest of its matches, or is r
 test "a page's next is accepted under the same order with its ties spelled out" {
   with_server(() => {
     lab = add_lab()
-    _ = lab.add_run(rider_trace)
+    _ = lab.add_run(rider_run)
     path = "/filters/{lab.save("true").int_at("id")}/peaks?sort="
     for (given, asked) in [("", "run_id,number"), ("-area", "-area,-run_id")] {
       next = lab.analyst.get("{path}{given}&limit=1").text_at("next")
@@ -646,9 +682,9 @@ test "a page's next is accepted under the same order with its ties spelled out" 
 // Returns the runs' ids. They have nulls, every kind of split, and texts that SQL treats specially.
 fn TestLab.add_varied_runs(self) -> List<Int> {
   [
-    @add_run(rider_trace, "C18-B", "Batch 1"),
-    @add_run([0, 100, 60, 40, 50, 80, 0], "c18-b"),
-    @add_run(tailing_trace(13), "50%_É\\", "é'"),
+    @add_run(Upload { ..rider_run, column: "C18-B", name: "Batch 1" }),
+    @add_run(Upload { samples: [0, 100, 60, 40, 50, 80, 0], column: "c18-b" }),
+    @add_run(Upload { ..tailing_run(13), column: "50%_É\\", name: "é'" }),
   ]
 }
 
@@ -712,7 +748,7 @@ test "every column has the same value in the database and in memory" {
   with_server(() => {
     lab = add_lab()
     (run_ids, filter_id) = (lab.add_varied_runs(), lab.save("true").int_at("id"))
-    (run, peaks) = (lab.analyst.get("/runs/1"), lab.analyst.get("/filters/{filter_id}/peaks"))
+    (run, peaks) = (lab.show(1), lab.analyst.get("/filters/{filter_id}/peaks"))
     for name in query.peak_column_names() + query.run_column_names().map(column => "run.{column}") {
       value = match name.strip_prefix("run.") {
         some("uploaded_at") => run.text_at("uploaded_at")
@@ -788,7 +824,7 @@ test "the database and memory agree on random filters that say `run.` many times
   with_server(() => {
     lab = add_lab()
     (run_ids, filter_id) = (lab.add_varied_runs(), lab.save("true").int_at("id"))
-    _ = add_lab("other").add_run(rider_trace)
+    _ = add_lab("other").add_run(rider_run)
     _ = lab.choose(1, lab.integrate_again(1, `"skim_ratio":0.05`).int_at("number"))
     var rng = random.new(2)
     for _ in 0..150 {
@@ -856,8 +892,8 @@ fn cells_in(sheet: Reply) -> List<List<Text>> { csv.rows(sheet.body.trim_prefix(
 test "a spreadsheet has the matches in order, with their runs' names and columns" {
   with_server(() => {
     lab = add_lab()
-    _ = lab.add_run(rider_trace, "C18, \"B\"", "=cmd()")
-    _ = lab.add_run(tailing_trace(13))
+    _ = lab.add_run(Upload { ..rider_run, column: "C18, \"B\"", name: "=cmd()" })
+    _ = lab.add_run(tailing_run(13))
     path = "/filters/{lab.save("height != 1000").int_at("id")}/peaks.csv"
     sheet = lab.analyst.get("{path}?sort=-area")
     expect sheet.status() == 200 and sheet.header("content-type") == "text/csv; charset=utf-8"
@@ -900,7 +936,8 @@ test "long names are sorted by their whole texts, beside long columns" {
   with_server(() => {
     lab = add_lab()
     for last in ["C", "A", "D", "B"] {
-      _ = lab.add_run([0, 0, 100, 0, 0], "柱".repeat(150), "試".repeat(150) + last)
+      (name, column) = ("試".repeat(150) + last, "柱".repeat(150))
+      _ = lab.add_run(Upload { samples: [0, 0, 100, 0, 0], name, column })
     }
 
     _ = lab.save("true")
@@ -921,7 +958,10 @@ test "long and short names and columns are sorted together, either way round" {
       ("z", wide + "b"),
     ]
 
-    added = labels.map(((name, column)) => (name, column, lab.add_run([0, 1, 0], column, name)))
+    added = labels.map(((name, column)) => {
+      (name, column, lab.add_run(Upload { samples: [0, 1, 0], name, column }))
+    })
+
     _ = lab.save("true")
     by_name = added.sorted().map(run => "{run.2}.1")
     by_column = added.sorted_by(run => (run.1[..], run.0[..])).map(run => "{run.2}.1")
@@ -934,20 +974,14 @@ test "long and short names and columns are sorted together, either way round" {
 
 // ## Reading a run's integrations and its trace
 
-// A large peak with a rider, which a ratio of 0.05 splits off by a drop.
-const disputed_trace: List<Int> = [0, 0, 9000, 5000, 2500, 1000, 500, 800, 200, 100, 0]
-const skimmed: List<Text> = ["baseline 1 2 10 9325", "skim 6 7 8 225"]
-
-const wide_standards: Str = `[{"index":900,"time":4.5},{"index":800,"time":0.5}]`
-
-// Returns the run's id, once it's integrated or has failed.
-fn TestLab.add_trace(self, samples: [Int], interval: F64 = 0.5, noise: Int? = none) -> Int {
-  body = """
-    \{"column":"C18-B","interval":{interval},"noise":{json.encode(noise)},
-    "samples":{samples},"standards":{wide_standards}}
-    """
-  @wait_for(@instrument.post("/runs", body).int_at("id")).int_at("id")
+// A large peak with a rider, which a ratio of 0.05 splits off by a drop. Its standards are out of
+// order, which is allowed.
+const disputed_run = Upload {
+  samples: [0, 0, 9000, 5000, 2500, 1000, 500, 800, 200, 100, 0],
+  standards: standards_at(0.5, 4.5).reversed(),
 }
+
+const skimmed: List<Text> = ["baseline 1 2 10 9325", "skim 6 7 8 225"]
 
 fn measured_in(page: Reply) -> List<Measured> { json.decode<db.Page<Measured>>(page.body).items }
 
@@ -971,12 +1005,13 @@ fn expect_just_the_uploads_integration(client: TestClient, run_id: Int) {
 test "an upload's integration is number 1, and anyone in its lab reads it and the trace" {
   with_server(() => {
     (lab, other) = (add_lab(), add_lab("other"))
-    run_id = lab.add_trace(disputed_trace)
+    run_id = lab.add_run(disputed_run)
     for client in [lab.instrument, lab.analyst] {
       expect_just_the_uploads_integration(client, run_id)
       expect outlines_in(client.get("/runs/1/integrations/1/peaks")) == skimmed
       expect fields(client.get("/runs/1/trace"), "interval samples standards")
-        == "0.5 {json.encode(disputed_trace)} {wide_standards}"
+        == "0.5 {json.encode(disputed_run.samples)} "
+          + `[{"index":900,"time":4.5},{"index":800,"time":0.5}]`
     }
 
     for path in ["integrations/0", "integrations/2", "integrations/2/peaks"] {
@@ -1001,14 +1036,9 @@ fn TestLab.ask(self, run_id: Int, settings: Str = "") -> Reply {
   @analyst.post("/runs/{run_id}/integrations", "\{\"reason\":\"Disputed\"{rest}}")
 }
 
-fn wait_for_integration(client: TestClient, run_id: Int, number: Int) -> Reply {
-  path = "/runs/{run_id}/integrations/{number}"
-  expect becomes_true(30m, () => client.get(path).text_at("status") != "pending")
-  client.get(path)
-}
-
 fn TestLab.integrate_again(self, run_id: Int, settings: Str = "") -> Reply {
-  wait_for_integration(@analyst, run_id, @ask(run_id, settings).int_at("number"))
+  number = @ask(run_id, settings).int_at("number")
+  wait_for(@analyst, "/runs/{run_id}/integrations/{number}")
 }
 
 fn TestLab.peaks_of(self, run_id: Int, number: Int) -> Reply {
@@ -1018,14 +1048,14 @@ fn TestLab.peaks_of(self, run_id: Int, number: Int) -> Reply {
 test "an analyst tries another ratio, which changes neither the run nor the lab" {
   with_server(() => {
     (lab, other) = (add_lab(), add_lab("other"))
-    path = "/runs/{lab.add_trace(disputed_trace)}/integrations"
-    before = lab.analyst.get("/runs/1")
+    path = "/runs/{lab.add_run(disputed_run)}/integrations"
+    before = lab.show(1)
     expect lab.instrument.post(path, try_a_drop).status() == 403
     expect other.analyst.post(path, try_a_drop).status() == 404
 
     asked = lab.analyst.post(path, try_a_drop)
     expect asked.status() == 202 and asked.text_at("status") == "pending"
-    done = wait_for_integration(lab.analyst, 1, 2)
+    done = wait_for(lab.analyst, "/runs/1/integrations/2")
     for reply in [asked, done] {
       expect fields(reply, "number current skim_ratio noise blank from to reason requested_by")
         == `2 false 0.0500 0 null null null "Try a drop" 2`
@@ -1033,7 +1063,7 @@ test "an analyst tries another ratio, which changes neither the run nor the lab"
 
     expect fields(done, "status peak_count failure") == `"integrated" 2 null`
     expect outlines_in(lab.peaks_of(1, 2)) == dropped
-    expect lab.analyst.get("/runs/1").body == before.body and before.int_at("integration") == 1
+    expect lab.show(1).body == before.body and before.int_at("integration") == 1
     expect outlines_in(lab.analyst.get("/runs/1/peaks")) == skimmed
     expect lab.analyst.get("/lab").json_at("skim_ratio") == "0.1000"
     expect lab.agreed_matches(lab.save("true").int_at("id"), [1], `split = "drop"`)?.size == 0
@@ -1043,14 +1073,14 @@ test "an analyst tries another ratio, which changes neither the run nor the lab"
 test "the ratio defaults to the lab's at that moment, and the noise to the first integration's" {
   with_server(() => {
     lab = add_lab()
-    run_id = lab.add_trace(disputed_trace, noise: 3)
+    run_id = lab.add_run(Upload { ..disputed_run, noise: 3 })
     expect fields(lab.integrate_again(run_id, `"noise":300`), "noise peak_count") == "300 1"
     expect lab.ask(run_id, `"noise":"estimate"`).int_at("noise") == 0
 
     _ = lab.manager.put("/lab", `{"skim_ratio":0.05}`)
     number = lab.ask(run_id).int_at("number")
     _ = lab.manager.put("/lab", `{"skim_ratio":0.5}`)
-    expect fields(wait_for_integration(lab.analyst, run_id, number), "skim_ratio noise")
+    expect fields(wait_for(lab.analyst, "/runs/{run_id}/integrations/{number}"), "skim_ratio noise")
       == "0.0500 3"
     expect outlines_in(lab.peaks_of(run_id, number)) == dropped
   })
@@ -1059,7 +1089,7 @@ test "the ratio defaults to the lab's at that moment, and the noise to the first
 test "a request with a bad value is refused, names its field and adds nothing" {
   with_server(() => {
     lab = add_lab()
-    path = "/runs/{lab.add_trace(disputed_trace)}/integrations"
+    path = "/runs/{lab.add_run(disputed_run)}/integrations"
     for body in [
       `{}`,
       `{"reason":""}`,
@@ -1097,7 +1127,7 @@ test "requests that come at once are numbered without gaps, and the 101st is ref
   set_time_limit(2m)
   with_server(() => {
     lab = add_lab()
-    run_id = lab.add_trace([0, 1, 0])
+    run_id = lab.add_run(Upload { samples: [0, 1, 0] })
     expect tasks.map_index(4, _ => lab.ask(run_id).int_at("number")).sorted() == [2, 3, 4, 5]
     for number in 6..100 { expect lab.ask(run_id).int_at("number") == number }
 
@@ -1113,7 +1143,7 @@ test "whatever fails, a retried request adds one integration, which gets its pea
   set_time_limit(5m)
   with_server(() => {
     lab = add_lab()
-    path = "/runs/{lab.add_trace(disputed_trace)}/integrations"
+    path = "/runs/{lab.add_run(disputed_run)}/integrations"
     analyst = lab.analyst.with_header("idempotency-key", "k")
     simulate(() => {
       _ = analyst.post(path, try_a_drop)
@@ -1121,34 +1151,27 @@ test "whatever fails, a retried request adds one integration, which gets its pea
     })
 
     expect becomes_true(1m, () => analyst.post(path, try_a_drop).status() == 202)
-    _ = wait_for_integration(lab.analyst, 1, 2)
+    _ = wait_for(lab.analyst, "/runs/1/integrations/2")
     expect lab.analyst.get(path).int_at("items.size") == 2
     expect outlines_in(lab.peaks_of(1, 1)) == skimmed and outlines_in(lab.peaks_of(1, 2)) == dropped
   })
 }
 
-const stretch_second_integrations_peaks: Sql = """
-  create function stretch() returns trigger language plpgsql as
-    $$ begin new.end_at = new.end_at + 1; return new; end $$;
-  create trigger stretch before insert on peak for each row when (new.integration_number = 2)
-    execute function stretch()
-  """
-
 test "an integration that's given up on leaves its run as it was" {
-  test_db.run(main, database.Migrations.steps, inserts: [stretch_second_integrations_peaks], () => {
+  with_refused_peaks("new.integration_number = 2", () => {
     lab = add_lab()
-    _ = lab.ask(lab.add_trace(disputed_trace))
+    _ = lab.ask(lab.add_run(disputed_run))
     skip_ten_tries()
-    expect wait_for_integration(lab.analyst, 1, 2).text_at("failure") == "gave_up"
+    expect wait_for(lab.analyst, "/runs/1/integrations/2").text_at("failure") == "gave_up"
     expect outlines_in(lab.peaks_of(1, 2)).is_empty()
-    expect fields(lab.analyst.get("/runs/1"), outcome) == `1 "integrated" 2 null 0.1000 0 null`
+    expect fields(lab.show(1), outcome) == `1 "integrated" 2 null 0.1000 0 null`
   })
 }
 
 test "an old run whose noise was too high gets its peaks under today's estimate" {
   with_old_database(ann => {
     _ = ann.post("/runs/101/integrations", `{"reason":"No peaks","noise":"estimate"}`)
-    expect fields(wait_for_integration(ann, 101, 2), "noise peak_count") == "4 9"
+    expect fields(wait_for(ann, "/runs/101/integrations/2"), "noise peak_count") == "4 9"
     expect_areas_near(ann.get("/runs/101/integrations/2/peaks"), List.filled(9, 100_265.0))
   })
 }
@@ -1156,8 +1179,7 @@ test "an old run whose noise was too high gets its peaks under today's estimate"
 test "only the samples from `from` to `to` are integrated, and keep their positions and times" {
   with_server(() => {
     lab = add_lab()
-    samples: List<Int> = [0, 0, 100, 0, 0, 200, 0, 0, 300, 0, 0, 400, 0, 0]
-    run_id = lab.add_trace(samples, interval: 0.1)
+    run_id = lab.add_run(Upload { ..rising_run, interval: 0.1, standards: disputed_run.standards })
     expect fields(lab.integrate_again(run_id, `"from":0.4,"to":0.9`), "from to") == "0.4 0.9"
     expect fields(lab.choose(run_id, 2), "peak_count sample_count") == "2 14"
     peaks = lab.analyst.get("/runs/1/peaks")
@@ -1175,7 +1197,7 @@ test "only the samples from `from` to `to` are integrated, and keep their positi
     _ = lab.integrate_again(run_id, `"from":0.65,"to":99`)
     expect areas_in(lab.peaks_of(run_id, 4)) == [30, 40]
     expect lab.integrate_again(run_id, `"from":0,"to":1e300`).int_at("peak_count") == 4
-    expect lab.analyst.get("/runs/1/trace").json_at("samples") == json.encode(samples)
+    expect lab.analyst.get("/runs/1/trace").json_at("samples") == json.encode(rising_run.samples)
   })
 }
 
@@ -1183,8 +1205,8 @@ test "the noise is estimated from just the samples that are integrated" {
   with_server(() => {
     lab = add_lab()
     rough = List.filled_by(300, at => at * at % 7 * 10)
-    run_id = lab.add_trace(List.filled(300, 0) + rough)
-    alone = lab.analyst.get("/runs/{lab.add_trace(rough)}").int_at("noise")
+    run_id = lab.add_run(Upload { samples: List.filled(300, 0) + rough })
+    alone = lab.show(lab.add_run(Upload { samples: rough })).int_at("noise")
     expect lab.ask(run_id, `"from":150`).int_at("noise") == 4
     expect lab.ask(run_id, `"from":150,"noise":"estimate"`).int_at("noise") == alone and alone > 4
   })
@@ -1212,7 +1234,7 @@ fn TestLab.agreed_areas(self, expression: Str) -> List<Int> {
   areas = areas_in(@analyst.get("/filters/1/peaks"))
   sheet = cells_in(@analyst.get("/filters/1/peaks.csv"))
   expect sheet[1..].map(cells => copy cells[11]) == areas.map(area => "{area}")
-  current = @analyst.get("/runs/1").json_at("integration")
+  current = @show(1).json_at("integration")
   expect sheet[1..].all(cells => cells[cells.size - 1] == current)
   areas
 }
@@ -1220,7 +1242,7 @@ fn TestLab.agreed_areas(self, expression: Str) -> List<Int> {
 test "a manager chooses which integration the run and its filters show, and may go back" {
   with_server(() => {
     (lab, other) = (add_lab(), add_lab("other"))
-    _ = lab.integrate_again(lab.add_trace(disputed_trace), `"skim_ratio":0.05`)
+    _ = lab.integrate_again(lab.add_run(disputed_run), `"skim_ratio":0.05`)
     _ = lab.save("true")
     for client in [lab.analyst, lab.instrument] {
       expect client.put("/runs/1/current", choice(2)).status() == 403
@@ -1230,7 +1252,7 @@ test "a manager chooses which integration the run and its filters show, and may 
     expect lab.choose(1, 3).status() == 404 and lab.choose(1, 0).status() == 404
 
     chosen = lab.choose(1, 2)
-    expect chosen.status() == 200 and chosen.body == lab.analyst.get("/runs/1").body
+    expect chosen.status() == 200 and chosen.body == lab.show(1).body
     expect fields(chosen, outcome) == `2 "integrated" 2 null 0.0500 0 null`
     expect fields(lab.analyst.get("/runs/1/integrations"), "items.0.current items.1.current")
       == "false true"
@@ -1250,43 +1272,36 @@ test "a failed run stays failed until an integration that worked is chosen" {
   with_server(() => {
     lab = add_lab()
     samples = List.filled_by(180_000, at => if at % 3 == 2 { 5 } else { 0 }) + [0, 0, 1000, 0, 0]
-    run_id = lab.add_trace(samples, interval: 1.0, noise: 0)
+    run_id = lab.upload(Upload { samples, interval: 1.0, noise: 0 }).int_at("id")
+    expect wait_for(lab.analyst, "/runs/{run_id}").text_at("failure") == "too_many_peaks"
     expect lab.integrate_again(run_id).text_at("failure") == "too_many_peaks"
     expect lab.choose(run_id, 2).status() == 409
 
     _ = lab.integrate_again(run_id, `"noise":10`)
     expect outlines_in(lab.peaks_of(run_id, 3)) == ["baseline 180001 180002 180003 1000"]
-    expect fields(lab.analyst.get("/runs/1"), outcome)
-      == `1 "failed" null "too_many_peaks" 0.1000 0 null`
+    expect fields(lab.show(1), outcome) == `1 "failed" null "too_many_peaks" 0.1000 0 null`
     expect fields(lab.choose(run_id, 3), outcome) == `3 "integrated" 1 null 0.1000 10 null`
     expect lab.choose(run_id, 1).status() == 409
   })
 }
 
-const stretch_first_integrations_peaks: Sql = """
-  create function stretch() returns trigger language plpgsql as
-    $$ begin new.end_at = new.end_at + 1; return new; end $$;
-  create trigger stretch before insert on peak for each row when (new.integration_number = 1)
-    execute function stretch()
-  """
-
 test "a pending integration can't be chosen, and doesn't undo a choice when it ends" {
-  test_db.run(main, database.Migrations.steps, inserts: [stretch_first_integrations_peaks], () => {
+  with_refused_peaks("new.integration_number = 1", () => {
     lab = add_lab()
-    _ = lab.integrate_again(lab.upload(disputed_trace).int_at("id"))
-    expect lab.analyst.get("/runs/1").text_at("status") == "pending"
+    _ = lab.integrate_again(lab.upload(disputed_run).int_at("id"))
+    expect lab.show(1).text_at("status") == "pending"
     expect lab.choose(1, 2).status() == 200 and lab.choose(1, 1).status() == 409
 
     skip_ten_tries()
-    expect wait_for_integration(lab.analyst, 1, 1).text_at("failure") == "gave_up"
-    expect fields(lab.analyst.get("/runs/1"), outcome) == `2 "integrated" 2 null 0.1000 0 null`
+    expect wait_for(lab.analyst, "/runs/1/integrations/1").text_at("failure") == "gave_up"
+    expect fields(lab.show(1), outcome) == `2 "integrated" 2 null 0.1000 0 null`
   })
 }
 
 test "pages that are read during several choices each show one integration" {
   with_server(() => {
     lab = add_lab()
-    _ = lab.integrate_again(lab.add_trace(disputed_trace), `"skim_ratio":0.05`)
+    _ = lab.integrate_again(lab.add_run(disputed_run), `"skim_ratio":0.05`)
     _ = lab.save(
       `split = "drop" and run.skim_ratio < 0.1 or split != "drop" and run.integration = 1`
     )
@@ -1301,7 +1316,7 @@ test "pages that are read during several choices each show one integration" {
 test "a page's next stays usable after a choice, and then shows what's current" {
   with_server(() => {
     lab = add_lab()
-    _ = lab.integrate_again(lab.add_run(disputed_trace), `"skim_ratio":0.05`)
+    _ = lab.integrate_again(lab.add_run(disputed_run), `"skim_ratio":0.05`)
     _ = lab.save("true")
     cases: List<(Text, List<Int>)> = [
       ("/runs/1/peaks?", [9325, 800]),
@@ -1338,7 +1353,10 @@ test "a page's next outlives its peak, unless it's sorted by over 800 bytes of n
   wide = "\u{1d11e}".repeat(each(100, 200))
   with_server(() => {
     lab = add_lab()
-    _ = lab.integrate_again(lab.add_run(disputed_trace, wide, wide), `"skim_ratio":0.05`)
+    _ = lab.integrate_again(
+      lab.add_run(Upload { ..disputed_run, name: wide, column: wide }),
+      `"skim_ratio":0.05`,
+    )
     _ = lab.save("true")
     for sort in longest_sorts() {
       path = "/filters/1/peaks?sort={sort}"
@@ -1357,12 +1375,15 @@ test "a page's next outlives its peak, unless it's sorted by over 800 bytes of n
 
 // ## Blanks
 
+// A contaminant's peak by itself, and then added to the disputed run, where it's under the rider.
+const blank_run = Upload { samples: [0, 0, 0, 0, 0, 100, 400, 600, 400, 100, 0] }
+const contaminated_run = Upload { samples: [0, 0, 9000, 5000, 2500, 1100, 900, 1400, 600, 200, 0] }
+
 test "a blank is subtracted first, and has to be another of the lab's runs that fits" {
   with_server(() => {
     (lab, other) = (add_lab(), add_lab("other"))
-    background: List<Int> = [0, 0, 0, 0, 0, 100, 400, 600, 400, 100, 0, 7]
-    run_id = lab.add_trace([0, 0, 9000, 5000, 2500, 1100, 900, 1400, 600, 200, 0])
-    blank = lab.add_trace(background)
+    longer_blank = Upload { samples: blank_run.samples + [7] }
+    (run_id, blank) = (lab.add_run(contaminated_run), lab.add_run(longer_blank))
     views = ["", "/peaks", "/trace", "/integrations"].map(view => "/runs/{blank}{view}")
     before = views.map(path => copy lab.analyst.get(path).body)
     expect outlines_in(lab.peaks_of(run_id, 1)) == ["drop 1 2 5 8800", "drop 6 7 10 1550"]
@@ -1375,12 +1396,12 @@ test "a blank is subtracted first, and has to be another of the lab's runs that 
     expect lab.choose(run_id, 1).json_at("blank") == "null"
     expect views.map(path => copy lab.analyst.get(path).body) == before
 
-    foreign = other.add_trace(background)
+    foreign = other.add_run(longer_blank)
     for (asked, unfit) in [
       (blank, run_id),  // It's too short.
       (run_id, run_id),
-      (run_id, lab.add_trace(background, interval: 1.0)),
-      (run_id, lab.add_trace(List.filled(11, -1_000_000_000_000))),
+      (run_id, lab.add_run(Upload { ..longer_blank, interval: 1.0 })),
+      (run_id, lab.add_run(Upload { samples: List.filled(11, -1_000_000_000_000) })),
       (run_id, foreign),
       (run_id, 99),
     ] {
@@ -1411,7 +1432,8 @@ test "a fused group on a gradient gets its true areas once the blank is subtract
 
   with_server(() => {
     lab = add_lab()
-    (run_id, blank) = (lab.add_trace(samples, 0.1), lab.add_trace(background, 0.1))
+    run_id = lab.add_run(Upload { samples, interval: 0.1 })
+    blank = lab.add_run(Upload { samples: background, interval: 0.1 })
     expect whole(measured_in(lab.peaks_of(run_id, 1)).sum(peak => peak.area) / 1000.0) == 4899
 
     _ = lab.integrate_again(run_id, "\"blank\":{blank}")
@@ -1424,7 +1446,8 @@ test "with a blank, the noise is estimated from the difference unless it's given
   with_server(() => {
     lab = add_lab()
     rough = List.filled_by(300, at => at * at % 7 * 10)
-    (run_id, blank) = (lab.add_trace(rough, noise: 77), lab.add_trace(rough))
+    run_id = lab.add_run(Upload { samples: rough, noise: 77 })
+    blank = lab.add_run(Upload { samples: rough })
     expect lab.ask(run_id, "\"blank\":{blank}").int_at("noise") == 4
     expect lab.ask(run_id, "\"blank\":{blank},\"noise\":9").int_at("noise") == 9
   })
@@ -1432,13 +1455,10 @@ test "with a blank, the noise is estimated from the difference unless it's given
 
 // ## Removing a run
 
-const trace_b: List<Int> = [0, 0, 9000, 5000, 2500, 1100, 900, 1400, 600, 200, 0]
-const background_of_b: List<Int> = [0, 0, 0, 0, 0, 100, 400, 600, 400, 100, 0]
-
 // Run 2 is a copy of run 1, and filter 1 is `true`.
 fn add_lab_with_a_copy() -> TestLab {
   lab = add_lab()
-  for trace in [disputed_trace, disputed_trace, trace_b] { _ = lab.add_trace(trace) }
+  for run in [disputed_run, disputed_run, contaminated_run] { _ = lab.add_run(run) }
   _ = lab.save("true")
   lab
 }
@@ -1522,8 +1542,8 @@ test "a failed run is removed too" {
   with_server(() => {
     lab = add_lab()
     samples = List.filled_by(180_001, at => if at % 3 == 2 { 5 } else { 0 })
-    run_id = lab.add_trace(samples, interval: 1.0, noise: 0)
-    expect lab.analyst.get("/runs/{run_id}").text_at("failure") == "too_many_peaks"
+    run_id = lab.upload(Upload { samples, interval: 1.0, noise: 0 }).int_at("id")
+    expect wait_for(lab.analyst, "/runs/{run_id}").text_at("failure") == "too_many_peaks"
     lab.remove(run_id)
     expect ids_in(lab.analyst.get("/runs")).is_empty() and stored_rows(run_id) == 0
   })
@@ -1547,7 +1567,10 @@ test "a page's next outlives its run, unless it's sorted by over 800 bytes of na
   wide = "\u{1d11e}".repeat(each(100, 200))
   with_server(() => {
     lab = add_lab()
-    for _ in 0..2 { _ = lab.add_run(disputed_trace, wide, wide) }
+    for _ in 0..2 {
+      _ = lab.add_run(Upload { ..disputed_run, name: wide, column: wide })
+    }
+
     path = "/filters/{lab.save("true").int_at("id")}/peaks?sort="
     firsts = longest_sorts().map(sort => (sort, lab.analyst.get("{path}{sort}&limit=1")))
     lab.remove(1)
@@ -1565,11 +1588,11 @@ test "a page's next outlives its run, unless it's sorted by over 800 bytes of na
 fn has_jobs() -> Bool { not test_db.rows("select id from st_jobs").is_empty() }
 
 test "a pending run is removed, and its waiting jobs end" {
-  test_db.run(main, database.Migrations.steps, inserts: [stretch_first_runs_peaks], () => {
+  with_refused_peaks("new.run_id = 1", () => {
     lab = add_lab()
-    _ = lab.ask(lab.upload(rider_trace).int_at("id"))
+    _ = lab.ask(lab.upload(rider_run).int_at("id"))
     wait(2s)
-    expect lab.analyst.get("/runs/1").text_at("status") == "pending" and has_jobs()
+    expect lab.show(1).text_at("status") == "pending" and has_jobs()
 
     lab.remove(1)
     expect becomes_true(10s, () => not has_jobs()) and stored_rows(1) == 0
@@ -1580,7 +1603,7 @@ test "whatever fails, a run that's being integrated again is removed whole or no
   set_time_limit(5m)
   with_server(() => {
     lab = add_lab()
-    _ = lab.add_trace(disputed_trace)
+    _ = lab.add_run(disputed_run)
     removal = simulate(() => {
       _ = lab.ask(1)
       reply = lab.manager.delete("/runs/1")
@@ -1622,10 +1645,16 @@ test "of two removals at once one works, and others see all of the run or none m
   })
 }
 
+// Run 2 is the blank for run 1.
+fn add_lab_with_a_blank() -> TestLab {
+  lab = add_lab()
+  for run in [contaminated_run, blank_run] { _ = lab.add_run(run) }
+  lab
+}
+
 test "removing a blank changes nothing about a run that it was subtracted from" {
   with_server(() => {
-    lab = add_lab()
-    for trace in [trace_b, background_of_b] { _ = lab.add_trace(trace) }
+    lab = add_lab_with_a_blank()
     _ = lab.choose(1, lab.integrate_again(1, `"blank":2`).int_at("number"))
     views = ["", "/peaks", "/trace", "/integrations"].map(view => "/runs/1{view}")
     before = views.map(path => copy lab.analyst.get(path).body)
@@ -1639,21 +1668,19 @@ test "removing a blank changes nothing about a run that it was subtracted from" 
 }
 
 test "an integration fails if its blank is removed while it waits" {
-  test_db.run(main, database.Migrations.steps, inserts: [stretch_second_integrations_peaks], () => {
-    lab = add_lab()
-    for trace in [trace_b, background_of_b] { _ = lab.add_trace(trace) }
+  with_refused_peaks("new.integration_number = 2", () => {
+    lab = add_lab_with_a_blank()
     _ = lab.ask(1, `"blank":2`)
     lab.remove(2)
-    expect fields(wait_for_integration(lab.analyst, 1, 2), "status failure blank")
+    expect fields(wait_for(lab.analyst, "/runs/1/integrations/2"), "status failure blank")
       == `"failed" "blank_removed" 2`
-    expect fields(lab.analyst.get("/runs/1"), outcome) == `1 "integrated" 2 null 0.1000 0 null`
+    expect fields(lab.show(1), outcome) == `1 "integrated" 2 null 0.1000 0 null`
   })
 }
 
 test "requests that race their blank's removal are never integrated without it" {
   with_server(() => {
-    lab = add_lab()
-    for trace in [trace_b, background_of_b] { _ = lab.add_trace(trace) }
+    lab = add_lab_with_a_blank()
     (remover, gap) = (each(0, 3), each(0ms, 1ms, 100ms))
     replies = tasks.map_index(7, i => {
       wait(gap * i)
@@ -1667,7 +1694,8 @@ test "requests that race their blank's removal are never integrated without it" 
         expect reply.text_at("field") == "blank"
       } else {
         number = reply.int_at("number")
-        expect wait_for_integration(lab.analyst, 1, number).json_at("failure") == `"blank_removed"`
+        expect wait_for(lab.analyst, "/runs/1/integrations/{number}").json_at("failure")
+            == `"blank_removed"`
           or outlines_in(lab.peaks_of(1, number)) == skimmed
       }
     }
@@ -1677,9 +1705,10 @@ test "requests that race their blank's removal are never integrated without it" 
 test "a retried upload doesn't bring a removed run back, and its id isn't used again" {
   with_server(() => {
     lab = add_lab()
-    for _ in 0..2 { _ = lab.add_trace(disputed_trace) }
-    (instrument, body) = (lab.instrument.with_header("idempotency-key", "k"), run_body(trace_b))
-    _ = lab.wait_for(instrument.post("/runs", body).int_at("id"))
+    for _ in 0..2 { _ = lab.add_run(disputed_run) }
+    instrument = lab.instrument.with_header("idempotency-key", "k")
+    body = json.encode(contaminated_run)
+    _ = wait_for(lab.analyst, "/runs/{instrument.post("/runs", body).int_at("id")}")
     lab.remove(3)
     kill()
     start([])
@@ -1687,7 +1716,7 @@ test "a retried upload doesn't bring a removed run back, and its id isn't used a
     expect ids_in(lab.analyst.get("/runs")) == [2, 1]
 
     again = lab.instrument.with_header("idempotency-key", "new").post("/runs", body)
-    expect lab.wait_for(again.int_at("id")).int_at("id") == 4
+    expect wait_for(lab.analyst, "/runs/{again.int_at("id")}").int_at("id") == 4
     expect areas_in(lab.analyst.get("/runs/4/peaks")) == [8800, 1550]
   })
 }
@@ -1703,8 +1732,7 @@ fn TestLab.subtract_once(self) -> List<Reply> {
 
 test "a retried request or choice gets its first reply until its own run is removed" {
   with_server(() => {
-    lab = add_lab()
-    for trace in [trace_b, background_of_b] { _ = lab.add_trace(trace) }
+    lab = add_lab_with_a_blank()
     firsts = lab.subtract_once()
     expect firsts.map(reply => reply.status()) == [202, 200]
 
@@ -1742,6 +1770,8 @@ const slow_integrations: Sql = """
     when (now() < new.requested_at + interval '1 second') execute function put_off()
   """
 
+const slow_run = Upload { ..rider_run, name: "slow" }
+
 fn with_slow_removals(scene: fn()) {
   test_db.run(main, database.Migrations.steps, inserts: [slow_removals, slow_integrations], scene)
 }
@@ -1770,7 +1800,7 @@ fn TestLab.remove_slowly(self, run_ids: [Int], meanwhile: fn()) -> List<Int> {
 // The lab reads, and has a new run integrated, as promptly as ever.
 fn TestLab.expect_usual_service(self) {
   expect @analyst.with_timeout(5s).get("/lab").end is :status(200)
-  uploaded = @instrument.with_timeout(5s).post("/runs", run_body(disputed_trace))
+  uploaded = @instrument.with_timeout(5s).post("/runs", json.encode(disputed_run))
   expect uploaded.end is :status(202)
   expect becomes_true(10s, () => {
     areas_in(@analyst.get("/runs/{uploaded.int_at("id")}/peaks")) == [9325, 225]
@@ -1781,7 +1811,7 @@ test "retrying a slow removal doesn't shut out another lab" {
   with_slow_removals(() => {
     (lab, other) = (add_lab(), add_lab("other"))
     impatient = lab.manager.with_header("idempotency-key", "k").with_timeout(2s)
-    statuses = lab.remove_slowly([lab.add_run(rider_trace, name: "slow")], () => {
+    statuses = lab.remove_slowly([lab.add_run(slow_run)], () => {
       for _ in 0..20 {
         _ = impatient.delete("/runs/1")
         other.expect_usual_service()
@@ -1802,7 +1832,7 @@ test "however many requests name a run that's being removed, none holds up anyth
 
   with_slow_removals(() => {
     (lab, other) = (add_lab(), add_lab("other"))
-    for name in ["slow", "kept", "quick"] { _ = lab.add_run(rider_trace, name: name) }
+    for name in ["slow", "kept", "quick"] { _ = lab.add_run(Upload { ..rider_run, name }) }
     _ = lab.integrate_again(1)
     _ = lab.save("true")
     statuses = lab.remove_slowly([1], () => {
@@ -1834,12 +1864,12 @@ test "slow removals of many runs at once leave room for other requests" {
   with_slow_removals(() => {
     (lab, other) = (add_lab(), add_lab("other"))
     var run_ids = List<Int>()
-    for _ in 0..20 { run_ids.push(lab.add_run(rider_trace, name: "slow")) }
+    for _ in 0..20 { run_ids.push(lab.add_run(slow_run)) }
     statuses = lab.remove_slowly(run_ids, () => {
       other.expect_usual_service()
       _ = other.save("true")
       expect other.agreed_order("").size == 2
-      other.remove(other.add_run(rider_trace))
+      other.remove(other.add_run(rider_run))
     })
 
     expect statuses == List.filled(20, 204)
@@ -1849,7 +1879,7 @@ test "slow removals of many runs at once leave room for other requests" {
 test "a lab's new run is integrated during the removal of one with four integrations pending" {
   with_slow_removals(() => {
     lab = add_lab()
-    run_id = lab.add_run(rider_trace, name: "slow")
+    run_id = lab.add_run(slow_run)
     for _ in 0..4 { _ = lab.ask(run_id) }
     statuses = lab.remove_slowly([run_id], () => {
       wait(2s)
@@ -1866,7 +1896,8 @@ test "however many jobs wait for a removal, they hold up no others, and are done
   (pending, is_doomed) = (each(1, 12), each(false, true))
   with_slow_removals(() => {
     (lab, other) = (add_lab(), add_lab("other"))
-    _ = lab.add_run(disputed_trace, name: if is_doomed { "slow and doomed" } else { "slow" })
+    name = if is_doomed { "slow and doomed" } else { "slow" }
+    _ = lab.add_run(Upload { ..disputed_run, name })
     for _ in 0..pending { _ = lab.ask(1) }
     statuses = lab.remove_slowly([1], () => {
       // That's long enough for a job to use up ten tries, if waiting counted as one.
@@ -1891,10 +1922,10 @@ fn set_up_lab(name: Str) -> Customer {
 
   // Each lab's peaks have sizes of their own, so that they can't be taken for another's.
   // The traces go on long enough for any `from` that the test makes up.
-  traces = [rider_trace.map(level => level * lab.id), tailing_trace(13 * lab.id)].map(
-    trace => trace + List.filled(200, 0)
-  )
-  run_ids = traces.map(trace => lab.add_run(trace, "{name} column", "{name} run"))
+  traces = [rider_run.samples.map(level => level * lab.id), tailing_run(13 * lab.id).samples]
+  uploads =
+    traces.map(trace => Upload { samples: trace + List.filled(200, 0), column: "{name} column" })
+  run_ids = uploads.map(run => lab.add_run(Upload { ..run, name: "{name} run" }))
   _ = lab.integrate_again(run_ids[1], "\"blank\":{run_ids[0]},\"from\":0.25,\"to\":99.5")
   for run_id in run_ids {
     _ = lab.choose(run_id, lab.integrate_again(run_id).int_at("number"))
@@ -1911,8 +1942,7 @@ fn set_up_lab(name: Str) -> Customer {
     }
   }
 
-  noisy = run_body(traces[0], "{name} column").replace(`"interval"`, `"noise":1,"interval"`)
-  noisy_id = lab.wait_for(lab.instrument.post("/runs", noisy).int_at("id")).int_at("id")
+  noisy_id = lab.add_run(Upload { ..uploads[0], noise: 1 })
   _ = lab.manager.get("/filters/{lab.manager.get("/filters").int_at("items.0.id")}/runs/{noisy_id}")
 
   Customer {
@@ -1951,13 +1981,12 @@ test "each route keeps labs apart" {
 
 // Gives each of the lab's routes something to show.
 fn TestLab.get_to_work(self) {
-  _ = @add_run(rider_trace)
+  _ = @add_run(rider_run)
   for client in [@manager, @analyst] { _ = client.post("/filters", filter_body("all", "true")) }
 }
 
-fn TestLab.integrated(self, samples: [Int], name: Str) -> Reply {
-  @wait_for(@upload(samples, "{name} column", name).int_at("id"))
-}
+// So that another lab would know it by its texts.
+fn Upload.labeled(self, name: Str) -> Upload { Upload { ..self, name, column: "{name} column" } }
 
 test "a lab can't tell that another has a run" {
   set_time_limit(5m)
@@ -1967,7 +1996,7 @@ test "a lab can't tell that another has a run" {
       (lab, other) = (add_lab(), add_lab("other"))
       other.get_to_work()
       _ = worlds.secretly(owner: lab.analyst, outsiders: [other.manager, other.instrument], () => {
-        lab.integrated(tailing_trace(13), "secret")
+        lab.show(lab.add_run(tailing_run(13).labeled("secret")))
       })
 
       worlds.also_get(["/runs?limit=1", "/filters/1/peaks?sort=-area,run.name&limit=1"])
@@ -1983,8 +2012,8 @@ test "a lab can't tell what's in another's run" {
     _ = worlds.secretly_either(
       owner: lab.analyst,
       outsiders: [other.manager, other.instrument],
-      () => lab.integrated(tailing_trace(13), "first"),
-      () => lab.integrated(rider_trace, "second"),
+      () => lab.show(lab.add_run(tailing_run(13).labeled("first"))),
+      () => lab.show(lab.add_run(rider_run.labeled("second"))),
     )
 
     other.get_to_work()
