@@ -1,56 +1,23 @@
-// These tests run the real server beside an empty database, on a simulated network and clock.
-import csv
-import json { Json }
-import keys { FakeKeys }
+import json
 import random
 import sim
 import sql
 import tasks
-import server/access_test { Customer }
-import server/db { Schema }
 import server/scenarios {
-  Reply, TestClient, anonymous, as_user, becomes_true, kill, move_clock, start, wait,
+  Reply, TestClient, anonymous, becomes_true, kill, move_clock, start, wait,
 }
 import server/test_db
-import server/two_worlds
-import ./measure { Measured }
-
-with scenarios
-
-const admin_token: Str = "the admin's token for tests"
-
-// The test database accepts any client, so its password is empty.
-with Keys, KeyChecks =
-  FakeKeys.with_keys([("DATABASE_URL", "".bytes), ("ADMIN_TOKEN", admin_token.bytes)])
-
-fn with_server(scene: fn()) { test_db.run(main, database.Migrations.steps, scene) }
-
-fn with_token(name: Str, token: Str) -> TestClient {
-  as_user(name).with_header("authorization", "Bearer {token}")
+import ./scenes/helpers/examples {
+  Standard, Upload, blank_run, contaminated_run, disputed_run, dropped, is_too_long_to_go_on,
+  longest_sorts, rider_run, rising_run, skimmed, spec_filter, standards_at, tailing_run, try_a_drop,
 }
-
-fn admin() -> TestClient { with_token("admin", admin_token) }
-
-fn sign_in(account_id: Int, name: Str) -> TestClient {
-  with_token(name, admin().post("/accounts/{account_id}/token", "").text_at("token"))
+import ./scenes/helpers/replies {
+  areas_in, cells_in, expect_areas_near, expect_just_the_uploads_integration, fields, measured_in,
+  outcome, outlines_in, pages_from, peaks_in, wait_for,
 }
+import ./scenes/helpers/test_lab { TestLab, add_lab, choice, filter_body }
 
-fn add_account(lab_id: Int, name: Str, role: Str) -> TestClient {
-  body = json.object().put("name", name).put("role", role).finish()
-  sign_in(admin().post("/labs/{lab_id}/accounts", body).int_at("id"), name)
-}
-
-data TestLab { id: Int, instrument: TestClient, analyst: TestClient, manager: TestClient }
-
-fn add_lab(name: Str = "qc") -> TestLab {
-  id = admin().post("/labs", json.object().put("name", name).finish()).int_at("id")
-  TestLab {
-    id,
-    instrument: add_account(id, "{name} instrument", "instrument"),
-    analyst: add_account(id, "{name} analyst", "analyst"),
-    manager: add_account(id, "{name} manager", "manager"),
-  }
-}
+with main
 
 // ## Labs and accounts
 
@@ -90,28 +57,6 @@ test "only a manager changes the ratio, and only for their own lab" {
 }
 
 // ## Runs
-
-data Standard is Json { index: F64, time: F64 }
-
-// The body of `POST /runs`. It has none of the server's limits, so that a test can break them.
-data Upload is Json {
-  samples: List<Int>,
-  name: Text? = none,
-  column: Text = "C18-B",
-  interval: F64 = 0.5,
-  noise: Int? = none,
-  standards: List<Standard> = standards_at(1.0, 3.0),
-}
-
-// The standards whose indexes are 800 and 900, at these times.
-fn standards_at(first: F64, second: F64) -> List<Standard> {
-  [Standard { index: 800.0, time: first }, Standard { index: 900.0, time: second }]
-}
-
-// A large peak, with one of 99 counts on its tail.
-const rider_run = Upload { samples: [0, 500, 1000, 300, 60, 99, 20, 10, 5, 0] }
-
-fn TestLab.upload(self, run: Upload) -> Reply { @instrument.post("/runs", json.encode(run)) }
 
 test "an instrument uploads a run, which only its lab sees" {
   with_server(() => {
@@ -178,21 +123,6 @@ test "a retried upload is stored once, even if a reply is lost" {
 }
 
 // ## Integration
-
-// Returns the run or the integration at `path`, once it's no longer pending.
-fn wait_for(client: TestClient, path: Str) -> Reply {
-  expect becomes_true(30m, () => client.get(path).text_at("status") != "pending")
-  client.get(path)
-}
-
-// Uploads a run, and returns its id once it's integrated.
-fn TestLab.add_run(self, run: Upload) -> Int {
-  run_id = @upload(run).int_at("id")
-  expect wait_for(@analyst, "/runs/{run_id}").text_at("status") == "integrated"
-  run_id
-}
-
-fn TestLab.show(self, run_id: Int) -> Reply { @analyst.get("/runs/{run_id}") }
 
 test "a run's peaks are found in the background, and stored" {
   with_server(() => {
@@ -283,16 +213,9 @@ const damage_first_trace: Sql = """
     execute function damage()
   """
 
-fn skip_ten_tries() {
-  for _ in 0..10 {
-    move_clock(10m)
-    wait(1s)
-  }
-}
-
 test "a run that can never be integrated ends as failed, and holds up no other" {
   sim.allow_panics(10)  // Each try panics at the damaged standards.
-  test_db.run(main, database.Migrations.steps, inserts: [damage_first_trace], () => {
+  with_database([damage_first_trace], () => {
     lab = add_lab()
     damaged = lab.upload(rider_run).int_at("id")
     _ = lab.add_run(rider_run)
@@ -301,20 +224,6 @@ test "a run that can never be integrated ends as failed, and holds up no other" 
     expect run.text_at("status") == "failed" and run.text_at("failure") == "gave_up"
     expect lab.analyst.get("/runs/{damaged}/peaks").int_at("items.size") == 0
   })
-}
-
-// The database refuses the peaks that meet `condition`, as each is made to end a sample later. That
-// takes a trace whose last sample is part of a peak.
-fn with_refused_peaks(condition: Sql, scene: fn()) {
-  function: Sql = """
-    create function lengthen() returns trigger language plpgsql as
-      $$ begin new.end_at = new.end_at + 1; return new; end $$
-    """
-  trigger: Sql = """
-    create trigger lengthen before insert on peak for each row when ({condition})
-      execute function lengthen()
-    """
-  test_db.run(main, database.Migrations.steps, inserts: [function, trigger], scene)
 }
 
 test "a run whose peaks the database refuses ends as failed, with none of them" {
@@ -339,7 +248,7 @@ test "a database from before the rules on stored peaks gets them, and keeps its 
     insert into peak values (100, 100, 1, null, 'baseline', 0, 2, 9, 1, 800, 967.5, 1000, 1.2),
       (100, 100, 2, 1, 'skim', 4, 5, 6, 2.5, 875, 29.5, 59, 1)
     """
-  test_db.run(main, database.Migrations.steps[..8], inserts: [old_rows], () => {
+  with_database([old_rows], migrations: 8, () => {
     _ = add_lab().add_run(rider_run)
     expect test_db.rows("select number from peak").size == 4
   })
@@ -355,7 +264,7 @@ test "a stored run keeps its noise, and a rider that was measured at its apex" {
     insert into peak values (100, 100, 1, null, 'baseline', 0, 1, 8, 1, 800, 16500, 10000, 2.605263),
       (100, 100, 2, 1, 'skim', 3, 4, 7, 4, 950, 910, 210, 2.060526)
     """
-  test_db.run(main, database.Migrations.steps[..8], inserts: [old_rows], () => {
+  with_database([old_rows], migrations: 8, () => {
     _ = add_lab().add_run(rider_run)
     ann = sign_in(100, "ann")
     expect ann.get("/runs/100").int_at("noise") == 8
@@ -384,17 +293,8 @@ const rows_before_integrations: Sql = """
   """
 
 fn with_old_database(scene: fn(TestClient)) {
-  test_db.run(main, database.Migrations.steps[..14], inserts: [rows_before_integrations], () => {
-    scene(sign_in(100, "ann"))
-  })
+  with_database([rows_before_integrations], migrations: 14, () => { scene(sign_in(100, "ann")) })
 }
-
-// The JSON of these fields, with spaces between them.
-fn fields(reply: Reply, names: Str) -> Text {
-  names.words().map(name => reply.json_at(name)).join(" ")
-}
-
-const outcome: Str = "integration status peak_count failure skim_ratio noise blank"
 
 test "a run that was stored before there were integrations keeps its outcome, as its first" {
   with_old_database(ann => {
@@ -409,16 +309,6 @@ test "a run that was stored before there were integrations keeps its outcome, as
 }
 
 // ## Saved filters
-
-const spec_filter: Str = `area >= 5000 and tailing > 1.8 and run.column = "C18-B"`
-
-fn filter_body(name: Str, expression: Str) -> Text {
-  json.object().put("name", name).put("expression", expression).finish()
-}
-
-fn TestLab.save(self, expression: Str, name: Str = "mine") -> Reply {
-  @analyst.post("/filters", filter_body(name, expression))
-}
 
 test "an analyst saves, changes and deletes filters, which nobody else sees" {
   with_server(() => {
@@ -510,7 +400,7 @@ test "an analyst may keep a thousand filters" {
     insert into saved_filter (lab_id, owner_id, name, expression)
       select 100, 100, n::text, 'true' from generate_series(1, 999) n
     """
-  test_db.run(main, database.Migrations.steps, inserts: [nearly_full], () => {
+  with_database([nearly_full], () => {
     ann = sign_in(100, "ann")
     statuses =
       tasks.map_index(2, i => ann.post("/filters", filter_body("new {i}", "true")).status())
@@ -519,25 +409,6 @@ test "an analyst may keep a thousand filters" {
 }
 
 // ## Running a filter
-
-// One peak, whose area is 400 times `scale` and whose tailing factor is about 2.
-fn tailing_run(scale: Int) -> Upload {
-  Upload { samples: [0, 100, 200, 166, 134, 100, 66, 34, 0].map(level => level * scale) }
-}
-
-// Four peaks, each taller than the last.
-const rising_run = Upload { samples: [0, 0, 100, 0, 0, 200, 0, 0, 300, 0, 0, 400, 0, 0] }
-
-// Each peak on a page, as run.number.
-fn peaks_in(page: Reply) -> List<Text> {
-  List.filled_by(page.int_at("items.size"), i => {
-    "{page.int_at("items.{i}.run_id")}.{page.int_at("items.{i}.number")}"
-  })
-}
-
-fn areas_in(page: Reply) -> List<Int> {
-  List.filled_by(page.int_at("items.size"), i => page.int_at("items.{i}.area"))
-}
 
 const wrong_order: Str =
   `{"error":"after has to be the value of next from an earlier page in this order"}`
@@ -678,34 +549,6 @@ test "a page's next is accepted under the same order with its ties spelled out" 
 }
 
 // ## The database and memory agree
-
-// Returns the runs' ids. They have nulls, every kind of split, and texts that SQL treats specially.
-fn TestLab.add_varied_runs(self) -> List<Int> {
-  [
-    @add_run(Upload { ..rider_run, column: "C18-B", name: "Batch 1" }),
-    @add_run(Upload { samples: [0, 100, 60, 40, 50, 80, 0], column: "c18-b" }),
-    @add_run(Upload { ..tailing_run(13), column: "50%_É\\", name: "é'" }),
-  ]
-}
-
-// Returns the peaks that the database finds, which have to be those that match in memory. Returns
-// none if the filter can't be saved.
-fn TestLab.agreed_matches(self, filter_id: Int, run_ids: [Int], expression: Str) -> List<Text>? {
-  saved = @analyst.put("/filters/{filter_id}", filter_body("mine", expression))
-  if saved.status() == 400 { return none }
-  expect saved.status() == 200
-
-  var in_memory = List<Text>()
-  for run_id in run_ids {
-    checked = @analyst.get("/filters/{filter_id}/runs/{run_id}")
-    for i in 0..checked.int_at("items.size") {
-      if checked.json_at("items.{i}.matches") == "true" { in_memory.push("{run_id}.{i + 1}") }
-    }
-  }
-
-  expect peaks_in(@analyst.get("/filters/{filter_id}/peaks")) == in_memory
-  in_memory
-}
 
 test "the database and memory agree on nulls, ties, odd texts and extreme numbers" {
   set_time_limit(2m)
@@ -870,7 +713,7 @@ const order_texts_as_people_do: Sql = """
 
 test "the database and memory agree on texts, whatever the database's collation" {
   // A column can't be altered once a rule reads it, so the server runs the last steps.
-  test_db.run(main, database.Migrations.steps[..14], inserts: [order_texts_as_people_do], () => {
+  with_database([order_texts_as_people_do], migrations: 14, () => {
     lab = add_lab()
     (run_ids, filter_id) = (lab.add_varied_runs(), lab.save("true").int_at("id"))
     for (expression, wanted) in [
@@ -886,8 +729,6 @@ test "the database and memory agree on texts, whatever the database's collation"
 }
 
 // ## Spreadsheets
-
-fn cells_in(sheet: Reply) -> List<List<Text>> { csv.rows(sheet.body.trim_prefix("\u{feff}"), ',') }
 
 test "a spreadsheet has the matches in order, with their runs' names and columns" {
   with_server(() => {
@@ -915,21 +756,6 @@ test "a spreadsheet of no matches has just its header" {
     lab = add_lab()
     expect cells_in(lab.analyst.get("/filters/{lab.save("true").int_at("id")}/peaks.csv")).size == 1
   })
-}
-
-// Follows each page's `next`, from `first` on. `path` ends in a query.
-fn pages_from(client: TestClient, path: Str, first: Reply) -> List<Reply> {
-  if not first.body.contains(`"next":"`) { return [first] }
-  [first] + pages_from(client, path, client.get("{path}&after={first.text_at("next")}"))
-}
-
-// The first filter's matches, as run.number. Pages of one and the spreadsheet have to agree.
-fn TestLab.agreed_order(self, sort: Str) -> List<Text> {
-  path = "/filters/1/peaks?sort={sort}&limit=1"
-  paged = pages_from(@analyst, path, @analyst.get(path)).flat_map(page => peaks_in(page))
-  sheet = cells_in(@analyst.get("/filters/1/peaks.csv?sort={sort}"))
-  expect sheet[1..].map(cells => "{cells[2]}.{cells[3]}") == paged
-  paged
 }
 
 test "long names are sorted by their whole texts, beside long columns" {
@@ -974,34 +800,6 @@ test "long and short names and columns are sorted together, either way round" {
 
 // ## Reading a run's integrations and its trace
 
-// A large peak with a rider, which a ratio of 0.05 splits off by a drop. Its standards are out of
-// order, which is allowed.
-const disputed_run = Upload {
-  samples: [0, 0, 9000, 5000, 2500, 1000, 500, 800, 200, 100, 0],
-  standards: standards_at(0.5, 4.5).reversed(),
-}
-
-const skimmed: List<Text> = ["baseline 1 2 10 9325", "skim 6 7 8 225"]
-
-fn measured_in(page: Reply) -> List<Measured> { json.decode<db.Page<Measured>>(page.body).items }
-
-// Each peak on a page, as its split, start, apex, end and area.
-fn outlines_in(page: Reply) -> List<Text> {
-  measured_in(page).map(peak => {
-    "{peak.split.name} {peak.start} {peak.apex} {peak.end} {peak.area}"
-  })
-}
-
-fn expect_just_the_uploads_integration(client: TestClient, run_id: Int) {
-  (run, first) = (client.get("/runs/{run_id}"), client.get("/runs/{run_id}/integrations/1"))
-  expect client.get("/runs/{run_id}/integrations").json_at("items") == "[{first.body}]"
-  expect fields(first, "number current blank from to reason requested_by")
-    == "1 true null null null null null"
-
-  alike = "status peak_count failure skim_ratio noise"
-  expect fields(first, "{alike} requested_at") == fields(run, "{alike} uploaded_at")
-}
-
 test "an upload's integration is number 1, and anyone in its lab reads it and the trace" {
   with_server(() => {
     (lab, other) = (add_lab(), add_lab("other"))
@@ -1026,24 +824,6 @@ test "an upload's integration is number 1, and anyone in its lab reads it and th
 }
 
 // ## Integrating again
-
-const try_a_drop: Str = `{"reason":"Try a drop","skim_ratio":0.05}`
-const dropped: List<Text> = ["drop 1 2 5 8750", "drop 6 7 10 800"]
-
-// `settings` are the body's fields, apart from its reason.
-fn TestLab.ask(self, run_id: Int, settings: Str = "") -> Reply {
-  rest = if settings.is_empty() { "" } else { ",{settings}" }
-  @analyst.post("/runs/{run_id}/integrations", "\{\"reason\":\"Disputed\"{rest}}")
-}
-
-fn TestLab.integrate_again(self, run_id: Int, settings: Str = "") -> Reply {
-  number = @ask(run_id, settings).int_at("number")
-  wait_for(@analyst, "/runs/{run_id}/integrations/{number}")
-}
-
-fn TestLab.peaks_of(self, run_id: Int, number: Int) -> Reply {
-  @analyst.get("/runs/{run_id}/integrations/{number}/peaks")
-}
 
 test "an analyst tries another ratio, which changes neither the run nor the lab" {
   with_server(() => {
@@ -1212,32 +992,7 @@ test "the noise is estimated from just the samples that are integrated" {
   })
 }
 
-// Within 1%.
-fn expect_areas_near(page: Reply, areas: [F64]) {
-  peaks = measured_in(page)
-  expect peaks.size == areas.size
-  for index, peak in peaks { expect (peak.area / areas[index] - 1.0).abs() < 0.01 }
-}
-
 // ## Choosing an integration
-
-fn choice(number: Int) -> Text { json.object().put("integration", number).finish() }
-
-fn TestLab.choose(self, run_id: Int, number: Int) -> Reply {
-  @manager.put("/runs/{run_id}/current", choice(number))
-}
-
-// The areas that the first filter finds in the first run once it says this. A page, memory and the
-// spreadsheet have to agree.
-fn TestLab.agreed_areas(self, expression: Str) -> List<Int> {
-  expect @agreed_matches(1, [1], expression) is not none
-  areas = areas_in(@analyst.get("/filters/1/peaks"))
-  sheet = cells_in(@analyst.get("/filters/1/peaks.csv"))
-  expect sheet[1..].map(cells => copy cells[11]) == areas.map(area => "{area}")
-  current = @show(1).json_at("integration")
-  expect sheet[1..].all(cells => cells[cells.size - 1] == current)
-  areas
-}
 
 test "a manager chooses which integration the run and its filters show, and may go back" {
   with_server(() => {
@@ -1336,19 +1091,6 @@ test "a page's next stays usable after a choice, and then shows what's current" 
   })
 }
 
-// Orders by area and then by every other column, or all but the name or the column.
-fn longest_sorts() -> List<Text> {
-  all_keys = query.peak_column_names() + query.run_column_names().map(column => "run.{column}")
-  ["", "run.name", "run.column"].map(left_out => {
-    "area," + all_keys.filter(key => key != left_out).join(",")
-  })
-}
-
-// README.md's limit, for a run that has `text` as both its name and its column.
-fn is_too_long_to_go_on(sort: Str, text: Str) -> Bool {
-  sort.contains("run.name,run.column") and 2 * text.size > 800
-}
-
 test "a page's next outlives its peak, unless it's sorted by over 800 bytes of name and column" {
   wide = "\u{1d11e}".repeat(each(100, 200))
   with_server(() => {
@@ -1374,10 +1116,6 @@ test "a page's next outlives its peak, unless it's sorted by over 800 bytes of n
 }
 
 // ## Blanks
-
-// A contaminant's peak by itself, and then added to the disputed run, where it's under the rider.
-const blank_run = Upload { samples: [0, 0, 0, 0, 0, 100, 400, 600, 400, 100, 0] }
-const contaminated_run = Upload { samples: [0, 0, 9000, 5000, 2500, 1100, 900, 1400, 600, 200, 0] }
 
 test "a blank is subtracted first, and has to be another of the lab's runs that fits" {
   with_server(() => {
@@ -1463,20 +1201,8 @@ fn add_lab_with_a_copy() -> TestLab {
   lab
 }
 
-fn TestLab.remove(self, run_id: Int) { expect @manager.delete("/runs/{run_id}").status() == 204 }
-
 fn ids_in(page: Reply) -> List<Int> {
   List.filled_by(page.int_at("items.size"), i => page.int_at("items.{i}.id"))
-}
-
-// How many rows the database has of this run, in all of its tables.
-fn stored_rows(run_id: Int) -> Int {
-  test_db.rows("""
-    select 1 from run where id = {run_id}
-    union all select 1 from trace where run_id = {run_id}
-    union all select 1 from integration where run_id = {run_id}
-    union all select 1 from peak where run_id = {run_id}
-    """).size
 }
 
 test "only its lab's manager removes a run, which no list, page or spreadsheet then has" {
@@ -1499,21 +1225,6 @@ test "only its lab's manager removes a run, which no list, page or spreadsheet t
     expect lab.analyst.get("/filters/2").body == naming.body
     expect peaks_in(lab.analyst.get("/filters/2/peaks")).is_empty()
   })
-}
-
-// The reply of every route that names a run.
-fn TestLab.ask_about(self, run_id: Int) -> List<Reply> {
-  views = [
-    "", "/peaks", "/trace", "/integrations", "/integrations/1", "/integrations/1/peaks",
-    "/integrations/2/peaks",
-  ]
-
-  views.map(view => @analyst.get("/runs/{run_id}{view}")) + [
-    @analyst.get("/filters/1/runs/{run_id}"),
-    @ask(run_id),
-    @choose(run_id, 1),
-    @manager.delete("/runs/{run_id}"),
-  ]
 }
 
 test "a run is deleted with all its integrations, and answered like one that never existed" {
@@ -1584,8 +1295,6 @@ test "a page's next outlives its run, unless it's sorted by over 800 bytes of na
     }
   })
 }
-
-fn has_jobs() -> Bool { not test_db.rows("select id from st_jobs").is_empty() }
 
 test "a pending run is removed, and its waiting jobs end" {
   with_refused_peaks("new.run_id = 1", () => {
@@ -1772,9 +1481,7 @@ const slow_integrations: Sql = """
 
 const slow_run = Upload { ..rider_run, name: "slow" }
 
-fn with_slow_removals(scene: fn()) {
-  test_db.run(main, database.Migrations.steps, inserts: [slow_removals, slow_integrations], scene)
-}
+fn with_slow_removals(scene: fn()) { with_database([slow_removals, slow_integrations], scene) }
 
 // Sends each removal, and holds them all up until `meanwhile` has ended. Returns their statuses.
 fn TestLab.remove_slowly(self, run_ids: [Int], meanwhile: fn()) -> List<Int> {
@@ -1912,145 +1619,5 @@ test "however many jobs wait for a removal, they hold up no others, and are done
     expect statuses == [if is_doomed { 500 } else { 204 }]
     expect becomes_true(10s, () => not has_jobs())
     expect stored_rows(1) == if is_doomed { 2 + 3 * (1 + pending) } else { 0 }
-  })
-}
-
-// ## Labs are kept apart
-
-fn set_up_lab(name: Str) -> Customer {
-  lab = add_lab(name)
-
-  // Each lab's peaks have sizes of their own, so that they can't be taken for another's.
-  // The traces go on long enough for any `from` that the test makes up.
-  traces = [rider_run.samples.map(level => level * lab.id), tailing_run(13 * lab.id).samples]
-  uploads =
-    traces.map(trace => Upload { samples: trace + List.filled(200, 0), column: "{name} column" })
-  run_ids = uploads.map(run => lab.add_run(Upload { ..run, name: "{name} run" }))
-  _ = lab.integrate_again(run_ids[1], "\"blank\":{run_ids[0]},\"from\":0.25,\"to\":99.5")
-  for run_id in run_ids {
-    _ = lab.choose(run_id, lab.integrate_again(run_id).int_at("number"))
-  }
-
-  for client in [lab.manager, lab.analyst] {
-    id = client.post("/filters", filter_body("{name} all", "true")).int_at("id")
-    _ = client.post("/filters", filter_body("{name} tailers", spec_filter))
-    _ = client.put("/filters/{id}", filter_body("{name} any", "area > 0"))
-    for run_id in run_ids { _ = client.get("/filters/{id}/runs/{run_id}") }
-    for form in ["peaks", "peaks.csv"] { _ = client.get("/filters/{id}/{form}?sort=run.column") }
-    for list in ["/runs", "/filters", "/filters/{id}/peaks"] {
-      _ = client.get("{list}?after={client.get("{list}?limit=1").text_at("next")}")
-    }
-  }
-
-  noisy_id = lab.add_run(Upload { ..uploads[0], noise: 1 })
-  _ = lab.manager.get("/filters/{lab.manager.get("/filters").int_at("items.0.id")}/runs/{noisy_id}")
-
-  Customer {
-    people: [lab.manager, lab.analyst, lab.instrument],
-    refused: [
-      (lab.analyst, "PUT /lab"),
-      (lab.analyst, "POST /runs"),
-      (lab.analyst, "PUT /runs/:id/current"),
-      (lab.analyst, "DELETE /runs/:id"),
-      (lab.instrument, "DELETE /runs/:id"),
-      (lab.instrument, "PUT /lab"),
-      (lab.instrument, "PUT /runs/:id/current"),
-      (lab.instrument, "POST /runs/:id/integrations"),
-      (lab.instrument, "GET POST PUT DELETE /filters/*"),
-    ],
-  }
-}
-
-// This finds each route by itself, and fails if one lab can see or change another's data.
-test "each route keeps labs apart" {
-  set_time_limit(5m)
-  access_test.run(with_server, set_up_lab, [
-    :untested("/labs/*"),  // Only the admin can call these.
-    :untested("/accounts/*"),
-    :shared_input("PUT /runs/:id/current", "integration"),  // Each run counts its own from 1.
-    :shared_input("GET /runs/:id/integrations/:number/*", "number"),
-    :shared_input("POST /runs/:id/integrations", "from"),  // These are seconds, and not ids.
-    :shared_input("POST /runs/:id/integrations", "to"),
-  ])
-}
-
-// ## Nothing leaks through a count, an order or a refusal
-
-// Ids come from one counter for all labs, so the next one tells how many have been given out. So
-// the tests of whether something exists leave out the route that adds another.
-
-// Gives each of the lab's routes something to show.
-fn TestLab.get_to_work(self) {
-  _ = @add_run(rider_run)
-  for client in [@manager, @analyst] { _ = client.post("/filters", filter_body("all", "true")) }
-}
-
-// So that another lab would know it by its texts.
-fn Upload.labeled(self, name: Str) -> Upload { Upload { ..self, name, column: "{name} column" } }
-
-test "a lab can't tell that another has a run" {
-  set_time_limit(5m)
-  two_worlds.run(
-    with_server,
-    worlds => {
-      (lab, other) = (add_lab(), add_lab("other"))
-      other.get_to_work()
-      _ = worlds.secretly(owner: lab.analyst, outsiders: [other.manager, other.instrument], () => {
-        lab.show(lab.add_run(tailing_run(13).labeled("secret")))
-      })
-
-      worlds.also_get(["/runs?limit=1", "/filters/1/peaks?sort=-area,run.name&limit=1"])
-    },
-    except: ["POST /runs"],
-  )
-}
-
-test "a lab can't tell what's in another's run" {
-  set_time_limit(5m)
-  two_worlds.run(with_server, worlds => {
-    (lab, other) = (add_lab(), add_lab("other"))
-    _ = worlds.secretly_either(
-      owner: lab.analyst,
-      outsiders: [other.manager, other.instrument],
-      () => lab.show(lab.add_run(tailing_run(13).labeled("first"))),
-      () => lab.show(lab.add_run(rider_run.labeled("second"))),
-    )
-
-    other.get_to_work()
-    worlds.also_get(["/runs?limit=1", "/filters/1/peaks?sort=-area,run.name&limit=1"])
-  })
-}
-
-test "not even their manager can tell that an analyst has a filter" {
-  set_time_limit(5m)
-  two_worlds.run(
-    with_server,
-    worlds => {
-      lab = add_lab()
-      lab.get_to_work()
-      _ = worlds.secretly(owner: lab.analyst, outsiders: [lab.manager], () => {
-        lab.save(spec_filter, "secret")
-      })
-
-      _ = lab.manager.put("/filters/1", filter_body("secret", "true"))
-      worlds.also_get(["/filters?limit=1"])
-    },
-    except: ["POST /filters"],
-  )
-}
-
-test "not even their manager can tell what an analyst's filter says, or what it's called" {
-  set_time_limit(5m)
-  two_worlds.run(with_server, worlds => {
-    lab = add_lab()
-    _ = worlds.secretly_either(
-      owner: lab.analyst,
-      outsiders: [lab.manager],
-      () => lab.save(spec_filter, "first"),
-      () => lab.save("false", "second"),
-    )
-
-    lab.get_to_work()
-    _ = lab.manager.post("/filters", filter_body("first", "true"))
   })
 }
