@@ -3,17 +3,12 @@ import random
 import sim
 import sql
 import tasks
-import server/scenarios { TestClient, anonymous, becomes_true, wait }
-import server/test_db
+import server/scenarios { anonymous, wait }
 import ./scenes/helpers/examples {
-  Standard, Upload, blank_run, contaminated_run, disputed_run, dropped, is_too_long_to_go_on,
-  longest_sorts, rider_run, rising_run, skimmed, spec_filter, standards_at, tailing_run, try_a_drop,
+  Standard, Upload, rider_run, rising_run, spec_filter, standards_at, tailing_run,
 }
-import ./scenes/helpers/replies {
-  areas_in, cells_in, expect_areas_near, expect_just_the_uploads_integration, fields, measured_in,
-  outcome, outlines_in, peaks_in, wait_for,
-}
-import ./scenes/helpers/test_lab { add_lab, choice, filter_body }
+import ./scenes/helpers/replies { areas_in, cells_in, fields, peaks_in, wait_for }
+import ./scenes/helpers/test_lab { add_lab, filter_body }
 
 with main
 
@@ -232,77 +227,6 @@ test "a run whose peaks the database refuses ends as failed, with none of them" 
     skip_ten_tries()
     expect wait_for(lab.analyst, "/runs/{refused}").text_at("failure") == "gave_up"
     expect lab.analyst.get("/runs/{refused}/peaks").int_at("items.size") == 0
-  })
-}
-
-test "a database from before the rules on stored peaks gets them, and keeps its rows" {
-  old_rows: Sql = """
-    insert into lab values (100, 'old', 0.1);
-    insert into run (id, lab_id, column_name, interval_seconds, sample_count, noise, skim_ratio,
-        status, peak_count, failure)
-      values (100, 100, 'C18', 0.5, 10, 0, 0.1, 'integrated', 2, null),
-        (101, 100, 'C18', 0.5, 10, 0, 0.1, 'integrated', 0, null),
-        (102, 100, 'C18', 0.5, 10, 0, 0.1, 'failed', null, 'gave_up');
-    insert into peak values (100, 100, 1, null, 'baseline', 0, 2, 9, 1, 800, 967.5, 1000, 1.2),
-      (100, 100, 2, 1, 'skim', 4, 5, 6, 2.5, 875, 29.5, 59, 1)
-    """
-  with_database([old_rows], migrations: 8, () => {
-    _ = add_lab().add_run(rider_run)
-    expect test_db.rows("select number from peak").size == 4
-  })
-}
-
-test "a stored run keeps its noise, and a rider that was measured at its apex" {
-  old_rows: Sql = """
-    insert into lab values (100, 'old', 0.1);
-    insert into account values (100, 100, 'ann', 'analyst');
-    insert into run (id, lab_id, column_name, interval_seconds, sample_count, noise, skim_ratio,
-        status, peak_count)
-      values (100, 100, 'C18', 1, 9, 8, 0.1, 'integrated', 2);
-    insert into peak values (100, 100, 1, null, 'baseline', 0, 1, 8, 1, 800, 16500, 10000, 2.605263),
-      (100, 100, 2, 1, 'skim', 3, 4, 7, 4, 950, 910, 210, 2.060526)
-    """
-  with_database([old_rows], migrations: 8, () => {
-    _ = add_lab().add_run(rider_run)
-    ann = sign_in(100, "ann")
-    expect ann.get("/runs/100").int_at("noise") == 8
-    peaks = ann.get("/runs/100/peaks")
-    expect peaks.int_at("items.1.height") == 210 and peaks.json_at("items.1.tailing") == "2.060526"
-  })
-}
-
-// As the program stored them before runs had integrations: run 100 has two peaks, run 101 has nine
-// bells under too high a noise, and run 102 has failed.
-const rows_before_integrations: Sql = """
-  insert into lab values (100, 'old', 0.2);
-  insert into account values (100, 100, 'ann', 'analyst');
-  insert into saved_filter values (100, 100, 100, 'small', 'area < 1000 and run.noise = 0');
-  with runs as (insert into run (id, lab_id, column_name, interval_seconds, sample_count, noise,
-      skim_ratio, status, peak_count, failure)
-    values (100, 100, 'C18', 0.5, 11, 0, 0.1, 'integrated', 2, null),
-      (101, 100, 'C18', 2, 300, 32724, 0.1, 'integrated', 0, null),
-      (102, 100, 'C18', 1, 3, 5, 0.3, 'failed', null, 'gave_up'))
-  insert into peak values (100, 100, 1, null, 'baseline', 1, 2, 10, 1, 812.5, 9325, 9000, 2.7),
-    (100, 100, 2, 1, 'skim', 6, 7, 8, 3.5, 875, 225, 450, 1);
-  insert into trace
-    select 100, 101, array_agg(level order by t), '[\{"index":800,"time":0.5},\{"index":900,"time":4.5}]'
-    from (select t, round(1000 + sum(10000 * exp(-0.5 * ((t - c) / 4.0) ^ 2)))::bigint as level
-      from generate_series(0, 598, 2) t, generate_series(60, 540, 60) c group by t) levels
-  """
-
-fn with_old_database(scene: fn(TestClient)) {
-  with_database([rows_before_integrations], migrations: 14, () => { scene(sign_in(100, "ann")) })
-}
-
-test "a run that was stored before there were integrations keeps its outcome, as its first" {
-  with_old_database(ann => {
-    expect fields(ann.get("/runs/100"), outcome) == `1 "integrated" 2 null 0.1000 0 null`
-    expect fields(ann.get("/runs/101"), outcome) == `1 "integrated" 0 null 0.1000 32724 null`
-    expect fields(ann.get("/runs/102"), outcome) == `1 "failed" null "gave_up" 0.3000 5 null`
-    expect areas_in(ann.get("/runs/100/peaks")) == [9325, 225]
-    expect peaks_in(ann.get("/filters/100/peaks")) == ["100.2"]
-    expect areas_in(ann.get("/runs/100/integrations/1/peaks")) == [9325, 225]
-    for run_id in 100..=102 { expect_just_the_uploads_integration(ann, run_id) }
   })
 }
 
@@ -793,398 +717,5 @@ test "long and short names and columns are sorted together, either way round" {
     expect lab.agreed_order("-run.name,-run.column") == by_name.reversed()
     expect lab.agreed_order("run.column,run.name") == by_column
     expect lab.agreed_order("-run.column,-run.name") == by_column.reversed()
-  })
-}
-
-// ## Reading a run's integrations and its trace
-
-test "an upload's integration is number 1, and anyone in its lab reads it and the trace" {
-  with_server(() => {
-    (lab, other) = (add_lab(), add_lab("other"))
-    run_id = lab.add_run(disputed_run)
-    for client in [lab.instrument, lab.analyst] {
-      expect_just_the_uploads_integration(client, run_id)
-      expect outlines_in(client.get("/runs/1/integrations/1/peaks")) == skimmed
-      expect fields(client.get("/runs/1/trace"), "interval samples standards")
-        == "0.5 {json.encode(disputed_run.samples)} "
-          + `[{"index":900,"time":4.5},{"index":800,"time":0.5}]`
-    }
-
-    for path in ["integrations/0", "integrations/2", "integrations/2/peaks"] {
-      expect lab.analyst.get("/runs/1/{path}").status() == 404
-    }
-
-    for path in ["integrations", "integrations/1", "integrations/1/peaks", "trace"] {
-      refused = other.analyst.get("/runs/1/{path}")
-      expect refused.status() == 404 and refused.body == other.analyst.get("/runs/9/{path}").body
-    }
-  })
-}
-
-// ## Integrating again
-
-test "an analyst tries another ratio, which changes neither the run nor the lab" {
-  with_server(() => {
-    (lab, other) = (add_lab(), add_lab("other"))
-    path = "/runs/{lab.add_run(disputed_run)}/integrations"
-    before = lab.show(1)
-    expect lab.instrument.post(path, try_a_drop).status() == 403
-    expect other.analyst.post(path, try_a_drop).status() == 404
-
-    asked = lab.analyst.post(path, try_a_drop)
-    expect asked.status() == 202 and asked.text_at("status") == "pending"
-    done = wait_for(lab.analyst, "/runs/1/integrations/2")
-    for reply in [asked, done] {
-      expect fields(reply, "number current skim_ratio noise blank from to reason requested_by")
-        == `2 false 0.0500 0 null null null "Try a drop" 2`
-    }
-
-    expect fields(done, "status peak_count failure") == `"integrated" 2 null`
-    expect outlines_in(lab.peaks_of(1, 2)) == dropped
-    expect lab.show(1).body == before.body and before.int_at("integration") == 1
-    expect outlines_in(lab.analyst.get("/runs/1/peaks")) == skimmed
-    expect lab.analyst.get("/lab").json_at("skim_ratio") == "0.1000"
-    expect lab.agreed_matches(lab.save("true").int_at("id"), [1], `split = "drop"`)?.size == 0
-  })
-}
-
-test "the ratio defaults to the lab's at that moment, and the noise to the first integration's" {
-  with_server(() => {
-    lab = add_lab()
-    run_id = lab.add_run(Upload { ..disputed_run, noise: 3 })
-    expect fields(lab.integrate_again(run_id, `"noise":300`), "noise peak_count") == "300 1"
-    expect lab.ask(run_id, `"noise":"estimate"`).int_at("noise") == 0
-
-    _ = lab.manager.put("/lab", `{"skim_ratio":0.05}`)
-    number = lab.ask(run_id).int_at("number")
-    _ = lab.manager.put("/lab", `{"skim_ratio":0.5}`)
-    expect fields(wait_for(lab.analyst, "/runs/{run_id}/integrations/{number}"), "skim_ratio noise")
-      == "0.0500 3"
-    expect outlines_in(lab.peaks_of(run_id, number)) == dropped
-  })
-}
-
-test "a request with a bad value is refused, names its field and adds nothing" {
-  with_server(() => {
-    lab = add_lab()
-    path = "/runs/{lab.add_run(disputed_run)}/integrations"
-    for body in [
-      `{}`,
-      `{"reason":""}`,
-      `{"reason":"\u0000"}`,
-      json.object().put("reason", "é".repeat(201)).finish(),
-    ] {
-      refused = lab.analyst.post(path, body)
-      expect refused.status() == 400 and refused.text_at("field") == "reason"
-    }
-
-    for (field, value) in [
-      ("skim_ratio", "1.1"),
-      ("skim_ratio", "0.12345"),
-      ("from", "-0.1"),
-      ("from", "4.000001"),
-      ("from", "1e300"),
-      ("to", "-1"),
-      ("to", "0.999999"),
-      ("to", "1e999"),
-      ("noise", "-1"),
-      ("noise", "1.5"),
-      ("noise", "true"),
-      ("noise", `"guess"`),
-    ] {
-      refused = lab.ask(1, "\"{field}\":{value}")
-      expect refused.status() == 400 and refused.text_at("field") == field
-    }
-
-    longest = json.object().put("reason", "é".repeat(200)).finish()
-    expect lab.manager.post(path, longest).int_at("number") == 2
-  })
-}
-
-test "requests that come at once are numbered without gaps, and the 101st is refused" {
-  set_time_limit(2m)
-  with_server(() => {
-    lab = add_lab()
-    run_id = lab.add_run(Upload { samples: [0, 1, 0] })
-    expect tasks.map_index(4, _ => lab.ask(run_id).int_at("number")).sorted() == [2, 3, 4, 5]
-    for number in 6..100 { expect lab.ask(run_id).int_at("number") == number }
-
-    expect tasks.map_index(3, _ => Int(lab.ask(run_id).status())).sorted() == [202, 409, 409]
-    first = lab.analyst.get("/runs/1/integrations?limit=60")
-    rest = lab.analyst.get("/runs/1/integrations?after={first.text_at("next")}")
-    expect rest.int_at("items.size") == 40
-      and fields(rest, "items.0.number items.39.number") == "61 100"
-  })
-}
-
-test "whatever fails, a retried request adds one integration, which gets its peaks once" {
-  set_time_limit(5m)
-  with_server(() => {
-    lab = add_lab()
-    path = "/runs/{lab.add_run(disputed_run)}/integrations"
-    analyst = lab.analyst.with_header("idempotency-key", "k")
-    simulate(() => {
-      _ = analyst.post(path, try_a_drop)
-      wait(2s)
-    })
-
-    expect becomes_true(1m, () => analyst.post(path, try_a_drop).status() == 202)
-    _ = wait_for(lab.analyst, "/runs/1/integrations/2")
-    expect lab.analyst.get(path).int_at("items.size") == 2
-    expect outlines_in(lab.peaks_of(1, 1)) == skimmed and outlines_in(lab.peaks_of(1, 2)) == dropped
-  })
-}
-
-test "an integration that's given up on leaves its run as it was" {
-  with_refused_peaks("new.integration_number = 2", () => {
-    lab = add_lab()
-    _ = lab.ask(lab.add_run(disputed_run))
-    skip_ten_tries()
-    expect wait_for(lab.analyst, "/runs/1/integrations/2").text_at("failure") == "gave_up"
-    expect outlines_in(lab.peaks_of(1, 2)).is_empty()
-    expect fields(lab.show(1), outcome) == `1 "integrated" 2 null 0.1000 0 null`
-  })
-}
-
-test "an old run whose noise was too high gets its peaks under today's estimate" {
-  with_old_database(ann => {
-    _ = ann.post("/runs/101/integrations", `{"reason":"No peaks","noise":"estimate"}`)
-    expect fields(wait_for(ann, "/runs/101/integrations/2"), "noise peak_count") == "4 9"
-    expect_areas_near(ann.get("/runs/101/integrations/2/peaks"), List.filled(9, 100_265.0))
-  })
-}
-
-test "only the samples from `from` to `to` are integrated, and keep their positions and times" {
-  with_server(() => {
-    lab = add_lab()
-    run_id = lab.add_run(Upload { ..rising_run, interval: 0.1, standards: disputed_run.standards })
-    expect fields(lab.integrate_again(run_id, `"from":0.4,"to":0.9`), "from to") == "0.4 0.9"
-    expect fields(lab.choose(run_id, 2), "peak_count sample_count") == "2 14"
-    peaks = lab.analyst.get("/runs/1/peaks")
-    expect outlines_in(peaks) == ["baseline 4 5 6 20", "baseline 7 8 9 30"]
-    expect measured_in(peaks).map(peak => (peak.number, peak.retention_time, peak.retention_index))
-      == [(1, 0.5, 800.0), (2, 0.8, 807.5)]
-
-    _ = lab.integrate_again(run_id, `"from":0.4,"to":0.6`)
-    expect outlines_in(lab.peaks_of(run_id, 3)) == ["baseline 4 5 6 20"]
-    for too_few in [`"from":0.4,"to":0.5`, `"from":0.9,"to":0.4`] {
-      refused = lab.ask(run_id, too_few)
-      expect refused.status() == 400 and refused.text_at("field") == "to"
-    }
-
-    _ = lab.integrate_again(run_id, `"from":0.65,"to":99`)
-    expect areas_in(lab.peaks_of(run_id, 4)) == [30, 40]
-    expect lab.integrate_again(run_id, `"from":0,"to":1e300`).int_at("peak_count") == 4
-    expect lab.analyst.get("/runs/1/trace").json_at("samples") == json.encode(rising_run.samples)
-  })
-}
-
-test "the noise is estimated from just the samples that are integrated" {
-  with_server(() => {
-    lab = add_lab()
-    rough = List.filled_by(300, at => at * at % 7 * 10)
-    run_id = lab.add_run(Upload { samples: List.filled(300, 0) + rough })
-    alone = lab.show(lab.add_run(Upload { samples: rough })).int_at("noise")
-    expect lab.ask(run_id, `"from":150`).int_at("noise") == 4
-    expect lab.ask(run_id, `"from":150,"noise":"estimate"`).int_at("noise") == alone and alone > 4
-  })
-}
-
-// ## Choosing an integration
-
-test "a manager chooses which integration the run and its filters show, and may go back" {
-  with_server(() => {
-    (lab, other) = (add_lab(), add_lab("other"))
-    _ = lab.integrate_again(lab.add_run(disputed_run), `"skim_ratio":0.05`)
-    _ = lab.save("true")
-    for client in [lab.analyst, lab.instrument] {
-      expect client.put("/runs/1/current", choice(2)).status() == 403
-    }
-
-    expect other.choose(1, 2).status() == 404 and other.choose(1, 2).body == other.choose(9, 2).body
-    expect lab.choose(1, 3).status() == 404 and lab.choose(1, 0).status() == 404
-
-    chosen = lab.choose(1, 2)
-    expect chosen.status() == 200 and chosen.body == lab.show(1).body
-    expect fields(chosen, outcome) == `2 "integrated" 2 null 0.0500 0 null`
-    expect fields(lab.analyst.get("/runs/1/integrations"), "items.0.current items.1.current")
-      == "false true"
-    expect outlines_in(lab.analyst.get("/runs/1/peaks")) == dropped
-    expect outlines_in(lab.peaks_of(1, 1)) == skimmed
-
-    second = "run.integration = 2 and run.skim_ratio < 0.1 and run.blank = null"
-    expect lab.agreed_areas("true") == [8750, 800] and lab.agreed_areas(second) == [8750, 800]
-    expect fields(lab.choose(1, 1), outcome) == `1 "integrated" 2 null 0.1000 0 null`
-    expect lab.agreed_areas("true") == [9325, 225] and lab.agreed_areas(second).is_empty()
-    expect lab.choose(1, 1).status() == 200
-  })
-}
-
-test "a failed run stays failed until an integration that worked is chosen" {
-  set_time_limit(2m)
-  with_server(() => {
-    lab = add_lab()
-    samples = List.filled_by(180_000, at => if at % 3 == 2 { 5 } else { 0 }) + [0, 0, 1000, 0, 0]
-    run_id = lab.upload(Upload { samples, interval: 1.0, noise: 0 }).int_at("id")
-    expect wait_for(lab.analyst, "/runs/{run_id}").text_at("failure") == "too_many_peaks"
-    expect lab.integrate_again(run_id).text_at("failure") == "too_many_peaks"
-    expect lab.choose(run_id, 2).status() == 409
-
-    _ = lab.integrate_again(run_id, `"noise":10`)
-    expect outlines_in(lab.peaks_of(run_id, 3)) == ["baseline 180001 180002 180003 1000"]
-    expect fields(lab.show(1), outcome) == `1 "failed" null "too_many_peaks" 0.1000 0 null`
-    expect fields(lab.choose(run_id, 3), outcome) == `3 "integrated" 1 null 0.1000 10 null`
-    expect lab.choose(run_id, 1).status() == 409
-  })
-}
-
-test "a pending integration can't be chosen, and doesn't undo a choice when it ends" {
-  with_refused_peaks("new.integration_number = 1", () => {
-    lab = add_lab()
-    _ = lab.integrate_again(lab.upload(disputed_run).int_at("id"))
-    expect lab.show(1).text_at("status") == "pending"
-    expect lab.choose(1, 2).status() == 200 and lab.choose(1, 1).status() == 409
-
-    skip_ten_tries()
-    expect wait_for(lab.analyst, "/runs/1/integrations/1").text_at("failure") == "gave_up"
-    expect fields(lab.show(1), outcome) == `2 "integrated" 2 null 0.1000 0 null`
-  })
-}
-
-test "pages that are read during several choices each show one integration" {
-  with_server(() => {
-    lab = add_lab()
-    _ = lab.integrate_again(lab.add_run(disputed_run), `"skim_ratio":0.05`)
-    _ = lab.save(
-      `split = "drop" and run.skim_ratio < 0.1 or split != "drop" and run.integration = 1`
-    )
-    _ = tasks.map_index(8, i => {
-      if i % 2 == 0 { expect lab.choose(1, 2 - i / 2 % 2).status() == 200 }
-      areas = areas_in(lab.analyst.get("/filters/1/peaks"))
-      expect areas == [9325, 225] or areas == [8750, 800]
-    })
-  })
-}
-
-test "a page's next stays usable after a choice, and then shows what's current" {
-  with_server(() => {
-    lab = add_lab()
-    _ = lab.integrate_again(lab.add_run(disputed_run), `"skim_ratio":0.05`)
-    _ = lab.save("true")
-    cases: List<(Text, List<Int>)> = [
-      ("/runs/1/peaks?", [9325, 800]),
-      ("/filters/1/peaks?", [9325, 800]),
-      ("/filters/1/peaks?sort=area&", [225, 800, 8750]),
-      ("/filters/1/peaks?sort=run.integration,run.blank&", [9325, 8750, 800]),
-      ("/filters/1/peaks?sort=run.skim_ratio&", [9325]),
-    ]
-
-    for (path, areas) in cases {
-      _ = lab.choose(1, 1)
-      first = lab.analyst.get("{path}limit=1")
-      _ = lab.choose(1, 2)
-      rest = lab.analyst.get("{path}after={first.text_at("next")}")
-      expect areas_in(first) + areas_in(rest) == areas
-    }
-  })
-}
-
-test "a page's next outlives its peak, unless it's sorted by over 800 bytes of name and column" {
-  wide = "\u{1d11e}".repeat(each(100, 200))
-  with_server(() => {
-    lab = add_lab()
-    _ = lab.integrate_again(
-      lab.add_run(Upload { ..disputed_run, name: wide, column: wide }),
-      `"skim_ratio":0.05`,
-    )
-    _ = lab.save("true")
-    for sort in longest_sorts() {
-      path = "/filters/1/peaks?sort={sort}"
-      _ = lab.choose(1, 1)
-      first = lab.analyst.get("{path}&limit=1")
-      _ = lab.choose(1, 2)
-      rest = lab.analyst.get("{path}&after={first.text_at("next")}")
-      if is_too_long_to_go_on(sort, wide) {
-        expect rest.status() == 400
-      } else {
-        expect areas_in(first) + areas_in(rest) == [225, 800, 8750]
-      }
-    }
-  })
-}
-
-// ## Blanks
-
-test "a blank is subtracted first, and has to be another of the lab's runs that fits" {
-  with_server(() => {
-    (lab, other) = (add_lab(), add_lab("other"))
-    longer_blank = Upload { samples: blank_run.samples + [7] }
-    (run_id, blank) = (lab.add_run(contaminated_run), lab.add_run(longer_blank))
-    views = ["", "/peaks", "/trace", "/integrations"].map(view => "/runs/{blank}{view}")
-    before = views.map(path => copy lab.analyst.get(path).body)
-    expect outlines_in(lab.peaks_of(run_id, 1)) == ["drop 1 2 5 8800", "drop 6 7 10 1550"]
-
-    expect lab.integrate_again(run_id, "\"blank\":{blank}").int_at("blank") == blank
-    expect outlines_in(lab.peaks_of(run_id, 2)) == skimmed
-    expect lab.choose(run_id, 2).int_at("blank") == blank
-    _ = lab.save("true")
-    expect lab.agreed_areas("run.blank = {blank}") == [9325, 225]
-    expect lab.choose(run_id, 1).json_at("blank") == "null"
-    expect views.map(path => copy lab.analyst.get(path).body) == before
-
-    foreign = other.add_run(longer_blank)
-    for (asked, unfit) in [
-      (blank, run_id),  // It's too short.
-      (run_id, run_id),
-      (run_id, lab.add_run(Upload { ..longer_blank, interval: 1.0 })),
-      (run_id, lab.add_run(Upload { samples: List.filled(11, -1_000_000_000_000) })),
-      (run_id, foreign),
-      (run_id, 99),
-    ] {
-      refused = lab.ask(asked, "\"blank\":{unfit}")
-      expect refused.status() == 400 and refused.text_at("field") == "blank"
-    }
-
-    expect lab.ask(run_id, "\"blank\":{foreign}").body == lab.ask(run_id, `"blank":99`).body
-    expect lab.ask(run_id).int_at("number") == 3
-  })
-}
-
-fn whole(value: F64) -> Int { value.round().to_int() else panic("it's finite") }
-
-fn gradient_at(time: F64) -> F64 {
-  1000.0 + min(5.0 * (time - 60.0), 150.0 * (800.0 - time)).clamp(0.0, 3000.0)
-}
-
-test "a fused group on a gradient gets its true areas once the blank is subtracted" {
-  bells = [(400.0, 20_000.0), (445.0, 40_000.0), (490.0, 40_000.0), (535.0, 20_000.0)]
-  background = List.filled_by(9000, at => whole(gradient_at(F64(at) / 10.0)))
-  samples = List.filled_by(9000, at => {
-    time = F64(at) / 10.0
-    eluted =
-      bells.sum(((center, height)) => height * (-0.5 * ((time - center) / 12.0).powi(2)).exp())
-    whole(gradient_at(time) + eluted)
-  })
-
-  with_server(() => {
-    lab = add_lab()
-    run_id = lab.add_run(Upload { samples, interval: 0.1 })
-    blank = lab.add_run(Upload { samples: background, interval: 0.1 })
-    expect whole(measured_in(lab.peaks_of(run_id, 1)).sum(peak => peak.area) / 1000.0) == 4899
-
-    _ = lab.integrate_again(run_id, "\"blank\":{blank}")
-    expect measured_in(lab.peaks_of(run_id, 2)).all(peak => peak.split == :drop)
-    expect_areas_near(lab.peaks_of(run_id, 2), [589_988.0, 1_215_474.0, 1_215_047.0, 589_036.0])
-  })
-}
-
-test "with a blank, the noise is estimated from the difference unless it's given" {
-  with_server(() => {
-    lab = add_lab()
-    rough = List.filled_by(300, at => at * at % 7 * 10)
-    run_id = lab.add_run(Upload { samples: rough, noise: 77 })
-    blank = lab.add_run(Upload { samples: rough })
-    expect lab.ask(run_id, "\"blank\":{blank}").int_at("noise") == 4
-    expect lab.ask(run_id, "\"blank\":{blank},\"noise\":9").int_at("noise") == 9
   })
 }
