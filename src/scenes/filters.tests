@@ -82,6 +82,27 @@ test "a filter that can't be run is refused" {
   })
 }
 
+test "a filter may have just 10,000 bytes" {
+  with_server(() => {
+    lab = add_lab()
+    expect lab.save("true".pad_end(10_001)).status() == 400
+    expect lab.save("true".pad_end(10_000)).status() == 201
+  })
+}
+
+test "a filter may have just 500 comparisons, and a sort key counts as one" {
+  with_server(() => {
+    lab = add_lab()
+    comparisons = List.filled_by(501, index => "number = {index + 1}")
+    expect lab.save(comparisons.join(" or ")).status() == 400
+    expect lab.save(comparisons[..500].join(" or ")).status() == 201
+    expect lab.analyst.get("/filters/1/peaks").status() == 200
+    for form in ["peaks", "peaks.csv"] {
+      expect lab.analyst.get("/filters/1/{form}?sort=area").status() == 400
+    }
+  })
+}
+
 test "of two filters that are saved at once under one name, one is refused" {
   with_server(() => {
     lab = add_lab()

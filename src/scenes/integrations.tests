@@ -76,6 +76,18 @@ test "the ratio defaults to the lab's at that moment, and the noise to the first
   })
 }
 
+test "a null in a request is a field left out" {
+  with_server(() => {
+    lab = add_lab()
+    run_id = lab.add_run(Upload { ..disputed_run, noise: 3 })
+    _ = lab.manager.put("/lab", `{"skim_ratio":0.05}`)
+    nulls = `"skim_ratio":null,"noise":null,"blank":null,"from":null,"to":null`
+    expect fields(lab.integrate_again(run_id, nulls), "number skim_ratio noise blank from to")
+      == "2 0.0500 3 null null null"
+    expect outlines_in(lab.peaks_of(run_id, 2)) == dropped
+  })
+}
+
 test "a request with a bad value is refused, names its field and adds nothing" {
   with_server(() => {
     lab = add_lab()

@@ -1,6 +1,6 @@
 // Downloading a filter's matches.
 import /src/main { with_server }
-import ./helpers/examples { Upload, rider_run, tailing_run }
+import ./helpers/examples { Upload, rider_run, standards_at, tailing_run }
 import ./helpers/replies { cells_in }
 import ./helpers/test_lab { add_lab }
 
@@ -24,6 +24,22 @@ test "a spreadsheet has the matches in order, with their runs' names and columns
 
     expect lab.analyst.get("{path}?sort=width").status() == 400
     expect lab.manager.get(path).status() == 404 and lab.instrument.get(path).status() == 403
+  })
+}
+
+test "a spreadsheet guards texts, and not numbers" {
+  with_server(() => {
+    (lab, standards) = (add_lab(), standards_at(300.0, 320.0))
+    _ = lab.add_run(Upload { samples: [0, 0, 100, 0, 0], name: "007", column: "-C18", standards })
+    _ = lab.save("retention_index < 0")
+    [header, row] = cells_in(lab.analyst.get("/filters/1/peaks.csv")) else panic("one match")
+    for (column, cell) in [
+      ("run.name", "'007"),
+      ("run.column", "'-C18"),
+      ("retention_index", "-695"),
+    ] {
+      expect row[header.find(column) else panic("it has every column")] == cell
+    }
   })
 }
 

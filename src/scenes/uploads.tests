@@ -6,7 +6,7 @@ import tasks
 import server/scenarios { wait }
 import /src/main { skip_ten_tries, with_database, with_refused_peaks, with_server }
 import ./helpers/examples { Standard, Upload, rider_run, standards_at }
-import ./helpers/replies { fields, wait_for }
+import ./helpers/replies { fields, measured_in, outlines_in, wait_for }
 import ./helpers/test_lab { add_lab }
 
 with main
@@ -86,6 +86,33 @@ test "a run's peaks are found in the background, and stored" {
 
     expect lab.show(lab.add_run(Upload { samples: [5, 5, 5] })).int_at("peak_count") == 0
     expect lab.analyst.get("/runs/99/peaks").status() == 404
+  })
+}
+
+test "a rider on a rider is stored with its own parent, which a filter finds it by" {
+  with_server(() => {
+    lab = add_lab()
+    samples: List<Int> = [0, 9000, 100, 400, 800, 300, 70, 90, 10, 0]
+    _ = lab.add_run(Upload { samples, interval: 1.0, standards: standards_at(0.5, 4.5) })
+    peaks = lab.analyst.get("/runs/1/peaks")
+    expect outlines_in(peaks) == ["baseline 0 1 9 9385", "skim 2 4 8 1335", "skim 6 7 8 50"]
+    expect measured_in(peaks).map(peak => (peak.number, peak.parent, peak.height))
+      == [(1, none, 9000.0), (2, some(1), 730.0), (3, some(2), 50.0)]
+    expect lab.agreed_matches(lab.save("true").int_at("id"), [1], "parent = 2") == some(["1.3"])
+  })
+}
+
+test "a peak on a steep gradient is only found if it has a top" {
+  with_server(() => {
+    lab = add_lab()
+    for height in [200, 400] {
+      samples = List.filled_by(21, at => 150 * at + max(0, height - height / 2 * (at - 10).abs()))
+      _ = lab.add_run(Upload { samples, interval: 1.0, standards: standards_at(0.5, 4.5) })
+    }
+
+    expect outlines_in(lab.analyst.get("/runs/1/peaks")).is_empty()
+    peaks = lab.analyst.get("/runs/2/peaks")
+    expect outlines_in(peaks) == ["baseline 8 10 12 800"] and peaks.int_at("items.0.height") == 400
   })
 }
 
