@@ -9,7 +9,7 @@ import ./access { Member }
 import ./measure { Measured }
 import ./names { Mention }
 import ./runs { Run }
-import ./worker { StoredPeak }
+import ./worker { PeakRow }
 
 // ## Columns
 
@@ -48,9 +48,7 @@ fn run_columns<T: sql.Named>() -> List<FieldOf<T>> {
   ]
 }
 
-pub fn peak_column_names() -> List<Text> {
-  peak_columns<StoredPeak>().map(column => copy column.name)
-}
+pub fn peak_column_names() -> List<Text> { peak_columns<PeakRow>().map(column => copy column.name) }
 
 pub fn run_column_names() -> List<Text> { run_columns<Run>().map(column => copy column.name) }
 
@@ -138,7 +136,7 @@ fn table_for(member: Member, pins: [Run], name: Str) -> db_query.Table {
   match name {
     "peak" => db_query.table(
       shown_peaks(member, pins),
-      fields: peak_columns<StoredPeak>(),
+      fields: peak_columns<PeakRow>(),
       rule: filters.everything(),
       key: peak_key,
       relations: [db_query.relation("run", "run_id", "run", "id")],
@@ -156,7 +154,7 @@ type PeakNumber {}
 
 // This is written so that Postgres reads a page straight from the peaks' key. With a join it may
 // not, for a lab that it has no statistics on, and without the `case` it expects too few rows.
-fn shown_peaks(member: Member, pins: [Run]) -> sql.Rows<StoredPeak> {
+fn shown_peaks(member: Member, pins: [Run]) -> sql.Rows<PeakRow> {
   // With pins it tends to go run by run. Without the `+ 0`, it would then scan the key from the
   // page's start again for each run, which can take minutes.
   number: sql.Fragment<PeakNumber> = if pins.is_empty() { "number" } else { "number + 0" }

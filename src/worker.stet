@@ -31,18 +31,20 @@ pub Failure is Json, Row
 data Task { run_id: Int, integration: Int = 1 }
 Task is Json { is_saved = true }
 
-data Integrations {}
+data IntegrationQueue {}
 
-Integrations is jobs_sql.Queue<Lab> {
+IntegrationQueue is jobs_sql.Queue<Lab> {
   name = "integrations"
   Value = Task
 }
 
 // Call this in the transaction that stores the integration, so that neither is saved alone.
 pub fn enqueue(edit tx: Tx, lab: Lab, run_id: Int, integration: Int) {
-  claim if succeeds { jobs_sql.Queue.add<Integrations, Lab>(owner: lab) returned _ }
+  claim if succeeds {
+    jobs_sql.Queue.add<IntegrationQueue, Lab>(owner: lab) returned _
+  }
 
-  Integrations {}.add(edit tx, lab, Task { run_id, integration })
+  IntegrationQueue {}.add(edit tx, lab, Task { run_id, integration })
 }
 
 // The queue itself never gives up, so that an integration is marked as failed and not left pending.
@@ -51,38 +53,44 @@ pub fn enqueue(edit tx: Tx, lab: Lab, run_id: Int, integration: Int) {
 pub fn run() {
   limits = tasks.Limits { cpu: :total(1m) }
   options = jobs.Options { give_up: :not_ever, max_concurrent: 4, limits }
-  Integrations {}.run(:exact, try_to_integrate, save, options)
+  IntegrationQueue {}.run(:exact, try_to_integrate, save, options)
 }
 
 const tries = jobs.Options { give_up: :after_tries(10) }
 
 type Finding = peaks(List<Measured>) | too_many_peaks
 
-// The answer is none if there's nothing to load.
-fn try_to_integrate(lab: Lab, job: jobs.Job<Task>) -> Outcome<Finding?> {
+// What may be removed while a job waits.
+type Removed = run | blank
+
+type Answer = found(Finding) | removed(Removed)
+
+fn try_to_integrate(lab: Lab, job: jobs.Job<Task>) -> Outcome<Answer> {
   claim before find(given) {
-    any load(from, task) returned some(loaded) {
+    any load(from, task) returned :ready(loaded) {
       from == lab and task == job.value and identical(loaded, given)
     }
   }
 
-  claim if succeeds and result is :answered(some(finding)) {
+  claim if succeeds and result is :answered(:found(finding)) {
     any find(_) returned found { identical(found, finding) }
   }
 
   // So that a run that's being removed isn't worked out on each turn.
   _ = db.snapshot(tx => hold_run(lab, edit tx, job.value.run_id))
 
-  jobs_sql.unless_given_up(job, tries, () => {
-    stored = try load(lab, job.value)
-
-    // On a helper thread, since work that holds one of the server's cores for seconds is stopped.
-    found = cores.compute(() => find(stored))
-    some(found else fail error.unavailable("the integration was cut short"))
+  jobs_sql.unless_given_up(job, tries, () => match load(lab, job.value) {
+    :ready(input) => {
+      // On a helper thread, since work that holds one of the server's cores for seconds is stopped.
+      found = cores.compute(() => find(input))
+      Answer.found(found else fail error.unavailable("the integration was cut short"))
+    }
+    :removed(what) => Answer.removed(what)
   })
 }
 
-data Stored is Row {
+// A run's trace, and the settings of one of its integrations.
+data Input is Row {
   samples: List<Count>,
   standards: json.AsText<List<Standard>>,
   interval_seconds: Interval,
@@ -92,54 +100,62 @@ data Stored is Row {
   blank: List<Count>? = none,
 }
 
-// It's none if the run or its blank has been removed.
-fn load(lab: Lab, task: Task) -> Stored? {
-  db.one<Stored>("""
+data InputRow is Row { input: Input, needs_blank: Bool }
+
+type Loaded = ready(Input) | removed(Removed)
+
+fn load(lab: Lab, task: Task) -> Loaded {
+  row = db.one<InputRow>("""
     select samples, standards, interval_seconds, integration.noise, integration.skim_ratio,
-      from_seconds, to_seconds,
+      from_seconds, to_seconds, integration.blank_id is not null as needs_blank,
       (select blank.samples from {access.traces_for_job(lab)} blank
         where blank.run_id = integration.blank_id) as blank
     from {access.runs_for_job(lab)} join {access.traces_for_job(lab)} on trace.run_id = run.id
       join {access.integrations_for_job(lab)} on integration.run_id = run.id
     where run.id = {task.run_id} and number = {task.integration}
-      and (integration.blank_id is null or exists (select 1 from {access.traces_for_job(lab)} blank
-        where blank.run_id = integration.blank_id))
     """)
+    else return :removed(:run)
+
+  if row.needs_blank and row.input.blank is none {
+    :removed(:blank)
+  } else {
+    :ready(take row.input)
+  }
 }
 
-fn find(stored: Stored) -> Finding {
-  claim if result is :peaks(rows) { measure.are_sound(rows, 0, stored.samples.size) }
+fn find(input: Input) -> Finding {
+  claim if result is :peaks(rows) { measure.are_sound(rows, 0, input.samples.size) }
 
   // The rows are those of its own part of the run's trace, under its own settings.
   claim any excerpt.cut(uploaded, blank, interval, window) returned part {
-    uploaded == stored.samples
-      and blank == stored.blank
-      and identical(interval, stored.interval_seconds)
-      and identical(window, stored.window)
+    uploaded == input.samples
+      and blank == input.blank
+      and identical(interval, input.interval_seconds)
+      and identical(window, input.window)
       and any find_in(given, settings) returned found {
-        given == part and identical(settings, stored) and identical(found, result)
+        given == part and identical(settings, input) and identical(found, result)
       }
   }
 
-  part = excerpt.cut(stored.samples, stored.blank, stored.interval_seconds, stored.window) catch _ {
+  part = excerpt.cut(input.samples, input.blank, input.interval_seconds, input.window) catch _ {
     panic("the request checked its settings")
   }
 
-  find_in(part, stored)
+  find_in(part, input)
 }
 
-fn find_in(take part: Excerpt, stored: Stored) -> Finding {
+fn find_in(take part: Excerpt, input: Input) -> Finding {
   claim if result is :peaks(rows) {
     measure.are_sound(rows, part.offset, (old part).samples.size)
   }
 
   // The rows are the peaks of these samples alone, shifted by their offset, and none is left out.
   claim any integrate.find_peaks(bridged, used) returned found {
-    dips.is_bridged((old part).samples, bridged, max(stored.noise, 1), stored.interval_seconds)
+    dips.is_bridged((old part).samples, bridged, max(input.noise, 1), input.interval_seconds)
       and used == Method {
-        noise: stored.noise,
-        skim_ratio: stored.skim_ratio,
-        max_width: feet.max_width(stored.interval_seconds),
+        noise: input.noise,
+        skim_ratio: input.skim_ratio,
+        max_width: feet.max_width(input.interval_seconds),
       }
       and match result {
         :peaks(rows) =>
@@ -149,27 +165,27 @@ fn find_in(take part: Excerpt, stored: Stored) -> Finding {
   }
 
   method = Method {
-    noise: stored.noise,
-    skim_ratio: stored.skim_ratio,
-    max_width: feet.max_width(stored.interval_seconds),
+    noise: input.noise,
+    skim_ratio: input.skim_ratio,
+    max_width: feet.max_width(input.interval_seconds),
   }
 
   var samples = take part.samples
-  dips.bridge(edit samples, stored.noise, stored.interval_seconds)
+  dips.bridge(edit samples, input.noise, input.interval_seconds)
   peaks = integrate.find_peaks(samples, method)
   if measure.count_all(peaks) > max_peaks { return :too_many_peaks }
 
-  ladder = Ladder.of(stored.standards.value) else panic("the upload checked the standards")
-  trace = Trace { samples, offset: part.offset, interval: stored.interval_seconds, ladder }
+  ladder = Ladder.of(input.standards.value) else panic("the upload checked the standards")
+  trace = Trace { samples, offset: part.offset, interval: input.interval_seconds, ladder }
   :peaks(measure.measure_all(trace, peaks))
 }
 
-pub data StoredPeak is Row { run_id: Int, integration_number: Int, peak: Measured }
+pub data PeakRow is Row { run_id: Int, integration_number: Int, peak: Measured }
 
 // This is the transaction that ends the job, so its peaks appear once, and all together.
-fn save(lab: Lab, edit tx: Tx, task: Task, outcome: Outcome<Finding?>) {
-  claim before db.Tx.insert_all<access.Peaks, sql.OneOwner, StoredPeak>(_, _, items, _) {
-    outcome is :answered(some(:peaks(found)))
+fn save(lab: Lab, edit tx: Tx, task: Task, outcome: Outcome<Answer>) {
+  claim before db.Tx.insert_all<access.Peaks, sql.OneOwner, PeakRow>(_, _, items, _) {
+    outcome is :answered(:found(:peaks(found)))
       and items.size == found.size
       and every index, item in items {
         item.run_id == task.run_id
@@ -178,20 +194,20 @@ fn save(lab: Lab, edit tx: Tx, task: Task, outcome: Outcome<Finding?>) {
       }
   }
 
-  claim if succeeds and outcome is :answered(some(:peaks(_))) {
+  claim if succeeds and outcome is :answered(:found(:peaks(_))) {
     db.Tx.insert_all.calls.size == 1 or hold_run(lab, _, task.run_id) returned false
   }
 
   // A removed run is given no peaks.
-  claim before db.Tx.insert_all<access.Peaks, sql.OneOwner, StoredPeak>(_, _, _, _) {
+  claim before db.Tx.insert_all<access.Peaks, sql.OneOwner, PeakRow>(_, _, _, _) {
     hold_run(lab, _, task.run_id) returned true
   }
 
   if not hold_run(lab, edit tx, task.run_id) { return }
 
   match outcome {
-    :answered(some(:peaks(peaks))) => {
-      rows = peaks.map(peak => StoredPeak {
+    :answered(:found(:peaks(peaks))) => {
+      rows = peaks.map(peak => PeakRow {
         run_id: task.run_id,
         integration_number: task.integration,
         peak,
@@ -200,9 +216,10 @@ fn save(lab: Lab, edit tx: Tx, task: Task, outcome: Outcome<Finding?>) {
       _ = tx.insert_all(access.peaks_for_job(lab), rows)
       finish(lab, edit tx, task, :integrated, peak_count: peaks.size)
     }
-    :answered(some(:too_many_peaks)) =>
+    :answered(:found(:too_many_peaks)) =>
       finish(lab, edit tx, task, :failed, failure: :too_many_peaks)
-    :answered(none) => finish(lab, edit tx, task, :failed, failure: :blank_removed)
+    :answered(:removed(:blank)) => finish(lab, edit tx, task, :failed, failure: :blank_removed)
+    :answered(:removed(:run)) => panic("a removed run never comes back")
     :unknown => finish(lab, edit tx, task, :failed, failure: :gave_up)
   }
 }

@@ -79,7 +79,7 @@ fn peaks_in(
     Standard { index: 900.0, time: 10.0 },
   ]
   noise = given_noise else signal.estimate_noise(samples, interval_seconds)
-  :peaks(peaks) = find(Stored {
+  :peaks(peaks) = find(Input {
     samples,
     standards: json.AsText(standards),
     interval_seconds,
@@ -145,7 +145,7 @@ test "any upload is integrated, and its measurements can be stored" (
     Standard { index: 0.0, time: 0.0 },
     Standard { index: 1e6, time: 1e-6 },
   ]
-  :peaks(peaks) = find(Stored {
+  :peaks(peaks) = find(Input {
     samples,
     standards: json.AsText(standards),
     interval_seconds: if is_coarse { 12.0 } else { interval_seconds },
@@ -161,12 +161,12 @@ test "any upload is integrated, and its measurements can be stored" (
 
 // ## Integrating again
 
-fn stored_run(take samples: List<Count>, noise: Noise, skim_ratio: SkimRatio) -> Stored {
+fn stored_run(take samples: List<Count>, noise: Noise, skim_ratio: SkimRatio) -> Input {
   standards: List<Standard> = [
     Standard { index: 0.0, time: 0.0 },
     Standard { index: 2.0, time: 1.0 },
   ]
-  Stored {
+  Input {
     samples,
     standards: json.AsText(standards),
     interval_seconds: interval,
