@@ -8,19 +8,10 @@ import server/db { Tx }
 import server/jobs
 import server/jobs_sql { Outcome }
 import ./access { Lab }
-import ./dips
-import ./excerpt { Excerpt, Window }
-import ./feet
-import ./integrate { Method }
-import ./measure { Interval, Measured, Trace }
+import ./analysis { Finding, Input }
+import ./measure { Measured }
 import ./removal
-import ./retention { Ladder, Standard }
 import ./runs { Status }
-import ./signal { Count, Noise }
-import ./skim { SkimRatio }
-
-// A real run has thousands at most. More means that its noise was taken for peaks.
-pub const max_peaks = 50_000
 
 // `gave_up` is for an integration whose every try crashed or ran out of time, and `blank_removed`
 // for one whose blank was removed while it waited.
@@ -58,22 +49,20 @@ pub fn run() {
 
 const tries = jobs.Options { give_up: :after_tries(10) }
 
-type Finding = peaks(List<Measured>) | too_many_peaks
-
 // What may be removed while a job waits.
 type Removed = run | blank
 
 type Answer = found(Finding) | removed(Removed)
 
 fn try_to_integrate(lab: Lab, job: jobs.Job<Task>) -> Outcome<Answer> {
-  claim before find(given) {
+  claim before analysis.find(given) {
     any load(from, task) returned :ready(loaded) {
       from == lab and task == job.value and identical(loaded, given)
     }
   }
 
   claim if succeeds and result is :answered(:found(finding)) {
-    any find(_) returned found { identical(found, finding) }
+    any analysis.find(_) returned found { identical(found, finding) }
   }
 
   // So that a run that's being removed isn't worked out on each turn.
@@ -82,22 +71,11 @@ fn try_to_integrate(lab: Lab, job: jobs.Job<Task>) -> Outcome<Answer> {
   jobs_sql.unless_given_up(job, tries, () => match load(lab, job.value) {
     :ready(input) => {
       // On a helper thread, since work that holds one of the server's cores for seconds is stopped.
-      found = cores.compute(() => find(input))
+      found = cores.compute(() => analysis.find(input))
       Answer.found(found else fail error.unavailable("the integration was cut short"))
     }
     :removed(what) => Answer.removed(what)
   })
-}
-
-// A run's trace, and the settings of one of its integrations.
-data Input is Row {
-  samples: List<Count>,
-  standards: json.AsText<List<Standard>>,
-  interval_seconds: Interval,
-  noise: Noise,
-  skim_ratio: SkimRatio,
-  window: Window = Window {},
-  blank: List<Count>? = none,
 }
 
 data InputRow is Row { input: Input, needs_blank: Bool }
@@ -121,63 +99,6 @@ fn load(lab: Lab, task: Task) -> Loaded {
   } else {
     :ready(take row.input)
   }
-}
-
-fn find(input: Input) -> Finding {
-  claim if result is :peaks(rows) { measure.are_sound(rows, 0, input.samples.size) }
-
-  // The rows are those of its own part of the run's trace, under its own settings.
-  claim any excerpt.cut(uploaded, blank, interval, window) returned part {
-    uploaded == input.samples
-      and blank == input.blank
-      and identical(interval, input.interval_seconds)
-      and identical(window, input.window)
-      and any find_in(given, settings) returned found {
-        given == part and identical(settings, input) and identical(found, result)
-      }
-  }
-
-  part = excerpt.cut(input.samples, input.blank, input.interval_seconds, input.window) catch _ {
-    panic("the request checked its settings")
-  }
-
-  find_in(part, input)
-}
-
-fn find_in(take part: Excerpt, input: Input) -> Finding {
-  claim if result is :peaks(rows) {
-    measure.are_sound(rows, part.offset, (old part).samples.size)
-  }
-
-  // The rows are the peaks of these samples alone, shifted by their offset, and none is left out.
-  claim any integrate.find_peaks(bridged, used) returned found {
-    dips.is_bridged((old part).samples, bridged, max(input.noise, 1), input.interval_seconds)
-      and used == Method {
-        noise: input.noise,
-        skim_ratio: input.skim_ratio,
-        max_width: feet.max_width(input.interval_seconds),
-      }
-      and match result {
-        :peaks(rows) =>
-          rows.size <= max_peaks and measure.are_rows_of(rows, found, part.offset, false)
-        :too_many_peaks => measure.total(found) > max_peaks
-      }
-  }
-
-  method = Method {
-    noise: input.noise,
-    skim_ratio: input.skim_ratio,
-    max_width: feet.max_width(input.interval_seconds),
-  }
-
-  var samples = take part.samples
-  dips.bridge(edit samples, input.noise, input.interval_seconds)
-  peaks = integrate.find_peaks(samples, method)
-  if measure.count_all(peaks) > max_peaks { return :too_many_peaks }
-
-  ladder = Ladder.of(input.standards.value) else panic("the upload checked the standards")
-  trace = Trace { samples, offset: part.offset, interval: input.interval_seconds, ladder }
-  :peaks(measure.measure_all(trace, peaks))
 }
 
 pub data PeakRow is Row { run_id: Int, integration_number: Int, peak: Measured }
