@@ -1,4 +1,7 @@
 import random
+import ./traces/helpers/detectors { Detector, samples_on }
+import ./traces/helpers/draws { between, log_between }
+import ./traces/helpers/shapes { Bell, straight }
 
 // Each cluster's start, apexes and end.
 fn outline(samples: [Count], noise: Noise = 0) -> List<(Int, List<Int>, Int)> {
@@ -39,58 +42,49 @@ test "a baseline that rises and levels off doesn't fuse distant peaks" {
 
 // ## Shoulders
 
-fn log_between(edit rng: random.Rng, low: F64, high: F64) -> F64 {
-  low * (high / low).pow(rng.float())
-}
-
-// Adds a bell that's `width` samples wide at half its height.
-fn add_bell(edit levels: List<F64>, center: F64, width: F64, height: F64) {
-  for at in 0..levels.size {
-    levels[at] += height * (-4.0 * ((F64(at) - center) / width).powi(2)).exp2()
-  }
-}
-
-// A row of peaks and shoulders, with dips among them that are never bridged here. Whatever the dips
-// do to the first feet that are found, going on past those has to take in only what eluted.
-fn expect_no_baseline_in_shoulders(seed: u64) {
-  var rng = random.new(seed), eluted = List.filled(2400, 0.0), sunk = List.filled(2400, 0.0)
-  var center = 800.0
+// A row of peaks and shoulders, with dips among them.
+fn row_with_dips(edit rng: random.Rng) -> List<Bell> {
+  var bells = List<Bell>(), center = 400.0
   for _ in 0..rng.between(1, 4) {
-    (width, height) = (log_between(edit rng, 10.0, 40.0), log_between(edit rng, 3000.0, 50_000.0))
+    (width, height) = (log_between(edit rng, 5.0, 20.0), log_between(edit rng, 3000.0, 50_000.0))
     center += width * log_between(edit rng, 2.0, 6.0)
-    add_bell(edit eluted, center, width, height)
+    bells.push(Bell.by_half_height(center, width, height))
     if rng.chance(0.5) {
-      shoulder = center + width * (4.0 * rng.float() - 2.0)
-      add_bell(edit eluted, shoulder, 2.0 * width, height * log_between(edit rng, 0.02, 0.2))
+      shoulder = center + width * between(edit rng, -2.0, 2.0)
+      share = log_between(edit rng, 0.02, 0.2)
+      bells.push(Bell.by_half_height(shoulder, 2.0 * width, height * share))
     }
 
     if rng.chance(0.7) {
-      dip = center + width * (8.0 * rng.float() - 4.0)
-      add_bell(
-        edit sunk,
-        dip,
-        log_between(edit rng, 1.0, 10.0),
-        log_between(edit rng, 10.0, 20_000.0),
-      )
+      dip = center + width * between(edit rng, -4.0, 4.0)
+      (dip_width, depth) = (log_between(edit rng, 0.5, 5.0), log_between(edit rng, 10.0, 20_000.0))
+      bells.push(Bell.by_half_height(dip, dip_width, -depth))
     }
   }
 
-  slope = F64(rng.between(-1, 1)) * log_between(edit rng, 0.1, 5.0)
-  samples: List<Count> = List.filled_by(eluted.size, at => {
-    (slope * F64(at) + eluted[at] - sunk[at]).round().to_int() else panic("it's finite")
-  })
+  bells
+}
+
+// The dips are never bridged here. Whatever they do to the first feet that are found, going on past
+// those has to take in only what eluted.
+fn expect_no_baseline_in_shoulders(seed: u64) {
+  var rng = random.new(seed)
+  bells = row_with_dips(edit rng)
+  slope = F64(rng.between(-1, 1)) * log_between(edit rng, 0.2, 10.0)
+  samples = samples_on(straight(1200.0, 0.0, 1200.0 * slope), bells, Detector { interval: 0.5 })
 
   (noise, max_width) = (rng.between(4, 140), feet.max_width(0.5))
   whole = Stretch(0, samples.size - 1, signal.find_apexes(samples, noise))
   before = in_peaks(samples, whole, touches_of_groups(samples, whole.apexes, noise, max_width))
   after = in_peaks(samples, whole, touches_of_trace(samples, whole, noise, max_width))
 
-  // A stretch of baseline is straight if it goes on for 12 seconds.
-  var straight = 0
+  // Baseline is straight if it goes on for 12 seconds.
+  var in_a_row = 0
   for at in 0..samples.size {
     is_taken = after[at] and not before[at]
-    straight = if is_taken and eluted[at] + sunk[at] < 0.5 { straight + 1 } else { 0 }
-    expect straight < 24
+    is_quiet = bells.sum(bell => bell.at(F64(at) / 2.0).abs()) < 0.5
+    in_a_row = if is_taken and is_quiet { in_a_row + 1 } else { 0 }
+    expect in_a_row < 24
   }
 }
 
