@@ -1,63 +1,73 @@
 // Finds where the signal comes down to its baseline, and so which peaks are fused.
+//
+// Picture a string that's pulled tight under the samples. A peak's feet are where the signal leaves
+// it and where it touches it again. The hard part is how long a string to use:
+// 1. feet.stet says how far each top's string has to reach, and tops whose strings overlap share
+//    one.
+// 2. shoulders.stet looks past the feet that this gives, in case one stands on a shoulder.
+// 3. `clusters` splits the trace wherever the signal touches all of its strings.
+//
+// Before that, dips.stet has bridged the dips, which would drag a string down, and swells.stet has
+// left out the tops that are only baseline.
 import ./feet { Top }
 import ./shoulders { Ground }
 import ./signal { Count, Line, Noise, are_spaced }
 
 // The samples from `start` to `end`, both included, and the apexes among them.
-pub type Stretch { pub readonly start: Int, pub readonly end: Int, pub readonly apexes: List<Int> }
+pub type Region { pub readonly start: Int, pub readonly end: Int, pub readonly apexes: List<Int> }
   claim @apexes.size > 0 and are_spaced(@apexes)
   claim every apex in @apexes { @start < apex < @end }
 
-pub fn Stretch.new(start: Int, end: Int, apexes: [Int]) -> Stretch {
+pub fn Region.new(start: Int, end: Int, apexes: [Int]) -> Region {
   proved require apexes.size > 0 and are_spaced(apexes)
   proved require every apex in apexes { start < apex < end }
 
-  Stretch { start, end, apexes: copy apexes }
+  Region { start, end, apexes: copy apexes }
 }
 
 // Peaks that are fused, since the signal stays above the baseline between them. It may be just one.
-pub data Cluster { stretch: Stretch, baseline: Line }
+pub data Cluster { region: Region, baseline: Line }
 
-// Splits a stretch wherever the signal touches the baseline between two apexes. `touches` has an
-// item for each of the stretch's samples.
-pub fn clusters(samples: [Count], stretch: Stretch, touches: [Bool]) -> List<Cluster> {
-  claim are_apart_within(result, stretch.start, stretch.end)
-  claim result.flat_map(cluster => cluster.stretch.apexes) == stretch.apexes
+// Splits a region wherever the signal touches the baseline between two apexes. `touches` has an
+// item for each of the region's samples.
+pub fn clusters(samples: [Count], region: Region, touches: [Bool]) -> List<Cluster> {
+  claim are_apart_within(result, region.start, region.end)
+  claim result.flat_map(cluster => cluster.region.apexes) == region.apexes
   claim every cluster in result {
-    every apex in cluster.stretch.apexes { stretch.apexes.has(apex) }
+    every apex in cluster.region.apexes { region.apexes.has(apex) }
   }
 
-  claim have_own_baselines(result, samples, stretch.start, stretch.end)
+  claim have_own_baselines(result, samples, region.start, region.end)
 
-  apexes = stretch.apexes
+  apexes = region.apexes
   var found = List<Cluster>(), first = 0
-  var foot = last_touch(stretch, touches, stretch.start, apexes[0]) else stretch.start
+  var foot = last_touch(region, touches, region.start, apexes[0]) else region.start
   var start = foot
   for index, apex in apexes {
-    invariant 0 <= first <= index and stretch.start <= start < apexes[first]
-    invariant found.flat_map(cluster => cluster.stretch.apexes) == apexes[..first]
-    invariant stretch.start <= foot <= start
-      and have_own_baselines(found, samples, stretch.start, foot)
+    invariant 0 <= first <= index and region.start <= start < apexes[first]
+    invariant found.flat_map(cluster => cluster.region.apexes) == apexes[..first]
+    invariant region.start <= foot <= start
+      and have_own_baselines(found, samples, region.start, foot)
 
     next = apexes.get(index + 1) else break
-    right_foot = first_touch(stretch, touches, apex + 1, next) else continue
+    right_foot = first_touch(region, touches, apex + 1, next) else continue
 
     // Two clusters may have just one touch between them, and only one of them gets that sample.
     end = min(right_foot, next - 2)
     found.push(Cluster {
-      stretch: Stretch(start, end, apexes[first..index + 1]),
+      region: Region(start, end, apexes[first..index + 1]),
       baseline: Line.through(samples, foot, right_foot),
     })
 
     first = index + 1
-    foot = last_touch(stretch, touches, apex + 1, next) else right_foot
+    foot = last_touch(region, touches, apex + 1, next) else right_foot
     start = max(foot, end + 1)
   }
 
   last_apex = apexes[apexes.size - 1]
-  end = first_touch(stretch, touches, last_apex + 1, stretch.end) else stretch.end
+  end = first_touch(region, touches, last_apex + 1, region.end) else region.end
   found.push(Cluster {
-    stretch: Stretch(start, end, apexes[first..]),
+    region: Region(start, end, apexes[first..]),
     baseline: Line.through(samples, foot, end),
   })
 
@@ -65,11 +75,9 @@ pub fn clusters(samples: [Count], stretch: Stretch, touches: [Bool]) -> List<Clu
 }
 
 pub spec fn are_apart_within(found: [Cluster], start: Int, end: Int) -> Bool {
-  (every cluster in found {
-    start <= cluster.stretch.start and cluster.stretch.end <= end
-  })
+  (every cluster in found { start <= cluster.region.start and cluster.region.end <= end })
     and every i in 0..found.size {
-      every j in i + 1..found.size { found[i].stretch.end < found[j].stretch.start }
+      every j in i + 1..found.size { found[i].region.end < found[j].region.start }
     }
 }
 
@@ -77,17 +85,17 @@ pub spec fn are_apart_within(found: [Cluster], start: Int, end: Int) -> Bool {
 pub spec fn have_own_baselines(found: [Cluster], samples: [Count], start: Int, end: Int) -> Bool {
   (every cluster in found {
     cluster.baseline.joins(samples)
-      and start <= cluster.baseline.from <= cluster.stretch.start
-      and cluster.stretch.end <= cluster.baseline.to <= end
+      and start <= cluster.baseline.from <= cluster.region.start
+      and cluster.region.end <= cluster.baseline.to <= end
   }) and every i in 1..found.size { found[i - 1].baseline.to <= found[i].baseline.from }
 }
 
-fn first_touch(stretch: Stretch, touches: [Bool], from: Int, before: Int) -> Int? {
-  from + try touches[from - stretch.start..before - stretch.start].find(true)
+fn first_touch(region: Region, touches: [Bool], from: Int, before: Int) -> Int? {
+  from + try touches[from - region.start..before - region.start].find(true)
 }
 
-fn last_touch(stretch: Stretch, touches: [Bool], from: Int, before: Int) -> Int? {
-  from + try touches[from - stretch.start..before - stretch.start].find_last_where(it => it)
+fn last_touch(region: Region, touches: [Bool], from: Int, before: Int) -> Int? {
+  from + try touches[from - region.start..before - region.start].find_last_where(it => it)
 }
 
 // ## Where the signal touches the baseline
@@ -95,7 +103,7 @@ fn last_touch(stretch: Stretch, touches: [Bool], from: Int, before: Int) -> Int?
 // For a whole trace, which is `whole`. A shoulder doesn't touch, even if its peak's string does.
 pub fn touches_of_trace(
   samples: [Count],
-  whole: Stretch,
+  whole: Region,
   noise: Noise,
   max_width: Int,
 ) -> List<Bool> {
@@ -106,7 +114,7 @@ pub fn touches_of_trace(
   var past = 0
   for cluster in found {
     first = past
-    past += cluster.stretch.apexes.size
+    past += cluster.region.apexes.size
     top = Top(samples, apexes, first).through(Top(samples, apexes, past - 1))
     (start, end) = ground.span_of_shoulders(
       samples, touches, top, cluster.baseline, noise, max_width,

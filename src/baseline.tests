@@ -7,9 +7,9 @@ import ./traces/helpers/shapes { Bell, straight }
 fn outline(samples: [Count], noise: Noise = 0) -> List<(Int, List<Int>, Int)> {
   apexes = signal.find_apexes(samples, noise)
   if apexes.is_empty() { return [] }
-  whole = Stretch(0, samples.size - 1, apexes)
+  whole = Region(0, samples.size - 1, apexes)
   clusters(samples, whole, touches_of_trace(samples, whole, noise, feet.max_width(0.1)))
-    .map(cluster => (cluster.stretch.start, copy cluster.stretch.apexes, cluster.stretch.end))
+    .map(cluster => (cluster.region.start, copy cluster.region.apexes, cluster.region.end))
 }
 
 test "peaks are fused unless the signal comes down between them" {
@@ -74,7 +74,7 @@ fn expect_no_baseline_in_shoulders(seed: u64) {
   samples = samples_on(straight(1200.0, 0.0, 1200.0 * slope), bells, Detector { interval: 0.5 })
 
   (noise, max_width) = (rng.between(4, 140), feet.max_width(0.5))
-  whole = Stretch(0, samples.size - 1, signal.find_apexes(samples, noise))
+  whole = Region(0, samples.size - 1, signal.find_apexes(samples, noise))
   before = in_peaks(samples, whole, touches_of_groups(samples, whole.apexes, noise, max_width))
   after = in_peaks(samples, whole, touches_of_trace(samples, whole, noise, max_width))
 
@@ -89,10 +89,10 @@ fn expect_no_baseline_in_shoulders(seed: u64) {
 }
 
 // Whether each sample is part of some peak.
-fn in_peaks(samples: [Count], whole: Stretch, touches: [Bool]) -> List<Bool> {
+fn in_peaks(samples: [Count], whole: Region, touches: [Bool]) -> List<Bool> {
   var inside = List.filled(samples.size, false)
   for cluster in clusters(samples, whole, touches) {
-    for at in cluster.stretch.start..=cluster.stretch.end { inside[at] = true }
+    for at in cluster.region.start..=cluster.region.end { inside[at] = true }
   }
 
   inside

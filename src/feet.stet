@@ -1,6 +1,6 @@
 // Looks for each top's feet, by pulling longer and longer strings tight under it. A string that's
 // long enough lies along the signal on both sides, whatever the baseline's slope.
-import ./signal { Count, Line, Noise, are_spaced, height_above }
+import ./signal { Count, Line, Noise }
 
 // How wide a peak may be at half its height, in samples that are `interval` seconds apart.
 pub fn max_width(interval: F64) -> Int { signal.samples_in(180.0, interval) }
@@ -26,234 +26,6 @@ pub fn Top.new(samples: [Count], apexes: [Int], index: Int) -> Top {
 
 pub fn Top.through(self, later: Top) -> Top {
   Top { ..self, last_apex: later.last_apex, last: later.last }
-}
-
-// The apexes that are those of peaks, and not of swells in the baseline such as a gradient.
-pub fn without_swells(samples: [Count], apexes: [Int], noise: Noise, max_width: Int) -> List<Int> {
-  proved require are_spaced(apexes)
-  claim are_spaced(result)
-  claim every apex in result { apexes.has(apex) }
-  claim every apex in apexes {
-    result.has(apex) or is_broad(samples, apex, noise, max_width)
-  }
-
-  // A narrow peak on a level baseline is never lost.
-  claim every apex in apexes { result.has(apex) or not is_narrow(samples, apex, max_width) }
-
-  var kept = List<Int>()
-  for index, apex in apexes {
-    if not is_swell(samples, apexes, index, noise, max_width) { kept.push(apex) }
-  }
-
-  kept
-}
-
-// Measured from some line between two samples, the top is over `max_width` wide at half its height.
-pub spec fn is_broad(samples: [Count], apex: Int, noise: Noise, max_width: Int) -> Bool {
-  any line: Line {
-    any from in 0..apex + 1 {
-      any to in apex..samples.size {
-        to - from > max_width and stays_high(samples, line, apex, from, to, noise)
-      }
-    }
-  }
-}
-
-spec fn stays_high(
-  samples: [Count],
-  line: Line,
-  apex: Int,
-  from: Int,
-  to: Int,
-  noise: Noise,
-) -> Bool {
-  line.joins(samples)
-    and line.from <= from
-    and to <= line.to
-    and every at in from + 1..to { is_above_half(samples, line, apex, at, noise) }
-}
-
-// A sample is above the line, and by over half of the apex's height less a quarter of the noise.
-spec fn is_above_half(samples: [Count], line: Line, apex: Int, at: Int, noise: Noise) -> Bool {
-  height = height_above(line, samples, at)
-  height > 0 and 4 * height > 2 * height_above(line, samples, apex) - noise * (line.to - line.from)
-}
-
-// The signal is at the trace's lowest level on both sides of the top, no more than `max_width`
-// apart.
-pub spec fn is_narrow(samples: [Count], apex: Int, max_width: Int) -> Bool {
-  any left in 0..min(apex, samples.size) {
-    any right in max(apex + 1, 0)..min(left + max_width + 1, samples.size) {
-      every sample in samples { sample >= samples[left] and sample >= samples[right] }
-    }
-  }
-}
-
-// Whether a top is too wide, even without the peaks that are fused with it or stand on it.
-fn is_swell(samples: [Count], apexes: [Int], index: Int, noise: Noise, max_width: Int) -> Bool {
-  claim if result { is_broad(samples, apexes[index], noise, max_width) }
-
-  top = Top(samples, apexes, index)
-  everything = Own { from: top.first, to: top.last, strings: [] }
-  wide = top.too_wide_fit(samples, everything, noise, max_width) else return false
-
-  var strings = List<Line>()
-  from = follow_flank(samples, apexes, index, -1, wide.height, noise, max_width, edit strings)
-  to = follow_flank(samples, apexes, index, 1, wide.height, noise, max_width, edit strings)
-  strings.sort_by(string => string.from)
-  own = Own { from: from else top.first, to: to else top.last, strings }
-  top.too_wide_fit(samples, own, noise, max_width) is not none
-}
-
-// The part of the signal that counts toward a top's width: from `from` to `to`, and without what's
-// above `strings`, which are in order.
-data Own { from: Int, to: Int, strings: List<Line> }
-
-// Whether that part is above `line` at this sample, by more than a scaled height.
-fn Own.is_above(self, samples: [Count], line: Line, at: Int, scaled_height: Int) -> Bool {
-  excess = line.scaled_height(samples, at) - scaled_height
-  if excess <= 0 { return false }
-
-  begun = @strings.partition_point(string => string.from <= at)
-  string = @strings[..begun].last() else return true
-  at > string.to or F64(excess) / F64(line.length()) > string.height(samples, at)
-}
-
-// The first of longer and longer strings over which the top is too wide, unless its feet are found
-// before that.
-fn Top.too_wide_fit(self, samples: [Count], own: Own, noise: Noise, max_width: Int) -> Fit? {
-  claim if result is not none { is_broad(samples, @apex, noise, max_width) }
-
-  if own.to - own.from <= max_width { return none }
-
-  var fit = @first_fit(samples, noise), had_feet = false
-  loop {
-    if @is_too_wide(samples, own, fit, noise, max_width) { return fit }
-
-    // A narrow peak on a sharp bend only has rough feet, but a broad top needs better evidence.
-    has_feet = fit.slack(noise) <= if fit.reach <= max_width / 5 { 0.25 } else { 0.125 }
-
-    // One string may come close by chance, where it ends on a neighbor, so it takes two.
-    if fit.is_snug(noise) or (has_feet and had_feet) { return none }
-    had_feet = has_feet
-    fit = @next_fit(samples, fit)
-  }
-}
-
-fn Top.is_too_wide(
-  self,
-  samples: [Count],
-  own: Own,
-  fit: Fit,
-  noise: Noise,
-  max_width: Int,
-) -> Bool {
-  proved require fit.string.joins(samples) and fit.string.from <= @apex < fit.string.to
-  claim if result { is_broad(samples, @apex, noise, max_width) }
-
-  // A quarter of the noise is taken off, so that the noise doesn't cross it early.
-  line = fit.string
-  height = line.scaled_height(samples, @apex)
-  half = Int(max(2 * i128(height) - i128(noise) * line.length(), 0) / 4)
-  var from = @apex, to = @apex
-  while from > own.from and own.is_above(samples, line, from, half) { from -= 1 }
-
-  while to < own.to and own.is_above(samples, line, to, half) { to += 1 }
-
-  prove stays_high(samples, line, @apex, from, to, noise)
-
-  // A small peak in a crowd of taller ones isn't to blame for their width.
-  var taller = 0
-  for at in from..to {
-    if line.scaled_height(samples, at) > height { taller += 1 }
-  }
-
-  to - from > max_width and 5 * taller < 3 * (to - from)
-}
-
-// Follows the flank of a top of this height, on the side that `step` leads to, and returns the
-// valley before the nearest peak that's fused with it. Peaks that only stand on the flank, as on a
-// gradient, are passed over, and the strings under them are added to `strings`.
-fn follow_flank(
-  samples: [Count],
-  apexes: [Int],
-  index: Int,
-  step: Int,
-  height: F64,
-  noise: Noise,
-  max_width: Int,
-  edit strings: List<Line>,
-) -> Int? {
-  apex = apexes[index]
-  var next = index, passed = 0  // How far from the apex the flank has been followed.
-  while passed <= max_width {
-    next += step
-    other = try apexes.get(next)
-    if (other - apex).abs() < passed { continue }
-
-    string = string_on_flank(samples, apexes, next, apex, height, noise, max_width)
-      else return signal.valley(samples, min(apex, other), max(apex, other))
-    strings.push(string)
-    passed = max(apex - string.from, string.to - apex)
-  }
-
-  none
-}
-
-// The string under a peak, or under the group that it begins, if that stands on the flank of the
-// top at `host`. The signal then lies along the string for much of the way on both sides. In a
-// fused group it only touches, at the valleys.
-fn string_on_flank(
-  samples: [Count],
-  apexes: [Int],
-  index: Int,
-  host: Int,
-  host_height: F64,
-  noise: Noise,
-  max_width: Int,
-) -> Line? {
-  top = Top(samples, apexes, index)
-  step = (host - top.apex).sign()
-  inner = apexes[index + step]
-  valley = signal.valley(samples, min(top.apex, inner), max(top.apex, inner))
-  fall = samples[top.apex] - samples[valley]
-  var half_width = 1
-  while 2 * (samples[top.apex] - samples[top.apex + step * half_width]) < fall { half_width += 1 }
-
-  // A clear peak has three widths to itself, and a shorter piece of any flank looks straight.
-  distance = (host - top.apex).abs()
-  room = min(6 * half_width, distance)
-
-  // It allows for the noise, with a bridged dip just under that, or for the curve of a swell.
-  tolerance = max(min(F64(noise) / 2.0, F64(fall) / 16.0), min(F64(fall), host_height) / 40.0)
-
-  var corners: List<Int> = [top.apex], reach = half_width
-  while reach < 2 * max_width {
-    // A group needs a long string on its far side. On this side, one may run into the host's bend.
-    toward = min(max(min(reach, room), reach / 3), distance)
-    (before, after) = if step > 0 { (reach, toward) } else { (toward, reach) }
-    (start, end) = (max(top.apex - before, top.first), min(top.apex + after, top.last))
-    corners = signal.widen_hull(samples, corners, start, end)
-    string = edge_under(samples, corners, top.apex)
-    front = share_along(samples, string, start, top.apex, room, tolerance)
-    back = share_along(samples, string, top.apex, end, room, tolerance)
-    (near, far) = if step > 0 { (back, front) } else { (front, back) }
-    if near >= 0.3 and far >= 0.25 { return string }
-
-    reach = longer(reach)
-  }
-
-  none
-}
-
-// What share of the samples from `from` to `to` lie along a line, out of `room` at least.
-fn share_along(samples: [Count], line: Line, from: Int, to: Int, room: Int, tolerance: F64) -> F64 {
-  var count = -2  // Two may in any valley.
-  for at in from..=to {
-    if line.height(samples, at) <= tolerance { count += 1 }
-  }
-
-  F64(count) / F64(max(to - from, room))
 }
 
 // How many samples a peak may extend to either side. That's to the first string that fits, or on a
@@ -286,7 +58,7 @@ pub fn Top.reach(self, samples: [Count], noise: Noise, max_width: Int) -> Int {
 
 // How far the signal is above the straight part of a string that's under the apex, in counts. Each
 // gap is the closest that the signal comes, on the side where that's further.
-data Fit {
+pub data Fit {
   reach: Int,
   corners: List<Int>,
   string: Line,
@@ -297,7 +69,7 @@ data Fit {
 
 // The signal falls by more than the noise on both sides within this first reach, so the apex is
 // above every string.
-fn Top.first_fit(self, samples: [Count], noise: Noise) -> Fit {
+pub fn Top.first_fit(self, samples: [Count], noise: Noise) -> Fit {
   // Rounding makes a slow top a flight of steps. A string would lie along the second of them, so a
   // fall of one count only does for a top that has no more.
   reach = @reach_of_fall(samples, max(noise, 1))
@@ -317,11 +89,12 @@ fn Top.reach_of_fall(self, samples: [Count], depth: Int) -> Int? {
   max(before.size - left, right)
 }
 
-fn Top.next_fit(self, samples: [Count], shorter: Fit) -> Fit {
+pub fn Top.next_fit(self, samples: [Count], shorter: Fit) -> Fit {
   @fit(samples, longer(shorter.reach), shorter.corners)
 }
 
-fn longer(reach: Int) -> Int { reach + max(reach / 4, 1) }
+// The reach of the next string to try.
+pub fn longer(reach: Int) -> Int { reach + max(reach / 4, 1) }
 
 fn Top.fit(self, samples: [Count], reach: Int, known_corners: [Int]) -> Fit {
   claim result.string.joins(samples) and result.string.from <= @apex < result.string.to
@@ -348,7 +121,8 @@ fn Top.fit(self, samples: [Count], reach: Int, known_corners: [Int]) -> Fit {
   }
 }
 
-fn edge_under(samples: [Count], corners: [Int], apex: Int) -> Line {
+// The straight part of a string that goes under `apex`.
+pub fn edge_under(samples: [Count], corners: [Int], apex: Int) -> Line {
   next = corners.partition_point(corner => corner <= apex)
   Line.through(samples, corners[next - 1], corners[next])
 }
@@ -365,12 +139,12 @@ fn gap(samples: [Count], line: Line, from: Int, to: Int) -> F64 {
 
 // The string lies along the signal, as nearly as the noise can show or the area could matter. Near
 // a broad top, all of the signal is within the noise, so there the gaps have to be small as well.
-fn Fit.is_snug(self, noise: Noise) -> Bool {
+pub fn Fit.is_snug(self, noise: Noise) -> Bool {
   tolerance = max(min(F64(noise) / 4.0, @height / 16.0), @height / 1000.0)
   max(@inner_gap, @outer_gap) <= tolerance
 }
 
 // The wider gap, with what the noise may hide, as a fraction of the height.
-fn Fit.slack(self, noise: Noise) -> F64 {
+pub fn Fit.slack(self, noise: Noise) -> F64 {
   (max(@inner_gap, @outer_gap) + F64(noise) / 4.0) / @height
 }

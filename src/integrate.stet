@@ -1,9 +1,9 @@
 // Splits a trace into peaks. The riders on a peak's tail or front are split in the same way as the
 // whole trace, with the tangent under them as their baseline. So they may be fused with each other.
-import ./baseline { Cluster, Stretch }
-import ./feet
+import ./baseline { Cluster, Region }
 import ./signal { Count, Line, Noise, height_above }
 import ./skim { SkimRatio, is_below }
+import ./swells
 
 part proofs/integrate
 
@@ -41,9 +41,9 @@ pub fn find_peaks(samples: [Count], method: Method) -> List<Peak> {
   apexes = kept_apexes(samples, method)
   if apexes.is_empty() { return [] }
 
-  whole = Stretch(0, samples.size - 1, apexes)
+  whole = Region(0, samples.size - 1, apexes)
   touches = baseline.touches_of_trace(samples, whole, method.noise, method.max_width)
-  split_stretch(samples, whole, touches, method)
+  split_region(samples, whole, touches, method)
 }
 
 // The tops of the trace that become peaks.
@@ -51,11 +51,11 @@ pub fn kept_apexes(samples: [Count], method: Method) -> List<Int> {
   claim signal.are_spaced(result)
   claim every apex in result { signal.is_top(samples, apex, method.noise) }
   claim every apex in signal.find_apexes(samples, method.noise) {
-    result.has(apex) or feet.is_broad(samples, apex, method.noise, method.max_width)
+    result.has(apex) or swells.is_broad(samples, apex, method.noise, method.max_width)
   }
 
   tops = signal.find_apexes(samples, method.noise)
-  feet.without_swells(samples, tops, method.noise, method.max_width)
+  swells.without_swells(samples, tops, method.noise, method.max_width)
 }
 
 // One of these peaks, or of their riders at any depth, has its apex here. No two can share one.
@@ -69,45 +69,40 @@ pub spec fn have_apexes(peaks: [Peak], apexes: [Int]) -> Bool {
   every at: Int { has_apex(peaks, at) == apexes.has(at) }
 }
 
-fn split_stretch(
-  samples: [Count],
-  stretch: Stretch,
-  touches: [Bool],
-  method: Method,
-) -> List<Peak> {
-  claim are_apart_within(result, stretch.start, stretch.end)
-  claim every peak in result { stretch.apexes.has(peak.apex) }
+fn split_region(samples: [Count], region: Region, touches: [Bool], method: Method) -> List<Peak> {
+  claim are_apart_within(result, region.start, region.end)
+  claim every peak in result { region.apexes.has(peak.apex) }
   claim follow_ratio(result, samples, method)
-  claim have_apexes(result, stretch.apexes)
-  claim stand_within(result, stretch.start, stretch.end)
+  claim have_apexes(result, region.apexes)
+  claim stand_within(result, region.start, region.end)
 
-  clusters = baseline.clusters(samples, stretch, touches)
+  clusters = baseline.clusters(samples, region, touches)
   var peaks = List<Peak>()
   for index, cluster in clusters {
     invariant are_apart_within(
       peaks,
-      stretch.start,
-      if index == 0 { stretch.start } else { clusters[index - 1].stretch.end },
+      region.start,
+      if index == 0 { region.start } else { clusters[index - 1].region.end },
     )
-    invariant every peak in peaks { stretch.apexes.has(peak.apex) }
+    invariant every peak in peaks { region.apexes.has(peak.apex) }
     invariant follow_ratio(peaks, samples, method)
-    invariant have_apexes(peaks, clusters[..index].flat_map(done => done.stretch.apexes))
+    invariant have_apexes(peaks, clusters[..index].flat_map(done => done.region.apexes))
     invariant stand_within(
       peaks,
-      stretch.start,
-      if index == 0 { stretch.start } else { clusters[index - 1].baseline.to },
+      region.start,
+      if index == 0 { region.start } else { clusters[index - 1].baseline.to },
     )
 
     // allow(may-not-terminate): each skim leaves out its parent's apex, so there are fewer each time.
     fused = split_cluster(samples, cluster, method)
-    prove index == 0 or clusters[index - 1].stretch.end < cluster.stretch.start
-    proof join_apart(peaks, fused, stretch.start, cluster.stretch.start, cluster.stretch.end)
+    prove index == 0 or clusters[index - 1].region.end < cluster.region.start
+    proof join_apart(peaks, fused, region.start, cluster.region.start, cluster.region.end)
     proof join_unfused(peaks, fused, samples, method)
     proof join_apexes(
       peaks,
-      clusters[..index].flat_map(done => done.stretch.apexes),
+      clusters[..index].flat_map(done => done.region.apexes),
       fused,
-      cluster.stretch.apexes,
+      cluster.region.apexes,
     )
     peaks.append(fused)
   }
@@ -118,15 +113,15 @@ fn split_stretch(
 // Returns the peaks that drops split a cluster into. Every skim and every drop is made here.
 fn split_cluster(samples: [Count], cluster: Cluster, method: Method) -> List<Peak> {
   proved require cluster.baseline.joins(samples)
-  proved require cluster.baseline.from <= cluster.stretch.start
-    and cluster.stretch.end <= cluster.baseline.to
-  claim are_apart_within(result, cluster.stretch.start, cluster.stretch.end)
-  claim every peak in result { cluster.stretch.apexes.has(peak.apex) }
-  claim have_apexes(result, cluster.stretch.apexes)
+  proved require cluster.baseline.from <= cluster.region.start
+    and cluster.region.end <= cluster.baseline.to
+  claim are_apart_within(result, cluster.region.start, cluster.region.end)
+  claim every peak in result { cluster.region.apexes.has(peak.apex) }
+  claim have_apexes(result, cluster.region.apexes)
   claim every peak in result { peak.baseline == cluster.baseline }
   claim follow_ratio(result, samples, method)
 
-  apexes = cluster.stretch.apexes
+  apexes = cluster.region.apexes
   heights = apexes.map(apex => cluster.baseline.scaled_height(samples, apex))
   valleys = List.filled_by(
     apexes.size - 1,
@@ -135,13 +130,13 @@ fn split_cluster(samples: [Count], cluster: Cluster, method: Method) -> List<Pea
   valley_heights = valleys.map(valley => cluster.baseline.scaled_height(samples, valley))
   families = skim.families(heights, valley_heights, method.skim_ratio)
 
-  var peaks = List<Peak>(), start = cluster.stretch.start
+  var peaks = List<Peak>(), start = cluster.region.start
   for index, family in families {
     invariant peaks.size == index
     invariant index == families.size
-      or cluster.stretch.start <= start < apexes[families[index].first]
-    invariant are_apart_within(peaks, cluster.stretch.start, start - 1)
-      and start <= cluster.stretch.end + 1
+      or cluster.region.start <= start < apexes[families[index].first]
+    invariant are_apart_within(peaks, cluster.region.start, start - 1)
+      and start <= cluster.region.end + 1
     invariant every i in 0..index { peaks[i].apex == apexes[families[i].parent] }
     invariant every peak in peaks {
       peak.baseline == cluster.baseline
@@ -160,7 +155,7 @@ fn split_cluster(samples: [Count], cluster: Cluster, method: Method) -> List<Pea
     end = if apexes.get(family.last + 1) is some(next) {
       min(valleys[family.last], next - 2)
     } else {
-      cluster.stretch.end
+      cluster.region.end
     }
 
     apex = apexes[family.parent]
@@ -170,13 +165,13 @@ fn split_cluster(samples: [Count], cluster: Cluster, method: Method) -> List<Pea
 
     var riders = List<Peak>()
     if family.first < family.parent {
-      front = Stretch(start, valleys[family.parent - 1], apexes[family.first..family.parent])
+      front = Region(start, valleys[family.parent - 1], apexes[family.first..family.parent])
       riders.append(skim_off(samples, front, method))
     }
 
     prove have_apexes(riders, apexes[family.first..family.parent])
     if family.parent < family.last {
-      tail = Stretch(valleys[family.parent], end, apexes[family.parent + 1..family.last + 1])
+      tail = Region(valleys[family.parent], end, apexes[family.parent + 1..family.last + 1])
       on_tail = skim_off(samples, tail, method)
       proof join_unfused(riders, on_tail, samples, method)
       proof join_apexes(riders, apexes[family.first..family.parent], on_tail, tail.apexes)
@@ -256,7 +251,7 @@ spec fn are_alike(left: Int, right: Int, samples: [Count], line: Line, method: M
     and not is_small(right, left, samples, line, method)
 }
 
-fn skim_off(samples: [Count], slope: Stretch, method: Method) -> List<Peak> {
+fn skim_off(samples: [Count], slope: Region, method: Method) -> List<Peak> {
   claim are_apart_within(result, slope.start, slope.end)
   claim every peak in result { slope.apexes.has(peak.apex) }
   claim follow_ratio(result, samples, method)
@@ -264,5 +259,5 @@ fn skim_off(samples: [Count], slope: Stretch, method: Method) -> List<Peak> {
   claim stand_within(result, slope.start, slope.end)
 
   touches = baseline.touches_of_string(samples, slope.start, slope.end, slope.apexes, method.noise)
-  split_stretch(samples, slope, touches, method)
+  split_region(samples, slope, touches, method)
 }

@@ -1,3 +1,5 @@
+import ./feet
+
 const max_width = feet.max_width(0.1)
 
 // Each peak as start-apex-end, with its riders in brackets and a ! if it has a drop.
