@@ -4,11 +4,10 @@ import json
 import sql { Row }
 import ./dips
 import ./excerpt { Excerpt, Window }
-import ./feet
 import ./integrate { Method }
 import ./measure { Interval, Measured, Trace }
 import ./retention { Ladder, Standard }
-import ./signal { Count, Noise }
+import ./signal { Count, Criteria, Noise }
 import ./skim { SkimRatio }
 
 // A real run has thousands at most. More means that its noise was taken for peaks.
@@ -56,11 +55,9 @@ fn find_in(take part: Excerpt, input: Input) -> Finding {
   // The rows are the peaks of these samples alone, shifted by their offset, and none is left out.
   claim any integrate.find_peaks(bridged, used) returned found {
     dips.is_bridged((old part).samples, bridged, max(input.noise, 1), input.interval_seconds)
-      and used == Method {
-        noise: input.noise,
-        skim_ratio: input.skim_ratio,
-        max_width: feet.max_width(input.interval_seconds),
-      }
+      and used.criteria.noise == input.noise
+      and used.criteria.max_width == signal.max_width(input.interval_seconds)
+      and used.skim_ratio == input.skim_ratio
       and match result {
         :peaks(rows) =>
           rows.size <= max_peaks and measure.are_rows_of(rows, found, part.offset, false)
@@ -68,15 +65,10 @@ fn find_in(take part: Excerpt, input: Input) -> Finding {
       }
   }
 
-  method = Method {
-    noise: input.noise,
-    skim_ratio: input.skim_ratio,
-    max_width: feet.max_width(input.interval_seconds),
-  }
-
   var samples = take part.samples
   dips.bridge(edit samples, input.noise, input.interval_seconds)
-  peaks = integrate.find_peaks(samples, method)
+  criteria = Criteria(input.noise, input.interval_seconds)
+  peaks = integrate.find_peaks(samples, Method { criteria, skim_ratio: input.skim_ratio })
   if measure.count_all(peaks) > max_peaks { return :too_many_peaks }
 
   ladder = Ladder.of(input.standards.value) else panic("the upload checked the standards")

@@ -11,7 +11,7 @@
 // left out the tops that are only baseline.
 import ./feet { Top }
 import ./shoulders { Ground }
-import ./signal { Count, Line, Noise, are_spaced }
+import ./signal { Count, Criteria, Line, Noise, are_spaced }
 
 // The samples from `start` to `end`, both included, and the apexes among them.
 pub type Region { pub readonly start: Int, pub readonly end: Int, pub readonly apexes: List<Int> }
@@ -101,14 +101,9 @@ fn last_touch(region: Region, touches: [Bool], from: Int, before: Int) -> Int? {
 // ## Where the signal touches the baseline
 
 // For a whole trace, which is `whole`. A shoulder doesn't touch, even if its peak's string does.
-pub fn touches_of_trace(
-  samples: [Count],
-  whole: Region,
-  noise: Noise,
-  max_width: Int,
-) -> List<Bool> {
+pub fn touches_of_trace(samples: [Count], whole: Region, criteria: Criteria) -> List<Bool> {
   apexes = whole.apexes
-  var touches = touches_of_groups(samples, apexes, noise, max_width)
+  var touches = touches_of_groups(samples, apexes, criteria)
   found = clusters(samples, whole, touches)
   ground = Ground(samples, found.map(cluster => cluster.baseline))
   var past = 0
@@ -116,10 +111,9 @@ pub fn touches_of_trace(
     first = past
     past += cluster.region.apexes.size
     top = Top(samples, apexes, first).through(Top(samples, apexes, past - 1))
-    (start, end) = ground.span_of_shoulders(
-      samples, touches, top, cluster.baseline, noise, max_width,
-    ) else continue
-    for offset, is_touch in touches_of_string(samples, start, end, apexes, noise) {
+    (start, end) =
+      ground.span_of_shoulders(samples, touches, top, cluster.baseline, criteria) else continue
+    for offset, is_touch in touches_of_string(samples, start, end, apexes, criteria.noise) {
       if not is_touch { touches[start + offset] = false }
     }
   }
@@ -129,10 +123,10 @@ pub fn touches_of_trace(
 
 // Each group of nearby peaks gets a string of its own, as one string under the whole trace would
 // hang far below a baseline that rises and levels off.
-fn touches_of_groups(samples: [Count], apexes: [Int], noise: Noise, max_width: Int) -> List<Bool> {
+fn touches_of_groups(samples: [Count], apexes: [Int], criteria: Criteria) -> List<Bool> {
   var by_peak = List<Group>()
   for index, apex in apexes {
-    reach = Top(samples, apexes, index).reach(samples, noise, max_width)
+    reach = Top(samples, apexes, index).reach(samples, criteria)
     lone = Group { start: apex, end: apex, first_apex: index, last_apex: index }
     add_group(edit by_peak, lone.reaching(samples, apexes, reach))
   }
@@ -141,7 +135,7 @@ fn touches_of_groups(samples: [Count], apexes: [Int], noise: Noise, max_width: I
   var groups = List<Group>()
   for group in by_peak {
     whole = Top(samples, apexes, group.first_apex).through(Top(samples, apexes, group.last_apex))
-    reach = if whole.apex == whole.last_apex { 0 } else { whole.reach(samples, noise, max_width) }
+    reach = if whole.apex == whole.last_apex { 0 } else { whole.reach(samples, criteria) }
     add_group(edit groups, group.reaching(samples, apexes, reach))
   }
 
@@ -149,7 +143,7 @@ fn touches_of_groups(samples: [Count], apexes: [Int], noise: Noise, max_width: I
   for group in groups {
     inside = apexes[group.first_apex..group.last_apex + 1]
     touches.grow_to(group.start, true)
-    touches.append(touches_of_string(samples, group.start, group.end, inside, noise))
+    touches.append(touches_of_string(samples, group.start, group.end, inside, criteria.noise))
   }
 
   touches.grow_to(samples.size, true)

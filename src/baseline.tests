@@ -8,7 +8,7 @@ fn outline(samples: [Count], noise: Noise = 0) -> List<(Int, List<Int>, Int)> {
   apexes = signal.find_apexes(samples, noise)
   if apexes.is_empty() { return [] }
   whole = Region(0, samples.size - 1, apexes)
-  clusters(samples, whole, touches_of_trace(samples, whole, noise, feet.max_width(0.1)))
+  clusters(samples, whole, touches_of_trace(samples, whole, Criteria(noise, 0.1)))
     .map(cluster => (cluster.region.start, copy cluster.region.apexes, cluster.region.end))
 }
 
@@ -73,10 +73,10 @@ fn expect_no_baseline_in_shoulders(seed: u64) {
   slope = F64(rng.between(-1, 1)) * log_between(edit rng, 0.2, 10.0)
   samples = samples_on(straight(1200.0, 0.0, 1200.0 * slope), bells, Detector { interval: 0.5 })
 
-  (noise, max_width) = (rng.between(4, 140), feet.max_width(0.5))
-  whole = Region(0, samples.size - 1, signal.find_apexes(samples, noise))
-  before = in_peaks(samples, whole, touches_of_groups(samples, whole.apexes, noise, max_width))
-  after = in_peaks(samples, whole, touches_of_trace(samples, whole, noise, max_width))
+  criteria = Criteria(rng.between(4, 140), 0.5)
+  whole = Region(0, samples.size - 1, signal.find_apexes(samples, criteria.noise))
+  before = in_peaks(samples, whole, touches_of_groups(samples, whole.apexes, criteria))
+  after = in_peaks(samples, whole, touches_of_trace(samples, whole, criteria))
 
   // Baseline is straight if it goes on for 12 seconds.
   var in_a_row = 0

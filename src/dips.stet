@@ -1,6 +1,5 @@
 // Bridges the dips that pull a signal below its baseline. The rest of the integration takes the
 // lowest samples for baseline, so this comes first.
-import ./feet
 import ./signal { Count, Noise }
 
 // A valley between peaks isn't a dip, and only straight baseline on both sides tells them apart.
@@ -69,7 +68,7 @@ fn bridge_along(edit samples: List<Count>, stretches: [Trend], noise: Noise, int
     invariant is_raised(uploaded, samples, noise, half, near)
 
     (left, right) = (trends[index - 1], trends[index])
-    raised = bridge_between(samples, left, right, noise, near, 3 * half, feet.max_width(interval))
+    raised = bridge_between(samples, left, right, noise, near, 3 * half, signal.max_width(interval))
     prove left.is_from(uploaded, noise, half) and right.is_from(uploaded, noise, half)
     prove every item in raised { may_raise(uploaded, item.0, item.1, noise, half, near) }
     for (at, level) in raised { samples[at] = level }
@@ -82,7 +81,7 @@ fn saturation(samples: [Count], trends: [Trend], noise: Noise, interval: F64) ->
   level = (try samples.max()) - noise
   first = try trends.first_where(trend => trend.level >= F64(level))
   last = try trends.last_where(trend => trend.level >= F64(level))
-  reach = feet.max_width(interval) / 2
+  reach = signal.max_width(interval) / 2
   is_peak = falls_like_peak(samples[..first.middle].reversed(), level, noise, reach)
     and falls_like_peak(samples[last.middle..], level, noise, reach)
   if is_peak { level } else { none }

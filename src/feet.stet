@@ -1,9 +1,6 @@
 // Looks for each top's feet, by pulling longer and longer strings tight under it. A string that's
 // long enough lies along the signal on both sides, whatever the baseline's slope.
-import ./signal { Count, Line, Noise }
-
-// How wide a peak may be at half its height, in samples that are `interval` seconds apart.
-pub fn max_width(interval: F64) -> Int { signal.samples_in(180.0, interval) }
+import ./signal { Count, Criteria, Line, Noise }
 
 // An apex, and the first and last samples that a string under it may reach. A group of peaks can be
 // taken as one top, which goes on to `last_apex`.
@@ -30,10 +27,12 @@ pub fn Top.through(self, later: Top) -> Top {
 
 // How many samples a peak may extend to either side. That's to the first string that fits, or on a
 // baseline that bends, the one that comes closest.
-pub fn Top.reach(self, samples: [Count], noise: Noise, max_width: Int) -> Int {
-  var fit = @first_fit(samples, noise), best_reach = fit.reach, best_slack = fit.slack(noise)
+pub fn Top.reach(self, samples: [Count], criteria: Criteria) -> Int {
+  var fit = @first_fit(samples, criteria.noise)
+  var best_reach = fit.reach
+  var best_slack = fit.slack(criteria.noise)
   var has_landed = false
-  while not fit.is_snug(noise) {
+  while not fit.is_snug(criteria.noise) {
     // Beside a taller neighbor no string comes close, but a peak always reaches its valleys.
     if not has_landed and fit.inner_gap <= fit.height / 64.0 {
       has_landed = true
@@ -43,13 +42,13 @@ pub fn Top.reach(self, samples: [Count], noise: Noise, max_width: Int) -> Int {
     // Past the horizon, only a tail that keeps dying away is followed, or a peak on a bend would
     // take the whole gradient for its shoulder. It's further off until some string has come close,
     // since broad peaks that are fused need a long one.
-    horizon = if best_slack <= 0.0625 { max_width } else { 2 * max_width }
+    horizon = if best_slack <= 0.0625 { criteria.max_width } else { 2 * criteria.max_width }
     if longer(fit.reach) > max(horizon, 2 * best_reach) { return best_reach }
 
     fit = @next_fit(samples, fit)
-    if fit.slack(noise) < 0.8 * best_slack {
+    if fit.slack(criteria.noise) < 0.8 * best_slack {
       best_reach = fit.reach
-      best_slack = fit.slack(noise)
+      best_slack = fit.slack(criteria.noise)
     }
   }
 

@@ -1,14 +1,13 @@
 // Splits a trace into peaks. The riders on a peak's tail or front are split in the same way as the
 // whole trace, with the tangent under them as their baseline. So they may be fused with each other.
 import ./baseline { Cluster, Region }
-import ./signal { Count, Line, Noise, height_above }
+import ./signal { Count, Criteria, Line, height_above }
 import ./skim { SkimRatio, is_below }
 import ./swells
 
 part proofs/integrate
 
-// `max_width` is how wide a peak may be at half its height, in samples.
-pub data Method { noise: Noise, skim_ratio: SkimRatio, max_width: Int }
+pub data Method { criteria: Criteria, skim_ratio: SkimRatio }
 
 // A peak has the samples from `start` to `end`, both included. `riders` are skimmed off it.
 pub type Peak {
@@ -42,20 +41,20 @@ pub fn find_peaks(samples: [Count], method: Method) -> List<Peak> {
   if apexes.is_empty() { return [] }
 
   whole = Region(0, samples.size - 1, apexes)
-  touches = baseline.touches_of_trace(samples, whole, method.noise, method.max_width)
+  touches = baseline.touches_of_trace(samples, whole, method.criteria)
   split_region(samples, whole, touches, method)
 }
 
 // The tops of the trace that become peaks.
 pub fn kept_apexes(samples: [Count], method: Method) -> List<Int> {
   claim signal.are_spaced(result)
-  claim every apex in result { signal.is_top(samples, apex, method.noise) }
-  claim every apex in signal.find_apexes(samples, method.noise) {
-    result.has(apex) or swells.is_broad(samples, apex, method.noise, method.max_width)
+  claim every apex in result { signal.is_top(samples, apex, method.criteria.noise) }
+  claim every apex in signal.find_apexes(samples, method.criteria.noise) {
+    result.has(apex) or swells.is_broad(samples, apex, method.criteria)
   }
 
-  tops = signal.find_apexes(samples, method.noise)
-  swells.without_swells(samples, tops, method.noise, method.max_width)
+  tops = signal.find_apexes(samples, method.criteria.noise)
+  swells.without_swells(samples, tops, method.criteria)
 }
 
 // One of these peaks, or of their riders at any depth, has its apex here. No two can share one.
@@ -258,6 +257,7 @@ fn skim_off(samples: [Count], slope: Region, method: Method) -> List<Peak> {
   claim have_apexes(result, slope.apexes)
   claim stand_within(result, slope.start, slope.end)
 
-  touches = baseline.touches_of_string(samples, slope.start, slope.end, slope.apexes, method.noise)
+  touches =
+    baseline.touches_of_string(samples, slope.start, slope.end, slope.apexes, method.criteria.noise)
   split_region(samples, slope, touches, method)
 }

@@ -1,7 +1,3 @@
-import ./feet
-
-const max_width = feet.max_width(0.1)
-
 // Each peak as start-apex-end, with its riders in brackets and a ! if it has a drop.
 fn outline(peaks: [Peak]) -> Text {
   peaks
@@ -14,7 +10,7 @@ fn outline(peaks: [Peak]) -> Text {
 }
 
 fn split(samples: [Count], skim_ratio: SkimRatio = 0.1) -> Text {
-  outline(find_peaks(samples, Method { noise: 0, skim_ratio, max_width }))
+  outline(find_peaks(samples, Method { criteria: Criteria(0, 0.1), skim_ratio }))
 }
 
 expect split([3, 3, 3]) == ""
@@ -47,6 +43,6 @@ fn apexes_in(peaks: [Peak]) -> List<Int> {
 }
 
 test "every apex becomes exactly one peak" (samples: List<Count>, noise: u8, ratio: SkimRatio) {
-  peaks = find_peaks(samples, Method { noise, skim_ratio: ratio, max_width })
+  peaks = find_peaks(samples, Method { criteria: Criteria(noise, 0.1), skim_ratio: ratio })
   expect apexes_in(peaks) == signal.find_apexes(samples, noise)
 }

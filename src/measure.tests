@@ -1,9 +1,8 @@
 import math { tau }
 import random
-import ./feet
 import ./integrate { Method }
 import ./retention { Standard }
-import ./signal { Line }
+import ./signal { Criteria, Line }
 import ./skim { SkimRatio }
 
 fn measured(samples: [Count], method: Method, interval: Interval = 1.0) -> List<Measured> {
@@ -13,8 +12,7 @@ fn measured(samples: [Count], method: Method, interval: Interval = 1.0) -> List<
   measure_all(trace, integrate.find_peaks(samples, method))
 }
 
-const max_width = feet.max_width(0.1)
-const clean = Method { noise: 0, skim_ratio: 0.1, max_width }
+const clean = Method { criteria: Criteria(0, 0.1), skim_ratio: 0.1 }
 
 test "a triangle on a raised baseline has the area and the tailing of its geometry" {
   peaks = measured([7, 7, 67, 127, 107, 87, 67, 47, 27, 7, 7], clean, 0.1)
@@ -84,11 +82,8 @@ test "noisy Gaussians on a curved baseline come out near their true areas" {
     samples.push(level + rng.below(60) + rng.below(60) + rng.below(60))
   }
 
-  found = measured(samples, Method {
-    noise: signal.estimate_noise(samples, 0.1),
-    skim_ratio: 0.1,
-    max_width,
-  })
+  criteria = Criteria(signal.estimate_noise(samples, 0.1), 0.1)
+  found = measured(samples, Method { criteria, skim_ratio: 0.1 })
 
   expect found.map(peak => peak.split) == [:baseline, :drop, :drop, :baseline]
   for peak in found {
@@ -115,7 +110,7 @@ test "peaks on a long tail don't cut it short" {
 // For a trace that's too short to have a swell.
 fn expect_sound(samples: [Count], method: Method) {
   peaks = measured(samples, method)
-  expect peaks.map(peak => peak.apex) == signal.find_apexes(samples, method.noise)
+  expect peaks.map(peak => peak.apex) == signal.find_apexes(samples, method.criteria.noise)
   expect_sound_rows(samples, peaks)
 }
 
@@ -136,7 +131,7 @@ fn expect_sound_rows(samples: [Count], peaks: [Measured]) {
 }
 
 test "any trace gives sound rows" (samples: List<Count>, noise: u8, skim_ratio: SkimRatio) {
-  expect_sound(samples, Method { noise, skim_ratio, max_width })
+  expect_sound(samples, Method { criteria: Criteria(noise, 0.1), skim_ratio })
 }
 
 // Few levels make ties and flat tops, and a walk makes riders on riders.
@@ -148,11 +143,12 @@ test "rough traces give sound rows" (seed: u64, skim_ratio: SkimRatio) {
     samples.push(level)
   }
 
-  method = Method { noise: rng.below(2 * stride), skim_ratio, max_width }
+  method = Method { criteria: Criteria(rng.below(2 * stride), 0.1), skim_ratio }
   expect_sound(samples, method)
 
   // Under a narrow limit, some of its tops are swells.
-  expect_sound_rows(samples, measured(samples, Method { ..method, max_width: 16 }))
+  criteria = Criteria { ..method.criteria, max_width: 16 }
+  expect_sound_rows(samples, measured(samples, Method { ..method, criteria }))
 }
 
 test "skimming only moves area between peaks" (
@@ -161,8 +157,10 @@ test "skimming only moves area between peaks" (
   skim_ratio: SkimRatio,
 ) {
   samples: List<Count> = levels.map(level => Int(level))
-  skimmed = measured(samples, Method { noise, skim_ratio, max_width }).sum(peak => peak.area)
-  dropped = measured(samples, Method { noise, skim_ratio: 0, max_width }).sum(peak => peak.area)
+  skimmed =
+    measured(samples, Method { criteria: Criteria(noise, 0.1), skim_ratio }).sum(peak => peak.area)
+  dropped = measured(samples, Method { criteria: Criteria(noise, 0.1), skim_ratio: 0 })
+    .sum(peak => peak.area)
   expect (skimmed - dropped).abs() < 0.001
 }
 
@@ -216,6 +214,6 @@ test "a rider is measured where it's highest, and any other peak at its apex" (s
     samples.push(level * scale)
   }
 
-  method = Method { noise: 0, skim_ratio: if rng.chance(0.5) { 1 } else { 0.5 }, max_width }
+  method = Method { criteria: Criteria(0, 0.1), skim_ratio: if rng.chance(0.5) { 1 } else { 0.5 } }
   expect_tops(samples, integrate.find_peaks(samples, method), measured(samples, method))
 }

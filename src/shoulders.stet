@@ -1,7 +1,7 @@
 // A string may lie along a low shoulder as if that were the baseline. So this looks further out
 // from a peak's feet, for one straight line that the signal comes down to on both sides.
 import ./feet { Top }
-import ./signal { Count, Line, Noise }
+import ./signal { Count, Criteria, Line, Noise }
 
 // The signal with its peaks cut off at their feet, so that a neighbor doesn't hide the baseline.
 // `sums` has the total of its levels before each sample.
@@ -98,12 +98,11 @@ pub fn Ground.span_of_shoulders(
   touches: [Bool],
   top: Top,
   baseline: Line,
-  noise: Noise,
-  max_width: Int,
+  criteria: Criteria,
 ) -> (Int, Int)? {
   (from, to) = (baseline.from, baseline.to)
-  fronts = @patches(top.apex, from, min(top.apex - top.first, 2 * max_width))
-  backs = @patches(top.last_apex, to, min(top.last - top.last_apex, 2 * max_width))
+  fronts = @patches(top.apex, from, min(top.apex - top.first, 2 * criteria.max_width))
+  backs = @patches(top.last_apex, to, min(top.last - top.last_apex, 2 * criteria.max_width))
 
   // On one side, the trace may end too soon to show more than where the line has to go.
   (least_front, least_back) = (min(fronts.size, in_line), min(backs.size, in_line))
@@ -112,7 +111,7 @@ pub fn Ground.span_of_shoulders(
   own_area = F64(samples[from..to + 1].sum() - @total(from, to))
 
   // Within a quarter of the noise, or a count, the signal is on the baseline already.
-  tolerance = max(F64(noise) / 4.0, 1.0)
+  tolerance = max(F64(criteria.noise) / 4.0, 1.0)
 
   // The nearest patches come first, since a shoulder may stand on a lower one.
   var best = Chord(@patch(from, from), @patch(to, to)), best_miss = 0.0
@@ -126,7 +125,7 @@ pub fn Ground.span_of_shoulders(
       miss = max(chord.miss(front, best.back.to), chord.miss(back, best.front.from))
       is_lower = miss < lift / 3.0 and @area(chord) - @area(best) > own_area / 100.0
       if (is_lower or miss < best_miss / 2.0)
-          and not @is_swell(chord, front + back, top, baseline, max_width) {
+          and not @is_swell(chord, front + back, top, baseline, criteria.max_width) {
         best = chord
         best_miss = miss
       }

@@ -69,6 +69,17 @@ pub fn samples_in(seconds: F64, interval: F64) -> Int {
   max((seconds / interval).round().to_int() else panic("an interval is a microsecond at least"), 16)
 }
 
+// How wide a peak may be at half its height, in samples that are `interval` seconds apart.
+pub fn max_width(interval: F64) -> Int { samples_in(180.0, interval) }
+
+// What tells a trace's peaks from its baseline. A peak rises and falls by more than the `noise`,
+// and is no more than `max_width` samples wide at half its height.
+pub data Criteria { noise: Noise, max_width: Int }
+
+pub fn Criteria.new(noise: Noise, interval: F64) -> Criteria {
+  Criteria { noise, max_width: max_width(interval) }
+}
+
 // A shorter trace may have no quiet part to tell noise from peaks by, so it's taken to be clean.
 const min_noisy_samples = 256
 

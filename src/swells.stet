@@ -1,33 +1,33 @@
 // Tells peaks from swells of the baseline, such as a gradient, by their width at half height.
 import ./feet { Fit, Top }
-import ./signal { Count, Line, Noise, are_spaced, height_above }
+import ./signal { Count, Criteria, Line, Noise, are_spaced, height_above }
 
 // The apexes that are those of peaks.
-pub fn without_swells(samples: [Count], apexes: [Int], noise: Noise, max_width: Int) -> List<Int> {
+pub fn without_swells(samples: [Count], apexes: [Int], criteria: Criteria) -> List<Int> {
   proved require are_spaced(apexes)
   claim are_spaced(result)
   claim every apex in result { apexes.has(apex) }
-  claim every apex in apexes {
-    result.has(apex) or is_broad(samples, apex, noise, max_width)
-  }
+  claim every apex in apexes { result.has(apex) or is_broad(samples, apex, criteria) }
 
   // A narrow peak on a level baseline is never lost.
-  claim every apex in apexes { result.has(apex) or not is_narrow(samples, apex, max_width) }
+  claim every apex in apexes {
+    result.has(apex) or not is_narrow(samples, apex, criteria.max_width)
+  }
 
   var kept = List<Int>()
   for index, apex in apexes {
-    if not is_swell(samples, apexes, index, noise, max_width) { kept.push(apex) }
+    if not is_swell(samples, apexes, index, criteria) { kept.push(apex) }
   }
 
   kept
 }
 
 // Measured from some line between two samples, the top is over `max_width` wide at half its height.
-pub spec fn is_broad(samples: [Count], apex: Int, noise: Noise, max_width: Int) -> Bool {
+pub spec fn is_broad(samples: [Count], apex: Int, criteria: Criteria) -> Bool {
   any line: Line {
     any from in 0..apex + 1 {
       any to in apex..samples.size {
-        to - from > max_width and stays_high(samples, line, apex, from, to, noise)
+        to - from > criteria.max_width and stays_high(samples, line, apex, from, to, criteria.noise)
       }
     }
   }
@@ -64,19 +64,22 @@ pub spec fn is_narrow(samples: [Count], apex: Int, max_width: Int) -> Bool {
 }
 
 // Whether a top is too wide, even without the peaks that are fused with it or stand on it.
-fn is_swell(samples: [Count], apexes: [Int], index: Int, noise: Noise, max_width: Int) -> Bool {
-  claim if result { is_broad(samples, apexes[index], noise, max_width) }
+fn is_swell(samples: [Count], apexes: [Int], index: Int, criteria: Criteria) -> Bool {
+  claim if result { is_broad(samples, apexes[index], criteria) }
 
   top = Top(samples, apexes, index)
   everything = Own { from: top.first, to: top.last, strings: [] }
-  wide = too_wide_fit(top, samples, everything, noise, max_width) else return false
+  wide = too_wide_fit(top, samples, everything, criteria) else return false
 
-  var strings = List<Line>()
-  from = follow_flank(samples, apexes, index, -1, wide.height, noise, max_width, edit strings)
-  to = follow_flank(samples, apexes, index, 1, wide.height, noise, max_width, edit strings)
-  strings.sort_by(string => string.from)
-  own = Own { from: from else top.first, to: to else top.last, strings }
-  too_wide_fit(top, samples, own, noise, max_width) is not none
+  front = follow_flank(samples, apexes, index, -1, wide.height, criteria)
+  back = follow_flank(samples, apexes, index, 1, wide.height, criteria)
+  own = Own {
+    from: front.valley else top.first,
+    to: back.valley else top.last,
+    strings: (front.strings + back.strings).sorted_by(string => string.from),
+  }
+
+  too_wide_fit(top, samples, own, criteria) is not none
 }
 
 // The part of the signal that counts toward a top's width: from `from` to `to`, and without what's
@@ -95,46 +98,40 @@ fn Own.is_above(self, samples: [Count], line: Line, at: Int, scaled_height: Int)
 
 // The first of longer and longer strings over which the top is too wide, unless its feet are found
 // before that.
-fn too_wide_fit(top: Top, samples: [Count], own: Own, noise: Noise, max_width: Int) -> Fit? {
-  claim if result is not none { is_broad(samples, top.apex, noise, max_width) }
+fn too_wide_fit(top: Top, samples: [Count], own: Own, criteria: Criteria) -> Fit? {
+  claim if result is not none { is_broad(samples, top.apex, criteria) }
 
-  if own.to - own.from <= max_width { return none }
+  if own.to - own.from <= criteria.max_width { return none }
 
-  var fit = top.first_fit(samples, noise), had_feet = false
+  var fit = top.first_fit(samples, criteria.noise), had_feet = false
   loop {
-    if is_too_wide(top, samples, own, fit, noise, max_width) { return fit }
+    if is_too_wide(top, samples, own, fit, criteria) { return fit }
 
     // A narrow peak on a sharp bend only has rough feet, but a broad top needs better evidence.
-    has_feet = fit.slack(noise) <= if fit.reach <= max_width / 5 { 0.25 } else { 0.125 }
+    allowed = if fit.reach <= criteria.max_width / 5 { 0.25 } else { 0.125 }
+    has_feet = fit.slack(criteria.noise) <= allowed
 
     // One string may come close by chance, where it ends on a neighbor, so it takes two.
-    if fit.is_snug(noise) or (has_feet and had_feet) { return none }
+    if fit.is_snug(criteria.noise) or (has_feet and had_feet) { return none }
     had_feet = has_feet
     fit = top.next_fit(samples, fit)
   }
 }
 
-fn is_too_wide(
-  top: Top,
-  samples: [Count],
-  own: Own,
-  fit: Fit,
-  noise: Noise,
-  max_width: Int,
-) -> Bool {
+fn is_too_wide(top: Top, samples: [Count], own: Own, fit: Fit, criteria: Criteria) -> Bool {
   proved require fit.string.joins(samples) and fit.string.from <= top.apex < fit.string.to
-  claim if result { is_broad(samples, top.apex, noise, max_width) }
+  claim if result { is_broad(samples, top.apex, criteria) }
 
   // A quarter of the noise is taken off, so that the noise doesn't cross it early.
   line = fit.string
   height = line.scaled_height(samples, top.apex)
-  half = Int(max(2 * i128(height) - i128(noise) * line.length(), 0) / 4)
+  half = Int(max(2 * i128(height) - i128(criteria.noise) * line.length(), 0) / 4)
   var from = top.apex, to = top.apex
   while from > own.from and own.is_above(samples, line, from, half) { from -= 1 }
 
   while to < own.to and own.is_above(samples, line, to, half) { to += 1 }
 
-  prove stays_high(samples, line, top.apex, from, to, noise)
+  prove stays_high(samples, line, top.apex, from, to, criteria.noise)
 
   // A small peak in a crowd of taller ones isn't to blame for their width.
   var taller = 0
@@ -142,36 +139,40 @@ fn is_too_wide(
     if line.scaled_height(samples, at) > height { taller += 1 }
   }
 
-  to - from > max_width and 5 * taller < 3 * (to - from)
+  to - from > criteria.max_width and 5 * taller < 3 * (to - from)
 }
 
-// Follows the flank of a top of this height, on the side that `step` leads to, and returns the
-// valley before the nearest peak that's fused with it. Peaks that only stand on the flank, as on a
-// gradient, are passed over, and the strings under them are added to `strings`.
+// One side of a top. It ends at the `valley` before the nearest peak that's fused with it, if any.
+// It goes on past peaks that only stand on it, as on a gradient, and `strings` are under those.
+data Flank { valley: Int?, strings: List<Line> }
+
+// The flank of a top of this height, on the side that `step` leads to.
 fn follow_flank(
   samples: [Count],
   apexes: [Int],
   index: Int,
   step: Int,
   height: F64,
-  noise: Noise,
-  max_width: Int,
-  edit strings: List<Line>,
-) -> Int? {
+  criteria: Criteria,
+) -> Flank {
   apex = apexes[index]
+  var strings = List<Line>()
   var next = index, passed = 0  // How far from the apex the flank has been followed.
-  while passed <= max_width {
+  while passed <= criteria.max_width {
     next += step
-    other = try apexes.get(next)
+    other = apexes.get(next) else break
     if (other - apex).abs() < passed { continue }
 
-    string = string_on_flank(samples, apexes, next, apex, height, noise, max_width)
-      else return signal.valley(samples, min(apex, other), max(apex, other))
+    string = string_on_flank(samples, apexes, next, apex, height, criteria) else return Flank {
+      valley: signal.valley(samples, min(apex, other), max(apex, other)),
+      strings,
+    }
+
     strings.push(string)
     passed = max(apex - string.from, string.to - apex)
   }
 
-  none
+  Flank { valley: none, strings }
 }
 
 // The string under a peak, or under the group that it begins, if that stands on the flank of the
@@ -183,8 +184,7 @@ fn string_on_flank(
   index: Int,
   host: Int,
   host_height: F64,
-  noise: Noise,
-  max_width: Int,
+  criteria: Criteria,
 ) -> Line? {
   top = Top(samples, apexes, index)
   step = (host - top.apex).sign()
@@ -199,10 +199,11 @@ fn string_on_flank(
   room = min(6 * half_width, distance)
 
   // It allows for the noise, with a bridged dip just under that, or for the curve of a swell.
-  tolerance = max(min(F64(noise) / 2.0, F64(fall) / 16.0), min(F64(fall), host_height) / 40.0)
+  tolerance =
+    max(min(F64(criteria.noise) / 2.0, F64(fall) / 16.0), min(F64(fall), host_height) / 40.0)
 
   var corners: List<Int> = [top.apex], reach = half_width
-  while reach < 2 * max_width {
+  while reach < 2 * criteria.max_width {
     // A group needs a long string on its far side. On this side, one may run into the host's bend.
     toward = min(max(min(reach, room), reach / 3), distance)
     (before, after) = if step > 0 { (reach, toward) } else { (toward, reach) }
