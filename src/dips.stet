@@ -8,6 +8,20 @@ const straight_seconds = 12.0
 // A straight stretch says little about the baseline further away than this.
 const near_seconds = 30.0
 
+// What one trace's dips are judged by. The lengths are in samples.
+data Gauge {
+  noise: Noise,
+  half: Int,       // What a straight stretch has on each side of its middle.
+  near: Int,       // How far from that middle a dip may be.
+  max_width: Int,  // How wide a peak may be at half its height.
+}
+
+fn Gauge.new(noise: Noise, interval: F64) -> Gauge {
+  half = signal.samples_in(straight_seconds, interval) / 2
+  near = half + signal.samples_in(near_seconds, interval)
+  Gauge { noise, half, near, max_width: signal.max_width(interval) }
+}
+
 // Raises each dip to the baseline. The samples are `interval` seconds apart.
 pub fn bridge(edit samples: List<Count>, noise: Noise, interval: F64) {
   // A position in the bridged trace is one in the trace that was uploaded.
@@ -15,149 +29,111 @@ pub fn bridge(edit samples: List<Count>, noise: Noise, interval: F64) {
   claim is_bridged(old samples, samples, max(noise, 1), interval)
 
   // Even a clean slope is up to a count off its line, since the samples are whole.
-  leeway = max(noise, 1)
-  var trends = straight_stretches(samples, leeway, interval)
+  gauge = Gauge(max(noise, 1), interval)
+  var stretches = straight_stretches(samples, gauge)
 
   // A row of saturated tops looks like a baseline with dips in it. Only the row's two ends tell
   // them apart, and those are read with any real dips out of the way.
   var trial = copy samples
-  bridge_along(edit trial, trends, leeway, interval)
-  if saturation(trial, trends, leeway, interval) is some(level) {
-    trends.retain(trend => trend.level < F64(level))
+  bridge_along(edit trial, stretches, gauge)
+  if saturation(trial, stretches, gauge) is some(level) {
+    stretches.retain(stretch => stretch.level < F64(level))
   }
 
-  bridge_along(edit samples, trends, leeway, interval)
-}
-
-// How many samples a straight stretch has on each side of its middle.
-fn half_stretch(interval: F64) -> Int { signal.samples_in(straight_seconds, interval) / 2 }
-
-fn straight_stretches(samples: [Count], noise: Noise, interval: F64) -> List<Trend> {
-  claim every trend in result { trend.is_from(samples, noise, half_stretch(interval)) }
-
-  half = half_stretch(interval)
-  var trends = List<Trend>()
-  for middle in half..=samples.size - half by half / 2 {
-    invariant every trend in trends { trend.is_from(samples, noise, half) }
-
-    if signal.spread(samples, middle - half, middle + half - 1) <= noise {
-      // Its ends are left out, since a dip or a peak may have begun there.
-      trends.push(Trend.around(samples, middle, 2 * half / 3, noise))
-    }
-  }
-
-  trends
+  bridge_along(edit samples, stretches, gauge)
 }
 
 // Bridges each dip that lies between two of these stretches.
-fn bridge_along(edit samples: List<Count>, stretches: [Trend], noise: Noise, interval: F64) {
-  proved require every trend in stretches { trend.is_from(samples, noise, half_stretch(interval)) }
-  claim is_bridged(old samples, samples, noise, interval)
+fn bridge_along(edit samples: List<Count>, stretches: [Stretch], gauge: Gauge) {
+  proved require every stretch in stretches { stretch.is_from(samples, gauge) }
+  claim is_raised(old samples, samples, gauge)
 
   if stretches.is_empty() { return }
 
   // The injection's dip may come before the first straight stretch.
-  var trends = copy stretches
-  trends.insert(0, stretches[0].for_end(samples, 0, noise))
-  trends.push(stretches[stretches.size - 1].for_end(samples, samples.size - 1, noise))
+  var with_ends = copy stretches
+  with_ends.insert(0, stretches[0].for_end(samples, 0, gauge.noise))
+  with_ends.push(stretches[stretches.size - 1].for_end(samples, samples.size - 1, gauge.noise))
 
   spec uploaded = samples
-  half = half_stretch(interval)
-  near = half + signal.samples_in(near_seconds, interval)
-  for index in 1..trends.size {
-    invariant is_raised(uploaded, samples, noise, half, near)
+  for index in 1..with_ends.size {
+    invariant is_raised(uploaded, samples, gauge)
 
-    (left, right) = (trends[index - 1], trends[index])
-    raised = bridge_between(samples, left, right, noise, near, 3 * half, signal.max_width(interval))
-    prove left.is_from(uploaded, noise, half) and right.is_from(uploaded, noise, half)
-    prove every item in raised { may_raise(uploaded, item.0, item.1, noise, half, near) }
+    (left, right) = (with_ends[index - 1], with_ends[index])
+    raised = bridge_between(samples, left, right, gauge)
+    prove left.is_from(uploaded, gauge) and right.is_from(uploaded, gauge)
+    prove every item in raised { may_raise(uploaded, item.0, item.1, gauge) }
     for (at, level) in raised { samples[at] = level }
   }
 }
 
-// The level from which a stretch is the flat top of a saturated peak. That's the trace's highest,
-// within the noise, unless the baseline itself is up there, as at the top of a gradient.
-fn saturation(samples: [Count], trends: [Trend], noise: Noise, interval: F64) -> Int? {
-  level = (try samples.max()) - noise
-  first = try trends.first_where(trend => trend.level >= F64(level))
-  last = try trends.last_where(trend => trend.level >= F64(level))
-  reach = signal.max_width(interval) / 2
-  is_peak = falls_like_peak(samples[..first.middle].reversed(), level, noise, reach)
-    and falls_like_peak(samples[last.middle..], level, noise, reach)
-  if is_peak { level } else { none }
-}
+// ## What a bridge may do
 
-// `outward` goes from a flat top to an end of the trace. Within `reach` samples of leaving `level`,
-// a peak is halfway down, or has come to the valley before its neighbor.
-fn falls_like_peak(outward: [Count], level: Int, noise: Noise, reach: Int) -> Bool {
-  // Under a lower top than this, the noise hides how soon the signal is halfway down.
-  end = outward[outward.size - 1]
-  if level - end <= 8 * noise { return false }
-
-  edge = outward.find_where(sample => sample < level) else panic("its end is lower")
-  var lowest = level
-  for sample in outward[edge..].first_items(reach) {
-    if 2 * sample < level + end or sample > lowest + noise { return true }
-    lowest = min(lowest, sample)
-  }
-
-  false
-}
-
-// All that a bridge may do to a trace.
+// This works out its own lengths, so that a slip in `Gauge.new` can't change the claim too.
 pub spec fn is_bridged(uploaded: [Count], bridged: [Count], noise: Noise, interval: F64) -> Bool {
   half = signal.samples_in(straight_seconds, interval) / 2
-  is_raised(uploaded, bridged, noise, half, half + signal.samples_in(near_seconds, interval))
+  near = half + signal.samples_in(near_seconds, interval)
+  is_raised(uploaded, bridged, Gauge { noise, half, near, max_width: signal.max_width(interval) })
 }
 
-spec fn is_raised(before: [Count], after: [Count], noise: Noise, half: Int, near: Int) -> Bool {
+spec fn is_raised(before: [Count], after: [Count], gauge: Gauge) -> Bool {
   after.size == before.size and every at in 0..after.size {
-    after[at] == before[at] or may_raise(before, at, after[at], noise, half, near)
+    after[at] == before[at] or may_raise(before, at, after[at], gauge)
   }
 }
 
 // A sample only goes up, only near a straight stretch, and no higher than some sample of one.
-spec fn may_raise(
-  samples: [Count],
-  at: Int,
-  level: Int,
-  noise: Noise,
-  half: Int,
-  near: Int,
-) -> Bool {
+spec fn may_raise(samples: [Count], at: Int, level: Int, gauge: Gauge) -> Bool {
   0 <= at < samples.size
     and samples[at] < level
-    and is_under_straight(samples, level, noise, half)
+    and is_under_straight(samples, level, gauge)
     and any other in 0..samples.size {
-      is_on_straight(samples, other, noise, half) and (other - at).abs() <= near
+      is_on_straight(samples, other, gauge) and (other - at).abs() <= gauge.near
     }
 }
 
-spec fn is_under_straight(samples: [Count], level: Int, noise: Noise, half: Int) -> Bool {
-  any at in 0..samples.size {
-    is_on_straight(samples, at, noise, half) and level <= samples[at]
-  }
+spec fn is_under_straight(samples: [Count], level: Int, gauge: Gauge) -> Bool {
+  any at in 0..samples.size { is_on_straight(samples, at, gauge) and level <= samples[at] }
 }
 
 // The trace's first and last samples count as straight stretches.
-spec fn is_on_straight(samples: [Count], at: Int, noise: Noise, half: Int) -> Bool {
-  at == 0 or at == samples.size - 1 or any middle in at - half + 1..at + half + 1 {
-    signal.is_straight(samples, middle - half, middle + half - 1, noise)
+spec fn is_on_straight(samples: [Count], at: Int, gauge: Gauge) -> Bool {
+  at == 0 or at == samples.size - 1 or any middle in at - gauge.half + 1..at + gauge.half + 1 {
+    signal.is_straight(samples, middle - gauge.half, middle + gauge.half - 1, gauge.noise)
   }
 }
+
+// ## Straight stretches
 
 // A count, with room for rounding.
 type Level = F64 where -2e12 <= it <= 2e12
 
-// The line that a straight stretch follows. `doubt` is how far the noise may have thrown its slope.
-// `highest` is the stretch's highest sample.
-type Trend { middle: Int, level: Level, slope: F64, doubt: F64, highest: ProofOnly<Count> }
+// A part of the trace that runs straight, and the line that it follows. `doubt` is how far the
+// noise may have thrown its slope, and `highest` is its highest sample.
+type Stretch { middle: Int, level: Level, slope: F64, doubt: F64, highest: ProofOnly<Count> }
   claim @level <= F64(@highest) + 0.1
 
-spec fn Trend.is_from(self, samples: [Count], noise: Noise, half: Int) -> Bool {
+spec fn Stretch.is_from(self, samples: [Count], gauge: Gauge) -> Bool {
   0 <= @middle < samples.size
-    and is_on_straight(samples, @middle, noise, half)
-    and is_under_straight(samples, @highest, noise, half)
+    and is_on_straight(samples, @middle, gauge)
+    and is_under_straight(samples, @highest, gauge)
+}
+
+fn straight_stretches(samples: [Count], gauge: Gauge) -> List<Stretch> {
+  claim every stretch in result { stretch.is_from(samples, gauge) }
+
+  half = gauge.half
+  var stretches = List<Stretch>()
+  for middle in half..=samples.size - half by half / 2 {
+    invariant every stretch in stretches { stretch.is_from(samples, gauge) }
+
+    if signal.spread(samples, middle - half, middle + half - 1) <= gauge.noise {
+      // Its ends are left out, since a dip or a peak may have begun there.
+      stretches.push(Stretch.around(samples, middle, 2 * half / 3, gauge.noise))
+    }
+  }
+
+  stretches
 }
 
 fn mean(samples: [Count]) -> Level {
@@ -171,7 +147,7 @@ fn mean(samples: [Count]) -> Level {
   F64(total) / F64(samples.size)
 }
 
-fn Trend.around(samples: [Count], middle: Int, half: Int, noise: Noise) -> Trend {
+fn Stretch.around(samples: [Count], middle: Int, half: Int, noise: Noise) -> Stretch {
   claim result.middle == middle
   claim any at in middle - half..middle + half { samples.get(at) == some(result.highest) }
 
@@ -185,19 +161,19 @@ fn Trend.around(samples: [Count], middle: Int, half: Int, noise: Noise) -> Trend
   prove (before + after + slope) / 2.0 <= max(before, after) + 0.01
 
   // The two halves meet half a sample before `middle`.
-  Trend {
+  Stretch {
     middle,
     level: (before + after + slope) / 2.0,
     slope,
-    doubt: F64(noise) / F64(12 * half),
+    doubt: F64(noise) / F64(12 * half),  // A twelfth of the noise is about one deviation.
     highest: proof_only(highest),
   }
 }
 
 // The trace's first or last sample as a stretch. It's level, unless it's on this stretch's line.
-fn Trend.for_end(self, samples: [Count], at: Int, noise: Noise) -> Trend {
+fn Stretch.for_end(self, samples: [Count], at: Int, noise: Noise) -> Stretch {
   is_on_line = (F64(samples[at]) - @at(at)).abs() <= 2.0 * F64(noise)  // The noise moves both.
-  Trend {
+  Stretch {
     middle: at,
     level: F64(samples[at]),
     slope: if is_on_line { @slope } else { 0.0 },
@@ -206,97 +182,139 @@ fn Trend.for_end(self, samples: [Count], at: Int, noise: Noise) -> Trend {
   }
 }
 
-fn Trend.at(self, at: Int) -> F64 { @level + @slope * F64(at - @middle) }
-fn Trend.at_most(self, at: Int) -> F64 { @at(at) + @doubt * F64((at - @middle).abs()) }
+fn Stretch.at(self, at: Int) -> F64 { @level + @slope * F64(at - @middle) }
+fn Stretch.at_most(self, at: Int) -> F64 { @at(at) + @doubt * F64((at - @middle).abs()) }
 
 // The line has the benefit of the doubt, since the noise moves it far in 3 minutes.
-fn Trend.stays_above(self, level: Int, from: Int, to: Int) -> Bool {
+fn Stretch.stays_above(self, level: Int, from: Int, to: Int) -> Bool {
   F64(level) < min(@at_most(from), @at_most(to))
 }
 
-// Whether the samples from `from` to `to` keep to the line, as far as the trace has them.
-fn Trend.holds(self, samples: [Count], from: Int, to: Int, noise: Noise) -> Bool {
-  for at in max(from, 0)..=min(to, samples.size - 1) {
-    if (F64(samples[at]) - @at(at)).abs() > F64(noise) { return false }
+// Whether the signal keeps to the line for twice a stretch's usual length, as far as the trace
+// goes. One half is on the side of `other`, which leaves three to look at on the far side.
+fn Stretch.is_long(self, samples: [Count], other: Stretch, gauge: Gauge) -> Bool {
+  end = @middle + (@middle - other.middle).sign() * 3 * gauge.half
+  for at in max(min(@middle, end), 0)..=min(max(@middle, end), samples.size - 1) {
+    if (F64(samples[at]) - @at(at)).abs() > F64(gauge.noise) { return false }
   }
 
   true
 }
 
+// How far this stretch's line is from the other's middle.
+fn Stretch.miss(self, other: Stretch) -> F64 { (@at(other.middle) - other.level).abs() }
+
+// How far above the true baseline this stretch may be, if `other` is the next. In the noise, a low
+// peak's flank or top is straight too. But it doesn't line up with the other stretch, and it's
+// either short, or climbs by the peak's height within a peak's width.
+fn Stretch.uncertainty(self, samples: [Count], other: Stretch, gauge: Gauge) -> F64 {
+  if not @is_long(samples, other, gauge) { return max(@miss(other), other.miss(self)) }
+
+  climb = @slope.abs() * F64(gauge.max_width)
+  min(@miss(other), climb)
+}
+
+// ## Saturated tops
+
+// The level from which a stretch is the flat top of a saturated peak. That's the trace's highest,
+// within the noise, unless the baseline itself is up there, as at the top of a gradient.
+fn saturation(samples: [Count], stretches: [Stretch], gauge: Gauge) -> Int? {
+  level = (try samples.max()) - gauge.noise
+  first = try stretches.first_where(stretch => stretch.level >= F64(level))
+  last = try stretches.last_where(stretch => stretch.level >= F64(level))
+  is_peak = falls_like_peak(samples[..first.middle].reversed(), level, gauge)
+    and falls_like_peak(samples[last.middle..], level, gauge)
+  if is_peak { level } else { none }
+}
+
+// `outward` goes from a flat top to an end of the trace. Within half of the greatest width after
+// it leaves `level`, a peak is halfway down, or has come to the valley before its neighbor.
+fn falls_like_peak(outward: [Count], level: Int, gauge: Gauge) -> Bool {
+  // Under a lower top than this, the noise hides how soon the signal is halfway down.
+  end = outward[outward.size - 1]
+  if level - end <= 8 * gauge.noise { return false }
+
+  edge = outward.find_where(sample => sample < level) else panic("its end is lower")
+  var lowest = level
+  for sample in outward[edge..].first_items(gauge.max_width / 2) {
+    if 2 * sample < level + end or sample > lowest + gauge.noise { return true }
+    lowest = min(lowest, sample)
+  }
+
+  false
+}
+
+// ## One bridge
+
 // The position and the new level of each sample that has sunk between two straight stretches. There
-// are none unless that's a dip. A stretch is long if it goes on `outward` from its middle.
+// are none unless that's a dip.
 fn bridge_between(
   samples: [Count],
-  left: Trend,
-  right: Trend,
-  noise: Noise,
-  near: Int,
-  outward: Int,
-  max_width: Int,
+  left: Stretch,
+  right: Stretch,
+  gauge: Gauge,
 ) -> List<(Int, Count)> {
-  claim every item in result { is_filled(samples, left, right, near, item.0, item.1) }
+  claim every item in result { is_filled(samples, left, right, gauge, item.0, item.1) }
 
-  // In the noise, a low peak's flank or top is straight too. But it doesn't line up with the other
-  // stretch, and it's either short or steep.
-  left_miss = (left.at(right.middle) - right.level).abs()
-  right_miss = (right.at(left.middle) - left.level).abs()
-  is_left_long = left.holds(samples, left.middle - outward, left.middle, noise)
-  is_right_long = right.holds(samples, right.middle, right.middle + outward, noise)
+  left_uncertainty = left.uncertainty(samples, right, gauge)
+  right_uncertainty = right.uncertainty(samples, left, gauge)
 
   var raised = List<(Int, Count)>(), is_dip = false
   for at in left.middle + 1..right.middle {
-    (sample, level) = (samples[at], bridge_at(left, right, at, noise))
+    (sample, level) = (samples[at], bridge_at(left, right, at, gauge.noise))
     if sample >= level { continue }
 
-    (nearer, is_long, miss) = if at - left.middle < right.middle - at {
-      (left, is_left_long, left_miss)
+    (nearer, uncertainty) = if at - left.middle < right.middle - at {
+      (left, left_uncertainty)
     } else {
-      (right, is_right_long, right_miss)
+      (right, right_uncertainty)
     }
 
-    if (at - nearer.middle).abs() > near { return [] }
+    if (at - nearer.middle).abs() > gauge.near { return [] }
 
     raised.push((at, level))
     depth = baseline_between(left, right, at) - F64(sample)
-    climb = nearer.slope.abs() * F64(max_width)
-    is_on_baseline = depth > if is_long { min(miss, climb) } else { max(left_miss, right_miss) }
-    is_deep = min(depth, nearer.at(at) - F64(sample)) > F64(noise)
-
-    // The line of a peak's straight flank goes below the valley, either there or within the peak's
-    // width on its other side.
-    is_under_line = left.stays_above(sample + noise, at, at - max_width)
-      or right.stays_above(sample + noise, at, at + max_width)
-    if is_on_baseline and is_deep and is_under_line { is_dip = true }
+    clears_noise = min(depth, nearer.at(at) - F64(sample)) > F64(gauge.noise)
+    if depth > uncertainty and clears_noise and is_under_a_line(left, right, at, sample, gauge) {
+      is_dip = true
+    }
   }
 
   if is_dip { raised } else { [] }
 }
 
+// Whether one stretch's line stays above a sample for a peak's width outward. The line of a peak's
+// straight flank goes below the valley, either there or within that width on the peak's other side.
+fn is_under_a_line(left: Stretch, right: Stretch, at: Int, sample: Count, gauge: Gauge) -> Bool {
+  left.stays_above(sample + gauge.noise, at, at - gauge.max_width)
+    or right.stays_above(sample + gauge.noise, at, at + gauge.max_width)
+}
+
 spec fn is_filled(
   samples: [Count],
-  left: Trend,
-  right: Trend,
-  near: Int,
+  left: Stretch,
+  right: Stretch,
+  gauge: Gauge,
   at: Int,
   level: Count,
 ) -> Bool {
   0 <= at < samples.size
     and samples[at] < level
     and level <= max(left.highest, right.highest)
-    and ((at - left.middle).abs() <= near or (at - right.middle).abs() <= near)
+    and ((at - left.middle).abs() <= gauge.near or (at - right.middle).abs() <= gauge.near)
 }
 
 // The bridge runs under the noise, as a string does, so that a peak's foot isn't raised.
-fn bridge_at(left: Trend, right: Trend, at: Int, noise: Noise) -> Int {
+fn bridge_at(left: Stretch, right: Stretch, at: Int, noise: Noise) -> Int {
   claim result <= max(left.highest, right.highest)
 
   level = baseline_between(left, right, at) - F64(noise) / 4.0
-  level.round().to_int() else panic("no trace is long enough for a trend to go that far")
+  level.round().to_int() else panic("no trace is long enough for a line to go that far")
 }
 
-// The two trends go on until they meet, if that's under the line that joins them. Otherwise one may
-// be on a peak, so this takes the lowest of the three.
-fn baseline_between(left: Trend, right: Trend, at: Int) -> F64 {
+// The two stretches go on until they meet, if that's under the line that joins them. Otherwise one
+// may be on a peak, so this takes the lowest of the three.
+fn baseline_between(left: Stretch, right: Stretch, at: Int) -> F64 {
   require left.middle < at < right.middle
   claim not (result > max(left.level, right.level) + 0.05)
 
