@@ -10,7 +10,8 @@ import server/sheets
 import server/verbs { Verbs }
 import ./access { Member, SavedFilters }
 import ./matches { Order }
-import ./query
+import ./query/columns
+import ./query/search
 import ./runs { Run }
 
 pub fn add_routes(edit router: http.Router<Text>) {
@@ -25,14 +26,14 @@ const rows_per_query = 10_000
 fn send_sheet(member: Member, edit out: http.Stream, id: Id<SavedFilters>, order: Order) {
   filter = db.snapshot(tx => matches.load_filter(member, edit tx, id))
   keys = filters.parse_sort(order.sort)
-  query.check(member, filter, keys)  // A bad order is refused before anything is sent.
+  search.check(member, filter, keys)  // A bad order is refused before anything is sent.
   runs = integrated_runs(member)
   past_first = runs.filter_map((run_id, run) => if run.integration > 1 { run_id } else { none })
   head = http.bytes(200, sheets.content_type, []).as_attachment("peaks-{id.value}.csv")
   out.send_with(head, to => {
     var sheet = csv.Writer.for_people(',', [:words, :words])
-    columns = query.peak_column_names()
-    sheet.write_row(["run.name", "run.column"] + columns + ["run.integration"])
+    names = columns.peak_names()
+    sheet.write_row(["run.name", "run.column"] + names + ["run.integration"])
     to.add("\u{feff}")  // Excel needs this mark to read UTF-8.
 
     var wanted = db.PageRequest { limit: rows_per_query }
@@ -40,7 +41,7 @@ fn send_sheet(member: Member, edit out: http.Stream, id: Id<SavedFilters>, order
     loop {
       page = db.snapshot(tx => {
         pins = changed_runs(member, edit tx, runs, past_first)
-        found = query.page_of_matches(member, edit tx, filter, keys, wanted, pins)
+        found = search.page_of_matches(member, edit tx, filter, keys, wanted, pins)
         if found.next is none { break_off_if_removed(member, edit tx, written_runs.keys()) }
         found
       })
@@ -48,7 +49,7 @@ fn send_sheet(member: Member, edit out: http.Stream, id: Id<SavedFilters>, order
       for peak in page.items {
         // A run that was integrated meanwhile is left out whole, as the earlier pages missed it.
         run = runs.get(run_id_of(peak)) else continue
-        write_peak(edit sheet, run, columns, peak)
+        write_peak(edit sheet, run, names, peak)
         written_runs.add(run.id.value)
       }
 
@@ -95,10 +96,10 @@ fn break_off_if_removed(member: Member, edit tx: Tx, run_ids: [Int]) {
   }
 }
 
-fn write_peak(edit sheet: csv.Writer, run: Run, columns: [Text], peak: Record) {
+fn write_peak(edit sheet: csv.Writer, run: Run, names: [Text], peak: Record) {
   sheet.write_cell(run.name else "")
   sheet.write_cell(run.column)
-  for name in columns {
+  for name in names {
     sheet.write_cell(cell(peak.get(name) else panic("it has every column")))
   }
 

@@ -19,7 +19,7 @@ import ./download
 import ./integrations
 import ./labs
 import ./matches
-import ./query
+import ./query/parsing
 import ./removal
 import ./runs
 import ./saved
@@ -68,7 +68,7 @@ fn add_routes(edit router: http.Router<Text>) {
 
 // The library's errors, with a refused name and its position as fields of their own.
 fn error_response(request: http.Request, failure: error.Error) -> http.Response {
-  (name, position) = query.unknown_column(failure) else return http.json_errors(request, failure)
+  (name, position) = parsing.unknown_column(failure) else return http.json_errors(request, failure)
   body = json.object()
     .put("error", failure.public_message())
     .put("code", failure.client_code())

@@ -1,5 +1,4 @@
 // Runs a saved filter on the peaks that its lab has now.
-import error
 import filters { Filter }
 import json { Json }
 import server/db { Page, Tx }
@@ -8,7 +7,10 @@ import server/row_ids { Id }
 import server/verbs { Verbs }
 import ./access { Member, Runs, SavedFilters }
 import ./measure { Measured }
-import ./query
+import ./query/cursor
+import ./query/memory
+import ./query/parsing
+import ./query/search
 import ./runs { Paging }
 import ./saved
 
@@ -25,7 +27,7 @@ pub fn add_routes(edit router: http.Router<Text>) {
 pub data Order is http.Query { sort: Text = "" }
 
 pub fn load_filter(member: Member, edit tx: Tx, id: Id<SavedFilters>) -> Filter {
-  query.parse(saved.show_filter(member, edit tx, id).expression)
+  parsing.parse(saved.show_filter(member, edit tx, id).expression)
 }
 
 fn list_matches(
@@ -37,20 +39,13 @@ fn list_matches(
 ) -> http.Response {
   filter = load_filter(member, edit tx, id)
   keys = filters.parse_sort(order.sort)
-  query.check(member, filter, keys)  // A bad order is refused before its `after` is.
+  search.check(member, filter, keys)  // A bad order is refused before its `after` is.
 
-  // The library's cursor doesn't say which way its keys went, so ours begins with the order.
-  prefix = "{query.spell_out(keys)}~"
   var wanted = paging.page()
-  if wanted.after is some(after) {
-    cursor = after.strip_prefix(prefix) else fail error.bad_request(
-      "after has to be the value of next from an earlier page in this order"
-    )
-    wanted.after = some(cursor)
-  }
+  if wanted.after is some(after) { wanted.after = some(cursor.remove_order(after, keys)) }
 
-  var page = query.page_of_matches(member, edit tx, filter, keys, wanted)
-  page.next = page.next.map(cursor => prefix + cursor)
+  var page = search.page_of_matches(member, edit tx, filter, keys, wanted)
+  page.next = page.next.map(next => cursor.add_order(next, keys))
   http.json(200, page.json(filters.write_json))
 }
 
@@ -68,7 +63,7 @@ fn check_run(
   run = runs.show_run(member, edit tx, run_id)
   peaks = runs.list_peaks(member, edit tx, run_id, paging)
   Page {
-    items: peaks.items.map(peak => Checked { peak, matches: query.matches(filter, run, peak) }),
+    items: peaks.items.map(peak => Checked { peak, matches: memory.matches(filter, run, peak) }),
     next: peaks.next,
   }
 }

@@ -9,7 +9,8 @@ import server/row_ids { Id }
 import server/verbs { Verbs }
 import ./access { Member, SavedFilters }
 import ./labs { Name }
-import ./query
+import ./query/parsing
+import ./query/search
 import ./runs { Paging }
 
 pub fn add_routes(edit router: http.Router<Text>) {
@@ -28,7 +29,7 @@ pub data SavedFilter is Json, Row { id: Id<SavedFilters>, name: Text, expression
 data Draft is Json { name: Name, expression: Expression }
 
 // Fails with 400 unless the draft can be run.
-fn Draft.check(self, member: Member) { query.check(member, query.parse(@expression)) }
+fn Draft.check(self, member: Member) { search.check(member, parsing.parse(@expression)) }
 
 fn name_taken() -> error.Error {
   error.conflict("you already have a filter of that name", code: "name_taken")

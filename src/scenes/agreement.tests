@@ -1,7 +1,7 @@
 // The database and memory find the same peaks for a filter.
 import random
 import sql
-import /src/query
+import /src/query/columns
 import /src/main { with_database, with_server }
 import ./helpers/examples { rider_run, spec_filter }
 import ./helpers/replies { peaks_in }
@@ -51,7 +51,7 @@ test "every column has the same value in the database and in memory" {
     lab = add_lab()
     (run_ids, filter_id) = (lab.add_varied_runs(), lab.save("true").int_at("id"))
     (run, peaks) = (lab.show(1), lab.analyst.get("/filters/{filter_id}/peaks"))
-    for name in query.peak_column_names() + query.run_column_names().map(column => "run.{column}") {
+    for name in columns.peak_names() + columns.run_names().map(column => "run.{column}") {
       value = match name.strip_prefix("run.") {
         some("uploaded_at") => run.text_at("uploaded_at")
         some(of_run) => run.json_at(of_run)

@@ -1,6 +1,6 @@
 // The runs, filters and orders that several scenes send.
 import json { Json }
-import /src/query
+import /src/query/columns
 
 pub data Standard is Json { index: F64, time: F64 }
 
@@ -54,7 +54,7 @@ pub const spec_filter: Str = `area >= 5000 and tailing > 1.8 and run.column = "C
 
 // Orders by area and then by every other column, or all but the name or the column.
 pub fn longest_sorts() -> List<Text> {
-  all_keys = query.peak_column_names() + query.run_column_names().map(column => "run.{column}")
+  all_keys = columns.peak_names() + columns.run_names().map(column => "run.{column}")
   ["", "run.name", "run.column"].map(left_out => {
     "area," + all_keys.filter(key => key != left_out).join(",")
   })

@@ -7,7 +7,7 @@ const stored: List<Text> = [
 ]
 
 test "the columns are those that README.md lists" {
-  named = peak_column_names() + run_column_names().map(column => "run.{column}")
+  named = columns.peak_names() + columns.run_names().map(column => "run.{column}")
   expect named.sorted() == stored.sorted()
 }
 
