@@ -2,12 +2,12 @@
 import sql
 import server/db_query { FieldOf }
 import /src/runs { Run }
-import /src/worker { PeakRow }
+import ./shown { ShownPeak }
 
 pub fn of_peak<T: sql.Named>() -> List<FieldOf<T>> {
   [
     db_query.column("run_id", :int),
-    db_query.column("number", :int),
+    db_query.column("shown_number", :int, named: "number"),
     db_query.column("parent", :int),
     db_query.column("split", :text),
     db_query.column("start_at", :int, named: "start"),
@@ -39,7 +39,7 @@ pub fn of_run<T: sql.Named>() -> List<FieldOf<T>> {
   ]
 }
 
-pub fn peak_names() -> List<Text> { of_peak<PeakRow>().map(column => copy column.name) }
+pub fn peak_names() -> List<Text> { of_peak<ShownPeak>().map(column => copy column.name) }
 
 pub fn run_names() -> List<Text> { of_run<Run>().map(column => copy column.name) }
 

@@ -3,10 +3,9 @@ import filters { Filter, Operand, Sort }
 import sql
 import server/db_query { FieldOf, Query }
 import /src/access { Member }
-import /src/measure { Measured }
 import /src/runs { Run }
 import ./columns
-import ./shown
+import ./shown { ShownPeak }
 
 // The filter is given as the table's rule, since only that may read the run's hidden columns.
 pub fn query(member: Member, filter: Filter, order: [Sort], pins: [Run]) -> Query {
@@ -23,13 +22,13 @@ pub fn query(member: Member, filter: Filter, order: [Sort], pins: [Run]) -> Quer
   })
 }
 
-data Joined is sql.Row { run_id: Int, peak: Measured, run: Run }
+data Joined is sql.Row { peak: ShownPeak, run: Run }
 
 fn joined_peaks(member: Member, pins: [Run]) -> sql.Rows<Joined> {
   """
-    select run_id, number, parent, split, start_at, apex_at, end_at,
-      retention_time, retention_index, area, height, tailing, run.*
-    from {shown.peak_rows(member, pins)} peak join {shown.run_rows(member, pins)} run on run.id = run_id
+    select peak.*, run.*
+    from {shown.peak_rows(member, pins)} peak
+      join {shown.run_rows(member, pins)} run on run.id = run_id
     """
 }
 

@@ -4,8 +4,8 @@ import filters
 import sql
 import server/db_query
 import /src/access { Member }
+import /src/measure { Measured }
 import /src/runs { Run }
-import /src/worker { PeakRow }
 import ./columns
 
 pub fn table_for(member: Member, pins: [Run], name: Str) -> db_query.Table {
@@ -14,7 +14,7 @@ pub fn table_for(member: Member, pins: [Run], name: Str) -> db_query.Table {
   match name {
     "peak" => db_query.table(
       peak_rows(member, pins),
-      fields: columns.of_peak<PeakRow>(),
+      fields: columns.of_peak<ShownPeak>(),
       rule: filters.everything(),
       key: columns.peak_key,
       relations: [db_query.relation("run", "run_id", "run", "id")],
@@ -28,18 +28,19 @@ pub fn table_for(member: Member, pins: [Run], name: Str) -> db_query.Table {
   }
 }
 
+// `shown_number` is the peak's own number, in the form that filters and orders have to use.
+pub data ShownPeak is sql.Row { run_id: Int, shown_number: Int, peak: Measured }
+
 type PeakNumber {}
 
 // This is written so that Postgres reads a page straight from the peaks' key. With a join it may
 // not, for a lab that it has no statistics on, and without the `case` it expects too few rows.
-pub fn peak_rows(member: Member, pins: [Run]) -> sql.Rows<PeakRow> {
+pub fn peak_rows(member: Member, pins: [Run]) -> sql.Rows<ShownPeak> {
   // With pins it tends to go run by run. Without the `+ 0`, it would then scan the key from the
   // page's start again for each run, which can take minutes.
   number: sql.Fragment<PeakNumber> = if pins.is_empty() { "number" } else { "number + 0" }
   """
-    select run_id, integration_number, {number} as number, parent, split, start_at, apex_at, end_at,
-      retention_time, retention_index, area, height, tailing
-    from {access.peaks(member)}
+    select *, {number} as shown_number from {access.peaks(member)}
     where case integration_number::text
       when coalesce(
         (select jsonb_object_agg(run.id, run.integration_number)
