@@ -16,6 +16,7 @@ pub fn without_swells(samples: [Count], apexes: [Int], criteria: Criteria) -> Li
 
   var kept = List<Int>()
   for index, apex in apexes {
+    proof broad_is_not_narrow(samples, apex, criteria)
     if not is_swell(samples, apexes, index, criteria) { kept.push(apex) }
   }
 
@@ -61,6 +62,11 @@ pub spec fn is_narrow(samples: [Count], apex: Int, max_width: Int) -> Bool {
       every sample in samples { sample >= samples[left] and sample >= samples[right] }
     }
   }
+}
+
+// One of a narrow top's two lowest samples would lie where a broad one stays above its line.
+proof fn broad_is_not_narrow(samples: [Count], apex: Int, criteria: Criteria) {
+  claim not (is_broad(samples, apex, criteria) and is_narrow(samples, apex, criteria.max_width))
 }
 
 // Whether a top is too wide, even without the peaks that are fused with it or stand on it.
@@ -163,9 +169,9 @@ fn follow_flank(
     other = apexes.get(next) else break
     if (other - apex).abs() < passed { continue }
 
-    string = string_on_flank(samples, apexes, next, apex, height, criteria) else return Flank {
-      valley: signal.valley(samples, min(apex, other), max(apex, other)),
-      strings,
+    string = string_on_flank(samples, apexes, next, apex, height, criteria) else {
+      valley = signal.valley(samples, min(apex, other), max(apex, other))
+      return Flank { valley, strings }
     }
 
     strings.push(string)
