@@ -1,88 +1,53 @@
 #!/usr/bin/env python3
-"""Times filters that say `run.` many times, on the built server. slow/many_runs.py has more runs."""
-import csv, io, os, random, subprocess, sys, time
+"""Runs the largest filters on the built server, and times those that say `run.` many times."""
+import sys
 
 sys.dont_write_bytecode = True
-from largest import ADMIN_TOKEN, STANDARDS, add_account, call, is_up, ok, upload, wait_for, wait_for_integration
+from filter_timing import BatchLab, check_48_runs, check_drawn_filters
+from harness import MAX_PEAKS, Lab, rows_in, server
+from long_traces import crowded_trace, noisy_trace
 
 
-class Lab:
-    """Run k is named "Batch k.", and has 50 peaks whose areas count up from 100 + 50k."""
+class FullLab(Lab):
+    """It has a run of 500 peaks, and one with as many as are allowed. Its checks change neither."""
 
-    def __init__(self, run_count):
-        lab = ok(ADMIN_TOKEN, "POST", "/labs", {"name": "QC"})["id"]
-        instrument, self.analyst = add_account(lab, "instrument"), add_account(lab, "analyst")
-        self.run_ids = []
-        for k in range(run_count):
-            samples = [level for j in range(50) for level in [0, 0, 100 + 50 * k + j]] + [0, 0]
-            body = upload(samples, interval=1, noise=0, name=f"Batch {k}.", standards=STANDARDS[:2])
-            self.run_ids.append(ok(instrument, "POST", "/runs", body)["id"])
-        for run_id in self.run_ids:
-            assert wait_for_integration(self.analyst, run_id, 1)["peak_count"] == 50
-        self.path = f"/filters/{ok(self.analyst, 'POST', '/filters', {'name': 'mine', 'expression': 'true'})['id']}"
-
-    def fetch(self, expression, form):
-        """The reply, and the seconds that it took."""
-        ok(self.analyst, "PUT", self.path, {"name": "mine", "expression": expression})
-        began = time.monotonic()
-        status, reply = call(self.analyst, "GET", f"{self.path}/{form}?sort=-area")
-        assert status == 200, (expression, reply[:300])
-        return reply, time.monotonic() - began
-
-    def check_first_page(self, expression):
-        # It has three tries, since other scripts share the machine.
-        assert any(self.fetch(expression, "peaks")[1] < 2 for _ in range(3)), f"slow: {expression}"
-
-    def check(self, expression, areas):
-        self.check_first_page(expression)
-        sheet, seconds = self.fetch(expression, "peaks.csv")
-        assert [int(row["area"]) for row in csv.DictReader(io.StringIO(sheet.decode()))] == areas, expression
-        print(f"{len(areas)} rows in {seconds:.1f} s")
-        return sheet, seconds
+    def __init__(self):
+        super().__init__()
+        self.integrate(noisy_trace())
+        self.fullest = self.integrate(crowded_trace(), noise=0)["id"]
 
 
-def check_48_runs(lab):
-    """Returns how many times as long `!=` takes to download as `not in`."""
-    named, everything = lab.run_ids[:48], list(range(99 + 50 * len(lab.run_ids), 99, -1))
-    once = lab.check(f"run.id not in ({', '.join(map(str, named))})", everything[:-2400])
-    often = lab.check(" and ".join(f"run.id != {run_id}" for run_id in named), everything[:-2400])
-    assert often[0] == once[0]
-
-    lab.check(" or ".join(f'run.name contains "Batch {k}."' for k in range(48)), everything[-2400:])
-    lab.check(
-        " and ".join(f"(run.id != {run_id} or number > 1)" for run_id in named),
-        [area for area in everything if area >= 2500 or area % 50],
-    )
-    return often[1] / once[1]
+def check_most_comparisons(lab):
+    # The sort key makes 500.
+    path = lab.save_filter(" or ".join(f"number = {n}" for n in range(1, 500)))
+    assert len(lab.analyst.ok("GET", f"{path}/peaks?sort=-area")["items"]) == 998
+    checked = lab.analyst.ok("GET", f"{path}/runs/{lab.fullest}")["items"]
+    assert sum(item["matches"] for item in checked) == 499
 
 
-def drawn_filter(rng, mentions):
-    """Any mix of a run's columns and a peak's, which says `run.` this many times."""
-    if mentions == 1:
-        n = rng.randrange(50)
-        of_run = rng.choice([
-            f"run.id != {n}", f"run.id in ({n}, {2 * n})", f'run.name contains "{n}."', "run.blank = null",
-            "run.id > number", f"run.any(noise = 0 and ^area > {100 * n})",
-        ])
-        return rng.choice([of_run, f"({of_run} or number > {n})", f"({of_run} and area > {n})"])
-    left = rng.randint(mentions // 3 or 1, mentions // 2)
-    joined = f"{drawn_filter(rng, left)} {rng.choice(['and', 'or'])} {drawn_filter(rng, mentions - left)}"
-    return rng.choice([f"({joined})", f"not ({joined})"])
+def check_deepest_nesting(lab):
+    for nested in ["(" * 4990 + "true" + ")" * 4990, "run.any(" + "^run.any(" * 900 + ")" * 901]:
+        assert lab.analyst.call("POST", "/filters", {"name": "deep", "expression": nested})[0] == 400
 
 
-def check_drawn_filters(lab):
-    rng = random.Random(1)
-    for mentions in [5, 10, 20, 30] + [50] * 8:
-        lab.check_first_page(drawn_filter(rng, mentions))
+def check_longest_sort(lab):
+    path = f"{lab.save_filter('true')}/peaks?sort=" + ",".join(["-retention_index"] * 499)
+    after = lab.analyst.ok("GET", path)["next"]
+    assert len(lab.analyst.ok("GET", f"{path}&after={after}")["items"]) == 1000
 
 
-if __name__ == "__main__":
-    server = subprocess.Popen([os.environ["PROGRAM"]], env={**os.environ, "ADMIN_TOKEN": ADMIN_TOKEN})
-    try:
-        wait_for("the server", is_up)
-        lab = Lab(3000)
-        check_drawn_filters(lab)
-        check_48_runs(lab)
-    finally:
-        server.terminate()
-        server.wait()
+def check_sorted_sheet(lab):
+    areas = [float(row["area"]) for row in rows_in(lab.download("true", "-area"))]
+    assert len(areas) == 500 + MAX_PEAKS and areas == sorted(areas, reverse=True)
+
+
+with server():
+    batches = BatchLab(3000)
+    check_drawn_filters(batches)
+    check_48_runs(batches)
+
+    full = FullLab()
+    check_most_comparisons(full)
+    check_deepest_nesting(full)
+    check_longest_sort(full)
+    check_sorted_sheet(full)
