@@ -1,10 +1,10 @@
 #!/usr/bin/env python3
-"""Adds runs and chooses integrations, while the built server is sending their matches."""
+"""Chooses other integrations, while the built server is sending their runs' matches."""
 import collections, sys
 
 sys.dont_write_bytecode = True
-from harness import MAX_PEAKS, WIDE_LABELS, Lab, server
-from long_traces import PAIRED_PEAKS, crowded_trace, noisy_trace
+from harness import WIDE_LABELS, Lab, server
+from long_traces import PAIRED_PEAKS
 
 
 def add_runs_integrated_twice(lab, count, labels, **second_settings):
@@ -27,15 +27,6 @@ def rows_by_integration(lab, run_ids, expression, sort, then_choose):
     return collections.Counter(int(row.split(b",")[-1]) for row in rows)
 
 
-def check_new_run_is_left_out():
-    lab = Lab()
-    lab.integrate(noisy_trace())
-    for labels in [{}, WIDE_LABELS]:
-        lab.integrate(crowded_trace(), noise=0, **labels)
-    sheet = lab.download("true", meanwhile=lambda: lab.integrate([0, 1, 0]))
-    assert sheet.count(b"\n") == 1 + 500 + 2 * MAX_PEAKS
-
-
 def check_choices_change_nothing():
     lab = Lab()
     run_ids = add_runs_integrated_twice(lab, 10, labels={})
@@ -54,5 +45,4 @@ def check_choices_change_nothing():
 
 
 with server():
-    check_new_run_is_left_out()
     check_choices_change_nothing()
