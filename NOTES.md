@@ -24,32 +24,47 @@ None.
 
 ## Other rules
 
-- An integration keeps the ratio that it was given, or else the one that its lab had at the upload or the request. Changing the lab's doesn't integrate old runs again.
+README.md explains the words.
+
+### Finding peaks
+
+- The first sample is at time 0. Measurements are stored to six decimal places.
+- For the estimated noise, a window's spread is its range, apart from any steady drift, and saturated tops are left out. The windows start at 32 samples, or 15 seconds if that's less, and 8 samples at least. They double for as long as that widens the spread by a quarter, up to 15 seconds or 32 samples, whichever is more.
+- If a doubling more than doubles that spread, the windows have run into peaks, and the first size is used. The exception is a window of up to 4 seconds that goes as far below its mean as above it, as smoothed noise does.
+- Of the two straight stretches beside a dip, one's line has to stay above it for 3 minutes outward, which a peak's straight flank doesn't. Both lines have to miss the other stretch by less than the dip's depth. If the nearer stretch is straight for 24 seconds, it's enough that its own line does, or that it moves by less than that depth in 3 minutes.
+- A saturated top isn't a straight stretch. That's one at the trace's highest level, if the signal is halfway down or at a valley within 90 seconds, both before the first such top and after the last. In a slowly sampled trace, the times for dips are longer, as README.md says.
+- To find a dip, the trace's first and last samples count as stretches, if it has any straight one. Each has the nearest one's slope if it's on that line, within twice the noise, and is otherwise level.
+- A peak that stays below the baseline inside a bridged dip is missed.
+- Two tops that are two samples apart are one peak, since there's no room to split them. A flat top's apex is its middle.
+- Peaks are fused if the signal between them stays above the baseline by more than a quarter of the noise, and by a count at least.
+- A peak or its shoulder is back at the baseline once it's that close to it. So one that's broad, and only a few times as high as the noise, leaves a few percent of its own area under that line.
+
+### Splitting and measuring them
+
+- For the ratio, the smaller apex includes the tail that it stands on, though a rider's stored `height` doesn't.
+- A smaller peak that comes first is skimmed off the larger one's front.
+- When three or more peaks are fused, a rider counts as part of its parent, which is then paired with the next peak along. So a small peak between two large ones is skimmed off just one, and those two are split by a drop. It goes to the side of its higher valley if the ratio allows either, and on a tie to the tail. Riders that are fused with each other are split by the same rule, measured from their tangent.
+- At a drop, the valley's sample goes to the earlier peak, unless the later one's apex comes right after it.
+- A parent's area and tailing leave out its riders, and include what's under their tangents.
+- If a drop cuts a peak off above 5% of its height, the width for its tailing factor ends at the drop. That can mislead, and `split != "drop"` leaves out those that aren't riders.
+- Standards may come in any order, but their indexes have to rise with their times.
+- Indexes are linear in time (van den Dool and Kratz), and not the logarithmic ones for isothermal runs. For a peak outside the standards, the nearest two are extended.
+
+### Integrations
+
+- An upload is split by the ratio that its lab has at that moment. Changing the lab's doesn't integrate old runs again.
 - A null in a request for an integration is the same as leaving that field out.
 - An integration that was given no `from` or `to` shows null there. One that was given them shows them as they were sent, even past the trace's end.
 - If `from` and `to` leave under three samples, the 400 names `from` if there aren't three from there to the trace's end, and otherwise `to`.
 - Pending and failed integrations count toward a run's 100.
 - Choosing the integration that's already current is accepted, if it's `integrated`.
-- Once a run is removed, a retry of its upload, of a request to integrate it or of a choice for it gets a 409, while its `Idempotency-Key` is remembered. That's for a day.
-- A peak has to rise and then fall by more than its integration's `noise`. So a shoulder with no top of its own isn't a peak, and nor is a dip or a peak whose top the trace cuts off.
-- Peaks are found and measured with the dips bridged, so a peak that stays below the baseline inside a dip is missed. The stored trace is as it was uploaded. To find a dip, the trace's first and last samples count as stretches, if it has any straight one. Each has the nearest one's slope if it's on that line, within twice the noise, and is otherwise level.
-- Two tops that are two samples apart are one peak, since there's no room to split them. A flat top's apex is its middle.
-- Peaks are fused if the signal between them stays above the baseline by more than a quarter of the noise, and by a count at least. The baseline is a straight line under each group of fused peaks.
-- A peak or its shoulder is back at the baseline once it's that close to it. So one that's broad, and only a few times as high as the noise, leaves a few percent of its own area under that line.
-- For the ratio, both apexes are measured from the baseline that the fused pair shares, so the smaller includes the tail that it stands on. Its stored `height` is from its tangent.
-- A smaller peak that comes first is skimmed off the larger one's front.
-- When three or more peaks are fused, a skimmed peak counts as part of its parent, which is then paired with the next peak along. So a small peak between two large ones is skimmed off just one, and those two are split by a drop. It goes to the side of its higher valley if the ratio allows either, and on a tie to the tail. Riders that are fused with each other are split by the same rule, measured from their tangent.
-- At a drop, the valley's sample goes to the earlier peak, unless the later one's apex comes right after it.
-- A parent's area and tailing leave out its riders, and include what's under their tangents. Its `split` is `baseline` unless it also has a drop.
-- If a drop cuts a peak off above 5% of its height, the width for its tailing factor ends at the drop. That can mislead, and `split != "drop"` leaves out those that aren't riders.
-- Indexes are linear in time (van den Dool and Kratz), and not the logarithmic ones for isothermal runs. For a peak outside the standards, the nearest two are extended.
-- Samples are whole counts, so that the ratio is compared exactly. An instrument that reports 1.234 mAU sends a smaller unit.
-- The first sample is at time 0. Measurements are stored to six decimal places.
-- Standards may come in any order, but their indexes have to rise with their times.
-- An integration with over 50,000 peaks fails with `too_many_peaks`, and one whose ten tries all break fails with `gave_up`. A failed one has no peaks, and its run can be integrated again.
+- Once a run is removed, a retry of a request to integrate it or of a choice for it gets a 409, for the day that its `Idempotency-Key` is remembered.
+
+### Filters and spreadsheets
+
 - Each of an analyst's filters has its own name, and they may keep 1,000. One may have 10,000 bytes and 500 comparisons, and may say `run.` 50 times. Sort keys count toward those two.
 - A filter that compares values of different kinds, such as `area = "large"`, is refused when it's saved.
 - A comparison with a null is false, but `a != b` means `not a = b`. `contains`, `starts_with` and `like` ignore the case of ASCII letters, and `=` doesn't.
 - Matches are in order of run and then of peak. Under a `sort`, ties go the same way, in the direction of its last key.
-- A spreadsheet has the runs that were integrated when its download began, each under the integration that was current then. It may take an hour at most.
+- A spreadsheet leaves out a run that's integrated after its download began. It may take an hour at most.
 - In a spreadsheet, a run's name or column gets a `'` in front if it could be taken for a formula or changed as a number.
